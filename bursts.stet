@@ -1,0 +1,3 @@
+// Splits coarse totals into realistically uneven detail, and keeps every total exactly.
+
+pub module
