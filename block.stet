@@ -1,0 +1,78 @@
+// Rectangles of cells, and their sums.
+
+// The rows top..bottom of the columns left..right. The defaults are the one row of a series.
+pub data Block { top: Int = 0, bottom: Int = 1, left: Int, right: Int }
+
+internal fn Block.has(self, row: Int, column: Int) -> Bool {
+  @top <= row < @bottom and @left <= column < @right
+}
+
+// Whether the block has at least one cell, and none outside a grid of this size.
+internal fn Block.is_within(self, height: Int, width: Int) -> Bool {
+  0 <= @top < @bottom <= height and 0 <= @left < @right <= width
+}
+
+// Cuts the longer side in two, or returns none for a single cell. If that side's length is odd, the
+// second half is the larger.
+internal fn Block.halves(self) -> (Block, Block)? {
+  require 0 <= @top < @bottom and 0 <= @left < @right
+
+  height = @bottom - @top
+  width = @right - @left
+  if height > width {
+    middle = @top + height / 2
+    (Block { ..self, bottom: middle }, Block { ..self, top: middle })
+  } else if width > 1 {
+    middle = @left + width / 2
+    (Block { ..self, right: middle }, Block { ..self, left: middle })
+  } else {
+    none
+  }
+}
+
+// Adds up the block's cells. The sum is wide, since each cell may be as large as an Int.
+internal fn Block.sum(self, rows: [List<Int>]) -> i128 {
+  claim result == sum_in(rows, self)
+
+  var sum: i128 = 0
+  for row in @top..@bottom {
+    invariant sum == sum_of_rows(rows, self, row)
+
+    for column in @left..@right {
+      invariant sum == sum_of_rows(rows, self, row) + sum_of_row(rows, row, @left, column)
+
+      sum += rows[row][column]
+    }
+  }
+
+  sum
+}
+
+// The definitions and lemmas below are for claims, and are never compiled.
+
+internal spec fn is_table(rows: [List<Int>], height: Int, width: Int) -> Bool {
+  rows.size == height and every row in 0..height { rows[row].size == width }
+}
+
+internal spec fn value_at(rows: [List<Int>], row: Int, column: Int) -> Int {
+  if 0 <= row < rows.size and 0 <= column < rows[row].size { rows[row][column] } else { 0 }
+}
+
+internal spec fn sum_in(rows: [List<Int>], block: Block) -> Int {
+  sum_of_rows(rows, block, block.bottom)
+}
+
+// The sum of the block's rows above `end`.
+spec fn sum_of_rows(rows: [List<Int>], block: Block, end: Int) -> Int {
+  decreases end - block.top
+
+  if end <= block.top { return 0 }
+  sum_of_rows(rows, block, end - 1) + sum_of_row(rows, end - 1, block.left, block.right)
+}
+
+spec fn sum_of_row(rows: [List<Int>], row: Int, left: Int, right: Int) -> Int {
+  decreases right - left
+
+  if right <= left { return 0 }
+  sum_of_row(rows, row, left, right - 1) + value_at(rows, row, right - 1)
+}

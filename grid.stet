@@ -1,0 +1,25 @@
+import ./block { is_table, value_at }
+import ./problem { Position, Problem }
+
+// A rectangle of whole numbers, none of them negative. A series over time is a grid with one row.
+pub type Grid { pub readonly rows: List<List<Int>>, pub readonly width: Size }
+  claim is_table(@rows, @rows.size, @width)
+  claim every row: Int, column: Int { value_at(@rows, row, column) >= 0 }
+
+pub fn Grid.new(take rows: List<List<Int>>) -> Grid fails Problem {
+  claim if succeeds { result.rows == old rows }
+
+  width = rows.first()?.size else 0
+  for row, values in rows {
+    if values.size != width { fail :ragged_row(row) }
+    if values.find_where(value => value < 0) is some(column) {
+      fail :negative_value(Position { row, column })
+    }
+  }
+
+  Grid { rows, width }
+}
+
+pub fn Grid.series(take values: List<Int>) -> Grid fails Problem { Grid.new([values]) }
+
+pub fn Grid.height(self) -> Size { @rows.size }

@@ -1,0 +1,17 @@
+// Why a call was refused. Rows and columns count from 0.
+pub type Problem = ragged_row(Int) | negative_value(Position)
+
+pub data Position { row: Int, column: Int }
+
+Position is Shown {
+  fn text(self) -> Text { "row {@row}, column {@column}" }
+}
+
+Problem is Shown {
+  fn text(self) -> Text {
+    match self {
+      :ragged_row(row) => "row {row} isn't as long as the first row"
+      :negative_value(at) => "the value at {at} is negative"
+    }
+  }
+}
