@@ -1,5 +1,5 @@
 // Why a call was refused. Rows and columns count from 0.
-pub type Problem = ragged_row(Int) | negative_value(Position)
+pub type Problem = ragged_row(Int) | negative_value(Position) | not_a_fraction
 
 pub data Position { row: Int, column: Int }
 
@@ -12,6 +12,7 @@ Problem is Shown {
     match self {
       :ragged_row(row) => "row {row} isn't as long as the first row"
       :negative_value(at) => "the value at {at} is negative"
+      :not_a_fraction => "a pattern's empty chance and lopsidedness must be from 0 to 1"
     }
   }
 }

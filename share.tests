@@ -1,0 +1,56 @@
+const draws = 20_000
+
+fn roomy(open_cells: Int) -> Side { Side { open_cells, room: 1_000_000 } }
+
+fn shares(amount: Int, first: Side, second: Side, pattern: Pattern) -> List<Int> {
+  var rng = random.new(1)
+  List.filled_by(draws, _ => choose_share(amount, first, second, pattern, edit rng))
+}
+
+fn is_near(count: Int, out_of: Int, expected: F64) -> Bool {
+  (F64(count) / F64(out_of) - expected).abs() < 0.01
+}
+
+test "splits are as often empty, and as lopsided, as the pattern says" {
+  drawn = shares(10_000, roomy(4), roomy(4), Pattern.guess(0.3, 0.4))
+  shared = drawn.filter(share => 0 < share < 10_000)
+  expect is_near(draws - shared.size, draws, 0.3)
+  expect is_near(shared.sum(share => (share - 5000).abs()), shared.size * 5000, 0.4)
+}
+
+test "a side gets its fair share on average, however small the amount" {
+  amount = each(1, 2, 3, 4, 1000)
+  (first, second) = each((1, 1), (1, 2), (5, 3))
+  drawn = shares(amount, roomy(first), roomy(second), Pattern.guess(0.2, 0.5))
+  expect is_near(drawn.sum(), draws * amount, F64(first) / F64(first + second))
+}
+
+test "the ends of a pattern's range" {
+  expect shares(100, roomy(1), roomy(1), Pattern.guess(1.0, 0.0)).all(share => share is 0 | 100)
+  expect shares(100, roomy(1), roomy(1), Pattern.guess(0.0, 0.0))
+    .all(share => share is 0 | 50 | 100)
+  expect shares(100, roomy(1), roomy(1), Pattern.guess(0.0, 1.0))
+    .all(share => share is 0 | 1 | 99 | 100)
+}
+
+test "a split that doesn't fit is drawn again, and not just cut down to the limit" {
+  side = Side { open_cells: 1, room: 700 }
+  drawn = shares(1000, side, side, Pattern.guess(0.5, 0.5))
+  expect drawn.all(share => 300 <= share <= 700)
+  expect is_near(drawn.count(share => share is 300 | 700), draws, 0.0)
+}
+
+test "a side with a low limit isn't left empty more often than any other" {
+  drawn = shares(1000, Side { open_cells: 1, room: 10 }, roomy(1), Pattern.guess(0.2, 0.3))
+  expect drawn.all(share => share <= 10)
+  expect is_near(drawn.count(share => share == 0), draws, 0.1)
+}
+
+test "both sides can hold their shares" (amount: u8, first_room: u8, second_room: u8, seed: Int) {
+  held = min(Int(amount), Int(first_room) + second_room)
+  var rng = random.new(seed)
+  first = Side { open_cells: 1, room: first_room }
+  second = Side { open_cells: 2, room: second_room }
+  share = choose_share(held, first, second, Pattern.guess(0.5, 0.5), edit rng)
+  expect 0 <= share <= first_room and 0 <= held - share <= second_room
+}
