@@ -1,0 +1,71 @@
+// Divides one total among a block's cells, by halving the block again and again.
+
+import random
+import ./block {
+  Block, halves_add_up, is_table, sum_in, sum_is_local, sum_is_not_negative, value_at,
+  zeros_add_up_to_zero,
+}
+import ./grid { Grid }
+import ./pattern { Pattern }
+import ./share { Side, choose_share }
+
+// Fills in a block of `cells`, which starts as zeros.
+internal fn divide(
+  edit cells: List<List<Int>>,
+  block: Block,
+  amount: Int,
+  limits: Grid,
+  pattern: Pattern,
+  seed: u64,
+) {
+  proved require is_table(cells, limits.height(), limits.width)
+  proved require block.is_within(limits.height(), limits.width)
+  proved require 0 <= amount <= sum_in(limits.rows, block)
+  proved require every row: Int, column: Int {
+    if block.has(row, column) { value_at(cells, row, column) == 0 }
+  }
+
+  decreases (block.bottom - block.top) + (block.right - block.left)
+
+  claim is_table(cells, limits.height(), limits.width)
+  claim sum_in(cells, block) == amount
+  claim every row: Int, column: Int {
+    if block.has(row, column) {
+      0 <= value_at(cells, row, column) <= value_at(limits.rows, row, column)
+    } else {
+      value_at(cells, row, column) == value_at(old cells, row, column)
+    }
+  }
+
+  if amount == 0 {
+    proof zeros_add_up_to_zero(cells, block)
+    return
+  }
+
+  (first, second) = block.halves() else {
+    cells[block.top][block.left] = amount
+    return
+  }
+
+  // Each half has its own seed, so that dividing one of them further can't change the other.
+  var rng = random.new(seed)
+  first_seed = rng.next()
+  second_seed = rng.next()
+
+  proof halves_add_up(limits.rows, block, first, second)
+  share = choose_share(amount, side(first, limits), side(second, limits), pattern, edit rng)
+
+  // allow(deep-input): Each call halves a side, so the depth is the logarithm of the cell count.
+  divide(edit cells, first, share, limits, pattern, first_seed)
+  spec halfway = cells
+  divide(edit cells, second, amount - share, limits, pattern, second_seed)
+  proof sum_is_local(halfway, cells, first)
+  proof halves_add_up(cells, block, first, second)
+}
+
+fn side(block: Block, limits: Grid) -> Side {
+  claim result.room == sum_in(limits.rows, block) and result.room >= 0
+
+  proof sum_is_not_negative(limits.rows, block)
+  Side { open_cells: block.count_above_zero(limits.rows), room: block.sum(limits.rows) }
+}
