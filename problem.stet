@@ -1,5 +1,11 @@
 // Why a call was refused. Rows and columns count from 0.
-pub type Problem = ragged_row(Int) | negative_value(Position) | not_a_fraction
+pub type Problem =
+  | ragged_row(Int)
+  | negative_value(Position)
+  | not_a_fraction
+  | no_parts
+  | wrong_length_count(Int, Int)
+  | too_many_cells
 
 pub data Position { row: Int, column: Int }
 
@@ -13,6 +19,10 @@ Problem is Shown {
       :ragged_row(row) => "row {row} isn't as long as the first row"
       :negative_value(at) => "the value at {at} is negative"
       :not_a_fraction => "a pattern's empty chance and lopsidedness must be from 0 to 1"
+      :no_parts => "each total needs at least one part"
+      :wrong_length_count(lengths, totals) =>
+        "there are {lengths} lengths for {totals} columns of totals"
+      :too_many_cells => "the detail would have more cells than any memory can hold"
     }
   }
 }

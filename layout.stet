@@ -1,0 +1,100 @@
+// Works out which fine cells belong to each total.
+
+import ./block { Block }
+import ./problem { Problem }
+
+// How many fine cells each total is divided into.
+pub type Parts =
+  // This many in a row, as for the 24 hours of a day.
+  | each(Int)
+  // A number for each column of totals, as for the hours of months that differ in length.
+  | lengths(List<Int>)
+  // This many rows and columns, as for a map.
+  | tiles(Int, Int)
+
+internal fn Parts.height(self) -> Int {
+  match self {
+    :each(_) | :lengths(_) => 1
+    :tiles(height, _) => height
+  }
+}
+
+// The width of the totals in this column.
+internal fn Parts.width(self, column: Int) -> Int {
+  match self {
+    :each(width) | :tiles(_, width) => width
+    :lengths(widths) => widths[column]
+  }
+}
+
+// A line of cells that's cut into spans. Span i is edges[i]..edges[i + 1].
+internal type Axis { internal readonly edges: List<Int> }
+  claim @edges.size >= 1 and @edges[0] == 0
+  claim every j in 0..@edges.size {
+    every i in 0..j { @edges[i] < @edges[j] }
+  }
+
+fn Axis.new(lengths: [Int]) -> Axis fails Problem {
+  claim if succeeds {
+    result.spans() == lengths.size
+      and every i in 0..lengths.size { result.edges[i + 1] == result.edges[i] + lengths[i] }
+  }
+
+  var edges: List<Int> = [0]
+  for at, length in lengths {
+    invariant edges.size == at + 1 and edges[0] == 0
+    invariant every i in 0..at { edges[i + 1] == edges[i] + lengths[i] }
+    invariant every j in 0..edges.size {
+      every i in 0..j { edges[i] < edges[j] }
+    }
+
+    if length < 1 { fail :no_parts }
+    edges.push(edges[at].checked_add(length) else fail :too_many_cells)
+  }
+
+  Axis { edges }
+}
+
+internal fn Axis.spans(self) -> Int { @edges.size - 1 }
+internal fn Axis.cells(self) -> Int { @edges[@edges.size - 1] }
+
+// The totals' blocks lie side by side, and cover the fine grid with no gap or overlap.
+internal data Layout { rows: Axis, columns: Axis }
+
+// Lays out a grid of totals that has this height and width.
+internal fn Layout.new(parts: Parts, height: Size, width: Size) -> Layout fails Problem {
+  claim if succeeds { result.follows(parts, height, width) }
+
+  if parts is :lengths(widths) and widths.size != width {
+    fail :wrong_length_count(widths.size, width)
+  }
+
+  rows = Axis.new(List.filled(height, parts.height()))
+  columns = Axis.new(List.filled_by(width, column => parts.width(column)))
+  if i128(rows.cells()) * columns.cells() > most_cells { fail :too_many_cells }
+  Layout { rows, columns }
+}
+
+// No list can be longer than this.
+const most_cells = 1 << 48
+
+// The fine cells of the total in this row and column.
+internal fn Layout.block(self, row: Int, column: Int) -> Block {
+  Block {
+    top: @rows.edges[row],
+    bottom: @rows.edges[row + 1],
+    left: @columns.edges[column],
+    right: @columns.edges[column + 1],
+  }
+}
+
+// Whether there's a block for each total, of the size that `parts` asks for.
+internal spec fn Layout.follows(self, parts: Parts, height: Int, width: Int) -> Bool {
+  @rows.spans() == height
+    and @columns.spans() == width
+    and (if parts is :lengths(widths) { widths.size == width })
+    and (every row in 0..height { @rows.edges[row + 1] - @rows.edges[row] == parts.height() })
+    and every column in 0..width {
+      @columns.edges[column + 1] - @columns.edges[column] == parts.width(column)
+    }
+}
