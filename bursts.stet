@@ -1,3 +1,34 @@
 // Splits coarse totals into realistically uneven detail, and keeps every total exactly.
 
 pub module
+
+import random
+import ./detail
+import ./grid
+import ./layout
+import ./limits as cell_limits
+import ./pattern as patterns
+import ./problem
+
+pub type Detail = detail.Detail
+pub type Grid = grid.Grid
+pub type Limits = cell_limits.Limits
+pub type Parts = layout.Parts
+pub type Pattern = patterns.Pattern
+pub type Position = problem.Position
+pub type Problem = problem.Problem
+
+// Divides each total among its fine cells. It takes one number from `rng` for each total, or none
+// if it fails.
+pub fn split(
+  totals: Grid,
+  parts: Parts,
+  edit rng: random.Rng,
+  pattern: Pattern = Pattern.mild(),
+  limits: Limits = :unlimited,
+) -> Detail fails Problem {
+  claim if succeeds { result.is_split_of(totals, parts, limits) }
+  claim if fails { identical(rng, old rng) }
+
+  Detail.new(totals, parts, edit rng, pattern, limits)
+}

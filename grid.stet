@@ -22,4 +22,12 @@ pub fn Grid.new(take rows: List<List<Int>>) -> Grid fails Problem {
 
 pub fn Grid.series(take values: List<Int>) -> Grid fails Problem { Grid.new([values]) }
 
+// For rows that are already known to make a grid.
+internal fn Grid.of_table(take rows: List<List<Int>>, width: Size) -> Grid {
+  proved require is_table(rows, rows.size, width)
+  proved require every row: Int, column: Int { value_at(rows, row, column) >= 0 }
+
+  Grid { rows, width }
+}
+
 pub fn Grid.height(self) -> Size { @rows.size }

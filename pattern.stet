@@ -11,10 +11,13 @@ pub type Pattern { empty_chance: F64, lopsidedness: F64 }
 // A pattern for when there's no sample. It's the same at every scale: a split leaves one side empty
 // with `empty_chance`, and the other splits have this lopsidedness on average. A few units often
 // land on one side by luck, so the chance is never taken to be less than 1 / amount.
-pub fn Pattern.guess(empty_chance: F64 = 0.0, lopsidedness: F64 = 0.25) -> Pattern fails Problem {
+pub fn Pattern.guess(empty_chance: F64, lopsidedness: F64) -> Pattern fails Problem {
   if not (0.0 <= empty_chance <= 1.0 and 0.0 <= lopsidedness <= 1.0) { fail :not_a_fraction }
   Pattern { empty_chance, lopsidedness }
 }
+
+// The guess that's used if the caller gives no pattern. It's uneven, but has few gaps.
+pub fn Pattern.mild() -> Pattern { Pattern { empty_chance: 0.0, lopsidedness: 0.25 } }
 
 // What a pattern expects of one split.
 internal type Odds { internal readonly empty_chance: F64, lopsidedness: F64 }

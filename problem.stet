@@ -6,6 +6,11 @@ pub type Problem =
   | no_parts
   | wrong_length_count(Int, Int)
   | too_many_cells
+  | negative_limit
+  // The limits should have had this many rows and columns.
+  | wrong_limits_size(Int, Int)
+  // The total at this position is more than the sum of its cells' limits.
+  | no_room(Position)
 
 pub data Position { row: Int, column: Int }
 
@@ -23,6 +28,9 @@ Problem is Shown {
       :wrong_length_count(lengths, totals) =>
         "there are {lengths} lengths for {totals} columns of totals"
       :too_many_cells => "the detail would have more cells than any memory can hold"
+      :negative_limit => "the limit is negative"
+      :wrong_limits_size(height, width) => "the limits must be a grid of {height} by {width} cells"
+      :no_room(at) => "the total at {at} is more than its cells' limits can hold"
     }
   }
 }

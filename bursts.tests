@@ -1,0 +1,83 @@
+fn hours_of(days: List<Int>, seed: Int) -> List<Int> {
+  var rng = random.new(seed)
+  split(Grid.series(days), :each(24), edit rng).cells.rows[0]
+}
+
+test "each day's hours add up to it" (days: List<Size>, seed: Int) {
+  expect hours_of(days.map(day => Int(day)), seed).chunks(24).map(day => day.sum())
+    == days.map(day => Int(day))
+}
+
+test "months of different lengths keep their totals" {
+  var rng = random.new(1)
+  detail =
+    split(Grid.series([9000, 0, 7000]), :lengths([744, 672, 744]), edit rng, limits: :each(40))
+  hours = detail.cells.rows[0]
+  expect hours.size == 2160 and hours.all(orders => 0 <= orders <= 40)
+  expect hours[..744].sum() == 9000 and hours[744..1416].sum() == 0 and hours[1416..].sum() == 7000
+}
+
+type Side = Int where 1 <= it <= 5
+
+// Makes up some cells and limits above them, so that the cells' totals are known to fit.
+test "a map whose totals fit keeps them, within its limits" (
+  height: Side,
+  width: Side,
+  slack: u8,
+  seed: Int,
+) {
+  var rng = random.new(seed)
+  truth =
+    List.filled_by(2 * height, _ => List.filled_by(3 * width, _ => rng.below(3) * rng.below(50)))
+  limits = truth.map(row => row.map(value => value + rng.below(Int(slack) + 1)))
+  totals = tile_sums(truth, height, width)
+  cells = split(
+    Grid.new(totals),
+    :tiles(height, width),
+    edit rng,
+    limits: :per_cell(Grid.new(limits)),
+  ).cells
+
+  expect tile_sums(cells.rows, height, width) == totals
+  for row, values in cells.rows {
+    for column, value in values { expect 0 <= value <= limits[row][column] }
+  }
+}
+
+fn tile_sums(cells: [List<Int>], height: Int, width: Int) -> List<List<Int>> {
+  var sums = List.filled(cells.size / height, List.filled(cells[0].size / width, 0))
+  for row, values in cells {
+    for column, value in values { sums[row / height][column / width] += value }
+  }
+
+  sums
+}
+
+test "the same random numbers give the same detail, and others don't" {
+  expect hours_of([500, 80], 1) == hours_of([500, 80], 1)
+  expect hours_of([500, 80], 1) != hours_of([500, 80], 2)
+}
+
+test "correcting one total leaves the others' detail alone" (first: u16, seed: Int) {
+  expect hours_of([first, 300], seed)[24..] == hours_of([0, 300], seed)[24..]
+}
+
+test "no totals give no detail" {
+  var rng = random.new(1)
+  expect split(Grid.new([]), :tiles(2, 2), edit rng).cells.rows.is_empty()
+  expect hours_of([], 1).is_empty()
+}
+
+test "a total that doesn't fit is refused by its position" {
+  var rng = random.new(1)
+  expect split(Grid.series([48, 49]), :each(24), edit rng, limits: :each(2)) fails :no_room(
+    Position { row: 0, column: 1 }
+  )
+}
+
+test "limits that make no sense are refused" {
+  var rng = random.new(1)
+  totals = Grid.series([0, 0])
+  expect split(totals, :each(3), edit rng, limits: :each(-1)) fails :negative_limit
+  expect split(totals, :each(3), edit rng, limits: :per_cell(totals)) fails :wrong_limits_size(1, 6)
+}

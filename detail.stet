@@ -1,0 +1,159 @@
+// Divides a whole grid of totals.
+
+import random
+import ./block { is_table, sum_in, sum_is_local, value_at }
+import ./cascade { divide }
+import ./grid { Grid }
+import ./layout { Layout, Parts }
+import ./limits { Limits }
+import ./pattern { Pattern }
+import ./problem { Position, Problem }
+
+// Some totals, and the fine cells that they were divided into.
+pub type Detail { pub readonly totals: Grid, pub readonly cells: Grid, layout: Layout }
+  claim @layout.rows.spans() == @totals.height() and @layout.columns.spans() == @totals.width
+  claim @layout.rows.cells() == @cells.height() and @layout.columns.cells() == @cells.width
+  // Each total is exactly the sum of its cells.
+  claim every row in 0..@totals.height() {
+    every column in 0..@totals.width {
+      sum_in(@cells.rows, @layout.block(row, column)) == @totals.rows[row][column]
+    }
+  }
+
+internal fn Detail.new(
+  take totals: Grid,
+  parts: Parts,
+  edit rng: random.Rng,
+  pattern: Pattern,
+  limits: Limits,
+) -> Detail fails Problem {
+  claim if succeeds { result.is_split_of(old totals, parts, limits) }
+  claim if fails { identical(rng, old rng) }
+
+  layout = Layout.new(parts, totals.height(), totals.width)
+  cell_limits = limits.for_cells(layout.rows.cells(), layout.columns.cells())
+  cells = divide_all(totals, layout, cell_limits, pattern, edit rng)
+  Detail { totals, cells, layout }
+}
+
+// Whether the detail has these totals, in blocks of the size that `parts` asks for, with no cell
+// negative or above its limit.
+internal spec fn Detail.is_split_of(self, totals: Grid, parts: Parts, limits: Limits) -> Bool {
+  @totals.rows == totals.rows
+    and @layout.follows(parts, totals.height(), totals.width)
+    and every row in 0..@cells.height() {
+      every column in 0..@cells.width {
+        0 <= value_at(@cells.rows, row, column) <= limits.at(row, column)
+      }
+    }
+}
+
+fn divide_all(
+  totals: Grid,
+  layout: Layout,
+  limits: Grid,
+  pattern: Pattern,
+  edit rng: random.Rng,
+) -> Grid fails Problem {
+  proved require layout.rows.spans() == totals.height() and layout.columns.spans() == totals.width
+  proved require layout.rows.cells() == limits.height() and layout.columns.cells() == limits.width
+
+  // Totals that fit are never refused.
+  claim succeeds == all_fit(totals, layout, limits)
+  claim if fails { identical(rng, old rng) }
+  claim if succeeds {
+    result.height() == limits.height() and result.width == limits.width
+  }
+
+  claim if succeeds { is_within_limits(result.rows, limits) }
+  claim if succeeds {
+    keeps_totals(result.rows, totals, layout, totals.height(), 0)
+  }
+
+  check_room(totals, layout, limits)
+  var cells = List.filled(limits.height(), List.filled(limits.width, 0))
+  for row in 0..totals.height() {
+    invariant is_table(cells, limits.height(), limits.width) and is_within_limits(cells, limits)
+    invariant keeps_totals(cells, totals, layout, row, 0)
+    invariant every r: Int, c: Int {
+      if r >= layout.rows.edges[row] { value_at(cells, r, c) == 0 }
+    }
+
+    for column in 0..totals.width {
+      invariant is_table(cells, limits.height(), limits.width) and is_within_limits(cells, limits)
+      invariant keeps_totals(cells, totals, layout, row, column)
+      invariant every r: Int, c: Int {
+        if r >= layout.rows.edges[row + 1]
+            or (r >= layout.rows.edges[row] and c >= layout.columns.edges[column]) {
+          value_at(cells, r, c) == 0
+        }
+      }
+
+      // Each total takes one random number, so correcting a total doesn't change the others' cells.
+      spec before = cells
+      divide(
+        edit cells,
+        layout.block(row, column),
+        totals.rows[row][column],
+        limits,
+        pattern,
+        rng.next(),
+      )
+      prove every r in 0..totals.height() {
+        every c in 0..totals.width {
+          if r != row or c != column {
+            sum_in(cells, layout.block(r, c)) == sum_in(before, layout.block(r, c))
+          }
+        }
+      } by {
+        sum_is_local(cells, before, layout.block(r, c))
+      }
+    }
+  }
+
+  Grid.of_table(cells, limits.width)
+}
+
+fn check_room(totals: Grid, layout: Layout, limits: Grid) fails Problem {
+  proved require layout.rows.spans() == totals.height() and layout.columns.spans() == totals.width
+  claim succeeds == all_fit(totals, layout, limits)
+
+  for row in 0..totals.height() {
+    for column in 0..totals.width {
+      if totals.rows[row][column] > layout.block(row, column).sum(limits.rows) {
+        fail :no_room(Position { row, column })
+      }
+    }
+  }
+}
+
+spec fn all_fit(totals: Grid, layout: Layout, limits: Grid) -> Bool {
+  every row in 0..totals.height() {
+    every column in 0..totals.width {
+      totals.rows[row][column] <= sum_in(limits.rows, layout.block(row, column))
+    }
+  }
+}
+
+spec fn is_within_limits(cells: [List<Int>], limits: Grid) -> Bool {
+  every row: Int, column: Int {
+    0 <= value_at(cells, row, column) <= value_at(limits.rows, row, column)
+  }
+}
+
+// Whether the cells add up to each total that comes before this row and column, in reading order.
+spec fn keeps_totals(
+  cells: [List<Int>],
+  totals: Grid,
+  layout: Layout,
+  row: Int,
+  column: Int,
+) -> Bool {
+  every r in 0..totals.height() {
+    every c in 0..totals.width {
+      if r < row or (r == row and c < column) {
+        sum_in(cells, layout.block(r, c)) == totals.rows[r][c]
+      }
+    }
+  }
+}
