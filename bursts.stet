@@ -17,6 +17,7 @@ pub type Parts = layout.Parts
 pub type Pattern = patterns.Pattern
 pub type Position = problem.Position
 pub type Problem = problem.Problem
+pub type Unevenness = patterns.Unevenness
 
 // Divides each total among its fine cells. It takes one number from `rng` for each total, or none
 // if it fails.

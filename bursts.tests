@@ -81,3 +81,23 @@ test "limits that make no sense are refused" {
   expect split(totals, :each(3), edit rng, limits: :each(-1)) fails :negative_limit
   expect split(totals, :each(3), edit rng, limits: :per_cell(totals)) fails :wrong_limits_size(1, 6)
 }
+
+test "an even sample gives even detail" (seed: Int) {
+  var rng = random.new(seed)
+  pattern = Pattern.learn(Grid.series(List.filled(48, 7)), :each(24))
+  expect split(Grid.series([2400]), :each(24), edit rng, pattern).cells.rows
+    == [List.filled(24, 100)]
+}
+
+test "a sample of lone spikes gives lone spikes, unless limits forbid them" (seed: Int) {
+  var rng = random.new(seed)
+  pattern = Pattern.learn(
+    Grid.series(List.filled_by(240, hour => if hour % 24 == 5 { 50 } else { 0 })),
+    :each(24),
+  )
+  totals = Grid.series([100])
+  expect split(totals, :each(24), edit rng, pattern).cells.rows[0].has(100)
+
+  limited = split(totals, :each(24), edit rng, pattern, :each(30)).cells.rows[0]
+  expect limited.sum() == 100 and limited.all(value => value <= 30)
+}

@@ -27,6 +27,13 @@ internal fn Parts.width(self, column: Int) -> Int {
   }
 }
 
+// The block of a typical total, in the top left corner. If the lengths differ, it has their median.
+internal fn Parts.typical_block(self) -> Block fails Problem {
+  widths: List<Int> = if self is :lengths(lengths) { lengths.sorted() } else { [@width(0)] }
+  if @height() < 1 or widths.is_empty() or widths[0] < 1 { fail :no_parts }
+  Block { top: 0, bottom: @height(), left: 0, right: widths[widths.size / 2] }
+}
+
 // A line of cells that's cut into spans. Span i is edges[i]..edges[i + 1].
 internal type Axis { internal readonly edges: List<Int> }
   claim @edges.size >= 1 and @edges[0] == 0

@@ -4,30 +4,98 @@
 // its fair share that the losing side gives up, so 0 is an even split and 1 leaves that side empty.
 
 import random
+import ./grid { Grid }
+import ./layout { Parts }
+import ./limits { Limits }
 import ./problem { Problem }
+import ./survey { Scale, level_of, survey }
 
-pub type Pattern { empty_chance: F64, lopsidedness: F64 }
+pub type Pattern { source: Source }
+
+type Source = guessed(Guess) | learned(Frozen<List<Scale>>)
+data Guess { empty_chance: F64, lopsidedness: F64 }
+
+// Learns from a sample whose cells are the size of the fine cells that you want, and in the same
+// unit. It's cut into totals by `parts`, from its first cell. Cells whose limit is 0 are left out,
+// which suits closed hours and missing readings. The other limits make no difference.
+pub fn Pattern.learn(sample: Grid, parts: Parts, limits: Limits = :unlimited) -> Pattern
+    fails Problem {
+  scales = survey(sample, limits.for_cells(sample.height(), sample.width), parts.typical_block())
+  if scales.is_empty() { fail :nothing_to_learn }
+  Pattern { source: :learned(Frozen.of(scales)) }
+}
 
 // A pattern for when there's no sample. It's the same at every scale: a split leaves one side empty
 // with `empty_chance`, and the other splits have this lopsidedness on average. A few units often
 // land on one side by luck, so the chance is never taken to be less than 1 / amount.
 pub fn Pattern.guess(empty_chance: F64, lopsidedness: F64) -> Pattern fails Problem {
   if not (0.0 <= empty_chance <= 1.0 and 0.0 <= lopsidedness <= 1.0) { fail :not_a_fraction }
-  Pattern { empty_chance, lopsidedness }
+  Pattern { source: :guessed(Guess { empty_chance, lopsidedness }) }
 }
 
 // The guess that's used if the caller gives no pattern. It's uneven, but has few gaps.
-pub fn Pattern.mild() -> Pattern { Pattern { empty_chance: 0.0, lopsidedness: 0.25 } }
+pub fn Pattern.mild() -> Pattern {
+  Pattern { source: :guessed(Guess { empty_chance: 0.0, lopsidedness: 0.25 }) }
+}
+
+// What a sample showed about its splits of 2 or more at one scale.
+pub data Unevenness {
+  // The blocks that were split have at most this many open cells, and more than half as many.
+  cells: Int,
+  splits: Int,
+  // The fraction of the splits that left one side empty.
+  empty_fraction: F64,
+  // The mean lopsidedness of the other splits, if there were any.
+  lopsidedness: F64?,
+}
+
+// Sums up what was learned, finest scale first. The list is empty for a guess.
+pub fn Pattern.unevenness(self) -> List<Unevenness> {
+  :learned(scales) = @source else return []
+  scales.value.map(scale => {
+    seen = scale.all()
+    Unevenness {
+      cells: 1 << scale.level,
+      splits: seen.splits,
+      empty_fraction: seen.empty_fraction(),
+      lopsidedness: if seen.shared.is_empty() {
+        none
+      } else {
+        seen.shared.sum() / F64(seen.shared.size)
+      },
+    }
+  })
+}
 
 // What a pattern expects of one split.
-internal type Odds { internal readonly empty_chance: F64, lopsidedness: F64 }
+internal type Odds { internal readonly empty_chance: F64, lopsidedness: Lopsidedness }
 
-internal fn Pattern.odds(self, amount: Int) -> Odds {
-  Odds { empty_chance: max(@empty_chance, 1.0 / F64(amount)), lopsidedness: @lopsidedness }
+type Lopsidedness = averaging(F64) | one_of([F64])
+
+// A scale that the sample lacks is taken to be like the nearest one that it has.
+internal fn Pattern.odds(self, open_cells: Int, amount: Int) -> Odds {
+  match @source {
+    :guessed(guess) => Odds {
+      empty_chance: max(guess.empty_chance, 1.0 / F64(amount)),
+      lopsidedness: :averaging(guess.lopsidedness),
+    }
+    :learned(scales) => {
+      level = level_of(open_cells)
+      nearest = scales.value.min_by(scale => (scale.level - level).abs())
+        else panic("a learned pattern has a scale")
+
+      seen = nearest.near(F64(amount))
+      Odds { empty_chance: seen.empty_fraction(), lopsidedness: :one_of(seen.shared) }
+    }
+  }
 }
 
 // Draws the lopsidedness of a split that leaves neither side empty.
 internal fn Odds.draw_lopsidedness(self, edit rng: random.Rng) -> F64 {
-  // This is the distribution Beta(1, b) that has the wanted mean.
-  1.0 - rng.float().pow(@lopsidedness / (1.0 - @lopsidedness))
+  match @lopsidedness {
+    // This is the distribution Beta(1, b) that has the wanted mean.
+    :averaging(mean) => 1.0 - rng.float().pow(mean / (1.0 - mean))
+    // If the sample always left a side empty and the limits forbid it, come as close as they allow.
+    :one_of(seen) => rng.choice(seen) else 1.0
+  }
 }

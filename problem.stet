@@ -11,6 +11,7 @@ pub type Problem =
   | wrong_limits_size(Int, Int)
   // The total at this position is more than the sum of its cells' limits.
   | no_room(Position)
+  | nothing_to_learn
 
 pub data Position { row: Int, column: Int }
 
@@ -31,6 +32,8 @@ Problem is Shown {
       :negative_limit => "the limit is negative"
       :wrong_limits_size(height, width) => "the limits must be a grid of {height} by {width} cells"
       :no_room(at) => "the total at {at} is more than its cells' limits can hold"
+      :nothing_to_learn =>
+        "the sample has no split of 2 or more between two open sides to learn from"
     }
   }
 }

@@ -2,6 +2,7 @@
 
 import random
 import ./pattern { Odds, Pattern }
+import ./survey { fair_share }
 
 // An open cell is one whose limit isn't 0, and the room is the sum of the cells' limits.
 internal data Side { open_cells: Int, room: i128 }
@@ -24,8 +25,8 @@ internal fn choose_share(
   most = Int(min(i128(amount), first.room))
   if least == most { return least }
 
-  odds = pattern.odds(amount)
-  fair = F64(amount) * fair_fraction(first.open_cells, second.open_cells)
+  odds = pattern.odds(first.open_cells + second.open_cells, amount)
+  fair = fair_share(F64(amount), first.open_cells, second.open_cells)
   var share = draw_share(amount, fair, odds, edit rng)
 
   // A redraw never empties a side. If it could, a side with low limits would be left empty far more
@@ -37,10 +38,6 @@ internal fn choose_share(
 
   // So few splits fit that the draws found none. This is the one that's nearest to the last draw.
   share.clamp(least, most)
-}
-
-internal fn fair_fraction(first_cells: Int, second_cells: Int) -> F64 {
-  F64(first_cells) / (F64(first_cells) + F64(second_cells))
 }
 
 // Draws the first side's share, with no thought for limits. On average it's the fair share.

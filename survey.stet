@@ -1,0 +1,117 @@
+// Finds out how a sample splits, by halving its blocks just as the cascade would.
+
+import ./block { Block }
+import ./grid { Grid }
+
+// The splits that a sample has at one level, in order of their amounts.
+internal type Scale {
+  internal readonly level: Int,
+  amounts: List<F64>,
+  // The lopsidedness of each split that left neither side empty.
+  shared: List<F64>,
+  // shared_before[i] is how many of the first i splits are in `shared`.
+  shared_before: List<Int>,
+}
+
+// Level 1 splits blocks of 2 open cells, level 2 those of 3 or 4, level 3 those of 5 to 8, and so
+// on.
+internal fn level_of(open_cells: Int) -> Int { (open_cells - 1).bit_width() }
+
+// The first side's part of an amount that's spread evenly over the open cells of both.
+internal fn fair_share(amount: F64, first_cells: Int, second_cells: Int) -> F64 {
+  amount * F64(first_cells) / F64(first_cells + second_cells)
+}
+
+// A split's lopsidedness is none if it left one side empty.
+data Split { amount: F64, lopsidedness: F64? }
+data Content { amount: i128, open_cells: Int }
+
+// Cuts the sample into blocks like `tile`, which are smaller at its edges. Returns a Scale for each
+// level that has a split, finest first.
+internal fn survey(sample: Grid, limits: Grid, tile: Block) -> List<Scale> {
+  var levels = List<List<Split>>()
+  for top in 0..sample.height() by tile.bottom {
+    for left in 0..sample.width by tile.right {
+      bottom = top + min(tile.bottom, sample.height() - top)
+      right = left + min(tile.right, sample.width - left)
+      _ = observe(Block { top, bottom, left, right }, sample, limits, edit levels)
+    }
+  }
+
+  var scales = List<Scale>()
+  for level, splits in take levels {
+    if not splits.is_empty() { scales.push(Scale.new(level, splits)) }
+  }
+
+  scales
+}
+
+// Adds the splits inside a block to `levels`, and returns what its open cells hold.
+fn observe(block: Block, sample: Grid, limits: Grid, edit levels: List<List<Split>>) -> Content {
+  decreases (block.bottom - block.top) + (block.right - block.left)
+
+  (first_half, second_half) = block.halves() else {
+    if limits.rows[block.top][block.left] == 0 { return Content { amount: 0, open_cells: 0 } }
+    return Content { amount: sample.rows[block.top][block.left], open_cells: 1 }
+  }
+
+  // allow(deep-input): Each call halves a side, so the depth is the logarithm of the cell count.
+  first = observe(first_half, sample, limits, edit levels)
+  second = observe(second_half, sample, limits, edit levels)
+  whole = Content {
+    amount: first.amount + second.amount,
+    open_cells: first.open_cells + second.open_cells,
+  }
+
+  // An amount of 1, or a closed side, forces one side to be empty, and so says nothing about
+  // bursts.
+  if whole.amount >= 2 and first.open_cells > 0 and second.open_cells > 0 {
+    level = level_of(whole.open_cells)
+    levels.grow_to(level + 1, [])
+    levels[level].push(Split {
+      amount: F64(whole.amount),
+      lopsidedness: lopsidedness_of(first, second),
+    })
+  }
+
+  whole
+}
+
+fn lopsidedness_of(first: Content, second: Content) -> F64? {
+  if first.amount == 0 or second.amount == 0 { return none }
+  amount = F64(first.amount + second.amount)
+  first_kept = F64(first.amount) / fair_share(amount, first.open_cells, second.open_cells)
+  second_kept = F64(second.amount) / fair_share(amount, second.open_cells, first.open_cells)
+  1.0 - min(first_kept, second_kept)
+}
+
+fn Scale.new(level: Int, take splits: List<Split>) -> Scale {
+  splits.sort_by(split => split.amount)
+  var shared = List<F64>(), shared_before: List<Int> = [0]
+  for split in splits {
+    if split.lopsidedness is some(lopsidedness) { shared.push(lopsidedness) }
+    shared_before.push(shared.size)
+  }
+
+  Scale { level, amounts: splits.map(split => split.amount), shared, shared_before }
+}
+
+// Some of a scale's splits: how many, and the lopsidedness of those that left neither side empty.
+internal data Seen { splits: Int, shared: [F64] }
+
+internal fn Seen.empty_fraction(self) -> F64 { F64(@splits - @shared.size) / F64(@splits) }
+
+internal fn Scale.all(self) -> Seen { Seen { splits: @amounts.size, shared: @shared } }
+
+// Fewer neighbors would repeat the sample's accidents, and more would mix drizzle with storms.
+const neighbors = 30
+
+// The splits whose amounts are nearest to this one in rank, including all that equal it. A small
+// amount leaves a side empty far more often than a large one, so they can't be pooled.
+internal fn Scale.near(self, amount: F64) -> Seen {
+  below = @amounts.partition_point(seen => seen < amount)
+  through = @amounts.partition_point(seen => seen <= amount)
+  splits = min(max(through - below, neighbors), @amounts.size)
+  start = ((below + through - splits) / 2).clamp(0, @amounts.size - splits)
+  Seen { splits, shared: @shared[@shared_before[start]..@shared_before[start + splits]] }
+}
