@@ -3,6 +3,7 @@
 pub module
 
 import random
+import ./burstiness
 import ./detail
 import ./grid
 import ./layout
@@ -10,6 +11,8 @@ import ./limits as cell_limits
 import ./pattern as patterns
 import ./problem
 
+pub type Burstiness = burstiness.Burstiness
+pub type Comparison = burstiness.Comparison
 pub type Detail = detail.Detail
 pub type Grid = grid.Grid
 pub type Limits = cell_limits.Limits

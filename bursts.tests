@@ -101,3 +101,26 @@ test "a sample of lone spikes gives lone spikes, unless limits forbid them" (see
   limited = split(totals, :each(24), edit rng, pattern, :each(30)).cells.rows[0]
   expect limited.sum() == 100 and limited.all(value => value <= 30)
 }
+
+test "the comparison has each scale, and the sample wherever it's large enough" {
+  var rng = random.new(1)
+  pattern = Pattern.learn(Grid.series([4, 0, 0, 4, 0, 4, 4, 0]), :each(24))
+  scales = split(Grid.series([0, 48]), :each(24), edit rng, pattern).comparison()
+  half_empty = Burstiness { empty_fraction: 0.5, variation: 1.0, peak: 2.0 }
+  expect scales.map(scale => scale.width) == [24, 12, 6, 3, 2, 1]
+  expect scales.map(scale => scale.sample is none) == [true, true, false, false, false, false]
+  expect scales[0].detail == half_empty and scales[5].sample == half_empty
+}
+
+test "a map with no sample is still measured at each scale" {
+  var rng = random.new(1)
+  scales = split(Grid.new([[5, 9]]), :tiles(4, 2), edit rng).comparison()
+  expect scales.map(scale => (scale.height, scale.width)) == [(4, 2), (2, 2), (2, 1), (1, 1)]
+  expect scales.all(scale => scale.sample is none)
+}
+
+test "no totals have nothing to compare" {
+  var rng = random.new(1)
+  parts: Parts = each(:each(24), :lengths([]))
+  expect split(Grid.series([]), parts, edit rng).comparison().is_empty()
+}

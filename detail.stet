@@ -2,6 +2,7 @@
 
 import random
 import ./block { is_table, sum_in, sum_is_local, value_at }
+import ./burstiness { Comparison, compare }
 import ./cascade { divide }
 import ./grid { Grid }
 import ./layout { Layout, Parts }
@@ -10,7 +11,13 @@ import ./pattern { Pattern }
 import ./problem { Position, Problem }
 
 // Some totals, and the fine cells that they were divided into.
-pub type Detail { pub readonly totals: Grid, pub readonly cells: Grid, layout: Layout }
+pub type Detail {
+  pub readonly totals: Grid,
+  pub readonly cells: Grid,
+  layout: Layout,
+  parts: Parts,
+  pattern: Pattern,
+}
   claim @layout.rows.spans() == @totals.height() and @layout.columns.spans() == @totals.width
   claim @layout.rows.cells() == @cells.height() and @layout.columns.cells() == @cells.width
   // Each total is exactly the sum of its cells.
@@ -33,7 +40,14 @@ internal fn Detail.new(
   layout = Layout.new(parts, totals.height(), totals.width)
   cell_limits = limits.for_cells(layout.rows.cells(), layout.columns.cells())
   cells = divide_all(totals, layout, cell_limits, pattern, edit rng)
-  Detail { totals, cells, layout }
+  Detail { totals, cells, layout, parts, pattern }
+}
+
+// Compares the burstiness of the cells with that of the pattern's sample, at each scale from one
+// total down to one cell. The list is empty if there are no totals.
+pub fn Detail.comparison(self) -> List<Comparison> {
+  tile = @parts.typical_block() else return []
+  compare(@cells, @pattern.sample?.value, tile)
 }
 
 // Whether the detail has these totals, in blocks of the size that `parts` asks for, with no cell

@@ -28,9 +28,10 @@ internal fn Parts.width(self, column: Int) -> Int {
 }
 
 // The block of a typical total, in the top left corner. If the lengths differ, it has their median.
-internal fn Parts.typical_block(self) -> Block fails Problem {
+// It's none unless there's a total, and each has a part.
+internal fn Parts.typical_block(self) -> Block? {
   widths: List<Int> = if self is :lengths(lengths) { lengths.sorted() } else { [@width(0)] }
-  if @height() < 1 or widths.is_empty() or widths[0] < 1 { fail :no_parts }
+  if @height() < 1 or widths.is_empty() or widths[0] < 1 { return none }
   Block { top: 0, bottom: @height(), left: 0, right: widths[widths.size / 2] }
 }
 

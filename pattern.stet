@@ -10,19 +10,21 @@ import ./limits { Limits }
 import ./problem { Problem }
 import ./survey { Scale, level_of, survey }
 
-pub type Pattern { source: Source }
+// The sample is kept for comparisons. Copying a pattern copies neither it nor the scales.
+pub type Pattern { source: Source, internal readonly sample: Frozen<Grid>? = none }
 
 type Source = guessed(Guess) | learned(Frozen<List<Scale>>)
 data Guess { empty_chance: F64, lopsidedness: F64 }
 
 // Learns from a sample whose cells are the size of the fine cells that you want, and in the same
 // unit. It's cut into totals by `parts`, from its first cell. Cells whose limit is 0 are left out,
-// which suits closed hours and missing readings. The other limits make no difference.
+// so that closed hours aren't taken for bursts. The other limits make no difference.
 pub fn Pattern.learn(sample: Grid, parts: Parts, limits: Limits = :unlimited) -> Pattern
     fails Problem {
-  scales = survey(sample, limits.for_cells(sample.height(), sample.width), parts.typical_block())
+  tile = parts.typical_block() else fail :no_parts
+  scales = survey(sample, limits.for_cells(sample.height(), sample.width), tile)
   if scales.is_empty() { fail :nothing_to_learn }
-  Pattern { source: :learned(Frozen.of(scales)) }
+  Pattern { source: :learned(Frozen.of(scales)), sample: Frozen.of(sample) }
 }
 
 // A pattern for when there's no sample. It's the same at every scale: a split leaves one side empty
