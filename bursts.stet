@@ -3,6 +3,7 @@
 pub module
 
 import random
+import ./block
 import ./burstiness
 import ./detail
 import ./grid
@@ -11,6 +12,7 @@ import ./limits as cell_limits
 import ./pattern as patterns
 import ./problem
 
+pub type Block = block.Block
 pub type Burstiness = burstiness.Burstiness
 pub type Comparison = burstiness.Comparison
 pub type Detail = detail.Detail

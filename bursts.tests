@@ -124,3 +124,48 @@ test "no totals have nothing to compare" {
   parts: Parts = each(:each(24), :lengths([]))
   expect split(Grid.series([]), parts, edit rng).comparison().is_empty()
 }
+
+test "refining hours into minutes and seconds keeps every coarser value" (day: u32, seed: Int) {
+  var rng = random.new(seed)
+  hours = split(Grid.series([70, day]), :each(24), edit rng)
+  minutes = hours.refine(Block { left: 22, right: 48 }, :each(60), edit rng)
+  seconds = minutes.refine(Block { left: 120, right: 180 }, :each(60), edit rng)
+  expect hours.cells.rows[0] == hours_of([70, day], seed)
+  expect tile_sums(minutes.cells.rows, 1, 60)[0] == hours.cells.rows[0][22..]
+  expect tile_sums(seconds.cells.rows, 1, 60)[0] == minutes.cells.rows[0][120..180]
+}
+
+test "a corner of a map can be refined, within limits of its own" {
+  var rng = random.new(1)
+  map = split(Grid.new([[10, 20], [30, 40]]), :tiles(2, 2), edit rng, limits: :each(12))
+  corner = Block { top: 1, bottom: 4, left: 2, right: 4 }
+  closer = map.refine(corner, :tiles(3, 2), edit rng, limits: :each(2)).cells.rows
+  expect tile_sums(closer, 3, 2) == map.cells.rows[1..].map(row => copy row[2..])
+  expect closer.all(row => row.all(value => value <= 2))
+  expect map.refine(corner, :tiles(1, 2), edit rng, limits: :each(2)) fails :no_room(_)
+}
+
+test "refining carries on with the finest scale, unless it's given a pattern" {
+  var rng = random.new(1)
+  evenly_in_pairs = Pattern.learn(Grid.series([5, 5, 0, 0]), :each(4))
+  detail = split(Grid.series([80]), :each(1), edit rng, evenly_in_pairs)
+  cell = Block { left: 0, right: 1 }
+  finer = detail.refine(cell, :each(4), edit rng)
+  expect finer.cells.rows[0] == [20, 20, 20, 20]
+  expect finer.comparison().all(scale => scale.sample is none)
+  expect detail.refine(cell, :each(4), edit rng, evenly_in_pairs).cells.rows[0].sorted()
+    == [0, 0, 40, 40]
+}
+
+test "a part has to be inside the detail" {
+  var rng = random.new(1)
+  detail = split(Grid.series([5]), :each(4), edit rng)
+  part = each(
+    Block { left: -1, right: 2 },
+    Block { left: 2, right: 5 },
+    Block { left: 2, right: 2 },
+    Block { bottom: 2, left: 0, right: 1 },
+  )
+
+  expect detail.refine(part, :each(2), edit rng) fails :no_such_part
+}

@@ -1,7 +1,7 @@
 // Divides a whole grid of totals.
 
 import random
-import ./block { is_table, sum_in, sum_is_local, value_at }
+import ./block { Block, is_table, sum_in, sum_is_local, value_at }
 import ./burstiness { Comparison, compare }
 import ./cascade { divide }
 import ./grid { Grid }
@@ -43,6 +43,24 @@ internal fn Detail.new(
   Detail { totals, cells, layout, parts, pattern }
 }
 
+// Divides the cells in `part` further, as a new Detail whose totals are those cells. The limits are
+// for the new cells. With no pattern, it carries on with the finest scale of this detail's.
+pub fn Detail.refine(
+  self,
+  part: Block,
+  parts: Parts,
+  edit rng: random.Rng,
+  pattern: Pattern? = none,
+  limits: Limits = :unlimited,
+) -> Detail fails Problem {
+  claim if succeeds { result.totals.is_part_of(@cells, part) }
+  claim if succeeds { result.is_split_of(result.totals, parts, limits) }
+  claim if fails { identical(rng, old rng) }
+
+  if not part.is_within(@cells.height(), @cells.width) { fail :no_such_part }
+  Detail.new(@cells.part(part), parts, edit rng, pattern else @pattern.below_one_cell(), limits)
+}
+
 // Compares the burstiness of the cells with that of the pattern's sample, at each scale from one
 // total down to one cell. The list is empty if there are no totals.
 pub fn Detail.comparison(self) -> List<Comparison> {
@@ -53,7 +71,7 @@ pub fn Detail.comparison(self) -> List<Comparison> {
 // Whether the detail has these totals, in blocks of the size that `parts` asks for, with no cell
 // negative or above its limit.
 internal spec fn Detail.is_split_of(self, totals: Grid, parts: Parts, limits: Limits) -> Bool {
-  @totals.rows == totals.rows
+  identical(@totals, totals)
     and @layout.follows(parts, totals.height(), totals.width)
     and every row in 0..@cells.height() {
       every column in 0..@cells.width {

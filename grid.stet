@@ -1,4 +1,4 @@
-import ./block { is_table, value_at }
+import ./block { Block, is_table, value_at }
 import ./problem { Position, Problem }
 
 // A rectangle of whole numbers, none of them negative. A series over time is a grid with one row.
@@ -31,3 +31,25 @@ internal fn Grid.of_table(take rows: List<List<Int>>, width: Size) -> Grid {
 }
 
 pub fn Grid.height(self) -> Size { @rows.size }
+
+// Returns a copy of a block's cells.
+internal fn Grid.part(self, block: Block) -> Grid {
+  proved require block.is_within(@height(), @width)
+  claim result.is_part_of(self, block)
+
+  rows = List.filled_by(
+    block.bottom - block.top,
+    row => copy @rows[block.top + row][block.left..block.right],
+  )
+  Grid { rows, width: block.right - block.left }
+}
+
+internal spec fn Grid.is_part_of(self, whole: Grid, block: Block) -> Bool {
+  @height() == block.bottom - block.top
+    and @width == block.right - block.left
+    and every row in 0..@height() {
+      every column in 0..@width {
+        value_at(@rows, row, column) == value_at(whole.rows, block.top + row, block.left + column)
+      }
+    }
+}

@@ -40,6 +40,12 @@ pub fn Pattern.mild() -> Pattern {
   Pattern { source: :guessed(Guess { empty_chance: 0.0, lopsidedness: 0.25 }) }
 }
 
+// The pattern to use inside one of the sample's cells, where the finest scale is the best guide.
+internal fn Pattern.below_one_cell(self) -> Pattern {
+  :learned(scales) = @source else return self
+  Pattern { source: :learned(Frozen.of(copy scales.value[..1])) }
+}
+
 // What a sample showed about its splits of 2 or more at one scale.
 pub data Unevenness {
   // The blocks that were split have at most this many open cells, and more than half as many.

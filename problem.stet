@@ -12,6 +12,7 @@ pub type Problem =
   // The total at this position is more than the sum of its cells' limits.
   | no_room(Position)
   | nothing_to_learn
+  | no_such_part
 
 pub data Position { row: Int, column: Int }
 
@@ -34,6 +35,7 @@ Problem is Shown {
       :no_room(at) => "the total at {at} is more than its cells' limits can hold"
       :nothing_to_learn =>
         "the sample has no split of 2 or more between two open sides to learn from"
+      :no_such_part => "the part is empty, or isn't inside the detail"
     }
   }
 }
