@@ -48,7 +48,7 @@ internal fn Pattern.below_one_cell(self) -> Pattern {
 
 // What a sample showed about its splits of 2 or more at one scale.
 pub data Unevenness {
-  // The blocks that were split have at most this many open cells, and more than half as many.
+  // The open cells in the largest block that was split at this scale.
   cells: Int,
   splits: Int,
   // The fraction of the splits that left one side empty.
@@ -63,7 +63,7 @@ pub fn Pattern.unevenness(self) -> List<Unevenness> {
   scales.value.map(scale => {
     seen = scale.all()
     Unevenness {
-      cells: 1 << scale.level,
+      cells: scale.cells,
       splits: seen.splits,
       empty_fraction: seen.empty_fraction(),
       lopsidedness: if seen.shared.is_empty() {

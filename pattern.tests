@@ -22,7 +22,7 @@ test "closed hours aren't mistaken for bursts" {
   limits: Limits = :per_cell(Grid.series([0, 0, 0, 9, 9, 9, 0, 0]))
   scales = Pattern.learn(Grid.series([0, 7, 0, 5, 5, 5, 0, 0]), :each(8), limits).unevenness()
   expect scales.map(scale => (scale.cells, scale.empty_fraction, scale.lopsidedness))
-    == [(2, 0.0, some(0.0)), (4, 0.0, some(0.0))]
+    == [(2, 0.0, some(0.0)), (3, 0.0, some(0.0))]
 }
 
 test "small and large amounts are learned apart" {

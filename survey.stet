@@ -6,6 +6,8 @@ import ./grid { Grid }
 // The splits that a sample has at one level, in order of their amounts.
 internal type Scale {
   internal readonly level: Int,
+  // The open cells in the largest block that was split.
+  internal readonly cells: Int,
   amounts: List<F64>,
   // The lopsidedness of each split that left neither side empty.
   shared: List<F64>,
@@ -23,7 +25,7 @@ internal fn fair_share(amount: F64, first_cells: Int, second_cells: Int) -> F64 
 }
 
 // A split's lopsidedness is none if it left one side empty.
-data Split { amount: F64, lopsidedness: F64? }
+data Split { open_cells: Int, amount: F64, lopsidedness: F64? }
 data Content { amount: i128, open_cells: Int }
 
 // Cuts the sample into blocks like `tile`, which are smaller at its edges. Returns a Scale for each
@@ -69,6 +71,7 @@ fn observe(block: Block, sample: Grid, limits: Grid, edit levels: List<List<Spli
     level = level_of(whole.open_cells)
     levels.grow_to(level + 1, [])
     levels[level].push(Split {
+      open_cells: whole.open_cells,
       amount: F64(whole.amount),
       lopsidedness: lopsidedness_of(first, second),
     })
@@ -87,13 +90,14 @@ fn lopsidedness_of(first: Content, second: Content) -> F64? {
 
 fn Scale.new(level: Int, take splits: List<Split>) -> Scale {
   splits.sort_by(split => split.amount)
-  var shared = List<F64>(), shared_before: List<Int> = [0]
+  var shared = List<F64>(), shared_before: List<Int> = [0], cells = 0
   for split in splits {
+    cells = max(cells, split.open_cells)
     if split.lopsidedness is some(lopsidedness) { shared.push(lopsidedness) }
     shared_before.push(shared.size)
   }
 
-  Scale { level, amounts: splits.map(split => split.amount), shared, shared_before }
+  Scale { level, cells, amounts: splits.map(split => split.amount), shared, shared_before }
 }
 
 // Some of a scale's splits: how many, and the lopsidedness of those that left neither side empty.
