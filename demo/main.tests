@@ -1,0 +1,9 @@
+import system { FakeLog, FakeStdout }
+
+test "the demo runs to its end" {
+  var stdout = FakeStdout.new()
+  code = with Console = edit stdout, Log = FakeLog.new() { main() }
+  expect code == 0
+  expect stdout.out.utf8_lossy()
+    .contains("The wettest hour had 148, or by ten minutes [16, 56, 18, 18, 22, 18]")
+}
