@@ -79,7 +79,9 @@ internal fn Layout.new(parts: Parts, height: Size, width: Size) -> Layout fails 
 
   rows = Axis.new(List.filled(height, parts.height()))
   columns = Axis.new(List.filled_by(width, column => parts.width(column)))
-  if i128(rows.cells()) * columns.cells() > most_cells { fail :too_many_cells }
+
+  // A row takes memory even if it has no cells.
+  if i128(rows.cells()) * max(columns.cells(), 1) > most_cells { fail :too_many_cells }
   Layout { rows, columns }
 }
 

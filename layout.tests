@@ -21,3 +21,4 @@ test "each total needs a part" {
 expect Layout.new(:lengths([31, 28]), 1, 3) fails :wrong_length_count(2, 3)
 expect Layout.new(:each(Int.max_value()), 1, 2) fails :too_many_cells
 expect Layout.new(:tiles(1 << 40, 1 << 40), 1, 1) fails :too_many_cells
+expect Layout.new(:tiles(Int.max_value(), 1), 1, 0) fails :too_many_cells
