@@ -153,3 +153,8 @@ internal proof fn zeros_add_up_to_zero(rows: [List<Int>], block: Block) {
 
   claim sum_in(rows, block) == 0
 }
+
+internal proof fn one_row_is_a_slice(rows: [List<Int>], row: Int, left: Int, right: Int) {
+  require 0 <= row < rows.size and 0 <= left <= right <= rows[row].size
+  claim sum_of_row(rows, row, left, right) == rows[row][left..right].sum()
+}

@@ -1,7 +1,7 @@
 // Divides a whole grid of totals.
 
 import random
-import ./block { Block, is_table, sum_in, sum_is_local, value_at }
+import ./block { Block, is_table, one_row_is_a_slice, sum_in, sum_is_local, value_at }
 import ./burstiness { Comparison, compare }
 import ./cascade { divide }
 import ./grid { Grid }
@@ -188,4 +188,23 @@ spec fn keeps_totals(
       }
     }
   }
+}
+
+// Restates the main rule for a series with plain slices, so that it doesn't rest on `sum_in` or on
+// the Layout being right.
+pub proof fn hours_add_up_to_their_day(
+  detail: Detail,
+  days: Grid,
+  hours: Int,
+  limits: Limits,
+  day: Int,
+) {
+  require detail.is_split_of(days, :each(hours), limits)
+  require days.height() == 1 and 0 <= day < days.width
+  claim detail.cells.rows[0].size == days.width * hours
+  claim detail.cells.rows[0][day * hours..(day + 1) * hours].sum() == days.rows[0][day]
+
+  prove every at in 0..=days.width { detail.layout.columns.edges[at] == at * hours }
+
+  one_row_is_a_slice(detail.cells.rows, 0, day * hours, (day + 1) * hours)
 }
