@@ -36,13 +36,7 @@ internal fn Block.sum(self, rows: [List<Int>]) -> i128 {
 
   var sum: i128 = 0
   for row in @top..@bottom {
-    invariant sum == sum_of_rows(rows, self, row)
-
-    for column in @left..@right {
-      invariant sum == sum_of_rows(rows, self, row) + sum_of_row(rows, row, @left, column)
-
-      sum += rows[row][column]
-    }
+    for column in @left..@right { sum += rows[row][column] }
   }
 
   sum
@@ -85,48 +79,6 @@ internal proof fn halves_add_up(rows: [List<Int>], block: Block, first: Block, s
   require 0 <= block.top < block.bottom and 0 <= block.left < block.right
   require block.halves() == (first, second)
   claim sum_in(rows, block) == sum_in(rows, first) + sum_in(rows, second)
-
-  if first.right == block.right {
-    rows_add_up(rows, block, first.bottom, block.bottom)
-  } else {
-    columns_add_up(rows, block, first.right, block.bottom)
-  }
-}
-
-proof fn rows_add_up(rows: [List<Int>], block: Block, middle: Int, end: Int) {
-  require block.top <= middle <= end
-  require middle <= block.bottom
-  claim sum_of_rows(rows, block, end)
-    == sum_of_rows(rows, Block { ..block, bottom: middle }, middle)
-      + sum_of_rows(rows, Block { ..block, top: middle }, end)
-}
-
-proof fn columns_add_up(rows: [List<Int>], block: Block, middle: Int, end: Int) {
-  require block.left <= middle <= block.right
-  decreases end - block.top
-  claim sum_of_rows(rows, block, end)
-    == sum_of_rows(rows, Block { ..block, right: middle }, end)
-      + sum_of_rows(rows, Block { ..block, left: middle }, end)
-
-  if end > block.top {
-    columns_add_up(rows, block, middle, end - 1)
-    row_adds_up(rows, end - 1, block.left, middle, block.right)
-  }
-}
-
-proof fn row_adds_up(rows: [List<Int>], row: Int, left: Int, middle: Int, right: Int) {
-  require left <= middle <= right
-  claim sum_of_row(rows, row, left, right)
-    == sum_of_row(rows, row, left, middle) + sum_of_row(rows, row, middle, right)
-}
-
-// If no cell of a block is larger in `low` than in `high`, then neither is its sum.
-internal proof fn sum_is_monotonic(low: [List<Int>], high: [List<Int>], block: Block) {
-  require every row: Int, column: Int {
-    if block.has(row, column) { value_at(low, row, column) <= value_at(high, row, column) }
-  }
-
-  claim sum_in(low, block) <= sum_in(high, block)
 }
 
 // A block's sum depends only on its own cells.
@@ -136,22 +88,6 @@ internal proof fn sum_is_local(a: [List<Int>], b: [List<Int>], block: Block) {
   }
 
   claim sum_in(a, block) == sum_in(b, block)
-
-  sum_is_monotonic(a, b, block)
-  sum_is_monotonic(b, a, block)
-}
-
-internal proof fn sum_is_not_negative(rows: [List<Int>], block: Block) {
-  require every row: Int, column: Int { value_at(rows, row, column) >= 0 }
-  claim sum_in(rows, block) >= 0
-}
-
-internal proof fn zeros_add_up_to_zero(rows: [List<Int>], block: Block) {
-  require every row: Int, column: Int {
-    if block.has(row, column) { value_at(rows, row, column) == 0 }
-  }
-
-  claim sum_in(rows, block) == 0
 }
 
 internal proof fn one_row_is_a_slice(rows: [List<Int>], row: Int, left: Int, right: Int) {

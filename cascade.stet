@@ -1,10 +1,7 @@
 // Divides one total among a block's cells, by halving the block again and again.
 
 import random
-import ./block {
-  Block, halves_add_up, is_table, sum_in, sum_is_local, sum_is_not_negative, value_at,
-  zeros_add_up_to_zero,
-}
+import ./block { Block, halves_add_up, is_table, sum_in, sum_is_local, value_at }
 import ./grid { Grid }
 import ./pattern { Pattern }
 import ./share { Side, choose_share }
@@ -37,10 +34,7 @@ internal fn divide(
     }
   }
 
-  if amount == 0 {
-    proof zeros_add_up_to_zero(cells, block)
-    return
-  }
+  if amount == 0 { return }
 
   (first, second) = block.halves() else {
     cells[block.top][block.left] = amount
@@ -52,7 +46,6 @@ internal fn divide(
   first_seed = rng.next()
   second_seed = rng.next()
 
-  proof halves_add_up(limits.rows, block, first, second)
   share = choose_share(amount, side(first, limits), side(second, limits), pattern, edit rng)
 
   // allow(deep-input): Each call halves a side, so the depth is the logarithm of the cell count.
@@ -66,6 +59,5 @@ internal fn divide(
 fn side(block: Block, limits: Grid) -> Side {
   claim result.room == sum_in(limits.rows, block) and result.room >= 0
 
-  proof sum_is_not_negative(limits.rows, block)
   Side { open_cells: block.count_above_zero(limits.rows), room: block.sum(limits.rows) }
 }

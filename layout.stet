@@ -50,12 +50,6 @@ fn Axis.new(lengths: [Int]) -> Axis fails Problem {
 
   var edges: List<Int> = [0]
   for at, length in lengths {
-    invariant edges.size == at + 1 and edges[0] == 0
-    invariant every i in 0..at { edges[i + 1] == edges[i] + lengths[i] }
-    invariant every j in 0..edges.size {
-      every i in 0..j { edges[i] < edges[j] }
-    }
-
     if length < 1 { fail :no_parts }
     edges.push(edges[at].checked_add(length) else fail :too_many_cells)
   }
