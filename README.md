@@ -2,3 +2,85 @@
 
 Splits coarse totals, such as daily rainfall or monthly orders, into realistically uneven detail, and
 keeps every total exactly.
+
+Each total is divided in two at random, then each half is, and so on down to single cells. From a
+detailed sample, the package learns how often such a split leaves one side empty and how lopsided the
+other splits are, for each scale and size of amount. Hydrologists call this a microcanonical cascade.
+
+## Using it
+
+Add it with `stet add PATH/TO/bursts local/bursts`.
+
+```stet
+import local/bursts { Block, Grid, Pattern }
+import random
+
+fn main() {
+  var rng = random.new(7)
+
+  // Two days from an hourly gauge. A real sample should be much longer.
+  sample = Grid.series([
+    0, 0, 0, 2, 9, 14, 3, 0, 0, 0, 0, 0, 0, 0, 0, 0, 1, 6, 2, 0, 0, 0, 0, 0,
+    0, 0, 0, 0, 0, 0, 0, 0, 0, 0, 0, 0, 4, 21, 8, 8, 1, 0, 0, 0, 0, 3, 1, 0,
+  ])
+
+  // Divide three days into 24 hours each, with no more than 30 in an hour.
+  pattern = Pattern.learn(sample, :each(24))
+  hours = bursts.split(Grid.series([40, 0, 65]), :each(24), edit rng, pattern, limits: :each(30))
+  Console.print("{hours.cells.rows[0]}")
+
+  for scale in hours.comparison() {
+    seen = scale.sample else continue
+    Console.print("{scale.width} h: {scale.detail.empty_fraction.to_fixed(2)} dry, sample {seen.empty_fraction.to_fixed(2)}")
+  }
+
+  // Divide the last day's hours into quarters. The hours stay as they are.
+  quarters = hours.refine(Block { left: 48, right: 72 }, :each(4), edit rng)
+  Console.print("{quarters.cells.rows[0]}")
+}
+```
+
+demo/main.stet is a longer example, which draws the hours and prints the whole comparison.
+
+| To | Write |
+|-|-|
+| Give totals, a sample or limits | `Grid.series(values)` over time, or `Grid.new(rows)` for a map |
+| Say how each total is divided | `:each(24)`, `:lengths([744, 672, 744])` for months, or `:tiles(rows, columns)` |
+| Limit the fine cells | `limits: :each(30)`, or `:per_cell(grid)`. A limit of 0 closes a cell |
+| Learn from a sample | `Pattern.learn(sample, parts)`. If it has closed cells, pass its limits too |
+| See what was learned | `pattern.unevenness()` |
+| Do without a sample | Leave the pattern out, or write `Pattern.guess(empty_chance, lopsidedness)` |
+| Compare burstiness | `detail.comparison()` gives, at each scale, the fraction of empty windows, the variation and the peak, for the detail and for the sample |
+| Divide a part further | `detail.refine(block, parts, edit rng)`, which may take a finer pattern and limits |
+
+Bad input fails with a `Problem` that says what's wrong, such as a total that's more than its cells'
+limits can hold.
+
+A sample should have the same unit and cell size as the detail that you want. The package learns how
+uneven values are, and not where they fall: there's no rush hour or season, and a burst doesn't carry
+on from one total into the next. Splitting takes about 16 bytes for each fine cell, and does some
+millions of cells a second, or about one million if the sample is huge.
+
+## What's proved
+
+For every call of `split` or `refine` that returns:
+- Each total is exactly the sum of its cells, and has as many cells as you asked for. The two sides of
+  every split add up to their parent.
+- No cell is negative or above its limit, and both sides of every split can hold their shares.
+- Refining takes the part's cells, unchanged, as its totals, so the finer cells add up to them. It
+  can't change the detail that it starts from.
+
+The step that divides the totals refuses them exactly when one is more than its cells can hold, and a
+refused call uses no random numbers.
+
+## What's only tested
+
+- Learning, and the figures in the comparison.
+- That the detail is as bursty as the sample. On made-up rain, orders and maps, the fraction of empty
+  windows is within 0.04 of the sample's at every scale, and the variation within 15%. It hasn't been
+  tried on real measurements.
+- That no position in a total is favored, that the same random numbers give the same detail, and that
+  correcting one total leaves the others' cells alone.
+- That the checks before that step refuse only bad grids, parts and blocks.
+
+Indexes and overflow are checked at run time. It isn't proved that those checks never fail.
