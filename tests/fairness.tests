@@ -85,3 +85,73 @@ test "a limit that's never reached favors no hour, even if there's too little to
   detail = split_many(16, :each(24), steady(), :each(each(16, Int.max_value())))
   for hour in 0..24 { expect_average(amounts_at(detail, 0, hour), 16.0 / 24.0) }
 }
+
+type Height = Int where 1 <= it <= 3
+type Width = Int where 3 <= it <= 12
+type Limit = Int where it >= 1
+type Tenths = Int where 0 <= it <= 10
+type Source = none_given | guess(Tenths, Tenths) | gauge | steady | spikes
+
+fn Source.pattern(self) -> Pattern {
+  match self {
+    :none_given => Pattern.mild()
+    :guess(empty, lopsided) => Pattern.guess(F64(empty) / 10.0, F64(lopsided) / 10.0)
+    :gauge => gauge()
+    :steady => steady()
+    :spikes => Pattern.learn(Grid.series([0, 0, 0, 50]), :each(4))
+  }
+}
+
+const runs = 5000
+
+test "open cells that share a limit get the same on average, whatever the shape and the total" (
+  height: Height,
+  width: Width,
+  closed: Tenths,
+  limit: Limit,
+  source: Source,
+  is_refining: Bool,
+  seed: Int,
+) {
+  var rng = random.new(seed)
+  var tile = List.filled_by(height, _ => {
+    List.filled_by(width, _ => if rng.below(12) < closed { 0 } else { Int(limit) })
+  })
+
+  tile[rng.below(height)][rng.below(width)] = limit
+  open_cells = tile.sum(row => row.count(most => most > 0))
+
+  // The cells are nearly empty, nearly full, or anywhere between.
+  room = limit.checked_mul(open_cells) else Int.max_value()
+  few = min(rng.between(1, 2 * open_cells), room)
+  for total in [few, room - few, rng.below(room)] {
+    totals = Grid.series(List.filled(runs, total))
+    parts: Parts = :tiles(height, width)
+    limits: Limits =
+      :per_cell(Grid.new(tile.map(row => List.filled_by(runs * width, at => row[at % width]))))
+    detail = if is_refining {
+      bursts.split(totals, :each(1), edit rng, source.pattern())
+        .refine(Block { left: 0, right: runs }, parts, edit rng, none, limits)
+    } else {
+      bursts.split(totals, parts, edit rng, source.pattern(), limits)
+    }
+
+    for row, mosts in tile {
+      for column, most in mosts {
+        if most > 0 {
+          expect_fair(amounts_at(detail, row, column), total, open_cells, limit)
+        }
+      }
+    }
+  }
+}
+
+// Allows six standard errors of the most variable amounts that a fair cell could have. Amounts
+// count from the least that a cell can get, so that a few units still show beside a huge limit.
+fn expect_fair(amounts: [Int], total: Int, open_cells: Int, limit: Int) {
+  least = Int(max(i128(total) - i128(open_cells - 1) * limit, 0))
+  range = F64(min(total, limit) - least)
+  fair = F64(total - least * open_cells) / F64(open_cells)
+  allowed = 6.0 * (fair * (range - fair) / F64(amounts.size)).sqrt()
+  expect (mean(amounts.map(amount => amount - least)) - fair).abs() <= allowed
+}
