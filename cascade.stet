@@ -13,6 +13,7 @@ internal fn divide(
   amount: Int,
   limits: Grid,
   pattern: Pattern,
+  has_limits: Bool,
   seed: u64,
 ) {
   proved require is_table(cells, limits.height(), limits.width)
@@ -46,12 +47,13 @@ internal fn divide(
   first_seed = rng.next()
   second_seed = rng.next()
 
-  share = choose_share(amount, side(first, limits), side(second, limits), pattern, edit rng)
+  share =
+    choose_share(amount, side(first, limits), side(second, limits), pattern, has_limits, edit rng)
 
   // allow(deep-input): Each call halves a side, so the depth is the logarithm of the cell count.
-  divide(edit cells, first, share, limits, pattern, first_seed)
+  divide(edit cells, first, share, limits, pattern, has_limits, first_seed)
   spec halfway = cells
-  divide(edit cells, second, amount - share, limits, pattern, second_seed)
+  divide(edit cells, second, amount - share, limits, pattern, has_limits, second_seed)
   proof sum_is_local(halfway, cells, first)
   proof halves_add_up(cells, block, first, second)
 }

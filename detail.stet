@@ -39,7 +39,8 @@ internal fn Detail.new(
 
   layout = Layout.new(parts, totals.height(), totals.width)
   cell_limits = limits.for_cells(layout.rows.cells(), layout.columns.cells())
-  cells = divide_all(totals, layout, cell_limits, pattern, edit rng)
+  has_limits = limits is not :unlimited
+  cells = divide_all(totals, layout, cell_limits, pattern, has_limits, edit rng)
   Detail { totals, cells, layout, parts, pattern }
 }
 
@@ -85,6 +86,7 @@ fn divide_all(
   layout: Layout,
   limits: Grid,
   pattern: Pattern,
+  has_limits: Bool,
   edit rng: random.Rng,
 ) -> Grid fails Problem {
   proved require layout.rows.spans() == totals.height() and layout.columns.spans() == totals.width
@@ -129,6 +131,7 @@ fn divide_all(
         totals.rows[row][column],
         limits,
         pattern,
+        has_limits,
         rng.next(),
       )
       prove every r in 0..totals.height() {

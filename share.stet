@@ -1,14 +1,12 @@
 // Chooses how one amount is shared between two sides.
 
 import random
+import ./bet { Bet, draw_bet }
 import ./pattern { Odds, Pattern }
 import ./survey { fair_share }
 
 // An open cell is one whose limit isn't 0, and the room is the sum of the cells' limits.
 internal data Side { open_cells: Int, room: i128 }
-
-// With more redraws, fewer sides end up filled to their limits, but a tight total takes longer.
-const redraws = 16
 
 // Returns the first side's share. The second side gets the rest.
 internal fn choose_share(
@@ -16,6 +14,7 @@ internal fn choose_share(
   first: Side,
   second: Side,
   pattern: Pattern,
+  has_limits: Bool,
   edit rng: random.Rng,
 ) -> Int {
   proved require first.room >= 0 and second.room >= 0 and 0 <= amount <= first.room + second.room
@@ -26,23 +25,30 @@ internal fn choose_share(
   if least == most { return least }
 
   odds = pattern.odds(first.open_cells + second.open_cells, amount)
-  fair = fair_share(F64(amount), first.open_cells, second.open_cells)
-  var share = draw_share(amount, fair, odds, edit rng)
-
-  // A redraw never empties a side. If it could, a side with low limits would be left empty far more
-  // often than the pattern says, since that's the one draw that always fits it.
-  for _ in 0..redraws {
-    if least <= share <= most { return share }
-    share = draw_lopsided_share(amount, fair, odds, edit rng)
+  if least == 0 and most == amount {
+    fair = fair_share(F64(amount), first.open_cells, second.open_cells)
+    return draw_share(amount, fair, odds, has_limits, edit rng)
   }
 
-  // So few splits fit that the draws found none. This is the one that's nearest to the last draw.
-  share.clamp(least, most)
+  // The limits rule out some splits, and just leaving those out would favor one side. So the first
+  // side starts from its fair share, or the nearest that fits, and makes a fair bet that fits too.
+  roll = rng.below(first.open_cells + second.open_cells)
+  start = whole_fair_share(amount, first, second, roll).clamp(least, most)
+  largest = Bet { loss: start - least, gain: most - start }
+  start + draw_bet(start, amount - start, largest, odds, edit rng).play(edit rng)
 }
 
-// Draws the first side's share, with no thought for limits. On average it's the fair share.
-fn draw_share(amount: Int, fair: F64, odds: Odds, edit rng: random.Rng) -> Int {
-  empty_chance = if amount == 1 { 1.0 } else { odds.empty_chance }
+// The first side's fair share, rounded up or down by a roll that's below the count of open cells.
+fn whole_fair_share(amount: Int, first: Side, second: Side, roll: Int) -> Int {
+  Int((i128(amount) * first.open_cells + roll) / (first.open_cells + second.open_cells))
+}
+
+// Draws the first side's share, where either side can hold it all.
+fn draw_share(amount: Int, fair: F64, odds: Odds, has_limits: Bool, edit rng: random.Rng) -> Int {
+  // A side can average a fair share of less than 1 only if it's empty often enough. A call with no
+  // limits goes without this, since its seeds have to keep their detail (see NOTES.md).
+  needed = if has_limits { 1.0 - min(fair, F64(amount) - fair) } else { 0.0 }
+  empty_chance = if amount == 1 { 1.0 } else { max(odds.empty_chance, needed) }
   if not rng.chance(empty_chance) { return draw_lopsided_share(amount, fair, odds, edit rng) }
 
   // Where a fair share is less than 1, the lopsided splits overpay that side, so it wins fewer of

@@ -4,7 +4,7 @@ fn roomy(open_cells: Int) -> Side { Side { open_cells, room: 1_000_000 } }
 
 fn shares(amount: Int, first: Side, second: Side, pattern: Pattern) -> List<Int> {
   var rng = random.new(1)
-  List.filled_by(draws, _ => choose_share(amount, first, second, pattern, edit rng))
+  List.filled_by(draws, _ => choose_share(amount, first, second, pattern, true, edit rng))
 }
 
 fn is_near(count: Int, out_of: Int, expected: F64) -> Bool {
@@ -40,10 +40,24 @@ test "a split that doesn't fit is drawn again, and not just cut down to the limi
   expect is_near(drawn.count(share => share is 300 | 700), draws, 0.0)
 }
 
-test "a side with a low limit isn't left empty more often than any other" {
-  drawn = shares(1000, Side { open_cells: 1, room: 10 }, roomy(1), Pattern.guess(0.2, 0.3))
-  expect drawn.all(share => share <= 10)
-  expect is_near(drawn.count(share => share == 0), draws, 0.1)
+test "a side that can't hold its fair share is filled" {
+  low = Side { open_cells: 1, room: 10 }
+  expect shares(1000, low, roomy(1), Pattern.guess(0.2, 0.3)).all(share => share == 10)
+  expect shares(1000, roomy(1), low, Pattern.guess(0.2, 0.3)).all(share => share == 990)
+}
+
+test "a side that can hold its fair share gets it on average, whatever the limits" {
+  first = Side { open_cells: 1, room: each(260, 600, 5000) }
+  second = Side { open_cells: 3, room: each(760, 900, 9000) }
+  expect is_near(shares(1000, first, second, Pattern.guess(0.3, 0.4)).sum(), draws * 1000, 0.25)
+}
+
+test "a side may be left empty even if it can't take everything" {
+  first = Side { open_cells: 1, room: 20 }
+  second = Side { open_cells: 2, room: 40 }
+  drawn = shares(30, first, second, Pattern.guess(1.0, 0.0))
+  expect drawn.all(share => share is 0 | 20)
+  expect is_near(drawn.count(share => share == 0), draws, 0.5)
 }
 
 test "both sides can hold their shares" (amount: u8, first_room: u8, second_room: u8, seed: Int) {
@@ -51,6 +65,6 @@ test "both sides can hold their shares" (amount: u8, first_room: u8, second_room
   var rng = random.new(seed)
   first = Side { open_cells: 1, room: first_room }
   second = Side { open_cells: 2, room: second_room }
-  share = choose_share(held, first, second, Pattern.guess(0.5, 0.5), edit rng)
+  share = choose_share(held, first, second, Pattern.guess(0.5, 0.5), true, edit rng)
   expect 0 <= share <= first_room and 0 <= held - share <= second_room
 }

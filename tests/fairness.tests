@@ -86,6 +86,17 @@ test "a limit that's never reached favors no hour, even if there's too little to
   for hour in 0..24 { expect_average(amounts_at(detail, 0, hour), 16.0 / 24.0) }
 }
 
+test "where limits differ, each side gets as near to its fair share as it can hold" {
+  (limits, averages) = each(
+    ([50, 1000, 60, 80], [25.0, 25.0, 25.0, 25.0]),
+    ([1, 100, 100, 100], [1.0, 49.0, 25.0, 25.0]),
+    ([100, 100, 5, 15], [40.0, 40.0, 5.0, 15.0]),
+  )
+  grid = Grid.series(List.filled_by(repeats * 4, cell => limits[cell % 4]))
+  detail = split_many(100, :each(4), Pattern.mild(), :per_cell(grid))
+  for cell in 0..4 { expect_average(amounts_at(detail, 0, cell), averages[cell]) }
+}
+
 type Height = Int where 1 <= it <= 3
 type Width = Int where 3 <= it <= 12
 type Limit = Int where it >= 1

@@ -61,6 +61,15 @@ test "hourly rain is as bursty as its sample" {
   )
 }
 
+test "rain that often reaches its limit is as bursty as its sample" {
+  var rng = random.new(1)
+  limit = each(10, 20, 50)
+  sample = rainfall(3000, edit rng).map(rain => min(rain, limit))
+  totals = daily(rainfall(3000, edit rng).map(rain => min(rain, limit)))
+  pattern = Pattern.learn(Grid.series(sample), :each(24))
+  expect_alike(bursts.split(totals, :each(24), edit rng, pattern, :each(limit)).comparison())
+}
+
 test "steady orders stay steady, whether they're few or many" {
   var rng = random.new(1)
   rate = each(0.3, 3.0, 40.0)

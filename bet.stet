@@ -1,0 +1,61 @@
+// Makes a split uneven within its limits, without changing what each side gets on average.
+
+import random
+import ./pattern { Odds }
+
+// One side either gives `loss` to the other, or takes `gain` from it.
+internal data Bet { loss: Int, gain: Int }
+
+// With more redraws, fewer sides end up filled to their limits, but a tight total takes longer.
+const redraws = 16
+
+// Draws a bet for a side that has `ours`, against one that has `theirs`. It's as large as the odds
+// call for, unless that's more than `largest`.
+internal fn draw_bet(
+  ours: Int,
+  theirs: Int,
+  largest: Bet,
+  odds: Odds,
+  edit rng: random.Rng,
+) -> Bet {
+  proved require 0 <= largest.loss <= ours and 0 <= largest.gain <= theirs
+  claim 0 <= result.loss <= largest.loss and 0 <= result.gain <= largest.gain
+
+  if largest.loss == 0 or largest.gain == 0 { return Bet { loss: 0, gain: 0 } }
+
+  // If only one side can be left empty, the other outcome is that it's filled. Anything less would
+  // make a fair bet leave it empty far less often than the pattern says.
+  can_empty = largest.loss == ours or largest.gain == theirs
+  if can_empty and rng.chance(odds.empty_chance) { return largest }
+
+  var bet = draw_lopsided_bet(ours, theirs, odds, edit rng)
+  for _ in 0..redraws {
+    if bet.loss <= largest.loss and bet.gain <= largest.gain { return bet }
+    another = draw_lopsided_bet(ours, theirs, odds, edit rng)
+    if bet.loss > largest.loss { bet.loss = another.loss }
+    if bet.gain > largest.gain { bet.gain = another.gain }
+  }
+
+  Bet { loss: min(bet.loss, largest.loss), gain: min(bet.gain, largest.gain) }
+}
+
+// Each side stakes the same fraction of what it has, but never its last unit.
+fn draw_lopsided_bet(ours: Int, theirs: Int, odds: Odds, edit rng: random.Rng) -> Bet {
+  lopsidedness = odds.draw_lopsidedness(edit rng)
+  rounding = rng.float()
+  Bet {
+    loss: (lopsidedness * F64(ours) + rounding).to_int_clamped(0, max(ours - 1, 0)),
+    gain: (lopsidedness * F64(theirs) + rounding).to_int_clamped(0, max(theirs - 1, 0)),
+  }
+}
+
+// Returns what the side wins, which is negative if it loses, and 0 on average.
+internal fn Bet.play(self, edit rng: random.Rng) -> Int {
+  if @rolls() == 0 { 0 } else { @winnings(rng.below(@rolls())) }
+}
+
+fn Bet.rolls(self) -> Int { @loss + @gain }
+
+fn Bet.winnings(self, roll: Int) -> Int {
+  if roll < @loss { @gain } else { -@loss }
+}
