@@ -59,3 +59,16 @@ fn Bet.rolls(self) -> Int { @loss + @gain }
 fn Bet.winnings(self, roll: Int) -> Int {
   if roll < @loss { @gain } else { -@loss }
 }
+
+// Given a bet's winnings for each of its rolls, a side wins exactly as much as it loses.
+pub proof fn bet_favors_neither_side(bet: Bet, winnings: [Int]) {
+  require bet.loss >= 0 and bet.gain >= 0 and bet.loss + bet.gain <= Int.max_value()
+  require winnings.size == bet.rolls()
+  require every roll in 0..winnings.size { winnings[roll] == bet.winnings(roll) }
+  claim winnings.sum() == 0
+
+  prove every end in 0..=winnings.size {
+    winnings[..end].sum()
+      == if end <= bet.loss { end * bet.gain } else { (winnings.size - end) * bet.loss }
+  }
+}

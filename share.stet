@@ -73,3 +73,35 @@ fn draw_lopsided_share(amount: Int, fair: F64, odds: Odds, edit rng: random.Rng)
 
 // The nearest thing to `share` that leaves each side at least 1.
 fn leaving_both_some(amount: Int, share: F64) -> F64 { max(min(share, F64(amount - 1)), 1.0) }
+
+// If the open cells share a limit, both sides can hold their fair shares however they're rounded,
+// so the limit never moves the start of a bet.
+pub proof fn fair_shares_fit(amount: Int, first: Side, second: Side, limit: Int, roll: Int) {
+  require first.open_cells >= 1 and first.room == first.open_cells * limit
+  require second.open_cells >= 1 and second.room == second.open_cells * limit
+  require 0 <= amount <= first.room + second.room
+  require 0 <= roll < first.open_cells + second.open_cells <= Int.max_value()
+  claim 0 <= whole_fair_share(amount, first, second, roll) <= first.room
+  claim 0 <= amount - whole_fair_share(amount, first, second, roll) <= second.room
+}
+
+// Given the first side's rounded share for each roll, their mean is exactly its fair share.
+pub proof fn rounding_favors_neither_side(amount: Int, first: Side, second: Side, shares: [Int]) {
+  require 0 <= amount <= Int.max_value() and first.open_cells >= 1 and second.open_cells >= 1
+  require shares.size == first.open_cells + second.open_cells and shares.size <= Int.max_value()
+  require every roll in 0..shares.size {
+    shares[roll] == whole_fair_share(amount, first, second, roll)
+  }
+
+  claim shares.sum() == amount * first.open_cells
+
+  whole = amount * first.open_cells / shares.size
+  rounded_down = shares.size - amount * first.open_cells % shares.size
+  prove every roll in 0..shares.size {
+    shares[roll] == if roll < rounded_down { whole } else { whole + 1 }
+  }
+
+  prove every end in 0..=shares.size {
+    shares[..end].sum() == end * whole + max(end - rounded_down, 0)
+  }
+}
