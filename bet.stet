@@ -66,9 +66,4 @@ pub proof fn bet_favors_neither_side(bet: Bet, winnings: [Int]) {
   require winnings.size == bet.rolls()
   require every roll in 0..winnings.size { winnings[roll] == bet.winnings(roll) }
   claim winnings.sum() == 0
-
-  prove every end in 0..=winnings.size {
-    winnings[..end].sum()
-      == if end <= bet.loss { end * bet.gain } else { (winnings.size - end) * bet.loss }
-  }
 }
