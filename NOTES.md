@@ -1,28 +1,34 @@
 # Notes
 
 ## Open questions
-- **What if a total is more than its cells' limits can hold?** It can't be both kept and limited, so
-  the whole call is refused, and the failure names the first such total.
-- **What does "random numbers" mean?** The caller passes a `random.Rng`. The package has no other
-  source of chance.
-- **How uneven is the detail when there's no sample?** The spec doesn't say. The default has a
-  lopsidedness of 0.25, and leaves a side empty with a chance of 1 / amount. That's a judgment, and
-  suits orders better than rain.
+- **May the detail with no limits change, so that it never favors a position?** A sample that hardly
+  ever leaves a side empty favors some cells of a very small total. With a sample of all 7s and 16 in
+  24 hours, hours 0, 3, 6 and so on average 1, and the others 0.5. Mending that would break rule 8, so
+  it stays. To mend it, remove `has_limits`, and treat it as true in share.stet.
 
 ## Rules that must always hold
 1. My detail adds up to exactly the totals that I gave, and so do the two sides of every split.
 2. No cell is negative, and none is above its limit.
 3. A split is chosen only if both sides can hold their shares, and totals that fit are never refused.
 4. Refining one part further never changes a coarser value.
-5. The detail is about as bursty as my sample, and favors no position within a total.
+5. The detail is about as bursty as my sample, and favors no position within a total, except where
+   limits differ or as the open question says.
 6. The same inputs and random numbers give me the same detail.
+7. Open cells of one total that all share a limit get the same amount on average.
+8. With no limits, my inputs and random numbers give the same detail that they always have.
 
 ## Other rules
+- A total that's more than its cells can hold refuses the whole call, which names the first such total.
+- The caller's `random.Rng` is the package's only source of chance.
+- With no sample, the lopsidedness is 0.25, and a side is left empty with a chance of 1 / amount.
 - A block is halved across its longer side, or into left and right if it's square. Of an odd length,
   the second half is the larger.
-- A side's fair share follows its count of open cells, and not the size of their limits.
-- A split that doesn't fit is drawn again up to 16 times, never with an empty side. After that, the
-  nearest one that fits is used. So tight limits make the detail less bursty than the sample.
+- A lopsided outcome that doesn't fit is drawn again up to 16 times, never with an empty side. After
+  that, the nearest one that fits is used.
+- If limits let a side be empty but not take everything, a split that would leave a side empty either
+  empties that one or fills it.
+- With limits, a side whose fair share is less than 1 is left empty as often as its average needs, even
+  if the sample has no empty sides.
 - A split is drawn from the sample's 30 splits of the nearest amounts at that scale, or from all those
   of the same amount if they're more. A scale that the sample lacks uses the nearest one that it has.
 - Learning ignores splits of an amount of 1, and splits with a closed side. A sample that has no others

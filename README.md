@@ -61,6 +61,24 @@ uneven values are, and not where they fall: there's no rush hour or season, and 
 on from one total into the next. Splitting takes about 16 bytes for each fine cell, and does some
 millions of cells a second, or about one million if the sample is huge.
 
+## Limits and averages
+
+If the open cells of a total all have the same limit, each gets the same amount on average. That holds
+for any shape, wherever the closed cells lie, however tight the limit, and when refining. Single totals
+are still bursty, though less so as they near what their cells can hold.
+
+Where the limits differ, the rule is that **each split shares its amount by the two sides' counts of
+open cells, on average. A side that can't hold that share is filled, and the other gets the rest.**
+
+That doesn't promise equal averages, even where they'd be possible, or between two cells with the same
+limit. What a cell can't hold goes to those in its own half: 100 in four cells with limits of 1, 100,
+100 and 100 averages about 1, 49, 25 and 25. Nor do averages follow the size of the limits, and a cell
+with a low limit may be full nearly every time.
+
+With no limits, the averages are equal too, with one exception. If a sample hardly ever leaves a side
+empty, totals of about one unit a cell or less can favor some cells. Any limit cures that, even
+`:each(Int.max_value())`.
+
 ## What's proved
 
 For every call of `split` or `refine` that returns:
@@ -73,14 +91,21 @@ For every call of `split` or `refine` that returns:
 The step that divides the totals refuses them exactly when one is more than its cells can hold, and a
 refused call uses no random numbers.
 
+Where a limit rules out some splits, a side starts from its fair share, rounded at random, and then bets
+some of it against the other side. If every roll is equally likely, neither the rounding nor the bet
+changes a side's average at all. If the open cells share a limit, the rounded shares always fit.
+
 ## What's only tested
 
 - Learning, and the figures in the comparison.
 - That the detail is as bursty as the sample. On made-up rain, orders and maps, the fraction of empty
   windows is within 0.04 of the sample's at every scale, and the variation within 15%. It hasn't been
   tried on real measurements.
-- That no position in a total is favored, that the same random numbers give the same detail, and that
-  correcting one total leaves the others' cells alone.
+- The averages of whole calls, as "Limits and averages" gives them. Equal averages are tested on
+  generated shapes, closed cells, limits and patterns. Only the rounding and the bet are proved fair,
+  and not the code that joins them, or a split whose sides can each hold the whole amount.
+- That the same random numbers give the same detail, and that correcting one total leaves the others'
+  cells alone.
 - That the checks before that step refuse only bad grids, parts and blocks.
 
 Indexes and overflow are checked at run time. It isn't proved that those checks never fail.
