@@ -1,8 +1,8 @@
 # Notes
 
 ## Open questions
-- **May the detail with no limits change, so that it never favors a position?** A sample that hardly
-  ever leaves a side empty favors some cells of a very small total. With a sample of all 7s and 16 in
+- **May the detail with no limits change, so that it never favors a position?** A sample that seldom
+  leaves a side empty favors some cells of a very small total. With a sample of all 7s and 16 in
   24 hours, hours 0, 3, 6 and so on average 1, and the others 0.5. Mending that would break rule 8, so
   it stays. To mend it, remove `has_limits`, and treat it as true in share.stet.
 

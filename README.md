@@ -75,9 +75,9 @@ limit. What a cell can't hold goes to those in its own half: 100 in four cells w
 100 and 100 averages about 1, 49, 25 and 25. Nor do averages follow the size of the limits, and a cell
 with a low limit may be full nearly every time.
 
-With no limits, the averages are equal too, with one exception. If a sample hardly ever leaves a side
-empty, totals of about one unit a cell or less can favor some cells. Any limit cures that, even
-`:each(Int.max_value())`.
+With no limits, the averages are equal too, with one exception. If under a third of a sample's smallest
+splits leave a side empty, an amount of 2 can favor the smaller of two unequal halves. That shows in
+totals of about one unit a cell. A limit cures it, even `:each(Int.max_value())`.
 
 ## What's proved
 
