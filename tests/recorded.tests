@@ -4,11 +4,12 @@ import bursts { Block, Grid, Parts, Pattern }
 import random
 import ./samples { gauge, steady }
 
+const even_shapes: List<Parts> = [:each(24), :each(7), :tiles(3, 5)]
+
 // A hash of every cell that comes from splitting and refining totals of many sizes and shapes.
-fn fingerprint(pattern: Pattern) -> Int {
+fn fingerprint(pattern: Pattern, shapes: [Parts] = even_shapes) -> Int {
   var rng = random.new(1), hash = 0
   totals = Grid.series(List.filled_by(200, total => total) + [1_000_000, Int.max_value()])
-  shapes: List<Parts> = [:each(24), :each(7), :tiles(3, 5)]
   for parts in shapes {
     detail = bursts.split(totals, parts, edit rng, pattern)
     finer = detail.refine(Block { left: 0, right: 500 }, :each(3), edit rng)
@@ -25,4 +26,17 @@ test "with no limits, a seed gives the detail that was recorded for it" {
   expect fingerprint(steady()) == -7801208043276639474
   expect fingerprint(Pattern.guess(0.3, 0.4)) == -5301674112693654696
   expect fingerprint(Pattern.mild()) == 6220974261872008798
+}
+
+// Unlike the small samples, this has enough splits for a choice of neighbors.
+fn long_sample_with_closed_cells() -> Pattern {
+  var rng = random.new(2)
+  sample = List.filled_by(8000, _ => rng.below(3) * rng.below(60))
+  limits = List.filled_by(8000, cell => if cell % 16 is 0 | 1 | 4 | 5 | 8 { 1 } else { 0 })
+  Pattern.learn(Grid.series(sample), :each(16), :per_cell(Grid.series(limits)))
+}
+
+test "a long sample, uneven lengths and tall tiles give the detail that was recorded too" {
+  shapes: List<Parts> = [:lengths(List.filled_by(202, total => 3 + total % 29)), :tiles(9, 4)]
+  expect fingerprint(long_sample_with_closed_cells(), shapes) == -6893515664213131485
 }
