@@ -1,8 +1,10 @@
 // Each test makes up true detail by a process that isn't a cascade, learns from one stretch of it,
-// and splits the totals of another. The result should be about as bursty as the sample.
+// and splits the totals of another. The result should be about as bursty as the sample. Both are
+// measured by a plain version, so that a slip in the package's comparison can't hide one elsewhere.
 
-import bursts { Comparison, Grid, Limits, Parts, Pattern }
+import bursts { Detail, Grid, Limits, Parts, Pattern }
 import random
+import ./plain { plain_burstiness }
 
 // Storms start and stop at random, and the rain in one drifts from hour to hour.
 fn rainfall(days: Int, edit rng: random.Rng) -> List<Int> {
@@ -44,61 +46,77 @@ fn showers(side: Int, edit rng: random.Rng) -> List<List<Int>> {
 
 fn daily(hours: [Int]) -> Grid { Grid.series(hours.chunks(24).map(day => day.sum())) }
 
-fn expect_alike(scales: [Comparison]) {
-  expect scales.size >= 6
-  for scale in scales {
-    sample = scale.sample else panic("the sample is large enough")
-    expect (scale.detail.empty_fraction - sample.empty_fraction).abs() < 0.04
-    expect (scale.detail.variation / sample.variation - 1.0).abs() < 0.15
+// How the detail differs from the sample, through windows of one size.
+data Mismatch { extra_empty: F64, variation_ratio: F64 }
+
+fn mismatch(cells: [List<Int>], sample: [List<Int>], height: Int, width: Int) -> Mismatch {
+  ours = plain_burstiness(cells, height, width) else panic("the detail is large enough")
+  theirs = plain_burstiness(sample, height, width) else panic("the sample is large enough")
+  Mismatch {
+    extra_empty: ours.empty_fraction - theirs.empty_fraction,
+    variation_ratio: ours.variation / theirs.variation,
+  }
+}
+
+fn expect_small(found: Mismatch) {
+  expect found.extra_empty.abs() < 0.04
+  expect (found.variation_ratio - 1.0).abs() < 0.15
+}
+
+const day_scales: List<Int> = [24, 12, 6, 3, 2, 1]
+
+fn expect_alike(detail: Detail, sample: Grid, scales: [Int] = day_scales) {
+  for hours in scales {
+    expect_small(mismatch(detail.cells.rows, sample.rows, 1, hours))
   }
 }
 
 test "hourly rain is as bursty as its sample" {
   var rng = random.new(each(1, 2, 3))
-  pattern = Pattern.learn(Grid.series(rainfall(3000, edit rng)), :each(24))
-  expect_alike(
-    bursts.split(daily(rainfall(3000, edit rng)), :each(24), edit rng, pattern).comparison()
-  )
+  sample = Grid.series(rainfall(3000, edit rng))
+  pattern = Pattern.learn(sample, :each(24))
+  expect_alike(bursts.split(daily(rainfall(3000, edit rng)), :each(24), edit rng, pattern), sample)
 }
 
 test "rain that often reaches its limit is as bursty as its sample" {
   var rng = random.new(1)
   limit = each(10, 20, 50)
-  sample = rainfall(3000, edit rng).map(rain => min(rain, limit))
+  sample = Grid.series(rainfall(3000, edit rng).map(rain => min(rain, limit)))
   totals = daily(rainfall(3000, edit rng).map(rain => min(rain, limit)))
-  pattern = Pattern.learn(Grid.series(sample), :each(24))
-  expect_alike(bursts.split(totals, :each(24), edit rng, pattern, :each(limit)).comparison())
+  pattern = Pattern.learn(sample, :each(24))
+  expect_alike(bursts.split(totals, :each(24), edit rng, pattern, :each(limit)), sample)
 }
 
 test "steady orders stay steady, whether they're few or many" {
   var rng = random.new(1)
   rate = each(0.3, 3.0, 40.0)
-  pattern = Pattern.learn(Grid.series(orders(1000, rate, _ => true, edit rng)), :each(24))
+  sample = Grid.series(orders(1000, rate, _ => true, edit rng))
+  pattern = Pattern.learn(sample, :each(24))
   totals = daily(orders(1000, rate, _ => true, edit rng))
-  expect_alike(bursts.split(totals, :each(24), edit rng, pattern).comparison())
+  expect_alike(bursts.split(totals, :each(24), edit rng, pattern), sample)
 }
 
 test "a shop's orders are as bursty as its sample, within its opening hours" {
   var rng = random.new(1)
   limits: Limits =
     :per_cell(Grid.series(List.filled_by(24_000, hour => if 9 <= hour % 24 < 17 { 99 } else { 0 })))
-  pattern = Pattern.learn(
-    Grid.series(orders(1000, 2.0, hour => 9 <= hour < 17, edit rng)),
-    :each(24),
-    limits,
-  )
+  sample = Grid.series(orders(1000, 2.0, hour => 9 <= hour < 17, edit rng))
+  pattern = Pattern.learn(sample, :each(24), limits)
   totals = daily(orders(1000, 2.0, hour => 9 <= hour < 17, edit rng))
-  expect_alike(bursts.split(totals, :each(24), edit rng, pattern, limits).comparison())
+  expect_alike(bursts.split(totals, :each(24), edit rng, pattern, limits), sample)
 }
 
 test "a map of showers is as bursty as its sample" {
   var rng = random.new(1)
   parts: Parts = :tiles(8, 8)
-  pattern = Pattern.learn(Grid.new(showers(400, edit rng)), parts)
+  sample = Grid.new(showers(400, edit rng))
   var totals = List.filled(50, List.filled(50, 0))
   for row, values in showers(400, edit rng) {
     for column, value in values { totals[row / 8][column / 8] += value }
   }
 
-  expect_alike(bursts.split(Grid.new(totals), parts, edit rng, pattern).comparison())
+  detail = bursts.split(Grid.new(totals), parts, edit rng, Pattern.learn(sample, parts))
+  for (height, width) in [(8, 8), (8, 4), (4, 4), (4, 2), (2, 2), (2, 1), (1, 1)] {
+    expect_small(mismatch(detail.cells.rows, sample.rows, height, width))
+  }
 }
