@@ -29,8 +29,9 @@
   empties that one or fills it.
 - With limits, a side whose fair share is less than 1 is left empty as often as its average needs, even
   if the sample has no empty sides.
-- A split is drawn from the sample's 30 splits of the nearest amounts at that scale, or from all those
-  of the same amount if they're more. A scale that the sample lacks uses the nearest one that it has.
+- A split is drawn from the sample's 30 splits at that scale whose amounts are nearest in rank, or from
+  all those of the same amount if they're more. A scale that the sample lacks uses the nearest one that
+  it has, or the finer of two that are as near.
 - Learning ignores splits of an amount of 1, and splits with a closed side. A sample that has no others
   is refused.
 - If the totals differ in length, learning and the comparison use the median length.

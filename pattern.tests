@@ -53,3 +53,140 @@ test "a sample's totals need parts" {
   parts: Parts = each(:each(0), :tiles(0, 2), :lengths([]), :lengths([2, 0, 2]))
   expect Pattern.learn(Grid.series([3, 4]), parts) fails :no_parts
 }
+
+// The rest of this file compares learning with a slow, plain version of the rules in NOTES.md.
+
+data PlainSplit { open_cells: Int, amount: Int, lopsidedness: F64? }
+
+// A closed cell is none.
+type Cells = List<List<Int?>>
+
+fn cut_out(cells: Cells, top: Int, left: Int, height: Int, width: Int) -> Cells {
+  cells[top..].first_items(height).map(row => copy row[left..].first_items(width))
+}
+
+fn open_values(cells: Cells) -> List<Int> { cells.flat_map(row => row.filter_map(cell => cell)) }
+
+fn plain_splits(cells: Cells) -> List<PlainSplit> {
+  (height, width) = (cells.size, cells[0].size)
+  if height * width == 1 { return [] }
+  (first, second) = if height > width {
+    (cut_out(cells, 0, 0, height / 2, width), cut_out(cells, height / 2, 0, height, width))
+  } else {
+    (cut_out(cells, 0, 0, height, width / 2), cut_out(cells, 0, width / 2, height, width))
+  }
+
+  var splits = plain_splits(first) + plain_splits(second)
+  (a, b, both) = (open_values(first), open_values(second), open_values(cells))
+  if a.is_empty() or b.is_empty() or both.sum() <= 1 { return splits }
+
+  loser = if a.sum() * b.size < b.sum() * a.size { a } else { b }
+  given_up = 1.0 - F64(loser.sum() * both.size) / F64(both.sum() * loser.size)
+  splits.push(PlainSplit {
+    open_cells: both.size,
+    amount: both.sum(),
+    lopsidedness: if loser.sum() > 0 { given_up } else { none },
+  })
+
+  splits
+}
+
+fn doublings_to_reach(cells: Int) -> Int {
+  var doublings = 0
+  while (1 << doublings) < cells { doublings += 1 }
+  doublings
+}
+
+// The splits at each scale, finest first and in order of their amounts.
+fn plain_scales(cells: Cells, height: Int, width: Int) -> List<List<PlainSplit>> {
+  var splits = List<PlainSplit>()
+  for top in 0..cells.size by height {
+    for left in 0..cells[0].size by width {
+      splits += plain_splits(cut_out(cells, top, left, height, width))
+    }
+  }
+
+  splits
+    .sorted_by(split => (doublings_to_reach(split.open_cells), split.amount))
+    .chunks_by(split => doublings_to_reach(split.open_cells))
+    .map(scale => copy scale)
+}
+
+// Starts from the splits of this amount, and adds one below and one above in turn until it has 30.
+fn plain_neighbors(splits: [PlainSplit], amount: Int) -> [PlainSplit] {
+  var start = splits.count(split => split.amount < amount)
+  var end = splits.count(split => split.amount <= amount)
+  for _ in 0..30 {
+    if end - start < 30 and start > 0 { start -= 1 }
+    if end - start < 30 and end < splits.size { end += 1 }
+  }
+
+  splits[start..end]
+}
+
+fn plain_empty_fraction(splits: [PlainSplit]) -> F64 {
+  F64(splits.count(split => split.lopsidedness is none)) / F64(splits.size)
+}
+
+fn expect_summary(summary: Unevenness, splits: [PlainSplit]) {
+  shared = splits.filter_map(split => split.lopsidedness)
+  expect summary.cells == splits.map(split => split.open_cells).max()
+  expect summary.splits == splits.size and summary.empty_fraction == plain_empty_fraction(splits)
+  expect (summary.lopsidedness is none) == shared.is_empty()
+  if summary.lopsidedness is some(mean) {
+    expect (mean - shared.sum() / F64(shared.size)).abs() < 1e-12
+  }
+}
+
+fn expect_odds(odds: Odds, splits: [PlainSplit]) {
+  :one_of(choices) = odds.lopsidedness else panic("the pattern was learned")
+  shared = splits.filter_map(split => split.lopsidedness)
+  expect odds.empty_chance == plain_empty_fraction(splits) and choices.size == shared.size
+  for at, choice in choices { expect (choice - shared[at]).abs() < 1e-12 }
+}
+
+type Length = Int where 1 <= it <= 12
+type Tenths = Int where 0 <= it <= 10
+
+test "learning agrees with a plain version, and so do the odds of a split" (
+  size: (Length, Length),
+  tile: (Length, Length),
+  closed: Tenths,
+  most: u16,
+  seed: Int,
+) {
+  var rng = random.new(seed)
+  width = 6 * size.1 - rng.below(6)
+  sample =
+    List.filled_by(size.0, _ => List.filled_by(width, _ => rng.below(3) * rng.between(0, most)))
+  limits =
+    sample.map(row => row.map(_ => if rng.below(12) < closed { 0 } else { rng.between(1, 9) }))
+  cells: Cells = List.filled_by(size.0, row => {
+    List.filled_by(width, at => if limits[row][at] > 0 { some(sample[row][at]) } else { none })
+  })
+
+  scales = plain_scales(cells, tile.0, tile.1)
+  parts: Parts = :tiles(tile.0, tile.1)
+  pattern = Pattern.learn(Grid.new(sample), parts, :per_cell(Grid.new(limits))) catch problem {
+    expect problem == :nothing_to_learn and scales.is_empty()
+    return
+  }
+
+  expect pattern.unevenness().size == scales.size
+  for at, summary in pattern.unevenness() { expect_summary(summary, scales[at]) }
+
+  for open_cells in [2, 3, 4, 5, 8, 9, 16, 17, 33, 65, 1000] {
+    wanted = doublings_to_reach(open_cells)
+    nearest = scales.sorted_by(scale => (doublings_to_reach(scale[0].open_cells) - wanted).abs())[0]
+    seen = nearest[rng.below(nearest.size)].amount
+    for amount in [1, seen, seen + 1, Int.max_value()] {
+      expect_odds(pattern.odds(open_cells, amount), plain_neighbors(nearest, amount))
+    }
+  }
+}
+
+test "totals that differ in length are learned at the median length" {
+  sample = Grid.series(List.filled_by(60, hour => hour * hour % 11))
+  expect Pattern.learn(sample, :lengths([9, 4, 20, 7, 5])).unevenness()
+    == Pattern.learn(sample, :each(7)).unevenness()
+}
