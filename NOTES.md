@@ -5,6 +5,10 @@
   leaves a side empty favors some cells of a very small total. With a sample of all 7s and 16 in
   24 hours, hours 0, 3, 6 and so on average 1, and the others 0.5. Mending that would break rule 8, so
   it stays. To mend it, remove `has_limits`, and treat it as true in share.stet.
+- **Should the package learn a rhythm?** It falls short of rule 5 in windows that don't line up with
+  the splits, as with months of uneven length. Orders with a weekly rhythm have 2 to 2.5 times the
+  sample's variation at 186 hours, and README.md has more figures. The cause is that each split is drawn
+  by itself, as the spec describes. A cure would need a new option, or else break rule 8, so it stays.
 
 ## Rules that must always hold
 1. My detail adds up to exactly the totals that I gave, and so do the two sides of every split.

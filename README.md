@@ -61,6 +61,30 @@ uneven values are, and not where they fall: there's no rush hour or season, and 
 on from one total into the next. Splitting takes about 16 bytes for each fine cell, and does some
 millions of cells a second, or about one million if the sample is huge.
 
+## How close the detail comes to the sample
+
+On made-up rain and orders that are split from days to hours, and on maps in tiles of 8 by 8, the
+fraction of empty windows is within 0.04 of the sample's at each scale of the comparison, and the
+variation is within 15%. So it is for steady orders that are split from months of uneven length. It
+hasn't been tried on real measurements.
+
+**That stops being so for data with a rhythm or long bursts, in windows that don't line up with the
+splits.** The package learns each halving by itself, and forgets the order within each half. A real
+week always has one weekend, but a week of the detail may have several quiet spells or none.
+
+| Made-up data | Windows | The detail has |
+|-|-|-|
+| Orders with a daily and a weekly rhythm, from months of uneven length | 186 hours | about twice the sample's variation |
+| The same | 372, 744 and 12 hours | about 1.5, 1.3 and 1.2 times |
+| The same, from months that all have 744 hours | 186 hours, lined up with the splits | the sample's variation, within 15% |
+| The same | 186 hours, three days later | about twice |
+| Rain, from months of uneven length | days | 4 to 8 fewer dry days in 100 |
+| Rain, from days that start at midnight | days that start at 9:00 | 4 to 8 fewer dry days in 100 |
+
+These are examples, and not bounds: other orders with a rhythm have given 2.5 times at 186 hours. So
+read `comparison()` for your own data. Its windows start at the first cell, so it won't show what
+happens in windows that start elsewhere.
+
 ## Limits and averages
 
 If the open cells of a total all have the same limit, each gets the same amount on average. That holds
@@ -98,9 +122,7 @@ changes a side's average at all. If the open cells share a limit, the rounded sh
 ## What's only tested
 
 - Learning, and the figures in the comparison.
-- That the detail is as bursty as the sample. On made-up rain, orders and maps, the fraction of empty
-  windows is within 0.04 of the sample's at every scale, and the variation within 15%. It hasn't been
-  tried on real measurements.
+- How close the detail comes to the sample. Those tests do their own measuring, without `comparison`.
 - The averages of whole calls, as "Limits and averages" gives them. Equal averages are tested on
   generated shapes, closed cells, limits and patterns. Only the rounding and the bet are proved fair,
   and not the code that joins them, or a split whose sides can each hold the whole amount.

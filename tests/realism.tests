@@ -120,3 +120,80 @@ test "a map of showers is as bursty as its sample" {
     expect_small(mismatch(detail.cells.rows, sample.rows, height, width))
   }
 }
+
+const year: List<Int> = [744, 672, 744, 720, 744, 720, 744, 744, 720, 744, 720, 744]
+const month_scales: List<Int> = [744, 372, 186, 93, 47, 24, 12, 6, 3, 2, 1]
+
+fn calendar(years: Int) -> List<Int> { List.filled_by(12 * years, month => year[month % 12]) }
+
+// Adds up the hours by month, and splits those totals again.
+fn by_way_of_months(hours: [Int], months: [Int], sample: Grid, edit rng: random.Rng) -> Detail {
+  totals =
+    List.filled_by(months.size, month => hours[months[..month].sum()..][..months[month]].sum())
+  parts: Parts = :lengths(copy months)
+  bursts.split(Grid.series(totals), parts, edit rng, Pattern.learn(sample, parts))
+}
+
+test "steady orders stay steady over months of uneven length" {
+  var rng = random.new(1)
+  months = calendar(20)
+  sample = Grid.series(orders(months.sum() / 24, 3.0, _ => true, edit rng))
+  hours = orders(months.sum() / 24, 3.0, _ => true, edit rng)
+  expect_alike(by_way_of_months(hours, months, sample, edit rng), sample, month_scales)
+}
+
+// The tests below find where the likeness stops, and hold the figures that README.md gives for
+// that. They split the sample's own totals, so any difference comes from the splitting.
+
+fn orders_with_a_rhythm(hours: Int, edit rng: random.Rng) -> Grid {
+  Grid.series(List.filled_by(hours, hour => {
+    weekday_rate = if 8 <= hour % 24 < 20 { 20.0 } else { 2.0 }
+    rate = if hour / 24 % 7 < 5 { weekday_rate } else { 0.4 * weekday_rate }
+    List.filled_by(200, _ => rng.chance(rate / 200.0)).count(came => came)
+  }))
+}
+
+// Measures a series through windows that start at this hour.
+fn mismatch_from(start: Int, detail: Detail, sample: Grid, hours: Int) -> Mismatch {
+  mismatch([copy detail.cells.rows[0][start..]], [copy sample.rows[0][start..]], 1, hours)
+}
+
+test "over uneven months, orders with a weekly rhythm vary too much from week to week" {
+  var rng = random.new(1)
+  months = calendar(10)
+  sample = orders_with_a_rhythm(months.sum(), edit rng)
+  detail = by_way_of_months(sample.rows[0], months, sample, edit rng)
+  expect_alike(detail, sample, [93, 47, 24, 6, 3, 2, 1])
+  for (hours, ratio) in [(744, 1.3), (372, 1.5), (186, 2.0), (12, 1.2)] {
+    expect (mismatch_from(0, detail, sample, hours).variation_ratio / ratio - 1.0).abs() < 0.1
+  }
+}
+
+test "a weekly rhythm's variation is kept in windows that line up with the splits, and not in others" {
+  var rng = random.new(1)
+  months = List.filled(120, 744)
+  sample = orders_with_a_rhythm(months.sum(), edit rng)
+  detail = by_way_of_months(sample.rows[0], months, sample, edit rng)
+  expect_alike(detail, sample, [744, 372, 186, 93])
+  expect 2.0 < mismatch_from(72, detail, sample, 186).variation_ratio < 2.4
+}
+
+test "rain that's split from months has too few dry days" {
+  var rng = random.new(1)
+  months = calendar(10)
+  sample = Grid.series(rainfall(months.sum() / 24, edit rng))
+  detail = by_way_of_months(sample.rows[0], months, sample, edit rng)
+  expect -0.08 < mismatch_from(0, detail, sample, 24).extra_empty < -0.04
+  for hours in month_scales {
+    found = mismatch_from(0, detail, sample, hours)
+    expect -0.08 < found.extra_empty < 0.04 and (found.variation_ratio - 1.0).abs() < 0.15
+  }
+}
+
+test "rain that's split from days has too few dry days, if those start at 9 in the morning" {
+  var rng = random.new(1)
+  sample = Grid.series(rainfall(3000, edit rng))
+  detail =
+    bursts.split(daily(sample.rows[0]), :each(24), edit rng, Pattern.learn(sample, :each(24)))
+  expect -0.08 < mismatch_from(9, detail, sample, 24).extra_empty < -0.04
+}
