@@ -3,6 +3,9 @@
 // The rows top..bottom of the columns left..right. The defaults are the one row of a series.
 pub data Block { top: Int = 0, bottom: Int = 1, left: Int, right: Int }
 
+// No memory can hold a grid with more cells than this.
+internal const most_cells = 1 << 48
+
 internal fn Block.has(self, row: Int, column: Int) -> Bool {
   @top <= row < @bottom and @left <= column < @right
 }
@@ -32,24 +35,52 @@ internal fn Block.halves(self) -> (Block, Block)? {
 
 // Adds up the block's cells. The sum is wide, since each cell may be as large as an Int.
 internal fn Block.sum(self, rows: [List<Int>]) -> i128 {
+  proved require @is_inside(rows)
   claim result == sum_in(rows, self)
+  claim 0 <= result <= most_cells * Int.max_value()
 
   var sum: i128 = 0
   for row in @top..@bottom {
-    for column in @left..@right { sum += rows[row][column] }
+    invariant 0 <= sum <= (row - @top) * (@right - @left) * Int.max_value()
+
+    for column in @left..@right {
+      invariant 0 <= sum <= ((row - @top) * (@right - @left) + column - @left) * Int.max_value()
+
+      sum += rows[row][column]
+    }
   }
 
   sum
 }
 
 internal fn Block.count_above_zero(self, rows: [List<Int>]) -> Int {
-  rows[@top..@bottom].sum(row => row[@left..@right].count(value => value > 0))
+  proved require @is_inside(rows)
+  claim result == above_zero_in(rows, self)
+  claim 0 <= result <= most_cells
+
+  var count = 0
+  for row in @top..@bottom {
+    invariant 0 <= count <= (row - @top) * (@right - @left)
+
+    count += rows[row][@left..@right].count(value => value > 0)
+  }
+
+  count
 }
 
 // The definitions and lemmas below are for claims, and are never compiled.
 
 internal spec fn is_table(rows: [List<Int>], height: Int, width: Int) -> Bool {
   rows.size == height and every row in 0..height { rows[row].size == width }
+}
+
+// Whether the rows are those of a Grid, and the block is within it.
+internal spec fn Block.is_inside(self, rows: [List<Int>]) -> Bool {
+  rows.size >= 1
+    and is_table(rows, rows.size, rows[0].size)
+    and @is_within(rows.size, rows[0].size)
+    and rows.size * rows[0].size <= most_cells
+    and every row: Int, column: Int { value_at(rows, row, column) >= 0 }
 }
 
 internal spec fn value_at(rows: [List<Int>], row: Int, column: Int) -> Int {
@@ -73,6 +104,31 @@ spec fn sum_of_row(rows: [List<Int>], row: Int, left: Int, right: Int) -> Int {
 
   if right <= left { return 0 }
   sum_of_row(rows, row, left, right - 1) + value_at(rows, row, right - 1)
+}
+
+internal spec fn above_zero_in(rows: [List<Int>], block: Block) -> Int {
+  above_zero_of_rows(rows, block, block.bottom)
+}
+
+spec fn above_zero_of_rows(rows: [List<Int>], block: Block, end: Int) -> Int {
+  decreases end - block.top
+  claim result >= 0
+
+  if end <= block.top { return 0 }
+  above_zero_of_rows(rows, block, end - 1)
+    + above_zero_of_row(rows, end - 1, block.left, block.right)
+}
+
+spec fn above_zero_of_row(rows: [List<Int>], row: Int, left: Int, right: Int) -> Int {
+  decreases right - left
+  claim result >= 0
+  claim if 0 <= row < rows.size and 0 <= left <= right <= rows[row].size {
+    result == rows[row][left..right].count(value => value > 0)
+  }
+
+  if right <= left { return 0 }
+  above_zero_of_row(rows, row, left, right - 1)
+    + if value_at(rows, row, right - 1) > 0 { 1 } else { 0 }
 }
 
 internal proof fn halves_add_up(rows: [List<Int>], block: Block, first: Block, second: Block) {

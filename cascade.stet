@@ -59,6 +59,7 @@ internal fn divide(
 }
 
 fn side(block: Block, limits: Grid) -> Side {
+  proved require block.is_within(limits.height(), limits.width)
   claim result.room == sum_in(limits.rows, block) and result.room >= 0
 
   Side { open_cells: block.count_above_zero(limits.rows), room: block.sum(limits.rows) }

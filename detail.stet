@@ -151,6 +151,7 @@ fn divide_all(
 
 fn check_room(totals: Grid, layout: Layout, limits: Grid) fails Problem {
   proved require layout.rows.spans() == totals.height() and layout.columns.spans() == totals.width
+  proved require layout.rows.cells() == limits.height() and layout.columns.cells() == limits.width
   claim succeeds == all_fit(totals, layout, limits)
 
   for row in 0..totals.height() {

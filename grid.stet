@@ -1,10 +1,11 @@
-import ./block { Block, is_table, value_at }
+import ./block { Block, is_table, most_cells, value_at }
 import ./problem { Position, Problem }
 
 // A rectangle of whole numbers, none of them negative. A series over time is a grid with one row.
 pub type Grid { pub readonly rows: List<List<Int>>, pub readonly width: Size }
   claim is_table(@rows, @rows.size, @width)
   claim every row: Int, column: Int { value_at(@rows, row, column) >= 0 }
+  claim is_grid_size(@rows.size, @width)
 
 pub fn Grid.new(take rows: List<List<Int>>) -> Grid fails Problem {
   claim if succeeds { result.rows == old rows }
@@ -17,6 +18,8 @@ pub fn Grid.new(take rows: List<List<Int>>) -> Grid fails Problem {
     }
   }
 
+  // No real input is this large, but the proofs that sums can't overflow need to know that.
+  if i128(rows.size) * width > most_cells { fail :too_many_cells }
   Grid { rows, width }
 }
 
@@ -24,7 +27,7 @@ pub fn Grid.series(take values: List<Int>) -> Grid fails Problem { Grid.new([val
 
 // For rows that are already known to make a grid.
 internal fn Grid.of_table(take rows: List<List<Int>>, width: Size) -> Grid {
-  proved require is_table(rows, rows.size, width)
+  proved require is_table(rows, rows.size, width) and is_grid_size(rows.size, width)
   proved require every row: Int, column: Int { value_at(rows, row, column) >= 0 }
 
   Grid { rows, width }
@@ -42,6 +45,10 @@ internal fn Grid.part(self, block: Block) -> Grid {
     row => copy @rows[block.top + row][block.left..block.right],
   )
   Grid { rows, width: block.right - block.left }
+}
+
+internal spec fn is_grid_size(height: Int, width: Int) -> Bool {
+  height * width <= most_cells and if height == 0 { width == 0 }
 }
 
 internal spec fn Grid.is_part_of(self, whole: Grid, block: Block) -> Bool {

@@ -1,6 +1,8 @@
 // Works out which fine cells belong to each total.
 
-import ./block { Block }
+must not panic
+
+import ./block { Block, most_cells }
 import ./problem { Problem }
 
 // How many fine cells each total is divided into.
@@ -21,6 +23,8 @@ internal fn Parts.height(self) -> Int {
 
 // The width of the totals in this column.
 internal fn Parts.width(self, column: Int) -> Int {
+  proved require if self is :lengths(widths) { 0 <= column < widths.size }
+
   match self {
     :each(width) | :tiles(_, width) => width
     :lengths(widths) => widths[column]
@@ -30,6 +34,10 @@ internal fn Parts.width(self, column: Int) -> Int {
 // The block of a typical total, in the top left corner. If the lengths differ, it has their median.
 // It's none unless there's a total, and each has a part.
 internal fn Parts.typical_block(self) -> Block? {
+  claim if result is some(tile) {
+    tile.top == 0 and tile.left == 0 and tile.bottom > 0 and tile.right > 0
+  }
+
   widths: List<Int> = if self is :lengths(lengths) { lengths.sorted() } else { [@width(0)] }
   if @height() < 1 or widths.is_empty() or widths[0] < 1 { return none }
   Block { top: 0, bottom: @height(), left: 0, right: widths[widths.size / 2] }
@@ -79,11 +87,10 @@ internal fn Layout.new(parts: Parts, height: Size, width: Size) -> Layout fails 
   Layout { rows, columns }
 }
 
-// No list can be longer than this.
-const most_cells = 1 << 48
-
 // The fine cells of the total in this row and column.
 internal fn Layout.block(self, row: Int, column: Int) -> Block {
+  require 0 <= row < @rows.spans() and 0 <= column < @columns.spans()
+
   Block {
     top: @rows.edges[row],
     bottom: @rows.edges[row + 1],

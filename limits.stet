@@ -1,5 +1,7 @@
+must not panic
+
 import ./block { value_at }
-import ./grid { Grid }
+import ./grid { Grid, is_grid_size }
 import ./problem { Problem }
 
 // The most that each fine cell may hold. A cell whose limit is 0 is closed, like a shop at night.
@@ -11,6 +13,7 @@ pub type Limits =
 
 // Returns the limit of each cell in a grid of this size.
 internal fn Limits.for_cells(self, height: Size, width: Size) -> Grid fails Problem {
+  proved require is_grid_size(height, width)
   claim fails == not @suits(height, width)
   claim if succeeds { result.height() == height and result.width == width }
   claim if succeeds {
