@@ -6,6 +6,9 @@ pub data Block { top: Int = 0, bottom: Int = 1, left: Int, right: Int }
 // No memory can hold a grid with more cells than this.
 internal const most_cells = 1 << 48
 
+// The sum of a block is wide, since each of its cells may be as large as an Int.
+internal type Sum = i128 where 0 <= it <= most_cells * Int.max_value()
+
 internal fn Block.has(self, row: Int, column: Int) -> Bool {
   @top <= row < @bottom and @left <= column < @right
 }
@@ -19,6 +22,9 @@ internal fn Block.is_within(self, height: Int, width: Int) -> Bool {
 // second half is the larger.
 internal fn Block.halves(self) -> (Block, Block)? {
   require 0 <= @top < @bottom and 0 <= @left < @right
+  claim if result is some((first, second)) {
+    0 <= first.depth() < @depth() and 0 <= second.depth() < @depth()
+  }
 
   height = @bottom - @top
   width = @right - @left
@@ -33,11 +39,17 @@ internal fn Block.halves(self) -> (Block, Block)? {
   }
 }
 
-// Adds up the block's cells. The sum is wide, since each cell may be as large as an Int.
-internal fn Block.sum(self, rows: [List<Int>]) -> i128 {
+// The most times that the block can be halved.
+internal fn Block.depth(self) -> Int {
+  require 0 <= @top < @bottom and 0 <= @left < @right
+  claim 0 <= result <= 126
+
+  (@bottom - @top - 1).bit_width() + (@right - @left - 1).bit_width()
+}
+
+internal fn Block.sum(self, rows: [List<Int>]) -> Sum {
   proved require @is_inside(rows)
   claim result == sum_in(rows, self)
-  claim 0 <= result <= most_cells * Int.max_value()
 
   var sum: i128 = 0
   for row in @top..@bottom {
@@ -53,10 +65,9 @@ internal fn Block.sum(self, rows: [List<Int>]) -> i128 {
   sum
 }
 
-internal fn Block.count_above_zero(self, rows: [List<Int>]) -> Int {
+internal fn Block.count_above_zero(self, rows: [List<Int>]) -> Size {
   proved require @is_inside(rows)
   claim result == above_zero_in(rows, self)
-  claim 0 <= result <= most_cells
 
   var count = 0
   for row in @top..@bottom {
@@ -73,6 +84,8 @@ internal fn Block.count_above_zero(self, rows: [List<Int>]) -> Int {
 internal spec fn is_table(rows: [List<Int>], height: Int, width: Int) -> Bool {
   rows.size == height and every row in 0..height { rows[row].size == width }
 }
+
+internal spec fn Block.area(self) -> Int { (@bottom - @top) * (@right - @left) }
 
 // Whether the rows are those of a Grid, and the block is within it.
 internal spec fn Block.is_inside(self, rows: [List<Int>]) -> Bool {

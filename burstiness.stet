@@ -1,5 +1,7 @@
 // Measures how bursty a grid is when it's seen through windows of each size.
 
+must not panic
+
 import ./block { Block }
 import ./grid { Grid }
 
@@ -25,9 +27,12 @@ pub data Comparison {
 
 // Compares at the size of `tile`, and then at each halving of it, down to single cells.
 internal fn compare(detail: Grid, sample: read Grid?, tile: Block) -> List<Comparison> {
+  require 0 <= tile.top < tile.bottom and 0 <= tile.left < tile.right
+
   var scales = List<Comparison>(), window = tile
   loop {
-    decreases (window.bottom - window.top) + (window.right - window.left)
+    invariant 0 <= window.top < window.bottom and 0 <= window.left < window.right
+    decreases window.depth()
 
     height = window.bottom - window.top
     width = window.right - window.left
@@ -47,6 +52,8 @@ internal fn compare(detail: Grid, sample: read Grid?, tile: Block) -> List<Compa
 // The windows lie side by side from the first cell. Those that would cross an edge are left out,
 // and the result is none if that leaves no window.
 fn measure(grid: Grid, height: Int, width: Int) -> Burstiness? {
+  require height > 0 and width > 0
+
   var sums = List<F64>()
   for top in 0..=grid.height() - height by height {
     for left in 0..=grid.width - width by width {

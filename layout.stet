@@ -1,7 +1,5 @@
 // Works out which fine cells belong to each total.
 
-must not panic
-
 import ./block { Block, most_cells }
 import ./problem { Problem }
 

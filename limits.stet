@@ -1,5 +1,3 @@
-must not panic
-
 import ./block { value_at }
 import ./grid { Grid, is_grid_size }
 import ./problem { Problem }

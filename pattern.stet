@@ -3,6 +3,8 @@
 // A side's fair share is in proportion to its open cells. A split's lopsidedness is the fraction of
 // its fair share that the losing side gives up, so 0 is an even split and 1 leaves that side empty.
 
+must not panic
+
 import random
 import ./grid { Grid }
 import ./layout { Parts }
@@ -13,7 +15,8 @@ import ./survey { Scale, level_of, survey }
 // The sample is kept for comparisons. Copying a pattern copies neither it nor the scales.
 pub type Pattern { source: Source, internal readonly sample: Frozen<Grid>? = none }
 
-type Source = guessed(Guess) | learned(Frozen<List<Scale>>)
+type Source = guessed(Guess) | learned(Frozen<Scales>)
+type Scales = List<Scale> where not it.is_empty()
 data Guess { empty_chance: F64, lopsidedness: F64 }
 
 // Learns from a sample whose cells are the size of the fine cells that you want, and in the same
@@ -24,7 +27,7 @@ pub fn Pattern.learn(sample: Grid, parts: Parts, limits: Limits = :unlimited) ->
   tile = parts.typical_block() else fail :no_parts
   scales = survey(sample, limits.for_cells(sample.height(), sample.width), tile)
   if scales.is_empty() { fail :nothing_to_learn }
-  Pattern { source: :learned(Frozen.of(scales)), sample: Frozen.of(sample) }
+  Pattern { source: :learned(Frozen.of(Scales(scales))), sample: Frozen.of(sample) }
 }
 
 // A pattern for when there's no sample. It's the same at every scale: a split leaves one side empty
@@ -43,7 +46,7 @@ pub fn Pattern.mild() -> Pattern {
 // The pattern to use inside one of the sample's cells, where the finest scale is the best guide.
 internal fn Pattern.below_one_cell(self) -> Pattern {
   :learned(scales) = @source else return self
-  Pattern { source: :learned(Frozen.of(copy scales.value[..1])) }
+  Pattern { source: :learned(Frozen.of(Scales(copy scales.value[..1]))) }
 }
 
 // What a sample showed about its splits of 2 or more at one scale.
@@ -82,6 +85,8 @@ type Lopsidedness = averaging(F64) | one_of([F64])
 
 // A scale that the sample lacks is taken to be like the nearest one that it has.
 internal fn Pattern.odds(self, open_cells: Int, amount: Int) -> Odds {
+  require open_cells >= 1
+
   match @source {
     :guessed(guess) => Odds {
       empty_chance: max(guess.empty_chance, 1.0 / F64(amount)),
@@ -89,9 +94,7 @@ internal fn Pattern.odds(self, open_cells: Int, amount: Int) -> Odds {
     }
     :learned(scales) => {
       level = level_of(open_cells)
-      nearest = scales.value.min_by(scale => (scale.level - level).abs())
-        else panic("a learned pattern has a scale")
-
+      nearest = scales.value.min_by(scale => (scale.level - level).abs()) else never
       seen = nearest.near(F64(amount))
       Odds { empty_chance: seen.empty_fraction(), lopsidedness: :one_of(seen.shared) }
     }

@@ -1,11 +1,11 @@
 // Finds out how a sample splits, by halving its blocks just as the cascade would.
 
-import ./block { Block }
+import ./block { Block, Sum }
 import ./grid { Grid }
 
 // The splits that a sample has at one level, in order of their amounts.
 internal type Scale {
-  internal readonly level: Int,
+  internal readonly level: Size,
   // The open cells in the largest block that was split.
   internal readonly cells: Int,
   amounts: List<F64>,
@@ -14,23 +14,35 @@ internal type Scale {
   // shared_before[i] is how many of the first i splits are in `shared`.
   shared_before: List<Int>,
 }
+  claim @shared_before.size == @amounts.size + 1
+  claim every j in 0..@shared_before.size {
+    every i in 0..=j { 0 <= @shared_before[i] <= @shared_before[j] <= @shared.size }
+  }
 
 // Level 1 splits blocks of 2 open cells, level 2 those of 3 or 4, level 3 those of 5 to 8, and so
 // on.
-internal fn level_of(open_cells: Int) -> Int { (open_cells - 1).bit_width() }
+internal fn level_of(open_cells: Int) -> Int {
+  require open_cells >= 1
+  claim 0 <= result <= 63
+
+  (open_cells - 1).bit_width()
+}
 
 // The first side's part of an amount that's spread evenly over the open cells of both.
-internal fn fair_share(amount: F64, first_cells: Int, second_cells: Int) -> F64 {
+internal fn fair_share(amount: F64, first_cells: Size, second_cells: Size) -> F64 {
   amount * F64(first_cells) / F64(first_cells + second_cells)
 }
 
 // A split's lopsidedness is none if it left one side empty.
 data Split { open_cells: Int, amount: F64, lopsidedness: F64? }
-data Content { amount: i128, open_cells: Int }
+data Content { amount: Sum, open_cells: Size }
 
 // Cuts the sample into blocks like `tile`, which are smaller at its edges. Returns a Scale for each
 // level that has a split, finest first.
 internal fn survey(sample: Grid, limits: Grid, tile: Block) -> List<Scale> {
+  require tile.bottom > 0 and tile.right > 0
+  proved require limits.height() == sample.height() and limits.width == sample.width
+
   var levels = List<List<Split>>()
   for top in 0..sample.height() by tile.bottom {
     for left in 0..sample.width by tile.right {
@@ -50,7 +62,10 @@ internal fn survey(sample: Grid, limits: Grid, tile: Block) -> List<Scale> {
 
 // Adds the splits inside a block to `levels`, and returns what its open cells hold.
 fn observe(block: Block, sample: Grid, limits: Grid, edit levels: List<List<Split>>) -> Content {
-  decreases (block.bottom - block.top) + (block.right - block.left)
+  require block.is_within(sample.height(), sample.width)
+  proved require limits.height() == sample.height() and limits.width == sample.width
+  decreases block.depth()
+  claim result.open_cells <= block.area() and result.amount <= result.open_cells * Int.max_value()
 
   (first_half, second_half) = block.halves() else {
     if limits.rows[block.top][block.left] == 0 { return Content { amount: 0, open_cells: 0 } }
@@ -60,6 +75,8 @@ fn observe(block: Block, sample: Grid, limits: Grid, edit levels: List<List<Spli
   // allow(deep-input): Each call halves a side, so the depth is the logarithm of the cell count.
   first = observe(first_half, sample, limits, edit levels)
   second = observe(second_half, sample, limits, edit levels)
+  prove first_half.area() + second_half.area() == block.area()
+  prove block.area() <= sample.height() * sample.width
   whole = Content {
     amount: first.amount + second.amount,
     open_cells: first.open_cells + second.open_cells,
@@ -88,7 +105,7 @@ fn lopsidedness_of(first: Content, second: Content) -> F64? {
   1.0 - min(first_kept, second_kept)
 }
 
-fn Scale.new(level: Int, take splits: List<Split>) -> Scale {
+fn Scale.new(level: Size, take splits: List<Split>) -> Scale {
   splits.sort_by(split => split.amount)
   var shared = List<F64>(), shared_before: List<Int> = [0], cells = 0
   for split in splits {
@@ -101,7 +118,7 @@ fn Scale.new(level: Int, take splits: List<Split>) -> Scale {
 }
 
 // Some of a scale's splits: how many, and the lopsidedness of those that left neither side empty.
-internal data Seen { splits: Int, shared: [F64] }
+internal data Seen { splits: Size, shared: [F64] }
 
 internal fn Seen.empty_fraction(self) -> F64 { F64(@splits - @shared.size) / F64(@splits) }
 
