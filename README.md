@@ -119,6 +119,9 @@ Where a limit rules out some splits, a side starts from its fair share, rounded 
 some of it against the other side. If every roll is equally likely, neither the rounding nor the bet
 changes a side's average at all. If the open cells share a limit, the rounded shares always fit.
 
+No call panics, whatever its input, and splitting, refining, learning and comparing always end. That
+doesn't cover running out of memory, so put your own limit on a count of cells that comes from outside.
+
 ## What's only tested
 
 - Learning, and the figures in the comparison.
@@ -129,5 +132,3 @@ changes a side's average at all. If the open cells share a limit, the rounded sh
 - That the same random numbers give the same detail, and that correcting one total leaves the others'
   cells alone.
 - That the checks before that step refuse only bad grids, parts and blocks.
-
-Indexes and overflow are checked at run time. It isn't proved that those checks never fail.

@@ -5,6 +5,7 @@ import ./pattern { Odds }
 
 // One side either gives `loss` to the other, or takes `gain` from it.
 internal data Bet { loss: Int, gain: Int }
+  where loss >= 0 and gain >= 0 and loss + gain <= Int.max_value()
 
 // With more redraws, fewer sides end up filled to their limits, but a tight total takes longer.
 const redraws = 16
@@ -18,6 +19,7 @@ internal fn draw_bet(
   odds: Odds,
   edit rng: random.Rng,
 ) -> Bet {
+  require ours >= 0 and theirs >= 0 and ours + theirs <= Int.max_value()
   proved require 0 <= largest.loss <= ours and 0 <= largest.gain <= theirs
   claim 0 <= result.loss <= largest.loss and 0 <= result.gain <= largest.gain
 
@@ -41,6 +43,8 @@ internal fn draw_bet(
 
 // Each side stakes the same fraction of what it has, but never its last unit.
 fn draw_lopsided_bet(ours: Int, theirs: Int, odds: Odds, edit rng: random.Rng) -> Bet {
+  require ours >= 0 and theirs >= 0 and ours + theirs <= Int.max_value()
+
   lopsidedness = odds.draw_lopsidedness(edit rng)
   rounding = rng.float()
   Bet {
@@ -62,7 +66,6 @@ fn Bet.winnings(self, roll: Int) -> Int {
 
 // Given a bet's winnings for each of its rolls, a side wins exactly as much as it loses.
 pub proof fn bet_favors_neither_side(bet: Bet, winnings: [Int]) {
-  require bet.loss >= 0 and bet.gain >= 0 and bet.loss + bet.gain <= Int.max_value()
   require winnings.size == bet.rolls()
   require every roll in 0..winnings.size { winnings[roll] == bet.winnings(roll) }
   claim winnings.sum() == 0

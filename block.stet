@@ -125,7 +125,7 @@ internal spec fn above_zero_in(rows: [List<Int>], block: Block) -> Int {
 
 spec fn above_zero_of_rows(rows: [List<Int>], block: Block, end: Int) -> Int {
   decreases end - block.top
-  claim result >= 0
+  claim result >= 0 and if sum_of_rows(rows, block, end) > 0 { result > 0 }
 
   if end <= block.top { return 0 }
   above_zero_of_rows(rows, block, end - 1)
@@ -134,7 +134,7 @@ spec fn above_zero_of_rows(rows: [List<Int>], block: Block, end: Int) -> Int {
 
 spec fn above_zero_of_row(rows: [List<Int>], row: Int, left: Int, right: Int) -> Int {
   decreases right - left
-  claim result >= 0
+  claim result >= 0 and if sum_of_row(rows, row, left, right) > 0 { result > 0 }
   claim if 0 <= row < rows.size and 0 <= left <= right <= rows[row].size {
     result == rows[row][left..right].count(value => value > 0)
   }

@@ -1,7 +1,5 @@
 // Measures how bursty a grid is when it's seen through windows of each size.
 
-must not panic
-
 import ./block { Block }
 import ./grid { Grid }
 

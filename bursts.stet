@@ -2,6 +2,8 @@
 
 pub module
 
+must not panic
+
 import random
 import ./block
 import ./burstiness
@@ -35,6 +37,7 @@ pub fn split(
 ) -> Detail fails Problem {
   claim if succeeds { result.is_split_of(totals, parts, limits) }
   claim if fails { identical(rng, old rng) }
+  claim terminates
 
   Detail.new(totals, parts, edit rng, pattern, limits)
 }

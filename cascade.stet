@@ -1,7 +1,7 @@
 // Divides one total among a block's cells, by halving the block again and again.
 
 import random
-import ./block { Block, halves_add_up, is_table, sum_in, sum_is_local, value_at }
+import ./block { Block, above_zero_in, halves_add_up, is_table, sum_in, sum_is_local, value_at }
 import ./grid { Grid }
 import ./pattern { Pattern }
 import ./share { Side, choose_share }
@@ -16,14 +16,14 @@ internal fn divide(
   has_limits: Bool,
   seed: u64,
 ) {
+  require block.is_within(limits.height(), limits.width)
   proved require is_table(cells, limits.height(), limits.width)
-  proved require block.is_within(limits.height(), limits.width)
   proved require 0 <= amount <= sum_in(limits.rows, block)
   proved require every row: Int, column: Int {
     if block.has(row, column) { value_at(cells, row, column) == 0 }
   }
 
-  decreases (block.bottom - block.top) + (block.right - block.left)
+  decreases block.depth()
 
   claim is_table(cells, limits.height(), limits.width)
   claim sum_in(cells, block) == amount
@@ -61,6 +61,7 @@ internal fn divide(
 fn side(block: Block, limits: Grid) -> Side {
   proved require block.is_within(limits.height(), limits.width)
   claim result.room == sum_in(limits.rows, block) and result.room >= 0
+  claim result.open_cells == above_zero_in(limits.rows, block)
 
   Side { open_cells: block.count_above_zero(limits.rows), room: block.sum(limits.rows) }
 }

@@ -57,6 +57,7 @@ pub fn Detail.refine(
   claim if succeeds { result.totals.is_part_of(@cells, part) }
   claim if succeeds { result.is_split_of(result.totals, parts, limits) }
   claim if fails { identical(rng, old rng) }
+  claim terminates
 
   if not part.is_within(@cells.height(), @cells.width) { fail :no_such_part }
   Detail.new(@cells.part(part), parts, edit rng, pattern else @pattern.below_one_cell(), limits)
@@ -65,6 +66,8 @@ pub fn Detail.refine(
 // Compares the burstiness of the cells with that of the pattern's sample, at each scale from one
 // total down to one cell. The list is empty if there are no totals.
 pub fn Detail.comparison(self) -> List<Comparison> {
+  claim terminates
+
   tile = @parts.typical_block() else return []
   compare(@cells, @pattern.sample?.value, tile)
 }

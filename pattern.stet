@@ -3,8 +3,6 @@
 // A side's fair share is in proportion to its open cells. A split's lopsidedness is the fraction of
 // its fair share that the losing side gives up, so 0 is an even split and 1 leaves that side empty.
 
-must not panic
-
 import random
 import ./grid { Grid }
 import ./layout { Parts }
@@ -24,6 +22,8 @@ data Guess { empty_chance: F64, lopsidedness: F64 }
 // so that closed hours aren't taken for bursts. The other limits make no difference.
 pub fn Pattern.learn(sample: Grid, parts: Parts, limits: Limits = :unlimited) -> Pattern
     fails Problem {
+  claim terminates
+
   tile = parts.typical_block() else fail :no_parts
   scales = survey(sample, limits.for_cells(sample.height(), sample.width), tile)
   if scales.is_empty() { fail :nothing_to_learn }

@@ -2,11 +2,12 @@
 
 import random
 import ./bet { Bet, draw_bet }
+import ./block { Sum }
 import ./pattern { Odds, Pattern }
 import ./survey { fair_share }
 
 // An open cell is one whose limit isn't 0, and the room is the sum of the cells' limits.
-internal data Side { open_cells: Int, room: i128 }
+internal data Side { open_cells: Size, room: Sum } where open_cells > 0 or room == 0
 
 // Returns the first side's share. The second side gets the rest.
 internal fn choose_share(
@@ -40,11 +41,15 @@ internal fn choose_share(
 
 // The first side's fair share, rounded up or down by a roll that's below the count of open cells.
 fn whole_fair_share(amount: Int, first: Side, second: Side, roll: Int) -> Int {
+  require amount >= 0 and 0 <= roll < first.open_cells + second.open_cells
+
   Int((i128(amount) * first.open_cells + roll) / (first.open_cells + second.open_cells))
 }
 
 // Draws the first side's share, where either side can hold it all.
 fn draw_share(amount: Int, fair: F64, odds: Odds, has_limits: Bool, edit rng: random.Rng) -> Int {
+  require amount >= 1
+
   // A side can average a fair share of less than 1 only if it's empty often enough. A call with no
   // limits goes without this, since its seeds have to keep their detail (see NOTES.md).
   needed = if has_limits { 1.0 - min(fair, F64(amount) - fair) } else { 0.0 }
@@ -72,7 +77,11 @@ fn draw_lopsided_share(amount: Int, fair: F64, odds: Odds, edit rng: random.Rng)
 }
 
 // The nearest thing to `share` that leaves each side at least 1.
-fn leaving_both_some(amount: Int, share: F64) -> F64 { max(min(share, F64(amount - 1)), 1.0) }
+fn leaving_both_some(amount: Int, share: F64) -> F64 {
+  require amount >= 1
+
+  max(min(share, F64(amount - 1)), 1.0)
+}
 
 // If the open cells share a limit, both sides can hold their fair shares however they're rounded,
 // so the limit never moves the start of a bet.
