@@ -112,8 +112,16 @@ For every call of `split` or `refine` that returns:
 - Refining takes the part's cells, unchanged, as its totals, so the finer cells add up to them. It
   can't change the detail that it starts from.
 
-The step that divides the totals refuses them exactly when one is more than its cells can hold, and a
-refused call uses no random numbers.
+**Totals that fit are never refused.** `split` and `refine` succeed exactly when all of these are true:
+- Each total gets at least one cell, `:lengths` has one length for each column, and the detail has at
+  most 2^48 rows and cells.
+- The limit isn't negative, or the grid of limits has the size of the detail.
+- The part to refine has a cell, and is inside the detail.
+- No total is more than the sum of its cells' limits. If only this is false, the call fails with
+  `:no_room` and the first such total in reading order.
+
+A refused call uses no random numbers. `Grid.new` and `Grid.series` accept every rectangle of up to 2^48
+values that has no negative one, and keep its values as they are.
 
 Where a limit rules out some splits, a side starts from its fair share, rounded at random, and then bets
 some of it against the other side. If every roll is equally likely, neither the rounding nor the bet
@@ -131,4 +139,4 @@ doesn't cover running out of memory, so put your own limit on a count of cells t
   and not the code that joins them, or a split whose sides can each hold the whole amount.
 - That the same random numbers give the same detail, and that correcting one total leaves the others'
   cells alone.
-- That the checks before that step refuse only bad grids, parts and blocks.
+- Which `Problem` is given for a bad grid, parts or limits.

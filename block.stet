@@ -101,15 +101,20 @@ internal spec fn value_at(rows: [List<Int>], row: Int, column: Int) -> Int {
 }
 
 internal spec fn sum_in(rows: [List<Int>], block: Block) -> Int {
-  sum_of_rows(rows, block, block.bottom)
+  sum_between(rows, block.top, block.bottom, block.left, block.right)
 }
 
-// The sum of the block's rows above `end`.
-spec fn sum_of_rows(rows: [List<Int>], block: Block, end: Int) -> Int {
-  decreases end - block.top
+internal spec fn sum_between(
+  rows: [List<Int>],
+  top: Int,
+  bottom: Int,
+  left: Int,
+  right: Int,
+) -> Int {
+  decreases bottom - top
 
-  if end <= block.top { return 0 }
-  sum_of_rows(rows, block, end - 1) + sum_of_row(rows, end - 1, block.left, block.right)
+  if bottom <= top { return 0 }
+  sum_between(rows, top, bottom - 1, left, right) + sum_of_row(rows, bottom - 1, left, right)
 }
 
 spec fn sum_of_row(rows: [List<Int>], row: Int, left: Int, right: Int) -> Int {
@@ -125,7 +130,8 @@ internal spec fn above_zero_in(rows: [List<Int>], block: Block) -> Int {
 
 spec fn above_zero_of_rows(rows: [List<Int>], block: Block, end: Int) -> Int {
   decreases end - block.top
-  claim result >= 0 and if sum_of_rows(rows, block, end) > 0 { result > 0 }
+  claim result >= 0
+    and if sum_between(rows, block.top, end, block.left, block.right) > 0 { result > 0 }
 
   if end <= block.top { return 0 }
   above_zero_of_rows(rows, block, end - 1)
@@ -162,4 +168,24 @@ internal proof fn sum_is_local(a: [List<Int>], b: [List<Int>], block: Block) {
 internal proof fn one_row_is_a_slice(rows: [List<Int>], row: Int, left: Int, right: Int) {
   require 0 <= row < rows.size and 0 <= left <= right <= rows[row].size
   claim sum_of_row(rows, row, left, right) == rows[row][left..right].sum()
+}
+
+internal proof fn equal_cells_add_up(rows: [List<Int>], block: Block, value: Int) {
+  require block.top <= block.bottom and block.left <= block.right
+  require every row: Int, column: Int {
+    if block.has(row, column) { value_at(rows, row, column) == value }
+  }
+
+  claim sum_in(rows, block) == block.area() * value
+
+  prove every row in block.top..block.bottom {
+    every right in block.left..=block.right {
+      sum_of_row(rows, row, block.left, right) == (right - block.left) * value
+    }
+  }
+
+  prove every bottom in block.top..=block.bottom {
+    sum_between(rows, block.top, bottom, block.left, block.right)
+      == (bottom - block.top) * (block.right - block.left) * value
+  }
 }

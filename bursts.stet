@@ -13,6 +13,7 @@ import ./layout
 import ./limits as cell_limits
 import ./pattern as patterns
 import ./problem
+import ./request { can_split, is_first_misfit, is_well_formed }
 
 pub type Block = block.Block
 pub type Burstiness = burstiness.Burstiness
@@ -36,6 +37,9 @@ pub fn split(
   limits: Limits = :unlimited,
 ) -> Detail fails Problem {
   claim if succeeds { result.is_split_of(totals, parts, limits) }
+  claim succeeds == can_split(totals, parts, limits)
+  claim if fails and is_well_formed(totals, parts, limits) { fails :no_room(_) }
+  claim if fails :no_room(at) { is_first_misfit(at, totals, parts, limits) }
   claim if fails { identical(rng, old rng) }
   claim terminates
 

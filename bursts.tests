@@ -75,6 +75,16 @@ test "a total that doesn't fit is refused by its position" {
   )
 }
 
+test "refining names the first total that doesn't fit, by its position in the part" {
+  var rng = random.new(1)
+  detail = split(Grid.new([[9, 9, 9], [9, 4, 5], [9, 5, 5]]), :each(1), edit rng)
+  part = Block { top: 1, bottom: 3, left: 1, right: 3 }
+  expect detail.refine(part, :each(2), edit rng, limits: :each(2)) fails :no_room(Position {
+    row: 0,
+    column: 1,
+  })
+}
+
 test "limits that make no sense are refused" {
   var rng = random.new(1)
   totals = Grid.series([0, 0])

@@ -9,6 +9,7 @@ import ./layout { Layout, Parts }
 import ./limits { Limits }
 import ./pattern { Pattern }
 import ./problem { Position, Problem }
+import ./request { can_split, fits, fits_if_its_limits_add_up, is_first_misfit, is_well_formed }
 
 // Some totals, and the fine cells that they were divided into.
 pub type Detail {
@@ -35,10 +36,29 @@ internal fn Detail.new(
   limits: Limits,
 ) -> Detail fails Problem {
   claim if succeeds { result.is_split_of(old totals, parts, limits) }
+  claim succeeds == can_split(old totals, parts, limits)
+  claim if fails and is_well_formed(old totals, parts, limits) { fails :no_room(_) }
+  claim if fails :no_room(at) { is_first_misfit(at, old totals, parts, limits) }
   claim if fails { identical(rng, old rng) }
 
   layout = Layout.new(parts, totals.height(), totals.width)
   cell_limits = limits.for_cells(layout.rows.cells(), layout.columns.cells())
+  prove every row in 0..totals.height() {
+    every column in 0..totals.width {
+      has_room(totals, layout, cell_limits, row, column) == fits(totals, parts, limits, row, column)
+    }
+  } by {
+    fits_if_its_limits_add_up(
+      totals,
+      parts,
+      limits,
+      cell_limits,
+      row,
+      column,
+      layout.block(row, column),
+    )
+  }
+
   has_limits = limits is not :unlimited
   cells = divide_all(totals, layout, cell_limits, pattern, has_limits, edit rng)
   Detail { totals, cells, layout, parts, pattern }
@@ -56,6 +76,15 @@ pub fn Detail.refine(
 ) -> Detail fails Problem {
   claim if succeeds { result.totals.is_part_of(@cells, part) }
   claim if succeeds { result.is_split_of(result.totals, parts, limits) }
+  claim if 0 <= part.top < part.bottom <= @cells.rows.size
+      and 0 <= part.left < part.right <= @cells.width {
+    succeeds == can_split(@cells.part(part), parts, limits)
+      and (if fails and is_well_formed(@cells.part(part), parts, limits) { fails :no_room(_) })
+      and if fails :no_room(at) { is_first_misfit(at, @cells.part(part), parts, limits) }
+  } else {
+    fails :no_such_part
+  }
+
   claim if fails { identical(rng, old rng) }
   claim terminates
 
@@ -97,6 +126,10 @@ fn divide_all(
 
   // Totals that fit are never refused.
   claim succeeds == all_fit(totals, layout, limits)
+  claim if fails {
+    fails :no_room(at) and is_first_without_room(at, totals, layout, limits)
+  }
+
   claim if fails { identical(rng, old rng) }
   claim if succeeds {
     result.height() == limits.height() and result.width == limits.width
@@ -156,6 +189,9 @@ fn check_room(totals: Grid, layout: Layout, limits: Grid) fails Problem {
   proved require layout.rows.spans() == totals.height() and layout.columns.spans() == totals.width
   proved require layout.rows.cells() == limits.height() and layout.columns.cells() == limits.width
   claim succeeds == all_fit(totals, layout, limits)
+  claim if fails {
+    fails :no_room(at) and is_first_without_room(at, totals, layout, limits)
+  }
 
   for row in 0..totals.height() {
     for column in 0..totals.width {
@@ -168,10 +204,23 @@ fn check_room(totals: Grid, layout: Layout, limits: Grid) fails Problem {
 
 spec fn all_fit(totals: Grid, layout: Layout, limits: Grid) -> Bool {
   every row in 0..totals.height() {
-    every column in 0..totals.width {
-      totals.rows[row][column] <= sum_in(limits.rows, layout.block(row, column))
-    }
+    every column in 0..totals.width { has_room(totals, layout, limits, row, column) }
   }
+}
+
+spec fn has_room(totals: Grid, layout: Layout, limits: Grid, row: Int, column: Int) -> Bool {
+  totals.rows[row][column] <= sum_in(limits.rows, layout.block(row, column))
+}
+
+spec fn is_first_without_room(at: Position, totals: Grid, layout: Layout, limits: Grid) -> Bool {
+  0 <= at.row < totals.height()
+    and 0 <= at.column < totals.width
+    and not has_room(totals, layout, limits, at.row, at.column)
+    and every row in 0..=at.row {
+      every column in 0..totals.width {
+        if row < at.row or column < at.column { has_room(totals, layout, limits, row, column) }
+      }
+    }
 }
 
 spec fn is_within_limits(cells: [List<Int>], limits: Grid) -> Bool {

@@ -9,6 +9,7 @@ pub type Grid { pub readonly rows: List<List<Int>>, pub readonly width: Size }
 
 pub fn Grid.new(take rows: List<List<Int>>) -> Grid fails Problem {
   claim if succeeds { result.rows == old rows }
+  claim succeeds == is_grid(old rows)
 
   width = rows.first()?.size else 0
   for row, values in rows {
@@ -23,7 +24,12 @@ pub fn Grid.new(take rows: List<List<Int>>) -> Grid fails Problem {
   Grid { rows, width }
 }
 
-pub fn Grid.series(take values: List<Int>) -> Grid fails Problem { Grid.new([values]) }
+pub fn Grid.series(take values: List<Int>) -> Grid fails Problem {
+  claim if succeeds { result.rows.size == 1 and result.rows[0] == old values }
+  claim succeeds == every value in old values { value >= 0 }
+
+  Grid.new([values])
+}
 
 // For rows that are already known to make a grid.
 internal fn Grid.of_table(take rows: List<List<Int>>, width: Size) -> Grid {
@@ -45,6 +51,14 @@ internal fn Grid.part(self, block: Block) -> Grid {
     row => copy @rows[block.top + row][block.left..block.right],
   )
   Grid { rows, width: block.right - block.left }
+}
+
+spec fn is_grid(rows: [List<Int>]) -> Bool {
+  every values in rows {
+    values.size == rows[0].size
+      and rows.size * values.size <= most_cells
+      and every value in values { value >= 0 }
+  }
 }
 
 internal spec fn is_grid_size(height: Int, width: Int) -> Bool {

@@ -1,6 +1,7 @@
 // Works out which fine cells belong to each total.
 
 import ./block { Block, most_cells }
+import ./grid { is_grid_size }
 import ./problem { Problem }
 
 // How many fine cells each total is divided into.
@@ -41,6 +42,31 @@ internal fn Parts.typical_block(self) -> Block? {
   Block { top: 0, bottom: @height(), left: 0, right: widths[widths.size / 2] }
 }
 
+// The first fine row of this row of totals.
+internal spec fn Parts.top(self, row: Int) -> Int {
+  if self is :tiles(height, _) { row * height } else { row }
+}
+
+// The first fine column of this column of totals.
+internal spec fn Parts.left(self, column: Int) -> Int {
+  match self {
+    :each(width) | :tiles(_, width) => column * width
+    :lengths(widths) => widths[..max(min(column, widths.size), 0)].sum()
+  }
+}
+
+// Whether each total in a grid of this size gets at least one cell, and a memory could hold them
+// all.
+internal spec fn Parts.suits(self, height: Int, width: Int) -> Bool {
+  has_cells = match self {
+    :each(columns) => width == 0 or columns >= 1
+    :lengths(widths) => widths.size == width and every columns in widths { columns >= 1 }
+    :tiles(rows, columns) => (height == 0 or rows >= 1) and (width == 0 or columns >= 1)
+  }
+
+  has_cells and @top(height) * max(@left(width), 1) <= most_cells
+}
+
 // A line of cells that's cut into spans. Span i is edges[i]..edges[i + 1].
 internal type Axis { internal readonly edges: List<Int> }
   claim @edges.size >= 1 and @edges[0] == 0
@@ -49,6 +75,11 @@ internal type Axis { internal readonly edges: List<Int> }
   }
 
 fn Axis.new(lengths: [Int]) -> Axis fails Problem {
+  claim succeeds == ((every length in lengths { length >= 1 }) and lengths.sum() <= Int.max_value())
+  claim if succeeds {
+    every i in 0..=lengths.size { result.edges.get(i) == lengths[..i].sum() }
+  }
+
   claim if succeeds {
     result.spans() == lengths.size
       and every i in 0..lengths.size { result.edges[i + 1] == result.edges[i] + lengths[i] }
@@ -60,6 +91,7 @@ fn Axis.new(lengths: [Int]) -> Axis fails Problem {
     edges.push(edges[at].checked_add(length) else fail :too_many_cells)
   }
 
+  prove edges[lengths.size] == lengths.sum()
   Axis { edges }
 }
 
@@ -71,14 +103,23 @@ internal data Layout { rows: Axis, columns: Axis }
 
 // Lays out a grid of totals that has this height and width.
 internal fn Layout.new(parts: Parts, height: Size, width: Size) -> Layout fails Problem {
+  proved require is_grid_size(height, width)
+  claim succeeds == parts.suits(height, width) and not fails :no_room(_)
   claim if succeeds { result.follows(parts, height, width) }
 
-  if parts is :lengths(widths) and widths.size != width {
-    fail :wrong_length_count(widths.size, width)
+  if parts is :lengths(lengths) and lengths.size != width {
+    fail :wrong_length_count(lengths.size, width)
   }
 
-  rows = Axis.new(List.filled(height, parts.height()))
-  columns = Axis.new(List.filled_by(width, column => parts.width(column)))
+  heights = List.filled(height, parts.height())
+  widths = List.filled_by(width, column => parts.width(column))
+  prove every row in 0..=height { heights[..row].sum() == parts.top(row) }
+  prove every column in 0..=width { widths[..column].sum() == parts.left(column) }
+  prove heights.sum() == parts.top(height) and widths.sum() == parts.left(width)
+  prove if height > 0 { heights[0] == parts.height() }
+  prove if width > 0 { widths[0] == parts.width(0) }
+  rows = Axis.new(heights)
+  columns = Axis.new(widths)
 
   // A row takes memory even if it has no cells.
   if i128(rows.cells()) * max(columns.cells(), 1) > most_cells { fail :too_many_cells }
@@ -102,6 +143,8 @@ internal spec fn Layout.follows(self, parts: Parts, height: Int, width: Int) -> 
   @rows.spans() == height
     and @columns.spans() == width
     and (if parts is :lengths(widths) { widths.size == width })
+    and (every row in 0..=height { @rows.edges[row] == parts.top(row) })
+    and (every column in 0..=width { @columns.edges[column] == parts.left(column) })
     and (every row in 0..height { @rows.edges[row + 1] - @rows.edges[row] == parts.height() })
     and every column in 0..width {
       @columns.edges[column + 1] - @columns.edges[column] == parts.width(column)

@@ -12,7 +12,7 @@ pub type Limits =
 // Returns the limit of each cell in a grid of this size.
 internal fn Limits.for_cells(self, height: Size, width: Size) -> Grid fails Problem {
   proved require is_grid_size(height, width)
-  claim fails == not @suits(height, width)
+  claim fails == not @suits(height, width) and not fails :no_room(_)
   claim if succeeds { result.height() == height and result.width == width }
   claim if succeeds {
     every row in 0..height {
