@@ -109,6 +109,8 @@ For every call of `split` or `refine` that returns:
 - Each total is exactly the sum of its cells, and has as many cells as you asked for. The two sides of
   every split add up to their parent.
 - No cell is negative or above its limit, and both sides of every split can hold their shares.
+- At every split, a side that can't hold its fair share is filled. A side's fair share is in proportion
+  to its count of open cells.
 - Refining takes the part's cells, unchanged, as its totals, so the finer cells add up to them. It
   can't change the detail that it starts from.
 

@@ -2,6 +2,7 @@
 
 import random
 import ./block { Block, above_zero_in, halves_add_up, is_table, sum_in, sum_is_local, value_at }
+import ./filling { filling_is_local, fills_short_sides }
 import ./grid { Grid }
 import ./pattern { Pattern }
 import ./share { Side, choose_share }
@@ -27,6 +28,7 @@ internal fn divide(
 
   claim is_table(cells, limits.height(), limits.width)
   claim sum_in(cells, block) == amount
+  claim fills_short_sides(cells, limits.rows, block)
   claim every row: Int, column: Int {
     if block.has(row, column) {
       0 <= value_at(cells, row, column) <= value_at(limits.rows, row, column)
@@ -55,6 +57,7 @@ internal fn divide(
   spec halfway = cells
   divide(edit cells, second, amount - share, limits, pattern, has_limits, second_seed)
   proof sum_is_local(halfway, cells, first)
+  proof filling_is_local(halfway, cells, limits.rows, first)
   proof halves_add_up(cells, block, first, second)
 }
 

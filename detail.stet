@@ -4,6 +4,7 @@ import random
 import ./block { Block, is_table, one_row_is_a_slice, sum_in, sum_is_local, value_at }
 import ./burstiness { Comparison, compare }
 import ./cascade { divide }
+import ./filling { filling_is_local, fills_short_sides }
 import ./grid { Grid }
 import ./layout { Layout, Parts }
 import ./limits { Limits }
@@ -36,6 +37,7 @@ internal fn Detail.new(
   limits: Limits,
 ) -> Detail fails Problem {
   claim if succeeds { result.is_split_of(old totals, parts, limits) }
+  claim if succeeds { result.fills_short_sides(limits) }
   claim succeeds == can_split(old totals, parts, limits)
   claim if fails and is_well_formed(old totals, parts, limits) { fails :no_room(_) }
   claim if fails :no_room(at) { is_first_misfit(at, old totals, parts, limits) }
@@ -76,6 +78,7 @@ pub fn Detail.refine(
 ) -> Detail fails Problem {
   claim if succeeds { result.totals.is_part_of(@cells, part) }
   claim if succeeds { result.is_split_of(result.totals, parts, limits) }
+  claim if succeeds { result.fills_short_sides(limits) }
   claim if 0 <= part.top < part.bottom <= @cells.rows.size
       and 0 <= part.left < part.right <= @cells.width {
     succeeds == can_split(@cells.part(part), parts, limits)
@@ -113,6 +116,16 @@ internal spec fn Detail.is_split_of(self, totals: Grid, parts: Parts, limits: Li
     }
 }
 
+// Whether each split of each total has filled any side that can't hold its fair share.
+internal spec fn Detail.fills_short_sides(self, limits: Limits) -> Bool {
+  limits.for_cells(@cells.height(), @cells.width) returns cell_limits
+    and every row in 0..@totals.height() {
+      every column in 0..@totals.width {
+        fills_short_sides(@cells.rows, cell_limits.rows, @layout.block(row, column))
+      }
+    }
+}
+
 fn divide_all(
   totals: Grid,
   layout: Layout,
@@ -137,21 +150,21 @@ fn divide_all(
 
   claim if succeeds { is_within_limits(result.rows, limits) }
   claim if succeeds {
-    keeps_totals(result.rows, totals, layout, totals.height(), 0)
+    is_divided_before(result.rows, totals, layout, limits, totals.height(), 0)
   }
 
   check_room(totals, layout, limits)
   var cells = List.filled(limits.height(), List.filled(limits.width, 0))
   for row in 0..totals.height() {
     invariant is_table(cells, limits.height(), limits.width) and is_within_limits(cells, limits)
-    invariant keeps_totals(cells, totals, layout, row, 0)
+    invariant is_divided_before(cells, totals, layout, limits, row, 0)
     invariant every r: Int, c: Int {
       if r >= layout.rows.edges[row] { value_at(cells, r, c) == 0 }
     }
 
     for column in 0..totals.width {
       invariant is_table(cells, limits.height(), limits.width) and is_within_limits(cells, limits)
-      invariant keeps_totals(cells, totals, layout, row, column)
+      invariant is_divided_before(cells, totals, layout, limits, row, column)
       invariant every r: Int, c: Int {
         if r >= layout.rows.edges[row + 1]
             or (r >= layout.rows.edges[row] and c >= layout.columns.edges[column]) {
@@ -174,10 +187,13 @@ fn divide_all(
         every c in 0..totals.width {
           if r != row or c != column {
             sum_in(cells, layout.block(r, c)) == sum_in(before, layout.block(r, c))
+              and fills_short_sides(cells, limits.rows, layout.block(r, c))
+                == fills_short_sides(before, limits.rows, layout.block(r, c))
           }
         }
       } by {
         sum_is_local(cells, before, layout.block(r, c))
+        filling_is_local(cells, before, limits.rows, layout.block(r, c))
       }
     }
   }
@@ -229,11 +245,13 @@ spec fn is_within_limits(cells: [List<Int>], limits: Grid) -> Bool {
   }
 }
 
-// Whether the cells add up to each total that comes before this row and column, in reading order.
-spec fn keeps_totals(
+// Whether the cells add up to each total that comes before this row and column, in reading order,
+// and fill the short sides of its splits.
+spec fn is_divided_before(
   cells: [List<Int>],
   totals: Grid,
   layout: Layout,
+  limits: Grid,
   row: Int,
   column: Int,
 ) -> Bool {
@@ -241,6 +259,7 @@ spec fn keeps_totals(
     every c in 0..totals.width {
       if r < row or (r == row and c < column) {
         sum_in(cells, layout.block(r, c)) == totals.rows[r][c]
+          and fills_short_sides(cells, limits.rows, layout.block(r, c))
       }
     }
   }

@@ -21,6 +21,15 @@ internal fn choose_share(
   proved require first.room >= 0 and second.room >= 0 and 0 <= amount <= first.room + second.room
   claim 0 <= result <= first.room and 0 <= amount - result <= second.room
 
+  // A side that has no room for more than its fair share is filled.
+  claim if is_short(first.room, first.open_cells, second.open_cells, amount) {
+    result == first.room
+  }
+
+  claim if is_short(second.room, second.open_cells, first.open_cells, amount) {
+    amount - result == second.room
+  }
+
   least = Int(max(i128(amount) - second.room, 0))
   most = Int(min(i128(amount), first.room))
   if least == most { return least }
@@ -37,6 +46,11 @@ internal fn choose_share(
   start = whole_fair_share(amount, first, second, roll).clamp(least, most)
   largest = Bet { loss: start - least, gain: most - start }
   start + draw_bet(start, amount - start, largest, odds, edit rng).play(edit rng)
+}
+
+// Whether a side has no room for more than its fair share of the amount.
+internal spec fn is_short(room: Int, open_cells: Int, other_open_cells: Int, amount: Int) -> Bool {
+  room * (open_cells + other_open_cells) <= amount * open_cells
 }
 
 // The first side's fair share, rounded up or down by a roll that's below the count of open cells.
