@@ -126,8 +126,10 @@ A refused call uses no random numbers. `Grid.new` and `Grid.series` accept every
 values that has no negative one, and keep its values as they are.
 
 Where a limit rules out some splits, a side starts from its fair share, rounded at random, and then bets
-some of it against the other side. If every roll is equally likely, neither the rounding nor the bet
-changes a side's average at all. If the open cells share a limit, the rounded shares always fit.
+some of it against the other side. The code that chooses a share is proved to do just that, with one roll
+for the rounding and one for the bet. If rolls are independent and equally likely, the side then averages
+exactly its fair share, or the nearest share that fits, whatever the size of the bet. If the open cells
+share a limit, the fair shares always fit. This is proved of one split, and not of a whole call.
 
 No call panics, whatever its input, and splitting, refining, learning and comparing always end. That
 doesn't cover running out of memory, so put your own limit on a count of cells that comes from outside.
@@ -137,8 +139,8 @@ doesn't cover running out of memory, so put your own limit on a count of cells t
 - Learning, and the figures in the comparison.
 - How close the detail comes to the sample. Those tests do their own measuring, without `comparison`.
 - The averages of whole calls, as "Limits and averages" gives them. Equal averages are tested on
-  generated shapes, closed cells, limits and patterns. Only the rounding and the bet are proved fair,
-  and not the code that joins them, or a split whose sides can each hold the whole amount.
+  generated shapes, closed cells, limits and patterns.
+- That a split is fair if either side can hold the whole amount. That case works in floating point.
 - That the same random numbers give the same detail, and that correcting one total leaves the others'
   cells alone.
 - Which `Problem` is given for a bad grid, parts or limits.

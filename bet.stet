@@ -55,12 +55,25 @@ fn draw_lopsided_bet(ours: Int, theirs: Int, odds: Odds, edit rng: random.Rng) -
 
 // Returns what the side wins, which is negative if it loses, and 0 on average.
 internal fn Bet.play(self, edit rng: random.Rng) -> Int {
+  claim result == @winnings(next_roll(old rng, @outcomes()))
+
   if @rolls() == 0 { 0 } else { @winnings(rng.below(@rolls())) }
 }
 
+// The roll that a generator is about to give, which a claim can't take from the generator itself.
+internal fn next_roll(rng: random.Rng, rolls: Int) -> Int {
+  require rolls >= 1
+
+  var spare = copy rng
+  spare.below(rolls)
+}
+
+// A bet of nothing has one outcome, and needs no roll.
+internal spec fn Bet.outcomes(self) -> Int { max(@loss + @gain, 1) }
+
 fn Bet.rolls(self) -> Int { @loss + @gain }
 
-fn Bet.winnings(self, roll: Int) -> Int {
+internal fn Bet.winnings(self, roll: Int) -> Int {
   if roll < @loss { @gain } else { -@loss }
 }
 

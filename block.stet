@@ -189,3 +189,27 @@ internal proof fn equal_cells_add_up(rows: [List<Int>], block: Block, value: Int
       == (bottom - block.top) * (block.right - block.left) * value
   }
 }
+
+// If a side's open cells share a limit, its room is as `share.fair_shares_fit` supposes.
+pub proof fn a_shared_limit_adds_up(limits: [List<Int>], side: Block, limit: Int) {
+  require limit > 0
+  require every row: Int, column: Int {
+    if side.has(row, column) {
+      value_at(limits, row, column) == 0 or value_at(limits, row, column) == limit
+    }
+  }
+
+  claim sum_in(limits, side) == above_zero_in(limits, side) * limit
+
+  prove every row in side.top..side.bottom {
+    every right in min(side.left, side.right)..=side.right {
+      sum_of_row(limits, row, side.left, right)
+        == above_zero_of_row(limits, row, side.left, right) * limit
+    }
+  }
+
+  prove every bottom in side.top..=side.bottom {
+    sum_between(limits, side.top, bottom, side.left, side.right)
+      == above_zero_of_rows(limits, side, bottom) * limit
+  }
+}

@@ -1,7 +1,7 @@
 // Chooses how one amount is shared between two sides.
 
 import random
-import ./bet { Bet, draw_bet }
+import ./bet { Bet, bet_favors_neither_side, draw_bet, next_roll }
 import ./block { Sum }
 import ./pattern { Odds, Pattern }
 import ./survey { fair_share }
@@ -30,6 +30,20 @@ internal fn choose_share(
     amount - result == second.room
   }
 
+  // If the limits rule out some splits but leave a choice, the share comes from one roll and one
+  // bet, just as `limited_split_is_fair` supposes.
+  claim if 0 < min(first.room, second.room) < amount < first.room + second.room {
+    Bet.play.calls.size == 1
+      and last Bet.play returned won
+      and result
+        == won + start_of_bet(
+          amount,
+          first,
+          second,
+          next_roll(old rng, first.open_cells + second.open_cells),
+        )
+  }
+
   least = Int(max(i128(amount) - second.room, 0))
   most = Int(min(i128(amount), first.room))
   if least == most { return least }
@@ -51,6 +65,12 @@ internal fn choose_share(
 // Whether a side has no room for more than its fair share of the amount.
 internal spec fn is_short(room: Int, open_cells: Int, other_open_cells: Int, amount: Int) -> Bool {
   room * (open_cells + other_open_cells) <= amount * open_cells
+}
+
+// The first side's fair share as a roll rounds it, or the nearest share that fits.
+spec fn start_of_bet(amount: Int, first: Side, second: Side, roll: Int) -> Int {
+  rounded = (amount * first.open_cells + roll) / max(first.open_cells + second.open_cells, 1)
+  min(max(rounded, amount - second.room), first.room)
 }
 
 // The first side's fair share, rounded up or down by a roll that's below the count of open cells.
@@ -126,5 +146,80 @@ pub proof fn rounding_favors_neither_side(amount: Int, first: Side, second: Side
 
   prove every end in 0..=shares.size {
     shares[..end].sum() == end * whole + max(end - rounded_down, 0)
+  }
+}
+
+// Each roll may lead to any bet, and shares[roll] has the first side's share for each outcome of
+// that bet. Then the mean of those lists' means is exactly its fair share, or the nearest that
+// fits.
+pub proof fn limited_split_is_fair(
+  amount: Int,
+  first: Side,
+  second: Side,
+  bets: [Bet],
+  shares: [List<Int>],
+) {
+  require 0 <= amount <= first.room + second.room and amount <= Int.max_value()
+  require first.open_cells >= 1 and second.open_cells >= 1
+  require bets.size == first.open_cells + second.open_cells and shares.size == bets.size
+  require every roll, bet in bets {
+    shares[roll].size == bet.outcomes() and every outcome in 0..bet.outcomes() {
+      shares[roll][outcome] == bet.winnings(outcome) + start_of_bet(amount, first, second, roll)
+    }
+  }
+
+  claim every outcomes in shares {
+    outcomes.size >= 1 and outcomes.sum() == mean(outcomes) * outcomes.size
+  }
+
+  claim shares.sum(outcomes => mean(outcomes)) == min(
+    max(amount * first.open_cells, (amount - second.room) * shares.size),
+    first.room * shares.size,
+  )
+
+  prove every roll in 0..bets.size {
+    shares[roll].size >= 1
+      and mean(shares[roll]) == start_of_bet(amount, first, second, roll)
+      and shares[roll].sum() == mean(shares[roll]) * shares[roll].size
+  } by {
+    bet_keeps_the_mean(bets[roll], start_of_bet(amount, first, second, roll), shares[roll])
+  }
+
+  starts_are_fair(amount, first, second, shares.map(outcomes => mean(outcomes)))
+}
+
+spec fn mean(values: [Int]) -> Int { values.sum() / max(values.size, 1) }
+
+proof fn bet_keeps_the_mean(bet: Bet, start: Int, shares: [Int]) {
+  require shares.size == bet.outcomes()
+  require every outcome in 0..bet.outcomes() { shares[outcome] == bet.winnings(outcome) + start }
+  claim shares.sum() == start * shares.size and mean(shares) == start
+
+  winnings = shares.map(share => share - start)
+  if bet.loss + bet.gain > 0 { bet_favors_neither_side(bet, winnings) }
+  prove every end in 0..=shares.size { shares[..end].sum() == winnings[..end].sum() + start * end }
+  prove winnings.sum() == 0
+}
+
+proof fn starts_are_fair(amount: Int, first: Side, second: Side, starts: [Int]) {
+  require 0 <= amount <= first.room + second.room and amount <= Int.max_value()
+  require first.open_cells >= 1 and second.open_cells >= 1
+  require starts.size == first.open_cells + second.open_cells
+  require every roll in 0..starts.size { starts[roll] == start_of_bet(amount, first, second, roll) }
+  claim starts.sum() == min(
+    max(amount * first.open_cells, (amount - second.room) * starts.size),
+    first.room * starts.size,
+  )
+
+  prove (amount - second.room) * starts.size <= first.room * starts.size
+
+  if amount * first.open_cells >= first.room * starts.size {
+    prove every roll in 0..starts.size { starts[roll] == first.room }
+    prove starts.sum() == first.room * starts.size
+  } else if amount * first.open_cells <= (amount - second.room) * starts.size {
+    prove every roll in 0..starts.size { starts[roll] == amount - second.room }
+    prove starts.sum() == (amount - second.room) * starts.size
+  } else {
+    rounding_favors_neither_side(amount, first, second, starts)
   }
 }
