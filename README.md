@@ -131,12 +131,18 @@ for the rounding and one for the bet. If rolls are independent and equally likel
 exactly its fair share, or the nearest share that fits, whatever the size of the bet. If the open cells
 share a limit, the fair shares always fit. This is proved of one split, and not of a whole call.
 
+The comparison is empty only if there are no totals. It starts at the size of a total, and leaves out no
+halving down to one cell. Each scale's figures are worked out from the sums of all the whole windows of
+that size, side by side, in the detail and in the pattern's sample.
+
 No call panics, whatever its input, and splitting, refining, learning and comparing always end. That
 doesn't cover running out of memory, so put your own limit on a count of cells that comes from outside.
 
 ## What's only tested
 
-- Learning, and the figures in the comparison.
+- Learning, against a plain version.
+- The floating-point formulas that turn the windows' sums into the comparison's figures, against a plain
+  version, and that totals of uneven length use the median.
 - How close the detail comes to the sample. Those tests do their own measuring, without `comparison`.
 - The averages of whole calls, as "Limits and averages" gives them. Equal averages are tested on
   generated shapes, closed cells, limits and patterns.

@@ -2,7 +2,7 @@
 
 import random
 import ./block { Block, is_table, one_row_is_a_slice, sum_in, sum_is_local, value_at }
-import ./burstiness { Comparison, compare }
+import ./burstiness { Comparison, compare, ends_at_one_cell, halves_each_time }
 import ./cascade { divide }
 import ./filling { filling_is_local, fills_short_sides }
 import ./grid { Grid }
@@ -20,7 +20,7 @@ pub type Detail {
   parts: Parts,
   pattern: Pattern,
 }
-  claim @layout.rows.spans() == @totals.height() and @layout.columns.spans() == @totals.width
+  claim @layout.follows(@parts, @totals.height(), @totals.width)
   claim @layout.rows.cells() == @cells.height() and @layout.columns.cells() == @cells.width
   // Each total is exactly the sum of its cells.
   claim every row in 0..@totals.height() {
@@ -98,6 +98,15 @@ pub fn Detail.refine(
 // Compares the burstiness of the cells with that of the pattern's sample, at each scale from one
 // total down to one cell. The list is empty if there are no totals.
 pub fn Detail.comparison(self) -> List<Comparison> {
+  claim result.is_empty() == (@totals.width == 0)
+  claim if result.first() is some(coarsest) {
+    coarsest.height == @parts.top(1) and any column in 0..@totals.width {
+      coarsest.width == @parts.left(column + 1) - @parts.left(column)
+    }
+  }
+
+  claim halves_each_time(result) and ends_at_one_cell(result)
+  claim every scale in result { scale.is_of(@cells, @pattern.sample?.value) }
   claim terminates
 
   tile = @parts.typical_block() else return []

@@ -37,6 +37,24 @@ internal fn Parts.typical_block(self) -> Block? {
     tile.top == 0 and tile.left == 0 and tile.bottom > 0 and tile.right > 0
   }
 
+  claim match self {
+    :each(width) => if width >= 1 {
+      result == Block { left: 0, right: width }
+    } else {
+      result is none
+    }
+    :tiles(height, width) => if height >= 1 and width >= 1 {
+      result == Block { bottom: height, left: 0, right: width }
+    } else {
+      result is none
+    }
+    :lengths(lengths) => if result is some(tile) {
+      tile.bottom == 1 and lengths.has(tile.right)
+    } else {
+      lengths.is_empty() or any length in lengths { length < 1 }
+    }
+  }
+
   widths: List<Int> = if self is :lengths(lengths) { lengths.sorted() } else { [@width(0)] }
   if @height() < 1 or widths.is_empty() or widths[0] < 1 { return none }
   Block { top: 0, bottom: @height(), left: 0, right: widths[widths.size / 2] }
