@@ -131,6 +131,11 @@ for the rounding and one for the bet. If rolls are independent and equally likel
 exactly its fair share, or the nearest share that fits, whatever the size of the bet. If the open cells
 share a limit, the fair shares always fit. This is proved of one split, and not of a whole call.
 
+Learning counts each of the sample's splits once, at its own scale, and counts just those that leave a
+side empty as empty. So `splits` and `empty_fraction` in `unevenness()` are right. It leaves out closed
+cells, splits with a closed side and amounts under 2, and says that there's nothing to learn only if that
+leaves no split.
+
 The comparison is empty only if there are no totals. It starts at the size of a total, and leaves out no
 halving down to one cell. Each scale's figures are worked out from the sums of all the whole windows of
 that size, side by side, in the detail and in the pattern's sample.
@@ -140,7 +145,8 @@ doesn't cover running out of memory, so put your own limit on a count of cells t
 
 ## What's only tested
 
-- Learning, against a plain version.
+- The lopsidedness that's learned, the `cells` of a scale, and which of the sample's splits a new one is
+  drawn from, all against a plain version.
 - The floating-point formulas that turn the windows' sums into the comparison's figures, against a plain
   version, and that totals of uneven length use the median.
 - How close the detail comes to the sample. Those tests do their own measuring, without `comparison`.

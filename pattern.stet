@@ -8,7 +8,7 @@ import ./grid { Grid }
 import ./layout { Parts }
 import ./limits { Limits }
 import ./problem { Problem }
-import ./survey { Scale, level_of, survey }
+import ./survey { Scale, are_scales_of, level_of, survey }
 
 // The sample is kept for comparisons. Copying a pattern copies neither it nor the scales.
 pub type Pattern { source: Source, internal readonly sample: Frozen<Grid>? = none }
@@ -22,6 +22,21 @@ data Guess { empty_chance: F64, lopsidedness: F64 }
 // so that closed hours aren't taken for bursts. The other limits make no difference.
 pub fn Pattern.learn(sample: Grid, parts: Parts, limits: Limits = :unlimited) -> Pattern
     fails Problem {
+  claim if parts.typical_block() is some(block)
+      and limits.for_cells(sample.height(), sample.width) returns open {
+    // It's refused only if the sample has no scales at all.
+    if succeeds {
+      result.source is :learned(found)
+        and are_scales_of(found.value, sample, open, block.bottom, block.right)
+        and result.sample is some(kept)
+        and identical(kept.value, sample)
+    } else {
+      fails :nothing_to_learn and are_scales_of([], sample, open, block.bottom, block.right)
+    }
+  } else {
+    fails
+  }
+
   claim terminates
 
   tile = parts.typical_block() else fail :no_parts
@@ -62,6 +77,17 @@ pub data Unevenness {
 
 // Sums up what was learned, finest scale first. The list is empty for a guess.
 pub fn Pattern.unevenness(self) -> List<Unevenness> {
+  claim if @source is :learned(learned) {
+    result.size == learned.value.size and every at, scale in learned.value {
+      all = scale.all()
+      result[at].splits == all.splits
+        and identical(
+          result[at].empty_fraction,
+          F64(all.splits - all.shared.size) / F64(all.splits),
+        )
+    }
+  }
+
   :learned(scales) = @source else return []
   scales.value.map(scale => {
     seen = scale.all()

@@ -1,6 +1,9 @@
 // Finds out how a sample splits, by halving its blocks just as the cascade would.
 
 import ./block { Block, Sum }
+import ./census {
+  Kind, area_of, is_at_level, open_halves_add_up, splits_from_column, splits_from_row,
+}
 import ./grid { Grid }
 
 // The splits that a sample has at one level, in order of their amounts.
@@ -14,7 +17,10 @@ internal type Scale {
   // shared_before[i] is how many of the first i splits are in `shared`.
   shared_before: List<Int>,
 }
-  claim @shared_before.size == @amounts.size + 1
+  claim @amounts.size >= 1 and @shared_before.size == @amounts.size + 1
+  claim every j in 0..@shared_before.size {
+    every i in 0..=j { @shared_before[j] - @shared_before[i] <= j - i }
+  }
   claim every j in 0..@shared_before.size {
     every i in 0..=j { 0 <= @shared_before[i] <= @shared_before[j] <= @shared.size }
   }
@@ -24,6 +30,7 @@ internal type Scale {
 internal fn level_of(open_cells: Int) -> Int {
   require open_cells >= 1
   claim 0 <= result <= 63
+  claim every level in 1..64 { (result == level) == is_at_level(open_cells, level) }
 
   (open_cells - 1).bit_width()
 }
@@ -42,22 +49,61 @@ data Content { amount: Sum, open_cells: Size }
 internal fn survey(sample: Grid, limits: Grid, tile: Block) -> List<Scale> {
   require tile.bottom > 0 and tile.right > 0
   proved require limits.height() == sample.height() and limits.width == sample.width
+  claim are_scales_of(result, sample, limits, tile.bottom, tile.right)
+
+  levels = observe_tiles(sample, limits, tile)
+  spec all = levels
+  var scales = List<Scale>()
+  for level, splits in take levels {
+    invariant every j, scale in scales {
+      scale.level < level and every i in 0..j { scales[i].level < scale.level }
+    }
+
+    invariant every scale in scales { scale.is_of(sample, limits, tile.bottom, tile.right) }
+    invariant every lower in 0..level {
+      all[lower].is_empty() or any scale in scales { scale.level == lower }
+    }
+
+    prove count_of(all, Kind { level, only_shared: false }) == splits.size
+    prove count_of(all, Kind { level, only_shared: true })
+      == splits.count(split => split.lopsidedness is not none)
+    if not splits.is_empty() { scales.push(Scale.new(level, splits)) }
+  }
+
+  scales
+}
+
+// Returns the splits at each level.
+fn observe_tiles(sample: Grid, limits: Grid, tile: Block) -> List<List<Split>> {
+  require tile.bottom > 0 and tile.right > 0
+  proved require limits.height() == sample.height() and limits.width == sample.width
+  claim every kind: Kind {
+    count_of(result, kind) == splits_from_row(sample, limits, kind, tile.bottom, tile.right, 0)
+  }
 
   var levels = List<List<Split>>()
   for top in 0..sample.height() by tile.bottom {
+    invariant every kind: Kind {
+      count_of(levels, kind) + splits_from_row(sample, limits, kind, tile.bottom, tile.right, top)
+        == splits_from_row(sample, limits, kind, tile.bottom, tile.right, 0)
+    }
+
+    bottom = top + min(tile.bottom, sample.height() - top)
+    spec above = levels
     for left in 0..sample.width by tile.right {
-      bottom = top + min(tile.bottom, sample.height() - top)
+      invariant every kind: Kind {
+        count_of(levels, kind)
+            + splits_from_column(sample, limits, kind, top, bottom, tile.right, left)
+          == count_of(above, kind)
+            + splits_from_column(sample, limits, kind, top, bottom, tile.right, 0)
+      }
+
       right = left + min(tile.right, sample.width - left)
       _ = observe(Block { top, bottom, left, right }, sample, limits, edit levels)
     }
   }
 
-  var scales = List<Scale>()
-  for level, splits in take levels {
-    if not splits.is_empty() { scales.push(Scale.new(level, splits)) }
-  }
-
-  scales
+  levels
 }
 
 // Adds the splits inside a block to `levels`, and returns what its open cells hold.
@@ -66,6 +112,12 @@ fn observe(block: Block, sample: Grid, limits: Grid, edit levels: List<List<Spli
   proved require limits.height() == sample.height() and limits.width == sample.width
   decreases block.depth()
   claim result.open_cells <= block.area() and result.amount <= result.open_cells * Int.max_value()
+  claim result.open_cells == area_of(block).open_cells(limits)
+  claim result.amount == area_of(block).amount(sample, limits)
+  claim every kind: Kind {
+    count_of(levels, kind)
+      == count_of(old levels, kind) + area_of(block).splits(sample, limits, kind)
+  }
 
   (first_half, second_half) = block.halves() else {
     if limits.rows[block.top][block.left] == 0 { return Content { amount: 0, open_cells: 0 } }
@@ -75,6 +127,8 @@ fn observe(block: Block, sample: Grid, limits: Grid, edit levels: List<List<Spli
   // allow(deep-input): Each call halves a side, so the depth is the logarithm of the cell count.
   first = observe(first_half, sample, limits, edit levels)
   second = observe(second_half, sample, limits, edit levels)
+  proof open_halves_add_up(none, limits, block, first_half, second_half)
+  proof open_halves_add_up(sample, limits, block, first_half, second_half)
   prove first_half.area() + second_half.area() == block.area()
   prove block.area() <= sample.height() * sample.width
   whole = Content {
@@ -106,9 +160,15 @@ fn lopsidedness_of(first: Content, second: Content) -> F64? {
 }
 
 fn Scale.new(level: Size, take splits: List<Split>) -> Scale {
+  proved require not splits.is_empty()
+  claim result.level == level and result.amounts.size == old splits.size
+  claim result.shared.size == (old splits).count(split => split.lopsidedness is not none)
+
   splits.sort_by(split => split.amount)
   var shared = List<F64>(), shared_before: List<Int> = [0], cells = 0
-  for split in splits {
+  for at, split in splits {
+    invariant shared.size == splits[..at].count(earlier => earlier.lopsidedness is not none)
+
     cells = max(cells, split.open_cells)
     if split.lopsidedness is some(lopsidedness) { shared.push(lopsidedness) }
     shared_before.push(shared.size)
@@ -130,9 +190,49 @@ const neighbors = 30
 // The splits whose amounts are nearest to this one in rank, including all that equal it. A small
 // amount leaves a side empty far more often than a large one, so they can't be pooled.
 internal fn Scale.near(self, amount: F64) -> Seen {
+  // There are always enough splits to go by, and they never make a negative chance of an empty
+  // side.
+  claim min(30, @amounts.size) <= result.splits <= @amounts.size
+    and result.shared.size <= result.splits
+
   below = @amounts.partition_point(seen => seen < amount)
   through = @amounts.partition_point(seen => seen <= amount)
   splits = min(max(through - below, neighbors), @amounts.size)
   start = ((below + through - splits) / 2).clamp(0, @amounts.size - splits)
   Seen { splits, shared: @shared[@shared_before[start]..@shared_before[start + splits]] }
+}
+
+// The definitions below are for claims, and are never compiled.
+
+// Whether there's a scale for just the levels at which the sample has a split, finest first, and
+// each has the right counts.
+internal spec fn are_scales_of(
+  scales: [Scale],
+  sample: Grid,
+  limits: Grid,
+  height: Int,
+  width: Int,
+) -> Bool {
+  (every scale in scales { scale.is_of(sample, limits, height, width) })
+    and (every j, scale in scales {
+      every i in 0..j { scales[i].level < scale.level }
+    })
+    and every level in 1..64 {
+      splits_from_row(sample, limits, Kind { level, only_shared: false }, height, width, 0) == 0
+        or any scale in scales { scale.level == level }
+    }
+}
+
+spec fn Scale.is_of(self, sample: Grid, limits: Grid, height: Int, width: Int) -> Bool {
+  all = Kind { level: @level, only_shared: false }
+  shared = Kind { level: @level, only_shared: true }
+  @amounts.size > 0
+    and @amounts.size == splits_from_row(sample, limits, all, height, width, 0)
+    and @shared.size == splits_from_row(sample, limits, shared, height, width, 0)
+}
+
+spec fn count_of(levels: [List<Split>], kind: Kind) -> Int {
+  if not (0 <= kind.level < levels.size) { return 0 }
+  splits = levels[kind.level]
+  if kind.only_shared { splits.count(split => split.lopsidedness is not none) } else { splits.size }
 }

@@ -1,0 +1,127 @@
+// Counts the splits that learning has to find in a sample. This is for claims, and is never
+// compiled. It shares no code with the survey.
+
+import ./block { Block, value_at }
+import ./grid { Grid }
+
+// The splits of one level, or just those of them that leave neither side empty.
+internal data Kind { level: Int, only_shared: Bool }
+
+// The splits in the tiles from this row of the sample down. Each tile has this height and width.
+internal spec fn splits_from_row(
+  sample: Grid,
+  limits: Grid,
+  kind: Kind,
+  height: Int,
+  width: Int,
+  top: Int,
+) -> Int {
+  decreases sample.rows.size - top
+  claim result >= 0
+
+  if top >= sample.rows.size or height < 1 { return 0 }
+  splits_from_column(sample, limits, kind, top, min(top + height, sample.rows.size), width, 0)
+    + splits_from_row(sample, limits, kind, height, width, top + height)
+}
+
+internal spec fn splits_from_column(
+  sample: Grid,
+  limits: Grid,
+  kind: Kind,
+  top: Int,
+  bottom: Int,
+  width: Int,
+  left: Int,
+) -> Int {
+  decreases sample.width - left
+  claim result >= 0
+
+  if left >= sample.width or width < 1 { return 0 }
+  Area { top, bottom, left, right: min(left + width, sample.width) }.splits(sample, limits, kind)
+    + splits_from_column(sample, limits, kind, top, bottom, width, left + width)
+}
+
+internal spec data Area { top: Int, bottom: Int, left: Int, right: Int }
+
+internal spec fn Area.splits(self, sample: Grid, limits: Grid, kind: Kind) -> Int {
+  decreases (@bottom - @top) + (@right - @left)
+  claim result >= 0
+
+  (height, width) = (@bottom - @top, @right - @left)
+  if height < 1 or width < 1 or height + width == 2 { return 0 }
+  (first, second) = if height > width {
+    (Area { ..self, bottom: @top + height / 2 }, Area { ..self, top: @top + height / 2 })
+  } else {
+    (Area { ..self, right: @left + width / 2 }, Area { ..self, left: @left + width / 2 })
+  }
+
+  counts = @amount(sample, limits) >= 2
+    and first.open_cells(limits) > 0
+    and second.open_cells(limits) > 0
+    and is_at_level(@open_cells(limits), kind.level)
+    and if kind.only_shared {
+      first.amount(sample, limits) > 0 and second.amount(sample, limits) > 0
+    }
+
+  first.splits(sample, limits, kind)
+    + second.splits(sample, limits, kind)
+    + if counts { 1 } else { 0 }
+}
+
+internal spec fn is_at_level(open_cells: Int, level: Int) -> Bool {
+  1 <= level <= 63 and (1 << (level - 1)) < open_cells <= (1 << level)
+}
+
+internal spec fn Area.open_cells(self, limits: Grid) -> Int { @open_sum(none, limits) }
+internal spec fn Area.amount(self, sample: Grid, limits: Grid) -> Int { @open_sum(sample, limits) }
+
+// Adds up the open cells. With no sample, each counts as 1.
+spec fn Area.open_sum(self, sample: Grid?, limits: Grid) -> Int {
+  decreases @bottom - @top
+
+  if @bottom <= @top { return 0 }
+  Area { ..self, bottom: @bottom - 1 }.open_sum(sample, limits)
+    + open_sum_of_row(sample, limits, @bottom - 1, @left, @right)
+}
+
+spec fn open_sum_of_row(sample: Grid?, limits: Grid, row: Int, left: Int, right: Int) -> Int {
+  decreases right - left
+
+  if right <= left { return 0 }
+  before = open_sum_of_row(sample, limits, row, left, right - 1)
+  if value_at(limits.rows, row, right - 1) == 0 { return before }
+  before + if sample is some(grid) { value_at(grid.rows, row, right - 1) } else { 1 }
+}
+
+internal spec fn area_of(block: Block) -> Area {
+  Area { top: block.top, bottom: block.bottom, left: block.left, right: block.right }
+}
+
+internal proof fn open_halves_add_up(
+  sample: Grid?,
+  limits: Grid,
+  block: Block,
+  first: Block,
+  second: Block,
+) {
+  require 0 <= block.top < block.bottom and 0 <= block.left < block.right
+  require block.halves() == (first, second)
+  claim area_of(block).open_sum(sample, limits)
+    == area_of(first).open_sum(sample, limits) + area_of(second).open_sum(sample, limits)
+
+  if first.bottom == block.bottom {
+    prove every row in block.top..block.bottom {
+      every right in second.left..=block.right {
+        open_sum_of_row(sample, limits, row, block.left, right)
+          == open_sum_of_row(sample, limits, row, block.left, second.left)
+            + open_sum_of_row(sample, limits, row, second.left, right)
+      }
+    }
+  }
+
+  prove every bottom in second.top..=block.bottom {
+    Area { ..area_of(block), bottom }.open_sum(sample, limits)
+      == Area { ..area_of(first), bottom: min(bottom, first.bottom) }.open_sum(sample, limits)
+        + Area { ..area_of(second), bottom }.open_sum(sample, limits)
+  }
+}
