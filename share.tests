@@ -1,3 +1,5 @@
+import ./grid { Grid }
+
 const draws = 20_000
 
 fn roomy(open_cells: Int) -> Side { Side { open_cells, room: 1_000_000 } }
@@ -23,6 +25,12 @@ test "a side gets its fair share on average, however small the amount" {
   (first, second) = each((1, 1), (1, 2), (5, 3))
   drawn = shares(amount, roomy(first), roomy(second), Pattern.guess(0.2, 0.5))
   expect is_near(drawn.sum(), draws * amount, F64(first) / F64(first + second))
+}
+
+test "a fair share of under 1 leaves a side empty no more often than its average needs" {
+  never_empty = Pattern.learn(Grid.series([7, 7, 7]), :each(3))
+  drawn = shares(2, roomy(1), roomy(2), never_empty)
+  expect drawn.all(share => share is 0 | 1) and is_near(drawn.sum(), draws, 2.0 / 3.0)
 }
 
 test "the ends of a pattern's range" {
