@@ -62,6 +62,37 @@ test "correcting one total leaves the others' detail alone" (first: u16, seed: I
   expect hours_of([first, 300], seed)[24..] == hours_of([0, 300], seed)[24..]
 }
 
+test "with limits too, a seed repeats its detail, and a corrected total leaves the others alone" (
+  first: u8,
+  seed: Int,
+) {
+  tiles = [Int(first), first, 0].map(corner => {
+    var rng = random.new(seed)
+    split(
+      Grid.new([[corner, 200], [250, 90]]),
+      :tiles(3, 3),
+      edit rng,
+      limits: :each(30),
+    ).cells.rows
+  })
+
+  expect tiles[0] == tiles[1]
+  for row in 0..6 {
+    for column in 0..6 {
+      if row >= 3 or column >= 3 { expect tiles[0][row][column] == tiles[2][row][column] }
+    }
+  }
+}
+
+test "splitting and refining take one random number for each total" (seed: Int) {
+  limits: Limits = each(:unlimited, :each(9))
+  var rng = random.new(seed), counted = random.new(seed)
+  detail = split(Grid.series([20, 0, 7]), :each(4), edit rng, limits: limits)
+  _ = detail.refine(Block { left: 3, right: 5 }, :each(3), edit rng, limits: limits)
+  for _ in 0..5 { _ = counted.next() }
+  expect rng.next() == counted.next()
+}
+
 test "no totals give no detail" {
   var rng = random.new(1)
   expect split(Grid.new([]), :tiles(2, 2), edit rng).cells.rows.is_empty()

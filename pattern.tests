@@ -4,6 +4,8 @@ test "a guess is made of fractions" {
   expect Pattern.guess(0.5, bad) fails :not_a_fraction
 }
 
+expect Pattern.guess(0.2, 0.3).unevenness().is_empty()
+
 test "it learns how often a side is empty, and how lopsided the other splits are" {
   pattern = Pattern.learn(Grid.series([6, 2, 0, 8, 0, 0, 1, 3]), :each(4))
   expect pattern.unevenness() == [

@@ -86,6 +86,22 @@ test "a limit that's never reached favors no hour, even if there's too little to
   for hour in 0..24 { expect_average(amounts_at(detail, 0, hour), 16.0 / 24.0) }
 }
 
+test "with no limits, no hour is favored" {
+  total = each(2, 16, 1000)
+  detail = split_many(total, :each(24), each(Pattern.mild(), Pattern.guess(0.3, 0.4)), :unlimited)
+  for hour in 0..24 {
+    expect_average(amounts_at(detail, 0, hour), F64(total) / 24.0)
+  }
+}
+
+// This is the first open question in NOTES.md.
+test "with no limits, a sample that has no empty sides favors every third hour of a small total" {
+  detail = split_many(16, :each(24), steady(), :unlimited)
+  for hour in 0..24 {
+    expect_average(amounts_at(detail, 0, hour), if hour % 3 == 0 { 1.0 } else { 0.5 })
+  }
+}
+
 test "where limits differ, each side gets as near to its fair share as it can hold" {
   (limits, averages) = each(
     ([50, 1000, 60, 80], [25.0, 25.0, 25.0, 25.0]),

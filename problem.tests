@@ -1,0 +1,11 @@
+fn message(problem: Problem) -> Text { "{problem}" }
+
+test "a message has its numbers in the right places" {
+  at = Position { row: 1, column: 2 }
+  expect message(:ragged_row(3)) == "row 3 isn't as long as the first row"
+  expect message(:negative_value(at)) == "the value at row 1, column 2 is negative"
+  expect message(:wrong_length_count(2, 3)) == "there are 2 lengths for 3 columns of totals"
+  expect message(:wrong_limits_size(1, 6)) == "the limits must be a grid of 1 by 6 cells"
+  expect message(:no_room(at))
+    == "the total at row 1, column 2 is more than its cells' limits can hold"
+}
