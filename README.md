@@ -154,5 +154,6 @@ doesn't cover running out of memory, so put your own limit on a count of cells t
   generated shapes, closed cells, limits and patterns.
 - That a split is fair if either side can hold the whole amount. That case works in floating point.
 - That the same random numbers give the same detail, and that correcting one total leaves the others'
-  cells alone.
+  cells alone. The compiler does check that learning, splitting and refining use no clock, no other
+  source of chance, and nothing else from outside.
 - Which `Problem` is given for a bad grid, parts or limits.

@@ -35,7 +35,7 @@ pub fn split(
   edit rng: random.Rng,
   pattern: Pattern = Pattern.mild(),
   limits: Limits = :unlimited,
-) -> Detail fails Problem {
+) -> Detail fails Problem uses nothing {
   claim if succeeds { result.is_split_of(totals, parts, limits) }
   claim if succeeds { result.fills_short_sides(limits) }
   claim succeeds == can_split(totals, parts, limits)

@@ -75,7 +75,7 @@ pub fn Detail.refine(
   edit rng: random.Rng,
   pattern: Pattern? = none,
   limits: Limits = :unlimited,
-) -> Detail fails Problem {
+) -> Detail fails Problem uses nothing {
   claim if succeeds { result.totals.is_part_of(@cells, part) }
   claim if succeeds { result.is_split_of(result.totals, parts, limits) }
   claim if succeeds { result.fills_short_sides(limits) }

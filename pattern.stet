@@ -21,7 +21,7 @@ data Guess { empty_chance: F64, lopsidedness: F64 }
 // unit. It's cut into totals by `parts`, from its first cell. Cells whose limit is 0 are left out,
 // so that closed hours aren't taken for bursts. The other limits make no difference.
 pub fn Pattern.learn(sample: Grid, parts: Parts, limits: Limits = :unlimited) -> Pattern
-    fails Problem {
+    fails Problem uses nothing {
   claim if parts.typical_block() is some(block)
       and limits.for_cells(sample.height(), sample.width) returns open {
     // It's refused only if the sample has no scales at all.
