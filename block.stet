@@ -53,8 +53,6 @@ internal fn Block.sum(self, rows: [List<Int>]) -> Sum {
 
   var sum: i128 = 0
   for row in @top..@bottom {
-    invariant 0 <= sum <= (row - @top) * (@right - @left) * Int.max_value()
-
     for column in @left..@right {
       invariant 0 <= sum <= ((row - @top) * (@right - @left) + column - @left) * Int.max_value()
 

@@ -37,8 +37,6 @@ internal fn compare(detail: Grid, sample: read Grid?, tile: Block) -> List<Compa
 
   var scales = List<Comparison>(), window = tile
   loop {
-    invariant 0 <= window.top < window.bottom and 0 <= window.left < window.right
-    invariant halves_each_time(scales)
     invariant every scale in scales { scale.is_of(detail, sample) }
     invariant if scales.size > 0 {
       scales[0].height == tile.bottom - tile.top
@@ -91,11 +89,9 @@ fn window_sums(grid: Grid, height: Int, width: Int) -> List<F64> {
     invariant sums.size == row * (grid.width / width) and are_window_sums(sums, grid, height, width)
 
     for column in 0..grid.width / width {
-      invariant sums.size == row * (grid.width / width) + column
       invariant are_window_sums(sums, grid, height, width)
 
       (top, left) = (row * height, column * width)
-      prove sums.size / (grid.width / width) == row and sums.size % (grid.width / width) == column
       sums.push(F64(Block { top, bottom: top + height, left, right: left + width }.sum(grid.rows)))
     }
   }

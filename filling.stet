@@ -48,8 +48,6 @@ internal proof fn filling_is_local(
   if 0 <= block.top < block.bottom
       and 0 <= block.left < block.right
       and block.halves() is some((first, second)) {
-    sum_is_local(a, b, first)
-    sum_is_local(a, b, second)
     filling_is_local(a, b, limits, first)
     filling_is_local(a, b, limits, second)
   }

@@ -131,7 +131,6 @@ internal fn Layout.new(parts: Parts, height: Size, width: Size) -> Layout fails 
 
   heights = List.filled(height, parts.height())
   widths = List.filled_by(width, column => parts.width(column))
-  prove every row in 0..=height { heights[..row].sum() == parts.top(row) }
   prove every column in 0..=width { widths[..column].sum() == parts.left(column) }
   prove heights.sum() == parts.top(height) and widths.sum() == parts.left(width)
   prove if height > 0 { heights[0] == parts.height() }

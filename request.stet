@@ -62,10 +62,7 @@ internal proof fn fits_if_its_limits_add_up(
     == (value_at(totals.rows, row, column) <= sum_in(cell_limits.rows, block))
 
   match limits {
-    :unlimited => {
-      equal_cells_add_up(cell_limits.rows, block, Int.max_value())
-      prove block.area() >= 1
-    }
+    :unlimited => equal_cells_add_up(cell_limits.rows, block, Int.max_value())
     :each(limit) => equal_cells_add_up(cell_limits.rows, block, limit)
     :per_cell(grid) => sum_is_local(cell_limits.rows, grid.rows, block)
   }

@@ -59,14 +59,10 @@ internal fn survey(sample: Grid, limits: Grid, tile: Block) -> List<Scale> {
       scale.level < level and every i in 0..j { scales[i].level < scale.level }
     }
 
-    invariant every scale in scales { scale.is_of(sample, limits, tile.bottom, tile.right) }
     invariant every lower in 0..level {
       all[lower].is_empty() or any scale in scales { scale.level == lower }
     }
 
-    prove count_of(all, Kind { level, only_shared: false }) == splits.size
-    prove count_of(all, Kind { level, only_shared: true })
-      == splits.count(split => split.lopsidedness is not none)
     if not splits.is_empty() { scales.push(Scale.new(level, splits)) }
   }
 

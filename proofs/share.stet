@@ -83,7 +83,6 @@ proof fn bet_keeps_the_mean(bet: Bet, start: Int, shares: [Int]) {
   winnings = shares.map(share => share - start)
   if bet.loss + bet.gain > 0 { bet_favors_neither_side(bet, winnings) }
   prove every end in 0..=shares.size { shares[..end].sum() == winnings[..end].sum() + start * end }
-  prove winnings.sum() == 0
 }
 
 proof fn starts_are_fair(amount: Int, first: Side, second: Side, starts: [Int]) {
@@ -96,14 +95,12 @@ proof fn starts_are_fair(amount: Int, first: Side, second: Side, starts: [Int]) 
     first.room * starts.size,
   )
 
-  prove (amount - second.room) * starts.size <= first.room * starts.size
-
   if amount * first.open_cells >= first.room * starts.size {
+    // The first side is filled, whatever the roll.
     prove every roll in 0..starts.size { starts[roll] == first.room }
-    prove starts.sum() == first.room * starts.size
   } else if amount * first.open_cells <= (amount - second.room) * starts.size {
+    // The second side is filled, whatever the roll.
     prove every roll in 0..starts.size { starts[roll] == amount - second.room }
-    prove starts.sum() == (amount - second.room) * starts.size
   } else {
     rounding_favors_neither_side(amount, first, second, starts)
   }
