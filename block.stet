@@ -26,6 +26,15 @@ internal fn Block.halves(self) -> (Block, Block)? {
     0 <= first.depth() < @depth() and 0 <= second.depth() < @depth()
   }
 
+  // Other claims speak of a block's splits, so they rest on these.
+  claim (result is none) == (@bottom - @top == 1 and @right - @left == 1)
+  claim if result is some((first, second)) {
+    every row: Int, column: Int {
+      @has(row, column) == (first.has(row, column) or second.has(row, column))
+        and not (first.has(row, column) and second.has(row, column))
+    }
+  }
+
   height = @bottom - @top
   width = @right - @left
   if height > width {

@@ -38,6 +38,7 @@ pub fn split(
 ) -> Detail fails Problem uses nothing {
   claim if succeeds { result.is_split_of(totals, parts, limits) }
   claim if succeeds { result.fills_short_sides(limits) }
+  claim if succeeds { identical(result.pattern, pattern) }
   claim succeeds == can_split(totals, parts, limits)
   claim if fails and is_well_formed(totals, parts, limits) { fails :no_room(_) }
   claim if fails :no_room(at) { is_first_misfit(at, totals, parts, limits) }

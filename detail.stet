@@ -18,7 +18,7 @@ pub type Detail {
   pub readonly cells: Grid,
   layout: Layout,
   parts: Parts,
-  pattern: Pattern,
+  internal readonly pattern: Pattern,
 }
   claim @layout.follows(@parts, @totals.height(), @totals.width)
   claim @layout.rows.cells() == @cells.height() and @layout.columns.cells() == @cells.width
@@ -38,6 +38,7 @@ internal fn Detail.new(
 ) -> Detail fails Problem {
   claim if succeeds { result.is_split_of(old totals, parts, limits) }
   claim if succeeds { result.fills_short_sides(limits) }
+  claim if succeeds { identical(result.pattern, pattern) }
   claim succeeds == can_split(old totals, parts, limits)
   claim if fails and is_well_formed(old totals, parts, limits) { fails :no_room(_) }
   claim if fails :no_room(at) { is_first_misfit(at, old totals, parts, limits) }
@@ -79,6 +80,7 @@ pub fn Detail.refine(
   claim if succeeds { result.totals.is_part_of(@cells, part) }
   claim if succeeds { result.is_split_of(result.totals, parts, limits) }
   claim if succeeds { result.fills_short_sides(limits) }
+  claim if succeeds and pattern is some(given) { identical(result.pattern, given) }
   claim if 0 <= part.top < part.bottom <= @cells.rows.size
       and 0 <= part.left < part.right <= @cells.width {
     succeeds == can_split(@cells.part(part), parts, limits)

@@ -178,7 +178,11 @@ internal data Seen { splits: Size, shared: [F64] }
 
 internal fn Seen.empty_fraction(self) -> F64 { F64(@splits - @shared.size) / F64(@splits) }
 
-internal fn Scale.all(self) -> Seen { Seen { splits: @amounts.size, shared: @shared } }
+internal fn Scale.all(self) -> Seen {
+  claim result.splits == @amounts.size and identical(result.shared, @shared)
+
+  Seen { splits: @amounts.size, shared: @shared }
+}
 
 // Fewer neighbors would repeat the sample's accidents, and more would mix drizzle with storms.
 const neighbors = 30
