@@ -16,10 +16,12 @@
 3. A split is chosen only if both sides can hold their shares, and totals that fit are never refused.
 4. Refining one part further never changes a coarser value.
 5. The detail is about as bursty as my sample, and favors no position within a total, except where
-   limits differ or as the open question says.
+   limits differ or as the open questions say.
 6. The same inputs and random numbers give me the same detail.
 7. Open cells of one total that all share a limit get the same amount on average.
 8. With no limits, my inputs and random numbers give the same detail that they always have.
+9. A side that can't hold its fair share is filled.
+10. No input makes a call panic, unless memory runs out.
 
 ## Other rules
 - A total that's more than its cells can hold refuses the whole call, which names the first such total.
@@ -38,7 +40,8 @@
   it has, or the finer of two that are as near.
 - Learning ignores splits of an amount of 1, and splits with a closed side. A sample that has no others
   is refused.
-- If the totals differ in length, learning and the comparison use the median length.
+- If the totals differ in length, learning and the comparison use the median length, or the longer of
+  the middle two.
 - The comparison's windows lie side by side from the first cell, and leave out any that would cross an
   edge. It measures closed cells like any others.
 - Refining with no pattern uses the finest learned scale for every split, and has no sample to compare

@@ -130,6 +130,7 @@ some of it against the other side. The code that chooses a share is proved to do
 for the rounding and one for the bet. If rolls are independent and equally likely, the side then averages
 exactly its fair share, or the nearest share that fits, whatever the size of the bet. If the open cells
 share a limit, the fair shares always fit. This is proved of one split, and not of a whole call.
+Handing each side the share that was chosen is only tested, beyond the rules above.
 
 Learning counts each of the sample's splits once, at its own scale, and counts just those that leave a
 side empty as empty. So `splits` and `empty_fraction` in `unevenness()` are right. It leaves out closed
@@ -152,6 +153,7 @@ doesn't cover running out of memory, so put your own limit on a count of cells t
 - How close the detail comes to the sample. Those tests do their own measuring, without `comparison`.
 - The averages of whole calls, as "Limits and averages" gives them. Equal averages are tested on
   generated shapes, closed cells, limits and patterns.
+- The size of a bet, which is what keeps limited detail bursty.
 - That a split is fair if either side can hold the whole amount. That case works in floating point.
 - That the same random numbers give the same detail, and that correcting one total leaves the others'
   cells alone. The compiler does check that learning, splitting and refining use no clock, no other
