@@ -60,6 +60,8 @@ pub fn Pattern.mild() -> Pattern {
 
 // The pattern to use inside one of the sample's cells, where the finest scale is the best guide.
 internal fn Pattern.below_one_cell(self) -> Pattern {
+  claim never allocates
+
   :learned(scales) = @source else return self
   Pattern { source: :learned(Frozen.of(Scales(copy scales.value[..1]))) }
 }
@@ -112,6 +114,7 @@ type Lopsidedness = averaging(F64) | one_of([F64])
 // A scale that the sample lacks is taken to be like the nearest one that it has.
 internal fn Pattern.odds(self, open_cells: Int, amount: Int) -> Odds {
   require open_cells >= 1
+  claim never allocates
 
   match @source {
     :guessed(guess) => Odds {

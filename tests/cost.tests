@@ -1,6 +1,6 @@
 // Once a pattern is learned, using it takes the same memory however long its sample was.
 
-import bursts { Block, Grid, Pattern }
+import bursts { Block, Detail, Grid, Limits, Pattern }
 import random
 import tasks
 
@@ -19,5 +19,29 @@ test "each hour of a year can be refined by itself, and kept" {
     })
 
     expect quarters.map(hour => hour.cells.rows[0].sum()) == hours.cells.rows[0]
+  })
+}
+
+type Call = split | refine | refine_with_pattern
+
+test "no call copies the sample, or what was learned from it" {
+  calls = [each(Call.all), each(Call.all)]
+  limits: Limits = each(:unlimited, :each(50))
+  pattern = learned_from_years(5)
+
+  // The sample alone takes 350 KB, so there's room for just a few copies.
+  tasks.isolated(limits: tasks.Limits { memory: 2 << 20 }, () => {
+    var rng = random.new(1)
+    (totals, first_cell) = (Grid.series([100]), Block { left: 0, right: 1 })
+    var kept: List<Detail> = [bursts.split(totals, :each(4), edit rng, pattern)]
+    for at in 0..200 {
+      kept.push(match calls[at % 2] {
+        :split => bursts.split(totals, :each(4), edit rng, pattern, limits)
+        :refine => kept[at].refine(first_cell, :each(4), edit rng, none, limits)
+        :refine_with_pattern => kept[at].refine(first_cell, :each(4), edit rng, pattern, limits)
+      })
+    }
+
+    expect kept.all(detail => detail.cells.rows[0].sum() == detail.totals.rows[0][0])
   })
 }
