@@ -11,7 +11,11 @@ import ./problem { Problem }
 import ./survey { Scale, are_scales_of, level_of, survey }
 
 // The sample is kept for comparisons. Copying a pattern copies neither it nor the scales.
-pub type Pattern { source: Source, internal readonly sample: Frozen<Grid>? = none }
+pub type Pattern {
+  source: Source,
+  internal readonly sample: Frozen<Grid>? = none,
+  is_below_one_cell: Bool = false,
+}
 
 type Source = guessed(Guess) | learned(Frozen<Scales>)
 type Scales = List<Scale> where not it.is_empty()
@@ -62,8 +66,7 @@ pub fn Pattern.mild() -> Pattern {
 internal fn Pattern.below_one_cell(self) -> Pattern {
   claim never allocates
 
-  :learned(scales) = @source else return self
-  Pattern { source: :learned(Frozen.of(Scales(copy scales.value[..1]))) }
+  Pattern { source: @source, is_below_one_cell: true }
 }
 
 // What a sample showed about its splits of 2 or more at one scale.
@@ -122,7 +125,7 @@ internal fn Pattern.odds(self, open_cells: Int, amount: Int) -> Odds {
       lopsidedness: :averaging(guess.lopsidedness),
     }
     :learned(scales) => {
-      level = level_of(open_cells)
+      level = if @is_below_one_cell { 0 } else { level_of(open_cells) }
       nearest = scales.value.min_by(scale => (scale.level - level).abs()) else never
       seen = nearest.near(F64(amount))
       Odds { empty_chance: seen.empty_fraction(), lopsidedness: :one_of(seen.shared) }
