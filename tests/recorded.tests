@@ -40,3 +40,10 @@ test "a long sample, uneven lengths and tall tiles give the detail that was reco
   shapes: List<Parts> = [:lengths(List.filled_by(202, total => 3 + total % 29)), :tiles(9, 4)]
   expect fingerprint(long_sample_with_closed_cells(), shapes) == -6893515664213131485
 }
+
+test "so does a long sample with no closed cells" {
+  var rng = random.new(2)
+  sample = Grid.series(List.filled_by(8000, _ => rng.below(3) * rng.below(60)))
+  shapes: List<Parts> = [:lengths(List.filled_by(202, total => 3 + total % 29)), :tiles(9, 4)]
+  expect fingerprint(Pattern.learn(sample, :each(13)), shapes) == -7484970700395694731
+}
