@@ -1,0 +1,65 @@
+// Closed cells make no open cell burstier than the sample. These tests look at the open cells one
+// position at a time, since in the comparison's figures the closed ones would drown them out.
+
+import bursts { Grid, Limits, Parts, Pattern }
+import random
+import ./plain { plain_burstiness }
+
+const runs = 2000
+
+// Customers arrive independently, at this mean rate.
+fn arrivals(rate: F64, edit rng: random.Rng) -> Int {
+  var count = 0, unlikelihood = rng.float()
+  least = (-rate).exp()
+  while unlikelihood > least {
+    count += 1
+    unlikelihood *= rng.float()
+  }
+
+  count
+}
+
+// What each open cell of a tile had in each run, in the sample and in the detail.
+data Histories { sample: List<List<Int>>, detail: List<List<Int>> }
+
+// Learns from a row of tiles that have steady orders in their open cells, and splits its totals.
+fn split_steady_orders(is_open: [List<Bool>], rate: F64, edit rng: random.Rng) -> Histories {
+  width = is_open[0].size
+  parts: Parts = :tiles(is_open.size, width)
+  mosts =
+    is_open.map(row => List.filled_by(runs * width, at => if row[at % width] { 9999 } else { 0 }))
+  limits: Limits = :per_cell(Grid.new(mosts))
+  sample = mosts.map(row => row.map(most => if most > 0 { arrivals(rate, edit rng) } else { 0 }))
+  totals = List.filled_by(runs, run => sample.sum(row => row[run * width..][..width].sum()))
+  pattern = Pattern.learn(Grid.new(sample), parts, limits)
+  detail = bursts.split(Grid.series(totals), parts, edit rng, pattern, limits)
+  Histories {
+    sample: by_open_cell(sample, is_open),
+    detail: by_open_cell(detail.cells.rows, is_open),
+  }
+}
+
+fn by_open_cell(cells: [List<Int>], is_open: [List<Bool>]) -> List<List<Int>> {
+  var histories = List<List<Int>>()
+  for row, flags in is_open {
+    for column, flag in flags {
+      if flag {
+        histories.push(List.filled_by(runs, run => cells[row][run * flags.size + column]))
+      }
+    }
+  }
+
+  histories
+}
+
+fn variation(histories: [List<Int>]) -> F64 {
+  plain_burstiness(histories, 1, 1)?.variation else panic("there's an open cell")
+}
+
+test "a shop that opens at 11 has no rush in its first hour" {
+  var rng = random.new(1)
+  closes = each(19, 24)
+  hours = split_steady_orders([List.filled_by(24, hour => 11 <= hour < closes)], 40.0, edit rng)
+  expect hours.sample[0].all(orders => orders < 90) and hours.detail[0].all(orders => orders < 90)
+  expect (variation(hours.detail[..1]) / variation(hours.sample) - 1.0).abs() < 0.15
+}
