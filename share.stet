@@ -21,6 +21,9 @@ internal fn choose_share(
   edit rng: random.Rng,
 ) -> Int {
   proved require first.room >= 0 and second.room >= 0 and 0 <= amount <= first.room + second.room
+
+  // A few open cells that were set against many would get bursts that no other cell does.
+  proved require are_within(4, first.open_cells, second.open_cells)
   claim 0 <= result <= first.room and 0 <= amount - result <= second.room
 
   // A side that has no room for more than its fair share is filled.
@@ -62,6 +65,11 @@ internal fn choose_share(
   start = whole_fair_share(amount, first, second, roll).clamp(least, most)
   largest = Bet { loss: start - least, gain: most - start }
   start + draw_bet(start, amount - start, largest, odds, edit rng).play(edit rng)
+}
+
+// Whether neither side has over this many times the other's open cells, unless the other has none.
+internal spec fn are_within(times: Int, first: Int, second: Int) -> Bool {
+  first == 0 or second == 0 or max(first, second) <= times * min(first, second)
 }
 
 // Whether a side has no room for more than its fair share of the amount.

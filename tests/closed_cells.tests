@@ -63,3 +63,32 @@ test "a shop that opens at 11 has no rush in its first hour" {
   expect hours.sample[0].all(orders => orders < 90) and hours.detail[0].all(orders => orders < 90)
   expect (variation(hours.detail[..1]) / variation(hours.sample) - 1.0).abs() < 0.15
 }
+
+type Height = Int where 1 <= it <= 3
+type Tenths = Int where 0 <= it <= 10
+
+test "each open cell is about as bursty as the sample, wherever the closed ones lie" (
+  height: Height,
+  closed: Tenths,
+  seed: Int,
+) {
+  var rng = random.new(seed)
+  width = rng.between(3, 24 / height)
+
+  // A stretch that may wrap around is open, like a bar's night, but some of its cells are closed.
+  (opens, length) = (rng.below(width), rng.between(2, width))
+  var is_open = List.filled_by(height, _ => {
+    List.filled_by(width, at => (at - opens).floor_mod(width) < length and rng.below(12) >= closed)
+  })
+
+  // It takes two open cells to make a split to learn from.
+  for end in [opens, (opens + length - 1) % width] { is_open[rng.below(height)][end] = true }
+  cells = split_steady_orders(is_open, F64(rng.between(2, 12)), edit rng)
+
+  // On a map, every straight cut may be uneven, as it is through five cells in a cross.
+  allowed = if height == 1 { 0.2 } else { 0.4 }
+  expected = variation(cells.sample)
+  for at in 0..cells.detail.size {
+    expect (variation(cells.detail[at..at + 1]) / expected - 1.0).abs() < allowed
+  }
+}
