@@ -19,9 +19,12 @@
    limits differ or as the open questions say.
 6. The same inputs and random numbers give me the same detail.
 7. Open cells of one total that all share a limit get the same amount on average.
-8. With no limits, my inputs and random numbers give the same detail that they always have.
+8. If I give no limits, in learning or splitting, my inputs and random numbers give the same detail
+   that they always have.
 9. A side that can't hold its fair share is filled.
 10. No input makes a call panic, unless memory runs out.
+11. Closed cells leave each open cell about as bursty as my sample.
+12. Splitting and refining take no more memory for a longer sample.
 
 ## Other rules
 - A total that's more than its cells can hold refuses the whole call, which names the first such total.
@@ -29,6 +32,9 @@
 - With no sample, the lopsidedness is 0.25, and a side is left empty with a chance of 1 / amount.
 - A block is halved across its longer side, or into left and right if it's square. Of an odd length,
   the second half is the larger.
+- If both halves have open cells, and one has over twice as many, the block is cut between the rows or
+  columns that divide them most evenly. A tie goes to the first such cut, with columns before rows.
+  Learning cuts the sample in the same way.
 - A lopsided outcome that doesn't fit is drawn again up to 16 times, never with an empty side. After
   that, the nearest one that fits is used.
 - If limits let a side be empty but not take everything, a split that would leave a side empty either

@@ -68,6 +68,11 @@ fraction of empty windows is within 0.04 of the sample's at each scale of the co
 variation is within 15%. So it is for steady orders that are split from months of uneven length. It
 hasn't been tried on real measurements.
 
+Closed cells are cut around, so that the two sides of a split have similar counts of open cells. On
+steady orders, each open cell's variation is then within 20% of the sample's, wherever the closed ones
+lie. On a map it's within 40%, since a shape such as a cross can't be cut evenly. The comparison counts
+closed cells as empty, which makes any detail look more like its sample than its open cells are.
+
 **That stops being so for data with a rhythm or long bursts, in windows that don't line up with the
 splits.** The package learns each halving by itself, and forgets the order within each half. A real
 week always has one weekend, but a week of the detail may have several quiet spells or none.
@@ -111,6 +116,7 @@ For every call of `split` or `refine` that returns:
 - No cell is negative or above its limit, and both sides of every split can hold their shares.
 - At every split, a side that can't hold its fair share is filled. A side's fair share is in proportion
   to its count of open cells.
+- No split sets a side that has open cells against one with over four times as many.
 - Refining takes the part's cells, unchanged, as its totals, so the finer cells add up to them. It
   can't change the detail that it starts from.
 
@@ -153,6 +159,7 @@ doesn't cover running out of memory, so put your own limit on a count of cells t
 - How close the detail comes to the sample. Those tests do their own measuring, without `comparison`.
 - The averages of whole calls, as "Limits and averages" gives them. Equal averages are tested on
   generated shapes, closed cells, limits and patterns.
+- That splitting and refining never copy the sample, or what was learned from it.
 - The size of a bet, which is what keeps limited detail bursty.
 - That a split is fair if either side can hold the whole amount. That case works in floating point.
 - That the same random numbers give the same detail, and that correcting one total leaves the others'

@@ -28,24 +28,25 @@ internal fn Block.halves(self) -> (Block, Block)? {
 
   // Other claims speak of a block's splits, so they rest on these.
   claim (result is none) == (@bottom - @top == 1 and @right - @left == 1)
-  claim if result is some((first, second)) {
-    every row: Int, column: Int {
-      @has(row, column) == (first.has(row, column) or second.has(row, column))
-        and not (first.has(row, column) and second.has(row, column))
-    }
-  }
+  claim if result is some((first, second)) { @is_cut_into(first, second) }
 
   height = @bottom - @top
   width = @right - @left
   if height > width {
-    middle = @top + height / 2
-    (Block { ..self, bottom: middle }, Block { ..self, top: middle })
+    @cut_at_row(@top + height / 2)
   } else if width > 1 {
-    middle = @left + width / 2
-    (Block { ..self, right: middle }, Block { ..self, left: middle })
+    @cut_at_column(@left + width / 2)
   } else {
     none
   }
+}
+
+internal fn Block.cut_at_row(self, row: Int) -> (Block, Block) {
+  (Block { ..self, bottom: row }, Block { ..self, top: row })
+}
+
+internal fn Block.cut_at_column(self, column: Int) -> (Block, Block) {
+  (Block { ..self, right: column }, Block { ..self, left: column })
 }
 
 // The most times that the block can be halved.
@@ -74,7 +75,7 @@ internal fn Block.sum(self, rows: [List<Int>]) -> Sum {
 
 internal fn Block.count_above_zero(self, rows: [List<Int>]) -> Size {
   proved require @is_inside(rows)
-  claim result == above_zero_in(rows, self)
+  claim result == above_zero_in(rows, self) and result <= most_cells
 
   var count = 0
   for row in @top..@bottom {
@@ -93,6 +94,22 @@ internal spec fn is_table(rows: [List<Int>], height: Int, width: Int) -> Bool {
 }
 
 internal spec fn Block.area(self) -> Int { (@bottom - @top) * (@right - @left) }
+
+// Whether the two sides cover the block with no overlap, and each has a cell.
+internal spec fn Block.is_cut_into(self, first: Block, second: Block) -> Bool {
+  first.top == @top
+    and first.left == @left
+    and second.bottom == @bottom
+    and second.right == @right
+    and if first.bottom == @bottom {
+      second.top == @top and first.right == second.left and @left < second.left < @right
+    } else {
+      first.right == @right
+        and second.left == @left
+        and first.bottom == second.top
+        and @top < second.top < @bottom
+    }
+}
 
 // Whether the rows are those of a Grid, and the block is within it.
 internal spec fn Block.is_inside(self, rows: [List<Int>]) -> Bool {
@@ -135,7 +152,7 @@ internal spec fn above_zero_in(rows: [List<Int>], block: Block) -> Int {
   above_zero_of_rows(rows, block, block.bottom)
 }
 
-spec fn above_zero_of_rows(rows: [List<Int>], block: Block, end: Int) -> Int {
+internal spec fn above_zero_of_rows(rows: [List<Int>], block: Block, end: Int) -> Int {
   decreases end - block.top
   claim result >= 0
     and if sum_between(rows, block.top, end, block.left, block.right) > 0 { result > 0 }
@@ -145,7 +162,7 @@ spec fn above_zero_of_rows(rows: [List<Int>], block: Block, end: Int) -> Int {
     + above_zero_of_row(rows, end - 1, block.left, block.right)
 }
 
-spec fn above_zero_of_row(rows: [List<Int>], row: Int, left: Int, right: Int) -> Int {
+internal spec fn above_zero_of_row(rows: [List<Int>], row: Int, left: Int, right: Int) -> Int {
   decreases right - left
   claim result >= 0 and if sum_of_row(rows, row, left, right) > 0 { result > 0 }
   claim if 0 <= row < rows.size and 0 <= left <= right <= rows[row].size {
@@ -157,10 +174,71 @@ spec fn above_zero_of_row(rows: [List<Int>], row: Int, left: Int, right: Int) ->
     + if value_at(rows, row, right - 1) > 0 { 1 } else { 0 }
 }
 
-internal proof fn halves_add_up(rows: [List<Int>], block: Block, first: Block, second: Block) {
+internal proof fn sides_add_up(rows: [List<Int>], block: Block, first: Block, second: Block) {
   require 0 <= block.top < block.bottom and 0 <= block.left < block.right
-  require block.halves() == (first, second)
+  require block.is_cut_into(first, second)
   claim sum_in(rows, block) == sum_in(rows, first) + sum_in(rows, second)
+}
+
+internal proof fn open_cells_add_up(rows: [List<Int>], block: Block, first: Block, second: Block) {
+  require block.is_cut_into(first, second)
+  claim above_zero_in(rows, block) == above_zero_in(rows, first) + above_zero_in(rows, second)
+
+  if first.bottom == block.bottom {
+    columns_add_up(rows, block, block.left, second.left, block.right)
+  } else {
+    rows_add_up(rows, block, block.top, second.top, block.bottom)
+  }
+}
+
+internal proof fn columns_add_up(
+  rows: [List<Int>],
+  block: Block,
+  left: Int,
+  middle: Int,
+  right: Int,
+) {
+  require left <= middle <= right
+  claim above_zero_in(rows, Block { ..block, left, right })
+    == above_zero_in(rows, Block { ..block, left, right: middle })
+      + above_zero_in(rows, Block { ..block, left: middle, right })
+
+  prove every row in block.top..block.bottom {
+    every end in middle..=right {
+      above_zero_of_row(rows, row, left, end)
+        == above_zero_of_row(rows, row, left, middle) + above_zero_of_row(rows, row, middle, end)
+    }
+  }
+
+  prove every end in min(block.top, block.bottom)..=block.bottom {
+    above_zero_of_rows(rows, Block { ..block, left, right }, end)
+      == above_zero_of_rows(rows, Block { ..block, left, right: middle }, end)
+        + above_zero_of_rows(rows, Block { ..block, left: middle, right }, end)
+  }
+}
+
+internal proof fn rows_add_up(rows: [List<Int>], block: Block, top: Int, middle: Int, bottom: Int) {
+  require top <= middle <= bottom
+  claim above_zero_in(rows, Block { ..block, top, bottom })
+    == above_zero_in(rows, Block { ..block, top, bottom: middle })
+      + above_zero_in(rows, Block { ..block, top: middle, bottom })
+
+  prove every end in top..=middle {
+    above_zero_of_rows(rows, Block { ..block, top, bottom }, end)
+      == above_zero_of_rows(rows, Block { ..block, top, bottom: middle }, end)
+  }
+
+  prove every end in middle..=bottom {
+    above_zero_of_rows(rows, Block { ..block, top, bottom }, end)
+      == above_zero_of_rows(rows, Block { ..block, top, bottom }, middle)
+        + above_zero_of_rows(rows, Block { ..block, top: middle, bottom }, end)
+  }
+}
+
+internal proof fn one_cell_counts_once(rows: [List<Int>], row: Int, column: Int) {
+  require row < Int.max_value() and column < Int.max_value()
+  claim above_zero_in(rows, Block { top: row, bottom: row + 1, left: column, right: column + 1 })
+    <= 1
 }
 
 // A block's sum depends only on its own cells.

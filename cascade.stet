@@ -1,7 +1,8 @@
-// Divides one total among a block's cells, by halving the block again and again.
+// Divides one total among a block's cells, by cutting the block in two again and again.
 
 import random
-import ./block { Block, above_zero_in, halves_add_up, is_table, sum_in, sum_is_local, value_at }
+import ./block { Block, above_zero_in, is_table, sides_add_up, sum_in, sum_is_local, value_at }
+import ./cut { Piece, cut, cuts_left, most_cuts }
 import ./filling { filling_is_local, fills_short_sides }
 import ./grid { Grid }
 import ./pattern { Pattern }
@@ -16,6 +17,7 @@ internal fn divide(
   pattern: Pattern,
   has_limits: Bool,
   seed: u64,
+  cuts: Int = most_cuts,
 ) {
   require block.is_within(limits.height(), limits.width)
   proved require is_table(cells, limits.height(), limits.width)
@@ -24,7 +26,9 @@ internal fn divide(
     if block.has(row, column) { value_at(cells, row, column) == 0 }
   }
 
-  decreases block.depth()
+  require 0 <= cuts <= most_cuts
+  proved require cuts_left(block, limits.rows) <= cuts
+  decreases cuts
 
   claim is_table(cells, limits.height(), limits.width)
   claim sum_in(cells, block) == amount
@@ -39,12 +43,12 @@ internal fn divide(
 
   if amount == 0 { return }
 
-  (first, second) = block.halves() else {
+  (first, second) = cut(block, limits.rows) else {
     cells[block.top][block.left] = amount
     return
   }
 
-  // Each half has its own seed, so that dividing one of them further can't change the other.
+  // Each side has its own seed, so that dividing one of them further can't change the other.
   var rng = random.new(seed)
   first_seed = rng.next()
   second_seed = rng.next()
@@ -52,19 +56,28 @@ internal fn divide(
   share =
     choose_share(amount, side(first, limits), side(second, limits), pattern, has_limits, edit rng)
 
-  // allow(deep-input): Each call halves a side, so the depth is the logarithm of the cell count.
-  divide(edit cells, first, share, limits, pattern, has_limits, first_seed)
+  divide(edit cells, first.block, share, limits, pattern, has_limits, first_seed, cuts - 1)
   spec halfway = cells
-  divide(edit cells, second, amount - share, limits, pattern, has_limits, second_seed)
-  proof sum_is_local(halfway, cells, first)
-  proof filling_is_local(halfway, cells, limits.rows, first)
-  proof halves_add_up(cells, block, first, second)
+  divide(
+    edit cells,
+    second.block,
+    amount - share,
+    limits,
+    pattern,
+    has_limits,
+    second_seed,
+    cuts - 1,
+  )
+  proof sum_is_local(halfway, cells, first.block)
+  proof filling_is_local(halfway, cells, limits.rows, first.block)
+  proof sides_add_up(cells, block, first.block, second.block)
 }
 
-fn side(block: Block, limits: Grid) -> Side {
-  proved require block.is_within(limits.height(), limits.width)
-  claim result.room == sum_in(limits.rows, block) and result.room >= 0
-  claim result.open_cells == above_zero_in(limits.rows, block)
+fn side(piece: Piece, limits: Grid) -> Side {
+  proved require piece.block.is_within(limits.height(), limits.width)
+  proved require piece.open_cells == above_zero_in(limits.rows, piece.block)
+  claim result.room == sum_in(limits.rows, piece.block) and result.room >= 0
+  claim result.open_cells == piece.open_cells
 
-  Side { open_cells: block.count_above_zero(limits.rows), room: block.sum(limits.rows) }
+  Side { open_cells: piece.open_cells, room: piece.block.sum(limits.rows) }
 }

@@ -1,7 +1,8 @@
 // Counts the splits that learning has to find in a sample. This is for claims, and is never
-// compiled. It shares no code with the survey.
+// compiled. It shares only `most_even_cut` with the survey, and that has claims of its own.
 
-import ./block { Block, value_at }
+import ./block { Block, above_zero_in, above_zero_of_row, above_zero_of_rows, value_at }
+import ./cut { cut, most_even_cut }
 import ./grid { Grid }
 
 // The splits of one level, or just those of them that leave neither side empty.
@@ -44,17 +45,10 @@ internal spec fn splits_from_column(
 internal spec data Area { top: Int, bottom: Int, left: Int, right: Int }
 
 internal spec fn Area.splits(self, sample: Grid, limits: Grid, kind: Kind) -> Int {
-  decreases (@bottom - @top) + (@right - @left)
+  decreases @span()
   claim result >= 0
 
-  (height, width) = (@bottom - @top, @right - @left)
-  if height < 1 or width < 1 or height + width == 2 { return 0 }
-  (first, second) = if height > width {
-    (Area { ..self, bottom: @top + height / 2 }, Area { ..self, top: @top + height / 2 })
-  } else {
-    (Area { ..self, right: @left + width / 2 }, Area { ..self, left: @left + width / 2 })
-  }
-
+  (first, second) = @sides(limits) else return 0
   counts = @amount(sample, limits) >= 2
     and first.open_cells(limits) > 0
     and second.open_cells(limits) > 0
@@ -67,6 +61,32 @@ internal spec fn Area.splits(self, sample: Grid, limits: Grid, kind: Kind) -> In
     + second.splits(sample, limits, kind)
     + if counts { 1 } else { 0 }
 }
+
+internal spec fn Area.sides(self, limits: Grid) -> (Area, Area)? {
+  claim if result is some((first, second)) {
+    2 <= first.span() < @span() and 2 <= second.span() < @span()
+  }
+
+  if not (0 <= @top < @bottom <= limits.rows.size and 0 <= @left < @right <= limits.width) {
+    return none
+  }
+
+  (height, width) = (@bottom - @top, @right - @left)
+  if height + width == 2 { return none }
+  (first, second) = if height > width {
+    (Area { ..self, bottom: @top + height / 2 }, Area { ..self, top: @top + height / 2 })
+  } else {
+    (Area { ..self, right: @left + width / 2 }, Area { ..self, left: @left + width / 2 })
+  }
+
+  (in_first, in_second) = (first.open_cells(limits), second.open_cells(limits))
+  if not (0 < 2 * in_first < in_second or 0 < 2 * in_second < in_first) { return (first, second) }
+  even =
+    most_even_cut(Block { top: @top, bottom: @bottom, left: @left, right: @right }, limits.rows)
+  (area_of(even.0), area_of(even.1))
+}
+
+internal spec fn Area.span(self) -> Int { (@bottom - @top) + (@right - @left) }
 
 internal spec fn is_at_level(open_cells: Int, level: Int) -> Bool {
   1 <= level <= 63 and (1 << (level - 1)) < open_cells <= (1 << level)
@@ -97,7 +117,39 @@ internal spec fn area_of(block: Block) -> Area {
   Area { top: block.top, bottom: block.bottom, left: block.left, right: block.right }
 }
 
-internal proof fn open_halves_add_up(
+// The survey cuts a block just where the census does.
+internal proof fn cuts_agree(block: Block, limits: Grid) {
+  require block.is_within(limits.height(), limits.width)
+  claim match cut(block, limits.rows) {
+    some((first, second)) => area_of(block).sides(limits) is some((a, b))
+      and a == area_of(first.block)
+      and b == area_of(second.block)
+    none => area_of(block).sides(limits) is none
+  }
+
+  if block.halves() is some((first, second)) {
+    open_cells_are_above_zero(first, limits)
+    open_cells_are_above_zero(second, limits)
+  }
+}
+
+proof fn open_cells_are_above_zero(block: Block, limits: Grid) {
+  claim area_of(block).open_cells(limits) == above_zero_in(limits.rows, block)
+
+  prove every row in block.top..block.bottom {
+    every right in min(block.left, block.right)..=block.right {
+      open_sum_of_row(none, limits, row, block.left, right)
+        == above_zero_of_row(limits.rows, row, block.left, right)
+    }
+  }
+
+  prove every bottom in min(block.top, block.bottom)..=block.bottom {
+    Area { ..area_of(block), bottom }.open_sum(none, limits)
+      == above_zero_of_rows(limits.rows, block, bottom)
+  }
+}
+
+internal proof fn open_sides_add_up(
   sample: Grid?,
   limits: Grid,
   block: Block,
@@ -105,7 +157,7 @@ internal proof fn open_halves_add_up(
   second: Block,
 ) {
   require 0 <= block.top < block.bottom and 0 <= block.left < block.right
-  require block.halves() == (first, second)
+  require block.is_cut_into(first, second)
   claim area_of(block).open_sum(sample, limits)
     == area_of(first).open_sum(sample, limits) + area_of(second).open_sum(sample, limits)
 

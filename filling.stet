@@ -2,15 +2,17 @@
 // definitions and lemmas are for claims, and are never compiled.
 
 import ./block { Block, above_zero_in, sum_in, sum_is_local, value_at }
+import ./cut { cut }
 import ./share { is_short }
 
 // Whether the rule holds of the block's split, and of every split below it.
 internal spec fn fills_short_sides(cells: [List<Int>], limits: [List<Int>], block: Block) -> Bool {
   decreases (block.bottom - block.top) + (block.right - block.left)
 
-  if not (0 <= block.top < block.bottom and 0 <= block.left < block.right) { return false }
+  if not block.is_inside(limits) { return false }
   if sum_in(cells, block) == 0 { return true }
-  (first, second) = block.halves() else return true
+  pieces = cut(block, limits) else return true
+  (first, second) = (pieces.0.block, pieces.1.block)
   is_filled_if_short(cells, limits, first, second)
     and is_filled_if_short(cells, limits, second, first)
     and fills_short_sides(cells, limits, first)
@@ -45,10 +47,10 @@ internal proof fn filling_is_local(
   claim fills_short_sides(a, limits, block) == fills_short_sides(b, limits, block)
 
   sum_is_local(a, b, block)
-  if 0 <= block.top < block.bottom
-      and 0 <= block.left < block.right
-      and block.halves() is some((first, second)) {
-    filling_is_local(a, b, limits, first)
-    filling_is_local(a, b, limits, second)
+  if block.is_inside(limits) and cut(block, limits) is some((first, second)) {
+    sum_is_local(a, b, first.block)
+    sum_is_local(a, b, second.block)
+    filling_is_local(a, b, limits, first.block)
+    filling_is_local(a, b, limits, second.block)
   }
 }

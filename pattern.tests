@@ -69,15 +69,28 @@ fn cut_out(cells: Cells, top: Int, left: Int, height: Int, width: Int) -> Cells 
 
 fn open_values(cells: Cells) -> List<Int> { cells.flat_map(row => row.filter_map(cell => cell)) }
 
-fn plain_splits(cells: Cells) -> List<PlainSplit> {
-  (height, width) = (cells.size, cells[0].size)
-  if height * width == 1 { return [] }
-  (first, second) = if height > width {
-    (cut_out(cells, 0, 0, height / 2, width), cut_out(cells, height / 2, 0, height, width))
-  } else {
-    (cut_out(cells, 0, 0, height, width / 2), cut_out(cells, 0, width / 2, height, width))
-  }
+fn on_smaller_side(sides: (Cells, Cells)) -> Int {
+  min(open_values(sides.0).size, open_values(sides.1).size)
+}
 
+fn plain_sides(cells: Cells) -> (Cells, Cells) {
+  (height, width) = (cells.size, cells[0].size)
+  by_columns = List.filled_by(width - 1, at => {
+    (cut_out(cells, 0, 0, height, at + 1), cut_out(cells, 0, at + 1, height, width))
+  })
+
+  by_rows = List.filled_by(height - 1, at => {
+    (cut_out(cells, 0, 0, at + 1, width), cut_out(cells, at + 1, 0, height, width))
+  })
+
+  halves = if height > width { by_rows[height / 2 - 1] } else { by_columns[width / 2 - 1] }
+  if not (0 < 3 * on_smaller_side(halves) < open_values(cells).size) { return halves }
+  (by_columns + by_rows).sorted_by(sides => -on_smaller_side(sides))[0]
+}
+
+fn plain_splits(cells: Cells) -> List<PlainSplit> {
+  if cells.size * cells[0].size == 1 { return [] }
+  (first, second) = plain_sides(cells)
   var splits = plain_splits(first) + plain_splits(second)
   (a, b, both) = (open_values(first), open_values(second), open_values(cells))
   if a.is_empty() or b.is_empty() or both.sum() <= 1 { return splits }

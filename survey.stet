@@ -1,9 +1,10 @@
-// Finds out how a sample splits, by halving its blocks just as the cascade would.
+// Finds out how a sample splits, by cutting its blocks just as the cascade would.
 
 import ./block { Block, Sum }
 import ./census {
-  Kind, area_of, is_at_level, open_halves_add_up, splits_from_column, splits_from_row,
+  Kind, area_of, cuts_agree, is_at_level, open_sides_add_up, splits_from_column, splits_from_row,
 }
+import ./cut { cut, cuts_left, most_cuts }
 import ./grid { Grid }
 
 // The splits that a sample has at one level, in order of their amounts.
@@ -103,10 +104,18 @@ fn observe_tiles(sample: Grid, limits: Grid, tile: Block) -> List<List<Split>> {
 }
 
 // Adds the splits inside a block to `levels`, and returns what its open cells hold.
-fn observe(block: Block, sample: Grid, limits: Grid, edit levels: List<List<Split>>) -> Content {
+fn observe(
+  block: Block,
+  sample: Grid,
+  limits: Grid,
+  edit levels: List<List<Split>>,
+  cuts: Int = most_cuts,
+) -> Content {
   require block.is_within(sample.height(), sample.width)
   proved require limits.height() == sample.height() and limits.width == sample.width
-  decreases block.depth()
+  require 0 <= cuts <= most_cuts
+  proved require cuts_left(block, limits.rows) <= cuts
+  decreases cuts
   claim result.open_cells <= block.area() and result.amount <= result.open_cells * Int.max_value()
   claim result.open_cells == area_of(block).open_cells(limits)
   claim result.amount == area_of(block).amount(sample, limits)
@@ -115,17 +124,18 @@ fn observe(block: Block, sample: Grid, limits: Grid, edit levels: List<List<Spli
       == count_of(old levels, kind) + area_of(block).splits(sample, limits, kind)
   }
 
-  (first_half, second_half) = block.halves() else {
+  proof cuts_agree(block, limits)
+  pieces = cut(block, limits.rows) else {
     if limits.rows[block.top][block.left] == 0 { return Content { amount: 0, open_cells: 0 } }
     return Content { amount: sample.rows[block.top][block.left], open_cells: 1 }
   }
 
-  // allow(deep-input): Each call halves a side, so the depth is the logarithm of the cell count.
-  first = observe(first_half, sample, limits, edit levels)
-  second = observe(second_half, sample, limits, edit levels)
-  proof open_halves_add_up(none, limits, block, first_half, second_half)
-  proof open_halves_add_up(sample, limits, block, first_half, second_half)
-  prove first_half.area() + second_half.area() == block.area()
+  (first_side, second_side) = (pieces.0.block, pieces.1.block)
+  first = observe(first_side, sample, limits, edit levels, cuts - 1)
+  second = observe(second_side, sample, limits, edit levels, cuts - 1)
+  proof open_sides_add_up(none, limits, block, first_side, second_side)
+  proof open_sides_add_up(sample, limits, block, first_side, second_side)
+  prove first_side.area() + second_side.area() == block.area()
   prove block.area() <= sample.height() * sample.width
   whole = Content {
     amount: first.amount + second.amount,

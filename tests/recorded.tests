@@ -38,7 +38,7 @@ fn long_sample_with_closed_cells() -> Pattern {
 
 test "a long sample, uneven lengths and tall tiles give the detail that was recorded too" {
   shapes: List<Parts> = [:lengths(List.filled_by(202, total => 3 + total % 29)), :tiles(9, 4)]
-  expect fingerprint(long_sample_with_closed_cells(), shapes) == -6893515664213131485
+  expect fingerprint(long_sample_with_closed_cells(), shapes) == 3543646405531020570
 }
 
 test "so does a long sample with no closed cells" {
