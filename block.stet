@@ -162,7 +162,7 @@ internal spec fn above_zero_of_rows(rows: [List<Int>], block: Block, end: Int) -
     + above_zero_of_row(rows, end - 1, block.left, block.right)
 }
 
-internal spec fn above_zero_of_row(rows: [List<Int>], row: Int, left: Int, right: Int) -> Int {
+spec fn above_zero_of_row(rows: [List<Int>], row: Int, left: Int, right: Int) -> Int {
   decreases right - left
   claim result >= 0 and if sum_of_row(rows, row, left, right) > 0 { result > 0 }
   claim if 0 <= row < rows.size and 0 <= left <= right <= rows[row].size {
@@ -186,8 +186,6 @@ internal proof fn open_cells_add_up(rows: [List<Int>], block: Block, first: Bloc
 
   if first.bottom == block.bottom {
     columns_add_up(rows, block, block.left, second.left, block.right)
-  } else {
-    rows_add_up(rows, block, block.top, second.top, block.bottom)
   }
 }
 
@@ -202,19 +200,6 @@ internal proof fn columns_add_up(
   claim above_zero_in(rows, Block { ..block, left, right })
     == above_zero_in(rows, Block { ..block, left, right: middle })
       + above_zero_in(rows, Block { ..block, left: middle, right })
-
-  prove every row in block.top..block.bottom {
-    every end in middle..=right {
-      above_zero_of_row(rows, row, left, end)
-        == above_zero_of_row(rows, row, left, middle) + above_zero_of_row(rows, row, middle, end)
-    }
-  }
-
-  prove every end in min(block.top, block.bottom)..=block.bottom {
-    above_zero_of_rows(rows, Block { ..block, left, right }, end)
-      == above_zero_of_rows(rows, Block { ..block, left, right: middle }, end)
-        + above_zero_of_rows(rows, Block { ..block, left: middle, right }, end)
-  }
 }
 
 internal proof fn rows_add_up(rows: [List<Int>], block: Block, top: Int, middle: Int, bottom: Int) {
@@ -222,17 +207,6 @@ internal proof fn rows_add_up(rows: [List<Int>], block: Block, top: Int, middle:
   claim above_zero_in(rows, Block { ..block, top, bottom })
     == above_zero_in(rows, Block { ..block, top, bottom: middle })
       + above_zero_in(rows, Block { ..block, top: middle, bottom })
-
-  prove every end in top..=middle {
-    above_zero_of_rows(rows, Block { ..block, top, bottom }, end)
-      == above_zero_of_rows(rows, Block { ..block, top, bottom: middle }, end)
-  }
-
-  prove every end in middle..=bottom {
-    above_zero_of_rows(rows, Block { ..block, top, bottom }, end)
-      == above_zero_of_rows(rows, Block { ..block, top, bottom }, middle)
-        + above_zero_of_rows(rows, Block { ..block, top: middle, bottom }, end)
-  }
 }
 
 internal proof fn one_cell_counts_once(rows: [List<Int>], row: Int, column: Int) {

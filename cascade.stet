@@ -1,7 +1,7 @@
 // Divides one total among a block's cells, by cutting the block in two again and again.
 
 import random
-import ./block { Block, above_zero_in, is_table, sides_add_up, sum_in, sum_is_local, value_at }
+import ./block { Block, above_zero_in, is_table, sides_add_up, sum_in, value_at }
 import ./cut { Piece, cut, cuts_left, most_cuts }
 import ./filling { filling_is_local, fills_short_sides }
 import ./grid { Grid }
@@ -68,7 +68,6 @@ internal fn divide(
     second_seed,
     cuts - 1,
   )
-  proof sum_is_local(halfway, cells, first.block)
   proof filling_is_local(halfway, cells, limits.rows, first.block)
   proof sides_add_up(cells, block, first.block, second.block)
 }

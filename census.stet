@@ -1,7 +1,7 @@
 // Counts the splits that learning has to find in a sample. This is for claims, and is never
 // compiled. It shares only `most_even_cut` with the survey, and that has claims of its own.
 
-import ./block { Block, above_zero_in, above_zero_of_row, above_zero_of_rows, value_at }
+import ./block { Block, above_zero_in, above_zero_of_rows, value_at }
 import ./cut { cut, most_even_cut }
 import ./grid { Grid }
 
@@ -135,13 +135,6 @@ internal proof fn cuts_agree(block: Block, limits: Grid) {
 
 proof fn open_cells_are_above_zero(block: Block, limits: Grid) {
   claim area_of(block).open_cells(limits) == above_zero_in(limits.rows, block)
-
-  prove every row in block.top..block.bottom {
-    every right in min(block.left, block.right)..=block.right {
-      open_sum_of_row(none, limits, row, block.left, right)
-        == above_zero_of_row(limits.rows, row, block.left, right)
-    }
-  }
 
   prove every bottom in min(block.top, block.bottom)..=block.bottom {
     Area { ..area_of(block), bottom }.open_sum(none, limits)

@@ -46,7 +46,6 @@ internal fn cut(block: Block, limits: [List<Int>]) -> (Piece, Piece)? {
 
   even = most_even_cut(block, limits)
   prove above_zero_in(limits, block) == block.count_above_zero(limits)
-  proof open_cells_add_up(limits, block, halves.0, halves.1)
   proof the_most_even_cut_is_near(block, limits, even.0, even.1)
   proof an_even_cut_gets_nearer(block, limits, even.0, even.1)
   (piece(even.0, limits), piece(even.1, limits))
@@ -101,9 +100,6 @@ internal fn most_even_cut(block: Block, limits: [List<Int>]) -> (Block, Block) {
       on_smaller_side(limits, block.cut_at_column(c)) <= most
     }
 
-    invariant every r in block.top + 1..row { on_smaller_side(limits, block.cut_at_row(r)) <= most }
-
-    proof rows_add_up(limits, block, block.top, row - 1, row)
     proof rows_add_up(limits, block, block.top, row, block.bottom)
     before += Block { ..block, top: row - 1, bottom: row }.count_above_zero(limits)
     if min(before, all - before) > most {

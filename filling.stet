@@ -46,7 +46,6 @@ internal proof fn filling_is_local(
   decreases (block.bottom - block.top) + (block.right - block.left)
   claim fills_short_sides(a, limits, block) == fills_short_sides(b, limits, block)
 
-  sum_is_local(a, b, block)
   if block.is_inside(limits) and cut(block, limits) is some((first, second)) {
     sum_is_local(a, b, first.block)
     sum_is_local(a, b, second.block)

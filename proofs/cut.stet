@@ -26,13 +26,12 @@ proof fn the_most_even_cut_is_near(block: Block, limits: [List<Int>], first: Blo
 
   open_cells_add_up(limits, block, first, second)
   most = on_smaller_side(limits, (first, second))
-  columns_add_up(limits, block, block.left, block.left, block.left)
   column = middle_column(block, limits, most, block.left)
   row = middle_row(block, limits, most, block.top)
   columns_add_up(limits, block, block.left, column, column + 1)
   columns_add_up(limits, block, block.left, column + 1, block.right)
-  columns_add_up(limits, block, block.right, block.right, block.right)
 
+  // The middle column's cells are above the middle row, on it, or below it.
   line = Block { ..block, left: column, right: column + 1 }
   rows_add_up(limits, line, block.top, row, row + 1)
   rows_add_up(limits, line, block.top, row + 1, block.bottom)
