@@ -3,8 +3,19 @@
 ## Open questions
 - **May the detail with no limits change, so that it never favors a position?** A sample that seldom
   leaves a side empty favors some cells of a very small total. With a sample of all 7s and 16 in
-  24 hours, hours 0, 3, 6 and so on average 1, and the others 0.5. Mending that would break rule 8, so
-  it stays. To mend it, remove `has_limits`, and treat it as true in share.stet.
+  24 hours, hours 0, 3, 6 and so on average 1, and the others 0.5. Ordinary refining meets it too: a
+  steady 40 orders an hour, refined into minutes, average 0.94 in the first minute and 0.53 in the next.
+  Mending that would break rule 8, so it stays. To mend it, remove `has_limits`, and treat it as true in
+  share.stet.
+- **Should learning cut the sample at each of the `:lengths`?** It uses their median, so its blocks
+  drift across the totals. A year that's level within each month, at 100 and 10 in turn, teaches a
+  lopsidedness of 0.3 where no month has any. Following the lengths would break rule 8, and would need
+  a rule for a sample that's longer than they are, so it stays.
+- **Does rule 8 cover a pattern that was learned with closed cells?** It's taken not to. Rule 11 moves
+  the cuts of such a sample, so where its halves are far apart in size, the pattern's seeds give other
+  detail than they did, even in a split with no limits. Keeping those would mean learning twice.
+- **Should the comparison leave out closed cells?** It counts them as empty, so it can show a variation
+  within 1% of the sample's when the open cells are 28% apart. Leaving them out would change its figures.
 - **Should the package learn a rhythm?** It falls short of rule 5 in windows that don't line up with
   the splits, as with months of uneven length. Orders with a weekly rhythm have 2 to 2.5 times the
   sample's variation at 186 hours, and README.md has more figures. The cause is that each split is drawn

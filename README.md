@@ -56,10 +56,12 @@ demo/main.stet is a longer example, which draws the hours and prints the whole c
 Bad input fails with a `Problem` that says what's wrong, such as a total that's more than its cells'
 limits can hold.
 
-A sample should have the same unit and cell size as the detail that you want. The package learns how
-uneven values are, and not where they fall: there's no rush hour or season, and a burst doesn't carry
-on from one total into the next. Splitting takes about 16 bytes for each fine cell, and does some
-millions of cells a second, or about one million if the sample is huge.
+A sample should have the same unit and cell size as the detail that you want. With `:lengths`, learning
+cuts it into blocks of the median length, so a step from one month to the next can be taken for a burst.
+
+The package learns how uneven values are, and not where they fall: there's no rush hour or season, and a
+burst doesn't carry on from one total into the next. Splitting takes about 16 bytes for each fine cell,
+and does some millions of cells a second, or about one million if the sample is huge.
 
 ## How close the detail comes to the sample
 
@@ -106,7 +108,8 @@ with a low limit may be full nearly every time.
 
 With no limits, the averages are equal too, with one exception. If under a third of a sample's smallest
 splits leave a side empty, an amount of 2 can favor the smaller of two unequal halves. That shows in
-totals of about one unit a cell. A limit cures it, even `:each(Int.max_value())`.
+totals of up to about one unit a cell, as when 40 orders in an hour are refined into minutes. A limit
+cures it, even `:each(Int.max_value())`.
 
 ## What's proved
 
@@ -141,7 +144,8 @@ Handing each side the share that was chosen is only tested, beyond the rules abo
 Learning counts each of the sample's splits once, at its own scale, and counts just those that leave a
 side empty as empty. So `splits` and `empty_fraction` in `unevenness()` are right. It leaves out closed
 cells, splits with a closed side and amounts under 2, and says that there's nothing to learn only if that
-leaves no split.
+leaves no split. With `:lengths`, these are the splits of blocks that all have one of those lengths, and
+not of the totals themselves.
 
 The comparison is empty only if there are no totals. It starts at the size of a total, and leaves out no
 halving down to one cell. Each scale's figures are worked out from the sums of all the whole windows of

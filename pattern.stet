@@ -22,8 +22,9 @@ type Scales = List<Scale> where not it.is_empty()
 data Guess { empty_chance: F64, lopsidedness: F64 }
 
 // Learns from a sample whose cells are the size of the fine cells that you want, and in the same
-// unit. It's cut into totals by `parts`, from its first cell. Cells whose limit is 0 are left out,
-// so that closed hours aren't taken for bursts. The other limits make no difference.
+// unit. It's cut into totals by `parts`, from its first cell, but `:lengths` gives them all its
+// median length. Cells whose limit is 0 are left out, so that closed hours aren't taken for bursts.
+// The other limits make no difference.
 pub fn Pattern.learn(sample: Grid, parts: Parts, limits: Limits = :unlimited) -> Pattern
     fails Problem uses nothing {
   claim if parts.typical_block() is some(block)

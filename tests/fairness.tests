@@ -102,6 +102,15 @@ test "with no limits, a sample that has no empty sides favors every third hour o
   }
 }
 
+test "for the same reason, refining busy hours with no limits favors some minutes" {
+  var rng = random.new(2)
+  hours = split_many(40, :each(1), steady(), :unlimited)
+  (limits, first_minutes): (Limits, [F64; 3]) =
+    each((:unlimited, [0.94, 0.53, 0.53]), (:each(Int.max_value()), [0.67, 0.67, 0.67]))
+  minutes = hours.refine(Block { left: 0, right: 20_000 }, :each(60), edit rng, limits: limits)
+  for minute, average in first_minutes { expect_average(amounts_at(minutes, 0, minute), average) }
+}
+
 test "where limits differ, each side gets as near to its fair share as it can hold" {
   (limits, averages) = each(
     ([50, 1000, 60, 80], [25.0, 25.0, 25.0, 25.0]),
