@@ -1,6 +1,6 @@
 // Callers rely on a seed to give them the same detail from one version to the next.
 
-import bursts { Block, Grid, Parts, Pattern }
+import bursts { Block, Grid, Limits, Parts, Pattern }
 import random
 import ./samples { gauge, steady }
 
@@ -46,4 +46,40 @@ test "so does a long sample with no closed cells" {
   sample = Grid.series(List.filled_by(8000, _ => rng.below(3) * rng.below(60)))
   shapes: List<Parts> = [:lengths(List.filled_by(202, total => 3 + total % 29)), :tiles(9, 4)]
   expect fingerprint(Pattern.learn(sample, :each(13)), shapes) == -7484970700395694731
+}
+
+// The same for calls that give limits. With `has_closed_cells`, each cell has a limit of its own.
+fn limited_fingerprint(pattern: Pattern, limit: Int, has_closed_cells: Bool = false) -> Int {
+  var rng = random.new(1), hash = 0
+  totals = Grid.series(List.filled_by(100, total => total))
+  for (height, width) in [(1, 24), (1, 7), (3, 5)] {
+    row = List.filled_by(100 * width, at => if at % width is 1 | 2 { 0 } else { limit - at % 2 })
+    limits: Limits = if has_closed_cells {
+      :per_cell(Grid.new(List.filled(height, row)))
+    } else {
+      :each(limit)
+    }
+
+    detail = bursts.split(totals, :tiles(height, width), edit rng, pattern, limits)
+    finer = detail.refine(Block { left: 0, right: 500 }, :each(3), edit rng, none, :each(limit))
+    for values in detail.cells.rows + finer.cells.rows {
+      for value in values { hash = hash *% 31 +% value }
+    }
+  }
+
+  hash
+}
+
+test "with limits, a seed gives the detail that was recorded for it" {
+  expect limited_fingerprint(steady(), Int.max_value()) == -8250640468286612050
+  expect limited_fingerprint(gauge(), 20) == -108011289122194687
+  expect limited_fingerprint(long_sample_with_closed_cells(), 25, has_closed_cells: true)
+    == 4942562447578155048
+}
+
+test "so does a pattern that was learned with lengths that are all the same" {
+  var rng = random.new(2)
+  sample = Grid.new(List.filled_by(2, _ => List.filled_by(4000, _ => rng.below(3) * rng.below(60))))
+  expect limited_fingerprint(Pattern.learn(sample, :lengths([13, 13, 13])), 20)
+    == -8611511554040286180
 }
