@@ -94,21 +94,30 @@ test "with no limits, no hour is favored" {
   }
 }
 
-// This is the first open question in NOTES.md.
-test "with no limits, a sample that has no empty sides favors every third hour of a small total" {
-  detail = split_many(16, :each(24), steady(), :unlimited)
-  for hour in 0..24 {
-    expect_average(amounts_at(detail, 0, hour), if hour % 3 == 0 { 1.0 } else { 0.5 })
+fn expect_two_thirds_each(detail: Detail, cells: Int) {
+  for cell in 0..cells {
+    expect (mean(amounts_at(detail, 0, cell)) - 0.67).abs() <= 0.02
   }
 }
 
-test "for the same reason, refining busy hours with no limits favors some minutes" {
+fn ten_steady_days() -> Pattern { Pattern.learn(Grid.series(List.filled(240, 7)), :each(24)) }
+
+test "with no limits, no hour of a small total is favored, though the sample has no empty sides" {
+  var rng = random.new(1)
+  days = Grid.series(List.filled(20_000, 16))
+  expect_two_thirds_each(bursts.split(days, :each(24), edit rng, ten_steady_days()), 24)
+}
+
+test "refining busy hours with no limits favors no minute, just as with the largest limit" {
   var rng = random.new(2)
-  hours = split_many(40, :each(1), steady(), :unlimited)
-  (limits, first_minutes): (Limits, [F64; 3]) =
-    each((:unlimited, [0.94, 0.53, 0.53]), (:each(Int.max_value()), [0.67, 0.67, 0.67]))
-  minutes = hours.refine(Block { left: 0, right: 20_000 }, :each(60), edit rng, limits: limits)
-  for minute, average in first_minutes { expect_average(amounts_at(minutes, 0, minute), average) }
+  hours = bursts.split(Grid.series(List.filled(20_000, 40)), :each(1), edit rng, ten_steady_days())
+  var same_rng = copy rng
+  all = Block { left: 0, right: 20_000 }
+  minutes = hours.refine(all, :each(60), edit rng)
+  expect_two_thirds_each(minutes, 60)
+
+  limited = hours.refine(all, :each(60), edit same_rng, limits: :each(Int.max_value()))
+  expect minutes.cells.rows == limited.cells.rows
 }
 
 test "where limits differ, each side gets as near to its fair share as it can hold" {
