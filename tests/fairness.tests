@@ -147,6 +147,23 @@ fn Source.pattern(self) -> Pattern {
   }
 }
 
+// Divides a series of totals by splitting them, or else by refining cells that hold them.
+fn divide(
+  totals: Grid,
+  parts: Parts,
+  source: Source,
+  limits: Limits,
+  is_refining: Bool,
+  edit rng: random.Rng,
+) -> Detail {
+  if not is_refining {
+    return bursts.split(totals, parts, edit rng, source.pattern(), limits)
+  }
+
+  bursts.split(totals, :each(1), edit rng, source.pattern())
+    .refine(Block { left: 0, right: totals.width }, parts, edit rng, none, limits)
+}
+
 const runs = 5000
 
 test "open cells that share a limit get the same on average, whatever the shape and the total" (
@@ -170,16 +187,16 @@ test "open cells that share a limit get the same on average, whatever the shape 
   room = limit.checked_mul(open_cells) else Int.max_value()
   few = min(rng.between(1, 2 * open_cells), room)
   for total in [few, room - few, rng.below(room)] {
-    totals = Grid.series(List.filled(runs, total))
-    parts: Parts = :tiles(height, width)
     limits: Limits =
       :per_cell(Grid.new(tile.map(row => List.filled_by(runs * width, at => row[at % width]))))
-    detail = if is_refining {
-      bursts.split(totals, :each(1), edit rng, source.pattern())
-        .refine(Block { left: 0, right: runs }, parts, edit rng, none, limits)
-    } else {
-      bursts.split(totals, parts, edit rng, source.pattern(), limits)
-    }
+    detail = divide(
+      Grid.series(List.filled(runs, total)),
+      :tiles(height, width),
+      source,
+      limits,
+      is_refining,
+      edit rng,
+    )
 
     for row, mosts in tile {
       for column, most in mosts {
@@ -189,6 +206,45 @@ test "open cells that share a limit get the same on average, whatever the shape 
       }
     }
   }
+}
+
+test "with no limits, all cells get the same on average, whatever the shape and the total" (
+  height: Height,
+  width: Width,
+  source: Source,
+  is_refining: Bool,
+  seed: Int,
+) {
+  var rng = random.new(seed)
+  cells = height * width
+  for total in [rng.between(1, 2 * cells), rng.below(Int.max_value())] {
+    totals = Grid.series(List.filled(runs, total))
+    detail = divide(totals, :tiles(height, width), source, :unlimited, is_refining, edit rng)
+    for row in 0..height {
+      for column in 0..width {
+        expect_fair(amounts_at(detail, row, column), total, cells, Int.max_value())
+      }
+    }
+  }
+}
+
+test "no limits give exactly the detail that the largest limit on every cell gives" (
+  height: Height,
+  width: Width,
+  source: Source,
+  is_refining: Bool,
+  seed: Int,
+) {
+  most = Int.max_value()
+  totals = Grid.series(List.filled_by(40, total => total) + [1_000_000, most])
+  largest = Grid.new(List.filled(height, List.filled(totals.width * width, most)))
+  choices: List<Limits> = [:unlimited, :each(most), :per_cell(largest)]
+  details = choices.map(limits => {
+    var rng = random.new(seed)
+    divide(totals, :tiles(height, width), source, limits, is_refining, edit rng).cells.rows
+  })
+
+  expect details[0] == details[1] and details[0] == details[2]
 }
 
 // Allows six standard errors of the most variable amounts that a fair cell could have. Amounts
