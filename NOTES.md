@@ -1,37 +1,25 @@
 # Notes
 
 ## Open questions
-- **May the detail with no limits change, so that it never favors a position?** A sample that seldom
-  leaves a side empty favors some cells of a very small total. With a sample of all 7s and 16 in
-  24 hours, hours 0, 3, 6 and so on average 1, and the others 0.5. Ordinary refining meets it too: a
-  steady 40 orders an hour, refined into minutes, average 0.94 in the first minute and 0.53 in the next.
-  Mending that would break rule 8, so it stays. To mend it, remove `has_limits`, and treat it as true in
-  share.stet.
 - **Should learning cut the sample at each of the `:lengths`?** It uses their median, so its blocks
   drift across the totals. A year that's level within each month, at 100 and 10 in turn, teaches a
-  lopsidedness of 0.3 where no month has any. Following the lengths would break rule 8, and would need
-  a rule for a sample that's longer than they are, so it stays.
-- **Does rule 8 cover a pattern that was learned with closed cells?** It's taken not to. Rule 11 moves
-  the cuts of such a sample, so where its halves are far apart in size, the pattern's seeds give other
-  detail than they did, even in a split with no limits. Keeping those would mean learning twice.
+  lopsidedness of 0.3 where no month has any. Following the lengths would need a rule for a sample
+  that's longer than they are, so it stays.
 - **Should the comparison leave out closed cells?** It counts them as empty, so it can show a variation
   within 1% of the sample's when the open cells are 28% apart. Leaving them out would change its figures.
-- **Should the package learn a rhythm?** It falls short of rule 5 in windows that don't line up with
-  the splits, as with months of uneven length. Orders with a weekly rhythm have 2 to 2.5 times the
-  sample's variation at 186 hours, and README.md has more figures. The cause is that each split is drawn
-  by itself, as the spec describes. A cure would need a new option, or else break rule 8, so it stays.
 
 ## Rules that must always hold
 1. My detail adds up to exactly the totals that I gave, and so do the two sides of every split.
 2. No cell is negative, and none is above its limit.
 3. A split is chosen only if both sides can hold their shares, and totals that fit are never refused.
 4. Refining one part further never changes a coarser value.
-5. The detail is about as bursty as my sample, and favors no position within a total, except where
-   limits differ or as the open questions say.
+5. The detail is about as bursty as my sample, and favors no position within a total. There are two
+   exceptions: averages where limits differ, and burstiness in windows that don't line up with the
+   splits.
 6. The same inputs and random numbers give me the same detail.
-7. Open cells of one total that all share a limit get the same amount on average.
-8. If I give no limits, in learning or splitting, my inputs and random numbers give the same detail
-   that they always have.
+7. Open cells of one total get the same amount on average, if they share a limit or have none.
+8. Giving no limits gives me exactly the detail that the largest possible limit on every cell gives, in
+   splitting and in refining.
 9. A side that can't hold its fair share is filled.
 10. No input makes a call panic, unless memory runs out.
 11. Closed cells leave each open cell about as bursty as my sample.
@@ -50,8 +38,8 @@
   that, the nearest one that fits is used.
 - If limits let a side be empty but not take everything, a split that would leave a side empty either
   empties that one or fills it.
-- With limits, a side whose fair share is less than 1 is left empty as often as its average needs, even
-  if the sample has no empty sides.
+- A side whose fair share is less than 1 is left empty as often as its average needs, even if the sample
+  has no empty sides.
 - A split is drawn from the sample's 30 splits at that scale whose amounts are nearest in rank, or from
   all those of the same amount if they're more. A scale that the sample lacks uses the nearest one that
   it has, or the finer of two that are as near.

@@ -94,9 +94,10 @@ happens in windows that start elsewhere.
 
 ## Limits and averages
 
-If the open cells of a total all have the same limit, each gets the same amount on average. That holds
-for any shape, wherever the closed cells lie, however tight the limit, and when refining. Single totals
-are still bursty, though less so as they near what their cells can hold.
+If the open cells of a total all have the same limit, or have none, each gets the same amount on average.
+That holds for any shape, wherever the closed cells lie, however tight the limit, and when refining.
+Single totals are still bursty, though less so as they near what their cells can hold. Giving no limits
+gives exactly the detail that `:each(Int.max_value())` does.
 
 Where the limits differ, the rule is that **each split shares its amount by the two sides' counts of
 open cells, on average. A side that can't hold that share is filled, and the other gets the rest.**
@@ -105,11 +106,6 @@ That doesn't promise equal averages, even where they'd be possible, or between t
 limit. What a cell can't hold goes to those in its own half: 100 in four cells with limits of 1, 100,
 100 and 100 averages about 1, 49, 25 and 25. Nor do averages follow the size of the limits, and a cell
 with a low limit may be full nearly every time.
-
-With no limits, the averages are equal too, with one exception. If under a third of a sample's smallest
-splits leave a side empty, an amount of 2 can favor the smaller of two unequal halves. That shows in
-totals of up to about one unit a cell, as when 40 orders in an hour are refined into minutes. A limit
-cures it, even `:each(Int.max_value())`.
 
 ## What's proved
 
@@ -163,6 +159,7 @@ doesn't cover running out of memory, so put your own limit on a count of cells t
 - How close the detail comes to the sample. Those tests do their own measuring, without `comparison`.
 - The averages of whole calls, as "Limits and averages" gives them. Equal averages are tested on
   generated shapes, closed cells, limits and patterns.
+- That no limits give the same detail as the largest limit.
 - That splitting and refining never copy the sample, or what was learned from it.
 - The size of a bet, which is what keeps limited detail bursty.
 - That a split is fair if either side can hold the whole amount. That case works in floating point.

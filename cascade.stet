@@ -15,7 +15,6 @@ internal fn divide(
   amount: Int,
   limits: Grid,
   pattern: Pattern,
-  has_limits: Bool,
   seed: u64,
   cuts: Int = most_cuts,
 ) {
@@ -53,21 +52,11 @@ internal fn divide(
   first_seed = rng.next()
   second_seed = rng.next()
 
-  share =
-    choose_share(amount, side(first, limits), side(second, limits), pattern, has_limits, edit rng)
+  share = choose_share(amount, side(first, limits), side(second, limits), pattern, edit rng)
 
-  divide(edit cells, first.block, share, limits, pattern, has_limits, first_seed, cuts - 1)
+  divide(edit cells, first.block, share, limits, pattern, first_seed, cuts - 1)
   spec halfway = cells
-  divide(
-    edit cells,
-    second.block,
-    amount - share,
-    limits,
-    pattern,
-    has_limits,
-    second_seed,
-    cuts - 1,
-  )
+  divide(edit cells, second.block, amount - share, limits, pattern, second_seed, cuts - 1)
   proof filling_is_local(halfway, cells, limits.rows, first.block)
   proof sides_add_up(cells, block, first.block, second.block)
 }

@@ -62,8 +62,7 @@ internal fn Detail.new(
     )
   }
 
-  has_limits = limits is not :unlimited
-  cells = divide_all(totals, layout, cell_limits, pattern, has_limits, edit rng)
+  cells = divide_all(totals, layout, cell_limits, pattern, edit rng)
   Detail { totals, cells, layout, parts, pattern }
 }
 
@@ -142,7 +141,6 @@ fn divide_all(
   layout: Layout,
   limits: Grid,
   pattern: Pattern,
-  has_limits: Bool,
   edit rng: random.Rng,
 ) -> Grid fails Problem {
   proved require layout.rows.spans() == totals.height() and layout.columns.spans() == totals.width
@@ -191,7 +189,6 @@ fn divide_all(
         totals.rows[row][column],
         limits,
         pattern,
-        has_limits,
         rng.next(),
       )
       prove every r in 0..totals.height() {

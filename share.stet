@@ -17,7 +17,6 @@ internal fn choose_share(
   first: Side,
   second: Side,
   pattern: Pattern,
-  has_limits: Bool,
   edit rng: random.Rng,
 ) -> Int {
   proved require first.room >= 0 and second.room >= 0 and 0 <= amount <= first.room + second.room
@@ -56,7 +55,7 @@ internal fn choose_share(
   odds = pattern.odds(first.open_cells + second.open_cells, amount)
   if least == 0 and most == amount {
     fair = fair_share(F64(amount), first.open_cells, second.open_cells)
-    return draw_share(amount, fair, odds, has_limits, edit rng)
+    return draw_share(amount, fair, odds, edit rng)
   }
 
   // The limits rule out some splits, and just leaving those out would favor one side. So the first
@@ -91,12 +90,11 @@ fn whole_fair_share(amount: Int, first: Side, second: Side, roll: Int) -> Int {
 }
 
 // Draws the first side's share, where either side can hold it all.
-fn draw_share(amount: Int, fair: F64, odds: Odds, has_limits: Bool, edit rng: random.Rng) -> Int {
+fn draw_share(amount: Int, fair: F64, odds: Odds, edit rng: random.Rng) -> Int {
   require amount >= 1
 
-  // A side can average a fair share of less than 1 only if it's empty often enough. A call with no
-  // limits goes without this, since its seeds have to keep their detail (see NOTES.md).
-  needed = if has_limits { 1.0 - min(fair, F64(amount) - fair) } else { 0.0 }
+  // A side can average a fair share of less than 1 only if it's empty often enough.
+  needed = 1.0 - min(fair, F64(amount) - fair)
   empty_chance = if amount == 1 { 1.0 } else { max(odds.empty_chance, needed) }
   if not rng.chance(empty_chance) { return draw_lopsided_share(amount, fair, odds, edit rng) }
 

@@ -6,7 +6,7 @@ fn roomy(open_cells: Int) -> Side { Side { open_cells, room: 1_000_000 } }
 
 fn shares(amount: Int, first: Side, second: Side, pattern: Pattern) -> List<Int> {
   var rng = random.new(1)
-  List.filled_by(draws, _ => choose_share(amount, first, second, pattern, true, edit rng))
+  List.filled_by(draws, _ => choose_share(amount, first, second, pattern, edit rng))
 }
 
 fn is_near(count: Int, out_of: Int, expected: F64) -> Bool {
@@ -73,6 +73,6 @@ test "both sides can hold their shares" (amount: u8, first_room: u8, second_room
   var rng = random.new(seed)
   first = Side { open_cells: 1, room: first_room }
   second = Side { open_cells: 2, room: second_room }
-  share = choose_share(held, first, second, Pattern.guess(0.5, 0.5), true, edit rng)
+  share = choose_share(held, first, second, Pattern.guess(0.5, 0.5), edit rng)
   expect 0 <= share <= first_room and 0 <= held - share <= second_room
 }

@@ -22,8 +22,8 @@ fn fingerprint(pattern: Pattern, shapes: [Parts] = even_shapes) -> Int {
 }
 
 test "with no limits, a seed gives the detail that was recorded for it" {
-  expect fingerprint(gauge()) == 5146994080346302725
-  expect fingerprint(steady()) == -7801208043276639474
+  expect fingerprint(gauge()) == 4691853159936495790
+  expect fingerprint(steady()) == -351857718348319063
   expect fingerprint(Pattern.guess(0.3, 0.4)) == -5301674112693654696
   expect fingerprint(Pattern.mild()) == 6220974261872008798
 }
@@ -45,7 +45,7 @@ test "so does a long sample with no closed cells" {
   var rng = random.new(2)
   sample = Grid.series(List.filled_by(8000, _ => rng.below(3) * rng.below(60)))
   shapes: List<Parts> = [:lengths(List.filled_by(202, total => 3 + total % 29)), :tiles(9, 4)]
-  expect fingerprint(Pattern.learn(sample, :each(13)), shapes) == -7484970700395694731
+  expect fingerprint(Pattern.learn(sample, :each(13)), shapes) == -2207673527587629933
 }
 
 // The same for calls that give limits. With `has_closed_cells`, each cell has a limit of its own.
