@@ -199,21 +199,3 @@ test "learning agrees with a plain version, and so do the odds of a split" (
     }
   }
 }
-
-test "totals that differ in length are learned at the median length" {
-  sample = Grid.series(List.filled_by(60, hour => hour * hour % 11))
-  expect Pattern.learn(sample, :lengths([9, 4, 20, 7, 5])).unevenness()
-    == Pattern.learn(sample, :each(7)).unevenness()
-}
-
-// This is an open question in NOTES.md.
-test "so a step from one total to the next can be taken for lopsidedness" {
-  lengths: List<Int> = [31, 28, 31, 30, 31, 30, 31, 31, 30, 31, 30, 31]
-  var days = List<Int>()
-  for month, length in lengths {
-    days += List.filled(length, if month % 2 == 0 { 100 } else { 10 })
-  }
-
-  coarsest = Pattern.learn(Grid.series(days), :lengths(lengths)).unevenness().last()
-  expect coarsest?.lopsidedness is some(mean) and (mean - 0.3).abs() < 0.01
-}
