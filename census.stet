@@ -4,42 +4,50 @@
 import ./block { Block, above_zero_in, above_zero_of_rows, value_at }
 import ./cut { cut, most_even_cut }
 import ./grid { Grid }
+import ./layout { Parts }
 
 // The splits of one level, or just those of them that leave neither side empty.
 internal data Kind { level: Int, only_shared: Bool }
 
-// The splits in the tiles from this row of the sample down. Each tile has this height and width.
+// The splits in the sample's totals from this row down.
 internal spec fn splits_from_row(
   sample: Grid,
   limits: Grid,
   kind: Kind,
-  height: Int,
-  width: Int,
+  parts: Parts,
   top: Int,
 ) -> Int {
   decreases sample.rows.size - top
   claim result >= 0
 
+  height = if parts is :tiles(rows, _) { rows } else { 1 }
   if top >= sample.rows.size or height < 1 { return 0 }
-  splits_from_column(sample, limits, kind, top, min(top + height, sample.rows.size), width, 0)
-    + splits_from_row(sample, limits, kind, height, width, top + height)
+  splits_from_column(sample, limits, kind, parts, top, min(top + height, sample.rows.size), 0, 0)
+    + splits_from_row(sample, limits, kind, parts, top + height)
 }
 
+// The splits in a row of totals from the one that starts at `left`, which has `earlier` before it.
 internal spec fn splits_from_column(
   sample: Grid,
   limits: Grid,
   kind: Kind,
+  parts: Parts,
   top: Int,
   bottom: Int,
-  width: Int,
+  earlier: Int,
   left: Int,
 ) -> Int {
   decreases sample.width - left
   claim result >= 0
 
+  width = match parts {
+    :each(columns) | :tiles(_, columns) => columns
+    :lengths(lengths) => lengths.get(earlier % max(lengths.size, 1)) else 0
+  }
+
   if left >= sample.width or width < 1 { return 0 }
   Area { top, bottom, left, right: min(left + width, sample.width) }.splits(sample, limits, kind)
-    + splits_from_column(sample, limits, kind, top, bottom, width, left + width)
+    + splits_from_column(sample, limits, kind, parts, top, bottom, earlier + 1, left + width)
 }
 
 internal spec data Area { top: Int, bottom: Int, left: Int, right: Int }

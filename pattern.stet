@@ -27,16 +27,16 @@ data Guess { empty_chance: F64, lopsidedness: F64 }
 // The other limits make no difference.
 pub fn Pattern.learn(sample: Grid, parts: Parts, limits: Limits = :unlimited) -> Pattern
     fails Problem uses nothing {
-  claim if parts.typical_block() is some(block)
+  claim if parts.typical_block() is not none
       and limits.for_cells(sample.height(), sample.width) returns open {
     // It's refused only if the sample has no scales at all.
     if succeeds {
       result.source is :learned(found)
-        and are_scales_of(found.value, sample, open, block.bottom, block.right)
+        and are_scales_of(found.value, sample, open, parts)
         and result.sample is some(kept)
         and identical(kept.value, sample)
     } else {
-      fails :nothing_to_learn and are_scales_of([], sample, open, block.bottom, block.right)
+      fails :nothing_to_learn and are_scales_of([], sample, open, parts)
     }
   } else {
     fails

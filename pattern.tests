@@ -113,11 +113,16 @@ fn doublings_to_reach(cells: Int) -> Int {
 }
 
 // The splits at each scale, finest first and in order of their amounts.
-fn plain_scales(cells: Cells, height: Int, width: Int) -> List<List<PlainSplit>> {
+fn plain_scales(cells: Cells, height: Int, widths: [Int]) -> List<List<PlainSplit>> {
   var splits = List<PlainSplit>()
   for top in 0..cells.size by height {
-    for left in 0..cells[0].size by width {
-      splits += plain_splits(cut_out(cells, top, left, height, width))
+    for start in 0..cells[0].size by widths.sum() {
+      for at, width in widths {
+        left = start + widths[..at].sum()
+        if left < cells[0].size {
+          splits += plain_splits(cut_out(cells, top, left, height, width))
+        }
+      }
     }
   }
 
@@ -166,6 +171,7 @@ type Tenths = Int where 0 <= it <= 10
 test "learning agrees with a plain version, and so do the odds of a split" (
   size: (Length, Length),
   tile: (Length, Length),
+  has_lengths: Bool,
   closed: Tenths,
   most: u16,
   seed: Int,
@@ -180,8 +186,13 @@ test "learning agrees with a plain version, and so do the odds of a split" (
     List.filled_by(width, at => if limits[row][at] > 0 { some(sample[row][at]) } else { none })
   })
 
-  scales = plain_scales(cells, tile.0, tile.1)
-  parts: Parts = :tiles(tile.0, tile.1)
+  lengths = List.filled_by(tile.0, _ => rng.between(1, 2 * tile.1))
+  (parts, scales): (Parts, List<List<PlainSplit>>) = if has_lengths {
+    (:lengths(lengths), plain_scales(cells, 1, lengths))
+  } else {
+    (:tiles(tile.0, tile.1), plain_scales(cells, tile.0, [tile.1]))
+  }
+
   pattern = Pattern.learn(Grid.new(sample), parts, :per_cell(Grid.new(limits))) catch problem {
     expect problem == :nothing_to_learn and scales.is_empty()
     return

@@ -6,6 +6,7 @@ import ./census {
 }
 import ./cut { cut, cuts_left, most_cuts }
 import ./grid { Grid }
+import ./layout { Parts }
 
 // The splits that a sample has at one level, in order of their amounts.
 internal type Scale {
@@ -50,7 +51,7 @@ data Content { amount: Sum, open_cells: Size }
 internal fn survey(sample: Grid, limits: Grid, tile: Block) -> List<Scale> {
   require tile.bottom > 0 and tile.right > 0
   proved require limits.height() == sample.height() and limits.width == sample.width
-  claim are_scales_of(result, sample, limits, tile.bottom, tile.right)
+  claim are_scales_of(result, sample, limits, :tiles(tile.bottom, tile.right))
 
   levels = observe_tiles(sample, limits, tile)
   spec all = levels
@@ -75,24 +76,42 @@ fn observe_tiles(sample: Grid, limits: Grid, tile: Block) -> List<List<Split>> {
   require tile.bottom > 0 and tile.right > 0
   proved require limits.height() == sample.height() and limits.width == sample.width
   claim every kind: Kind {
-    count_of(result, kind) == splits_from_row(sample, limits, kind, tile.bottom, tile.right, 0)
+    count_of(result, kind)
+      == splits_from_row(sample, limits, kind, :tiles(tile.bottom, tile.right), 0)
   }
 
   var levels = List<List<Split>>()
   for top in 0..sample.height() by tile.bottom {
     invariant every kind: Kind {
-      count_of(levels, kind) + splits_from_row(sample, limits, kind, tile.bottom, tile.right, top)
-        == splits_from_row(sample, limits, kind, tile.bottom, tile.right, 0)
+      count_of(levels, kind)
+          + splits_from_row(sample, limits, kind, :tiles(tile.bottom, tile.right), top)
+        == splits_from_row(sample, limits, kind, :tiles(tile.bottom, tile.right), 0)
     }
 
     bottom = top + min(tile.bottom, sample.height() - top)
     spec above = levels
     for left in 0..sample.width by tile.right {
       invariant every kind: Kind {
-        count_of(levels, kind)
-            + splits_from_column(sample, limits, kind, top, bottom, tile.right, left)
-          == count_of(above, kind)
-            + splits_from_column(sample, limits, kind, top, bottom, tile.right, 0)
+        count_of(levels, kind) + splits_from_column(
+          sample,
+          limits,
+          kind,
+          :tiles(tile.bottom, tile.right),
+          top,
+          bottom,
+          left / tile.right,
+          left,
+        )
+          == count_of(above, kind) + splits_from_column(
+            sample,
+            limits,
+            kind,
+            :tiles(tile.bottom, tile.right),
+            top,
+            bottom,
+            0,
+            0,
+          )
       }
 
       right = left + min(tile.right, sample.width - left)
@@ -216,29 +235,23 @@ internal fn Scale.near(self, amount: F64) -> Seen {
 
 // Whether there's a scale for just the levels at which the sample has a split, finest first, and
 // each has the right counts.
-internal spec fn are_scales_of(
-  scales: [Scale],
-  sample: Grid,
-  limits: Grid,
-  height: Int,
-  width: Int,
-) -> Bool {
-  (every scale in scales { scale.is_of(sample, limits, height, width) })
+internal spec fn are_scales_of(scales: [Scale], sample: Grid, limits: Grid, parts: Parts) -> Bool {
+  (every scale in scales { scale.is_of(sample, limits, parts) })
     and (every j, scale in scales {
       every i in 0..j { scales[i].level < scale.level }
     })
     and every level in 1..64 {
-      splits_from_row(sample, limits, Kind { level, only_shared: false }, height, width, 0) == 0
+      splits_from_row(sample, limits, Kind { level, only_shared: false }, parts, 0) == 0
         or any scale in scales { scale.level == level }
     }
 }
 
-spec fn Scale.is_of(self, sample: Grid, limits: Grid, height: Int, width: Int) -> Bool {
+spec fn Scale.is_of(self, sample: Grid, limits: Grid, parts: Parts) -> Bool {
   all = Kind { level: @level, only_shared: false }
   shared = Kind { level: @level, only_shared: true }
   @amounts.size > 0
-    and @amounts.size == splits_from_row(sample, limits, all, height, width, 0)
-    and @shared.size == splits_from_row(sample, limits, shared, height, width, 0)
+    and @amounts.size == splits_from_row(sample, limits, all, parts, 0)
+    and @shared.size == splits_from_row(sample, limits, shared, parts, 0)
 }
 
 spec fn count_of(levels: [List<Split>], kind: Kind) -> Int {

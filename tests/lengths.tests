@@ -1,6 +1,6 @@
 // Learning cuts a sample at each of its lengths, so a step from one total to the next is no burst.
 
-import bursts { Grid, Pattern }
+import bursts { Grid, Limits, Pattern }
 import random
 
 const months: List<Int> = [31, 28, 31, 30, 31, 30, 31, 31, 30, 31, 30, 31]
@@ -50,4 +50,40 @@ test "lengths that are left over go unused, but still need parts" {
   expect_even(pattern)
   expect pattern.unevenness().map(scale => scale.splits) == [2, 1]
   expect Pattern.learn(sample, :lengths([2, 3, each(0, -1)])) fails :no_parts
+}
+
+type Count = Int where 1 <= it <= 6
+type Tenths = Int where 0 <= it <= 10
+
+// Neighboring totals are at different levels, so any split across two of them would be uneven.
+test "learning never sets cells of two totals against each other" (
+  rows: Count,
+  count: Count,
+  closed: Tenths,
+  seed: Int,
+) {
+  var rng = random.new(seed)
+  lengths = List.filled_by(count, _ => rng.between(1, 12))
+  width = rng.between(1, 3 * lengths.sum())
+  var total_of_cell = List<Int>()
+  for total in 0..3 * count { total_of_cell += List.filled(lengths[total % count], total) }
+
+  sample = List.filled_by(rows, row => total_of_cell[..width].map(total => 2 + 20 * row + total))
+  mosts = sample.map(row => row.map(_ => if rng.below(12) < closed { 0 } else { 1 }))
+  limits: Limits = :per_cell(Grid.new(mosts))
+
+  // It takes one split fewer than a total has open cells to set them all apart.
+  var splits = 0
+  for row in mosts {
+    open = List.filled_by(width, at => at).filter(at => row[at] > 0).map(at => total_of_cell[at])
+    splits += open.size - Set.of(open).size
+  }
+
+  pattern = Pattern.learn(Grid.new(sample), :lengths(lengths), limits) catch problem {
+    expect problem == :nothing_to_learn and splits == 0
+    return
+  }
+
+  expect_even(pattern)
+  expect pattern.unevenness().sum(scale => scale.splits) == splits
 }
