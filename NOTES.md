@@ -1,10 +1,6 @@
 # Notes
 
 ## Open questions
-- **Should learning cut the sample at each of the `:lengths`?** It uses their median, so its blocks
-  drift across the totals. A year that's level within each month, at 100 and 10 in turn, teaches a
-  lopsidedness of 0.3 where no month has any. Following the lengths would need a rule for a sample
-  that's longer than they are, so it stays.
 - **Should the comparison leave out closed cells?** It counts them as empty, so it can show a variation
   within 1% of the sample's when the open cells are 28% apart. Leaving them out would change its figures.
 
@@ -24,6 +20,7 @@
 10. No input makes a call panic, unless memory runs out.
 11. Closed cells leave each open cell about as bursty as my sample.
 12. Splitting and refining take no more memory for a longer sample.
+13. Learning never sets cells of two different totals against each other.
 
 ## Other rules
 - A total that's more than its cells can hold refuses the whole call, which names the first such total.
@@ -45,8 +42,9 @@
   it has, or the finer of two that are as near.
 - Learning ignores splits of an amount of 1, and splits with a closed side. A sample that has no others
   is refused.
-- If the totals differ in length, learning and the comparison use the median length, or the longer of
-  the middle two.
+- Learning refuses an empty list of lengths, and any length under 1, even one that it wouldn't use.
+- If the totals differ in length, the comparison starts from the median length, or the longer of the
+  middle two.
 - The comparison's windows lie side by side from the first cell, and leave out any that would cross an
   edge. It measures closed cells like any others.
 - Refining with no pattern uses the finest learned scale for every split, and has no sample to compare

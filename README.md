@@ -56,8 +56,11 @@ demo/main.stet is a longer example, which draws the hours and prints the whole c
 Bad input fails with a `Problem` that says what's wrong, such as a total that's more than its cells'
 limits can hold.
 
-A sample should have the same unit and cell size as the detail that you want. With `:lengths`, learning
-cuts it into blocks of the median length, so a step from one month to the next can be taken for a burst.
+A sample should have the same unit and cell size as the detail that you want. The `:lengths` that you
+give to learning are the sample's own, and needn't be those of the totals that you split. It's cut at each
+of them in order, from the first cell of each row. If the sample is longer, they repeat from the first, so
+twelve months serve for several years that have no leap day. The last block is cut short where the sample
+ends, and any lengths left over go unused.
 
 The package learns how uneven values are, and not where they fall: there's no rush hour or season, and a
 burst doesn't carry on from one total into the next. Splitting takes about 16 bytes for each fine cell,
@@ -140,8 +143,8 @@ Handing each side the share that was chosen is only tested, beyond the rules abo
 Learning counts each of the sample's splits once, at its own scale, and counts just those that leave a
 side empty as empty. So `splits` and `empty_fraction` in `unevenness()` are right. It leaves out closed
 cells, splits with a closed side and amounts under 2, and says that there's nothing to learn only if that
-leaves no split. With `:lengths`, these are the splits of blocks that all have one of those lengths, and
-not of the totals themselves.
+leaves no split. These are the splits inside each of the sample's own totals, as its parts or lengths give
+them, so none that's counted sets cells of two totals against each other.
 
 The comparison is empty only if there are no totals. It starts at the size of a total, and leaves out no
 halving down to one cell. Each scale's figures are worked out from the sums of all the whole windows of
@@ -155,7 +158,7 @@ doesn't cover running out of memory, so put your own limit on a count of cells t
 - The lopsidedness that's learned, the `cells` of a scale, and which of the sample's splits a new one is
   drawn from, all against a plain version.
 - The floating-point formulas that turn the windows' sums into the comparison's figures, against a plain
-  version, and that totals of uneven length use the median.
+  version, and that its windows start from the median if the totals differ in length.
 - How close the detail comes to the sample. Those tests do their own measuring, without `comparison`.
 - The averages of whole calls, as "Limits and averages" gives them. Equal averages are tested on
   generated shapes, closed cells, limits and patterns.

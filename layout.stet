@@ -30,6 +30,23 @@ internal fn Parts.width(self, column: Int) -> Int {
   }
 }
 
+// The same, but lengths that run out start again from the first.
+internal fn Parts.repeating_width(self, column: Int) -> Int {
+  proved require @all_have_cells() and column >= 0
+  claim result >= 1
+
+  @width(if self is :lengths(widths) { column % widths.size } else { column })
+}
+
+// Whether there's a size for a total, and every size has at least one cell.
+internal fn Parts.all_have_cells(self) -> Bool {
+  match self {
+    :each(width) => width >= 1
+    :lengths(widths) => not widths.is_empty() and widths.all(width => width >= 1)
+    :tiles(height, width) => height >= 1 and width >= 1
+  }
+}
+
 // The block of a typical total, in the top left corner. If the lengths differ, it has their median.
 // It's none unless there's a total, and each has a part.
 internal fn Parts.typical_block(self) -> Block? {
@@ -55,8 +72,8 @@ internal fn Parts.typical_block(self) -> Block? {
     }
   }
 
+  if not @all_have_cells() { return none }
   widths: List<Int> = if self is :lengths(lengths) { lengths.sorted() } else { [@width(0)] }
-  if @height() < 1 or widths.is_empty() or widths[0] < 1 { return none }
   Block { top: 0, bottom: @height(), left: 0, right: widths[widths.size / 2] }
 }
 

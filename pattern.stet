@@ -22,13 +22,13 @@ type Scales = List<Scale> where not it.is_empty()
 data Guess { empty_chance: F64, lopsidedness: F64 }
 
 // Learns from a sample whose cells are the size of the fine cells that you want, and in the same
-// unit. It's cut into totals by `parts`, from its first cell, but `:lengths` gives them all its
-// median length. Cells whose limit is 0 are left out, so that closed hours aren't taken for bursts.
-// The other limits make no difference.
+// unit. `parts` cuts it into its own totals, from the first cell of each row. Lengths that run out
+// start again from the first, and the last total is cut short where the sample ends. Cells whose
+// limit is 0 are left out, so that closed hours aren't taken for bursts. The other limits make no
+// difference.
 pub fn Pattern.learn(sample: Grid, parts: Parts, limits: Limits = :unlimited) -> Pattern
     fails Problem uses nothing {
-  claim if parts.typical_block() is not none
-      and limits.for_cells(sample.height(), sample.width) returns open {
+  claim if parts.all_have_cells() and limits.for_cells(sample.height(), sample.width) returns open {
     // It's refused only if the sample has no scales at all.
     if succeeds {
       result.source is :learned(found)
@@ -44,8 +44,8 @@ pub fn Pattern.learn(sample: Grid, parts: Parts, limits: Limits = :unlimited) ->
 
   claim terminates
 
-  tile = parts.typical_block() else fail :no_parts
-  scales = survey(sample, limits.for_cells(sample.height(), sample.width), tile)
+  if not parts.all_have_cells() { fail :no_parts }
+  scales = survey(sample, limits.for_cells(sample.height(), sample.width), parts)
   if scales.is_empty() { fail :nothing_to_learn }
   Pattern { source: :learned(Frozen.of(Scales(scales))), sample: Frozen.of(sample) }
 }

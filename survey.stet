@@ -46,14 +46,14 @@ internal fn fair_share(amount: F64, first_cells: Size, second_cells: Size) -> F6
 data Split { open_cells: Int, amount: F64, lopsidedness: F64? }
 data Content { amount: Sum, open_cells: Size }
 
-// Cuts the sample into blocks like `tile`, which are smaller at its edges. Returns a Scale for each
-// level that has a split, finest first.
-internal fn survey(sample: Grid, limits: Grid, tile: Block) -> List<Scale> {
-  require tile.bottom > 0 and tile.right > 0
+// Cuts the sample into totals by `parts`, and cuts short those at its edges. Returns a Scale for
+// each level that has a split, finest first.
+internal fn survey(sample: Grid, limits: Grid, parts: Parts) -> List<Scale> {
+  proved require parts.all_have_cells()
   proved require limits.height() == sample.height() and limits.width == sample.width
-  claim are_scales_of(result, sample, limits, :tiles(tile.bottom, tile.right))
+  claim are_scales_of(result, sample, limits, parts)
 
-  levels = observe_tiles(sample, limits, tile)
+  levels = observe_totals(sample, limits, parts)
   spec all = levels
   var scales = List<Scale>()
   for level, splits in take levels {
@@ -72,50 +72,38 @@ internal fn survey(sample: Grid, limits: Grid, tile: Block) -> List<Scale> {
 }
 
 // Returns the splits at each level.
-fn observe_tiles(sample: Grid, limits: Grid, tile: Block) -> List<List<Split>> {
-  require tile.bottom > 0 and tile.right > 0
+fn observe_totals(sample: Grid, limits: Grid, parts: Parts) -> List<List<Split>> {
+  proved require parts.all_have_cells()
   proved require limits.height() == sample.height() and limits.width == sample.width
   claim every kind: Kind {
-    count_of(result, kind)
-      == splits_from_row(sample, limits, kind, :tiles(tile.bottom, tile.right), 0)
+    count_of(result, kind) == splits_from_row(sample, limits, kind, parts, 0)
   }
 
   var levels = List<List<Split>>()
-  for top in 0..sample.height() by tile.bottom {
+  for top in 0..sample.height() by parts.height() {
     invariant every kind: Kind {
-      count_of(levels, kind)
-          + splits_from_row(sample, limits, kind, :tiles(tile.bottom, tile.right), top)
-        == splits_from_row(sample, limits, kind, :tiles(tile.bottom, tile.right), 0)
+      count_of(levels, kind) + splits_from_row(sample, limits, kind, parts, top)
+        == splits_from_row(sample, limits, kind, parts, 0)
     }
 
-    bottom = top + min(tile.bottom, sample.height() - top)
+    bottom = top + min(parts.height(), sample.height() - top)
     spec above = levels
-    for left in 0..sample.width by tile.right {
+    var column = 0, left = 0
+    while left < sample.width {
+      invariant 0 <= column <= left <= sample.width
       invariant every kind: Kind {
-        count_of(levels, kind) + splits_from_column(
-          sample,
-          limits,
-          kind,
-          :tiles(tile.bottom, tile.right),
-          top,
-          bottom,
-          left / tile.right,
-          left,
-        )
-          == count_of(above, kind) + splits_from_column(
-            sample,
-            limits,
-            kind,
-            :tiles(tile.bottom, tile.right),
-            top,
-            bottom,
-            0,
-            0,
-          )
+        count_of(levels, kind)
+            + splits_from_column(sample, limits, kind, parts, top, bottom, column, left)
+          == count_of(above, kind)
+            + splits_from_column(sample, limits, kind, parts, top, bottom, 0, 0)
       }
 
-      right = left + min(tile.right, sample.width - left)
+      decreases sample.width - left
+
+      right = left + min(parts.repeating_width(column), sample.width - left)
       _ = observe(Block { top, bottom, left, right }, sample, limits, edit levels)
+      column += 1
+      left = right
     }
   }
 
