@@ -1,6 +1,6 @@
 // The comparison's figures are those of a plain version, for the detail and for the sample.
 
-import bursts { Burstiness, Grid, Parts, Pattern }
+import bursts { Burstiness, Detail, Grid, Limits, Parts, Pattern }
 import random
 import ./plain { plain_burstiness }
 
@@ -66,4 +66,58 @@ test "a window's sum may be larger than an Int" {
   pattern = Pattern.learn(Grid.series([most, most, 0, 0]), :each(2))
   scales = bursts.split(Grid.series([1]), :each(2), edit rng, pattern).comparison()
   expect scales[0].sample == Burstiness { empty_fraction: 0.5, variation: 1.0, peak: 2.0 }
+}
+
+const level = Burstiness { empty_fraction: 0.0, variation: 0.0, peak: 1.0 }
+const all_empty = Burstiness { ..level, empty_fraction: 1.0 }
+
+fn per_cell(limits: List<Int>) -> Limits { :per_cell(Grid.series(limits)) }
+
+fn rounded(figures: Burstiness) -> Text {
+  [figures.empty_fraction, figures.variation, figures.peak].map(x => x.to_fixed(3)).join(" ")
+}
+
+test "a shop's closed hours aren't counted as bursts" {
+  var rng = random.new(1)
+  hours = List.filled_by(240, hour => if 11 <= hour % 24 < 19 { 10 } else { 0 })
+  limits = per_cell(hours.map(orders => 100 * orders))
+  pattern = Pattern.learn(Grid.series(hours), :each(24), limits)
+  detail = bursts.split(Grid.series(List.filled(10, 80)), :each(24), edit rng, pattern, limits)
+  expect detail.comparison().map(scale => scale.width) == [24, 12, 6, 3, 2, 1]
+  for scale in detail.comparison() { expect scale.detail == level and scale.sample == level }
+}
+
+// The totals take all of the room, so the cells equal their limits.
+fn two_full_totals(pattern: Pattern) -> Detail {
+  var rng = random.new(1)
+  limits = per_cell([0, 2, 4, 6, 0, 0, 3, 3])
+  bursts.split(Grid.series([12, 6]), :each(4), edit rng, pattern, limits)
+}
+
+test "a window counts by its amount per open cell" {
+  expect two_full_totals(Pattern.mild()).comparison().map(scale => rounded(scale.detail))
+    == ["0.000 0.143 1.143", "0.000 0.374 1.500", "0.000 0.377 1.667"]
+}
+
+test "the sample has closed cells of its own, and what it holds in them is ignored" {
+  pattern = Pattern.learn(Grid.series([9, 0, 4, 4]), :each(4), per_cell([0, 5, 5, 5]))
+  expect two_full_totals(pattern).comparison().filter_map(scale => scale.sample).map(rounded)
+    == ["0.000 0.000 1.000", "0.500 1.000 2.000", "0.333 0.707 1.500"]
+}
+
+test "a detail with no open cell has the figures of an empty one, at every scale" {
+  var rng = random.new(1)
+  limits: Limits = each(:each(0), per_cell([0, 0, 0, 0]))
+  scales = bursts.split(Grid.series([0]), :each(4), edit rng, limits: limits).comparison()
+  expect scales.map(scale => scale.detail) == [all_empty, all_empty, all_empty]
+}
+
+test "open cells that are all past the last whole window leave that scale no window" {
+  var rng = random.new(1)
+  limits = per_cell([0, 0, 0, 4, 4])
+  pattern = Pattern.learn(Grid.series([0, 0, 0, 4, 4]), :each(5), limits)
+  scales = bursts.split(Grid.series([8]), :each(5), edit rng, pattern, limits).comparison()
+  expect scales.map(scale => scale.width) == [5, 3, 2, 1]
+  expect scales.map(scale => scale.detail) == [level, all_empty, level, level]
+  expect scales.map(scale => scale.sample) == [level, none, level, level]
 }
