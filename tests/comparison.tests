@@ -1,8 +1,8 @@
 // The comparison's figures are those of a plain version, for the detail and for the sample.
 
-import bursts { Burstiness, Detail, Grid, Limits, Parts, Pattern }
+import bursts { Block, Burstiness, Detail, Grid, Limits, Parts, Pattern }
 import random
-import ./plain { plain_burstiness }
+import ./plain { plain_burstiness, plain_open_burstiness }
 
 type Count = Int where 1 <= it <= 9
 
@@ -120,4 +120,94 @@ test "open cells that are all past the last whole window leave that scale no win
   expect scales.map(scale => scale.width) == [5, 3, 2, 1]
   expect scales.map(scale => scale.detail) == [level, all_empty, level, level]
   expect scales.map(scale => scale.sample) == [level, none, level, level]
+}
+
+type Tenths = Int where 0 <= it <= 10
+
+// Limits that close about this many cells in ten, and give the others `most`.
+fn drawn_limits(
+  height: Int,
+  width: Int,
+  closed: Int,
+  most: Int,
+  edit rng: random.Rng,
+) -> List<List<Int>> {
+  List.filled_by(height, _ => {
+    List.filled_by(width, _ => if rng.below(10) < closed { 0 } else { most })
+  })
+}
+
+// The totals of these cells, in tiles of this size.
+fn totals_of(cells: [List<Int>], height: Int, width: Int) -> Grid {
+  var totals = List.filled(cells.size / height, List.filled(cells[0].size / width, 0))
+  for row, values in cells {
+    for column, value in values { totals[row / height][column / width] += value }
+  }
+
+  Grid.new(totals)
+}
+
+test "with closed cells too, the comparison agrees with a plain version" (
+  tile: (Count, Count),
+  totals: (Count, Count),
+  sample_size: (Count, Count),
+  closed: (Tenths, Tenths),
+  is_refining: Bool,
+  seed: Int,
+) {
+  var rng = random.new(seed)
+  var sample = patchy(sample_size.0, 3 * sample_size.1, 99, edit rng)
+  var sample_limits = drawn_limits(sample_size.0, 3 * sample_size.1, closed.0, 1, edit rng)
+
+  // This gives it a split to learn from.
+  sample[0][0] += 2
+  for column in 0..2 { sample_limits[0][column] = 1 }
+  pattern = Pattern.learn(Grid.new(sample), :each(2), :per_cell(Grid.new(sample_limits)))
+
+  mosts = drawn_limits(totals.0 * tile.0, totals.1 * tile.1, closed.1, 99, edit rng)
+  truth = mosts.map(row => row.map(most => rng.below(2) * rng.between(0, most)))
+  coarse = totals_of(truth, tile.0, tile.1)
+  (parts, limits): (Parts, Limits) = (:tiles(tile.0, tile.1), :per_cell(Grid.new(mosts)))
+  detail = if is_refining {
+    // The coarser detail has other closed cells, which mustn't carry over.
+    bursts.split(coarse, :each(1), edit rng, pattern, :per_cell(coarse)).refine(
+      Block { bottom: totals.0, left: 0, right: totals.1 },
+      parts,
+      edit rng,
+      pattern,
+      limits,
+    )
+  } else {
+    bursts.split(coarse, parts, edit rng, pattern, limits)
+  }
+
+  expect detail.comparison().map(scale => (scale.height, scale.width))
+    == window_sizes(tile.0, tile.1)
+  for scale in detail.comparison() {
+    (height, width) = (scale.height, scale.width)
+    ours = plain_open_burstiness(detail.cells.rows, mosts, height, width) else all_empty
+    expect_same(scale.detail, ours)
+    expect_same(scale.sample, plain_open_burstiness(sample, sample_limits, height, width))
+  }
+}
+
+// The figures have to be exact, even for amounts that a float can't hold.
+test "level detail shows no burstiness at any scale, wherever its closed cells lie" (
+  tile: (Count, Count),
+  totals: (Count, Count),
+  closed: Tenths,
+  seed: Int,
+) {
+  var rng = random.new(seed)
+  most = rng.between(1, each(9, Int.max_value() / (tile.0 * tile.1)))
+  cells = drawn_limits(totals.0 * tile.0, totals.1 * tile.1, closed, most, edit rng)
+  coarse = totals_of(cells, tile.0, tile.1)
+  limits: Limits = :per_cell(Grid.new(cells))
+  detail = bursts.split(coarse, :tiles(tile.0, tile.1), edit rng, limits: limits)
+  expect detail.cells.rows == cells
+
+  for scale in detail.comparison() {
+    has_window = plain_open_burstiness(cells, cells, scale.height, scale.width) is not none
+    expect scale.detail == if has_window { level } else { all_empty }
+  }
 }

@@ -33,3 +33,31 @@ pub fn plain_burstiness(rows: [List<Int>], height: Int, width: Int) -> Burstines
     peak: if total == 0 { 1.0 } else { F64(windows * largest) / F64(total) },
   }
 }
+
+// The same where cells may be closed. A window counts by the mean of its open cells, if it has any.
+pub fn plain_open_burstiness(
+  rows: [List<Int>],
+  limits: [List<Int>],
+  height: Int,
+  width: Int,
+) -> Burstiness? {
+  var open_by_window = Map<(Int, Int), List<F64>>()
+  for row in 0..rows.size - rows.size % height {
+    for column in 0..rows[row].size - rows[row].size % width {
+      if limits[row][column] == 0 { continue }
+      open_by_window.get_or_insert((row / height, column / width), []).push(F64(rows[row][column]))
+    }
+  }
+
+  amounts = open_by_window.values().map(cells => mean(cells))
+  largest = try amounts.max()
+  if largest == 0.0 { return Burstiness { empty_fraction: 1.0, variation: 0.0, peak: 1.0 } }
+  average = mean(amounts)
+  Burstiness {
+    empty_fraction: mean(amounts.map(amount => if amount == 0.0 { 1.0 } else { 0.0 })),
+    variation: mean(amounts.map(amount => (amount / average - 1.0).powi(2))).sqrt(),
+    peak: largest / average,
+  }
+}
+
+fn mean(values: [F64]) -> F64 { values.sum() / F64(values.size) }
