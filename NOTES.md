@@ -1,8 +1,11 @@
 # Notes
 
 ## Open questions
-- **Should the comparison leave out closed cells?** It counts them as empty, so it can show a variation
-  within 1% of the sample's when the open cells are 28% apart. Leaving them out would change its figures.
+- **Should level detail count as empty at a scale that leaves it no window?** Five cells of which only
+  the last two are open have no whole window of 3 with an open cell. Their figures there are 1, 0 and 1,
+  as for any scale with no window, though the detail is level and not empty. Rule 14 is taken to allow
+  that empty fraction of 1. To avoid it, the detail's figures would have to be optional, as the sample's
+  are.
 
 ## Rules that must always hold
 1. My detail adds up to exactly the totals that I gave, and so do the two sides of every split.
@@ -21,6 +24,8 @@
 11. Closed cells leave each open cell about as bursty as my sample.
 12. Splitting and refining take no more memory for a longer sample.
 13. Learning never sets cells of two different totals against each other.
+14. Detail that's level over its open cells, and not empty, shows no burstiness at any scale, wherever
+    its closed cells lie.
 
 ## Other rules
 - A total that's more than its cells can hold refuses the whole call, which names the first such total.
@@ -46,7 +51,7 @@
 - If the totals differ in length, the comparison starts from the median length, or the longer of the
   middle two.
 - The comparison's windows lie side by side from the first cell, and leave out any that would cross an
-  edge. It measures closed cells like any others.
+  edge.
 - Refining with no pattern uses the finest learned scale for every split, and has no sample to compare
   with. It doesn't inherit limits, and a total that it refuses is named by its position in the part.
 - With `:each` or `:lengths`, each row of a grid is a series of its own.

@@ -64,7 +64,19 @@ ends, and any lengths left over go unused.
 
 The package learns how uneven values are, and not where they fall: there's no rush hour or season, and a
 burst doesn't carry on from one total into the next. Splitting takes about 16 bytes for each fine cell,
-and does some millions of cells a second, or about one million if the sample is huge.
+and does some millions of cells a second, or about one million if the sample is huge. A detail or a
+pattern keeps a copy of any `:per_cell` limits for the comparison, at 8 bytes a cell.
+
+## Closed cells in the comparison
+
+Each window counts by its amount per open cell, which is the sum of its open cells over their number, and
+all three figures are worked out from those amounts. A window with no open cell is left out. So a shop
+with 10 orders in every open hour shows no burstiness, whatever its opening hours.
+
+The detail's closed cells come from the limits of the split or refining that made it. The sample's come
+from the limits that it was learned with, and what it holds in them is ignored. If a scale leaves the
+sample no window, the sample has no figures there. If it leaves the detail none, the figures are those of
+an empty detail: an empty fraction of 1, a variation of 0 and a peak of 1.
 
 ## How close the detail comes to the sample
 
@@ -75,8 +87,7 @@ hasn't been tried on real measurements.
 
 Closed cells are cut around, so that the two sides of a split have similar counts of open cells. On
 steady orders, each open cell's variation is then within 20% of the sample's, wherever the closed ones
-lie. On a map it's within 40%, since a shape such as a cross can't be cut evenly. The comparison counts
-closed cells as empty, which makes any detail look more like its sample than its open cells are.
+lie. On a map it's within 40%, since a shape such as a cross can't be cut evenly.
 
 **That stops being so for data with a rhythm or long bursts, in windows that don't line up with the
 splits.** The package learns each halving by itself, and forgets the order within each half. A real
@@ -147,8 +158,9 @@ leaves no split. These are the splits inside each of the sample's own totals, as
 them, so none that's counted sets cells of two totals against each other.
 
 The comparison is empty only if there are no totals. It starts at the size of a total, and leaves out no
-halving down to one cell. Each scale's figures are worked out from the sums of all the whole windows of
-that size, side by side, in the detail and in the pattern's sample.
+halving down to one cell. Each scale's figures are worked out from just the whole windows of that size that
+have an open cell, side by side, in the detail and in the pattern's sample. Each of those gives the sum
+and the number of its open cells, by the limits of the call that made the detail or learned the sample.
 
 No call panics, whatever its input, and splitting, refining, learning and comparing always end. That
 doesn't cover running out of memory, so put your own limit on a count of cells that comes from outside.
@@ -157,7 +169,7 @@ doesn't cover running out of memory, so put your own limit on a count of cells t
 
 - The lopsidedness that's learned, the `cells` of a scale, and which of the sample's splits a new one is
   drawn from, all against a plain version.
-- The floating-point formulas that turn the windows' sums into the comparison's figures, against a plain
+- The floating-point formulas that turn those sums and numbers into the comparison's figures, against a plain
   version, and that its windows start from the median if the totals differ in length.
 - How close the detail comes to the sample. Those tests do their own measuring, without `comparison`.
 - The averages of whole calls, as "Limits and averages" gives them. Equal averages are tested on

@@ -1,9 +1,12 @@
 // Measures how bursty a grid is when it's seen through windows of each size.
 
-import ./block { Block, sum_between }
+import ./block { Block, Sum }
 import ./grid { Grid }
+import ./limits { Limits, is_empty_where_closed }
+import ./sample { Sample }
 
-// Three measures of the windows' sums. Each is larger for burstier data.
+// Three measures of the windows' amounts. Each is larger for burstier data. A window's amount is
+// the sum of its open cells over their number, and a window with no open cell is left out.
 pub data Burstiness {
   // The fraction of the windows that hold nothing.
   empty_fraction: F64,
@@ -14,18 +17,27 @@ pub data Burstiness {
   peak: F64,
 }
 
+const all_empty = Burstiness { empty_fraction: 1.0, variation: 0.0, peak: 1.0 }
+
 // The detail beside the sample, for windows of `height` by `width` cells.
 pub data Comparison {
   height: Int,
   width: Int,
+  // If no whole window has an open cell, these are the figures of an empty detail.
   detail: Burstiness,
-  // This is none if there's no sample, or it's smaller than one window.
+  // This is none if there's no sample, or it has no whole window with an open cell.
   sample: Burstiness?,
 }
 
 // Compares at the size of `tile`, and then at each halving of it, down to single cells.
-internal fn compare(detail: Grid, sample: read Grid?, tile: Block) -> List<Comparison> {
+internal fn compare(
+  detail: Grid,
+  limits: Limits,
+  sample: read Sample?,
+  tile: Block,
+) -> List<Comparison> {
   require 0 <= tile.top < tile.bottom and 0 <= tile.left < tile.right
+  proved require is_empty_where_closed(detail, limits)
   claim result.is_empty()
     == (detail.height() < tile.bottom - tile.top or detail.width < tile.right - tile.left)
   claim if result.size > 0 {
@@ -33,11 +45,12 @@ internal fn compare(detail: Grid, sample: read Grid?, tile: Block) -> List<Compa
   }
 
   claim halves_each_time(result) and ends_at_one_cell(result)
-  claim every scale in result { scale.is_of(detail, sample) }
+  claim every scale in result { scale.is_of(detail, limits, sample) }
 
+  if detail.height() < tile.bottom - tile.top or detail.width < tile.right - tile.left { return [] }
   var scales = List<Comparison>(), window = tile
   loop {
-    invariant every scale in scales { scale.is_of(detail, sample) }
+    invariant every scale in scales { scale.is_of(detail, limits, sample) }
     invariant if scales.size > 0 {
       scales[0].height == tile.bottom - tile.top
         and scales[0].width == tile.right - tile.left
@@ -55,12 +68,15 @@ internal fn compare(detail: Grid, sample: read Grid?, tile: Block) -> List<Compa
 
     height = window.bottom - window.top
     width = window.right - window.left
-    measured = measure(detail, height, width) else return scales
     scales.push(Comparison {
       height,
       width,
-      detail: measured,
-      sample: if sample is some(cells) { measure(cells, height, width) } else { none },
+      detail: measure(detail, limits, height, width) else all_empty,
+      sample: if sample is some(kept) {
+        measure(kept.cells, kept.limits, height, width)
+      } else {
+        none
+      },
     })
 
     (_, larger_half) = window.halves() else return scales
@@ -68,69 +84,121 @@ internal fn compare(detail: Grid, sample: read Grid?, tile: Block) -> List<Compa
   }
 }
 
-// The windows lie side by side from the first cell. Those that would cross an edge are left out,
-// and the result is none if that leaves no window.
-fn measure(grid: Grid, height: Int, width: Int) -> Burstiness? {
+// The windows lie side by side from the first cell. Those that would cross an edge, or have no open
+// cell, are left out, and the result is none if that leaves no window.
+fn measure(grid: Grid, limits: Limits, height: Int, width: Int) -> Burstiness? {
   require height > 0 and width > 0
-  claim (result is none) == (grid.height() < height or grid.width < width)
-  claim identical(result, burstiness_of(window_sums(grid, height, width)))
+  proved require is_empty_where_closed(grid, limits)
+  claim (result is none) == window_amounts(grid, limits, height, width).is_empty()
+  claim identical(result, burstiness_of(window_amounts(grid, limits, height, width)))
 
-  burstiness_of(window_sums(grid, height, width))
+  burstiness_of(window_amounts(grid, limits, height, width))
 }
 
-// Returns each window's sum, in reading order.
-fn window_sums(grid: Grid, height: Int, width: Int) -> List<F64> {
+// Returns the amount of each window that has an open cell, in reading order.
+fn window_amounts(grid: Grid, limits: Limits, height: Int, width: Int) -> List<F64> {
   require height > 0 and width > 0
-  claim result.size == (grid.height() / height) * (grid.width / width)
-  claim are_window_sums(result, grid, height, width)
+  proved require is_empty_where_closed(grid, limits)
+  claim identical(result, amounts_before(grid, limits, height, width, grid.height() / height, 0))
 
-  var sums = List<F64>()
+  var amounts = List<F64>()
   for row in 0..grid.height() / height {
-    invariant sums.size == row * (grid.width / width) and are_window_sums(sums, grid, height, width)
+    invariant identical(amounts, amounts_before(grid, limits, height, width, row, 0))
 
     for column in 0..grid.width / width {
-      invariant are_window_sums(sums, grid, height, width)
+      invariant identical(amounts, amounts_before(grid, limits, height, width, row, column))
 
       (top, left) = (row * height, column * width)
-      sums.push(F64(Block { top, bottom: top + height, left, right: left + width }.sum(grid.rows)))
+      window = Block { top, bottom: top + height, left, right: left + width }
+      if amount_of(window, grid, limits) is some(amount) { amounts.push(amount) }
     }
   }
 
-  sums
+  amounts
 }
 
-fn burstiness_of(sums: [F64]) -> Burstiness? {
-  largest = try sums.max()
-  if largest == 0.0 {
-    return Burstiness { empty_fraction: 1.0, variation: 0.0, peak: 1.0 }
+// The sum of a window's open cells over their number, or none if it has no open cell.
+fn amount_of(window: Block, grid: Grid, limits: Limits) -> F64? {
+  proved require window.is_within(grid.height(), grid.width) and is_empty_where_closed(grid, limits)
+  claim (result is none) == (limits.open_cells(window) == 0)
+  claim if result is some(amount) {
+    identical(amount, mean_of(window.sum(grid.rows), limits.open_cells(window)))
   }
 
-  windows = F64(sums.size)
-  mean = sums.sum() / windows
+  open_cells = limits.open_cells(window)
+  if open_cells == 0 { none } else { mean_of(window.sum(grid.rows), open_cells) }
+}
+
+// Rounding a huge sum before dividing it would give level windows of two sizes different amounts.
+fn mean_of(sum: Sum, cells: Int) -> F64 {
+  require cells >= 1
+
+  F64(sum / cells) + F64(sum % cells) / F64(cells)
+}
+
+fn burstiness_of(amounts: [F64]) -> Burstiness? {
+  largest = try amounts.max()
+  if largest == 0.0 { return all_empty }
+
+  // The mean of equal amounts may be rounded, which would look like a little variation.
+  if amounts.all(amount => amount == largest) {
+    return Burstiness { empty_fraction: 0.0, variation: 0.0, peak: 1.0 }
+  }
+
+  windows = F64(amounts.size)
+  mean = amounts.sum() / windows
   Burstiness {
-    empty_fraction: F64(sums.count(sum => sum == 0.0)) / windows,
-    variation: (sums.sum(sum => (sum - mean).powi(2)) / windows).sqrt() / mean,
+    empty_fraction: F64(amounts.count(amount => amount == 0.0)) / windows,
+    variation: (amounts.sum(amount => (amount - mean).powi(2)) / windows).sqrt() / mean,
     peak: largest / mean,
   }
 }
 
 // The definitions below are for claims, and are never compiled.
 
-spec fn are_window_sums(sums: [F64], grid: Grid, height: Int, width: Int) -> Bool {
-  across = max(grid.width / max(width, 1), 1)
-  every at, sum in sums {
-    (top, left) = (at / across * height, at % across * width)
-    identical(sum, F64(sum_between(grid.rows, top, top + height, left, left + width)))
+// The amounts of the windows that come before this row and column of them, in reading order.
+spec fn amounts_before(
+  grid: Grid,
+  limits: Limits,
+  height: Int,
+  width: Int,
+  row: Int,
+  column: Int,
+) -> [F64] {
+  decreases (row, column)
+
+  if row < 0 or height < 1 or width < 1 { return [] }
+  if column <= 0 {
+    return if row == 0 {
+      []
+    } else {
+      amounts_before(grid, limits, height, width, row - 1, grid.width / width)
+    }
   }
+
+  earlier = amounts_before(grid, limits, height, width, row, column - 1)
+  (bottom, right) = ((row + 1) * height, column * width)
+  if bottom > grid.height() or right > grid.width or not is_empty_where_closed(grid, limits) {
+    return earlier
+  }
+
+  window = Block { top: bottom - height, bottom, left: right - width, right }
+  if amount_of(window, grid, limits) is some(amount) { earlier + [amount] } else { earlier }
 }
 
-// Whether the figures are those of these grids, through windows of this scale's size.
-internal spec fn Comparison.is_of(self, detail: Grid, sample: read Grid?) -> Bool {
+// Whether the figures are those of this detail and sample, through windows of this scale's size.
+internal spec fn Comparison.is_of(
+  self,
+  detail: Grid,
+  limits: Limits,
+  sample: read Sample?,
+) -> Bool {
   @height > 0
     and @width > 0
-    and identical(some(@detail), measure(detail, @height, @width))
-    and if sample is some(cells) {
-      identical(@sample, measure(cells, @height, @width))
+    and is_empty_where_closed(detail, limits)
+    and identical(@detail, measure(detail, limits, @height, @width) else all_empty)
+    and if sample is some(kept) {
+      identical(@sample, measure(kept.cells, kept.limits, @height, @width))
     } else {
       @sample is none
     }

@@ -7,7 +7,7 @@ import ./cascade { divide }
 import ./filling { filling_is_local, fills_short_sides }
 import ./grid { Grid }
 import ./layout { Layout, Parts }
-import ./limits { Limits }
+import ./limits { Limits, is_empty_where_closed }
 import ./pattern { Pattern }
 import ./problem { Position, Problem }
 import ./request { can_split, fits, fits_if_its_limits_add_up, is_first_misfit, is_well_formed }
@@ -18,10 +18,12 @@ pub type Detail {
   pub readonly cells: Grid,
   layout: Layout,
   parts: Parts,
+  limits: Limits,
   internal readonly pattern: Pattern,
 }
   claim @layout.follows(@parts, @totals.height(), @totals.width)
   claim @layout.rows.cells() == @cells.height() and @layout.columns.cells() == @cells.width
+  claim is_empty_where_closed(@cells, @limits)
   // Each total is exactly the sum of its cells.
   claim every row in 0..@totals.height() {
     every column in 0..@totals.width {
@@ -63,7 +65,7 @@ internal fn Detail.new(
   }
 
   cells = divide_all(totals, layout, cell_limits, pattern, edit rng)
-  Detail { totals, cells, layout, parts, pattern }
+  Detail { totals, cells, layout, parts, limits, pattern }
 }
 
 // Divides the cells in `part` further, as a new Detail whose totals are those cells. The limits are
@@ -97,7 +99,8 @@ pub fn Detail.refine(
 }
 
 // Compares the burstiness of the cells with that of the pattern's sample, at each scale from one
-// total down to one cell. The list is empty if there are no totals.
+// total down to one cell. Closed cells are left out of both. The list is empty if there are no
+// totals.
 pub fn Detail.comparison(self) -> List<Comparison> {
   claim result.is_empty() == (@totals.width == 0)
   claim if result.first() is some(coarsest) {
@@ -107,17 +110,18 @@ pub fn Detail.comparison(self) -> List<Comparison> {
   }
 
   claim halves_each_time(result) and ends_at_one_cell(result)
-  claim every scale in result { scale.is_of(@cells, @pattern.sample?.value) }
+  claim every scale in result { scale.is_of(@cells, @limits, @pattern.sample?.value) }
   claim terminates
 
   tile = @parts.typical_block() else return []
-  compare(@cells, @pattern.sample?.value, tile)
+  compare(@cells, @limits, @pattern.sample?.value, tile)
 }
 
-// Whether the detail has these totals, in blocks of the size that `parts` asks for, with no cell
-// negative or above its limit.
+// Whether the detail has these totals and limits, in blocks of the size that `parts` asks for, with
+// no cell negative or above its limit.
 internal spec fn Detail.is_split_of(self, totals: Grid, parts: Parts, limits: Limits) -> Bool {
   identical(@totals, totals)
+    and identical(@limits, limits)
     and @layout.follows(parts, totals.height(), totals.width)
     and every row in 0..@cells.height() {
       every column in 0..@cells.width {

@@ -1,4 +1,4 @@
-import ./block { value_at }
+import ./block { Block, above_zero_in, most_cells, value_at }
 import ./grid { Grid, is_grid_size }
 import ./problem { Problem }
 
@@ -31,6 +31,47 @@ internal fn Limits.for_cells(self, height: Size, width: Size) -> Grid fails Prob
 
   if limit < 0 { fail :negative_limit }
   Grid.of_table(List.filled(height, List.filled(width, limit)), width)
+}
+
+internal fn Limits.is_open(self, row: Int, column: Int) -> Bool {
+  proved require if self is :per_cell(grid) {
+    0 <= row < grid.height() and 0 <= column < grid.width
+  }
+
+  claim result == (@at(row, column) > 0)
+
+  match self {
+    :unlimited => true
+    :each(limit) => limit > 0
+    :per_cell(grid) => grid.rows[row][column] > 0
+  }
+}
+
+// Counts the block's cells whose limit isn't 0.
+internal fn Limits.open_cells(self, block: Block) -> Size {
+  proved require block.is_within(Int.max_value(), Int.max_value()) and block.area() <= most_cells
+  proved require if self is :per_cell(grid) { block.is_within(grid.height(), grid.width) }
+  claim result
+    == if self is :per_cell(grid) {
+      above_zero_in(grid.rows, block)
+    } else if @at(block.top, block.left) > 0 {
+      block.area()
+    } else {
+      0
+    }
+
+  if self is :per_cell(grid) { return block.count_above_zero(grid.rows) }
+  if not @is_open(block.top, block.left) { return 0 }
+  (block.bottom - block.top) * (block.right - block.left)
+}
+
+// Whether the limits suit the grid, and it holds nothing in the cells that they close.
+internal spec fn is_empty_where_closed(grid: Grid, limits: Limits) -> Bool {
+  limits.suits(grid.height(), grid.width) and every row in 0..grid.height() {
+    every column in 0..grid.width {
+      if limits.at(row, column) == 0 { value_at(grid.rows, row, column) == 0 }
+    }
+  }
 }
 
 internal spec fn Limits.suits(self, height: Int, width: Int) -> Bool {

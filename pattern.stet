@@ -8,12 +8,13 @@ import ./grid { Grid }
 import ./layout { Parts }
 import ./limits { Limits }
 import ./problem { Problem }
+import ./sample { Sample }
 import ./survey { Scale, are_scales_of, level_of, survey }
 
 // The sample is kept for comparisons. Copying a pattern copies neither it nor the scales.
 pub type Pattern {
   source: Source,
-  internal readonly sample: Frozen<Grid>? = none,
+  internal readonly sample: Frozen<Sample>? = none,
   is_below_one_cell: Bool = false,
 }
 
@@ -34,7 +35,7 @@ pub fn Pattern.learn(sample: Grid, parts: Parts, limits: Limits = :unlimited) ->
       result.source is :learned(found)
         and are_scales_of(found.value, sample, open, parts)
         and result.sample is some(kept)
-        and identical(kept.value, sample)
+        and kept.value.is_of(sample, limits)
     } else {
       fails :nothing_to_learn and are_scales_of([], sample, open, parts)
     }
@@ -47,7 +48,10 @@ pub fn Pattern.learn(sample: Grid, parts: Parts, limits: Limits = :unlimited) ->
   if not parts.all_have_cells() { fail :no_parts }
   scales = survey(sample, limits.for_cells(sample.height(), sample.width), parts)
   if scales.is_empty() { fail :nothing_to_learn }
-  Pattern { source: :learned(Frozen.of(Scales(scales))), sample: Frozen.of(sample) }
+  Pattern {
+    source: :learned(Frozen.of(Scales(scales))),
+    sample: Frozen.of(Sample.new(sample, limits)),
+  }
 }
 
 // A pattern for when there's no sample. It's the same at every scale: a split leaves one side empty

@@ -1,5 +1,5 @@
 // Closed cells make no open cell burstier than the sample. These tests look at the open cells one
-// position at a time, since in the comparison's figures the closed ones would drown them out.
+// position at a time, since the comparison's figures pool them all.
 
 import bursts { Grid, Limits, Parts, Pattern }
 import random

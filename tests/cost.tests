@@ -4,9 +4,10 @@ import bursts { Block, Detail, Grid, Limits, Pattern }
 import random
 import tasks
 
-fn learned_from_years(years: Int) -> Pattern {
+fn learned_from_years(years: Int, has_limits: Bool = false) -> Pattern {
   var rng = random.new(1)
-  Pattern.learn(Grid.series(List.filled_by(years * 8760, _ => rng.below(10))), :each(24))
+  sample = Grid.series(List.filled_by(years * 8760, _ => rng.below(10)))
+  Pattern.learn(sample, :each(24), if has_limits { :per_cell(sample) } else { :unlimited })
 }
 
 test "each hour of a year can be refined by itself, and kept" {
@@ -24,10 +25,10 @@ test "each hour of a year can be refined by itself, and kept" {
 
 type Call = split | refine | refine_with_pattern
 
-test "no call copies the sample, or what was learned from it" {
+test "no call copies the sample, its limits, or what was learned from it" {
   calls = [each(Call.all), each(Call.all)]
   limits: Limits = each(:unlimited, :each(50))
-  pattern = learned_from_years(5)
+  pattern = learned_from_years(5, has_limits: each(false, true))
 
   // The sample alone takes 350 KB, so there's room for just a few copies.
   tasks.isolated(limits: tasks.Limits { memory: 2 << 20 }, () => {

@@ -51,7 +51,10 @@ pub fn plain_open_burstiness(
 
   amounts = open_by_window.values().map(cells => mean(cells))
   largest = try amounts.max()
-  if largest == 0.0 { return Burstiness { empty_fraction: 1.0, variation: 0.0, peak: 1.0 } }
+  if largest == 0.0 {
+    return Burstiness { empty_fraction: 1.0, variation: 0.0, peak: 1.0 }
+  }
+
   average = mean(amounts)
   Burstiness {
     empty_fraction: mean(amounts.map(amount => if amount == 0.0 { 1.0 } else { 0.0 })),
