@@ -73,6 +73,7 @@ internal fn survey(sample: Grid, limits: Grid, parts: Parts) -> List<Scale> {
 
 // Returns the splits at each level.
 fn observe_totals(sample: Grid, limits: Grid, parts: Parts) -> List<List<Split>> {
+  require parts.height() >= 1
   proved require parts.all_have_cells()
   proved require limits.height() == sample.height() and limits.width == sample.width
   claim every kind: Kind {
