@@ -162,6 +162,10 @@ halving down to one cell. Each scale's figures are worked out from just the whol
 have an open cell, side by side, in the detail and in the pattern's sample. Each of those gives the sum
 and the number of its open cells, by the limits of the call that made the detail or learned the sample.
 
+If every open cell of a detail holds the same amount, and that isn't 0, then at every scale its variation
+is exactly 0 and its peak is exactly 1, wherever its closed cells lie. Its empty fraction is 0 too, unless
+no whole window of that scale has an open cell.
+
 No call panics, whatever its input, and splitting, refining, learning and comparing always end. That
 doesn't cover running out of memory, so put your own limit on a count of cells that comes from outside.
 

@@ -224,6 +224,16 @@ internal proof fn sum_is_local(a: [List<Int>], b: [List<Int>], block: Block) {
   claim sum_in(a, block) == sum_in(b, block)
 }
 
+internal proof fn same_cells_above_zero(a: [List<Int>], b: [List<Int>], block: Block) {
+  require every row: Int, column: Int {
+    if block.has(row, column) {
+      (value_at(a, row, column) > 0) == (value_at(b, row, column) > 0)
+    }
+  }
+
+  claim above_zero_in(a, block) == above_zero_in(b, block)
+}
+
 internal proof fn one_row_is_a_slice(rows: [List<Int>], row: Int, left: Int, right: Int) {
   require 0 <= row < rows.size and 0 <= left <= right <= rows[row].size
   claim sum_of_row(rows, row, left, right) == rows[row][left..right].sum()

@@ -1,6 +1,10 @@
 // Measures how bursty a grid is when it's seen through windows of each size.
 
-import ./block { Block, Sum }
+part proofs/burstiness
+
+import ./block {
+  Block, Sum, a_shared_limit_adds_up, equal_cells_add_up, same_cells_above_zero, value_at,
+}
 import ./grid { Grid }
 import ./limits { Limits, is_empty_where_closed }
 import ./sample { Sample }
@@ -186,6 +190,17 @@ spec fn amounts_before(
   if amount_of(window, grid, limits) is some(amount) { earlier + [amount] } else { earlier }
 }
 
+// Whether every open cell holds this same amount, and the closed ones hold nothing.
+internal spec fn is_level(grid: Grid, limits: Limits, level: Int) -> Bool {
+  1 <= level <= Int.max_value()
+    and is_empty_where_closed(grid, limits)
+    and every row in 0..grid.height() {
+      every column in 0..grid.width {
+        if limits.at(row, column) > 0 { value_at(grid.rows, row, column) == level }
+      }
+    }
+}
+
 // Whether the figures are those of this detail and sample, through windows of this scale's size.
 internal spec fn Comparison.is_of(
   self,
@@ -202,6 +217,14 @@ internal spec fn Comparison.is_of(
     } else {
       @sample is none
     }
+}
+
+// Whether no whole window of this scale's size has an open cell.
+internal spec fn Comparison.has_no_window(self, grid: Grid, limits: Limits) -> Bool {
+  @height > 0
+    and @width > 0
+    and is_empty_where_closed(grid, limits)
+    and measure(grid, limits, @height, @width) is none
 }
 
 spec fn Comparison.halves_to(self, height: Int, width: Int) -> Bool {

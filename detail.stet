@@ -2,7 +2,9 @@
 
 import random
 import ./block { Block, is_table, one_row_is_a_slice, sum_in, sum_is_local, value_at }
-import ./burstiness { Comparison, compare, ends_at_one_cell, halves_each_time }
+import ./burstiness {
+  Comparison, compare, ends_at_one_cell, halves_each_time, level_cells_measure_level,
+}
 import ./cascade { divide }
 import ./filling { filling_is_local, fills_short_sides }
 import ./grid { Grid }
@@ -294,4 +296,20 @@ pub proof fn hours_add_up_to_their_day(
   prove every at in 0..=days.width { detail.layout.columns.edges[at] == at * hours }
 
   one_row_is_a_slice(detail.cells.rows, 0, day * hours, (day + 1) * hours)
+}
+
+// Detail that's level over its open cells shows no burstiness, wherever its closed cells lie. A
+// scale counts as empty only if none of its windows has an open cell.
+pub proof fn level_detail_is_not_bursty(detail: Detail, level: Int, scale: Comparison) {
+  require 1 <= level <= Int.max_value() and every row in 0..detail.cells.height() {
+    every column in 0..detail.cells.width {
+      if detail.limits.at(row, column) > 0 { value_at(detail.cells.rows, row, column) == level }
+    }
+  }
+
+  require scale.is_of(detail.cells, detail.limits, detail.pattern.sample?.value)
+  claim scale.detail.variation == 0.0 and scale.detail.peak == 1.0
+  claim scale.detail.empty_fraction == 0.0 or scale.has_no_window(detail.cells, detail.limits)
+
+  level_cells_measure_level(detail.cells, detail.limits, level, scale.height, scale.width)
 }
