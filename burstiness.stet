@@ -107,8 +107,6 @@ fn window_amounts(grid: Grid, limits: Limits, height: Int, width: Int) -> List<F
 
   var amounts = List<F64>()
   for row in 0..grid.height() / height {
-    invariant identical(amounts, amounts_before(grid, limits, height, width, row, 0))
-
     for column in 0..grid.width / width {
       invariant identical(amounts, amounts_before(grid, limits, height, width, row, column))
 

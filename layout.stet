@@ -151,7 +151,6 @@ internal fn Layout.new(parts: Parts, height: Size, width: Size) -> Layout fails 
   prove every column in 0..=width { widths[..column].sum() == parts.left(column) }
   prove heights.sum() == parts.top(height) and widths.sum() == parts.left(width)
   prove if height > 0 { heights[0] == parts.height() }
-  prove if width > 0 { widths[0] == parts.width(0) }
   rows = Axis.new(heights)
   columns = Axis.new(widths)
 

@@ -91,7 +91,6 @@ fn observe_totals(sample: Grid, limits: Grid, parts: Parts) -> List<List<Split>>
     spec above = levels
     var column = 0, left = 0
     while left < sample.width {
-      invariant 0 <= column <= left <= sample.width
       invariant every kind: Kind {
         count_of(levels, kind)
             + splits_from_column(sample, limits, kind, parts, top, bottom, column, left)

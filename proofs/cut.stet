@@ -31,8 +31,9 @@ proof fn the_most_even_cut_is_near(block: Block, limits: [List<Int>], first: Blo
   columns_add_up(limits, block, block.left, column, column + 1)
   columns_add_up(limits, block, block.left, column + 1, block.right)
 
-  // The middle column's cells are above the middle row, on it, or below it.
   line = Block { ..block, left: column, right: column + 1 }
+
+  // The middle column's cells are above the middle row, on it, or below it.
   rows_add_up(limits, line, block.top, row, row + 1)
   rows_add_up(limits, line, block.top, row + 1, block.bottom)
   above = Block { ..block, bottom: row }
