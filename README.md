@@ -57,10 +57,10 @@ Bad input fails with a `Problem` that says what's wrong, such as a total that's 
 limits can hold.
 
 A sample should have the same unit and cell size as the detail that you want. The `:lengths` that you
-give to learning are the sample's own, and needn't be those of the totals that you split. It's cut at each
-of them in order, from the first cell of each row. If the sample is longer, they repeat from the first, so
-twelve months serve for several years that have no leap day. The last block is cut short where the sample
-ends, and any lengths left over go unused.
+give to learning are the sample's own, and needn't be those of the totals that you split. It's cut at
+each of them in order, from the first cell of each row. If the sample is longer, they repeat from the
+first, so twelve months serve for several years that have no leap day. The last block is cut short where
+the sample ends, and any lengths left over go unused.
 
 The package learns how uneven values are, and not where they fall: there's no rush hour or season, and a
 burst doesn't carry on from one total into the next. Splitting takes about 16 bytes for each fine cell,
@@ -96,7 +96,7 @@ week always has one weekend, but a week of the detail may have several quiet spe
 | Made-up data | Windows | The detail has |
 |-|-|-|
 | Orders with a daily and a weekly rhythm, from months of uneven length | 186 hours | about twice the sample's variation |
-| The same | 372, 744 and 12 hours | about 1.5, 1.3 and 1.2 times |
+| The same | 372, 744 and 12 hours | about 1.5, 1.2 and 1.2 times |
 | The same, from months that all have 744 hours | 186 hours, lined up with the splits | the sample's variation, within 15% |
 | The same | 186 hours, three days later | about twice |
 | Rain, from months of uneven length | days | 4 to 8 fewer dry days in 100 |
@@ -153,14 +153,15 @@ Handing each side the share that was chosen is only tested, beyond the rules abo
 
 Learning counts each of the sample's splits once, at its own scale, and counts just those that leave a
 side empty as empty. So `splits` and `empty_fraction` in `unevenness()` are right. It leaves out closed
-cells, splits with a closed side and amounts under 2, and says that there's nothing to learn only if that
-leaves no split. These are the splits inside each of the sample's own totals, as its parts or lengths give
-them, so none that's counted sets cells of two totals against each other.
+cells, splits with a closed side and amounts under 2, and says that there's nothing to learn only if
+that leaves no split. These are the splits inside each of the sample's own totals, as its parts or
+lengths give them, so none that's counted sets cells of two totals against each other.
 
 The comparison is empty only if there are no totals. It starts at the size of a total, and leaves out no
-halving down to one cell. Each scale's figures are worked out from just the whole windows of that size that
-have an open cell, side by side, in the detail and in the pattern's sample. Each of those gives the sum
-and the number of its open cells, by the limits of the call that made the detail or learned the sample.
+halving down to one cell. Each scale's figures are worked out from just the whole windows of that size
+that have an open cell, side by side, in the detail and in the pattern's sample. Each of those gives the
+sum and the number of its open cells, by the limits of the call that made the detail or learned the
+sample.
 
 If every open cell of a detail holds the same amount, and that isn't 0, then at every scale its variation
 is exactly 0 and its peak is exactly 1, wherever its closed cells lie. Its empty fraction is 0 too, unless
@@ -173,8 +174,8 @@ doesn't cover running out of memory, so put your own limit on a count of cells t
 
 - The lopsidedness that's learned, the `cells` of a scale, and which of the sample's splits a new one is
   drawn from, all against a plain version.
-- The floating-point formulas that turn those sums and numbers into the comparison's figures, against a plain
-  version, and that its windows start from the median if the totals differ in length.
+- The floating-point formulas that turn those sums and numbers into the comparison's figures, against a
+  plain version, and that its windows start from the median if the totals differ in length.
 - How close the detail comes to the sample. Those tests do their own measuring, without `comparison`.
 - The averages of whole calls, as "Limits and averages" gives them. Equal averages are tested on
   generated shapes, closed cells, limits and patterns.

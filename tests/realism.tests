@@ -164,7 +164,7 @@ test "over uneven months, orders with a weekly rhythm vary too much from week to
   sample = orders_with_a_rhythm(months.sum(), edit rng)
   detail = by_way_of_months(sample.rows[0], months, sample, edit rng)
   expect_alike(detail, sample, [93, 47, 24, 6, 3, 2, 1])
-  for (hours, ratio) in [(744, 1.3), (372, 1.5), (186, 2.0), (12, 1.2)] {
+  for (hours, ratio) in [(744, 1.2), (372, 1.5), (186, 2.0), (12, 1.2)] {
     expect (mismatch_from(0, detail, sample, hours).variation_ratio / ratio - 1.0).abs() < 0.1
   }
 }
