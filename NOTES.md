@@ -1,31 +1,32 @@
 # Notes
 
-## Open questions
-- **Should level detail count as empty at a scale that leaves it no window?** Five cells of which only
-  the last two are open have no whole window of 3 with an open cell. Their figures there are 1, 0 and 1,
-  as for any scale with no window, though the detail is level and not empty. Rule 14 is taken to allow
-  that empty fraction of 1. To avoid it, the detail's figures would have to be optional, as the sample's
-  are.
-
 ## Rules that must always hold
 1. My detail adds up to exactly the totals that I gave, and so do the two sides of every split.
 2. No cell is negative, and none is above its limit.
 3. A split is chosen only if both sides can hold their shares, and totals that fit are never refused.
 4. Refining one part further never changes a coarser value.
-5. The detail is about as bursty as my sample, and favors no position within a total. There are two
-   exceptions: averages where limits differ, and burstiness in windows that don't line up with the
-   splits.
+5. The detail is about as bursty as my sample, and favors no position within a total whose open cells
+   all have one weight. There are two exceptions: averages where limits differ, and burstiness in
+   windows that don't line up with the splits.
 6. The same inputs and random numbers give me the same detail.
-7. Open cells of one total get the same amount on average, if they share a limit or have none.
+7. Open cells of one total get the same amount on average, if they all have one weight, and share a
+   limit or have none.
 8. Giving no limits gives me exactly the detail that the largest possible limit on every cell gives, in
    splitting and in refining.
-9. A side that can't hold its fair share is filled.
+9. A side that can't hold its fair share is filled. That share is in proportion to the sum of its open
+   cells' weights, or to their count if there's no rhythm.
 10. No input makes a call panic, unless memory runs out.
 11. Closed cells leave each open cell about as bursty as my sample.
 12. Splitting and refining take no more memory for a longer sample.
 13. Learning never sets cells of two different totals against each other.
 14. Detail that's level over its open cells, and not empty, shows no burstiness at any scale, wherever
-    its closed cells lie.
+    its closed cells lie. There's one exception: a scale that leaves it no window shows the figures of
+    an empty detail, which are 1, 0 and 1.
+15. A total's open cells average in proportion to their weights, unless those are all 0 or one's limit
+    is below the total.
+16. A cell of weight 0 gets something only when all its total's cells with a weight above 0 are full.
+17. No rhythm, or one whose weights are all equal, gives exactly the pattern and the detail that I got
+    before there were rhythms.
 
 ## Other rules
 - A total that's more than its cells can hold refuses the whole call, which names the first such total.
@@ -55,3 +56,6 @@
 - Refining with no pattern uses the finest learned scale for every split, and has no sample to compare
   with. It doesn't inherit limits, and a total that it refuses is named by its position in the part.
 - With `:each` or `:lengths`, each row of a grid is a series of its own.
+- A rhythm's weights don't move a cut, except that cells of weight 0 count as closed.
+- A start that's given with no rhythm is ignored.
+- In learning a rhythm, a weight that's halfway between two whole numbers is rounded up.
