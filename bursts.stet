@@ -14,6 +14,7 @@ import ./limits as cell_limits
 import ./pattern as patterns
 import ./problem
 import ./request { can_split, is_first_misfit, is_well_formed }
+import ./rhythm as rhythms
 
 pub type Block = block.Block
 pub type Burstiness = burstiness.Burstiness
@@ -25,6 +26,7 @@ pub type Parts = layout.Parts
 pub type Pattern = patterns.Pattern
 pub type Position = problem.Position
 pub type Problem = problem.Problem
+pub type Rhythm = rhythms.Rhythm
 pub type Unevenness = patterns.Unevenness
 
 // Divides each total among its fine cells. It takes one number from `rng` for each total, or none

@@ -13,6 +13,8 @@ pub type Problem =
   | no_room(Position)
   | nothing_to_learn
   | no_such_part
+  | weight_too_large(Position)
+  | no_weight
 
 pub data Position { row: Int, column: Int }
 
@@ -36,6 +38,8 @@ Problem is Shown {
       :nothing_to_learn =>
         "the sample has no split of 2 or more between two open sides to learn from"
       :no_such_part => "the part is empty, or isn't inside the detail"
+      :weight_too_large(at) => "the weight at {at} is more than 10,000"
+      :no_weight => "a rhythm needs a weight above 0"
     }
   }
 }

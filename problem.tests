@@ -8,4 +8,5 @@ test "a message has its numbers in the right places" {
   expect message(:wrong_limits_size(1, 6)) == "the limits must be a grid of 1 by 6 cells"
   expect message(:no_room(at))
     == "the total at row 1, column 2 is more than its cells' limits can hold"
+  expect message(:weight_too_large(at)) == "the weight at row 1, column 2 is more than 10,000"
 }
