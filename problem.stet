@@ -15,6 +15,11 @@ pub type Problem =
   | no_such_part
   | weight_too_large(Position)
   | no_weight
+  // The rhythm has no column with this number.
+  | no_such_start(Int)
+  // The sample has this many rows and columns, which is the most that its rhythm can have.
+  | wrong_rhythm_size(Int, Int)
+  | empty_sample
 
 pub data Position { row: Int, column: Int }
 
@@ -40,6 +45,9 @@ Problem is Shown {
       :no_such_part => "the part is empty, or isn't inside the detail"
       :weight_too_large(at) => "the weight at {at} is more than 10,000"
       :no_weight => "a rhythm needs a weight above 0"
+      :no_such_start(start) => "a start of {start} isn't one of the rhythm's columns"
+      :wrong_rhythm_size(height, width) => "the rhythm needs at least one row and column, and no more than the sample's {height} by {width}"
+      :empty_sample => "the sample's open cells hold nothing"
     }
   }
 }

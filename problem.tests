@@ -9,4 +9,6 @@ test "a message has its numbers in the right places" {
   expect message(:no_room(at))
     == "the total at row 1, column 2 is more than its cells' limits can hold"
   expect message(:weight_too_large(at)) == "the weight at row 1, column 2 is more than 10,000"
+  expect message(:no_such_start(7)) == "a start of 7 isn't one of the rhythm's columns"
+  expect message(:wrong_rhythm_size(1, 6)).ends_with("no more than the sample's 1 by 6")
 }

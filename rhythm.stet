@@ -1,7 +1,8 @@
 // Where amounts tend to fall, as weights that repeat across and down the fine cells.
 
-import ./block { value_at }
+import ./block { Sum, value_at }
 import ./grid { Grid }
+import ./limits { Limits }
 import ./problem { Position, Problem }
 
 internal const most_weight = 10_000
@@ -25,6 +26,76 @@ pub fn Rhythm.new(take weights: Grid) -> Rhythm fails Problem {
   if weights.rows.all(values => values.all(weight => weight == 0)) { fail :no_weight }
   Rhythm { weights }
 }
+
+// Learns a rhythm of this size from a sample whose first cell falls on the column `start`. Each
+// weight is in proportion to the mean of the open cells that fall on it, and the largest is 10,000.
+// Cells whose limit is 0 are left out, and the other limits make no difference.
+pub fn Rhythm.learn(
+  sample: Grid,
+  rows: Int,
+  columns: Int,
+  start: Int = 0,
+  limits: Limits = :unlimited,
+) -> Rhythm fails Problem uses nothing {
+  claim if succeeds {
+    result.weights.height() == rows and result.weights.width == columns
+  }
+
+  claim terminates
+
+  if not (1 <= rows <= sample.height() and 1 <= columns <= sample.width) {
+    fail :wrong_rhythm_size(sample.height(), sample.width)
+  }
+
+  if not (0 <= start < columns) { fail :no_such_start(start) }
+  places = tally(sample, limits.for_cells(sample.height(), sample.width), rows, columns, start)
+  seen = places.flat_map(row => row.filter(place => place.cells > 0))
+  busiest = seen.max_by(place => F64(place.sum) / F64(place.cells)) else fail :empty_sample
+  if busiest.sum == 0 { fail :empty_sample }
+
+  typical = whole_weight(seen.sum(place => place.scaled(busiest)) / F64(seen.size))
+  weights = places.map(row => row.map(place => {
+    if place.cells == 0 {
+      typical
+    } else if place.sum == 0 {
+      0
+    } else {
+      whole_weight(place.scaled(busiest))
+    }
+  }))
+
+  Rhythm { weights: Grid.of_table(weights, columns) }
+}
+
+// The open cells that fall on one place of a rhythm: how many, and what they hold.
+data Tally { cells: Size = 0, sum: Sum = 0 }
+
+fn tally(sample: Grid, limits: Grid, rows: Size, columns: Size, start: Size) -> List<List<Tally>> {
+  require rows >= 1 and columns >= 1
+  proved require limits.height() == sample.height() and limits.width == sample.width
+
+  var places = List.filled(rows, List.filled(columns, Tally {}))
+  for row in 0..sample.height() {
+    for column in 0..sample.width {
+      if limits.rows[row][column] > 0 {
+        edit place = places[row % rows][(start + column) % columns]
+        place.cells += 1
+        place.sum += sample.rows[row][column]
+      }
+    }
+  }
+
+  places
+}
+
+// The mean, on a scale where the busiest place has 10,000. With just one division, a weight that's
+// halfway between two whole numbers comes out exactly.
+fn Tally.scaled(self, busiest: Tally) -> F64 {
+  F64(most_weight) * F64(@sum) * F64(busiest.cells) / (F64(@cells) * F64(busiest.sum))
+}
+
+// Rounds the weight of a mean that's above 0, so that its cells don't count as closed.
+fn whole_weight(scaled: F64) -> Int { scaled.round().to_int_clamped(1, most_weight) }
 
 // The definitions below are for claims, and are never compiled.
 
