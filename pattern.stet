@@ -1,15 +1,18 @@
 // How uneven splits are.
 //
-// A side's fair share is in proportion to its open cells. A split's lopsidedness is the fraction of
-// its fair share that the losing side gives up, so 0 is an even split and 1 leaves that side empty.
+// A side's fair share is in proportion to the weight of its open cells. A split's lopsidedness is
+// the fraction of its fair share that the losing side gives up, so 0 is a fair split and 1 leaves
+// that side empty.
 
 import random
 import ./grid { Grid }
 import ./layout { Parts }
 import ./limits { Limits }
 import ./problem { Problem }
+import ./rhythm { Rhythm, Weights }
 import ./sample { Sample }
 import ./survey { Scale, are_scales_of, level_of, survey }
+import ./terms { Terms }
 
 // The sample is kept for comparisons. Copying a pattern copies neither it nor the scales.
 pub type Pattern {
@@ -27,9 +30,21 @@ data Guess { empty_chance: F64, lopsidedness: F64 }
 // start again from the first, and the last total is cut short where the sample ends. Cells whose
 // limit is 0 are left out, so that closed hours aren't taken for bursts. The other limits make no
 // difference.
-pub fn Pattern.learn(sample: Grid, parts: Parts, limits: Limits = :unlimited) -> Pattern
-    fails Problem uses nothing {
-  claim if parts.all_have_cells() and limits.for_cells(sample.height(), sample.width) returns open {
+//
+// If you'll split with a rhythm, give it here too, so that its rushes aren't taken for bursts
+// either. The sample's first cell falls on its column `start`. The pattern doesn't keep it.
+pub fn Pattern.learn(
+  sample: Grid,
+  parts: Parts,
+  limits: Limits = :unlimited,
+  rhythm: read Rhythm? = none,
+  start: Int = 0,
+) -> Pattern fails Problem uses nothing {
+  claim if parts.all_have_cells()
+      and limits.for_cells(sample.height(), sample.width) returns cell_limits
+      and Weights.new(rhythm, start) returns weights {
+    open = Terms.new(cell_limits, weights).limits
+
     // It's refused only if the sample has no scales at all.
     if succeeds {
       result.source is :learned(found)
@@ -46,7 +61,8 @@ pub fn Pattern.learn(sample: Grid, parts: Parts, limits: Limits = :unlimited) ->
   claim terminates
 
   if not parts.all_have_cells() { fail :no_parts }
-  scales = survey(sample, limits.for_cells(sample.height(), sample.width), parts)
+  terms = Terms.new(limits.for_cells(sample.height(), sample.width), Weights.new(rhythm, start))
+  scales = survey(sample, terms, parts)
   if scales.is_empty() { fail :nothing_to_learn }
   Pattern {
     source: :learned(Frozen.of(Scales(scales))),

@@ -1,3 +1,6 @@
+import ./tests/plain { plain_weight }
+import ./tests/samples { drawn_rhythm }
+
 test "a guess is made of fractions" {
   bad = each(-0.1, 1.1, 0.0 / 0.0)
   expect Pattern.guess(bad, 0.5) fails :not_a_fraction
@@ -60,14 +63,20 @@ test "a sample's totals need parts" {
 
 data PlainSplit { open_cells: Int, amount: Int, lopsidedness: F64? }
 
-// A closed cell is none.
-type Cells = List<List<Int?>>
+data Cell { value: Int, weight: Int }
+
+// A closed cell is none, and so is one of weight 0.
+type Cells = List<List<Cell?>>
 
 fn cut_out(cells: Cells, top: Int, left: Int, height: Int, width: Int) -> Cells {
   cells[top..].first_items(height).map(row => copy row[left..].first_items(width))
 }
 
-fn open_values(cells: Cells) -> List<Int> { cells.flat_map(row => row.filter_map(cell => cell)) }
+fn open_values(cells: Cells) -> List<Int> {
+  cells.flat_map(row => row.filter_map(cell => cell?.value))
+}
+
+fn open_weight(cells: Cells) -> Int { cells.sum(row => row.sum(cell => cell?.weight else 0)) }
 
 fn on_smaller_side(sides: (Cells, Cells)) -> Int {
   min(open_values(sides.0).size, open_values(sides.1).size)
@@ -95,8 +104,9 @@ fn plain_splits(cells: Cells) -> List<PlainSplit> {
   (a, b, both) = (open_values(first), open_values(second), open_values(cells))
   if a.is_empty() or b.is_empty() or both.sum() <= 1 { return splits }
 
-  loser = if a.sum() * b.size < b.sum() * a.size { a } else { b }
-  given_up = 1.0 - F64(loser.sum() * both.size) / F64(both.sum() * loser.size)
+  is_first_short = a.sum() * open_weight(second) < b.sum() * open_weight(first)
+  (loser, weight) = if is_first_short { (a, open_weight(first)) } else { (b, open_weight(second)) }
+  given_up = 1.0 - F64(loser.sum() * open_weight(cells)) / F64(both.sum() * weight)
   splits.push(PlainSplit {
     open_cells: both.size,
     amount: both.sum(),
@@ -172,6 +182,7 @@ test "learning agrees with a plain version, and so do the odds of a split" (
   size: (Length, Length),
   tile: (Length, Length),
   has_lengths: Bool,
+  has_rhythm: Bool,
   closed: Tenths,
   most: u16,
   seed: Int,
@@ -182,8 +193,17 @@ test "learning agrees with a plain version, and so do the odds of a split" (
     List.filled_by(size.0, _ => List.filled_by(width, _ => rng.below(3) * rng.between(0, most)))
   limits =
     sample.map(row => row.map(_ => if rng.below(12) < closed { 0 } else { rng.between(1, 9) }))
+  rhythm: Rhythm? = if has_rhythm { drawn_rhythm(edit rng) } else { none }
+  start = rng.below(rhythm?.weights.width else 1)
   cells: Cells = List.filled_by(size.0, row => {
-    List.filled_by(width, at => if limits[row][at] > 0 { some(sample[row][at]) } else { none })
+    List.filled_by(width, at => {
+      weight = plain_weight(rhythm, start, row, at)
+      if limits[row][at] > 0 and weight > 0 {
+        some(Cell { value: sample[row][at], weight })
+      } else {
+        none
+      }
+    })
   })
 
   lengths = List.filled_by(tile.0, _ => rng.between(1, 2 * tile.1))
@@ -193,7 +213,13 @@ test "learning agrees with a plain version, and so do the odds of a split" (
     (:tiles(tile.0, tile.1), plain_scales(cells, tile.0, [tile.1]))
   }
 
-  pattern = Pattern.learn(Grid.new(sample), parts, :per_cell(Grid.new(limits))) catch problem {
+  pattern = Pattern.learn(
+    Grid.new(sample),
+    parts,
+    :per_cell(Grid.new(limits)),
+    rhythm,
+    start,
+  ) catch problem {
     expect problem == :nothing_to_learn and scales.is_empty()
     return
   }

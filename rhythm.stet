@@ -11,6 +11,9 @@ internal const most_weight = 10_000
 pub type Rhythm { pub readonly weights: Grid }
   claim @weights.height() >= 1 and @weights.width >= 1
   claim every row: Int, column: Int { value_at(@weights.rows, row, column) <= most_weight }
+  claim any values in @weights.rows {
+    any weight in values { weight > 0 }
+  }
 
 // The weights go from 0 to 10,000, and at least one has to be above 0.
 pub fn Rhythm.new(take weights: Grid) -> Rhythm fails Problem {
@@ -96,6 +99,29 @@ fn Tally.scaled(self, busiest: Tally) -> F64 {
 
 // Rounds the weight of a mean that's above 0, so that its cells don't count as closed.
 fn whole_weight(scaled: F64) -> Int { scaled.round().to_int_clamped(1, most_weight) }
+
+// What each fine cell of one call weighs.
+internal type Weights =
+  | even
+  // The first cell falls on this column of the rhythm.
+  | repeating(read Rhythm, Size)
+
+// A rhythm whose weights are all equal is treated as none, so that it draws the same random
+// numbers.
+internal fn Weights.new(rhythm: read Rhythm?, start: Int) -> Weights fails Problem {
+  given = rhythm else return :even
+  if not (0 <= start < given.weights.width) { fail :no_such_start(start) }
+  first = given.weights.rows[0][0]
+  if given.weights.rows.all(values => values.all(weight => weight == first)) { return :even }
+  :repeating(given, start)
+}
+
+internal fn Weights.at(self, row: Size, column: Size) -> Int {
+  claim 0 <= result <= most_weight
+
+  :repeating(rhythm, start) = self else return 1
+  rhythm.weights.rows[row % rhythm.weights.height()][(start + column) % rhythm.weights.width]
+}
 
 // The definitions below are for claims, and are never compiled.
 

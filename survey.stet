@@ -7,6 +7,8 @@ import ./census {
 import ./cut { cut, cuts_left, most_cuts }
 import ./grid { Grid }
 import ./layout { Parts }
+import ./rhythm { most_weight }
+import ./terms { Terms, Weight }
 
 // The splits that a sample has at one level, in order of their amounts.
 internal type Scale {
@@ -37,23 +39,23 @@ internal fn level_of(open_cells: Int) -> Int {
   (open_cells - 1).bit_width()
 }
 
-// The first side's part of an amount that's spread evenly over the open cells of both.
-internal fn fair_share(amount: F64, first_cells: Size, second_cells: Size) -> F64 {
-  amount * F64(first_cells) / F64(first_cells + second_cells)
+// The first side's part of an amount that's spread over the open cells of both by their weights.
+internal fn fair_share(amount: F64, first: Weight, second: Weight) -> F64 {
+  amount * F64(first) / F64(first + second)
 }
 
 // A split's lopsidedness is none if it left one side empty.
 data Split { open_cells: Int, amount: F64, lopsidedness: F64? }
-data Content { amount: Sum, open_cells: Size }
+data Content { amount: Sum, open_cells: Size, weight: Weight }
 
 // Cuts the sample into totals by `parts`, and cuts short those at its edges. Returns a Scale for
 // each level that has a split, finest first.
-internal fn survey(sample: Grid, limits: Grid, parts: Parts) -> List<Scale> {
+internal fn survey(sample: Grid, terms: Terms, parts: Parts) -> List<Scale> {
   proved require parts.all_have_cells()
-  proved require limits.height() == sample.height() and limits.width == sample.width
-  claim are_scales_of(result, sample, limits, parts)
+  proved require terms.limits.height() == sample.height() and terms.limits.width == sample.width
+  claim are_scales_of(result, sample, terms.limits, parts)
 
-  levels = observe_totals(sample, limits, parts)
+  levels = observe_totals(sample, terms, parts)
   spec all = levels
   var scales = List<Scale>()
   for level, splits in take levels {
@@ -72,19 +74,19 @@ internal fn survey(sample: Grid, limits: Grid, parts: Parts) -> List<Scale> {
 }
 
 // Returns the splits at each level.
-fn observe_totals(sample: Grid, limits: Grid, parts: Parts) -> List<List<Split>> {
+fn observe_totals(sample: Grid, terms: Terms, parts: Parts) -> List<List<Split>> {
   require parts.height() >= 1
   proved require parts.all_have_cells()
-  proved require limits.height() == sample.height() and limits.width == sample.width
+  proved require terms.limits.height() == sample.height() and terms.limits.width == sample.width
   claim every kind: Kind {
-    count_of(result, kind) == splits_from_row(sample, limits, kind, parts, 0)
+    count_of(result, kind) == splits_from_row(sample, terms.limits, kind, parts, 0)
   }
 
   var levels = List<List<Split>>()
   for top in 0..sample.height() by parts.height() {
     invariant every kind: Kind {
-      count_of(levels, kind) + splits_from_row(sample, limits, kind, parts, top)
-        == splits_from_row(sample, limits, kind, parts, 0)
+      count_of(levels, kind) + splits_from_row(sample, terms.limits, kind, parts, top)
+        == splits_from_row(sample, terms.limits, kind, parts, 0)
     }
 
     bottom = top + min(parts.height(), sample.height() - top)
@@ -93,15 +95,15 @@ fn observe_totals(sample: Grid, limits: Grid, parts: Parts) -> List<List<Split>>
     while left < sample.width {
       invariant every kind: Kind {
         count_of(levels, kind)
-            + splits_from_column(sample, limits, kind, parts, top, bottom, column, left)
+            + splits_from_column(sample, terms.limits, kind, parts, top, bottom, column, left)
           == count_of(above, kind)
-            + splits_from_column(sample, limits, kind, parts, top, bottom, 0, 0)
+            + splits_from_column(sample, terms.limits, kind, parts, top, bottom, 0, 0)
       }
 
       decreases sample.width - left
 
       right = left + min(parts.repeating_width(column), sample.width - left)
-      _ = observe(Block { top, bottom, left, right }, sample, limits, edit levels)
+      _ = observe(Block { top, bottom, left, right }, sample, terms, edit levels)
       column += 1
       left = right
     }
@@ -114,39 +116,48 @@ fn observe_totals(sample: Grid, limits: Grid, parts: Parts) -> List<List<Split>>
 fn observe(
   block: Block,
   sample: Grid,
-  limits: Grid,
+  terms: Terms,
   edit levels: List<List<Split>>,
   cuts: Int = most_cuts,
 ) -> Content {
   require block.is_within(sample.height(), sample.width)
-  proved require limits.height() == sample.height() and limits.width == sample.width
+  proved require terms.limits.height() == sample.height() and terms.limits.width == sample.width
   require 0 <= cuts <= most_cuts
-  proved require cuts_left(block, limits.rows) <= cuts
+  proved require cuts_left(block, terms.limits.rows) <= cuts
   decreases cuts
   claim result.open_cells <= block.area() and result.amount <= result.open_cells * Int.max_value()
-  claim result.open_cells == area_of(block).open_cells(limits)
-  claim result.amount == area_of(block).amount(sample, limits)
+  claim result.weight <= result.open_cells * most_weight
+  claim result.open_cells == area_of(block).open_cells(terms.limits)
+  claim result.amount == area_of(block).amount(sample, terms.limits)
   claim every kind: Kind {
     count_of(levels, kind)
-      == count_of(old levels, kind) + area_of(block).splits(sample, limits, kind)
+      == count_of(old levels, kind) + area_of(block).splits(sample, terms.limits, kind)
   }
 
-  proof cuts_agree(block, limits)
-  pieces = cut(block, limits.rows) else {
-    if limits.rows[block.top][block.left] == 0 { return Content { amount: 0, open_cells: 0 } }
-    return Content { amount: sample.rows[block.top][block.left], open_cells: 1 }
+  proof cuts_agree(block, terms.limits)
+  pieces = cut(block, terms.limits.rows) else {
+    if terms.limits.rows[block.top][block.left] == 0 {
+      return Content { amount: 0, open_cells: 0, weight: 0 }
+    }
+
+    return Content {
+      amount: sample.rows[block.top][block.left],
+      open_cells: 1,
+      weight: terms.weight(block, 1),
+    }
   }
 
   (first_side, second_side) = (pieces.0.block, pieces.1.block)
-  first = observe(first_side, sample, limits, edit levels, cuts - 1)
-  second = observe(second_side, sample, limits, edit levels, cuts - 1)
-  proof open_sides_add_up(none, limits, block, first_side, second_side)
-  proof open_sides_add_up(sample, limits, block, first_side, second_side)
+  first = observe(first_side, sample, terms, edit levels, cuts - 1)
+  second = observe(second_side, sample, terms, edit levels, cuts - 1)
+  proof open_sides_add_up(none, terms.limits, block, first_side, second_side)
+  proof open_sides_add_up(sample, terms.limits, block, first_side, second_side)
   prove first_side.area() + second_side.area() == block.area()
   prove block.area() <= sample.height() * sample.width
   whole = Content {
     amount: first.amount + second.amount,
     open_cells: first.open_cells + second.open_cells,
+    weight: first.weight + second.weight,
   }
 
   // An amount of 1, or a closed side, forces one side to be empty, and so says nothing about
@@ -167,8 +178,8 @@ fn observe(
 fn lopsidedness_of(first: Content, second: Content) -> F64? {
   if first.amount == 0 or second.amount == 0 { return none }
   amount = F64(first.amount + second.amount)
-  first_kept = F64(first.amount) / fair_share(amount, first.open_cells, second.open_cells)
-  second_kept = F64(second.amount) / fair_share(amount, second.open_cells, first.open_cells)
+  first_kept = F64(first.amount) / fair_share(amount, first.weight, second.weight)
+  second_kept = F64(second.amount) / fair_share(amount, second.weight, first.weight)
   1.0 - min(first_kept, second_kept)
 }
 

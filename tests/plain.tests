@@ -1,6 +1,7 @@
-// A slow, plain version of the comparison's figures, which shares no code with the package.
+// Slow, plain versions of the comparison's figures and a cell's weight, which share no code with
+// the package.
 
-import bursts { Burstiness }
+import bursts { Burstiness, Rhythm }
 
 // It works in whole numbers until the last step, so the cells mustn't be near the largest Int.
 pub fn plain_burstiness(rows: [List<Int>], height: Int, width: Int) -> Burstiness? {
@@ -64,3 +65,12 @@ pub fn plain_open_burstiness(
 }
 
 fn mean(values: [F64]) -> F64 { values.sum() / F64(values.size) }
+
+// Steps along the rhythm from its start, and goes back to its first row or column at each end.
+pub fn plain_weight(rhythm: Rhythm?, start: Int, row: Int, column: Int) -> Int {
+  rows = rhythm?.weights.rows else return 1
+  var down = row, across = start + column
+  while down >= rows.size { down -= rows.size }
+  while across >= rows[down].size { across -= rows[down].size }
+  rows[down][across]
+}

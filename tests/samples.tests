@@ -1,6 +1,7 @@
-// Patterns that several tests share.
+// Patterns and rhythms that several tests share.
 
-import bursts { Grid, Pattern }
+import bursts { Grid, Pattern, Rhythm }
+import random
 
 // The README's two days from an hourly gauge.
 pub fn gauge() -> Pattern {
@@ -13,3 +14,14 @@ pub fn gauge() -> Pattern {
 
 // A sample whose splits are all even.
 pub fn steady() -> Pattern { Pattern.learn(Grid.series(List.filled(48, 7)), :each(24)) }
+
+// Some of its weights are 0, and the others are near each other or far apart.
+pub fn drawn_rhythm(edit rng: random.Rng) -> Rhythm {
+  (height, width) = (rng.between(1, 3), rng.between(1, 7))
+  var rows = List.filled_by(height, _ => {
+    List.filled_by(width, _ => [0, 1, rng.between(1, 9), rng.between(1, 10_000)][rng.below(4)])
+  })
+
+  rows[rng.below(height)][rng.below(width)] = rng.between(1, 9)
+  Rhythm.new(Grid.new(rows))
+}
