@@ -4,37 +4,37 @@ import random
 import ./block { Block, above_zero_in, is_table, sides_add_up, sum_in, value_at }
 import ./cut { Piece, cut, cuts_left, most_cuts }
 import ./filling { filling_is_local, fills_short_sides }
-import ./grid { Grid }
 import ./pattern { Pattern }
 import ./share { Side, choose_share }
+import ./terms { Terms }
 
 // Fills in a block of `cells`, which starts as zeros.
 internal fn divide(
   edit cells: List<List<Int>>,
   block: Block,
   amount: Int,
-  limits: Grid,
+  terms: Terms,
   pattern: Pattern,
   seed: u64,
   cuts: Int = most_cuts,
 ) {
-  require block.is_within(limits.height(), limits.width)
-  proved require is_table(cells, limits.height(), limits.width)
-  proved require 0 <= amount <= sum_in(limits.rows, block)
+  require block.is_within(terms.limits.height(), terms.limits.width)
+  proved require is_table(cells, terms.limits.height(), terms.limits.width)
+  proved require 0 <= amount <= sum_in(terms.limits.rows, block)
   proved require every row: Int, column: Int {
     if block.has(row, column) { value_at(cells, row, column) == 0 }
   }
 
   require 0 <= cuts <= most_cuts
-  proved require cuts_left(block, limits.rows) <= cuts
+  proved require cuts_left(block, terms.limits.rows) <= cuts
   decreases cuts
 
-  claim is_table(cells, limits.height(), limits.width)
+  claim is_table(cells, terms.limits.height(), terms.limits.width)
   claim sum_in(cells, block) == amount
-  claim fills_short_sides(cells, limits.rows, block)
+  claim fills_short_sides(cells, terms, block)
   claim every row: Int, column: Int {
     if block.has(row, column) {
-      0 <= value_at(cells, row, column) <= value_at(limits.rows, row, column)
+      0 <= value_at(cells, row, column) <= value_at(terms.limits.rows, row, column)
     } else {
       value_at(cells, row, column) == value_at(old cells, row, column)
     }
@@ -42,7 +42,7 @@ internal fn divide(
 
   if amount == 0 { return }
 
-  (first, second) = cut(block, limits.rows) else {
+  (first, second) = cut(block, terms.limits.rows) else {
     cells[block.top][block.left] = amount
     return
   }
@@ -52,20 +52,24 @@ internal fn divide(
   first_seed = rng.next()
   second_seed = rng.next()
 
-  share = choose_share(amount, side(first, limits), side(second, limits), pattern, edit rng)
+  share = choose_share(amount, side(first, terms), side(second, terms), pattern, edit rng)
 
-  divide(edit cells, first.block, share, limits, pattern, first_seed, cuts - 1)
+  divide(edit cells, first.block, share, terms, pattern, first_seed, cuts - 1)
   spec halfway = cells
-  divide(edit cells, second.block, amount - share, limits, pattern, second_seed, cuts - 1)
-  proof filling_is_local(halfway, cells, limits.rows, first.block)
+  divide(edit cells, second.block, amount - share, terms, pattern, second_seed, cuts - 1)
+  proof filling_is_local(halfway, cells, terms, first.block)
   proof sides_add_up(cells, block, first.block, second.block)
 }
 
-fn side(piece: Piece, limits: Grid) -> Side {
-  proved require piece.block.is_within(limits.height(), limits.width)
-  proved require piece.open_cells == above_zero_in(limits.rows, piece.block)
-  claim result.room == sum_in(limits.rows, piece.block) and result.room >= 0
-  claim result.open_cells == piece.open_cells
+fn side(piece: Piece, terms: Terms) -> Side {
+  proved require piece.block.is_within(terms.limits.height(), terms.limits.width)
+  proved require piece.open_cells == above_zero_in(terms.limits.rows, piece.block)
+  claim result.room == sum_in(terms.limits.rows, piece.block) and result.room >= 0
+  claim result.open_cells == piece.open_cells and result.weight == terms.weight_in(piece.block)
 
-  Side { open_cells: piece.open_cells, room: piece.block.sum(limits.rows) }
+  Side {
+    open_cells: piece.open_cells,
+    weight: terms.weight(piece.block, piece.open_cells),
+    room: piece.block.sum(terms.limits.rows),
+  }
 }

@@ -13,6 +13,7 @@ import ./limits { Limits, is_empty_where_closed }
 import ./pattern { Pattern }
 import ./problem { Position, Problem }
 import ./request { can_split, fits, fits_if_its_limits_add_up, is_first_misfit, is_well_formed }
+import ./terms { Terms }
 
 // Some totals, and the fine cells that they were divided into.
 pub type Detail {
@@ -66,7 +67,7 @@ internal fn Detail.new(
     )
   }
 
-  cells = divide_all(totals, layout, cell_limits, pattern, edit rng)
+  cells = divide_all(totals, layout, Terms.even(cell_limits), pattern, edit rng)
   Detail { totals, cells, layout, parts, limits, pattern }
 }
 
@@ -137,7 +138,7 @@ internal spec fn Detail.fills_short_sides(self, limits: Limits) -> Bool {
   limits.for_cells(@cells.height(), @cells.width) returns cell_limits
     and every row in 0..@totals.height() {
       every column in 0..@totals.width {
-        fills_short_sides(@cells.rows, cell_limits.rows, @layout.block(row, column))
+        fills_short_sides(@cells.rows, Terms.even(cell_limits), @layout.block(row, column))
       }
     }
 }
@@ -145,41 +146,44 @@ internal spec fn Detail.fills_short_sides(self, limits: Limits) -> Bool {
 fn divide_all(
   totals: Grid,
   layout: Layout,
-  limits: Grid,
+  terms: Terms,
   pattern: Pattern,
   edit rng: random.Rng,
 ) -> Grid fails Problem {
   proved require layout.rows.spans() == totals.height() and layout.columns.spans() == totals.width
-  proved require layout.rows.cells() == limits.height() and layout.columns.cells() == limits.width
+  proved require layout.rows.cells() == terms.limits.height()
+    and layout.columns.cells() == terms.limits.width
 
   // Totals that fit are never refused.
-  claim succeeds == all_fit(totals, layout, limits)
+  claim succeeds == all_fit(totals, layout, terms.limits)
   claim if fails {
-    fails :no_room(at) and is_first_without_room(at, totals, layout, limits)
+    fails :no_room(at) and is_first_without_room(at, totals, layout, terms.limits)
   }
 
   claim if fails { identical(rng, old rng) }
   claim if succeeds {
-    result.height() == limits.height() and result.width == limits.width
+    result.height() == terms.limits.height() and result.width == terms.limits.width
   }
 
-  claim if succeeds { is_within_limits(result.rows, limits) }
+  claim if succeeds { is_within_limits(result.rows, terms.limits) }
   claim if succeeds {
-    is_divided_before(result.rows, totals, layout, limits, totals.height(), 0)
+    is_divided_before(result.rows, totals, layout, terms, totals.height(), 0)
   }
 
-  check_room(totals, layout, limits)
-  var cells = List.filled(limits.height(), List.filled(limits.width, 0))
+  check_room(totals, layout, terms.limits)
+  var cells = List.filled(terms.limits.height(), List.filled(terms.limits.width, 0))
   for row in 0..totals.height() {
-    invariant is_table(cells, limits.height(), limits.width) and is_within_limits(cells, limits)
-    invariant is_divided_before(cells, totals, layout, limits, row, 0)
+    invariant is_table(cells, terms.limits.height(), terms.limits.width)
+      and is_within_limits(cells, terms.limits)
+    invariant is_divided_before(cells, totals, layout, terms, row, 0)
     invariant every r: Int, c: Int {
       if r >= layout.rows.edges[row] { value_at(cells, r, c) == 0 }
     }
 
     for column in 0..totals.width {
-      invariant is_table(cells, limits.height(), limits.width) and is_within_limits(cells, limits)
-      invariant is_divided_before(cells, totals, layout, limits, row, column)
+      invariant is_table(cells, terms.limits.height(), terms.limits.width)
+        and is_within_limits(cells, terms.limits)
+      invariant is_divided_before(cells, totals, layout, terms, row, column)
       invariant every r: Int, c: Int {
         if r >= layout.rows.edges[row + 1]
             or (r >= layout.rows.edges[row] and c >= layout.columns.edges[column]) {
@@ -193,7 +197,7 @@ fn divide_all(
         edit cells,
         layout.block(row, column),
         totals.rows[row][column],
-        limits,
+        terms,
         pattern,
         rng.next(),
       )
@@ -201,18 +205,18 @@ fn divide_all(
         every c in 0..totals.width {
           if r != row or c != column {
             sum_in(cells, layout.block(r, c)) == sum_in(before, layout.block(r, c))
-              and fills_short_sides(cells, limits.rows, layout.block(r, c))
-                == fills_short_sides(before, limits.rows, layout.block(r, c))
+              and fills_short_sides(cells, terms, layout.block(r, c))
+                == fills_short_sides(before, terms, layout.block(r, c))
           }
         }
       } by {
         sum_is_local(cells, before, layout.block(r, c))
-        filling_is_local(cells, before, limits.rows, layout.block(r, c))
+        filling_is_local(cells, before, terms, layout.block(r, c))
       }
     }
   }
 
-  Grid.of_table(cells, limits.width)
+  Grid.of_table(cells, terms.limits.width)
 }
 
 fn check_room(totals: Grid, layout: Layout, limits: Grid) fails Problem {
@@ -265,7 +269,7 @@ spec fn is_divided_before(
   cells: [List<Int>],
   totals: Grid,
   layout: Layout,
-  limits: Grid,
+  terms: Terms,
   row: Int,
   column: Int,
 ) -> Bool {
@@ -273,7 +277,7 @@ spec fn is_divided_before(
     every c in 0..totals.width {
       if r < row or (r == row and c < column) {
         sum_in(cells, layout.block(r, c)) == totals.rows[r][c]
-          and fills_short_sides(cells, limits.rows, layout.block(r, c))
+          and fills_short_sides(cells, terms, layout.block(r, c))
       }
     }
   }

@@ -7,9 +7,12 @@ import ./bet { Bet, bet_favors_neither_side, draw_bet, next_roll }
 import ./block { Sum }
 import ./pattern { Odds, Pattern }
 import ./survey { fair_share }
+import ./terms { Weight }
 
-// An open cell is one whose limit isn't 0, and the room is the sum of the cells' limits.
-internal data Side { open_cells: Size, room: Sum } where open_cells > 0 or room == 0
+// An open cell is one whose limit isn't 0, and the room is the sum of the cells' limits. A side's
+// fair share is in proportion to its weight.
+internal data Side { open_cells: Size, weight: Weight, room: Sum }
+  where (open_cells > 0) == (weight > 0) and (open_cells > 0 or room == 0)
 
 // Returns the first side's share. The second side gets the rest.
 internal fn choose_share(
@@ -26,11 +29,9 @@ internal fn choose_share(
   claim 0 <= result <= first.room and 0 <= amount - result <= second.room
 
   // A side that has no room for more than its fair share is filled.
-  claim if is_short(first.room, first.open_cells, second.open_cells, amount) {
-    result == first.room
-  }
+  claim if is_short(first.room, first.weight, second.weight, amount) { result == first.room }
 
-  claim if is_short(second.room, second.open_cells, first.open_cells, amount) {
+  claim if is_short(second.room, second.weight, first.weight, amount) {
     amount - result == second.room
   }
 
@@ -40,12 +41,8 @@ internal fn choose_share(
     Bet.play.calls.size == 1
       and last Bet.play returned won
       and result
-        == won + start_of_bet(
-          amount,
-          first,
-          second,
-          next_roll(old rng, first.open_cells + second.open_cells),
-        )
+        == won
+          + start_of_bet(amount, first, second, next_roll(old rng, first.weight + second.weight))
   }
 
   least = Int(max(i128(amount) - second.room, 0))
@@ -54,13 +51,13 @@ internal fn choose_share(
 
   odds = pattern.odds(first.open_cells + second.open_cells, amount)
   if least == 0 and most == amount {
-    fair = fair_share(F64(amount), first.open_cells, second.open_cells)
+    fair = fair_share(F64(amount), first.weight, second.weight)
     return draw_share(amount, fair, odds, edit rng)
   }
 
   // The limits rule out some splits, and just leaving those out would favor one side. So the first
   // side starts from its fair share, or the nearest that fits, and makes a fair bet that fits too.
-  roll = rng.below(first.open_cells + second.open_cells)
+  roll = rng.below(first.weight + second.weight)
   start = whole_fair_share(amount, first, second, roll).clamp(least, most)
   largest = Bet { loss: start - least, gain: most - start }
   start + draw_bet(start, amount - start, largest, odds, edit rng).play(edit rng)
@@ -72,21 +69,21 @@ internal spec fn are_within(times: Int, first: Int, second: Int) -> Bool {
 }
 
 // Whether a side has no room for more than its fair share of the amount.
-internal spec fn is_short(room: Int, open_cells: Int, other_open_cells: Int, amount: Int) -> Bool {
-  room * (open_cells + other_open_cells) <= amount * open_cells
+internal spec fn is_short(room: Int, weight: Int, other_weight: Int, amount: Int) -> Bool {
+  room * (weight + other_weight) <= amount * weight
 }
 
 // The first side's fair share as a roll rounds it, or the nearest share that fits.
 spec fn start_of_bet(amount: Int, first: Side, second: Side, roll: Int) -> Int {
-  rounded = (amount * first.open_cells + roll) / max(first.open_cells + second.open_cells, 1)
+  rounded = (amount * first.weight + roll) / max(first.weight + second.weight, 1)
   min(max(rounded, amount - second.room), first.room)
 }
 
-// The first side's fair share, rounded up or down by a roll that's below the count of open cells.
+// The first side's fair share, rounded up or down by a roll that's below the weight of both sides.
 fn whole_fair_share(amount: Int, first: Side, second: Side, roll: Int) -> Int {
-  require amount >= 0 and 0 <= roll < first.open_cells + second.open_cells
+  require amount >= 0 and 0 <= roll < first.weight + second.weight
 
-  Int((i128(amount) * first.open_cells + roll) / (first.open_cells + second.open_cells))
+  Int((i128(amount) * first.weight + roll) / (first.weight + second.weight))
 }
 
 // Draws the first side's share, where either side can hold it all.

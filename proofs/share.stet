@@ -2,29 +2,37 @@
 
 part of share
 
-// If the open cells share a limit, both sides can hold their fair shares however they're rounded,
-// so the limit never moves the start of a bet.
-pub proof fn fair_shares_fit(amount: Int, first: Side, second: Side, limit: Int, roll: Int) {
+// If the open cells share a limit and a weight, both sides can hold their fair shares however
+// they're rounded, so the limit never moves the start of a bet.
+pub proof fn fair_shares_fit(
+  amount: Int,
+  first: Side,
+  second: Side,
+  limit: Int,
+  weight: Int,
+  roll: Int,
+) {
   require first.open_cells >= 1 and first.room == first.open_cells * limit
   require second.open_cells >= 1 and second.room == second.open_cells * limit
+  require first.weight == first.open_cells * weight and second.weight == second.open_cells * weight
   require 0 <= amount <= first.room + second.room
-  require 0 <= roll < first.open_cells + second.open_cells <= Int.max_value()
+  require 0 <= roll < first.weight + second.weight <= Int.max_value()
   claim 0 <= whole_fair_share(amount, first, second, roll) <= first.room
   claim 0 <= amount - whole_fair_share(amount, first, second, roll) <= second.room
 }
 
 // Given the first side's rounded share for each roll, their mean is exactly its fair share.
 pub proof fn rounding_favors_neither_side(amount: Int, first: Side, second: Side, shares: [Int]) {
-  require 0 <= amount <= Int.max_value() and first.open_cells >= 1 and second.open_cells >= 1
-  require shares.size == first.open_cells + second.open_cells and shares.size <= Int.max_value()
+  require 0 <= amount <= Int.max_value() and first.weight >= 1 and second.weight >= 1
+  require shares.size == first.weight + second.weight and shares.size <= Int.max_value()
   require every roll in 0..shares.size {
     shares[roll] == whole_fair_share(amount, first, second, roll)
   }
 
-  claim shares.sum() == amount * first.open_cells
+  claim shares.sum() == amount * first.weight
 
-  whole = amount * first.open_cells / shares.size
-  rounded_down = shares.size - amount * first.open_cells % shares.size
+  whole = amount * first.weight / shares.size
+  rounded_down = shares.size - amount * first.weight % shares.size
   prove every roll in 0..shares.size {
     shares[roll] == if roll < rounded_down { whole } else { whole + 1 }
   }
@@ -45,8 +53,8 @@ pub proof fn limited_split_is_fair(
   shares: [List<Int>],
 ) {
   require 0 <= amount <= first.room + second.room and amount <= Int.max_value()
-  require first.open_cells >= 1 and second.open_cells >= 1
-  require bets.size == first.open_cells + second.open_cells and shares.size == bets.size
+  require first.weight >= 1 and second.weight >= 1
+  require bets.size == first.weight + second.weight and shares.size == bets.size
   require every roll, bet in bets {
     shares[roll].size == bet.outcomes() and every outcome in 0..bet.outcomes() {
       shares[roll][outcome] == bet.winnings(outcome) + start_of_bet(amount, first, second, roll)
@@ -58,7 +66,7 @@ pub proof fn limited_split_is_fair(
   }
 
   claim shares.sum(outcomes => mean(outcomes)) == min(
-    max(amount * first.open_cells, (amount - second.room) * shares.size),
+    max(amount * first.weight, (amount - second.room) * shares.size),
     first.room * shares.size,
   )
 
@@ -87,18 +95,18 @@ proof fn bet_keeps_the_mean(bet: Bet, start: Int, shares: [Int]) {
 
 proof fn starts_are_fair(amount: Int, first: Side, second: Side, starts: [Int]) {
   require 0 <= amount <= first.room + second.room and amount <= Int.max_value()
-  require first.open_cells >= 1 and second.open_cells >= 1
-  require starts.size == first.open_cells + second.open_cells
+  require first.weight >= 1 and second.weight >= 1
+  require starts.size == first.weight + second.weight
   require every roll in 0..starts.size { starts[roll] == start_of_bet(amount, first, second, roll) }
   claim starts.sum() == min(
-    max(amount * first.open_cells, (amount - second.room) * starts.size),
+    max(amount * first.weight, (amount - second.room) * starts.size),
     first.room * starts.size,
   )
 
-  if amount * first.open_cells >= first.room * starts.size {
+  if amount * first.weight >= first.room * starts.size {
     // The first side is filled, whatever the roll.
     prove every roll in 0..starts.size { starts[roll] == first.room }
-  } else if amount * first.open_cells <= (amount - second.room) * starts.size {
+  } else if amount * first.weight <= (amount - second.room) * starts.size {
     // The second side is filled, whatever the roll.
     prove every roll in 0..starts.size { starts[roll] == amount - second.room }
   } else {
