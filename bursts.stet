@@ -13,8 +13,8 @@ import ./layout
 import ./limits as cell_limits
 import ./pattern as patterns
 import ./problem
-import ./request { can_split, is_first_misfit, is_well_formed }
-import ./rhythm as rhythms
+import ./request { can_split, has_start, is_first_misfit, is_well_formed }
+import ./rhythm as rhythms { Weights }
 
 pub type Block = block.Block
 pub type Burstiness = burstiness.Burstiness
@@ -30,22 +30,27 @@ pub type Rhythm = rhythms.Rhythm
 pub type Unevenness = patterns.Unevenness
 
 // Divides each total among its fine cells. It takes one number from `rng` for each total, or none
-// if it fails.
+// if it fails. With a rhythm, the first cell falls on its column `start`.
 pub fn split(
   totals: Grid,
   parts: Parts,
   edit rng: random.Rng,
   pattern: Pattern = Pattern.mild(),
   limits: Limits = :unlimited,
+  rhythm: read Rhythm? = none,
+  start: Int = 0,
 ) -> Detail fails Problem uses nothing {
   claim if succeeds { result.is_split_of(totals, parts, limits) }
-  claim if succeeds { result.fills_short_sides(limits) }
+  claim if succeeds { result.fills_short_sides(limits, Weights.new(rhythm, start)) }
   claim if succeeds { identical(result.pattern, pattern) }
-  claim succeeds == can_split(totals, parts, limits)
-  claim if fails and is_well_formed(totals, parts, limits) { fails :no_room(_) }
+  claim succeeds == (has_start(rhythm, start) and can_split(totals, parts, limits))
+  claim if fails and has_start(rhythm, start) and is_well_formed(totals, parts, limits) {
+    fails :no_room(_)
+  }
+
   claim if fails :no_room(at) { is_first_misfit(at, totals, parts, limits) }
   claim if fails { identical(rng, old rng) }
   claim terminates
 
-  Detail.new(totals, parts, edit rng, pattern, limits)
+  Detail.new(totals, parts, edit rng, pattern, limits, Weights.new(rhythm, start))
 }

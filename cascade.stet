@@ -8,7 +8,7 @@ import ./pattern { Pattern }
 import ./share { Side, choose_share }
 import ./terms { Terms }
 
-// Fills in a block of `cells`, which starts as zeros.
+// Fills in a block's open cells, which start as zeros, and leaves its closed ones alone.
 internal fn divide(
   edit cells: List<List<Int>>,
   block: Block,

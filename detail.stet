@@ -5,15 +5,16 @@ import ./block { Block, is_table, one_row_is_a_slice, sum_in, sum_is_local, valu
 import ./burstiness {
   Comparison, compare, ends_at_one_cell, halves_each_time, level_cells_measure_level,
 }
-import ./cascade { divide }
-import ./filling { filling_is_local, fills_short_sides }
 import ./grid { Grid }
 import ./layout { Layout, Parts }
 import ./limits { Limits, is_empty_where_closed }
 import ./pattern { Pattern }
 import ./problem { Position, Problem }
-import ./request { can_split, fits, fits_if_its_limits_add_up, is_first_misfit, is_well_formed }
-import ./terms { Terms }
+import ./request {
+  can_split, fits, fits_if_its_limits_add_up, has_start, is_first_misfit, is_well_formed,
+}
+import ./rhythm { Rhythm, Weights }
+import ./tiers { Tiers }
 
 // Some totals, and the fine cells that they were divided into.
 pub type Detail {
@@ -40,9 +41,10 @@ internal fn Detail.new(
   edit rng: random.Rng,
   pattern: Pattern,
   limits: Limits,
+  weights: Weights,
 ) -> Detail fails Problem {
   claim if succeeds { result.is_split_of(old totals, parts, limits) }
-  claim if succeeds { result.fills_short_sides(limits) }
+  claim if succeeds { result.fills_short_sides(limits, weights) }
   claim if succeeds { identical(result.pattern, pattern) }
   claim succeeds == can_split(old totals, parts, limits)
   claim if fails and is_well_formed(old totals, parts, limits) { fails :no_room(_) }
@@ -67,12 +69,14 @@ internal fn Detail.new(
     )
   }
 
-  cells = divide_all(totals, layout, Terms.even(cell_limits), pattern, edit rng)
+  check_room(totals, layout, cell_limits)
+  cells = divide_all(totals, layout, Tiers.new(cell_limits, weights), pattern, edit rng)
   Detail { totals, cells, layout, parts, limits, pattern }
 }
 
-// Divides the cells in `part` further, as a new Detail whose totals are those cells. The limits are
-// for the new cells. With no pattern, it carries on with the finest scale of this detail's.
+// Divides the cells in `part` further, as a new Detail whose totals are those cells. The limits and
+// the rhythm are for the new cells, the first of which falls on the rhythm's column `start`. With
+// no pattern, it carries on with the finest scale of this detail's.
 pub fn Detail.refine(
   self,
   part: Block,
@@ -80,15 +84,21 @@ pub fn Detail.refine(
   edit rng: random.Rng,
   pattern: Pattern? = none,
   limits: Limits = :unlimited,
+  rhythm: read Rhythm? = none,
+  start: Int = 0,
 ) -> Detail fails Problem uses nothing {
   claim if succeeds { result.totals.is_part_of(@cells, part) }
   claim if succeeds { result.is_split_of(result.totals, parts, limits) }
-  claim if succeeds { result.fills_short_sides(limits) }
+  claim if succeeds { result.fills_short_sides(limits, Weights.new(rhythm, start)) }
   claim if succeeds and pattern is some(given) { identical(result.pattern, given) }
   claim if 0 <= part.top < part.bottom <= @cells.rows.size
       and 0 <= part.left < part.right <= @cells.width {
-    succeeds == can_split(@cells.part(part), parts, limits)
-      and (if fails and is_well_formed(@cells.part(part), parts, limits) { fails :no_room(_) })
+    succeeds == (has_start(rhythm, start) and can_split(@cells.part(part), parts, limits))
+      and (if fails
+          and has_start(rhythm, start)
+          and is_well_formed(@cells.part(part), parts, limits) {
+            fails :no_room(_)
+          })
       and if fails :no_room(at) { is_first_misfit(at, @cells.part(part), parts, limits) }
   } else {
     fails :no_such_part
@@ -98,7 +108,14 @@ pub fn Detail.refine(
   claim terminates
 
   if not part.is_within(@cells.height(), @cells.width) { fail :no_such_part }
-  Detail.new(@cells.part(part), parts, edit rng, pattern else @pattern.below_one_cell(), limits)
+  Detail.new(
+    @cells.part(part),
+    parts,
+    edit rng,
+    pattern else @pattern.below_one_cell(),
+    limits,
+    Weights.new(rhythm, start),
+  )
 }
 
 // Compares the burstiness of the cells with that of the pattern's sample, at each scale from one
@@ -134,11 +151,11 @@ internal spec fn Detail.is_split_of(self, totals: Grid, parts: Parts, limits: Li
 }
 
 // Whether each split of each total has filled any side that can't hold its fair share.
-internal spec fn Detail.fills_short_sides(self, limits: Limits) -> Bool {
+internal spec fn Detail.fills_short_sides(self, limits: Limits, weights: Weights) -> Bool {
   limits.for_cells(@cells.height(), @cells.width) returns cell_limits
     and every row in 0..@totals.height() {
       every column in 0..@totals.width {
-        fills_short_sides(@cells.rows, Terms.even(cell_limits), @layout.block(row, column))
+        Tiers.new(cell_limits, weights).fills_short_sides(@cells.rows, @layout.block(row, column))
       }
     }
 }
@@ -146,44 +163,33 @@ internal spec fn Detail.fills_short_sides(self, limits: Limits) -> Bool {
 fn divide_all(
   totals: Grid,
   layout: Layout,
-  terms: Terms,
+  tiers: Tiers,
   pattern: Pattern,
   edit rng: random.Rng,
-) -> Grid fails Problem {
+) -> Grid {
   proved require layout.rows.spans() == totals.height() and layout.columns.spans() == totals.width
-  proved require layout.rows.cells() == terms.limits.height()
-    and layout.columns.cells() == terms.limits.width
-
-  // Totals that fit are never refused.
-  claim succeeds == all_fit(totals, layout, terms.limits)
-  claim if fails {
-    fails :no_room(at) and is_first_without_room(at, totals, layout, terms.limits)
+  proved require layout.rows.cells() == tiers.height() and layout.columns.cells() == tiers.width()
+  proved require every row in 0..totals.height() {
+    every column in 0..totals.width {
+      totals.rows[row][column] <= tiers.room_in(layout.block(row, column))
+    }
   }
 
-  claim if fails { identical(rng, old rng) }
-  claim if succeeds {
-    result.height() == terms.limits.height() and result.width == terms.limits.width
-  }
+  claim result.height() == tiers.height() and result.width == tiers.width()
+  claim is_within_limits(result.rows, tiers)
+  claim is_divided_before(result.rows, totals, layout, tiers, totals.height(), 0)
 
-  claim if succeeds { is_within_limits(result.rows, terms.limits) }
-  claim if succeeds {
-    is_divided_before(result.rows, totals, layout, terms, totals.height(), 0)
-  }
-
-  check_room(totals, layout, terms.limits)
-  var cells = List.filled(terms.limits.height(), List.filled(terms.limits.width, 0))
+  var cells = List.filled(tiers.height(), List.filled(tiers.width(), 0))
   for row in 0..totals.height() {
-    invariant is_table(cells, terms.limits.height(), terms.limits.width)
-      and is_within_limits(cells, terms.limits)
-    invariant is_divided_before(cells, totals, layout, terms, row, 0)
+    invariant is_table(cells, tiers.height(), tiers.width()) and is_within_limits(cells, tiers)
+    invariant is_divided_before(cells, totals, layout, tiers, row, 0)
     invariant every r: Int, c: Int {
       if r >= layout.rows.edges[row] { value_at(cells, r, c) == 0 }
     }
 
     for column in 0..totals.width {
-      invariant is_table(cells, terms.limits.height(), terms.limits.width)
-        and is_within_limits(cells, terms.limits)
-      invariant is_divided_before(cells, totals, layout, terms, row, column)
+      invariant is_table(cells, tiers.height(), tiers.width()) and is_within_limits(cells, tiers)
+      invariant is_divided_before(cells, totals, layout, tiers, row, column)
       invariant every r: Int, c: Int {
         if r >= layout.rows.edges[row + 1]
             or (r >= layout.rows.edges[row] and c >= layout.columns.edges[column]) {
@@ -193,11 +199,10 @@ fn divide_all(
 
       // Each total takes one random number, so correcting a total doesn't change the others' cells.
       spec before = cells
-      divide(
+      tiers.divide(
         edit cells,
         layout.block(row, column),
         totals.rows[row][column],
-        terms,
         pattern,
         rng.next(),
       )
@@ -205,18 +210,17 @@ fn divide_all(
         every c in 0..totals.width {
           if r != row or c != column {
             sum_in(cells, layout.block(r, c)) == sum_in(before, layout.block(r, c))
-              and fills_short_sides(cells, terms, layout.block(r, c))
-                == fills_short_sides(before, terms, layout.block(r, c))
+              and tiers.fills_short_sides(cells, layout.block(r, c))
+                == tiers.fills_short_sides(before, layout.block(r, c))
           }
         }
       } by {
         sum_is_local(cells, before, layout.block(r, c))
-        filling_is_local(cells, before, terms, layout.block(r, c))
       }
     }
   }
 
-  Grid.of_table(cells, terms.limits.width)
+  Grid.of_table(cells, tiers.width())
 }
 
 fn check_room(totals: Grid, layout: Layout, limits: Grid) fails Problem {
@@ -257,9 +261,9 @@ spec fn is_first_without_room(at: Position, totals: Grid, layout: Layout, limits
     }
 }
 
-spec fn is_within_limits(cells: [List<Int>], limits: Grid) -> Bool {
+spec fn is_within_limits(cells: [List<Int>], tiers: Tiers) -> Bool {
   every row: Int, column: Int {
-    0 <= value_at(cells, row, column) <= value_at(limits.rows, row, column)
+    0 <= value_at(cells, row, column) <= tiers.limit_at(row, column)
   }
 }
 
@@ -269,7 +273,7 @@ spec fn is_divided_before(
   cells: [List<Int>],
   totals: Grid,
   layout: Layout,
-  terms: Terms,
+  tiers: Tiers,
   row: Int,
   column: Int,
 ) -> Bool {
@@ -277,7 +281,7 @@ spec fn is_divided_before(
     every c in 0..totals.width {
       if r < row or (r == row and c < column) {
         sum_in(cells, layout.block(r, c)) == totals.rows[r][c]
-          and fills_short_sides(cells, terms, layout.block(r, c))
+          and tiers.fills_short_sides(cells, layout.block(r, c))
       }
     }
   }

@@ -6,6 +6,7 @@ import ./grid { Grid }
 import ./layout { Parts }
 import ./limits { Limits }
 import ./problem { Position }
+import ./rhythm { Rhythm }
 
 internal spec fn can_split(totals: Grid, parts: Parts, limits: Limits) -> Bool {
   is_well_formed(totals, parts, limits) and every row in 0..totals.rows.size {
@@ -16,6 +17,10 @@ internal spec fn can_split(totals: Grid, parts: Parts, limits: Limits) -> Bool {
 internal spec fn is_well_formed(totals: Grid, parts: Parts, limits: Limits) -> Bool {
   parts.suits(totals.rows.size, totals.width)
     and limits.suits(parts.top(totals.rows.size), parts.left(totals.width))
+}
+
+internal spec fn has_start(rhythm: read Rhythm?, start: Int) -> Bool {
+  if rhythm is some(given) { 0 <= start < given.weights.width }
 }
 
 // Whether the cells of the total in this row and column can hold it.
