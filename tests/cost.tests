@@ -1,6 +1,6 @@
 // Once a pattern is learned, using it takes the same memory however long its sample was.
 
-import bursts { Block, Detail, Grid, Limits, Pattern }
+import bursts { Block, Detail, Grid, Limits, Pattern, Rhythm }
 import random
 import tasks
 
@@ -44,5 +44,16 @@ test "no call copies the sample, its limits, or what was learned from it" {
     }
 
     expect kept.all(detail => detail.cells.rows[0].sum() == detail.totals.rows[0][0])
+  })
+}
+
+test "no call copies its rhythm" {
+  // Its weights take 800 KB.
+  rhythm = Rhythm.new(Grid.series(List.filled_by(100_000, column => column % 7)))
+  tasks.isolated(limits: tasks.Limits { memory: 512 << 10 }, () => {
+    var rng = random.new(1)
+    detail = bursts.split(Grid.series([100]), :each(4), edit rng, rhythm: rhythm)
+    finer = detail.refine(Block { left: 0, right: 4 }, :each(4), edit rng, rhythm: rhythm)
+    expect finer.cells.rows[0].sum() == 100
   })
 }

@@ -1,9 +1,11 @@
-// Open cells of one total that share a limit get the same amount on average. Each test splits many
-// equal totals, and looks at what each position got.
+// Open cells of one total that share a limit get the same amount on average, and with a rhythm
+// they average by their weights. Each test splits many equal totals, and looks at what each
+// position got.
 
-import bursts { Block, Detail, Grid, Limits, Parts, Pattern }
+import bursts { Block, Detail, Grid, Limits, Parts, Pattern, Rhythm }
 import random
-import ./samples { gauge, steady }
+import ./plain { plain_weight }
+import ./samples { drawn_rhythm, gauge, steady }
 
 const repeats = 100_000
 
@@ -155,13 +157,15 @@ fn divide(
   limits: Limits,
   is_refining: Bool,
   edit rng: random.Rng,
+  rhythm: Rhythm? = none,
+  start: Int = 0,
 ) -> Detail {
   if not is_refining {
-    return bursts.split(totals, parts, edit rng, source.pattern(), limits)
+    return bursts.split(totals, parts, edit rng, source.pattern(), limits, rhythm, start)
   }
 
   bursts.split(totals, :each(1), edit rng, source.pattern())
-    .refine(Block { left: 0, right: totals.width }, parts, edit rng, none, limits)
+    .refine(Block { left: 0, right: totals.width }, parts, edit rng, none, limits, rhythm, start)
 }
 
 const runs = 5000
@@ -255,4 +259,184 @@ fn expect_fair(amounts: [Int], total: Int, open_cells: Int, limit: Int) {
   fair = F64(total - least * open_cells) / F64(open_cells)
   allowed = 6.0 * (fair * (range - fair) / F64(amounts.size)).sqrt()
   expect (mean(amounts.map(amount => amount - least)) - fair).abs() <= allowed
+}
+
+// A tile's limits, for each of this many totals in a row.
+fn repeated(tile: [List<Int>], totals: Int) -> Limits {
+  :per_cell(Grid.new(tile.map(row => List.filled_by(totals * row.size, at => row[at % row.size]))))
+}
+
+test "open cells average in proportion to their weights, if no limit is below the total" (
+  height: Height,
+  closed: Tenths,
+  source: Source,
+  is_refining: Bool,
+  seed: Int,
+) {
+  var rng = random.new(seed)
+  rhythm = drawn_rhythm(edit rng)
+  start = rng.below(rhythm.weights.width)
+
+  // The rhythm repeats within a total, so that every total has the same weights.
+  width = rhythm.weights.width * rng.between(1, 2)
+  total = [rng.between(1, 4), rng.between(1, 1000), rng.between(1, 1 << 62)][rng.below(3)]
+  tile = List.filled_by(height, _ => {
+    List.filled_by(width, _ => if rng.below(12) < closed { 0 } else { total + rng.below(2) })
+  })
+
+  weights = List.filled_by(height, row => {
+    List.filled_by(width, at => min(tile[row][at], 1) * plain_weight(rhythm, start, row, at))
+  })
+
+  whole = weights.sum(row => row.sum())
+  if whole == 0 { return }
+  (totals, limits) = (Grid.series(List.filled(runs, total)), repeated(tile, runs))
+  detail =
+    divide(totals, :tiles(height, width), source, limits, is_refining, edit rng, rhythm, start)
+  for row in 0..height {
+    for column in 0..width {
+      // It allows six standard errors of a cell that gets all or nothing. A tiny share may be
+      // expected less than once in all the runs, so it allows a few whole totals more.
+      part = F64(weights[row][column]) / F64(whole)
+      luck = if 0.0 < part < 1.0 { 4.0 } else { 1e-6 }
+      allowed = (6.0 * (part * (1.0 - part) * F64(runs)).sqrt() + luck) / F64(runs)
+      expect (mean(amounts_at(detail, row, column)) / F64(total) - part).abs() <= allowed
+    }
+  }
+}
+
+test "open cells that share a limit and a weight get the same on average, whatever the weight" {
+  var rng = random.new(1)
+  totals = Grid.series(List.filled(repeats, 30))
+  rhythm = Rhythm.new(Grid.series([each(0, 7), 9999].flat_map(weight => List.filled(3, weight))))
+  detail = bursts.split(totals, :each(3), edit rng, Pattern.guess(0.5, 0.5), :each(20), rhythm)
+  for cell in 0..6 {
+    expect_average(detail.cells.rows[0].chunks(6).map(pair => pair[cell]), 10.0)
+  }
+}
+
+test "cells of weight 0 count as closed, until the others are full and they share the rest" (
+  height: Height,
+  width: Width,
+  source: Source,
+  is_refining: Bool,
+  seed: Int,
+) {
+  var rng = random.new(seed)
+  rhythm = drawn_rhythm(edit rng)
+  start = rng.below(rhythm.weights.width)
+  mosts = List.filled_by(height, _ => List.filled_by(20 * width, _ => rng.below(3) * rng.below(9)))
+  spare = List.filled_by(height, row => {
+    List.filled_by(20 * width, at => if plain_weight(rhythm, start, row, at) == 0 {
+      mosts[row][at]
+    } else {
+      0
+    })
+  })
+
+  totals = List.filled_by(20, total => rng.between(0, sum_of_total(mosts, total, width)))
+  rests = List.filled_by(20, total => {
+    max(totals[total] - sum_of_total(mosts, total, width) + sum_of_total(spare, total, width), 0)
+  })
+
+  var same_rng = copy rng
+  (parts, limits): (Parts, Limits) = (:tiles(height, width), :per_cell(Grid.new(mosts)))
+  cells = divide(
+    Grid.series(totals),
+    parts,
+    source,
+    limits,
+    is_refining,
+    edit rng,
+    rhythm,
+    start,
+  ).cells.rows
+  shared = divide(
+    Grid.series(rests),
+    parts,
+    source,
+    :per_cell(Grid.new(spare)),
+    is_refining,
+    edit same_rng,
+  ).cells.rows
+
+  for total in 0..20 { expect sum_of_total(cells, total, width) == totals[total] }
+  for row, values in cells {
+    for at, value in values {
+      if plain_weight(rhythm, start, row, at) == 0 {
+        expect value == shared[row][at]
+      } else if rests[at / width] > 0 {
+        expect value == mosts[row][at]
+      } else {
+        expect value <= mosts[row][at]
+      }
+    }
+  }
+}
+
+fn sum_of_total(cells: [List<Int>], total: Int, width: Int) -> Int {
+  cells.sum(row => row[total * width..][..width].sum())
+}
+
+type Weight = Int where 1 <= it <= 10_000
+
+test "equal weights give exactly the pattern and the detail that no rhythm gives" (
+  height: Height,
+  width: Width,
+  weight: Weight,
+  seed: Int,
+) {
+  var rng = random.new(seed)
+  equal = Rhythm.new(Grid.new(List.filled(rng.between(1, 3), List.filled(5, Int(weight)))))
+  (start, parts): (Int, Parts) = (rng.below(5), :tiles(height, width))
+  mosts = List.filled_by(height, _ => List.filled_by(40 * width, _ => rng.below(4) * 9))
+  sample = Grid.new(mosts.map(row => row.map(most => rng.between(most / 9, most))))
+  limits: Limits = :per_cell(Grid.new(mosts))
+  totals = Grid.series(List.filled_by(40, total => sum_of_total(sample.rows, total, width)))
+
+  choices: List<Rhythm?> = [none, equal]
+  outcomes = choices.map(rhythm => {
+    var same_rng = random.new(seed)
+    pattern = Pattern.learn(sample, parts, limits, rhythm, start)
+    detail = bursts.split(totals, parts, edit same_rng, pattern, limits, rhythm, start)
+    finer = detail.refine(
+      Block { left: 0, right: 40 },
+      :each(3),
+      edit same_rng,
+      none,
+      :each(12),
+      rhythm,
+      start,
+    )
+    (pattern.unevenness(), detail.cells.rows, finer.cells.rows)
+  })
+
+  expect outcomes[0] == outcomes[1]
+}
+
+test "with a rhythm too, no limits give exactly the detail of the largest limit" (
+  height: Height,
+  width: Width,
+  source: Source,
+  is_refining: Bool,
+  seed: Int,
+) {
+  var rng = random.new(seed)
+  rhythm = drawn_rhythm(edit rng)
+  totals = Grid.series(List.filled_by(40, total => total) + [1_000_000, Int.max_value()])
+  choices: List<Limits> = [:unlimited, :each(Int.max_value())]
+  details = choices.map(limits => {
+    var same_rng = random.new(seed)
+    divide(
+      totals,
+      :tiles(height, width),
+      source,
+      limits,
+      is_refining,
+      edit same_rng,
+      rhythm,
+    ).cells.rows
+  })
+
+  expect details[0] == details[1]
 }

@@ -1,7 +1,8 @@
 // A rhythm says where a total's amount falls, in learning, splitting and refining.
 
-import bursts { Block, Grid, Limits, Parts, Pattern, Rhythm }
+import bursts { Block, Burstiness, Grid, Limits, Parts, Pattern, Rhythm }
 import random
+import ./plain { plain_burstiness }
 
 fn rhythm_of(weights: List<Int>) -> Rhythm { Rhythm.new(Grid.series(weights)) }
 
@@ -161,4 +162,25 @@ test "equal weights give the very cells that no rhythm gives" {
   var rng = random.new(1)
   plain = bursts.split(Grid.series(List.filled(100_000, 5)), :each(3), edit rng)
   expect split_many(5, [7, 7, 7]).flat_map(cells => cells) == plain.cells.rows[0]
+}
+
+test "the comparison ignores weights, and counts cells of weight 0 as open" {
+  var rng = random.new(1)
+  (sample, rhythm) = (Grid.series([8, 2, 6, 0]), rhythm_of([0, 1, 3, 0]))
+  pattern = Pattern.learn(sample, :each(4), rhythm: rhythm)
+  detail = bursts.split(Grid.series([8]), :each(4), edit rng, pattern, rhythm: rhythm)
+  expect detail.cells.rows == [[0, 2, 6, 0]]
+  for scale in detail.comparison() {
+    expect_same(scale.detail, plain_burstiness(detail.cells.rows, 1, scale.width))
+    expect_same(
+      scale.sample else panic("the sample is large enough"),
+      plain_burstiness(sample.rows, 1, scale.width),
+    )
+  }
+}
+
+fn expect_same(found: Burstiness, expected: Burstiness?) {
+  plain = expected else panic("there's a window")
+  expect found.empty_fraction == plain.empty_fraction and found.peak == plain.peak
+  expect (found.variation - plain.variation).abs() < 1e-12
 }
