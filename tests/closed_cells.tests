@@ -4,20 +4,9 @@
 import bursts { Grid, Limits, Parts, Pattern }
 import random
 import ./plain { plain_burstiness }
+import ./samples { arrivals }
 
 const runs = 2000
-
-// Customers arrive independently, at this mean rate.
-fn arrivals(rate: F64, edit rng: random.Rng) -> Int {
-  var count = 0, unlikelihood = rng.float()
-  least = (-rate).exp()
-  while unlikelihood > least {
-    count += 1
-    unlikelihood *= rng.float()
-  }
-
-  count
-}
 
 // What each open cell of a tile had in each run, in the sample and in the detail.
 data Histories { sample: List<List<Int>>, detail: List<List<Int>> }

@@ -2,9 +2,10 @@
 // and splits the totals of another. The result should be about as bursty as the sample. Both are
 // measured by a plain version, so that a slip in the package's comparison can't hide one elsewhere.
 
-import bursts { Detail, Grid, Limits, Parts, Pattern }
+import bursts { Detail, Grid, Limits, Parts, Pattern, Rhythm }
 import random
 import ./plain { plain_burstiness }
+import ./samples { arrivals }
 
 // Storms start and stop at random, and the rain in one drifts from hour to hour.
 fn rainfall(days: Int, edit rng: random.Rng) -> List<Int> {
@@ -126,12 +127,16 @@ const month_scales: List<Int> = [744, 372, 186, 93, 47, 24, 12, 6, 3, 2, 1]
 
 fn calendar(years: Int) -> List<Int> { List.filled_by(12 * years, month => year[month % 12]) }
 
+fn monthly(hours: [Int], months: [Int]) -> Grid {
+  Grid.series(
+    List.filled_by(months.size, month => hours[months[..month].sum()..][..months[month]].sum())
+  )
+}
+
 // Adds up the hours by month, and splits those totals again.
 fn by_way_of_months(hours: [Int], months: [Int], sample: Grid, edit rng: random.Rng) -> Detail {
-  totals =
-    List.filled_by(months.size, month => hours[months[..month].sum()..][..months[month]].sum())
   parts: Parts = :lengths(copy months)
-  bursts.split(Grid.series(totals), parts, edit rng, Pattern.learn(sample, parts))
+  bursts.split(monthly(hours, months), parts, edit rng, Pattern.learn(sample, parts))
 }
 
 test "steady orders stay steady over months of uneven length" {
@@ -140,6 +145,52 @@ test "steady orders stay steady over months of uneven length" {
   sample = Grid.series(orders(months.sum() / 24, 3.0, _ => true, edit rng))
   hours = orders(months.sum() / 24, 3.0, _ => true, edit rng)
   expect_alike(by_way_of_months(hours, months, sample, edit rng), sample, month_scales)
+}
+
+table weekday_rate(hour: Int) -> F64 {
+  0..=5   => 1.0
+  6..=10  => 10.0
+  11..=13 => 30.0
+  14..=17 => 10.0
+  18..=20 => 20.0
+  else    => 4.0
+}
+
+// Hours count from a Monday at midnight.
+fn is_weekend(hour: Int) -> Bool { hour / 24 % 7 >= 5 }
+
+fn orders_with_rushes(hours: Int, edit rng: random.Rng) -> List<Int> {
+  List.filled_by(hours, hour => {
+    arrivals(weekday_rate(hour % 24) * if is_weekend(hour) { 0.4 } else { 1.0 }, edit rng)
+  })
+}
+
+// Learns from ten years of such orders, and splits the months of another ten with their rhythm.
+fn split_by_a_weekly_rhythm(seed: Int, is_learned_with_it: Bool = true) -> (Detail, Grid) {
+  var rng = random.new(seed)
+  months = calendar(10)
+  sample = Grid.series(orders_with_rushes(months.sum(), edit rng))
+  week = Rhythm.learn(sample, 1, 168)
+  pattern =
+    Pattern.learn(sample, :lengths(year), rhythm: if is_learned_with_it { week } else { none })
+  totals = monthly(orders_with_rushes(months.sum(), edit rng), months)
+  (bursts.split(totals, :lengths(months), edit rng, pattern, rhythm: week), sample)
+}
+
+fn orders_when(cells: Grid, is_counted: fn(Int) -> Bool) -> List<Int> {
+  List.filled_by(cells.width, hour => hour).filter(is_counted).map(hour => cells.rows[0][hour])
+}
+
+fn percent_when(detail: Detail, is_counted: fn(Int) -> Bool) -> F64 {
+  100.0 * F64(orders_when(detail.cells, is_counted).sum()) / F64(detail.cells.rows[0].sum())
+}
+
+test "with a weekly rhythm, monthly orders fall at the right hours, and are as bursty as the sample" {
+  (detail, sample) = split_by_a_weekly_rhythm(each(1, 2, 3))
+  expect (percent_when(detail, hour => hour % 24 < 6) - 2.3).abs() < 0.5
+  expect (percent_when(detail, hour => hour % 24 == 12) - 11.6).abs() < 0.5
+  expect (percent_when(detail, hour => is_weekend(hour)) - 13.8).abs() < 0.5
+  expect_alike(detail, sample, month_scales[2..])
 }
 
 // The tests below find where the likeness stops, and hold the figures that README.md gives for
@@ -196,4 +247,23 @@ test "rain that's split from days has too few dry days, if those start at 9 in t
   detail =
     bursts.split(daily(sample.rows[0]), :each(24), edit rng, Pattern.learn(sample, :each(24)))
   expect -0.08 < mismatch_from(9, detail, sample, 24).extra_empty < -0.04
+}
+
+test "a pattern that's learned without the rhythm counts its rushes again as bursts" {
+  (detail, sample) = split_by_a_weekly_rhythm(1, is_learned_with_it: false)
+  for (hours, ratio) in [(186, 2.2), (1, 1.4)] {
+    expect (mismatch_from(0, detail, sample, hours).variation_ratio / ratio - 1.0).abs() < 0.1
+  }
+}
+
+test "with a rhythm, one hour of the day varies more from weekday to weekday than the sample's" {
+  (detail, sample) = split_by_a_weekly_rhythm(1)
+  for hour_of_day in 0..24 {
+    ours = orders_when(detail.cells, hour => hour % 24 == hour_of_day and not is_weekend(hour))
+    theirs = orders_when(sample, hour => hour % 24 == hour_of_day and not is_weekend(hour))
+    expect 1.0 < mismatch([ours], [theirs], 1, 1).variation_ratio < 1.4
+  }
+
+  night = orders_when(detail.cells, hour => hour % 24 < 6).max() else 0
+  expect 2 * (orders_when(sample, hour => hour % 24 < 6).max() else 0) < night <= 25
 }

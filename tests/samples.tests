@@ -1,4 +1,4 @@
-// Patterns and rhythms that several tests share.
+// Patterns, rhythms and made-up orders that several tests share.
 
 import bursts { Grid, Pattern, Rhythm }
 import random
@@ -24,4 +24,16 @@ pub fn drawn_rhythm(edit rng: random.Rng) -> Rhythm {
 
   rows[rng.below(height)][rng.below(width)] = rng.between(1, 9)
   Rhythm.new(Grid.new(rows))
+}
+
+// Customers arrive independently, at this mean rate.
+pub fn arrivals(rate: F64, edit rng: random.Rng) -> Int {
+  var count = 0, unlikelihood = rng.float()
+  least = (-rate).exp()
+  while unlikelihood > least {
+    count += 1
+    unlikelihood *= rng.float()
+  }
+
+  count
 }
