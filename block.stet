@@ -141,7 +141,7 @@ internal spec fn sum_between(
   sum_between(rows, top, bottom - 1, left, right) + sum_of_row(rows, bottom - 1, left, right)
 }
 
-spec fn sum_of_row(rows: [List<Int>], row: Int, left: Int, right: Int) -> Int {
+internal spec fn sum_of_row(rows: [List<Int>], row: Int, left: Int, right: Int) -> Int {
   decreases right - left
 
   if right <= left { return 0 }
@@ -281,4 +281,17 @@ pub proof fn a_shared_limit_adds_up(limits: [List<Int>], side: Block, limit: Int
     sum_between(limits, side.top, bottom, side.left, side.right)
       == above_zero_of_rows(limits, side, bottom) * limit
   }
+}
+
+internal proof fn cells_add_up(whole: [List<Int>], a: [List<Int>], b: [List<Int>], block: Block) {
+  require every row: Int, column: Int {
+    value_at(whole, row, column) == value_at(a, row, column) + value_at(b, row, column)
+  }
+
+  claim sum_in(whole, block) == sum_in(a, block) + sum_in(b, block)
+}
+
+internal proof fn bounded_cells_add_up(rows: [List<Int>], block: Block) {
+  require every row: Int, column: Int { 0 <= value_at(rows, row, column) <= 10_000 }
+  claim above_zero_in(rows, block) <= sum_in(rows, block) <= above_zero_in(rows, block) * 10_000
 }

@@ -42,6 +42,10 @@ pub fn split(
 ) -> Detail fails Problem uses nothing {
   claim if succeeds { result.is_split_of(totals, parts, limits) }
   claim if succeeds { result.fills_short_sides(limits, Weights.new(rhythm, start)) }
+  claim if succeeds {
+    result.spares_zero_weights(limits, Weights.new(rhythm, start))
+  }
+
   claim if succeeds { identical(result.pattern, pattern) }
   claim succeeds == (has_start(rhythm, start) and can_split(totals, parts, limits))
   claim if fails and has_start(rhythm, start) and is_well_formed(totals, parts, limits) {

@@ -1,9 +1,12 @@
 // Divides one total among a block's cells, by cutting the block in two again and again.
 
 import random
-import ./block { Block, above_zero_in, is_table, sides_add_up, sum_in, value_at }
+import ./block { Block, is_table, sides_add_up, sum_in, value_at }
 import ./cut { Piece, cut, cuts_left, most_cuts }
 import ./filling { filling_is_local, fills_short_sides }
+import ./open_sum {
+  empty_cells_hold_nothing, open_sum_in, open_sum_is_local, open_sums_add_up, open_value,
+}
 import ./pattern { Pattern }
 import ./share { Side, choose_share }
 import ./terms { Terms }
@@ -22,7 +25,7 @@ internal fn divide(
   proved require is_table(cells, terms.limits.height(), terms.limits.width)
   proved require 0 <= amount <= sum_in(terms.limits.rows, block)
   proved require every row: Int, column: Int {
-    if block.has(row, column) { value_at(cells, row, column) == 0 }
+    if block.has(row, column) { open_value(cells, terms.limits.rows, row, column) == 0 }
   }
 
   require 0 <= cuts <= most_cuts
@@ -30,16 +33,17 @@ internal fn divide(
   decreases cuts
 
   claim is_table(cells, terms.limits.height(), terms.limits.width)
-  claim sum_in(cells, block) == amount
+  claim open_sum_in(cells, terms.limits.rows, block) == amount
   claim fills_short_sides(cells, terms, block)
   claim every row: Int, column: Int {
-    if block.has(row, column) {
+    if block.has(row, column) and value_at(terms.limits.rows, row, column) > 0 {
       0 <= value_at(cells, row, column) <= value_at(terms.limits.rows, row, column)
     } else {
       value_at(cells, row, column) == value_at(old cells, row, column)
     }
   }
 
+  proof empty_cells_hold_nothing(cells, terms.limits.rows, block)
   if amount == 0 { return }
 
   (first, second) = cut(block, terms.limits.rows) else {
@@ -52,18 +56,20 @@ internal fn divide(
   first_seed = rng.next()
   second_seed = rng.next()
 
+  proof sides_add_up(terms.limits.rows, block, first.block, second.block)
   share = choose_share(amount, side(first, terms), side(second, terms), pattern, edit rng)
 
   divide(edit cells, first.block, share, terms, pattern, first_seed, cuts - 1)
   spec halfway = cells
   divide(edit cells, second.block, amount - share, terms, pattern, second_seed, cuts - 1)
   proof filling_is_local(halfway, cells, terms, first.block)
-  proof sides_add_up(cells, block, first.block, second.block)
+  proof open_sum_is_local(halfway, cells, terms.limits.rows, first.block)
+  proof open_sums_add_up(cells, terms.limits.rows, block, first.block, second.block)
 }
 
 fn side(piece: Piece, terms: Terms) -> Side {
   proved require piece.block.is_within(terms.limits.height(), terms.limits.width)
-  proved require piece.open_cells == above_zero_in(terms.limits.rows, piece.block)
+  proved require piece.open_cells == piece.block.count_above_zero(terms.limits.rows)
   claim result.room == sum_in(terms.limits.rows, piece.block) and result.room >= 0
   claim result.open_cells == piece.open_cells and result.weight == terms.weight_in(piece.block)
 

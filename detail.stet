@@ -14,7 +14,7 @@ import ./request {
   can_split, fits, fits_if_its_limits_add_up, has_start, is_first_misfit, is_well_formed,
 }
 import ./rhythm { Rhythm, Weights }
-import ./tiers { Tiers }
+import ./tiers { Tiers, tiers_are_local, tiers_have_all_the_room }
 
 // Some totals, and the fine cells that they were divided into.
 pub type Detail {
@@ -45,6 +45,7 @@ internal fn Detail.new(
 ) -> Detail fails Problem {
   claim if succeeds { result.is_split_of(old totals, parts, limits) }
   claim if succeeds { result.fills_short_sides(limits, weights) }
+  claim if succeeds { result.spares_zero_weights(limits, weights) }
   claim if succeeds { identical(result.pattern, pattern) }
   claim succeeds == can_split(old totals, parts, limits)
   claim if fails and is_well_formed(old totals, parts, limits) { fails :no_room(_) }
@@ -70,7 +71,17 @@ internal fn Detail.new(
   }
 
   check_room(totals, layout, cell_limits)
-  cells = divide_all(totals, layout, Tiers.new(cell_limits, weights), pattern, edit rng)
+  spec given = cell_limits
+  tiers = Tiers.new(cell_limits, weights)
+  prove every row in 0..totals.height() {
+    every column in 0..totals.width {
+      totals.rows[row][column] <= tiers.room_in(layout.block(row, column))
+    }
+  } by {
+    tiers_have_all_the_room(tiers, given, weights, layout.block(row, column))
+  }
+
+  cells = divide_all(totals, layout, tiers, pattern, edit rng)
   Detail { totals, cells, layout, parts, limits, pattern }
 }
 
@@ -90,6 +101,10 @@ pub fn Detail.refine(
   claim if succeeds { result.totals.is_part_of(@cells, part) }
   claim if succeeds { result.is_split_of(result.totals, parts, limits) }
   claim if succeeds { result.fills_short_sides(limits, Weights.new(rhythm, start)) }
+  claim if succeeds {
+    result.spares_zero_weights(limits, Weights.new(rhythm, start))
+  }
+
   claim if succeeds and pattern is some(given) { identical(result.pattern, given) }
   claim if 0 <= part.top < part.bottom <= @cells.rows.size
       and 0 <= part.left < part.right <= @cells.width {
@@ -160,6 +175,25 @@ internal spec fn Detail.fills_short_sides(self, limits: Limits, weights: Weights
     }
 }
 
+// Whether each total has nothing in its cells of weight 0, or else has filled all its others.
+internal spec fn Detail.spares_zero_weights(self, limits: Limits, weights: Weights) -> Bool {
+  every row in 0..@totals.height() {
+    every column in 0..@totals.width {
+      block = @layout.block(row, column)
+      (every r in block.top..block.bottom {
+        every c in block.left..block.right {
+          if weights.at(r, c) == 0 { value_at(@cells.rows, r, c) == 0 }
+        }
+      })
+        or every r in block.top..block.bottom {
+          every c in block.left..block.right {
+            if weights.at(r, c) > 0 { value_at(@cells.rows, r, c) == limits.at(r, c) }
+          }
+        }
+    }
+  }
+}
+
 fn divide_all(
   totals: Grid,
   layout: Layout,
@@ -212,10 +246,13 @@ fn divide_all(
             sum_in(cells, layout.block(r, c)) == sum_in(before, layout.block(r, c))
               and tiers.fills_short_sides(cells, layout.block(r, c))
                 == tiers.fills_short_sides(before, layout.block(r, c))
+              and tiers.fills_main_first(cells, layout.block(r, c))
+                == tiers.fills_main_first(before, layout.block(r, c))
           }
         }
       } by {
         sum_is_local(cells, before, layout.block(r, c))
+        tiers_are_local(tiers, cells, before, layout.block(r, c))
       }
     }
   }
@@ -268,7 +305,7 @@ spec fn is_within_limits(cells: [List<Int>], tiers: Tiers) -> Bool {
 }
 
 // Whether the cells add up to each total that comes before this row and column, in reading order,
-// and fill the short sides of its splits.
+// and fill the short sides of its splits, and its main tier first.
 spec fn is_divided_before(
   cells: [List<Int>],
   totals: Grid,
@@ -282,6 +319,7 @@ spec fn is_divided_before(
       if r < row or (r == row and c < column) {
         sum_in(cells, layout.block(r, c)) == totals.rows[r][c]
           and tiers.fills_short_sides(cells, layout.block(r, c))
+          and tiers.fills_main_first(cells, layout.block(r, c))
       }
     }
   }

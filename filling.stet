@@ -1,8 +1,9 @@
 // The rule for where limits differ: a side that can't hold its fair share is filled. These
 // definitions and lemmas are for claims, and are never compiled.
 
-import ./block { Block, sum_in, sum_is_local, value_at }
+import ./block { Block, sum_in }
 import ./cut { cut }
+import ./open_sum { open_sum_in, open_sum_is_local, open_value }
 import ./share { is_short }
 import ./terms { Terms }
 
@@ -11,7 +12,7 @@ internal spec fn fills_short_sides(cells: [List<Int>], terms: Terms, block: Bloc
   decreases (block.bottom - block.top) + (block.right - block.left)
 
   if not block.is_inside(terms.limits.rows) { return false }
-  if sum_in(cells, block) == 0 { return true }
+  if open_sum_in(cells, terms.limits.rows, block) == 0 { return true }
   pieces = cut(block, terms.limits.rows) else return true
   (first, second) = (pieces.0.block, pieces.1.block)
   is_filled_if_short(cells, terms, first, second)
@@ -21,25 +22,28 @@ internal spec fn fills_short_sides(cells: [List<Int>], terms: Terms, block: Bloc
 }
 
 spec fn is_filled_if_short(cells: [List<Int>], terms: Terms, side: Block, other: Block) -> Bool {
-  amount = sum_in(cells, side) + sum_in(cells, other)
+  amount =
+    open_sum_in(cells, terms.limits.rows, side) + open_sum_in(cells, terms.limits.rows, other)
   room = sum_in(terms.limits.rows, side)
   if is_short(room, terms.weight_in(side), terms.weight_in(other), amount) {
-    sum_in(cells, side) == room
+    open_sum_in(cells, terms.limits.rows, side) == room
   }
 }
 
-// The rule depends only on the block's own cells.
+// The rule depends only on the block's own open cells.
 internal proof fn filling_is_local(a: [List<Int>], b: [List<Int>], terms: Terms, block: Block) {
   require every row: Int, column: Int {
-    if block.has(row, column) { value_at(a, row, column) == value_at(b, row, column) }
+    if block.has(row, column) {
+      open_value(a, terms.limits.rows, row, column) == open_value(b, terms.limits.rows, row, column)
+    }
   }
 
   decreases (block.bottom - block.top) + (block.right - block.left)
   claim fills_short_sides(a, terms, block) == fills_short_sides(b, terms, block)
 
   if block.is_inside(terms.limits.rows) and cut(block, terms.limits.rows) is some((first, second)) {
-    sum_is_local(a, b, first.block)
-    sum_is_local(a, b, second.block)
+    open_sum_is_local(a, b, terms.limits.rows, first.block)
+    open_sum_is_local(a, b, terms.limits.rows, second.block)
     filling_is_local(a, b, terms, first.block)
     filling_is_local(a, b, terms, second.block)
   }

@@ -23,6 +23,21 @@ internal spec fn has_start(rhythm: read Rhythm?, start: Int) -> Bool {
   if rhythm is some(given) { 0 <= start < given.weights.width }
 }
 
+// The weight that a rhythm gives to the fine cell in this row and column.
+internal spec fn weight_of(rhythm: Rhythm, start: Int, row: Int, column: Int) -> Int {
+  value_at(
+    rhythm.weights.rows,
+    row % rhythm.weights.rows.size,
+    (start + column) % rhythm.weights.width,
+  )
+}
+
+internal spec fn is_flat(weights: Grid) -> Bool {
+  every values in weights.rows {
+    every weight in values { weight == value_at(weights.rows, 0, 0) }
+  }
+}
+
 // Whether the cells of the total in this row and column can hold it.
 internal spec fn fits(totals: Grid, parts: Parts, limits: Limits, row: Int, column: Int) -> Bool {
   total = value_at(totals.rows, row, column)

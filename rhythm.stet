@@ -4,6 +4,7 @@ import ./block { Sum, value_at }
 import ./grid { Grid }
 import ./limits { Limits }
 import ./problem { Position, Problem }
+import ./request { has_start, is_flat, weight_of }
 
 internal const most_weight = 10_000
 
@@ -44,6 +45,7 @@ pub fn Rhythm.learn(
     result.weights.height() == rows and result.weights.width == columns
   }
 
+  claim succeeds == can_learn(sample, rows, columns, start, limits)
   claim terminates
 
   if not (1 <= rows <= sample.height() and 1 <= columns <= sample.width) {
@@ -52,10 +54,10 @@ pub fn Rhythm.learn(
 
   if not (0 <= start < columns) { fail :no_such_start(start) }
   places = tally(sample, limits.for_cells(sample.height(), sample.width), rows, columns, start)
-  seen = places.flat_map(row => row.filter(place => place.cells > 0))
-  busiest = seen.max_by(place => F64(place.sum) / F64(place.cells)) else fail :empty_sample
-  if busiest.sum == 0 { fail :empty_sample }
+  if places.all(row => row.all(place => place.sum == 0)) { fail :empty_sample }
 
+  seen = places.flat_map(row => row.filter(place => place.cells > 0))
+  busiest = seen.max_by(place => F64(place.sum) / F64(place.cells)) else never
   typical = whole_weight(seen.sum(place => place.scaled(busiest)) / F64(seen.size))
   weights = places.map(row => row.map(place => {
     if place.cells == 0 {
@@ -71,19 +73,26 @@ pub fn Rhythm.learn(
 }
 
 // The open cells that fall on one place of a rhythm: how many, and what they hold.
-data Tally { cells: Size = 0, sum: Sum = 0 }
+data Tally { cells: Size = 0, sum: Sum = 0 } where sum <= i128(cells) * Int.max_value()
 
 fn tally(sample: Grid, limits: Grid, rows: Size, columns: Size, start: Size) -> List<List<Tally>> {
   require rows >= 1 and columns >= 1
   proved require limits.height() == sample.height() and limits.width == sample.width
+  claim result.size == rows and every row in 0..rows { result[row].size == columns }
+  claim holds_something(result) == has_amount_before(sample, limits, sample.height(), 0)
 
   var places = List.filled(rows, List.filled(columns, Tally {}))
   for row in 0..sample.height() {
+    invariant is_tally(places, rows, columns, row * sample.width)
+    invariant holds_something(places) == has_amount_before(sample, limits, row, 0)
+
     for column in 0..sample.width {
+      invariant is_tally(places, rows, columns, row * sample.width + column)
+      invariant holds_something(places) == has_amount_before(sample, limits, row, column)
+
       if limits.rows[row][column] > 0 {
         edit place = places[row % rows][(start + column) % columns]
-        place.cells += 1
-        place.sum += sample.rows[row][column]
+        place = Tally { cells: place.cells + 1, sum: place.sum + sample.rows[row][column] }
       }
     }
   }
@@ -109,6 +118,18 @@ internal type Weights =
 // A rhythm whose weights are all equal is treated as none, so that it draws the same random
 // numbers.
 internal fn Weights.new(rhythm: read Rhythm?, start: Int) -> Weights fails Problem {
+  claim succeeds == has_start(rhythm, start)
+  claim if fails { fails :no_such_start(_) }
+  claim if succeeds {
+    if rhythm is some(given) and not is_flat(given.weights) {
+      result is :repeating(_, _) and every row: Size, column: Size {
+        result.at(row, column) == weight_of(given, start, row, column)
+      }
+    } else {
+      result is :even
+    }
+  }
+
   given = rhythm else return :even
   if not (0 <= start < given.weights.width) { fail :no_such_start(start) }
   first = given.weights.rows[0][0]
@@ -132,4 +153,38 @@ spec fn are_weights(rows: [List<Int>]) -> Bool {
     and any values in rows {
       any weight in values { weight > 0 }
     }
+}
+
+spec fn can_learn(sample: Grid, rows: Int, columns: Int, start: Int, limits: Limits) -> Bool {
+  1 <= rows <= sample.height()
+    and 0 <= start < columns <= sample.width
+    and limits.suits(sample.height(), sample.width)
+    and any row in 0..sample.height() {
+      any column in 0..sample.width {
+        limits.at(row, column) > 0 and value_at(sample.rows, row, column) > 0
+      }
+    }
+}
+
+// Whether the places make a table of this size, and none has more than this many cells.
+spec fn is_tally(places: [List<Tally>], rows: Int, columns: Int, cells: Int) -> Bool {
+  places.size == rows and every row in 0..rows {
+    places[row].size == columns
+      and every column in 0..columns { places[row][column].cells <= cells }
+  }
+}
+
+spec fn holds_something(places: [List<Tally>]) -> Bool {
+  any row in 0..places.size {
+    any column in 0..places[row].size { places[row][column].sum > 0 }
+  }
+}
+
+// Whether an open cell that comes before this row and column, in reading order, holds something.
+spec fn has_amount_before(sample: Grid, limits: Grid, row: Int, column: Int) -> Bool {
+  any r: Int, c: Int {
+    (r < row or (r == row and c < column))
+      and value_at(limits.rows, r, c) > 0
+      and value_at(sample.rows, r, c) > 0
+  }
 }

@@ -1,6 +1,8 @@
 // The terms on which some cells share an amount: what each may hold, and what it weighs.
 
-import ./block { Block, above_zero_in, most_cells, sum_in, value_at }
+import ./block {
+  Block, above_zero_in, bounded_cells_add_up, most_cells, same_cells_above_zero, sum_in, value_at,
+}
 import ./grid { Grid }
 import ./rhythm { Weights, most_weight }
 
@@ -48,13 +50,18 @@ internal fn Terms.new(take limits: Grid, weights: Weights) -> Terms {
 // The weight of a block that has this many open cells.
 internal fn Terms.weight(self, block: Block, open_cells: Size) -> Weight {
   proved require block.is_within(@limits.height(), @limits.width)
-  proved require open_cells == above_zero_in(@limits.rows, block)
+  proved require open_cells == above_zero_in(@limits.rows, block) and open_cells <= most_cells
   claim result == @weight_in(block) and open_cells <= result <= open_cells * most_weight
 
-  if @weights is some(grid) { Int(block.sum(grid.rows)) } else { open_cells }
+  grid = @weights else return open_cells
+  proof same_cells_above_zero(grid.rows, @limits.rows, block)
+  proof bounded_cells_add_up(grid.rows, block)
+  Int(block.sum(grid.rows))
 }
 
 // The definitions below are for claims, and are never compiled.
+
+internal spec fn Terms.is_even(self) -> Bool { @weights is none }
 
 internal spec fn Terms.weight_in(self, block: Block) -> Int {
   if @weights is some(grid) { sum_in(grid.rows, block) } else { above_zero_in(@limits.rows, block) }

@@ -1,9 +1,12 @@
 // Cells of weight 0 get only what a total's other cells can't hold.
 
-import ./block { Block, sum_in, value_at }
+import ./block { Block, cells_add_up, is_table, sum_in, sum_is_local, value_at }
 import ./cascade { divide }
-import ./filling { fills_short_sides }
+import ./filling { filling_is_local, fills_short_sides }
 import ./grid { Grid }
+import ./open_sum {
+  empty_cells_hold_nothing, no_cell_is_past_the_sum, open_sum_is_local, open_value, tiers_add_up,
+}
 import ./pattern { Pattern }
 import ./rhythm { Weights }
 import ./terms { Terms }
@@ -11,8 +14,18 @@ import ./terms { Terms }
 // Each open cell is open in just one of these: the reserve if its weight is 0, and otherwise the
 // main tier. With even weights there's no reserve.
 internal type Tiers { main: Terms, reserve: Terms? }
+  claim if @reserve is some(reserve) {
+    reserve.limits.height() == @main.limits.height()
+      and reserve.limits.width == @main.limits.width
+      and every row: Int, column: Int {
+        value_at(@main.limits.rows, row, column) == 0
+          or value_at(reserve.limits.rows, row, column) == 0
+      }
+  }
 
 internal fn Tiers.new(take limits: Grid, weights: Weights) -> Tiers {
+  claim result.is_of(old limits, weights)
+
   if weights is :even { return Tiers { main: Terms.even(limits), reserve: none } }
   main = Terms.new(limits, weights)
   unused = List.filled_by(limits.height(), row => {
@@ -34,8 +47,27 @@ internal fn Tiers.divide(
   pattern: Pattern,
   seed: u64,
 ) {
+  require block.is_within(@height(), @width())
+  proved require is_table(cells, @height(), @width()) and 0 <= amount <= @room_in(block)
+  proved require every row: Int, column: Int {
+    if block.has(row, column) { value_at(cells, row, column) == 0 }
+  }
+
+  claim is_table(cells, @height(), @width())
+  claim sum_in(cells, block) == amount
+  claim @fills_short_sides(cells, block) and @fills_main_first(cells, block)
+  claim every row: Int, column: Int {
+    if block.has(row, column) {
+      0 <= value_at(cells, row, column) <= @limit_at(row, column)
+    } else {
+      value_at(cells, row, column) == value_at(old cells, row, column)
+    }
+  }
+
   reserve = @reserve else {
     divide(edit cells, block, amount, @main, pattern, seed)
+    proof tiers_add_up(cells, @main.limits.rows, [], block)
+    proof empty_cells_hold_nothing(cells, [], block)
     return
   }
 
@@ -43,10 +75,34 @@ internal fn Tiers.divide(
   // draws.
   held = Int(min(i128(amount), block.sum(@main.limits.rows)))
   divide(edit cells, block, held, @main, pattern, seed)
+  spec halfway = cells
   divide(edit cells, block, amount - held, reserve, pattern, seed)
+  proof filling_is_local(halfway, cells, @main, block)
+  proof open_sum_is_local(halfway, cells, @main.limits.rows, block)
+  proof tiers_add_up(cells, @main.limits.rows, reserve.limits.rows, block)
+  prove every row in block.top..block.bottom {
+    every column in block.left..block.right {
+      if held == amount {
+        open_value(cells, reserve.limits.rows, row, column) == 0
+      } else {
+        open_value(cells, @main.limits.rows, row, column)
+          == value_at(@main.limits.rows, row, column)
+      }
+    }
+  } by {
+    no_cell_is_past_the_sum(cells, @main.limits.rows, block, row, column)
+    no_cell_is_past_the_sum(cells, reserve.limits.rows, block, row, column)
+  }
 }
 
 // The definitions below are for claims, and are never compiled.
+
+// Whether the tiers share out these limits, and the main one has the cells with a weight above 0.
+internal spec fn Tiers.is_of(self, limits: Grid, weights: Weights) -> Bool {
+  @main.is_of(limits, weights)
+    and (if @reserve is some(reserve) { reserve.is_even() })
+    and every row: Int, column: Int { @limit_at(row, column) == value_at(limits.rows, row, column) }
+}
 
 internal spec fn Tiers.limit_at(self, row: Int, column: Int) -> Int {
   value_at(@main.limits.rows, row, column)
@@ -62,4 +118,47 @@ internal spec fn Tiers.room_in(self, block: Block) -> Int {
 internal spec fn Tiers.fills_short_sides(self, cells: [List<Int>], block: Block) -> Bool {
   fills_short_sides(cells, @main, block)
     and if @reserve is some(reserve) { fills_short_sides(cells, reserve, block) }
+}
+
+// Whether the block's reserve is empty, or else its main tier is full.
+internal spec fn Tiers.fills_main_first(self, cells: [List<Int>], block: Block) -> Bool {
+  (every row: Int, column: Int {
+    if block.has(row, column) and value_at(@main.limits.rows, row, column) == 0 {
+      value_at(cells, row, column) == 0
+    }
+  })
+    or every row: Int, column: Int {
+      if block.has(row, column) {
+        value_at(cells, row, column) >= value_at(@main.limits.rows, row, column)
+      }
+    }
+}
+
+internal proof fn tiers_have_all_the_room(
+  tiers: Tiers,
+  limits: Grid,
+  weights: Weights,
+  block: Block,
+) {
+  require tiers.is_of(limits, weights)
+  claim tiers.room_in(block) == sum_in(limits.rows, block)
+
+  if tiers.reserve is some(reserve) {
+    cells_add_up(limits.rows, tiers.main.limits.rows, reserve.limits.rows, block)
+  } else {
+    sum_is_local(limits.rows, tiers.main.limits.rows, block)
+  }
+}
+
+// Both rules depend only on the block's own cells.
+internal proof fn tiers_are_local(tiers: Tiers, a: [List<Int>], b: [List<Int>], block: Block) {
+  require every row: Int, column: Int {
+    if block.has(row, column) { value_at(a, row, column) == value_at(b, row, column) }
+  }
+
+  claim tiers.fills_short_sides(a, block) == tiers.fills_short_sides(b, block)
+  claim tiers.fills_main_first(a, block) == tiers.fills_main_first(b, block)
+
+  filling_is_local(a, b, tiers.main, block)
+  if tiers.reserve is some(reserve) { filling_is_local(a, b, reserve, block) }
 }
