@@ -107,16 +107,6 @@ internal proof fn no_cell_is_past_the_sum(
   claim value_at(limits, row, column) - open_value(cells, limits, row, column)
     <= sum_in(limits, block) - open_sum_in(cells, limits, block)
 
-  prove every r in block.top..block.bottom {
-    every right in block.left..=block.right {
-      held = open_sum_of_row(cells, limits, r, block.left, right)
-      is_counted = r == row and column < right
-      value = if is_counted { open_value(cells, limits, row, column) } else { 0 }
-      limit = if is_counted { value_at(limits, row, column) } else { 0 }
-      value <= held and limit - value <= sum_of_row(limits, r, block.left, right) - held
-    }
-  }
-
   prove every bottom in block.top..=block.bottom {
     held = open_sum_between(cells, limits, block.top, bottom, block.left, block.right)
     value = if row < bottom { open_value(cells, limits, row, column) } else { 0 }

@@ -54,7 +54,6 @@ internal fn Terms.weight(self, block: Block, open_cells: Size) -> Weight {
   claim result == @weight_in(block) and open_cells <= result <= open_cells * most_weight
 
   grid = @weights else return open_cells
-  proof same_cells_above_zero(grid.rows, @limits.rows, block)
   proof bounded_cells_add_up(grid.rows, block)
   Int(block.sum(grid.rows))
 }
