@@ -46,6 +46,8 @@
 - A split is drawn from the sample's 30 splits at that scale whose amounts are nearest in rank, or from
   all those of the same amount if they're more. A scale that the sample lacks uses the nearest one that
   it has, or the finer of two that are as near.
+- A split isn't drawn from those where a side's fair share is under 1 by the weights, and neither's is
+  by the counts of open cells, unless the scale has no others. `unevenness()` still counts them.
 - Learning ignores splits of an amount of 1, and splits with a closed side. A sample that has no others
   is refused.
 - Learning refuses an empty list of lengths, and any length under 1, even one that it wouldn't use.
@@ -58,4 +60,5 @@
 - With `:each` or `:lengths`, each row of a grid is a series of its own.
 - A rhythm's weights don't move a cut, except that cells of weight 0 count as closed.
 - A start that's given with no rhythm is ignored.
-- In learning a rhythm, a weight that's halfway between two whole numbers is rounded up.
+- In learning a rhythm, a weight that's halfway between two whole numbers is rounded up. That's done in
+  floating point, so it may go either way for a place with no open cell, or sums in the billions.

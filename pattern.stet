@@ -61,8 +61,11 @@ pub fn Pattern.learn(
   claim terminates
 
   if not parts.all_have_cells() { fail :no_parts }
-  terms = Terms.new(limits.for_cells(sample.height(), sample.width), Weights.new(rhythm, start))
-  scales = survey(sample, terms, parts)
+  scales = survey(
+    sample,
+    Terms.new(limits.for_cells(sample.height(), sample.width), Weights.new(rhythm, start)),
+    parts,
+  )
   if scales.is_empty() { fail :nothing_to_learn }
   Pattern {
     source: :learned(Frozen.of(Scales(scales))),

@@ -61,7 +61,7 @@ test "a sample's totals need parts" {
 
 // The rest of this file compares learning with a slow, plain version of the rules in NOTES.md.
 
-data PlainSplit { open_cells: Int, amount: Int, lopsidedness: F64? }
+data PlainSplit { open_cells: Int, amount: Int, lopsidedness: F64?, is_forced: Bool }
 
 data Cell { value: Int, weight: Int }
 
@@ -111,6 +111,8 @@ fn plain_splits(cells: Cells) -> List<PlainSplit> {
     open_cells: both.size,
     amount: both.sum(),
     lopsidedness: if loser.sum() > 0 { given_up } else { none },
+    is_forced: [first, second].any(side => both.sum() * open_weight(side) < open_weight(cells))
+      and [a, b].all(side => both.sum() * side.size >= both.size),
   })
 
   splits
@@ -230,9 +232,10 @@ test "learning agrees with a plain version, and so do the odds of a split" (
   for open_cells in [2, 3, 4, 5, 8, 9, 16, 17, 33, 65, 1000] {
     wanted = doublings_to_reach(open_cells)
     nearest = scales.sorted_by(scale => (doublings_to_reach(scale[0].open_cells) - wanted).abs())[0]
+    usable = nearest.filter(split => not split.is_forced or nearest.all(other => other.is_forced))
     seen = nearest[rng.below(nearest.size)].amount
     for amount in [1, seen, seen + 1, Int.max_value()] {
-      expect_odds(pattern.odds(open_cells, amount), plain_neighbors(nearest, amount))
+      expect_odds(pattern.odds(open_cells, amount), plain_neighbors(usable, amount))
     }
   }
 }

@@ -10,7 +10,8 @@ import ./layout { Parts }
 import ./rhythm { most_weight }
 import ./terms { Terms, Weight }
 
-// The splits that a sample has at one level, in order of their amounts.
+// The splits that a sample has at one level, in order of their amounts, but with any that a rhythm
+// forced at the end.
 internal type Scale {
   internal readonly level: Size,
   // The open cells in the largest block that was split.
@@ -20,8 +21,10 @@ internal type Scale {
   shared: List<F64>,
   // shared_before[i] is how many of the first i splits are in `shared`.
   shared_before: List<Int>,
+  // New splits are drawn from this many of the first, which leaves out the forced ones if it can.
+  usable: Size,
 }
-  claim @amounts.size >= 1 and @shared_before.size == @amounts.size + 1
+  claim 1 <= @usable <= @amounts.size and @shared_before.size == @amounts.size + 1
   claim every j in 0..@shared_before.size {
     every i in 0..=j { @shared_before[j] - @shared_before[i] <= j - i }
   }
@@ -45,7 +48,7 @@ internal fn fair_share(amount: F64, first: Weight, second: Weight) -> F64 {
 }
 
 // A split's lopsidedness is none if it left one side empty.
-data Split { open_cells: Int, amount: F64, lopsidedness: F64? }
+data Split { open_cells: Int, amount: F64, lopsidedness: F64?, is_forced: Bool }
 data Content { amount: Sum, open_cells: Size, weight: Weight }
 
 // Cuts the sample into totals by `parts`, and cuts short those at its edges. Returns a Scale for
@@ -169,6 +172,7 @@ fn observe(
       open_cells: whole.open_cells,
       amount: F64(whole.amount),
       lopsidedness: lopsidedness_of(first, second),
+      is_forced: whole.weight > whole.open_cells and is_forced(first, second),
     })
   }
 
@@ -183,12 +187,27 @@ fn lopsidedness_of(first: Content, second: Content) -> F64? {
   1.0 - min(first_kept, second_kept)
 }
 
+// Whether it's the weights that make a side's fair share less than 1. That side has to be empty
+// much of the time, as a dead hour is beside a busy one, which says nothing about two busy hours.
+fn is_forced(first: Content, second: Content) -> Bool {
+  amount = F64(first.amount + second.amount)
+  smaller_share(amount, first.weight, second.weight) < 1.0
+    and smaller_share(amount, first.open_cells, second.open_cells) >= 1.0
+}
+
+fn smaller_share(amount: F64, first: Weight, second: Weight) -> F64 {
+  fair_share(amount, min(first, second), max(first, second))
+}
+
 fn Scale.new(level: Size, take splits: List<Split>) -> Scale {
   proved require not splits.is_empty()
   claim result.level == level and result.amounts.size == old splits.size
   claim result.shared.size == (old splits).count(split => split.lopsidedness is not none)
+  claim result.usable >= (old splits).count(split => not split.is_forced)
 
+  unforced = splits.count(split => not split.is_forced)
   splits.sort_by(split => split.amount)
+  if unforced < splits.size { splits.sort_by(split => split.is_forced) }
   var shared = List<F64>(), shared_before: List<Int> = [0], cells = 0
   for at, split in splits {
     invariant shared.size == splits[..at].count(earlier => earlier.lopsidedness is not none)
@@ -198,7 +217,8 @@ fn Scale.new(level: Size, take splits: List<Split>) -> Scale {
     shared_before.push(shared.size)
   }
 
-  Scale { level, cells, amounts: splits.map(split => split.amount), shared, shared_before }
+  usable = if unforced > 0 { unforced } else { splits.size }
+  Scale { level, cells, amounts: splits.map(split => split.amount), shared, shared_before, usable }
 }
 
 // Some of a scale's splits: how many, and the lopsidedness of those that left neither side empty.
@@ -220,13 +240,12 @@ const neighbors = 30
 internal fn Scale.near(self, amount: F64) -> Seen {
   // There are always enough splits to go by, and they never make a negative chance of an empty
   // side.
-  claim min(30, @amounts.size) <= result.splits <= @amounts.size
-    and result.shared.size <= result.splits
+  claim min(30, @usable) <= result.splits <= @usable and result.shared.size <= result.splits
 
-  below = @amounts.partition_point(seen => seen < amount)
-  through = @amounts.partition_point(seen => seen <= amount)
-  splits = min(max(through - below, neighbors), @amounts.size)
-  start = ((below + through - splits) / 2).clamp(0, @amounts.size - splits)
+  below = @amounts[..@usable].partition_point(seen => seen < amount)
+  through = @amounts[..@usable].partition_point(seen => seen <= amount)
+  splits = min(max(through - below, neighbors), @usable)
+  start = ((below + through - splits) / 2).clamp(0, @usable - splits)
   Seen { splits, shared: @shared[@shared_before[start]..@shared_before[start + splits]] }
 }
 

@@ -193,6 +193,22 @@ test "with a weekly rhythm, monthly orders fall at the right hours, and are as b
   expect_alike(detail, sample, month_scales[2..])
 }
 
+test "nights that are nearly empty don't teach busy hours to be empty" {
+  var rng = random.new(1)
+  night_rate = each(0.02, 0.1, 0.3)
+  sample = Grid.series(List.filled_by(24_000, hour => {
+    arrivals(if 6 <= hour % 24 < 21 { weekday_rate(hour % 24) } else { night_rate }, edit rng)
+  }))
+
+  day = Rhythm.learn(sample, 1, 24)
+  pattern = Pattern.learn(sample, :each(24), rhythm: day)
+  detail = bursts.split(daily(sample.rows[0]), :each(24), edit rng, pattern, rhythm: day)
+  expect_alike(detail, sample)
+
+  busy_hours = orders_when(detail.cells, hour => 6 <= hour % 24 < 21)
+  expect busy_hours.count(orders => orders == 0) < busy_hours.size / 50
+}
+
 // The tests below find where the likeness stops, and hold the figures that README.md gives for
 // that. They split the sample's own totals, so any difference comes from the splitting.
 
