@@ -48,10 +48,12 @@ demo/main.stet is a longer example, which draws the hours and prints the whole c
 | Say how each total is divided | `:each(24)`, `:lengths([744, 672, 744])` for months, or `:tiles(rows, columns)` |
 | Limit the fine cells | `limits: :each(30)`, or `:per_cell(grid)`. A limit of 0 closes a cell |
 | Learn from a sample | `Pattern.learn(sample, parts)`. If it has closed cells, pass its limits too |
+| Give or learn a rhythm | `Rhythm.new(weights)` or `Rhythm.learn(sample, rows, columns, start, limits)`. Read it by `rhythm.weights` |
+| Use a rhythm | `rhythm: week, start: 72`, in `Pattern.learn`, `split` or `refine` |
 | See what was learned | `pattern.unevenness()` |
 | Do without a sample | Leave the pattern out, or write `Pattern.guess(empty_chance, lopsidedness)` |
 | Compare burstiness | `detail.comparison()` gives, at each scale, the fraction of empty windows, the variation and the peak, for the detail and for the sample |
-| Divide a part further | `detail.refine(block, parts, edit rng)`, which may take a finer pattern and limits |
+| Divide a part further | `detail.refine(block, parts, edit rng)`, which may take a finer pattern, limits and a rhythm |
 
 Bad input fails with a `Problem` that says what's wrong, such as a total that's more than its cells'
 limits can hold.
@@ -62,10 +64,55 @@ each of them in order, from the first cell of each row. If the sample is longer,
 first, so twelve months serve for several years that have no leap day. The last block is cut short where
 the sample ends, and any lengths left over go unused.
 
-The package learns how uneven values are, and not where they fall: there's no rush hour or season, and a
-burst doesn't carry on from one total into the next. Splitting takes about 16 bytes for each fine cell,
-and does some millions of cells a second, or about one million if the sample is huge. A detail or a
-pattern keeps a copy of any `:per_cell` limits for the comparison, at 8 bytes a cell.
+A pattern says how uneven values are, and not where they fall: without a rhythm there's no rush hour or
+season. A burst doesn't carry on from one total into the next. Splitting takes about 16 bytes for each
+fine cell, or 32 with a rhythm, and does some millions of cells a second, or about one million if the
+sample is huge. A detail or a pattern keeps a copy of any `:per_cell` limits for the comparison, at 8
+bytes a cell.
+
+## Rhythms
+
+A rhythm puts rushes at the right time of day and week. This takes monthly orders to hours:
+
+```stet
+import local/bursts { Grid, Pattern, Rhythm }
+import random
+
+// `sample` has hourly orders from a 1 January that was a Monday, for some years with no leap day.
+fn first_quarter(sample: Grid, edit rng: random.Rng) -> Grid {
+  year: List<Int> = [744, 672, 744, 720, 744, 720, 744, 744, 720, 744, 720, 744]
+  week = Rhythm.learn(sample, 1, 168)
+  pattern = Pattern.learn(sample, :lengths(year), rhythm: week)
+
+  // This year starts on a Friday, which is 96 hours into the week.
+  months = Grid.series([6800, 6300, 7100])
+  bursts.split(months, :lengths([744, 672, 744]), edit rng, pattern, rhythm: week, start: 96).cells
+}
+```
+
+**Learn the pattern with the rhythm that you'll split with.** Otherwise the lunch rush is counted again
+as a burst. A pattern doesn't bring its rhythm to a split, and refining doesn't inherit one, so each call
+gives its own.
+
+A rhythm is a grid of whole-number weights from 0 to 10,000, with at least one above 0. It repeats across
+and down the fine cells, and runs on from one total into the next. `start` is its column on which the
+first cell falls, 0 by default, and is refused if it isn't one of its columns. So the cell in row r and
+column c has the weight in row r and column start + c, each modulo the rhythm's size. In refining, those
+are the new cells, from the part's first. In learning, they're the sample's.
+
+`Rhythm.learn` gives each place the mean of the sample's open cells that fall on it, or the mean of the
+other places' means if there are none. It scales the largest to 10,000 and rounds to the nearest, but a
+mean above 0 gets at least 1. It refuses a size that's under 1 or more than the sample's, and a sample
+whose open cells hold nothing.
+
+- A total's open cells average in proportion to their weights, unless those are all 0 or one's limit is
+  below the total.
+- A closed cell stays closed, whatever its weight.
+- Cells of weight 0 count as closed, unless the total is more than its other cells can hold. Then those
+  are filled, and the open cells of weight 0 share the rest as with no rhythm. Learning a pattern leaves
+  them out of its splits.
+- A rhythm whose weights are all equal gives exactly what no rhythm gives.
+- The comparison ignores weights, so it counts a cell of weight 0 as open.
 
 ## Closed cells in the comparison
 
@@ -89,11 +136,17 @@ Closed cells are cut around, so that the two sides of a split have similar count
 steady orders, each open cell's variation is then within 20% of the sample's, wherever the closed ones
 lie. On a map it's within 40%, since a shape such as a cross can't be cut evenly.
 
-**That stops being so for data with a rhythm or long bursts, in windows that don't line up with the
-splits.** The package learns each halving by itself, and forgets the order within each half. A real
-week always has one weekend, but a week of the detail may have several quiet spells or none.
+Made-up orders that are learned and split from months with their weekly rhythm are as close, at each
+scale from 186 hours down. Their shares before 6:00, in the hour from noon and on weekends are right to
+half a point. One hour of the day, taken alone, varies up to 40% more than the sample's, and a quiet one
+has rare spikes: about 20 orders at night, where the sample never has 10. If the pattern is learned
+without the rhythm, the detail has about 1.4 times the variation by the hour, and 2.2 times at 186 hours.
 
-| Made-up data | Windows | The detail has |
+**The likeness stops for long bursts, or a rhythm that you don't give, in windows that don't line up
+with the splits.** The package learns each halving by itself, and forgets the order within each half. A
+real week always has one weekend, but a week of the detail may have several quiet spells or none.
+
+| Made-up data, split with no rhythm | Windows | The detail has |
 |-|-|-|
 | Orders with a daily and a weekly rhythm, from months of uneven length | 186 hours | about twice the sample's variation |
 | The same | 372, 744 and 12 hours | about 1.5, 1.2 and 1.2 times |
@@ -108,13 +161,15 @@ happens in windows that start elsewhere.
 
 ## Limits and averages
 
-If the open cells of a total all have the same limit, or have none, each gets the same amount on average.
-That holds for any shape, wherever the closed cells lie, however tight the limit, and when refining.
-Single totals are still bursty, though less so as they near what their cells can hold. Giving no limits
-gives exactly the detail that `:each(Int.max_value())` does.
+If the open cells of a total all have one weight, as they do with no rhythm, and all have the same limit
+or none, each gets the same amount on average. That holds for any shape, wherever the closed cells lie,
+however tight the limit, and when refining. Single totals are still bursty, though less so as they near
+what their cells can hold. Giving no limits gives exactly the detail that `:each(Int.max_value())` does.
 
-Where the limits differ, the rule is that **each split shares its amount by the two sides' counts of
-open cells, on average. A side that can't hold that share is filled, and the other gets the rest.**
+Otherwise, limits below the total may shift averages. The rule is that **each split shares its amount by
+the sums of the weights of the two sides' open cells, on average, or by their counts if there's no
+rhythm. A side that can't hold that share is filled, and the other gets the rest.** So with the weights
+1, 1, 4 and 4 and a limit of 30 on each cell, 100 averages 20, 20, 30 and 30.
 
 That doesn't promise equal averages, even where they'd be possible, or between two cells with the same
 limit. What a cell can't hold goes to those in its own half: 100 in four cells with limits of 1, 100,
@@ -128,8 +183,10 @@ For every call of `split` or `refine` that returns:
   every split add up to their parent.
 - No cell is negative or above its limit, and both sides of every split can hold their shares.
 - At every split, a side that can't hold its fair share is filled. A side's fair share is in proportion
-  to its count of open cells.
-- No split sets a side that has open cells against one with over four times as many.
+  to the sum of its open cells' weights, as "Rhythms" lays them out, or to their count with no rhythm.
+- A cell of weight 0 gets something only when all its total's cells with a weight above 0 are full.
+- No split sets a side that has open cells against one with over four times as many. Here and for fair
+  shares, a total's cells of weight 0 are split apart from its others, and count equally.
 - Refining takes the part's cells, unchanged, as its totals, so the finer cells add up to them. It
   can't change the detail that it starts from.
 
@@ -137,25 +194,29 @@ For every call of `split` or `refine` that returns:
 - Each total gets at least one cell, `:lengths` has one length for each column, and the detail has at
   most 2^48 rows and cells.
 - The limit isn't negative, or the grid of limits has the size of the detail.
+- If there's a rhythm, the start is one of its columns.
 - The part to refine has a cell, and is inside the detail.
 - No total is more than the sum of its cells' limits. If only this is false, the call fails with
   `:no_room` and the first such total in reading order.
 
 A refused call uses no random numbers. `Grid.new` and `Grid.series` accept every rectangle of up to 2^48
-values that has no negative one, and keep its values as they are.
+values that has no negative one, and keep its values as they are. `Rhythm.new` accepts just the grids
+that "Rhythms" describes, and keeps their weights. `Rhythm.learn` is refused just for the reasons there,
+or for limits that don't suit the sample, and gives a valid rhythm of the size that you asked for. Its
+weights are only tested.
 
 Where a limit rules out some splits, a side starts from its fair share, rounded at random, and then bets
-some of it against the other side. The code that chooses a share is proved to do just that, with one roll
-for the rounding and one for the bet. If rolls are independent and equally likely, the side then averages
-exactly its fair share, or the nearest share that fits, whatever the size of the bet. If the open cells
-share a limit, the fair shares always fit. This is proved of one split, and not of a whole call.
-Handing each side the share that was chosen is only tested, beyond the rules above.
+some of it against the other side. The code that chooses a share is proved to do just that, with one
+roll for the rounding and one for the bet. If rolls are independent and equally likely, the side then
+averages exactly its fair share, or the nearest share that fits, whatever the size of the bet. If the
+open cells share a limit and a weight, the fair shares always fit. This is proved of one split, and not
+of a whole call. Handing each side the share that was chosen is only tested, beyond the rules above.
 
 Learning counts each of the sample's splits once, at its own scale, and counts just those that leave a
 side empty as empty. So `splits` and `empty_fraction` in `unevenness()` are right. It leaves out closed
-cells, splits with a closed side and amounts under 2, and says that there's nothing to learn only if
-that leaves no split. These are the splits inside each of the sample's own totals, as its parts or
-lengths give them, so none that's counted sets cells of two totals against each other.
+cells, cells of weight 0, splits with a closed side and amounts under 2, and says that there's nothing
+to learn only if that leaves no split. These are the splits inside each of the sample's own totals, as
+its parts or lengths give them, so none that's counted sets cells of two totals against each other.
 
 The comparison is empty only if there are no totals. It starts at the size of a total, and leaves out no
 halving down to one cell. Each scale's figures are worked out from just the whole windows of that size
@@ -173,17 +234,19 @@ doesn't cover running out of memory, so put your own limit on a count of cells t
 ## What's only tested
 
 - The lopsidedness that's learned, the `cells` of a scale, and which of the sample's splits a new one is
-  drawn from, all against a plain version.
+  drawn from, all against a plain version, with and without a rhythm. So are a learned rhythm's weights.
 - The floating-point formulas that turn those sums and numbers into the comparison's figures, against a
   plain version, and that its windows start from the median if the totals differ in length.
 - How close the detail comes to the sample. Those tests do their own measuring, without `comparison`.
 - The averages of whole calls, as "Limits and averages" gives them. Equal averages are tested on
-  generated shapes, closed cells, limits and patterns.
+  generated shapes, closed cells, limits and patterns, and so are averages in proportion to weights.
+- That equal weights give the same pattern and detail as no rhythm, that cells of weight 0 share what's
+  left just as with no rhythm, and that a seed gives the detail that it did before there were rhythms.
 - That no limits give the same detail as the largest limit.
-- That splitting and refining never copy the sample, or what was learned from it.
+- That splitting and refining never copy the sample, what was learned from it, or the rhythm.
 - The size of a bet, which is what keeps limited detail bursty.
 - That a split is fair if either side can hold the whole amount. That case works in floating point.
 - That the same random numbers give the same detail, and that correcting one total leaves the others'
   cells alone. The compiler does check that learning, splitting and refining use no clock, no other
   source of chance, and nothing else from outside.
-- Which `Problem` is given for a bad grid, parts or limits.
+- Which `Problem` is given for a bad grid, parts, limits or rhythm.
