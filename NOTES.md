@@ -1,13 +1,21 @@
 # Notes
 
+## Open questions
+- **Should a cell count as full once it has no room for another whole pack?** The ticket on packs has no
+  case whose limit isn't a whole number of packs. Limits count items, so rules 9 and 16 still fill to the
+  last item, even where whole packs would fit elsewhere: 60 in packs of 6, with limits of 7 and 100, gives
+  7, 53 and not 6, 54. A caller who wants only whole packs can round the limits down.
+- **Should a total that can't go out in whole packs be refused?** The ticket doesn't say. Rules 1 and 3
+  say that it's kept exactly if it fits, so it gets a part pack.
+
 ## Rules that must always hold
 1. My detail adds up to exactly the totals that I gave, and so do the two sides of every split.
 2. No cell is negative, and none is above its limit.
 3. A split is chosen only if both sides can hold their shares, and totals that fit are never refused.
 4. Refining one part further never changes a coarser value.
 5. The detail is about as bursty as my sample, and favors no position within a total whose open cells
-   all have one weight. There are two exceptions: averages where limits differ, and burstiness in
-   windows that don't line up with the splits.
+   all have one weight. There are three exceptions: averages where limits differ, burstiness in
+   windows that don't line up with the splits, and burstiness with packs that my sample didn't come in.
 6. The same inputs and random numbers give me the same detail.
 7. Open cells of one total get the same amount on average, if they all have one weight, and share a
    limit or have none.
@@ -27,11 +35,18 @@
 16. A cell of weight 0 gets something only when all its total's cells with a weight above 0 are full.
 17. No rhythm, or one whose weights are all equal, gives exactly the pattern and the detail that I got
     before there were rhythms.
+18. With a pack size, my cells get packs rather than single items. A total that isn't a whole number of
+    packs has one part pack. Others are broken only at a limit that's below the total and isn't a whole
+    number of packs, to keep rule 3, 9 or 16.
+19. A pack size of 1, or none, gives exactly the detail that I got before there were packs.
+20. If my pattern was learned with no rhythm, a split is drawn from at least 30 of its scale's splits, or
+    from all if there are fewer.
 
 ## Other rules
 - A total that's more than its cells can hold refuses the whole call, which names the first such total.
 - The caller's `random.Rng` is the package's only source of chance.
-- With no sample, the lopsidedness is 0.25, and a side is left empty with a chance of 1 / amount.
+- With no sample, the lopsidedness is 0.25, and a side is left empty with a chance of 1 / amount, where
+  the amount is counted in packs.
 - A block is halved across its longer side, or into left and right if it's square. Of an odd length,
   the second half is the larger.
 - If both halves have open cells, and one has over twice as many, the block is cut between the rows or
@@ -41,8 +56,8 @@
   that, the nearest one that fits is used.
 - If limits let a side be empty but not take everything, a split that would leave a side empty either
   empties that one or fills it.
-- A side whose fair share is less than 1 is left empty as often as its average needs, even if the sample
-  has no empty sides.
+- A side whose fair share is less than 1 pack is left empty as often as its average needs, even if the
+  sample has no empty sides.
 - A split is drawn from the sample's 30 splits at that scale whose amounts are nearest in rank, or from
   all those of the same amount if they're more. A scale that the sample lacks uses the nearest one that
   it has, or the finer of two that are as near.
@@ -62,3 +77,9 @@
 - A start that's given with no rhythm is ignored.
 - In learning a rhythm, a weight that's halfway between two whole numbers is rounded up. That's done in
   floating point, so it may go either way for a place with no open cell, or sums in the billions.
+- A part pack is handed out as one more pack, so it falls where the bursts do. The sample's splits are
+  looked up by the items that a split's packs would hold if all were whole.
+- A side that can hold its fair share, but not in whole packs, gets the whole packs that it can hold.
+- If two sides have no room for their amount in packs, each gets all the whole packs that it can hold. The
+  rest goes out in smaller lots, each the mean room left in an open cell of the tighter side, or singly
+  if those wouldn't fit.
