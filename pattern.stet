@@ -58,6 +58,15 @@ pub fn Pattern.learn(
     fails
   }
 
+  // With no rhythm, a split is drawn from at least 30 of its scale's splits, or else from all.
+  claim if succeeds and rhythm is none {
+    result.source is :learned(found) and every scale in found.value {
+      every amount: F64 {
+        min(30, scale.all().splits) <= scale.near(amount).splits <= scale.all().splits
+      }
+    }
+  }
+
   claim terminates
 
   if not parts.all_have_cells() { fail :no_parts }

@@ -57,6 +57,9 @@ internal fn survey(sample: Grid, terms: Terms, parts: Parts) -> List<Scale> {
   proved require parts.all_have_cells()
   proved require terms.limits.height() == sample.height() and terms.limits.width == sample.width
   claim are_scales_of(result, sample, terms.limits, parts)
+  claim if terms.is_even() {
+    every scale in result { scale.uses_every_split() }
+  }
 
   levels = observe_totals(sample, terms, parts)
   spec all = levels
@@ -84,6 +87,8 @@ fn observe_totals(sample: Grid, terms: Terms, parts: Parts) -> List<List<Split>>
   claim every kind: Kind {
     count_of(result, kind) == splits_from_row(sample, terms.limits, kind, parts, 0)
   }
+
+  claim if terms.is_even() { none_is_forced(result) }
 
   var levels = List<List<Split>>()
   for top in 0..sample.height() by parts.height() {
@@ -136,6 +141,9 @@ fn observe(
     count_of(levels, kind)
       == count_of(old levels, kind) + area_of(block).splits(sample, terms.limits, kind)
   }
+
+  claim if terms.is_even() { result.weight == result.open_cells }
+  claim if terms.is_even() and none_is_forced(old levels) { none_is_forced(levels) }
 
   proof cuts_agree(block, terms.limits)
   pieces = cut(block, terms.limits.rows) else {
@@ -241,6 +249,7 @@ internal fn Scale.near(self, amount: F64) -> Seen {
   // There are always enough splits to go by, and they never make a negative chance of an empty
   // side.
   claim min(30, @usable) <= result.splits <= @usable and result.shared.size <= result.splits
+  claim if @uses_every_split() { min(30, @amounts.size) <= result.splits <= @amounts.size }
 
   below = @amounts[..@usable].partition_point(seen => seen < amount)
   through = @amounts[..@usable].partition_point(seen => seen <= amount)
@@ -270,6 +279,14 @@ spec fn Scale.is_of(self, sample: Grid, limits: Grid, parts: Parts) -> Bool {
   @amounts.size > 0
     and @amounts.size == splits_from_row(sample, limits, all, parts, 0)
     and @shared.size == splits_from_row(sample, limits, shared, parts, 0)
+}
+
+internal spec fn Scale.uses_every_split(self) -> Bool { @usable == @amounts.size }
+
+spec fn none_is_forced(levels: [List<Split>]) -> Bool {
+  every splits in levels {
+    every split in splits { not split.is_forced }
+  }
 }
 
 spec fn count_of(levels: [List<Split>], kind: Kind) -> Int {
