@@ -8,6 +8,7 @@ import random
 import ./grid { Grid }
 import ./layout { Parts }
 import ./limits { Limits }
+import ./pack { Pack }
 import ./problem { Problem }
 import ./rhythm { Rhythm, Weights }
 import ./sample { Sample }
@@ -83,8 +84,8 @@ pub fn Pattern.learn(
 }
 
 // A pattern for when there's no sample. It's the same at every scale: a split leaves one side empty
-// with `empty_chance`, and the other splits have this lopsidedness on average. A few units often
-// land on one side by luck, so the chance is never taken to be less than 1 / amount.
+// with `empty_chance`, and the other splits have this lopsidedness on average. A few items or packs
+// often land on one side by luck, so the chance is never taken to be less than 1 / their number.
 pub fn Pattern.guess(empty_chance: F64, lopsidedness: F64) -> Pattern fails Problem {
   if not (0.0 <= empty_chance <= 1.0 and 0.0 <= lopsidedness <= 1.0) { fail :not_a_fraction }
   Pattern { source: :guessed(Guess { empty_chance, lopsidedness }) }
@@ -147,8 +148,9 @@ internal type Odds { internal readonly empty_chance: F64, lopsidedness: Lopsided
 
 type Lopsidedness = averaging(F64) | one_of([F64])
 
-// A scale that the sample lacks is taken to be like the nearest one that it has.
-internal fn Pattern.odds(self, open_cells: Int, amount: Int) -> Odds {
+// A scale that the sample lacks is taken to be like the nearest one that it has. The amount counts
+// packs, and a sample counts items.
+internal fn Pattern.odds(self, open_cells: Int, amount: Int, pack: Pack = 1) -> Odds {
   require open_cells >= 1
   claim never allocates
 
@@ -160,7 +162,7 @@ internal fn Pattern.odds(self, open_cells: Int, amount: Int) -> Odds {
     :learned(scales) => {
       level = if @is_below_one_cell { 0 } else { level_of(open_cells) }
       nearest = scales.value.min_by(scale => (scale.level - level).abs()) else never
-      seen = nearest.near(F64(amount))
+      seen = nearest.near(F64(amount) * F64(pack))
       Odds { empty_chance: seen.empty_fraction(), lopsidedness: :one_of(seen.shared) }
     }
   }

@@ -5,6 +5,7 @@ part proofs/share
 import random
 import ./bet { Bet, bet_favors_neither_side, draw_bet, next_roll }
 import ./block { Sum }
+import ./pack { Pack }
 import ./pattern { Odds, Pattern }
 import ./survey { fair_share }
 import ./terms { Weight }
@@ -14,13 +15,15 @@ import ./terms { Weight }
 internal data Side { open_cells: Size, weight: Weight, room: Sum }
   where (open_cells > 0) == (weight > 0) and (open_cells > 0 or room == 0)
 
-// Returns the first side's share. The second side gets the rest.
+// Returns the first side's share. The second side gets the rest. The amount, the rooms and the
+// share all count packs.
 internal fn choose_share(
   amount: Int,
   first: Side,
   second: Side,
   pattern: Pattern,
   edit rng: random.Rng,
+  pack: Pack = 1,
 ) -> Int {
   proved require first.room >= 0 and second.room >= 0 and 0 <= amount <= first.room + second.room
 
@@ -49,7 +52,7 @@ internal fn choose_share(
   most = Int(min(i128(amount), first.room))
   if least == most { return least }
 
-  odds = pattern.odds(first.open_cells + second.open_cells, amount)
+  odds = pattern.odds(first.open_cells + second.open_cells, amount, pack)
   if least == 0 and most == amount {
     fair = fair_share(F64(amount), first.weight, second.weight)
     return draw_share(amount, fair, odds, edit rng)
@@ -80,7 +83,7 @@ spec fn start_of_bet(amount: Int, first: Side, second: Side, roll: Int) -> Int {
 }
 
 // The first side's fair share, rounded up or down by a roll that's below the weight of both sides.
-fn whole_fair_share(amount: Int, first: Side, second: Side, roll: Int) -> Int {
+internal fn whole_fair_share(amount: Int, first: Side, second: Side, roll: Int) -> Int {
   require amount >= 0 and 0 <= roll < first.weight + second.weight
 
   Int((i128(amount) * first.weight + roll) / (first.weight + second.weight))
