@@ -11,6 +11,7 @@ import ./detail
 import ./grid
 import ./layout
 import ./limits as cell_limits
+import ./pack { pack_of }
 import ./pattern as patterns
 import ./problem
 import ./request { can_split, has_start, is_first_misfit, is_well_formed }
@@ -31,6 +32,9 @@ pub type Unevenness = patterns.Unevenness
 
 // Divides each total among its fine cells. It takes one number from `rng` for each total, or none
 // if it fails. With a rhythm, the first cell falls on its column `start`.
+//
+// Each total is handed out in packs of `pack` items, with a part pack for any that are left over.
+// Totals, limits and cells all count items, and a cell that has to be filled may break a pack.
 pub fn split(
   totals: Grid,
   parts: Parts,
@@ -39,6 +43,7 @@ pub fn split(
   limits: Limits = :unlimited,
   rhythm: read Rhythm? = none,
   start: Int = 0,
+  pack: Int = 1,
 ) -> Detail fails Problem uses nothing {
   claim if succeeds { result.is_split_of(totals, parts, limits) }
   claim if succeeds { result.fills_short_sides(limits, Weights.new(rhythm, start)) }
@@ -47,8 +52,12 @@ pub fn split(
   }
 
   claim if succeeds { identical(result.pattern, pattern) }
-  claim succeeds == (has_start(rhythm, start) and can_split(totals, parts, limits))
-  claim if fails and has_start(rhythm, start) and is_well_formed(totals, parts, limits) {
+  claim succeeds == (pack >= 1 and has_start(rhythm, start) and can_split(totals, parts, limits))
+  claim if pack < 1 { fails :pack_too_small(_) }
+  claim if fails
+      and pack >= 1
+      and has_start(rhythm, start)
+      and is_well_formed(totals, parts, limits) {
     fails :no_room(_)
   }
 
@@ -56,5 +65,5 @@ pub fn split(
   claim if fails { identical(rng, old rng) }
   claim terminates
 
-  Detail.new(totals, parts, edit rng, pattern, limits, Weights.new(rhythm, start))
+  Detail.new(totals, parts, edit rng, pattern, limits, pack_of(pack), Weights.new(rhythm, start))
 }

@@ -7,6 +7,7 @@ import ./filling { filling_is_local, fills_short_sides }
 import ./open_sum {
   empty_cells_hold_nothing, open_sum_in, open_sum_is_local, open_sums_add_up, open_value,
 }
+import ./pack { Pack, Shelf, choose_packed_share, packs_that_fit }
 import ./pattern { Pattern }
 import ./share { Side, choose_share }
 import ./terms { Terms }
@@ -18,6 +19,7 @@ internal fn divide(
   amount: Int,
   terms: Terms,
   pattern: Pattern,
+  pack: Pack,
   seed: u64,
   cuts: Int = most_cuts,
 ) {
@@ -57,11 +59,18 @@ internal fn divide(
   second_seed = rng.next()
 
   proof sides_add_up(terms.limits.rows, block, first.block, second.block)
-  share = choose_share(amount, side(first, terms), side(second, terms), pattern, edit rng)
 
-  divide(edit cells, first.block, share, terms, pattern, first_seed, cuts - 1)
+  // Counting the packs that fit takes a division for each cell, which single items can do without.
+  share = if pack == 1 {
+    choose_share(amount, side(first, terms), side(second, terms), pattern, edit rng)
+  } else {
+    (ours, theirs) = (shelf(first, terms, pack), shelf(second, terms, pack))
+    choose_packed_share(amount, ours, theirs, pattern, edit rng, pack)
+  }
+
+  divide(edit cells, first.block, share, terms, pattern, pack, first_seed, cuts - 1)
   spec halfway = cells
-  divide(edit cells, second.block, amount - share, terms, pattern, second_seed, cuts - 1)
+  divide(edit cells, second.block, amount - share, terms, pattern, pack, second_seed, cuts - 1)
   proof filling_is_local(halfway, cells, terms, first.block)
   proof open_sum_is_local(halfway, cells, terms.limits.rows, first.block)
   proof open_sums_add_up(cells, terms.limits.rows, block, first.block, second.block)
@@ -78,4 +87,11 @@ fn side(piece: Piece, terms: Terms) -> Side {
     weight: terms.weight(piece.block, piece.open_cells),
     room: piece.block.sum(terms.limits.rows),
   }
+}
+
+fn shelf(piece: Piece, terms: Terms, pack: Pack) -> Shelf {
+  proved require piece.block.is_within(terms.limits.height(), terms.limits.width)
+  proved require piece.open_cells == piece.block.count_above_zero(terms.limits.rows)
+
+  Shelf { side: side(piece, terms), packs: packs_that_fit(piece.block, terms.limits.rows, pack) }
 }

@@ -8,6 +8,7 @@ import ./burstiness {
 import ./grid { Grid }
 import ./layout { Layout, Parts }
 import ./limits { Limits, is_empty_where_closed }
+import ./pack { Pack, pack_of }
 import ./pattern { Pattern }
 import ./problem { Position, Problem }
 import ./request {
@@ -41,6 +42,7 @@ internal fn Detail.new(
   edit rng: random.Rng,
   pattern: Pattern,
   limits: Limits,
+  pack: Pack,
   weights: Weights,
 ) -> Detail fails Problem {
   claim if succeeds { result.is_split_of(old totals, parts, limits) }
@@ -81,13 +83,13 @@ internal fn Detail.new(
     tiers_have_all_the_room(tiers, given, weights, layout.block(row, column))
   }
 
-  cells = divide_all(totals, layout, tiers, pattern, edit rng)
+  cells = divide_all(totals, layout, tiers, pattern, pack, edit rng)
   Detail { totals, cells, layout, parts, limits, pattern }
 }
 
 // Divides the cells in `part` further, as a new Detail whose totals are those cells. The limits and
 // the rhythm are for the new cells, the first of which falls on the rhythm's column `start`. With
-// no pattern, it carries on with the finest scale of this detail's.
+// no pattern, it carries on with the finest scale of this detail's. It doesn't inherit a pack size.
 pub fn Detail.refine(
   self,
   part: Block,
@@ -97,6 +99,7 @@ pub fn Detail.refine(
   limits: Limits = :unlimited,
   rhythm: read Rhythm? = none,
   start: Int = 0,
+  pack: Int = 1,
 ) -> Detail fails Problem uses nothing {
   claim if succeeds { result.totals.is_part_of(@cells, part) }
   claim if succeeds { result.is_split_of(result.totals, parts, limits) }
@@ -108,8 +111,11 @@ pub fn Detail.refine(
   claim if succeeds and pattern is some(given) { identical(result.pattern, given) }
   claim if 0 <= part.top < part.bottom <= @cells.rows.size
       and 0 <= part.left < part.right <= @cells.width {
-    succeeds == (has_start(rhythm, start) and can_split(@cells.part(part), parts, limits))
+    succeeds
+        == (pack >= 1 and has_start(rhythm, start) and can_split(@cells.part(part), parts, limits))
+      and (if pack < 1 { fails :pack_too_small(_) })
       and (if fails
+          and pack >= 1
           and has_start(rhythm, start)
           and is_well_formed(@cells.part(part), parts, limits) {
             fails :no_room(_)
@@ -129,6 +135,7 @@ pub fn Detail.refine(
     edit rng,
     pattern else @pattern.below_one_cell(),
     limits,
+    pack_of(pack),
     Weights.new(rhythm, start),
   )
 }
@@ -199,6 +206,7 @@ fn divide_all(
   layout: Layout,
   tiers: Tiers,
   pattern: Pattern,
+  pack: Pack,
   edit rng: random.Rng,
 ) -> Grid {
   proved require layout.rows.spans() == totals.height() and layout.columns.spans() == totals.width
@@ -238,6 +246,7 @@ fn divide_all(
         layout.block(row, column),
         totals.rows[row][column],
         pattern,
+        pack,
         rng.next(),
       )
       prove every r in 0..totals.height() {

@@ -1,16 +1,33 @@
 // Chooses how one amount is shared between two sides, by the pack.
 
 import random
-import ./block { Sum }
+import ./block { Block, Sum, sum_between, sum_in, sum_of_row }
 import ./pattern { Pattern }
+import ./problem { Problem }
 import ./share { Side, are_within, choose_share, is_short, whole_fair_share }
 
 // The number of items in a pack.
 internal type Pack = Int where it >= 1
 
+internal fn pack_of(size: Int) -> Pack fails Problem {
+  Pack.of(size) else fail :pack_too_small(size)
+}
+
 // A side, and how many whole packs its cells can hold. A pack can't lie across two cells, so that
 // may be fewer than its room suggests.
 internal data Shelf { side: Side, packs: Sum }
+
+internal fn packs_that_fit(block: Block, limits: [List<Int>], pack: Pack) -> Sum {
+  proved require block.is_inside(limits)
+  claim result * pack <= sum_in(limits, block)
+
+  var packs: i128 = 0
+  for row in block.top..block.bottom {
+    for column in block.left..block.right { packs += limits[row][column] / pack }
+  }
+
+  packs
+}
 
 // Returns the first side's share, in items. The second side gets the rest.
 internal fn choose_packed_share(

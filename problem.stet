@@ -20,6 +20,8 @@ pub type Problem =
   // The sample has this many rows and columns, which is the most that its rhythm can have.
   | wrong_rhythm_size(Int, Int)
   | empty_sample
+  // This pack size is under 1.
+  | pack_too_small(Int)
 
 pub data Position { row: Int, column: Int }
 
@@ -48,6 +50,7 @@ Problem is Shown {
       :no_such_start(start) => "a start of {start} isn't one of the rhythm's columns"
       :wrong_rhythm_size(height, width) => "the rhythm needs at least one row and column, and no more than the sample's {height} by {width}"
       :empty_sample => "the sample's open cells hold nothing"
+      :pack_too_small(size) => "a pack size of {size} is under 1"
     }
   }
 }

@@ -11,4 +11,5 @@ test "a message has its numbers in the right places" {
   expect message(:weight_too_large(at)) == "the weight at row 1, column 2 is more than 10,000"
   expect message(:no_such_start(7)) == "a start of 7 isn't one of the rhythm's columns"
   expect message(:wrong_rhythm_size(1, 6)).ends_with("no more than the sample's 1 by 6")
+  expect message(:pack_too_small(-6)) == "a pack size of -6 is under 1"
 }

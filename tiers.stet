@@ -7,6 +7,7 @@ import ./grid { Grid }
 import ./open_sum {
   empty_cells_hold_nothing, no_cell_is_past_the_sum, open_sum_is_local, open_value, tiers_add_up,
 }
+import ./pack { Pack }
 import ./pattern { Pattern }
 import ./rhythm { Weights }
 import ./terms { Terms }
@@ -45,6 +46,7 @@ internal fn Tiers.divide(
   block: Block,
   amount: Int,
   pattern: Pattern,
+  pack: Pack,
   seed: u64,
 ) {
   require block.is_within(@height(), @width())
@@ -65,7 +67,7 @@ internal fn Tiers.divide(
   }
 
   reserve = @reserve else {
-    divide(edit cells, block, amount, @main, pattern, seed)
+    divide(edit cells, block, amount, @main, pattern, pack, seed)
     proof tiers_add_up(cells, @main.limits.rows, [], block)
     proof empty_cells_hold_nothing(cells, [], block)
     return
@@ -74,9 +76,9 @@ internal fn Tiers.divide(
   // The tiers can share a seed. If the reserve gets anything, the main tier is full whatever it
   // draws.
   held = Int(min(i128(amount), block.sum(@main.limits.rows)))
-  divide(edit cells, block, held, @main, pattern, seed)
+  divide(edit cells, block, held, @main, pattern, pack, seed)
   spec halfway = cells
-  divide(edit cells, block, amount - held, reserve, pattern, seed)
+  divide(edit cells, block, amount - held, reserve, pattern, pack, seed)
   proof filling_is_local(halfway, cells, @main, block)
   proof open_sum_is_local(halfway, cells, @main.limits.rows, block)
   proof tiers_add_up(cells, @main.limits.rows, reserve.limits.rows, block)

@@ -79,6 +79,15 @@ test "hourly rain is as bursty as its sample" {
   expect_alike(bursts.split(daily(rainfall(3000, edit rng)), :each(24), edit rng, pattern), sample)
 }
 
+test "rain from a gauge that tips by fives is as bursty as its sample, in packs of 5" {
+  var rng = random.new(each(1, 2, 3))
+  sample = Grid.series(rainfall(20 * 365, edit rng).map(rain => 5 * rain))
+  totals = daily(rainfall(20 * 365, edit rng).map(rain => 5 * rain))
+  detail = bursts.split(totals, :each(24), edit rng, Pattern.learn(sample, :each(24)), pack: 5)
+  expect detail.cells.rows[0].all(rain => rain % 5 == 0)
+  expect_alike(detail, sample)
+}
+
 test "rain that often reaches its limit is as bursty as its sample" {
   var rng = random.new(1)
   limit = each(10, 20, 50)

@@ -3,15 +3,7 @@
 import bursts { Block, Burstiness, Grid, Limits, Parts, Pattern, Rhythm }
 import random
 import ./plain { plain_burstiness }
-
-fn rhythm_of(weights: List<Int>) -> Rhythm { Rhythm.new(Grid.series(weights)) }
-
-const level_sample: List<Int> = [10, 20, 40, 10, 20, 40, 10, 20, 40]
-
-// Every split of its sample is just as its rhythm says.
-fn level_pattern() -> Pattern {
-  Pattern.learn(Grid.series(level_sample), :lengths([4, 5]), rhythm: rhythm_of([1, 2, 4]))
-}
+import ./samples { level_pattern, level_sample, rhythm_of }
 
 fn is_level(pattern: Pattern) -> Bool {
   pattern.unevenness().all(scale => scale.empty_fraction == 0.0 and scale.lopsidedness == 0.0)

@@ -15,6 +15,15 @@ pub fn gauge() -> Pattern {
 // A sample whose splits are all even.
 pub fn steady() -> Pattern { Pattern.learn(Grid.series(List.filled(48, 7)), :each(24)) }
 
+pub fn rhythm_of(weights: List<Int>) -> Rhythm { Rhythm.new(Grid.series(weights)) }
+
+pub const level_sample: List<Int> = [10, 20, 40, 10, 20, 40, 10, 20, 40]
+
+// Every split of its sample is just as its rhythm says.
+pub fn level_pattern() -> Pattern {
+  Pattern.learn(Grid.series(level_sample), :lengths([4, 5]), rhythm: rhythm_of([1, 2, 4]))
+}
+
 // Some of its weights are 0, and the others are near each other or far apart.
 pub fn drawn_rhythm(edit rng: random.Rng) -> Rhythm {
   (height, width) = (rng.between(1, 3), rng.between(1, 7))

@@ -1,0 +1,105 @@
+// A pack size hands out each total by the pack, in splitting and in refining.
+
+import bursts { Block, Grid, Limits, Parts, Pattern }
+import random
+import ./samples { level_pattern, rhythm_of }
+
+test "with no sample, packs fall just as single items do" (seed: Int) {
+  parts: Parts = each(:each(24), :tiles(4, 6))
+  (in_items, in_packs): (Limits, Limits) = each((:unlimited, :unlimited), (:each(30), :each(5)))
+  var rng = random.new(seed), same_rng = random.new(seed)
+  packed = bursts.split(Grid.series([600, 0, 6, 42]), parts, edit rng, limits: in_items, pack: 6)
+  single = bursts.split(Grid.series([100, 0, 1, 7]), parts, edit same_rng, limits: in_packs)
+  expect packed.cells.rows == single.cells.rows.map(row => row.map(packs => 6 * packs))
+  expect rng.next() == same_rng.next()
+}
+
+test "a pack size under 1 is refused, and takes no random number" {
+  var rng = random.new(1)
+  (totals, first_cell) = (Grid.series([12]), Block { left: 0, right: 1 })
+  detail = bursts.split(totals, :each(2), edit rng)
+  var untouched = copy rng
+  pack = each(0, -6)
+  expect bursts.split(totals, :each(2), edit rng, pack: pack) fails :pack_too_small(pack)
+  expect detail.refine(first_cell, :each(2), edit rng, pack: pack) fails :pack_too_small(pack)
+  expect rng.next() == untouched.next()
+}
+
+test "a pack size of 1 gives the cells that were recorded before there were packs" {
+  var rng = random.new(1)
+  expect bursts.split(Grid.series([40, 0, 65]), :each(24), edit rng, pack: 1).cells.rows[0] == [
+    16, 0, 0, 0, 0, 0, 3, 1, 1, 1, 6, 3, 1, 0, 1, 0, 0, 4, 0, 0, 2, 0, 0, 1,
+    0, 0, 0, 0, 0, 0, 0, 0, 0, 0, 0, 0, 0, 0, 0, 0, 0, 0, 0, 0, 0, 0, 0, 0,
+    0, 1, 0, 3, 2, 0, 3, 3, 3, 1, 2, 2, 6, 5, 5, 2, 4, 1, 7, 3, 3, 2, 2, 5,
+  ]
+}
+
+test "two packs favor none of three cells" {
+  var rng = random.new(1)
+  totals = Grid.series(List.filled(100_000, 12))
+  cells = bursts.split(totals, :each(3), edit rng, pack: 6).cells.rows[0]
+  expect cells.all(cell => cell is 0 | 6 | 12)
+  for at in 0..3 {
+    expect (F64(cells.chunks(3).map(total => total[at]).sum()) / 100_000.0 - 4.0).abs() <= 0.1
+  }
+}
+
+test "packs follow a rhythm, and refining has a pack size of its own" (seed: Int) {
+  var rng = random.new(seed)
+  (totals, rhythm) = (Grid.series([84]), rhythm_of([1, 2, 4]))
+  detail = bursts.split(totals, :each(3), edit rng, level_pattern(), rhythm: rhythm, pack: 6)
+  expect detail.cells.rows == [[12, 24, 48]]
+
+  first_cell = Block { left: 0, right: 1 }
+  expect detail.refine(first_cell, :each(4), edit rng).cells.rows == [[3, 3, 3, 3]]
+  expect detail.refine(first_cell, :each(4), edit rng, pack: 12).cells.rows[0].sorted()
+    == [0, 0, 0, 12]
+}
+
+// Splits one total in packs of 6, with a cell for each weight.
+fn in_sixes(
+  total: Int,
+  weights: List<Int>,
+  limits: Limits,
+  pattern: Pattern,
+  seed: Int,
+) -> List<Int> {
+  var rng = random.new(seed)
+  (totals, rhythm) = (Grid.series([total]), rhythm_of(weights))
+  bursts.split(
+    totals,
+    :each(weights.size),
+    edit rng,
+    pattern,
+    limits,
+    rhythm,
+    pack: 6,
+  ).cells.rows[0]
+}
+
+test "a side that can't hold its fair share is filled, even if that breaks a pack" (seed: Int) {
+  expect in_sixes(60, [1, 1, 4, 4], :each(18), level_pattern(), seed) == [12, 12, 18, 18]
+  expect in_sixes(64, [1, 1, 4, 4], :each(20), level_pattern(), seed) == [12, 12, 20, 20]
+  expect in_sixes(60, [1, 1], :per_cell(Grid.series([7, 100])), Pattern.mild(), seed) == [7, 53]
+}
+
+test "cells of weight 0 get the packs that the others can't hold" (seed: Int) {
+  (weights, mild): (List<Int>, Pattern) = ([0, 1, 1, 0], Pattern.mild())
+  expect in_sixes(24, weights, :each(12), mild, seed) == [0, 12, 12, 0]
+  expect in_sixes(30, weights, :each(12), mild, seed) is [6, 12, 12, 0] | [0, 12, 12, 6]
+  expect in_sixes(54, weights, :each(12), mild, seed) fails :no_room(_)
+}
+
+test "cells of weight 0 get nothing until the others are full to the last item" (seed: Int) {
+  (weights, mild): (List<Int>, Pattern) = ([0, 1, 1, 0], Pattern.mild())
+  expect in_sixes(18, weights, :each(10), mild, seed) is [0, 8, 10, 0] | [0, 10, 8, 0]
+  expect in_sixes(24, weights, :each(10), mild, seed) is [4, 10, 10, 0] | [0, 10, 10, 4]
+}
+
+test "a total that fits is kept, though it isn't whole packs or doesn't fit in them" (seed: Int) {
+  (weights, mild): (List<Int>, Pattern) = ([1, 1, 1], Pattern.mild())
+  expect in_sixes(40, weights, :unlimited, mild, seed).map(cell => cell % 6).sorted() == [0, 0, 4]
+  expect in_sixes(24, weights, :each(10), mild, seed).sorted() == [6, 8, 10]
+  expect in_sixes(12, weights, :each(5), mild, seed).sorted() == [2, 5, 5]
+  expect in_sixes(31, weights, :each(10), mild, seed) fails :no_room(_)
+}
