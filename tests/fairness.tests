@@ -159,13 +159,22 @@ fn divide(
   edit rng: random.Rng,
   rhythm: Rhythm? = none,
   start: Int = 0,
+  pack: Int = 1,
 ) -> Detail {
   if not is_refining {
-    return bursts.split(totals, parts, edit rng, source.pattern(), limits, rhythm, start)
+    return bursts.split(totals, parts, edit rng, source.pattern(), limits, rhythm, start, pack)
   }
 
-  bursts.split(totals, :each(1), edit rng, source.pattern())
-    .refine(Block { left: 0, right: totals.width }, parts, edit rng, none, limits, rhythm, start)
+  bursts.split(totals, :each(1), edit rng, source.pattern()).refine(
+    Block { left: 0, right: totals.width },
+    parts,
+    edit rng,
+    none,
+    limits,
+    rhythm,
+    start,
+    pack,
+  )
 }
 
 const runs = 5000
@@ -273,6 +282,27 @@ test "open cells average in proportion to their weights, if no limit is below th
   is_refining: Bool,
   seed: Int,
 ) {
+  expect_averages_by_weight(height, closed, source, is_refining, seed)
+}
+
+test "in packs too, open cells average in proportion to their weights" (
+  height: Height,
+  closed: Tenths,
+  source: Source,
+  is_refining: Bool,
+  seed: Int,
+) {
+  expect_averages_by_weight(height, closed, source, is_refining, seed, has_packs: true)
+}
+
+fn expect_averages_by_weight(
+  height: Height,
+  closed: Tenths,
+  source: Source,
+  is_refining: Bool,
+  seed: Int,
+  has_packs: Bool = false,
+) {
   var rng = random.new(seed)
   rhythm = drawn_rhythm(edit rng)
   start = rng.below(rhythm.weights.width)
@@ -291,8 +321,9 @@ test "open cells average in proportion to their weights, if no limit is below th
   whole = weights.sum(row => row.sum())
   if whole == 0 { return }
   (totals, limits) = (Grid.series(List.filled(runs, total)), repeated(tile, runs))
-  detail =
-    divide(totals, :tiles(height, width), source, limits, is_refining, edit rng, rhythm, start)
+  pack = if has_packs { 2 + total / rng.between(1, 9) } else { 1 }
+  parts: Parts = :tiles(height, width)
+  detail = divide(totals, parts, source, limits, is_refining, edit rng, rhythm, start, pack)
   for row in 0..height {
     for column in 0..width {
       // It allows six standard errors of a cell that gets all or nothing. A tiny share may be
@@ -301,6 +332,34 @@ test "open cells average in proportion to their weights, if no limit is below th
       luck = if 0.0 < part < 1.0 { 4.0 } else { 1e-6 }
       allowed = (6.0 * (part * (1.0 - part) * F64(runs)).sqrt() + luck) / F64(runs)
       expect (mean(amounts_at(detail, row, column)) / F64(total) - part).abs() <= allowed
+    }
+  }
+}
+
+test "in packs too, open cells that share a limit get the same on average" (
+  height: Height,
+  width: Width,
+  closed: Tenths,
+  source: Source,
+  is_refining: Bool,
+  seed: Int,
+) {
+  var rng = random.new(seed)
+  (pack, limit) = (rng.between(2, 9), rng.between(1, 25))
+  var tile = List.filled_by(height, _ => {
+    List.filled_by(width, _ => if rng.below(12) < closed { 0 } else { limit })
+  })
+
+  tile[rng.below(height)][rng.below(width)] = limit
+  open_cells = tile.sum(row => row.count(most => most > 0))
+  total = rng.between(1, limit * open_cells)
+  (totals, limits) = (Grid.series(List.filled(runs, total)), repeated(tile, runs))
+  detail = divide(totals, :tiles(height, width), source, limits, is_refining, edit rng, pack: pack)
+  for row, mosts in tile {
+    for column, most in mosts {
+      if most > 0 {
+        expect_fair(amounts_at(detail, row, column), total, open_cells, limit)
+      }
     }
   }
 }

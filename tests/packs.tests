@@ -2,7 +2,7 @@
 
 import bursts { Block, Grid, Limits, Parts, Pattern }
 import random
-import ./samples { level_pattern, rhythm_of }
+import ./samples { drawn_rhythm, gauge, level_pattern, rhythm_of }
 
 test "with no sample, packs fall just as single items do" (seed: Int) {
   parts: Parts = each(:each(24), :tiles(4, 6))
@@ -102,4 +102,106 @@ test "a total that fits is kept, though it isn't whole packs or doesn't fit in t
   expect in_sixes(24, weights, :each(10), mild, seed).sorted() == [6, 8, 10]
   expect in_sixes(12, weights, :each(5), mild, seed).sorted() == [2, 5, 5]
   expect in_sixes(31, weights, :each(10), mild, seed) fails :no_room(_)
+}
+
+type Length = Int where 1 <= it <= 6
+type SmallPack = Int where 2 <= it <= 12
+
+fn times(pack: Int, rows: [List<Int>]) -> Grid {
+  Grid.new(rows.map(row => row.map(value => pack * value)))
+}
+
+test "with any rhythm and limits in whole packs, packs fall just as single items do" (
+  height: Length,
+  width: Length,
+  pack: SmallPack,
+  seed: Int,
+) {
+  var rng = random.new(seed)
+  rhythm = drawn_rhythm(edit rng)
+  mosts = List.filled_by(height, _ => List.filled_by(width, _ => rng.below(9)))
+  total = rng.between(0, mosts.sum(row => row.sum()))
+  details = [1, Int(pack)].map(size => {
+    var same_rng = random.new(seed)
+    (parts, limits): (Parts, Limits) = (:tiles(height, width), :per_cell(times(size, mosts)))
+    totals = times(size, [[total]])
+    bursts.split(totals, parts, edit same_rng, Pattern.mild(), limits, rhythm, pack: size).cells
+  })
+
+  expect details[1].rows == times(pack, details[0].rows).rows
+}
+
+// Tries each number of cells that may hold a part pack, until the total fits.
+fn fewest_broken_cells(total: Int, cells: Int, limit: Int, pack: Int) -> Int {
+  var broken = if total % pack == 0 { 0 } else { 1 }
+  while broken * limit + (cells - broken) * (limit - limit % pack) < total { broken += 1 }
+  broken
+}
+
+test "cells that share a limit get the most whole packs that can be, and the fewest part packs" (
+  height: Length,
+  width: Length,
+  pack: SmallPack,
+  seed: Int,
+) {
+  var rng = random.new(seed)
+  (count, limit) = (height * width, rng.between(1, 4 * pack))
+  (parts, pattern): (Parts, Pattern) = (:tiles(height, width), each(Pattern.mild(), gauge()))
+  for total in 0..=count * limit {
+    detail = bursts.split(Grid.series([total]), parts, edit rng, pattern, :each(limit), pack: pack)
+    cells = detail.cells.rows.flat_map(row => row)
+    expect cells.sum() == total and cells.all(cell => cell <= limit)
+    expect cells.sum(cell => cell / pack) == min(total / pack, count * (limit / pack))
+    expect cells.count(cell => cell % pack > 0) == fewest_broken_cells(total, count, limit, pack)
+  }
+}
+
+test "whatever the limits and the rhythm, a total that fits is kept within them" (
+  height: Length,
+  width: Length,
+  pack: SmallPack,
+  seed: Int,
+) {
+  var rng = random.new(seed)
+  (pattern, rhythm) = (gauge(), each(rhythm_of([1]), drawn_rhythm(edit rng)))
+  mosts = List.filled_by(height, _ => List.filled_by(width, _ => rng.below(3 * pack)))
+  (parts, limits): (Parts, Limits) = (:tiles(height, width), :per_cell(Grid.new(mosts)))
+  for total in 0..=mosts.sum(row => row.sum()) {
+    totals = Grid.series([total])
+    cells = bursts.split(totals, parts, edit rng, pattern, limits, rhythm, pack: pack).cells.rows
+    expect cells.sum(row => row.sum()) == total
+    for row, values in cells {
+      for column, value in values { expect value <= mosts[row][column] }
+    }
+  }
+}
+
+test "limits that differ, but hold the same number of packs, get the most whole packs that can be" (
+  width: Length,
+  pack: SmallPack,
+  seed: Int,
+) {
+  var rng = random.new(seed)
+  (count, packs_each) = (3 * width, rng.below(4))
+  mosts = List.filled_by(count, _ => packs_each * pack + rng.below(pack))
+  limits: Limits = :per_cell(Grid.series(mosts))
+  for total in 0..=mosts.sum() {
+    detail = bursts.split(Grid.series([total]), :each(count), edit rng, limits: limits, pack: pack)
+    expect detail.cells.rows[0].sum(cell => cell / pack) == min(total / pack, count * packs_each)
+  }
+}
+
+test "huge totals and packs have one part pack, with no limits and with the largest alike" (
+  seed: Int,
+) {
+  most = Int.max_value()
+  (total, pack) = (each(7, most - 1, most), each(6, 1 << 62, most - 1, most))
+  choices: List<Limits> = [:unlimited, :each(most)]
+  details = choices.map(limits => {
+    var rng = random.new(seed)
+    bursts.split(Grid.series([total]), :each(5), edit rng, limits: limits, pack: pack).cells.rows[0]
+  })
+
+  expect details[0] == details[1] and details[0].sum() == total
+  expect details[0].map(cell => cell % pack).sorted() == [0, 0, 0, 0, total % pack]
 }

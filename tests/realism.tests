@@ -88,6 +88,14 @@ test "rain from a gauge that tips by fives is as bursty as its sample, in packs 
   expect_alike(detail, sample)
 }
 
+test "a part pack falls with the rest of the rain, and leaves the dry hours dry" {
+  var rng = random.new(1)
+  sample = Grid.series(rainfall(3000, edit rng).map(rain => 5 * rain))
+  totals = Grid.series(daily(rainfall(3000, edit rng)).rows[0].map(rain => max(5 * rain - 2, 0)))
+  pattern = Pattern.learn(sample, :each(24))
+  expect_alike(bursts.split(totals, :each(24), edit rng, pattern, pack: 5), sample)
+}
+
 test "rain that often reaches its limit is as bursty as its sample" {
   var rng = random.new(1)
   limit = each(10, 20, 50)
