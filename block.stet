@@ -162,7 +162,7 @@ internal spec fn above_zero_of_rows(rows: [List<Int>], block: Block, end: Int) -
     + above_zero_of_row(rows, end - 1, block.left, block.right)
 }
 
-spec fn above_zero_of_row(rows: [List<Int>], row: Int, left: Int, right: Int) -> Int {
+internal spec fn above_zero_of_row(rows: [List<Int>], row: Int, left: Int, right: Int) -> Int {
   decreases right - left
   claim result >= 0 and if sum_of_row(rows, row, left, right) > 0 { result > 0 }
   claim if 0 <= row < rows.size and 0 <= left <= right <= rows[row].size {

@@ -51,6 +51,7 @@ pub fn split(
     result.spares_zero_weights(limits, Weights.new(rhythm, start))
   }
 
+  claim if succeeds { pack >= 1 and result.keeps_packs_whole(limits, pack) }
   claim if succeeds { identical(result.pattern, pattern) }
   claim succeeds == (pack >= 1 and has_start(rhythm, start) and can_split(totals, parts, limits))
   claim if pack < 1 { fails :pack_too_small(_) }

@@ -11,6 +11,7 @@ import ./pack { Pack, Shelf, choose_packed_share, packs_that_fit }
 import ./pattern { Pattern }
 import ./share { Side, choose_share }
 import ./terms { Terms }
+import ./whole_packs { breaks_no_pack, is_in_packs, limits_suit_packs }
 
 // Fills in a block's open cells, which start as zeros, and leaves its closed ones alone.
 internal fn divide(
@@ -37,6 +38,10 @@ internal fn divide(
   claim is_table(cells, terms.limits.height(), terms.limits.width)
   claim open_sum_in(cells, terms.limits.rows, block) == amount
   claim fills_short_sides(cells, terms, block)
+  claim if limits_suit_packs(terms.limits.rows, block, amount, pack) {
+    is_in_packs(cells, terms.limits.rows, block, amount, pack)
+  }
+
   claim every row: Int, column: Int {
     if block.has(row, column) and value_at(terms.limits.rows, row, column) > 0 {
       0 <= value_at(cells, row, column) <= value_at(terms.limits.rows, row, column)
@@ -66,6 +71,12 @@ internal fn divide(
   } else {
     (ours, theirs) = (shelf(first, terms, pack), shelf(second, terms, pack))
     choose_packed_share(amount, ours, theirs, pattern, edit rng, pack)
+  }
+
+  prove if limits_suit_packs(terms.limits.rows, block, amount, pack) {
+    limits_suit_packs(terms.limits.rows, first.block, amount, pack)
+      and limits_suit_packs(terms.limits.rows, second.block, amount, pack)
+      and breaks_no_pack(share, amount, pack)
   }
 
   divide(edit cells, first.block, share, terms, pattern, pack, first_seed, cuts - 1)

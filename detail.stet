@@ -16,6 +16,7 @@ import ./request {
 }
 import ./rhythm { Rhythm, Weights }
 import ./tiers { Tiers, tiers_are_local, tiers_have_all_the_room }
+import ./whole_packs { is_in_packs }
 
 // Some totals, and the fine cells that they were divided into.
 pub type Detail {
@@ -48,6 +49,7 @@ internal fn Detail.new(
   claim if succeeds { result.is_split_of(old totals, parts, limits) }
   claim if succeeds { result.fills_short_sides(limits, weights) }
   claim if succeeds { result.spares_zero_weights(limits, weights) }
+  claim if succeeds { result.keeps_packs_whole(limits, pack) }
   claim if succeeds { identical(result.pattern, pattern) }
   claim succeeds == can_split(old totals, parts, limits)
   claim if fails and is_well_formed(old totals, parts, limits) { fails :no_room(_) }
@@ -108,6 +110,7 @@ pub fn Detail.refine(
     result.spares_zero_weights(limits, Weights.new(rhythm, start))
   }
 
+  claim if succeeds { pack >= 1 and result.keeps_packs_whole(limits, pack) }
   claim if succeeds and pattern is some(given) { identical(result.pattern, given) }
   claim if 0 <= part.top < part.bottom <= @cells.rows.size
       and 0 <= part.left < part.right <= @cells.width {
@@ -201,6 +204,21 @@ internal spec fn Detail.spares_zero_weights(self, limits: Limits, weights: Weigh
   }
 }
 
+// Whether each total is in whole packs, except for one cell that also has what's left over. That
+// isn't asked of a total with a limit that's below it and isn't a whole number of packs.
+internal spec fn Detail.keeps_packs_whole(self, limits: Limits, pack: Pack) -> Bool {
+  every row in 0..@totals.height() {
+    every column in 0..@totals.width {
+      (block, total) = (@layout.block(row, column), @totals.rows[row][column])
+      suits = every r: Int, c: Int {
+        if block.has(r, c) { limits.at(r, c) % pack == 0 or limits.at(r, c) >= total }
+      }
+
+      if suits { is_in_packs(@cells.rows, @cells.rows, block, total, pack) }
+    }
+  }
+}
+
 fn divide_all(
   totals: Grid,
   layout: Layout,
@@ -219,19 +237,19 @@ fn divide_all(
 
   claim result.height() == tiers.height() and result.width == tiers.width()
   claim is_within_limits(result.rows, tiers)
-  claim is_divided_before(result.rows, totals, layout, tiers, totals.height(), 0)
+  claim is_divided_before(result.rows, totals, layout, tiers, pack, totals.height(), 0)
 
   var cells = List.filled(tiers.height(), List.filled(tiers.width(), 0))
   for row in 0..totals.height() {
     invariant is_table(cells, tiers.height(), tiers.width()) and is_within_limits(cells, tiers)
-    invariant is_divided_before(cells, totals, layout, tiers, row, 0)
+    invariant is_divided_before(cells, totals, layout, tiers, pack, row, 0)
     invariant every r: Int, c: Int {
       if r >= layout.rows.edges[row] { value_at(cells, r, c) == 0 }
     }
 
     for column in 0..totals.width {
       invariant is_table(cells, tiers.height(), tiers.width()) and is_within_limits(cells, tiers)
-      invariant is_divided_before(cells, totals, layout, tiers, row, column)
+      invariant is_divided_before(cells, totals, layout, tiers, pack, row, column)
       invariant every r: Int, c: Int {
         if r >= layout.rows.edges[row + 1]
             or (r >= layout.rows.edges[row] and c >= layout.columns.edges[column]) {
@@ -257,11 +275,13 @@ fn divide_all(
                 == tiers.fills_short_sides(before, layout.block(r, c))
               and tiers.fills_main_first(cells, layout.block(r, c))
                 == tiers.fills_main_first(before, layout.block(r, c))
+              and tiers.keeps_packs_whole(cells, layout.block(r, c), totals.rows[r][c], pack)
+                == tiers.keeps_packs_whole(before, layout.block(r, c), totals.rows[r][c], pack)
           }
         }
       } by {
         sum_is_local(cells, before, layout.block(r, c))
-        tiers_are_local(tiers, cells, before, layout.block(r, c))
+        tiers_are_local(tiers, cells, before, layout.block(r, c), totals.rows[r][c], pack)
       }
     }
   }
@@ -314,12 +334,13 @@ spec fn is_within_limits(cells: [List<Int>], tiers: Tiers) -> Bool {
 }
 
 // Whether the cells add up to each total that comes before this row and column, in reading order,
-// and fill the short sides of its splits, and its main tier first.
+// and fill the short sides of its splits, and its main tier first, and keep its packs whole.
 spec fn is_divided_before(
   cells: [List<Int>],
   totals: Grid,
   layout: Layout,
   tiers: Tiers,
+  pack: Pack,
   row: Int,
   column: Int,
 ) -> Bool {
@@ -329,6 +350,7 @@ spec fn is_divided_before(
         sum_in(cells, layout.block(r, c)) == totals.rows[r][c]
           and tiers.fills_short_sides(cells, layout.block(r, c))
           and tiers.fills_main_first(cells, layout.block(r, c))
+          and tiers.keeps_packs_whole(cells, layout.block(r, c), totals.rows[r][c], pack)
       }
     }
   }

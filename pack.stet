@@ -1,10 +1,13 @@
 // Chooses how one amount is shared between two sides, by the pack.
 
 import random
-import ./block { Block, Sum, sum_between, sum_in, sum_of_row }
+import ./block {
+  Block, Sum, above_zero_in, above_zero_of_row, above_zero_of_rows, sum_between, sum_in, sum_of_row,
+}
 import ./pattern { Pattern }
 import ./problem { Problem }
 import ./share { Side, are_within, choose_share, is_short, whole_fair_share }
+import ./whole_packs { breaks_no_pack, limits_suit_packs, room_suits_packs }
 
 // The number of items in a pack.
 internal type Pack = Int where it >= 1
@@ -20,10 +23,21 @@ internal data Shelf { side: Side, packs: Sum }
 internal fn packs_that_fit(block: Block, limits: [List<Int>], pack: Pack) -> Sum {
   proved require block.is_inside(limits)
   claim result * pack <= sum_in(limits, block)
+  claim every amount: Int {
+    if amount >= 0 and limits_suit_packs(limits, block, amount, pack) {
+      room_suits_packs(sum_in(limits, block), above_zero_in(limits, block), result, amount, pack)
+    }
+  }
 
   var packs: i128 = 0
   for row in block.top..block.bottom {
-    for column in block.left..block.right { packs += limits[row][column] / pack }
+    invariant packs_add_up(packs, limits, block, row, block.left, pack)
+
+    for column in block.left..block.right {
+      invariant packs_add_up(packs, limits, block, row, column, pack)
+
+      packs += limits[row][column] / pack
+    }
   }
 
   packs
@@ -50,6 +64,10 @@ internal fn choose_packed_share(
 
   claim if is_short(second.side.room, second.side.weight, first.side.weight, amount) {
     amount - result == second.side.room
+  }
+
+  claim if first.suits_packs(amount, pack) and second.suits_packs(amount, pack) {
+    breaks_no_pack(result, amount, pack)
   }
 
   if must_be_filled(first.side, second.side, amount) { return Int(first.side.room) }
@@ -100,6 +118,7 @@ fn deal(
   proved require 0 <= amount <= (first.room + second.room) * pack
   proved require are_within(4, first.open_cells, second.open_cells)
   claim 0 <= result <= first.room * pack and 0 <= amount - result <= second.room * pack
+  claim breaks_no_pack(result, amount, pack)
 
   (packs, part) = (amount.ceil_div(pack), amount % pack)
   ours = choose_share(packs, first, second, pattern, edit rng, pack)
@@ -128,4 +147,31 @@ fn share_loose_items(
   ours = Side { ..first, room: first.room / lot }
   theirs = Side { ..second, room: second.room / lot }
   deal(amount, ours, theirs, pattern, edit rng, Int(lot))
+}
+
+// The definitions below are for claims, and are never compiled.
+
+internal spec fn Shelf.suits_packs(self, amount: Int, pack: Pack) -> Bool {
+  room_suits_packs(@side.room, @side.open_cells, @packs, amount, pack)
+}
+
+// What `packs_that_fit` claims, of the block's cells that come before this row and column.
+spec fn packs_add_up(
+  packs: Int,
+  limits: [List<Int>],
+  block: Block,
+  row: Int,
+  column: Int,
+  pack: Pack,
+) -> Bool {
+  cells = (row - block.top) * (block.right - block.left) + column - block.left
+  room = sum_between(limits, block.top, row, block.left, block.right)
+    + sum_of_row(limits, row, block.left, column)
+  open_cells =
+    above_zero_of_rows(limits, block, row) + above_zero_of_row(limits, row, block.left, column)
+  0 <= packs <= cells * Int.max_value() and packs * pack <= room and every amount: Int {
+    if amount >= 0 and limits_suit_packs(limits, block, amount, pack) {
+      room_suits_packs(room, open_cells, packs, amount, pack)
+    }
+  }
 }

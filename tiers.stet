@@ -7,10 +7,11 @@ import ./grid { Grid }
 import ./open_sum {
   empty_cells_hold_nothing, no_cell_is_past_the_sum, open_sum_is_local, open_value, tiers_add_up,
 }
-import ./pack { Pack }
+import ./pack { Pack, packs_that_fit }
 import ./pattern { Pattern }
 import ./rhythm { Weights }
 import ./terms { Terms }
+import ./whole_packs { breaks_no_pack, is_in_packs, limits_suit_packs }
 
 // Each open cell is open in just one of these: the reserve if its weight is 0, and otherwise the
 // main tier. With even weights there's no reserve.
@@ -58,6 +59,7 @@ internal fn Tiers.divide(
   claim is_table(cells, @height(), @width())
   claim sum_in(cells, block) == amount
   claim @fills_short_sides(cells, block) and @fills_main_first(cells, block)
+  claim @keeps_packs_whole(cells, block, amount, pack)
   claim every row: Int, column: Int {
     if block.has(row, column) {
       0 <= value_at(cells, row, column) <= @limit_at(row, column)
@@ -76,6 +78,11 @@ internal fn Tiers.divide(
   // The tiers can share a seed. If the reserve gets anything, the main tier is full whatever it
   // draws.
   held = Int(min(i128(amount), block.sum(@main.limits.rows)))
+  prove if limits_suit_packs(@main.limits.rows, block, amount, pack) and held < amount {
+    held == packs_that_fit(block, @main.limits.rows, pack) * pack
+      and breaks_no_pack(held, amount, pack)
+  }
+
   divide(edit cells, block, held, @main, pattern, pack, seed)
   spec halfway = cells
   divide(edit cells, block, amount - held, reserve, pattern, pack, seed)
@@ -136,6 +143,25 @@ internal spec fn Tiers.fills_main_first(self, cells: [List<Int>], block: Block) 
     }
 }
 
+// Whether the block holds whole packs and just the amount's part pack, or has a limit that's below
+// the amount and isn't whole packs.
+internal spec fn Tiers.keeps_packs_whole(
+  self,
+  cells: [List<Int>],
+  block: Block,
+  amount: Int,
+  pack: Pack,
+) -> Bool {
+  suits = every row: Int, column: Int {
+    if block.has(row, column) {
+      @limit_at(row, column) % pack == 0 or @limit_at(row, column) >= amount
+    }
+  }
+
+  // As their own limits, all the cells that hold something count as open, in either tier.
+  if suits { is_in_packs(cells, cells, block, amount, pack) }
+}
+
 internal proof fn tiers_have_all_the_room(
   tiers: Tiers,
   limits: Grid,
@@ -152,14 +178,23 @@ internal proof fn tiers_have_all_the_room(
   }
 }
 
-// Both rules depend only on the block's own cells.
-internal proof fn tiers_are_local(tiers: Tiers, a: [List<Int>], b: [List<Int>], block: Block) {
+// These rules depend only on the block's own cells.
+internal proof fn tiers_are_local(
+  tiers: Tiers,
+  a: [List<Int>],
+  b: [List<Int>],
+  block: Block,
+  amount: Int,
+  pack: Pack,
+) {
   require every row: Int, column: Int {
     if block.has(row, column) { value_at(a, row, column) == value_at(b, row, column) }
   }
 
   claim tiers.fills_short_sides(a, block) == tiers.fills_short_sides(b, block)
   claim tiers.fills_main_first(a, block) == tiers.fills_main_first(b, block)
+  claim tiers.keeps_packs_whole(a, block, amount, pack)
+    == tiers.keeps_packs_whole(b, block, amount, pack)
 
   filling_is_local(a, b, tiers.main, block)
   if tiers.reserve is some(reserve) { filling_is_local(a, b, reserve, block) }
