@@ -31,8 +31,6 @@ internal fn packs_that_fit(block: Block, limits: [List<Int>], pack: Pack) -> Sum
 
   var packs: i128 = 0
   for row in block.top..block.bottom {
-    invariant packs_add_up(packs, limits, block, row, block.left, pack)
-
     for column in block.left..block.right {
       invariant packs_add_up(packs, limits, block, row, column, pack)
 
