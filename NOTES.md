@@ -7,6 +7,9 @@
   7, 53 and not 6, 54. A caller who wants only whole packs can round the limits down.
 - **Should a total that can't go out in whole packs be refused?** The ticket doesn't say. Rules 1 and 3
   say that it's kept exactly if it fits, so it gets a part pack.
+- **Should learning take a pack size after all?** The ticket says no, so it can't tell that a split of one
+  pack had to leave a side empty, and counts that as a burst. With a sparse sample that strains rule 5.
+  README.md has the figures, under "How close the detail comes to the sample".
 
 ## Rules that must always hold
 1. My detail adds up to exactly the totals that I gave, and so do the two sides of every split.
@@ -36,8 +39,8 @@
 17. No rhythm, or one whose weights are all equal, gives exactly the pattern and the detail that I got
     before there were rhythms.
 18. With a pack size, my cells get packs rather than single items. A total that isn't a whole number of
-    packs has one part pack. Others are broken only at a limit that's below the total and isn't a whole
-    number of packs, to keep rule 3, 9 or 16.
+    packs has one part pack. A split breaks others only to keep rule 3, 9 or 16, and only if one of the
+    total's limits is below it and isn't a whole number of packs.
 19. A pack size of 1, or none, gives exactly the detail that I got before there were packs.
 20. If my pattern was learned with no rhythm, a split is drawn from at least 30 of its scale's splits, or
     from all if there are fewer.
@@ -79,7 +82,8 @@
   floating point, so it may go either way for a place with no open cell, or sums in the billions.
 - A part pack is handed out as one more pack, so it falls where the bursts do. The sample's splits are
   looked up by the items that a split's packs would hold if all were whole.
-- A side that can hold its fair share, but not in whole packs, gets the whole packs that it can hold.
+- A side that can hold its fair share, but not in whole packs, gets the whole packs that it can hold,
+  if the other has room for the rest in packs.
 - If two sides have no room for their amount in packs, each gets all the whole packs that it can hold. The
   rest goes out in smaller lots, each the mean room left in an open cell of the tighter side, or singly
   if those wouldn't fit.

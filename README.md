@@ -142,6 +142,13 @@ half a point. One hour of the day, taken alone, varies up to 40% more than the s
 has rare spikes: about 20 orders at night, where the sample never has 10. If the pattern is learned
 without the rhythm, the detail has about 1.4 times the variation by the hour, and 2.2 times at 186 hours.
 
+Rain in packs of 5, and those monthly orders in packs of 6, are as close if the sample came in the same
+packs. But learning takes no pack size, so it counts a lone pack as a burst, and a sparse sample teaches
+too many gaps. With about one pack an hour and a daily rhythm, 5 more windows of 3 hours in 100 come out
+empty than in a sample of 1,000 days. From a sample of 14 days it's 10 more, with 25% more variation. To
+avoid that, count the sample, the totals and the limits in packs yourself. Packs that the sample didn't
+come in can make the detail much burstier than it.
+
 **The likeness stops for long bursts, or a rhythm that you don't give, in windows that don't line up
 with the splits.** The package learns each halving by itself, and forgets the order within each half. A
 real week always has one weekend, but a week of the detail may have several quiet spells or none.

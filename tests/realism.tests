@@ -210,6 +210,18 @@ test "with a weekly rhythm, monthly orders fall at the right hours, and are as b
   expect_alike(detail, sample, month_scales[2..])
 }
 
+test "monthly bottles in packs of six, with a weekly rhythm, are as bursty as their sample" {
+  var rng = random.new(1)
+  months = calendar(10)
+  sample = Grid.series(orders_with_rushes(months.sum(), edit rng).map(packs => 6 * packs))
+  totals = monthly(orders_with_rushes(months.sum(), edit rng).map(packs => 6 * packs), months)
+  week = Rhythm.learn(sample, 1, 168)
+  pattern = Pattern.learn(sample, :lengths(year), rhythm: week)
+  detail = bursts.split(totals, :lengths(months), edit rng, pattern, rhythm: week, pack: 6)
+  expect detail.cells.rows[0].all(bottles => bottles % 6 == 0)
+  expect_alike(detail, sample, month_scales[2..])
+}
+
 test "nights that are nearly empty don't teach busy hours to be empty" {
   var rng = random.new(1)
   night_rate = each(0.02, 0.1, 0.3)
@@ -299,4 +311,20 @@ test "with a rhythm, one hour of the day varies more from weekday to weekday tha
 
   night = orders_when(detail.cells, hour => hour % 24 < 6).max() else 0
   expect 2 * (orders_when(sample, hour => hour % 24 < 6).max() else 0) < night <= 25
+}
+
+test "a sample with about one pack an hour teaches too many gaps, and more so if it's short" {
+  var rng = random.new(1)
+  (days, extra_empty, ratio) = each((1000, 0.05, 1.1), (14, 0.1, 1.25))
+  sample = Grid.series(List.filled_by(24 * days, hour => {
+    6 * arrivals(if hour % 24 < 21 { 0.1 * weekday_rate(hour % 24) } else { 0.1 }, edit rng)
+  }))
+
+  day = Rhythm.learn(sample, 1, 24)
+  pattern = Pattern.learn(sample, :each(24), rhythm: day)
+  totals = Grid.series(List.filled_by(1000, at => sample.rows[0][at % days * 24..][..24].sum()))
+  detail = bursts.split(totals, :each(24), edit rng, pattern, rhythm: day, pack: 6)
+  found = mismatch_from(0, detail, sample, 3)
+  expect (found.extra_empty - extra_empty).abs() < 0.01
+  expect (found.variation_ratio - ratio).abs() < 0.05
 }
