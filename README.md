@@ -50,10 +50,11 @@ demo/main.stet is a longer example, which draws the hours and prints the whole c
 | Learn from a sample | `Pattern.learn(sample, parts)`. If it has closed cells, pass its limits too |
 | Give or learn a rhythm | `Rhythm.new(weights)` or `Rhythm.learn(sample, rows, columns, start, limits)`. Read it by `rhythm.weights` |
 | Use a rhythm | `rhythm: week, start: 72`, in `Pattern.learn`, `split` or `refine` |
+| Hand out by the pack | `pack: 6`, in `split` or `refine` |
 | See what was learned | `pattern.unevenness()` |
 | Do without a sample | Leave the pattern out, or write `Pattern.guess(empty_chance, lopsidedness)` |
 | Compare burstiness | `detail.comparison()` gives, at each scale, the fraction of empty windows, the variation and the peak, for the detail and for the sample |
-| Divide a part further | `detail.refine(block, parts, edit rng)`, which may take a finer pattern, limits and a rhythm |
+| Divide a part further | `detail.refine(block, parts, edit rng)`, which may take a finer pattern, limits, a rhythm and a pack size |
 
 Bad input fails with a `Problem` that says what's wrong, such as a total that's more than its cells'
 limits can hold.
@@ -113,6 +114,45 @@ whose open cells hold nothing.
   them out of its splits.
 - A rhythm whose weights are all equal gives exactly what no rhythm gives.
 - The comparison ignores weights, so it counts a cell of weight 0 as open.
+
+## Packs
+
+If bottles ship in sixes, or a gauge tips every five tenths of a millimeter, give a pack size:
+
+```stet
+import local/bursts { Block, Grid }
+import random
+
+fn main() {
+  var rng = random.new(7)
+
+  // Each hour gets 0, 6, 12, 18, 24 or 30 bottles.
+  hours = bursts.split(Grid.series([600, 0, 42]), :each(24), edit rng, limits: :each(30), pack: 6)
+  Console.print("{hours.cells.rows[0]}")
+
+  // Refining doesn't inherit the pack size, so give it again.
+  quarters = hours.refine(Block { left: 0, right: 24 }, :each(4), edit rng, pack: 6)
+  Console.print("{quarters.cells.rows[0]}")
+}
+```
+
+The pack size is 1 by default, and one under 1 is refused with `:pack_too_small`. It works with limits and
+rhythms, over time and on maps. Totals, limits, samples, cells and the comparison all still count single
+items. Learning takes no pack size, and a sample that came in packs serves as it is. With no sample, two
+packs land on one side as often as two single items would.
+
+Totals are still exact, and those that fit are still never refused. So a cell may get part of a pack:
+- **If a total isn't a whole number of packs,** one cell gets what's left over. In sixes, 40 is six whole
+  packs and a part pack of 4.
+- **If a limit is below the total, and isn't a whole number of packs,** its cell normally stops at the last
+  whole pack, as at 18 for a limit of 20. But packs are broken in the three cases below. To rule them
+  out, round your limits down to whole packs.
+
+| Packs are broken when | For example, in sixes |
+|-|-|
+| The total fits, but not in packs | 24 in three cells with a limit of 10 gives 6, 8 and 10, in any order |
+| A side of a split can't hold its fair share, and so is filled. That takes limits or weights that differ | 60 with limits of 7 and 100 gives 7 and 53 |
+| Cells of weight 0 would otherwise get something before the others are full | 18 with the weights 0, 1, 1, 0 and a limit of 10 gives 8 and 10 to the middle cells |
 
 ## Closed cells in the comparison
 
@@ -181,7 +221,8 @@ rhythm. A side that can't hold that share is filled, and the other gets the rest
 That doesn't promise equal averages, even where they'd be possible, or between two cells with the same
 limit. What a cell can't hold goes to those in its own half: 100 in four cells with limits of 1, 100,
 100 and 100 averages about 1, 49, 25 and 25. Nor do averages follow the size of the limits, and a cell
-with a low limit may be full nearly every time.
+with a low limit may be full nearly every time. With a pack size, a side that can hold its share, but not
+in whole packs, may average less: 18 in sixes, with limits of 11 and 100, always gives 6 and 12.
 
 ## What's proved
 
@@ -192,6 +233,8 @@ For every call of `split` or `refine` that returns:
 - At every split, a side that can't hold its fair share is filled. A side's fair share is in proportion
   to the sum of its open cells' weights, as "Rhythms" lays them out, or to their count with no rhythm.
 - A cell of weight 0 gets something only when all its total's cells with a weight above 0 are full.
+- If each of a total's limits is a whole number of packs, or no less than the total, its cells hold whole
+  packs, except for one that also has what's left over, if anything is.
 - No split sets a side that has open cells against one with over four times as many. Here and for fair
   shares, a total's cells of weight 0 are split apart from its others, and count equally.
 - Refining takes the part's cells, unchanged, as its totals, so the finer cells add up to them. It
@@ -202,6 +245,7 @@ For every call of `split` or `refine` that returns:
   most 2^48 rows and cells.
 - The limit isn't negative, or the grid of limits has the size of the detail.
 - If there's a rhythm, the start is one of its columns.
+- The pack size is at least 1.
 - The part to refine has a cell, and is inside the detail.
 - No total is more than the sum of its cells' limits. If only this is false, the call fails with
   `:no_room` and the first such total in reading order.
@@ -217,13 +261,18 @@ some of it against the other side. The code that chooses a share is proved to do
 roll for the rounding and one for the bet. If rolls are independent and equally likely, the side then
 averages exactly its fair share, or the nearest share that fits, whatever the size of the bet. If the
 open cells share a limit and a weight, the fair shares always fit. This is proved of one split, and not
-of a whole call. Handing each side the share that was chosen is only tested, beyond the rules above.
+of a whole call. Handing each side the share that was chosen is only tested, beyond the rules above. With
+a pack size, it's proved of the number of packs, and the averages in items are only tested.
 
 Learning counts each of the sample's splits once, at its own scale, and counts just those that leave a
 side empty as empty. So `splits` and `empty_fraction` in `unevenness()` are right. It leaves out closed
 cells, cells of weight 0, splits with a closed side and amounts under 2, and says that there's nothing
 to learn only if that leaves no split. These are the splits inside each of the sample's own totals, as
 its parts or lengths give them, so none that's counted sets cells of two totals against each other.
+
+If a pattern was learned with no rhythm, each of its scales offers any amount at least 30 of its splits to
+draw from, or all of them if it has fewer. With a rhythm, that's proved only of the splits that the scale
+keeps for drawing, and which those are is only tested.
 
 The comparison is empty only if there are no totals. It starts at the size of a total, and leaves out no
 halving down to one cell. Each scale's figures are worked out from just the whole windows of that size
@@ -249,6 +298,10 @@ doesn't cover running out of memory, so put your own limit on a count of cells t
   generated shapes, closed cells, limits and patterns, and so are averages in proportion to weights.
 - That equal weights give the same pattern and detail as no rhythm, that cells of weight 0 share what's
   left just as with no rhythm, and that a seed gives the detail that it did before there were rhythms.
+- That a pack size of 1 gives the detail that it did before there were packs, and that with no sample,
+  packs fall just as single items do.
+- That with no rhythm, cells that share a limit get as many whole packs as can be, and as few part packs,
+  though that limit isn't a whole number of packs.
 - That no limits give the same detail as the largest limit.
 - That splitting and refining never copy the sample, what was learned from it, or the rhythm.
 - The size of a bet, which is what keeps limited detail bursty.
