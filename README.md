@@ -262,7 +262,7 @@ roll for the rounding and one for the bet. If rolls are independent and equally 
 averages exactly its fair share, or the nearest share that fits, whatever the size of the bet. If the
 open cells share a limit and a weight, the fair shares always fit. This is proved of one split, and not
 of a whole call. Handing each side the share that was chosen is only tested, beyond the rules above. With
-a pack size, it's proved of the number of packs, and the averages in items are only tested.
+a pack size above 1, the averages are only tested.
 
 Learning counts each of the sample's splits once, at its own scale, and counts just those that leave a
 side empty as empty. So `splits` and `empty_fraction` in `unevenness()` are right. It leaves out closed
