@@ -234,11 +234,14 @@ For every call of `split` or `refine` that returns:
   to the sum of its open cells' weights, as "Rhythms" lays them out, or to their count with no rhythm.
 - A cell of weight 0 gets something only when all its total's cells with a weight above 0 are full.
 - If each of a total's limits is a whole number of packs, or no less than the total, its cells hold whole
-  packs, except for one that also has what's left over, if anything is.
-- No split sets a side that has open cells against one with over four times as many. Here and for fair
-  shares, a total's cells of weight 0 are split apart from its others, and count equally.
+  packs, except for one that also gets any remainder. With other limits, nothing is proved about how many
+  packs are broken.
+- If both sides of a split have open cells, neither has over four times as many as the other.
 - Refining takes the part's cells, unchanged, as its totals, so the finer cells add up to them. It
   can't change the detail that it starts from.
+
+Where these rules speak of splits, a total's cells of weight 0 are divided by themselves, as if they all
+had one weight.
 
 **Totals that fit are never refused.** `split` and `refine` succeed exactly when all of these are true:
 - Each total gets at least one cell, `:lengths` has one length for each column, and the detail has at
@@ -256,29 +259,28 @@ that "Rhythms" describes, and keeps their weights. `Rhythm.learn` is refused jus
 or for limits that don't suit the sample, and gives a valid rhythm of the size that you asked for. Its
 weights are only tested.
 
-Where a limit rules out some splits, a side starts from its fair share, rounded at random, and then bets
-some of it against the other side. The code that chooses a share is proved to do just that, with one
-roll for the rounding and one for the bet. If rolls are independent and equally likely, the side then
-averages exactly its fair share, or the nearest share that fits, whatever the size of the bet. If the
-open cells share a limit and a weight, the fair shares always fit. This is proved of one split, and not
-of a whole call. Handing each side the share that was chosen is only tested, beyond the rules above. With
-a pack size above 1, the averages are only tested.
+**Averages are proved only for one kind of split:** that of single items, where a side's limits can't hold
+the whole amount. Given fair random numbers, the share that's chosen for each side averages exactly its
+fair share, or the nearest share that fits. If the open cells have one limit and one weight, the fair
+shares always fit. All other averages are only tested, including those of your cells, those with no
+limits and those with packs.
 
-Learning counts each of the sample's splits once, at its own scale, and counts just those that leave a
-side empty as empty. So `splits` and `empty_fraction` in `unevenness()` are right. It leaves out closed
-cells, cells of weight 0, splits with a closed side and amounts under 2, and says that there's nothing
-to learn only if that leaves no split. These are the splits inside each of the sample's own totals, as
-its parts or lengths give them, so none that's counted sets cells of two totals against each other.
+**Learning counts the sample's splits correctly.** So `splits` and `empty_fraction` in `unevenness()` are
+right.
+- Each split is counted once, at its own scale, and counts as empty just if it leaves a side empty.
+- No split that's counted sets cells of two of the sample's totals against each other.
+- Closed cells, cells of weight 0, splits with a closed side and amounts under 2 are left out. Learning
+  says that there's nothing to learn only if that leaves no split.
 
-If a pattern was learned with no rhythm, each of its scales offers any amount at least 30 of its splits to
-draw from, or all of them if it has fewer. With a rhythm, that's proved only of the splits that the scale
-keeps for drawing, and which those are is only tested.
+If a pattern was learned with no rhythm, looking up any amount at one of its scales finds at least 30 of
+that scale's splits, or all if there are fewer. With a rhythm, some splits are set aside first, so it may
+find fewer. Only that count is proved. Which splits are found, and that a new split is then drawn from
+them, are only tested.
 
-The comparison is empty only if there are no totals. It starts at the size of a total, and leaves out no
-halving down to one cell. Each scale's figures are worked out from just the whole windows of that size
-that have an open cell, side by side, in the detail and in the pattern's sample. Each of those gives the
-sum and the number of its open cells, by the limits of the call that made the detail or learned the
-sample.
+**The comparison measures the right windows.** It starts at the size of a total, has every halving down
+to one cell, and is empty only if there are no totals. At each scale it uses just the whole windows that
+have an open cell, side by side, and takes the sum and the number of each one's open cells. The detail's
+open cells are those of the call that made it, and the sample's are those that it was learned with.
 
 If every open cell of a detail holds the same amount, and that isn't 0, then at every scale its variation
 is exactly 0 and its peak is exactly 1, wherever its closed cells lie. Its empty fraction is 0 too, unless
@@ -291,8 +293,8 @@ doesn't cover running out of memory, so put your own limit on a count of cells t
 
 - The lopsidedness that's learned, the `cells` of a scale, and which of the sample's splits a new one is
   drawn from, all against a plain version, with and without a rhythm. So are a learned rhythm's weights.
-- The floating-point formulas that turn those sums and numbers into the comparison's figures, against a
-  plain version, and that its windows start from the median if the totals differ in length.
+- The floating-point formulas that give the comparison's figures, against a plain version, and that its
+  windows start from the median if the totals differ in length.
 - How close the detail comes to the sample. Those tests do their own measuring, without `comparison`.
 - The averages of whole calls, as "Limits and averages" gives them. Equal averages are tested on
   generated shapes, closed cells, limits and patterns, and so are averages in proportion to weights.
@@ -304,8 +306,8 @@ doesn't cover running out of memory, so put your own limit on a count of cells t
   though that limit isn't a whole number of packs.
 - That no limits give the same detail as the largest limit.
 - That splitting and refining never copy the sample, what was learned from it, or the rhythm.
-- The size of a bet, which is what keeps limited detail bursty.
-- That a split is fair if either side can hold the whole amount. That case works in floating point.
+- How uneven a split is when limits rule out some of its outcomes.
+- That a split is fair when each side could hold the whole amount, as with no limits.
 - That the same random numbers give the same detail, and that correcting one total leaves the others'
   cells alone. The compiler does check that learning, splitting and refining use no clock, no other
   source of chance, and nothing else from outside.
