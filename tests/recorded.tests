@@ -1,8 +1,8 @@
 // Callers rely on a seed to give them the same detail from one version to the next.
 
-import bursts { Block, Grid, Limits, Parts, Pattern }
+import bursts { Block, Grid, Limits, Parts, Pattern, Rhythm }
 import random
-import ./samples { gauge, steady }
+import ./samples { drawn_rhythm, gauge, steady }
 
 const even_shapes: List<Parts> = [:each(24), :each(7), :tiles(3, 5)]
 
@@ -82,4 +82,33 @@ test "so does a pattern that was learned with lengths that are all the same" {
   sample = Grid.new(List.filled_by(2, _ => List.filled_by(4000, _ => rng.below(3) * rng.below(60))))
   expect limited_fingerprint(Pattern.learn(sample, :lengths([13, 13, 13])), 20)
     == -8611511554040286180
+}
+
+// The same for drawn rhythms, packs and limits, where each limit is a whole number of packs.
+fn packed_fingerprint(pattern: Pattern) -> Int {
+  var rng = random.new(1), hash = 0
+  for call in 0..3000 {
+    (height, width, pack) = (rng.between(1, 3), rng.between(1, 12), rng.between(1, 7))
+    mosts = List.filled_by(height, _ => List.filled_by(width, _ => pack * rng.below(9)))
+    limits: Limits = if call % 3 == 0 { :unlimited } else { :per_cell(Grid.new(mosts)) }
+    rhythm: Rhythm? = if call % 2 == 0 { drawn_rhythm(edit rng) } else { none }
+    totals = Grid.series([rng.between(0, mosts.sum(row => row.sum()))])
+    parts: Parts = :tiles(height, width)
+    detail = bursts.split(totals, parts, edit rng, pattern, limits, rhythm, pack: pack)
+    finer = detail.refine(Block { left: 0, right: width }, :each(3), edit rng, pack: pack)
+    for values in detail.cells.rows + finer.cells.rows {
+      for value in values { hash = hash *% 31 +% value }
+    }
+  }
+
+  hash
+}
+
+test "with no sample, limits, rhythms and packs give the detail that was recorded too" {
+  expect [
+    limited_fingerprint(Pattern.mild(), 20),
+    limited_fingerprint(Pattern.guess(0.3, 0.4), 25, has_closed_cells: true),
+    packed_fingerprint(Pattern.mild()),
+    packed_fingerprint(Pattern.guess(0.3, 0.4)),
+  ] == [-336158658184446855, -5937409947234767311, 3011186312639531255, 9114572284933072898]
 }
