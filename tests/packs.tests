@@ -83,6 +83,30 @@ test "a side that can't hold its fair share is filled, even if that breaks a pac
   expect in_sixes(60, [1, 1], :per_cell(Grid.series([7, 100])), Pattern.mild(), seed) == [7, 53]
 }
 
+test "a full cell breaks no pack if whole ones fit" (seed: Int) {
+  mild = Pattern.mild()
+  expect in_sixes(24, [1, 9], :each(20), mild, seed) == [6, 18]
+  expect in_sixes(60, [1, 1, 4, 4], :each(20), mild, seed) is [6, 18, 18, 18]
+    | [12, 12, 18, 18]
+    | [18, 6, 18, 18]
+  expect in_sixes(60, [1, 1], :per_cell(Grid.series([7, 100])), mild, seed) == [6, 54]
+}
+
+test "a part pack goes to the one cell that has room for it" (seed: Int) {
+  (mosts, cells): (List<Int>, List<Int>) =
+    each(([21, 23], [18, 22]), ([23, 21], [22, 18]), ([20, 23, 21], [18, 22, 18]))
+  weights = List.filled(mosts.size, 1)
+  expect in_sixes(cells.sum(), weights, :per_cell(Grid.series(mosts)), Pattern.mild(), seed)
+    == cells
+}
+
+test "a total that doesn't fit in packs favors none of the cells that share a limit" {
+  totals = List.filled_by(20_000, seed => in_sixes(24, [1, 1, 1], :each(10), Pattern.mild(), seed))
+  for at in 0..3 {
+    expect (F64(totals.sum(cells => cells[at])) / 20_000.0 - 8.0).abs() < 0.05
+  }
+}
+
 test "cells of weight 0 get the packs that the others can't hold" (seed: Int) {
   (weights, mild): (List<Int>, Pattern) = ([0, 1, 1, 0], Pattern.mild())
   expect in_sixes(24, weights, :each(12), mild, seed) == [0, 12, 12, 0]
