@@ -2,6 +2,7 @@
 
 import bursts { Block, Grid, Limits, Parts, Pattern }
 import random
+import ./plain { plain_weight }
 import ./samples { drawn_rhythm, gauge, level_pattern, rhythm_of }
 
 test "with no sample, packs fall just as single items do" (seed: Int) {
@@ -197,6 +198,54 @@ test "whatever the limits and the rhythm, a total that fits is kept within them"
     for row, values in cells {
       for column, value in values { expect value <= mosts[row][column] }
     }
+  }
+}
+
+// The totals that can be made of whole packs and at most one part pack, found by trying each amount
+// in each cell. Each is paired with the number of part packs that it takes.
+fn totals_in_packs(mosts: [Int], pack: Int) -> Set<(Int, Int)> {
+  var totals = Set.of([(0, 0)])
+  for most in mosts {
+    for (total, parts) in totals.keys() {
+      for amount in 1..=most {
+        if amount % pack == 0 { totals.add((total + amount, parts)) }
+        if amount % pack > 0 and parts == 0 { totals.add((total + amount, 1)) }
+      }
+    }
+  }
+
+  totals
+}
+
+type Height = Int where 1 <= it <= 3
+
+test "whatever the limits and the rhythm, a total that can go out in packs does" (
+  height: Height,
+  width: Length,
+  pack: SmallPack,
+  seed: Int,
+) {
+  var rng = random.new(seed)
+  (pattern, rhythm) = (each(Pattern.mild(), gauge()), each(rhythm_of([1]), drawn_rhythm(edit rng)))
+  mosts = List.filled_by(height, _ => List.filled_by(width, _ => rng.below(3 * pack)))
+  weighted = List.filled_by(height * width, at => {
+    (row, column) = (at / width, at % width)
+    if plain_weight(rhythm, 0, row, column) > 0 { mosts[row][column] } else { 0 }
+  })
+
+  possible = totals_in_packs(weighted, pack)
+  (parts, limits): (Parts, Limits) = (:tiles(height, width), :per_cell(Grid.new(mosts)))
+  for total in 0..=weighted.sum() {
+    detail =
+      bursts.split(Grid.series([total]), parts, edit rng, pattern, limits, rhythm, pack: pack)
+    cells = detail.cells.rows.flat_map(row => row)
+    part_packs = min(total % pack, 1)
+    if possible.has((total, part_packs)) {
+      expect cells.count(cell => cell % pack > 0) == part_packs
+    }
+
+    // One that can't still keeps every whole pack that there's room for.
+    expect cells.sum(cell => cell / pack) == min(total / pack, weighted.sum(most => most / pack))
   }
 }
 
