@@ -1,15 +1,7 @@
 # Notes
 
 ## Open questions
-- **Should a cell count as full once it has no room for another whole pack?** The ticket on packs has no
-  case whose limit isn't a whole number of packs. Limits count items, so rules 9 and 16 still fill to the
-  last item, even where whole packs would fit elsewhere: 60 in packs of 6, with limits of 7 and 100, gives
-  7, 53 and not 6, 54. A caller who wants only whole packs can round the limits down.
-- **Should a total that can't go out in whole packs be refused?** The ticket doesn't say. Rules 1 and 3
-  say that it's kept exactly if it fits, so it gets a part pack.
-- **Should learning take a pack size after all?** The ticket says no, so it can't tell that a split of one
-  pack had to leave a side empty, and counts that as a burst. With a sparse sample that strains rule 5.
-  README.md has the figures, under "How close the detail comes to the sample".
+None.
 
 ## Rules that must always hold
 1. My detail adds up to exactly the totals that I gave, and so do the two sides of every split.
@@ -25,7 +17,8 @@
 8. Giving no limits gives me exactly the detail that the largest possible limit on every cell gives, in
    splitting and in refining.
 9. A side that can't hold its fair share is filled. That share is in proportion to the sum of its open
-   cells' weights, or to their count if there's no rhythm.
+   cells' weights, or to their count if there's no rhythm. A side is filled once its cells hold all the
+   whole packs that they can.
 10. No input makes a call panic, unless memory runs out.
 11. Closed cells leave each open cell about as bursty as my sample.
 12. Splitting and refining take no more memory for a longer sample.
@@ -35,13 +28,14 @@
     an empty detail, which are 1, 0 and 1.
 15. A total's open cells average in proportion to their weights, unless those are all 0 or one's limit
     is below the total.
-16. A cell of weight 0 gets something only when all its total's cells with a weight above 0 are full.
+16. A cell of weight 0 gets something only when all its total's cells with a weight above 0 are full, to
+    the last item.
 17. No rhythm, or one whose weights are all equal, gives exactly the pattern and the detail that I got
     before there were rhythms.
-18. With a pack size, my cells get packs rather than single items. A total that isn't a whole number of
-    packs has one part pack. A split breaks others only to keep rule 3, 9 or 16, and only if one of the
-    total's limits is below it and isn't a whole number of packs.
-19. A pack size of 1, or none, gives exactly the detail that I got before there were packs.
+18. With a pack size, my cells get packs rather than single items. If a total fits its cells with a weight
+    above 0 as whole packs and at most one part pack, it goes out that way. Packs are broken only to keep
+    rule 3 or 16, which count items.
+19. A pack size of 1 gives exactly the detail that none gives.
 20. If my pattern was learned with no rhythm, a split is drawn from at least 30 of its scale's splits, or
     from all if there are fewer.
 
@@ -84,6 +78,7 @@
   looked up by the items that a split's packs would hold if all were whole.
 - A side that can hold its fair share, but not in whole packs, gets the whole packs that it can hold,
   if the other has room for the rest in packs.
+- A side that's filled gets a part pack too only if the other side has no room for it.
 - If two sides have no room for their amount in packs, each gets all the whole packs that it can hold. The
-  rest goes out in smaller lots, each the mean room left in an open cell of the tighter side, or singly
-  if those wouldn't fit.
+  rest goes to one cell if any has room for it. Otherwise it goes out in smaller lots, each the mean room
+  left in an open cell of the tighter side, or singly if those wouldn't fit.

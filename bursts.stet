@@ -34,7 +34,7 @@ pub type Unevenness = patterns.Unevenness
 // if it fails. With a rhythm, the first cell falls on its column `start`.
 //
 // Each total is handed out in packs of `pack` items, with a part pack for any that are left over.
-// Totals, limits and cells all count items, and a cell that has to be filled may break a pack.
+// Totals, limits and cells all count items, and packs are broken only if the total can't go out so.
 pub fn split(
   totals: Grid,
   parts: Parts,

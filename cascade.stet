@@ -7,7 +7,7 @@ import ./filling { filling_is_local, fills_short_sides }
 import ./open_sum {
   empty_cells_hold_nothing, open_sum_in, open_sum_is_local, open_sums_add_up, open_value,
 }
-import ./pack { Pack, Shelf, choose_packed_share, packs_that_fit }
+import ./pack { Pack, Shelf, capacity_of, choose_packed_share }
 import ./pattern { Pattern }
 import ./share { Side, choose_share }
 import ./terms { Terms }
@@ -104,5 +104,5 @@ fn shelf(piece: Piece, terms: Terms, pack: Pack) -> Shelf {
   proved require piece.block.is_within(terms.limits.height(), terms.limits.width)
   proved require piece.open_cells == piece.block.count_above_zero(terms.limits.rows)
 
-  Shelf { side: side(piece, terms), packs: packs_that_fit(piece.block, terms.limits.rows, pack) }
+  Shelf { side: side(piece, terms), capacity: capacity_of(piece.block, terms.limits.rows, pack) }
 }

@@ -6,7 +6,7 @@ const draws = 20_000
 fn cells(count: Int, limit: Int = 1_000_000) -> Shelf {
   Shelf {
     side: Side { open_cells: count, weight: count, room: count * limit },
-    packs: count * (limit / 6),
+    capacity: Capacity { packs: count * (limit / 6), spare: limit % 6 },
   }
 }
 
@@ -49,9 +49,9 @@ test "items that don't fit in packs go in lots that fill a cell, or else singly"
   expect outcomes(shares(33, cells(1, limit: 18), cells(1, limit: 17))) == [18]
 }
 
-test "a side that can't hold its fair share is filled to the last item" {
-  expect outcomes(shares(60, cells(1, limit: 7), cells(1))) == [7]
-  expect outcomes(shares(60, cells(1), cells(1, limit: 7))) == [53]
+test "a side that can't hold its fair share gets all the whole packs that it can hold" {
+  expect outcomes(shares(60, cells(1, limit: 7), cells(1))) == [6]
+  expect outcomes(shares(60, cells(1), cells(1, limit: 7))) == [54]
 }
 
 test "a side that can hold its fair share, but not in whole packs, gets whole packs" {

@@ -7,7 +7,7 @@ import ./grid { Grid }
 import ./open_sum {
   empty_cells_hold_nothing, no_cell_is_past_the_sum, open_sum_is_local, open_value, tiers_add_up,
 }
-import ./pack { Pack, packs_that_fit }
+import ./pack { Pack, capacity_of }
 import ./pattern { Pattern }
 import ./rhythm { Weights }
 import ./terms { Terms }
@@ -79,7 +79,7 @@ internal fn Tiers.divide(
   // draws.
   held = Int(min(i128(amount), block.sum(@main.limits.rows)))
   prove if limits_suit_packs(@main.limits.rows, block, amount, pack) and held < amount {
-    held == packs_that_fit(block, @main.limits.rows, pack) * pack
+    held == capacity_of(block, @main.limits.rows, pack).packs * pack
       and breaks_no_pack(held, amount, pack)
   }
 

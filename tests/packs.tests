@@ -78,10 +78,12 @@ fn in_sixes(
   ).cells.rows[0]
 }
 
-test "a side that can't hold its fair share is filled, even if that breaks a pack" (seed: Int) {
+test "a side that can't hold its fair share is filled with whole packs" (seed: Int) {
   expect in_sixes(60, [1, 1, 4, 4], :each(18), level_pattern(), seed) == [12, 12, 18, 18]
-  expect in_sixes(64, [1, 1, 4, 4], :each(20), level_pattern(), seed) == [12, 12, 20, 20]
-  expect in_sixes(60, [1, 1], :per_cell(Grid.series([7, 100])), Pattern.mild(), seed) == [7, 53]
+  expect in_sixes(64, [1, 1, 4, 4], :each(20), level_pattern(), seed) is [12, 16, 18, 18]
+    | [16, 12, 18, 18]
+    | [10, 18, 18, 18]
+    | [18, 10, 18, 18]
 }
 
 test "a full cell breaks no pack if whole ones fit" (seed: Int) {
