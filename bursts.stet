@@ -46,12 +46,18 @@ pub fn split(
   pack: Int = 1,
 ) -> Detail fails Problem uses nothing {
   claim if succeeds { result.is_split_of(totals, parts, limits) }
-  claim if succeeds { result.fills_short_sides(limits, Weights.new(rhythm, start)) }
+  claim if succeeds {
+    pack >= 1 and result.fills_short_sides(limits, Weights.new(rhythm, start), pack)
+  }
+
   claim if succeeds {
     result.spares_zero_weights(limits, Weights.new(rhythm, start))
   }
 
-  claim if succeeds { pack >= 1 and result.keeps_packs_whole(limits, pack) }
+  claim if succeeds {
+    pack >= 1 and result.keeps_packs_whole(limits, Weights.new(rhythm, start), pack)
+  }
+
   claim if succeeds { identical(result.pattern, pattern) }
   claim succeeds == (pack >= 1 and has_start(rhythm, start) and can_split(totals, parts, limits))
   claim if pack < 1 { fails :pack_too_small(_) }

@@ -11,7 +11,10 @@ import ./pack { Pack, Shelf, capacity_of, choose_packed_share }
 import ./pattern { Pattern }
 import ./share { Side, choose_share }
 import ./terms { Terms }
-import ./whole_packs { breaks_no_pack, is_in_packs, limits_suit_packs }
+import ./whole_packs {
+  breaks_no_pack, fits_in_packs, is_filled, is_in_packs, packs_add_up, packs_are_within_limits,
+  packs_in, single_items_are_packs,
+}
 
 // Fills in a block's open cells, which start as zeros, and leaves its closed ones alone.
 internal fn divide(
@@ -37,8 +40,12 @@ internal fn divide(
 
   claim is_table(cells, terms.limits.height(), terms.limits.width)
   claim open_sum_in(cells, terms.limits.rows, block) == amount
-  claim fills_short_sides(cells, terms, block)
-  claim if limits_suit_packs(terms.limits.rows, block, amount, pack) {
+  claim fills_short_sides(cells, terms, block, pack)
+  claim if amount >= packs_in(terms.limits.rows, block, pack) * pack {
+    is_filled(cells, terms.limits.rows, block, pack)
+  }
+
+  claim if fits_in_packs(terms.limits.rows, block, amount, pack) {
     is_in_packs(cells, terms.limits.rows, block, amount, pack)
   }
 
@@ -51,6 +58,7 @@ internal fn divide(
   }
 
   proof empty_cells_hold_nothing(cells, terms.limits.rows, block)
+  proof packs_are_within_limits(terms.limits.rows, block, pack)
   if amount == 0 { return }
 
   (first, second) = cut(block, terms.limits.rows) else {
@@ -64,6 +72,9 @@ internal fn divide(
   second_seed = rng.next()
 
   proof sides_add_up(terms.limits.rows, block, first.block, second.block)
+  proof packs_add_up(terms.limits.rows, block, first.block, second.block, pack)
+  proof single_items_are_packs(terms.limits.rows, first.block)
+  proof single_items_are_packs(terms.limits.rows, second.block)
 
   // Counting the packs that fit takes a division for each cell, which single items can do without.
   share = if pack == 1 {
@@ -73,16 +84,18 @@ internal fn divide(
     choose_packed_share(amount, ours, theirs, pattern, edit rng, pack)
   }
 
-  prove if limits_suit_packs(terms.limits.rows, block, amount, pack) {
-    limits_suit_packs(terms.limits.rows, first.block, amount, pack)
-      and limits_suit_packs(terms.limits.rows, second.block, amount, pack)
+  prove if fits_in_packs(terms.limits.rows, block, amount, pack) {
+    fits_in_packs(terms.limits.rows, first.block, share, pack)
+      and fits_in_packs(terms.limits.rows, second.block, amount - share, pack)
       and breaks_no_pack(share, amount, pack)
+  } by {
+    cases pack == 1
   }
 
   divide(edit cells, first.block, share, terms, pattern, pack, first_seed, cuts - 1)
   spec halfway = cells
   divide(edit cells, second.block, amount - share, terms, pattern, pack, second_seed, cuts - 1)
-  proof filling_is_local(halfway, cells, terms, first.block)
+  proof filling_is_local(halfway, cells, terms, first.block, pack)
   proof open_sum_is_local(halfway, cells, terms.limits.rows, first.block)
   proof open_sums_add_up(cells, terms.limits.rows, block, first.block, second.block)
 }
@@ -103,6 +116,8 @@ fn side(piece: Piece, terms: Terms) -> Side {
 fn shelf(piece: Piece, terms: Terms, pack: Pack) -> Shelf {
   proved require piece.block.is_within(terms.limits.height(), terms.limits.width)
   proved require piece.open_cells == piece.block.count_above_zero(terms.limits.rows)
+  claim result.side == side(piece, terms)
+    and result.capacity.is_of(terms.limits.rows, piece.block, pack)
 
   Shelf { side: side(piece, terms), capacity: capacity_of(piece.block, terms.limits.rows, pack) }
 }

@@ -16,7 +16,6 @@ import ./request {
 }
 import ./rhythm { Rhythm, Weights }
 import ./tiers { Tiers, tiers_are_local, tiers_have_all_the_room }
-import ./whole_packs { is_in_packs }
 
 // Some totals, and the fine cells that they were divided into.
 pub type Detail {
@@ -47,9 +46,9 @@ internal fn Detail.new(
   weights: Weights,
 ) -> Detail fails Problem {
   claim if succeeds { result.is_split_of(old totals, parts, limits) }
-  claim if succeeds { result.fills_short_sides(limits, weights) }
+  claim if succeeds { result.fills_short_sides(limits, weights, pack) }
   claim if succeeds { result.spares_zero_weights(limits, weights) }
-  claim if succeeds { result.keeps_packs_whole(limits, pack) }
+  claim if succeeds { result.keeps_packs_whole(limits, weights, pack) }
   claim if succeeds { identical(result.pattern, pattern) }
   claim succeeds == can_split(old totals, parts, limits)
   claim if fails and is_well_formed(old totals, parts, limits) { fails :no_room(_) }
@@ -105,12 +104,18 @@ pub fn Detail.refine(
 ) -> Detail fails Problem uses nothing {
   claim if succeeds { result.totals.is_part_of(@cells, part) }
   claim if succeeds { result.is_split_of(result.totals, parts, limits) }
-  claim if succeeds { result.fills_short_sides(limits, Weights.new(rhythm, start)) }
+  claim if succeeds {
+    pack >= 1 and result.fills_short_sides(limits, Weights.new(rhythm, start), pack)
+  }
+
   claim if succeeds {
     result.spares_zero_weights(limits, Weights.new(rhythm, start))
   }
 
-  claim if succeeds { pack >= 1 and result.keeps_packs_whole(limits, pack) }
+  claim if succeeds {
+    pack >= 1 and result.keeps_packs_whole(limits, Weights.new(rhythm, start), pack)
+  }
+
   claim if succeeds and pattern is some(given) { identical(result.pattern, given) }
   claim if 0 <= part.top < part.bottom <= @cells.rows.size
       and 0 <= part.left < part.right <= @cells.width {
@@ -176,11 +181,17 @@ internal spec fn Detail.is_split_of(self, totals: Grid, parts: Parts, limits: Li
 }
 
 // Whether each split of each total has filled any side that can't hold its fair share.
-internal spec fn Detail.fills_short_sides(self, limits: Limits, weights: Weights) -> Bool {
+internal spec fn Detail.fills_short_sides(
+  self,
+  limits: Limits,
+  weights: Weights,
+  pack: Pack,
+) -> Bool {
   limits.for_cells(@cells.height(), @cells.width) returns cell_limits
     and every row in 0..@totals.height() {
       every column in 0..@totals.width {
-        Tiers.new(cell_limits, weights).fills_short_sides(@cells.rows, @layout.block(row, column))
+        Tiers.new(cell_limits, weights)
+          .fills_short_sides(@cells.rows, @layout.block(row, column), pack)
       }
     }
 }
@@ -204,19 +215,22 @@ internal spec fn Detail.spares_zero_weights(self, limits: Limits, weights: Weigh
   }
 }
 
-// Whether each total is in whole packs, except for one cell that also has what's left over. That
-// isn't asked of a total with a limit that's below it and isn't a whole number of packs.
-internal spec fn Detail.keeps_packs_whole(self, limits: Limits, pack: Pack) -> Bool {
-  every row in 0..@totals.height() {
-    every column in 0..@totals.width {
-      (block, total) = (@layout.block(row, column), @totals.rows[row][column])
-      suits = every r: Int, c: Int {
-        if block.has(r, c) { limits.at(r, c) % pack == 0 or limits.at(r, c) >= total }
+// Whether each total is in whole packs, except for one cell that also has what's left over. That's
+// asked of a total that fits its cells with a weight above 0 that way, and of one whose limits are
+// each whole packs or no less than it.
+internal spec fn Detail.keeps_packs_whole(
+  self,
+  limits: Limits,
+  weights: Weights,
+  pack: Pack,
+) -> Bool {
+  limits.for_cells(@cells.height(), @cells.width) returns cell_limits
+    and every row in 0..@totals.height() {
+      every column in 0..@totals.width {
+        (block, total) = (@layout.block(row, column), @totals.rows[row][column])
+        Tiers.new(cell_limits, weights).keeps_packs_whole(@cells.rows, block, total, pack)
       }
-
-      if suits { is_in_packs(@cells.rows, @cells.rows, block, total, pack) }
     }
-  }
 }
 
 fn divide_all(
@@ -271,8 +285,8 @@ fn divide_all(
         every c in 0..totals.width {
           if r != row or c != column {
             sum_in(cells, layout.block(r, c)) == sum_in(before, layout.block(r, c))
-              and tiers.fills_short_sides(cells, layout.block(r, c))
-                == tiers.fills_short_sides(before, layout.block(r, c))
+              and tiers.fills_short_sides(cells, layout.block(r, c), pack)
+                == tiers.fills_short_sides(before, layout.block(r, c), pack)
               and tiers.fills_main_first(cells, layout.block(r, c))
                 == tiers.fills_main_first(before, layout.block(r, c))
               and tiers.keeps_packs_whole(cells, layout.block(r, c), totals.rows[r][c], pack)
@@ -348,7 +362,7 @@ spec fn is_divided_before(
     every c in 0..totals.width {
       if r < row or (r == row and c < column) {
         sum_in(cells, layout.block(r, c)) == totals.rows[r][c]
-          and tiers.fills_short_sides(cells, layout.block(r, c))
+          and tiers.fills_short_sides(cells, layout.block(r, c), pack)
           and tiers.fills_main_first(cells, layout.block(r, c))
           and tiers.keeps_packs_whole(cells, layout.block(r, c), totals.rows[r][c], pack)
       }

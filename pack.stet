@@ -1,11 +1,11 @@
 // Chooses how one amount is shared between two sides, by the pack.
 
 import random
-import ./block { Block, Sum }
+import ./block { Block, Sum, sum_between, sum_in, sum_of_row, value_at }
 import ./pattern { Pattern }
 import ./problem { Problem }
 import ./share { Side, are_within, choose_share, is_short, whole_fair_share }
-import ./whole_packs { breaks_no_pack }
+import ./whole_packs { breaks_no_pack, has_spare_room, packs_in, packs_of_row, packs_of_rows }
 
 // The number of items in a pack.
 internal type Pack = Int where it >= 1
@@ -22,10 +22,15 @@ internal data Shelf { side: Side, capacity: Capacity }
 
 internal fn capacity_of(block: Block, limits: [List<Int>], pack: Pack) -> Capacity {
   proved require block.is_inside(limits)
+  claim result.is_of(limits, block, pack)
 
   var packs: i128 = 0, spare = 0
   for row in block.top..block.bottom {
+    invariant is_capacity_before(packs, spare, limits, block, row, block.left, pack)
+
     for column in block.left..block.right {
+      invariant is_capacity_before(packs, spare, limits, block, row, column, pack)
+
       packs += limits[row][column] / pack
       spare = max(spare, limits[row][column] % pack)
     }
@@ -49,8 +54,28 @@ internal fn choose_packed_share(
   pack: Pack,
 ) -> Int {
   proved require 0 <= amount <= first.side.room + second.side.room
+  proved require first.capacity.is_within(first.side.room, pack)
+  proved require second.capacity.is_within(second.side.room, pack)
   proved require are_within(4, first.side.open_cells, second.side.open_cells)
   claim 0 <= result <= first.side.room and 0 <= amount - result <= second.side.room
+
+  // A side gets all the whole packs that it can hold if it has no room for more than its fair
+  // share, or if there are enough for both sides.
+  spec is_plenty = amount >= (first.capacity.packs + second.capacity.packs) * pack
+  claim if is_plenty or is_short(first.side.room, first.side.weight, second.side.weight, amount) {
+    result >= first.capacity.packs * pack
+  }
+
+  claim if is_plenty or is_short(second.side.room, second.side.weight, first.side.weight, amount) {
+    amount - result >= second.capacity.packs * pack
+  }
+
+  // If the amount fits in packs, none is broken here, and none will have to be further down.
+  claim if hold_between_them(first.capacity, second.capacity, amount, pack) {
+    breaks_no_pack(result, amount, pack)
+      and first.capacity.holds(result, pack)
+      and second.capacity.holds(amount - result, pack)
+  }
 
   if first.side.room == 0 { return 0 }
   if second.side.room == 0 { return amount }
@@ -144,4 +169,53 @@ fn share_loose_items(
   ours = Side { ..first, room: first.room / lot }
   theirs = Side { ..second, room: second.room / lot }
   deal(amount, ours, theirs, pattern, edit rng, Int(lot))
+}
+
+// The definitions below are for claims, and are never compiled.
+
+internal spec fn Capacity.is_within(self, room: Int, pack: Pack) -> Bool {
+  @spare < pack and @packs * pack + @spare <= room
+}
+
+internal spec fn Capacity.is_of(self, limits: [List<Int>], block: Block, pack: Pack) -> Bool {
+  @packs == packs_in(limits, block, pack)
+    and @is_within(sum_in(limits, block), pack)
+    and has_spare_room(limits, block, @spare, pack)
+    and every row: Int, column: Int {
+      if block.has(row, column) { value_at(limits, row, column) % pack <= @spare }
+    }
+}
+
+spec fn hold_between_them(first: Capacity, second: Capacity, amount: Int, pack: Pack) -> Bool {
+  packs = first.packs + second.packs
+  amount / pack < packs
+    or (amount / pack == packs and amount % pack <= max(first.spare, second.spare))
+}
+
+// What `capacity_of` claims, of the block's cells that come before this row and column.
+spec fn is_capacity_before(
+  packs: Int,
+  spare: Int,
+  limits: [List<Int>],
+  block: Block,
+  row: Int,
+  column: Int,
+  pack: Pack,
+) -> Bool {
+  cells = (row - block.top) * (block.right - block.left) + column - block.left
+  room = sum_between(limits, block.top, row, block.left, block.right)
+    + sum_of_row(limits, row, block.left, column)
+  packs
+      == packs_of_rows(limits, block.top, row, block.left, block.right, pack)
+        + packs_of_row(limits, row, block.left, column, pack)
+    and 0 <= packs <= cells * Int.max_value()
+    and 0 <= spare < pack
+    and packs * pack + spare <= room
+    and (spare == 0
+      or any r: Int, c: Int { block.has(r, c) and value_at(limits, r, c) % pack == spare })
+    and every r: Int, c: Int {
+      if block.has(r, c) and (r < row or (r == row and c < column)) {
+        value_at(limits, r, c) % pack <= spare
+      }
+    }
 }

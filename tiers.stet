@@ -7,11 +7,11 @@ import ./grid { Grid }
 import ./open_sum {
   empty_cells_hold_nothing, no_cell_is_past_the_sum, open_sum_is_local, open_value, tiers_add_up,
 }
-import ./pack { Pack, capacity_of }
+import ./pack { Pack }
 import ./pattern { Pattern }
 import ./rhythm { Weights }
 import ./terms { Terms }
-import ./whole_packs { breaks_no_pack, is_in_packs, limits_suit_packs }
+import ./whole_packs { fits_in_packs, is_in_packs, suitable_limits_fit }
 
 // Each open cell is open in just one of these: the reserve if its weight is 0, and otherwise the
 // main tier. With even weights there's no reserve.
@@ -58,7 +58,7 @@ internal fn Tiers.divide(
 
   claim is_table(cells, @height(), @width())
   claim sum_in(cells, block) == amount
-  claim @fills_short_sides(cells, block) and @fills_main_first(cells, block)
+  claim @fills_short_sides(cells, block, pack) and @fills_main_first(cells, block)
   claim @keeps_packs_whole(cells, block, amount, pack)
   claim every row: Int, column: Int {
     if block.has(row, column) {
@@ -69,6 +69,7 @@ internal fn Tiers.divide(
   }
 
   reserve = @reserve else {
+    proof suitable_limits_fit(@main.limits.rows, block, amount, pack)
     divide(edit cells, block, amount, @main, pattern, pack, seed)
     proof tiers_add_up(cells, @main.limits.rows, [], block)
     proof empty_cells_hold_nothing(cells, [], block)
@@ -78,15 +79,18 @@ internal fn Tiers.divide(
   // The tiers can share a seed. If the reserve gets anything, the main tier is full whatever it
   // draws.
   held = Int(min(i128(amount), block.sum(@main.limits.rows)))
-  prove if limits_suit_packs(@main.limits.rows, block, amount, pack) and held < amount {
-    held == capacity_of(block, @main.limits.rows, pack).packs * pack
-      and breaks_no_pack(held, amount, pack)
+  proof suitable_limits_fit(@main.limits.rows, block, amount, pack)
+  proof suitable_limits_fit(reserve.limits.rows, block, amount - held, pack)
+  prove if @owes_whole_packs(block, amount, pack) {
+    fits_in_packs(@main.limits.rows, block, held, pack)
+      and fits_in_packs(reserve.limits.rows, block, amount - held, pack)
+      and (held == amount or (held % pack == 0 and (amount - held) % pack == amount % pack))
   }
 
   divide(edit cells, block, held, @main, pattern, pack, seed)
   spec halfway = cells
   divide(edit cells, block, amount - held, reserve, pattern, pack, seed)
-  proof filling_is_local(halfway, cells, @main, block)
+  proof filling_is_local(halfway, cells, @main, block, pack)
   proof open_sum_is_local(halfway, cells, @main.limits.rows, block)
   proof tiers_add_up(cells, @main.limits.rows, reserve.limits.rows, block)
   prove every row in block.top..block.bottom {
@@ -124,9 +128,14 @@ internal spec fn Tiers.room_in(self, block: Block) -> Int {
 }
 
 // Whether each split, in each tier, has filled any side that can't hold its fair share.
-internal spec fn Tiers.fills_short_sides(self, cells: [List<Int>], block: Block) -> Bool {
-  fills_short_sides(cells, @main, block)
-    and if @reserve is some(reserve) { fills_short_sides(cells, reserve, block) }
+internal spec fn Tiers.fills_short_sides(
+  self,
+  cells: [List<Int>],
+  block: Block,
+  pack: Pack,
+) -> Bool {
+  fills_short_sides(cells, @main, block, pack)
+    and if @reserve is some(reserve) { fills_short_sides(cells, reserve, block, pack) }
 }
 
 // Whether the block's reserve is empty, or else its main tier is full.
@@ -143,8 +152,17 @@ internal spec fn Tiers.fills_main_first(self, cells: [List<Int>], block: Block) 
     }
 }
 
-// Whether the block holds whole packs and just the amount's part pack, or has a limit that's below
-// the amount and isn't whole packs.
+// Whether the amount has to go out in packs. It does if it fits the main tier that way, or if each
+// limit is whole packs or no less than the amount.
+spec fn Tiers.owes_whole_packs(self, block: Block, amount: Int, pack: Pack) -> Bool {
+  fits_in_packs(@main.limits.rows, block, amount, pack) or every row: Int, column: Int {
+    if block.has(row, column) {
+      @limit_at(row, column) % pack == 0 or @limit_at(row, column) >= amount
+    }
+  }
+}
+
+// Whether the block holds whole packs and just the amount's part pack, if it has to.
 internal spec fn Tiers.keeps_packs_whole(
   self,
   cells: [List<Int>],
@@ -152,14 +170,8 @@ internal spec fn Tiers.keeps_packs_whole(
   amount: Int,
   pack: Pack,
 ) -> Bool {
-  suits = every row: Int, column: Int {
-    if block.has(row, column) {
-      @limit_at(row, column) % pack == 0 or @limit_at(row, column) >= amount
-    }
-  }
-
   // As their own limits, all the cells that hold something count as open, in either tier.
-  if suits { is_in_packs(cells, cells, block, amount, pack) }
+  if @owes_whole_packs(block, amount, pack) { is_in_packs(cells, cells, block, amount, pack) }
 }
 
 internal proof fn tiers_have_all_the_room(
@@ -191,11 +203,11 @@ internal proof fn tiers_are_local(
     if block.has(row, column) { value_at(a, row, column) == value_at(b, row, column) }
   }
 
-  claim tiers.fills_short_sides(a, block) == tiers.fills_short_sides(b, block)
+  claim tiers.fills_short_sides(a, block, pack) == tiers.fills_short_sides(b, block, pack)
   claim tiers.fills_main_first(a, block) == tiers.fills_main_first(b, block)
   claim tiers.keeps_packs_whole(a, block, amount, pack)
     == tiers.keeps_packs_whole(b, block, amount, pack)
 
-  filling_is_local(a, b, tiers.main, block)
-  if tiers.reserve is some(reserve) { filling_is_local(a, b, reserve, block) }
+  filling_is_local(a, b, tiers.main, block, pack)
+  if tiers.reserve is some(reserve) { filling_is_local(a, b, reserve, block, pack) }
 }
