@@ -45,3 +45,51 @@ test "a total just under the sample's large ones is split as they are, and a sma
   (total, sides) = each((200, [100, 100]), (199, [99, 100]), (2, [0, 2]))
   expect split_like(sample, 2, total, 1000, edit rng).chunks(2).all(pair => pair.sorted() == sides)
 }
+
+fn empty_fraction(cells: [Int]) -> F64 { F64(cells.count(cell => cell == 0)) / F64(cells.size) }
+
+// About this many orders, all within a few hours that start at any time of day.
+fn rush(total: Int, hours: Int, edit rng: random.Rng) -> List<Int> {
+  start = rng.between(0, 24 - hours)
+  List.filled_by(24, hour => if start <= hour < start + hours {
+    rng.between(9 * total, 11 * total) / (10 * hours)
+  } else {
+    0
+  })
+}
+
+type Rate = Int where 30 <= it <= 120
+type Days = Int where 8 <= it <= 60
+type RushHours = Int where 1 <= it <= 4
+
+test "a total is about as bursty as the sample's totals of its size, whatever others there are" (
+  rate: Rate,
+  steady_days: Days,
+  rush_days: Days,
+  rush_hours: RushHours,
+  seed: Int,
+) {
+  var rng = random.new(seed)
+
+  // The rushes are far smaller or larger than a steady day, but some have hours as busy as its own.
+  usual = 24 * rate
+  rush_total = [8, rate, 2 * rate, 6 * rate, usual / 2, 2 * usual, 50 * usual][rng.below(7)]
+  steady = List.filled_by(24 * steady_days, _ => arrivals(F64(rate), edit rng))
+  rushes =
+    List.filled_by(rush_days, _ => rush(rush_total, rush_hours, edit rng)).flat_map(day => day)
+  percent = rng.between(90, 110)
+
+  hours = split_like(steady + rushes, 24, usual * percent / 100, 100, edit rng)
+  expect empty_fraction(hours) == 0.0 and (variation(hours) / variation(steady) - 1.0).abs() < 0.25
+
+  rushed = split_like(steady + rushes, 24, rush_total * percent / 100, 100, edit rng)
+  expect (empty_fraction(rushed) - empty_fraction(rushes)).abs() < 0.04
+  expect (variation(rushed) / variation(rushes) - 1.0).abs() < 0.25
+}
+
+test "steady days stay steady, though smaller ones have as much in one hour as they have in two" {
+  var rng = random.new(1)
+  sample = repeated([100, 100, 100, 100], 100) + repeated([200, 0, 0, 0], 100)
+  expect split_like(sample, 4, 400, 100, edit rng).all(cell => cell == 100)
+  expect split_like(sample, 4, 200, 100, edit rng).all(cell => cell is 0 | 200)
+}
