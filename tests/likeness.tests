@@ -4,7 +4,7 @@
 import bursts { Grid, Pattern, Rhythm }
 import random
 import ./plain { plain_burstiness }
-import ./samples { arrivals }
+import ./samples { arrivals, rhythm_of }
 
 fn variation(cells: [Int]) -> F64 {
   plain_burstiness([copy cells], 1, 1)?.variation else panic("there's a cell")
@@ -92,4 +92,44 @@ test "steady days stay steady, though smaller ones have as much in one hour as t
   sample = repeated([100, 100, 100, 100], 100) + repeated([200, 0, 0, 0], 100)
   expect split_like(sample, 4, 400, 100, edit rng).all(cell => cell == 100)
   expect split_like(sample, 4, 200, 100, edit rng).all(cell => cell is 0 | 200)
+}
+
+fn cells_where(cells: [Int], is_wanted: fn(Int) -> Bool) -> List<Int> {
+  List.filled_by(cells.size, at => at).filter(is_wanted).map(at => cells[at])
+}
+
+fn is_daytime(hour: Int) -> Bool { 7 <= hour % 24 < 22 }
+
+test "with a rhythm, a night hour doesn't get a day hour's load" {
+  var rng = random.new(each(1..=4))
+  (day_rate, total) = each((100.0, 1518), (500.0, 7518))
+  sample = List.filled_by(
+    24 * 365,
+    hour => arrivals(if is_daytime(hour) { day_rate } else { 2.0 }, edit rng),
+  )
+  hours = split_like(sample, 24, total, 365, edit rng, Rhythm.learn(Grid.series(sample), 1, 24))
+  for hour, orders in hours {
+    expect if is_daytime(hour) { orders >= 30 } else { orders <= 20 }
+  }
+
+  for by_day in [false, true] {
+    ours = variation(cells_where(hours, hour => is_daytime(hour) == by_day))
+    theirs = variation(cells_where(sample, hour => is_daytime(hour) == by_day))
+    expect (ours / theirs - 1.0).abs() < 0.4
+  }
+}
+
+test "a quiet cell that varies a lot doesn't make its busy neighbor vary as much" {
+  var rng = random.new(1)
+  sample = repeated([1, 100, 100, 100, 3, 100, 100, 100], 50)
+  for at, cell in split_like(sample, 4, 302, 1000, edit rng, rhythm_of([1, 50, 50, 50])) {
+    expect if at % 4 == 0 { cell <= 10 } else { cell >= 90 }
+  }
+}
+
+test "with a rhythm, one odd value doesn't decide every small split" {
+  var rng = random.new(1)
+  sample = repeated([1, 1], 500) + [3, 0]
+  cells = split_like(sample, 2, 2, 1000, edit rng, rhythm_of([10_000, 9999]))
+  expect cells.chunks(2).filter(pair => pair == [1, 1]).size >= 950
 }
