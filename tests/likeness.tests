@@ -133,3 +133,55 @@ test "with a rhythm, one odd value doesn't decide every small split" {
   cells = split_like(sample, 2, 2, 1000, edit rng, rhythm_of([10_000, 9999]))
   expect cells.chunks(2).filter(pair => pair == [1, 1]).size >= 950
 }
+
+type Length = Int where 2 <= it <= 12
+
+test "with any rhythm, each quiet or busy cell is about as bursty as the sample's" (
+  length: Length,
+  is_clumped: Bool,
+  seed: Int,
+) {
+  var rng = random.new(seed)
+  rates = List.filled_by(length, _ => [1, 2, 5, 20, 60][rng.below(5)])
+  runs = 1000
+
+  // In a clumped sample, the quietest cells get their orders four at a time.
+  sample = List.filled_by(runs * length, at => {
+    rate = F64(rates[at % length])
+    if is_clumped and rate < 2.0 {
+      4 * arrivals(rate / 4.0, edit rng)
+    } else {
+      arrivals(rate, edit rng)
+    }
+  })
+
+  rhythm = rhythm_of(rates)
+  pattern = Pattern.learn(Grid.series(sample), :each(length), rhythm: rhythm)
+  totals = Grid.series(sample.chunks(length).map(cells => cells.sum()))
+  detail = bursts.split(totals, :each(length), edit rng, pattern, rhythm: rhythm).cells.rows[0]
+  for place in 0..length {
+    ours = cells_where(detail, at => at % length == place)
+    theirs = cells_where(sample, at => at % length == place)
+    expect (variation(ours) / variation(theirs) - 1.0).abs() < 0.4
+    expect ours.all(cell => cell <= 2 * (theirs.max() else 0) + 10)
+    if rates[place] >= 20 { expect empty_fraction(ours) == 0.0 }
+  }
+}
+
+type Odd = Int where 2 <= it <= 9
+
+test "a rhythm that's all but level leaves small totals as bursty as no rhythm does" (
+  length: Length,
+  odd: Odd,
+  seed: Int,
+) {
+  var rng = random.new(seed)
+  wet = 0.5 + 0.5 * rng.float()
+  var sample = List.filled_by(500 * length, _ => if rng.chance(wet) { 1 } else { 0 })
+  sample[rng.below(sample.size)] = odd
+  rhythm = rhythm_of(List.filled_by(length, _ => rng.between(9990, 10_000)))
+  total = rng.between(2, length)
+  with_rhythm = split_like(sample, length, total, 2000, edit rng, rhythm)
+  without = split_like(sample, length, total, 2000, edit rng)
+  expect (empty_fraction(with_rhythm) - empty_fraction(without)).abs() < 0.04
+}
