@@ -30,14 +30,16 @@ None.
     is below the total.
 16. A cell of weight 0 gets something only when all its total's cells with a weight above 0 are full, to
     the last item.
-17. No rhythm, or one whose weights are all equal, gives exactly the pattern and the detail that I got
-    before there were rhythms.
+17. A rhythm whose weights are all equal gives exactly the pattern and the detail that no
+    rhythm gives.
 18. With a pack size, my cells get packs rather than single items. If a total fits its cells with a weight
     above 0 as whole packs and at most one part pack, it goes out that way. Packs are broken only to keep
     rule 3 or 16, which count items.
 19. A pack size of 1 gives exactly the detail that none gives.
-20. If my pattern was learned with no rhythm, a split is drawn from at least 30 of its scale's splits, or
-    from all if there are fewer.
+20. A split is drawn from at least 30 of my sample's splits that are like it, or from all of those if
+    there are fewer. It's drawn from others only if none is like it.
+21. A total is about as bursty as my sample's totals of about its size, whatever other totals the sample
+    has.
 
 ## Other rules
 - A total that's more than its cells can hold refuses the whole call, which names the first such total.
@@ -55,9 +57,11 @@ None.
   empties that one or fills it.
 - A side whose fair share is less than 1 pack is left empty as often as its average needs, even if the
   sample has no empty sides.
-- A split is drawn from the sample's 30 splits at that scale whose amounts are nearest in rank, or from
-  all those of the same amount if they're more. A scale that the sample lacks uses the nearest one that
-  it has, or the finer of two that are as near.
+- Sizes are compared in steps, of which 12 make a doubling. Two splits of one scale are alike if their
+  amounts are within 7 steps, and so are their blocks' fair shares of their totals. A split is drawn from
+  all those within the fewest steps that take in 30.
+- A scale that the sample lacks uses the nearest one that it has, or the finer of two that are as near.
+  Of two amounts that are as near, the smaller stands in.
 - A split isn't drawn from those where a side's fair share is under 1 by the weights, and neither's is
   by the counts of open cells, unless the scale has no others. `unevenness()` still counts them.
 - Learning ignores splits of an amount of 1, and splits with a closed side. A sample that has no others

@@ -1,6 +1,7 @@
 // Makes a split uneven within its limits, without changing what each side gets on average.
 
 import random
+import ./neighbors { Neighbors }
 import ./pattern { Odds }
 
 // One side either gives `loss` to the other, or takes `gain` from it.
@@ -10,30 +11,34 @@ internal data Bet { loss: Int, gain: Int }
 // With more redraws, fewer sides end up filled to their limits, but a tight total takes longer.
 const redraws = 16
 
-// Draws a bet for a side that has `ours`, against one that has `theirs`. It's as large as the odds
-// call for, unless that's more than `largest`.
-internal fn draw_bet(
-  ours: Int,
-  theirs: Int,
-  largest: Bet,
-  odds: Odds,
-  edit rng: random.Rng,
-) -> Bet {
-  require ours >= 0 and theirs >= 0 and ours + theirs <= Int.max_value()
-  proved require 0 <= largest.loss <= ours and 0 <= largest.gain <= theirs
+// A side's weight beside the other's.
+internal type Balance = lighter | equal | heavier
+
+internal fn Balance.of(ours: Int, theirs: Int) -> Balance {
+  if ours < theirs { :lighter } else if ours == theirs { :equal } else { :heavier }
+}
+
+// What a side and the other have before a bet. Rounding gave it `excess` more than its fair share.
+internal data Hands { ours: Int, theirs: Int, excess: F64, weight: Balance }
+  where ours >= 0 and theirs >= 0 and ours + theirs <= Int.max_value()
+
+// Draws a bet that's as large as the odds call for, unless that's more than `largest`.
+internal fn draw_bet(hands: Hands, largest: Bet, odds: Odds, edit rng: random.Rng) -> Bet {
+  proved require 0 <= largest.loss <= hands.ours and 0 <= largest.gain <= hands.theirs
   claim 0 <= result.loss <= largest.loss and 0 <= result.gain <= largest.gain
 
   if largest.loss == 0 or largest.gain == 0 { return Bet { loss: 0, gain: 0 } }
 
   // If only one side can be left empty, the other outcome is that it's filled. Anything less would
   // make a fair bet leave it empty far less often than the pattern says.
-  can_empty = largest.loss == ours or largest.gain == theirs
-  if can_empty and rng.chance(odds.empty_chance) { return largest }
+  can_empty = largest.loss == hands.ours or largest.gain == hands.theirs
+  if can_empty and odds is :guessed(guess) and rng.chance(guess.empty_chance) { return largest }
+  var bet = draw_any_bet(hands, odds, edit rng)
+  if can_empty and bet.loss == hands.ours and bet.gain == hands.theirs { return largest }
 
-  var bet = draw_lopsided_bet(ours, theirs, odds, edit rng)
   for _ in 0..redraws {
     if bet.loss <= largest.loss and bet.gain <= largest.gain { return bet }
-    another = draw_lopsided_bet(ours, theirs, odds, edit rng)
+    another = draw_any_bet(hands, odds, edit rng)
     if bet.loss > largest.loss { bet.loss = another.loss }
     if bet.gain > largest.gain { bet.gain = another.gain }
   }
@@ -41,16 +46,57 @@ internal fn draw_bet(
   Bet { loss: min(bet.loss, largest.loss), gain: min(bet.gain, largest.gain) }
 }
 
-// Each side stakes the same fraction of what it has, but never its last unit.
-fn draw_lopsided_bet(ours: Int, theirs: Int, odds: Odds, edit rng: random.Rng) -> Bet {
-  require ours >= 0 and theirs >= 0 and ours + theirs <= Int.max_value()
-
-  lopsidedness = odds.draw_lopsidedness(edit rng)
-  rounding = rng.float()
-  Bet {
-    loss: (lopsidedness * F64(ours) + rounding).to_int_clamped(0, max(ours - 1, 0)),
-    gain: (lopsidedness * F64(theirs) + rounding).to_int_clamped(0, max(theirs - 1, 0)),
+// Draws a bet with no regard to the limits.
+fn draw_any_bet(hands: Hands, odds: Odds, edit rng: random.Rng) -> Bet {
+  match odds {
+    :guessed(guess) => {
+      lopsidedness = guess.draw_lopsidedness(edit rng)
+      rounding = rng.float()
+      Bet {
+        loss: short_of_all(lopsidedness * F64(hands.ours) + rounding, hands.ours),
+        gain: short_of_all(lopsidedness * F64(hands.theirs) + rounding, hands.theirs),
+      }
+    }
+    :seen(neighbors) => {
+      (ours, theirs) = draw_stakes(neighbors, hands.weight, edit rng)
+      rounding = rng.float()
+      Bet {
+        loss: stake(ours, hands.ours, hands.excess, rounding),
+        gain: stake(theirs, hands.theirs, -hands.excess, rounding),
+      }
+    }
   }
+}
+
+// Returns the fractions that a side of this weight and the other one stake.
+fn draw_stakes(neighbors: Neighbors, weight: Balance, edit rng: random.Rng) -> (F64, F64) {
+  if weight is :equal {
+    both = neighbors.draw_even_stake(edit rng)
+    return (both, both)
+  }
+
+  stakes = neighbors.draw_stakes(edit rng)
+  if weight is :lighter {
+    (stakes.lighter, stakes.heavier)
+  } else {
+    (stakes.heavier, stakes.lighter)
+  }
+}
+
+// What a side has to lose to fall short of its fair share by this fraction. That includes its
+// excess, or else the rounding would make the detail burstier than the sample.
+fn stake(fraction: F64, held: Int, excess: F64, rounding: F64) -> Int {
+  require held >= 0
+
+  if fraction >= 1.0 { return held }
+  short_of_all(fraction * (F64(held) - excess) + excess + rounding, held)
+}
+
+// Rounds a stake down. It never includes a side's last unit.
+fn short_of_all(stake: F64, held: Int) -> Int {
+  require held >= 0
+
+  stake.to_int_clamped(0, max(held - 1, 0))
 }
 
 // Returns what the side wins, which is negative if it loses, and 0 on average.

@@ -2,13 +2,18 @@
 // limited detail bursty.
 
 import ./pattern { Pattern }
+import ./share { Side }
 
 const draws = 20_000
 
 fn bets(ours: Int, theirs: Int, largest: Bet, pattern: Pattern) -> List<Bet> {
   var rng = random.new(1)
-  odds = pattern.odds(2, ours + theirs)
-  List.filled_by(draws, _ => draw_bet(ours, theirs, largest, odds, edit rng))
+  side = Side { open_cells: 1, weight: 1, room: ours + theirs }
+  odds = pattern.odds(side, side, ours + theirs)
+  List.filled_by(
+    draws,
+    _ => draw_bet(Hands { ours, theirs, excess: 0.0, weight: :equal }, largest, odds, edit rng),
+  )
 }
 
 fn expect_mean(sum: Int, expected: F64) {

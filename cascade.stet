@@ -16,12 +16,14 @@ import ./whole_packs {
   packs_in, single_items_are_packs,
 }
 
-// Fills in a block's open cells, which start as zeros, and leaves its closed ones alone.
+// Fills in a block's open cells, which start as zeros, and leaves its closed ones alone. The rate
+// is that of the total that the block is part of.
 internal fn divide(
   edit cells: List<List<Int>>,
   block: Block,
   amount: Int,
   terms: Terms,
+  rate: F64,
   pattern: Pattern,
   pack: Pack,
   seed: u64,
@@ -78,9 +80,9 @@ internal fn divide(
 
   // Counting the packs that fit takes a division for each cell, which single items can do without.
   share = if pack == 1 {
-    choose_share(amount, side(first, terms), side(second, terms), pattern, edit rng)
+    choose_share(amount, side(first, terms, rate), side(second, terms, rate), pattern, edit rng)
   } else {
-    (ours, theirs) = (shelf(first, terms, pack), shelf(second, terms, pack))
+    (ours, theirs) = (shelf(first, terms, rate, pack), shelf(second, terms, rate, pack))
     choose_packed_share(amount, ours, theirs, pattern, edit rng, pack)
   }
 
@@ -92,32 +94,47 @@ internal fn divide(
     cases pack == 1
   }
 
-  divide(edit cells, first.block, share, terms, pattern, pack, first_seed, cuts - 1)
+  divide(edit cells, first.block, share, terms, rate, pattern, pack, first_seed, cuts - 1)
   spec halfway = cells
-  divide(edit cells, second.block, amount - share, terms, pattern, pack, second_seed, cuts - 1)
+  divide(
+    edit cells,
+    second.block,
+    amount - share,
+    terms,
+    rate,
+    pattern,
+    pack,
+    second_seed,
+    cuts - 1,
+  )
   proof filling_is_local(halfway, cells, terms, first.block, pack)
   proof open_sum_is_local(halfway, cells, terms.limits.rows, first.block)
   proof open_sums_add_up(cells, terms.limits.rows, block, first.block, second.block)
 }
 
-fn side(piece: Piece, terms: Terms) -> Side {
+fn side(piece: Piece, terms: Terms, rate: F64) -> Side {
   proved require piece.block.is_within(terms.limits.height(), terms.limits.width)
   proved require piece.open_cells == piece.block.count_above_zero(terms.limits.rows)
   claim result.room == sum_in(terms.limits.rows, piece.block) and result.room >= 0
   claim result.open_cells == piece.open_cells and result.weight == terms.weight_in(piece.block)
 
+  weight = terms.weight(piece.block, piece.open_cells)
   Side {
     open_cells: piece.open_cells,
-    weight: terms.weight(piece.block, piece.open_cells),
+    weight,
     room: piece.block.sum(terms.limits.rows),
+    due: rate * F64(weight),
   }
 }
 
-fn shelf(piece: Piece, terms: Terms, pack: Pack) -> Shelf {
+fn shelf(piece: Piece, terms: Terms, rate: F64, pack: Pack) -> Shelf {
   proved require piece.block.is_within(terms.limits.height(), terms.limits.width)
   proved require piece.open_cells == piece.block.count_above_zero(terms.limits.rows)
-  claim result.side == side(piece, terms)
+  claim identical(result.side, side(piece, terms, rate))
     and result.capacity.is_of(terms.limits.rows, piece.block, pack)
 
-  Shelf { side: side(piece, terms), capacity: capacity_of(piece.block, terms.limits.rows, pack) }
+  Shelf {
+    side: side(piece, terms, rate),
+    capacity: capacity_of(piece.block, terms.limits.rows, pack),
+  }
 }

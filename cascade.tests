@@ -4,7 +4,17 @@ fn divided(amount: Int, limits: List<List<Int>>, seed: u64) -> List<List<Int>> {
   grid = Grid.new(limits)
   var cells = List.filled(grid.height(), List.filled(grid.width, 0))
   whole = Block { top: 0, bottom: grid.height(), left: 0, right: grid.width }
-  divide(edit cells, whole, amount, Terms.even(grid), Pattern.guess(0.2, 0.4), 1, seed)
+  terms = Terms.even(grid)
+  divide(
+    edit cells,
+    whole,
+    amount,
+    terms,
+    terms.rate(whole, F64(amount)),
+    Pattern.guess(0.2, 0.4),
+    1,
+    seed,
+  )
   cells
 }
 

@@ -8,10 +8,12 @@ import random
 import ./grid { Grid }
 import ./layout { Parts }
 import ./limits { Limits }
+import ./neighbors { Neighbors, step_of }
 import ./pack { Pack }
 import ./problem { Problem }
 import ./rhythm { Rhythm, Weights }
 import ./sample { Sample }
+import ./share { Side }
 import ./survey { Scale, are_scales_of, level_of, survey }
 import ./terms { Terms }
 
@@ -24,7 +26,7 @@ pub type Pattern {
 
 type Source = guessed(Guess) | learned(Frozen<Scales>)
 type Scales = List<Scale> where not it.is_empty()
-data Guess { empty_chance: F64, lopsidedness: F64 }
+internal data Guess { empty_chance: F64, lopsidedness: F64 }
 
 // Learns from a sample whose cells are the size of the fine cells that you want, and in the same
 // unit. `parts` cuts it into its own totals, from the first cell of each row. Lengths that run out
@@ -57,15 +59,6 @@ pub fn Pattern.learn(
     }
   } else {
     fails
-  }
-
-  // With no rhythm, a split is drawn from at least 30 of its scale's splits, or else from all.
-  claim if succeeds and rhythm is none {
-    result.source is :learned(found) and every scale in found.value {
-      every amount: F64 {
-        min(30, scale.all().splits) <= scale.near(amount).splits <= scale.all().splits
-      }
-    }
   }
 
   claim terminates
@@ -118,62 +111,46 @@ pub data Unevenness {
 pub fn Pattern.unevenness(self) -> List<Unevenness> {
   claim if @source is :learned(learned) {
     result.size == learned.value.size and every at, scale in learned.value {
-      all = scale.all()
-      result[at].splits == all.splits
+      result[at].splits == scale.splits
         and identical(
           result[at].empty_fraction,
-          F64(all.splits - all.shared.size) / F64(all.splits),
+          F64(scale.splits - scale.shared) / F64(scale.splits),
         )
     }
   }
 
   :learned(scales) = @source else return []
-  scales.value.map(scale => {
-    seen = scale.all()
-    Unevenness {
-      cells: scale.cells,
-      splits: seen.splits,
-      empty_fraction: seen.empty_fraction(),
-      lopsidedness: if seen.shared.is_empty() {
-        none
-      } else {
-        seen.shared.sum() / F64(seen.shared.size)
-      },
-    }
+  scales.value.map(scale => Unevenness {
+    cells: scale.cells,
+    splits: scale.splits,
+    empty_fraction: F64(scale.splits - scale.shared) / F64(scale.splits),
+    lopsidedness: if scale.shared == 0 { none } else { scale.lopsidedness / F64(scale.shared) },
   })
 }
 
 // What a pattern expects of one split.
-internal type Odds { internal readonly empty_chance: F64, lopsidedness: Lopsidedness }
-
-type Lopsidedness = averaging(F64) | one_of([F64])
+internal type Odds = guessed(Guess) | seen(Neighbors)
 
 // A scale that the sample lacks is taken to be like the nearest one that it has. The amount counts
 // packs, and a sample counts items.
-internal fn Pattern.odds(self, open_cells: Int, amount: Int, pack: Pack = 1) -> Odds {
-  require open_cells >= 1
+internal fn Pattern.odds(self, first: Side, second: Side, amount: Int, pack: Pack = 1) -> Odds {
+  require first.open_cells >= 1 and second.open_cells >= 1
   claim never allocates
 
   match @source {
-    :guessed(guess) => Odds {
-      empty_chance: max(guess.empty_chance, 1.0 / F64(amount)),
-      lopsidedness: :averaging(guess.lopsidedness),
-    }
+    :guessed(guess) =>
+      :guessed(Guess { ..guess, empty_chance: max(guess.empty_chance, 1.0 / F64(amount)) })
     :learned(scales) => {
-      level = if @is_below_one_cell { 0 } else { level_of(open_cells) }
+      level = if @is_below_one_cell { 0 } else { level_of(first.open_cells + second.open_cells) }
       nearest = scales.value.min_by(scale => (scale.level - level).abs()) else never
-      seen = nearest.near(F64(amount) * F64(pack))
-      Odds { empty_chance: seen.empty_fraction(), lopsidedness: :one_of(seen.shared) }
+      due = if @is_below_one_cell { none } else { some(step_of(first.due + second.due)) }
+      :seen(nearest.near(due, step_of(F64(amount) * F64(pack))))
     }
   }
 }
 
-// Draws the lopsidedness of a split that leaves neither side empty.
-internal fn Odds.draw_lopsidedness(self, edit rng: random.Rng) -> F64 {
-  match @lopsidedness {
-    // This is the distribution Beta(1, b) that has the wanted mean.
-    :averaging(mean) => 1.0 - rng.float().pow(mean / (1.0 - mean))
-    // If the sample always left a side empty and the limits forbid it, come as close as they allow.
-    :one_of(seen) => rng.choice(seen) else 1.0
-  }
+// Draws the lopsidedness of a split that leaves neither side empty, from the distribution Beta(1,
+// b) that has the wanted mean.
+internal fn Guess.draw_lopsidedness(self, edit rng: random.Rng) -> F64 {
+  1.0 - rng.float().pow(@lopsidedness / (1.0 - @lopsidedness))
 }

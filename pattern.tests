@@ -30,18 +30,34 @@ test "closed hours aren't mistaken for bursts" {
     == [(2, 0.0, some(0.0)), (3, 0.0, some(0.0))]
 }
 
+// The lopsidedness of each split that a new one may be drawn from, which is 1 for an empty side.
+fn choices(pattern: Pattern, cells: Int, amount: Int, due: F64) -> List<F64> {
+  (first, second) = (cells / 2, cells - cells / 2)
+  :seen(neighbors) = pattern.odds(
+    Side { open_cells: first, weight: first, room: amount, due },
+    Side { open_cells: second, weight: second, room: amount },
+    amount,
+  ) else panic("the pattern was learned")
+  List.filled_by(neighbors.count, at => neighbors.at(at).lopsidedness())
+}
+
+fn empty_chance(pattern: Pattern, cells: Int, amount: Int) -> F64 {
+  seen = choices(pattern, cells, amount, F64(amount))
+  F64(seen.count(lopsidedness => lopsidedness == 1.0)) / F64(seen.size)
+}
+
 test "small and large amounts are learned apart" {
   drizzle = List.filled_by(200, hour => hour % 2 * (2 + hour % 5))
   storms = List.filled_by(200, hour => 500 + hour / 2)
   pattern = Pattern.learn(Grid.series(drizzle + storms), :each(2))
-  expect pattern.odds(2, each(2, 4)).empty_chance == 1.0
-  expect pattern.odds(2, each(1100, 1_000_000)).empty_chance == 0.0
+  expect empty_chance(pattern, 2, each(2, 4)) == 1.0
+  expect empty_chance(pattern, 2, each(1100, 1_000_000)) == 0.0
 }
 
 test "each scale is learned apart, and the largest stands in for those above it" {
   pattern = Pattern.learn(Grid.series([5, 5, 0, 0]), :each(4))
-  expect pattern.odds(2, 10).empty_chance == 0.0
-  expect pattern.odds(each(3, 4, 744), 10).empty_chance == 1.0
+  expect empty_chance(pattern, 2, 10) == 0.0
+  expect empty_chance(pattern, each(3, 4, 744), 10) == 1.0
 }
 
 test "a sample's sums may be larger than an Int" {
@@ -61,7 +77,7 @@ test "a sample's totals need parts" {
 
 // The rest of this file compares learning with a slow, plain version of the rules in NOTES.md.
 
-data PlainSplit { open_cells: Int, amount: Int, lopsidedness: F64?, is_forced: Bool }
+data PlainSplit { open_cells: Int, amount: Int, due: F64, lopsidedness: F64?, is_forced: Bool }
 
 data Cell { value: Int, weight: Int }
 
@@ -97,10 +113,10 @@ fn plain_sides(cells: Cells) -> (Cells, Cells) {
   (by_columns + by_rows).sorted_by(sides => -on_smaller_side(sides))[0]
 }
 
-fn plain_splits(cells: Cells) -> List<PlainSplit> {
+fn plain_splits(cells: Cells, total: Cells) -> List<PlainSplit> {
   if cells.size * cells[0].size == 1 { return [] }
   (first, second) = plain_sides(cells)
-  var splits = plain_splits(first) + plain_splits(second)
+  var splits = plain_splits(first, total) + plain_splits(second, total)
   (a, b, both) = (open_values(first), open_values(second), open_values(cells))
   if a.is_empty() or b.is_empty() or both.sum() <= 1 { return splits }
 
@@ -110,6 +126,7 @@ fn plain_splits(cells: Cells) -> List<PlainSplit> {
   splits.push(PlainSplit {
     open_cells: both.size,
     amount: both.sum(),
+    due: F64(open_values(total).sum() * open_weight(cells)) / F64(open_weight(total)),
     lopsidedness: if loser.sum() > 0 { given_up } else { none },
     is_forced: [first, second].any(side => both.sum() * open_weight(side) < open_weight(cells))
       and [a, b].all(side => both.sum() * side.size >= both.size),
@@ -132,7 +149,8 @@ fn plain_scales(cells: Cells, height: Int, widths: [Int]) -> List<List<PlainSpli
       for at, width in widths {
         left = start + widths[..at].sum()
         if left < cells[0].size {
-          splits += plain_splits(cut_out(cells, top, left, height, width))
+          total = cut_out(cells, top, left, height, width)
+          splits += plain_splits(total, total)
         }
       }
     }
@@ -144,16 +162,30 @@ fn plain_scales(cells: Cells, height: Int, widths: [Int]) -> List<List<PlainSpli
     .map(scale => copy scale)
 }
 
-// Starts from the splits of this amount, and adds one below and one above in turn until it has 30.
-fn plain_neighbors(splits: [PlainSplit], amount: Int) -> [PlainSplit] {
-  var start = splits.count(split => split.amount < amount)
-  var end = splits.count(split => split.amount <= amount)
-  for _ in 0..30 {
-    if end - start < 30 and start > 0 { start -= 1 }
-    if end - start < 30 and end < splits.size { end += 1 }
+fn steps_apart(a: F64, b: F64) -> F64 {
+  ((12.0 * a.log2()).round() - (12.0 * b.log2()).round()).abs()
+}
+
+// The 30 splits that are nearest, and any that are as near, but none that's over 7 steps away.
+fn nearest_alike(splits: [PlainSplit], distance: fn(PlainSplit) -> F64) -> List<PlainSplit> {
+  alike = splits.filter(split => distance(split) <= 7.0).sorted_by(split => distance(split))
+  thirtieth = alike.get(29) else return alike
+  alike.filter(split => distance(split) <= distance(thirtieth))
+}
+
+fn plain_neighbors(splits: [PlainSplit], amount: F64, due: F64?) -> List<PlainSplit> {
+  if due is some(known) {
+    alike = nearest_alike(
+      splits,
+      split => max(steps_apart(F64(split.amount), amount), steps_apart(split.due, known)),
+    )
+    if not alike.is_empty() { return alike }
   }
 
-  splits[start..end]
+  nearest =
+    F64(splits.sorted_by(split => (steps_apart(F64(split.amount), amount), split.amount))[0].amount)
+  stand_in = if steps_apart(nearest, amount) <= 7.0 { amount } else { nearest }
+  nearest_alike(splits, split => steps_apart(F64(split.amount), stand_in))
 }
 
 fn plain_empty_fraction(splits: [PlainSplit]) -> F64 {
@@ -170,11 +202,12 @@ fn expect_summary(summary: Unevenness, splits: [PlainSplit]) {
   }
 }
 
-fn expect_odds(odds: Odds, splits: [PlainSplit]) {
-  :one_of(choices) = odds.lopsidedness else panic("the pattern was learned")
-  shared = splits.filter_map(split => split.lopsidedness)
-  expect odds.empty_chance == plain_empty_fraction(splits) and choices.size == shared.size
-  for at, choice in choices { expect (choice - shared[at]).abs() < 1e-12 }
+fn expect_choices(found: [F64], splits: [PlainSplit]) {
+  expected = splits.map(split => split.lopsidedness else 1.0).sorted_by(choice => choice)
+  expect found.size == expected.size
+  for at, choice in found.sorted_by(choice => choice) {
+    expect (choice - expected[at]).abs() < 1e-12
+  }
 }
 
 type Length = Int where 1 <= it <= 12
@@ -232,10 +265,23 @@ test "learning agrees with a plain version, and so do the odds of a split" (
   for open_cells in [2, 3, 4, 5, 8, 9, 16, 17, 33, 65, 1000] {
     wanted = doublings_to_reach(open_cells)
     nearest = scales.sorted_by(scale => (doublings_to_reach(scale[0].open_cells) - wanted).abs())[0]
-    usable = nearest.filter(split => not split.is_forced or nearest.all(other => other.is_forced))
-    seen = nearest[rng.below(nearest.size)].amount
-    for amount in [1, seen, seen + 1, Int.max_value()] {
-      expect_odds(pattern.odds(open_cells, amount), plain_neighbors(usable, amount))
+    seen = nearest[rng.below(nearest.size)]
+    due = seen.due * [1.0, 0.5 + rng.float(), 100.0][rng.below(3)]
+    for amount in [1, seen.amount, seen.amount + 1, 2 * seen.amount, Int.max_value()] {
+      expect_choices(
+        choices(pattern, open_cells, amount, due),
+        plain_neighbors(usable(nearest), F64(amount), due),
+      )
+
+      // Inside one of the sample's cells, the finest scale is used, and dues aren't compared.
+      expect_choices(
+        choices(pattern.below_one_cell(), open_cells, amount, due),
+        plain_neighbors(usable(scales[0]), F64(amount), none),
+      )
     }
   }
+}
+
+fn usable(splits: [PlainSplit]) -> List<PlainSplit> {
+  splits.filter(split => not split.is_forced or splits.all(other => other.is_forced))
 }

@@ -3,16 +3,16 @@
 part proofs/share
 
 import random
-import ./bet { Bet, bet_favors_neither_side, draw_bet, next_roll }
+import ./bet { Balance, Bet, Hands, bet_favors_neither_side, draw_bet, next_roll }
 import ./block { Sum }
 import ./pack { Pack }
-import ./pattern { Odds, Pattern }
+import ./pattern { Guess, Pattern }
 import ./survey { fair_share }
 import ./terms { Weight }
 
 // An open cell is one whose limit isn't 0, and the room is the sum of the cells' limits. A side's
-// fair share is in proportion to its weight.
-internal data Side { open_cells: Size, weight: Weight, room: Sum }
+// fair share is in proportion to its weight, and its due is its fair share of the whole total.
+internal data Side { open_cells: Size, weight: Weight, room: Sum, due: F64 = 0.0 }
   where (open_cells > 0) == (weight > 0) and (open_cells > 0 or room == 0)
 
 // Returns the first side's share. The second side gets the rest. The amount, the rooms and the
@@ -52,18 +52,26 @@ internal fn choose_share(
   most = Int(min(i128(amount), first.room))
   if least == most { return least }
 
-  odds = pattern.odds(first.open_cells + second.open_cells, amount, pack)
-  if least == 0 and most == amount {
+  odds = pattern.odds(first, second, amount, pack)
+  if least == 0 and most == amount and odds is :guessed(guess) {
     fair = fair_share(F64(amount), first.weight, second.weight)
-    return draw_share(amount, fair, odds, edit rng)
+    return draw_share(amount, fair, guess, edit rng)
   }
 
-  // The limits rule out some splits, and just leaving those out would favor one side. So the first
-  // side starts from its fair share, or the nearest that fits, and makes a fair bet that fits too.
-  roll = rng.below(first.weight + second.weight)
-  start = whole_fair_share(amount, first, second, roll).clamp(least, most)
+  // Just leaving out the splits that the limits rule out would favor one side, and so would copying
+  // one of the sample's. So the first side starts from its fair share, or the nearest that fits,
+  // and makes a fair bet that fits too.
+  weight = first.weight + second.weight
+  start = whole_fair_share(amount, first, second, rng.below(weight)).clamp(least, most)
+  hands = Hands {
+    ours: start,
+    theirs: amount - start,
+    excess: F64(i128(start) * weight - i128(amount) * first.weight) / F64(weight),
+    weight: Balance.of(first.weight, second.weight),
+  }
+
   largest = Bet { loss: start - least, gain: most - start }
-  start + draw_bet(start, amount - start, largest, odds, edit rng).play(edit rng)
+  start + draw_bet(hands, largest, odds, edit rng).play(edit rng)
 }
 
 // Whether neither side has over this many times the other's open cells, unless the other has none.
@@ -90,13 +98,13 @@ internal fn whole_fair_share(amount: Int, first: Side, second: Side, roll: Int) 
 }
 
 // Draws the first side's share, where either side can hold it all.
-fn draw_share(amount: Int, fair: F64, odds: Odds, edit rng: random.Rng) -> Int {
+fn draw_share(amount: Int, fair: F64, guess: Guess, edit rng: random.Rng) -> Int {
   require amount >= 1
 
   // A side can average a fair share of less than 1 only if it's empty often enough.
   needed = 1.0 - min(fair, F64(amount) - fair)
-  empty_chance = if amount == 1 { 1.0 } else { max(odds.empty_chance, needed) }
-  if not rng.chance(empty_chance) { return draw_lopsided_share(amount, fair, odds, edit rng) }
+  empty_chance = if amount == 1 { 1.0 } else { max(guess.empty_chance, needed) }
+  if not rng.chance(empty_chance) { return draw_lopsided_share(amount, fair, guess, edit rng) }
 
   // Where a fair share is less than 1, the lopsided splits overpay that side, so it wins fewer of
   // these. Otherwise every third hour of a day would be busier than the two after it.
@@ -105,10 +113,10 @@ fn draw_share(amount: Int, fair: F64, odds: Odds, edit rng: random.Rng) -> Int {
 }
 
 // Draws a share that leaves neither side empty. On average it's as near to fair as that allows.
-fn draw_lopsided_share(amount: Int, fair: F64, odds: Odds, edit rng: random.Rng) -> Int {
+fn draw_lopsided_share(amount: Int, fair: F64, guess: Guess, edit rng: random.Rng) -> Int {
   require amount >= 2
 
-  lopsidedness = odds.draw_lopsidedness(edit rng)
+  lopsidedness = guess.draw_lopsidedness(edit rng)
   losing = leaving_both_some(amount, fair - lopsidedness * fair)
   winning = leaving_both_some(amount, fair + lopsidedness * (F64(amount) - fair))
   wins = rng.float() * (winning - losing) < leaving_both_some(amount, fair) - losing

@@ -7,30 +7,23 @@ import ./census {
 import ./cut { cut, cuts_left, most_cuts }
 import ./grid { Grid }
 import ./layout { Parts }
+import ./neighbors { Catalog, Example, Neighbors, Step, step_of }
+import ./outcome { Outcome }
 import ./rhythm { most_weight }
 import ./terms { Terms, Weight }
 
-// The splits that a sample has at one level, in order of their amounts, but with any that a rhythm
-// forced at the end.
+// The splits that a sample has at one level.
 internal type Scale {
   internal readonly level: Size,
   // The open cells in the largest block that was split.
   internal readonly cells: Int,
-  amounts: List<F64>,
-  // The lopsidedness of each split that left neither side empty.
-  shared: List<F64>,
-  // shared_before[i] is how many of the first i splits are in `shared`.
-  shared_before: List<Int>,
-  // New splits are drawn from this many of the first, which leaves out the forced ones if it can.
-  usable: Size,
+  internal readonly splits: Size,
+  // How many of them left neither side empty, and the sum of their lopsidedness.
+  internal readonly shared: Size,
+  internal readonly lopsidedness: F64,
+  // New splits are drawn from these, which leave out any that a rhythm forced if they can.
+  catalog: Catalog,
 }
-  claim 1 <= @usable <= @amounts.size and @shared_before.size == @amounts.size + 1
-  claim every j in 0..@shared_before.size {
-    every i in 0..=j { @shared_before[j] - @shared_before[i] <= j - i }
-  }
-  claim every j in 0..@shared_before.size {
-    every i in 0..=j { 0 <= @shared_before[i] <= @shared_before[j] <= @shared.size }
-  }
 
 // Level 1 splits blocks of 2 open cells, level 2 those of 3 or 4, level 3 those of 5 to 8, and so
 // on.
@@ -47,8 +40,7 @@ internal fn fair_share(amount: F64, first: Weight, second: Weight) -> F64 {
   amount * F64(first) / F64(first + second)
 }
 
-// A split's lopsidedness is none if it left one side empty.
-data Split { open_cells: Int, amount: F64, lopsidedness: F64?, is_forced: Bool }
+data Split { open_cells: Int, is_shared: Bool, is_forced: Bool, example: Example }
 data Content { amount: Sum, open_cells: Size, weight: Weight }
 
 // Cuts the sample into totals by `parts`, and cuts short those at its edges. Returns a Scale for
@@ -57,9 +49,6 @@ internal fn survey(sample: Grid, terms: Terms, parts: Parts) -> List<Scale> {
   proved require parts.all_have_cells()
   proved require terms.limits.height() == sample.height() and terms.limits.width == sample.width
   claim are_scales_of(result, sample, terms.limits, parts)
-  claim if terms.is_even() {
-    every scale in result { scale.uses_every_split() }
-  }
 
   levels = observe_totals(sample, terms, parts)
   spec all = levels
@@ -88,8 +77,6 @@ fn observe_totals(sample: Grid, terms: Terms, parts: Parts) -> List<List<Split>>
     count_of(result, kind) == splits_from_row(sample, terms.limits, kind, parts, 0)
   }
 
-  claim if terms.is_even() { none_is_forced(result) }
-
   var levels = List<List<Split>>()
   for top in 0..sample.height() by parts.height() {
     invariant every kind: Kind {
@@ -111,7 +98,9 @@ fn observe_totals(sample: Grid, terms: Terms, parts: Parts) -> List<List<Split>>
       decreases sample.width - left
 
       right = left + min(parts.repeating_width(column), sample.width - left)
-      _ = observe(Block { top, bottom, left, right }, sample, terms, edit levels)
+      block = Block { top, bottom, left, right }
+      rate = terms.rate(block, open_amount(block, sample, terms))
+      _ = observe(block, sample, terms, rate, edit levels)
       column += 1
       left = right
     }
@@ -120,11 +109,27 @@ fn observe_totals(sample: Grid, terms: Terms, parts: Parts) -> List<List<Split>>
   levels
 }
 
-// Adds the splits inside a block to `levels`, and returns what its open cells hold.
+fn open_amount(block: Block, sample: Grid, terms: Terms) -> F64 {
+  require block.is_within(sample.height(), sample.width)
+  proved require terms.limits.height() == sample.height() and terms.limits.width == sample.width
+
+  var amount = 0.0
+  for row in block.top..block.bottom {
+    for column in block.left..block.right {
+      if terms.limits.rows[row][column] > 0 { amount += F64(sample.rows[row][column]) }
+    }
+  }
+
+  amount
+}
+
+// Adds the splits inside a block to `levels`, and returns what its open cells hold. The rate is
+// that of the total that the block is part of.
 fn observe(
   block: Block,
   sample: Grid,
   terms: Terms,
+  rate: F64,
   edit levels: List<List<Split>>,
   cuts: Int = most_cuts,
 ) -> Content {
@@ -142,9 +147,6 @@ fn observe(
       == count_of(old levels, kind) + area_of(block).splits(sample, terms.limits, kind)
   }
 
-  claim if terms.is_even() { result.weight == result.open_cells }
-  claim if terms.is_even() and none_is_forced(old levels) { none_is_forced(levels) }
-
   proof cuts_agree(block, terms.limits)
   pieces = cut(block, terms.limits.rows) else {
     if terms.limits.rows[block.top][block.left] == 0 {
@@ -159,8 +161,8 @@ fn observe(
   }
 
   (first_side, second_side) = (pieces.0.block, pieces.1.block)
-  first = observe(first_side, sample, terms, edit levels, cuts - 1)
-  second = observe(second_side, sample, terms, edit levels, cuts - 1)
+  first = observe(first_side, sample, terms, rate, edit levels, cuts - 1)
+  second = observe(second_side, sample, terms, rate, edit levels, cuts - 1)
   proof open_sides_add_up(none, terms.limits, block, first_side, second_side)
   proof open_sides_add_up(sample, terms.limits, block, first_side, second_side)
   prove first_side.area() + second_side.area() == block.area()
@@ -178,21 +180,25 @@ fn observe(
     levels.grow_to(level + 1, [])
     levels[level].push(Split {
       open_cells: whole.open_cells,
-      amount: F64(whole.amount),
-      lopsidedness: lopsidedness_of(first, second),
+      is_shared: first.amount > 0 and second.amount > 0,
       is_forced: whole.weight > whole.open_cells and is_forced(first, second),
+      example: Example {
+        due: step_of(rate * F64(whole.weight)),
+        amount: step_of(F64(whole.amount)),
+        outcome: outcome_of(first, second),
+      },
     })
   }
 
   whole
 }
 
-fn lopsidedness_of(first: Content, second: Content) -> F64? {
-  if first.amount == 0 or second.amount == 0 { return none }
-  amount = F64(first.amount + second.amount)
-  first_kept = F64(first.amount) / fair_share(amount, first.weight, second.weight)
-  second_kept = F64(second.amount) / fair_share(amount, second.weight, first.weight)
-  1.0 - min(first_kept, second_kept)
+fn outcome_of(first: Content, second: Content) -> Outcome {
+  lighter = if first.weight <= second.weight { first } else { second }
+  Outcome {
+    fair: F64(lighter.weight) / F64(first.weight + second.weight),
+    got: F64(lighter.amount) / F64(first.amount + second.amount),
+  }
 }
 
 // Whether it's the weights that make a side's fair share less than 1. That side has to be empty
@@ -209,53 +215,31 @@ fn smaller_share(amount: F64, first: Weight, second: Weight) -> F64 {
 
 fn Scale.new(level: Size, take splits: List<Split>) -> Scale {
   proved require not splits.is_empty()
-  claim result.level == level and result.amounts.size == old splits.size
-  claim result.shared.size == (old splits).count(split => split.lopsidedness is not none)
-  claim result.usable >= (old splits).count(split => not split.is_forced)
+  claim result.level == level and result.splits == old splits.size
+  claim result.shared == (old splits).count(split => split.is_shared)
 
-  unforced = splits.count(split => not split.is_forced)
-  splits.sort_by(split => split.amount)
-  if unforced < splits.size { splits.sort_by(split => split.is_forced) }
-  var shared = List<F64>(), shared_before: List<Int> = [0], cells = 0
-  for at, split in splits {
-    invariant shared.size == splits[..at].count(earlier => earlier.lopsidedness is not none)
-
-    cells = max(cells, split.open_cells)
-    if split.lopsidedness is some(lopsidedness) { shared.push(lopsidedness) }
-    shared_before.push(shared.size)
+  are_all_forced = splits.all(split => split.is_forced)
+  Scale {
+    level,
+    cells: splits.max_by(split => split.open_cells)?.open_cells else never,
+    splits: splits.size,
+    shared: splits.count(split => split.is_shared),
+    lopsidedness: splits.sum(split => if split.is_shared {
+      split.example.outcome.lopsidedness()
+    } else {
+      0.0
+    }),
+    catalog: Catalog.new(
+      splits.filter(split => are_all_forced or not split.is_forced).map(split => split.example)
+    ),
   }
-
-  usable = if unforced > 0 { unforced } else { splits.size }
-  Scale { level, cells, amounts: splits.map(split => split.amount), shared, shared_before, usable }
 }
 
-// Some of a scale's splits: how many, and the lopsidedness of those that left neither side empty.
-internal data Seen { splits: Size, shared: [F64] }
-
-internal fn Seen.empty_fraction(self) -> F64 { F64(@splits - @shared.size) / F64(@splits) }
-
-internal fn Scale.all(self) -> Seen {
-  claim result.splits == @amounts.size and identical(result.shared, @shared)
-
-  Seen { splits: @amounts.size, shared: @shared }
-}
-
-// Fewer neighbors would repeat the sample's accidents, and more would mix drizzle with storms.
-const neighbors = 30
-
-// The splits whose amounts are nearest to this one in rank, including all that equal it. A small
-// amount leaves a side empty far more often than a large one, so they can't be pooled.
-internal fn Scale.near(self, amount: F64) -> Seen {
-  // There are always enough splits to go by, and they never make a negative chance of an empty
-  // side.
-  claim min(30, @usable) <= result.splits <= @usable and result.shared.size <= result.splits
-  claim if @uses_every_split() { min(30, @amounts.size) <= result.splits <= @amounts.size }
-
-  below = @amounts[..@usable].partition_point(seen => seen < amount)
-  through = @amounts[..@usable].partition_point(seen => seen <= amount)
-  splits = min(max(through - below, neighbors), @usable)
-  start = ((below + through - splits) / 2).clamp(0, @usable - splits)
-  Seen { splits, shared: @shared[@shared_before[start]..@shared_before[start + splits]] }
+// The splits that a new one is drawn from. If none is like it, or it has no due that the sample's
+// could be set beside, they're chosen by its amount alone.
+internal fn Scale.near(self, due: Step?, amount: Step) -> Neighbors {
+  if due is some(known) and @catalog.like(known, amount) is some(found) { return found }
+  @catalog.by_amount(amount)
 }
 
 // The definitions below are for claims, and are never compiled.
@@ -276,21 +260,13 @@ internal spec fn are_scales_of(scales: [Scale], sample: Grid, limits: Grid, part
 spec fn Scale.is_of(self, sample: Grid, limits: Grid, parts: Parts) -> Bool {
   all = Kind { level: @level, only_shared: false }
   shared = Kind { level: @level, only_shared: true }
-  @amounts.size > 0
-    and @amounts.size == splits_from_row(sample, limits, all, parts, 0)
-    and @shared.size == splits_from_row(sample, limits, shared, parts, 0)
-}
-
-internal spec fn Scale.uses_every_split(self) -> Bool { @usable == @amounts.size }
-
-spec fn none_is_forced(levels: [List<Split>]) -> Bool {
-  every splits in levels {
-    every split in splits { not split.is_forced }
-  }
+  @splits > 0
+    and @splits == splits_from_row(sample, limits, all, parts, 0)
+    and @shared == splits_from_row(sample, limits, shared, parts, 0)
 }
 
 spec fn count_of(levels: [List<Split>], kind: Kind) -> Int {
   if not (0 <= kind.level < levels.size) { return 0 }
   splits = levels[kind.level]
-  if kind.only_shared { splits.count(split => split.lopsidedness is not none) } else { splits.size }
+  if kind.only_shared { splits.count(split => split.is_shared) } else { splits.size }
 }

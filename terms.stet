@@ -58,6 +58,13 @@ internal fn Terms.weight(self, block: Block, open_cells: Size) -> Weight {
   Int(block.sum(grid.rows))
 }
 
+// What's due to each unit of weight, if the block's open cells share this total.
+internal fn Terms.rate(self, block: Block, total: F64) -> F64 {
+  proved require block.is_within(@limits.height(), @limits.width)
+
+  total / F64(@weight(block, block.count_above_zero(@limits.rows)))
+}
+
 // The definitions below are for claims, and are never compiled.
 
 internal spec fn Terms.is_even(self) -> Bool { @weights is none }

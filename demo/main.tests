@@ -5,5 +5,5 @@ test "the demo runs to its end" {
   code = with Console = edit stdout, Log = FakeLog.new() { main() }
   expect code == 0
   expect stdout.out.utf8_lossy()
-    .contains("The wettest hour had 149, or by ten minutes [16, 42, 33, 18, 22, 18]")
+    .contains("The wettest hour had 150, or by ten minutes [10, 81, 30, 6, 23, 0]")
 }

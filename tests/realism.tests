@@ -238,6 +238,32 @@ test "nights that are nearly empty don't teach busy hours to be empty" {
   expect busy_hours.count(orders => orders == 0) < busy_hours.size / 50
 }
 
+test "with a rhythm, one hour of the day varies from weekday to weekday as the sample's does" {
+  (detail, sample) = split_by_a_weekly_rhythm(1)
+  for hour_of_day in 0..24 {
+    ours = orders_when(detail.cells, hour => hour % 24 == hour_of_day and not is_weekend(hour))
+    theirs = orders_when(sample, hour => hour % 24 == hour_of_day and not is_weekend(hour))
+    expect (mismatch([ours], [theirs], 1, 1).variation_ratio - 1.0).abs() < 0.15
+  }
+
+  night = orders_when(detail.cells, hour => hour % 24 < 6).max() else 0
+  expect night < 2 * (orders_when(sample, hour => hour % 24 < 6).max() else 0)
+}
+
+test "a sample with about one pack an hour doesn't teach too many gaps, even if it's short" {
+  var rng = random.new(1)
+  days = each(1000, 14)
+  sample = Grid.series(List.filled_by(24 * days, hour => {
+    6 * arrivals(if hour % 24 < 21 { 0.1 * weekday_rate(hour % 24) } else { 0.1 }, edit rng)
+  }))
+
+  day = Rhythm.learn(sample, 1, 24)
+  pattern = Pattern.learn(sample, :each(24), rhythm: day)
+  totals = Grid.series(List.filled_by(1000, at => sample.rows[0][at % days * 24..][..24].sum()))
+  detail = bursts.split(totals, :each(24), edit rng, pattern, rhythm: day, pack: 6)
+  expect_alike(detail, sample)
+}
+
 // The tests below find where the likeness stops, and hold the figures that README.md gives for
 // that. They split the sample's own totals, so any difference comes from the splitting.
 
@@ -299,32 +325,4 @@ test "a pattern that's learned without the rhythm counts its rushes again as bur
   for (hours, ratio) in [(186, 2.2), (1, 1.4)] {
     expect (mismatch_from(0, detail, sample, hours).variation_ratio / ratio - 1.0).abs() < 0.1
   }
-}
-
-test "with a rhythm, one hour of the day varies more from weekday to weekday than the sample's" {
-  (detail, sample) = split_by_a_weekly_rhythm(1)
-  for hour_of_day in 0..24 {
-    ours = orders_when(detail.cells, hour => hour % 24 == hour_of_day and not is_weekend(hour))
-    theirs = orders_when(sample, hour => hour % 24 == hour_of_day and not is_weekend(hour))
-    expect 1.0 < mismatch([ours], [theirs], 1, 1).variation_ratio < 1.4
-  }
-
-  night = orders_when(detail.cells, hour => hour % 24 < 6).max() else 0
-  expect 2 * (orders_when(sample, hour => hour % 24 < 6).max() else 0) < night <= 25
-}
-
-test "a sample with about one pack an hour teaches too many gaps, and more so if it's short" {
-  var rng = random.new(1)
-  (days, extra_empty, ratio) = each((1000, 0.05, 1.1), (14, 0.1, 1.25))
-  sample = Grid.series(List.filled_by(24 * days, hour => {
-    6 * arrivals(if hour % 24 < 21 { 0.1 * weekday_rate(hour % 24) } else { 0.1 }, edit rng)
-  }))
-
-  day = Rhythm.learn(sample, 1, 24)
-  pattern = Pattern.learn(sample, :each(24), rhythm: day)
-  totals = Grid.series(List.filled_by(1000, at => sample.rows[0][at % days * 24..][..24].sum()))
-  detail = bursts.split(totals, :each(24), edit rng, pattern, rhythm: day, pack: 6)
-  found = mismatch_from(0, detail, sample, 3)
-  expect (found.extra_empty - extra_empty).abs() < 0.01
-  expect (found.variation_ratio - ratio).abs() < 0.05
 }
