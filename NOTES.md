@@ -1,7 +1,10 @@
 # Notes
 
 ## Open questions
-None.
+- **Should rule 15 give way to rule 22 where they clash?** A quiet cell may get rare clumps that are
+  larger than its neighbors' usual amounts. Then the sample gives it nothing of a small total and most of
+  a large one, but rule 15 has it average its weight's share of each. The ticket keeps rule 15, so the
+  neighbors take on some of the clumps. README.md has the figures.
 
 ## Rules that must always hold
 1. My detail adds up to exactly the totals that I gave, and so do the two sides of every split.
@@ -40,6 +43,8 @@ None.
     there are fewer. It's drawn from others only if none is like it.
 21. A total is about as bursty as my sample's totals of about its size, whatever other totals the sample
     has.
+22. With a rhythm, quiet cells and busy cells are each about as bursty as my sample's, as far as rule 15
+    allows.
 
 ## Other rules
 - A total that's more than its cells can hold refuses the whole call, which names the first such total.
@@ -58,12 +63,11 @@ None.
 - A side whose fair share is less than 1 pack is left empty as often as its average needs, even if the
   sample has no empty sides.
 - Sizes are compared in steps, of which 12 make a doubling. Two splits of one scale are alike if their
-  amounts are within 7 steps, and so are their blocks' fair shares of their totals. A split is drawn from
-  all those within the fewest steps that take in 30.
-- A scale that the sample lacks uses the nearest one that it has, or the finer of two that are as near.
-  Of two amounts that are as near, the smaller stands in.
-- A split isn't drawn from those where a side's fair share is under 1 by the weights, and neither's is
-  by the counts of open cells, unless the scale has no others. `unevenness()` still counts them.
+  sides' weights are as many doublings apart, to the nearest, their amounts are within 7 steps, and so are
+  their blocks' fair shares of their totals. A split is drawn from all those within the fewest steps that
+  take in 30.
+- If the sample has two scales, ratios of weights or amounts that are as near to a split's, the smaller is
+  used.
 - Learning ignores splits of an amount of 1, and splits with a closed side. A sample that has no others
   is refused.
 - Learning refuses an empty list of lengths, and any length under 1, even one that it wouldn't use.

@@ -199,7 +199,7 @@ real week always has one weekend, but a week of the detail may have several quie
 | The same | 372, 744 and 12 hours | about 1.5, 1.2 and 1.2 times |
 | The same, from months that all have 744 hours | 186 hours, lined up with the splits | the sample's variation, within 15% |
 | The same | 186 hours, three days later | about twice |
-| Rain, from months of uneven length | days | 4 to 8 fewer dry days in 100 |
+| Rain, from months of uneven length | days | 2 to 6 fewer dry days in 100 |
 | Rain, from days that start at midnight | days that start at 9:00 | 4 to 8 fewer dry days in 100 |
 
 These are examples, and not bounds: other orders with a rhythm have given 2.5 times at 186 hours. So

@@ -1,16 +1,26 @@
 // Finds the sample's splits that are like the one being made, and draws from them.
 //
-// Two splits are alike if their amounts are about the same, and so are their dues. A block's due is
-// its fair share of the whole total. It tells two usual hours of a busy day from a rush that's all
-// there was on a quiet one, though both hold as much.
+// Two splits are alike if they have one tilt, and about the same amount and the same due.
+//
+// The tilt says how far apart the sides' weights are. It tells a night hour beside a day hour,
+// where one side is often empty, from two middling hours that hold as much.
+//
+// A block's due is its fair share of the whole total. It tells two usual hours of a busy day from a
+// rush that's all there was on a quiet one.
 
 import random
 import ./outcome { Outcome, Stakes }
+import ./terms { Weight }
 
 // A size, on a scale that has 12 steps to a doubling.
 internal type Step = Int where -2000 <= it <= 2000
 
 internal fn step_of(size: F64) -> Step { (12.0 * size.log2()).round().to_int_clamped(-2000, 2000) }
+
+// The number of doublings from one side's weight to the other's, to the nearest.
+internal fn tilt_of(first: Weight, second: Weight) -> Int {
+  (F64(max(first, second)) / F64(min(first, second))).log2().round().to_int_clamped(0, 64)
+}
 
 // Sizes are about the same if they're within this many steps, which is one and a half times.
 const reach = 7
@@ -67,17 +77,22 @@ fn Row.span(self, amount: Step, distance: Int) -> (Int, Int) {
 
 fn Row.count_below(self, amount: Int) -> Int { @below[(amount - @least).clamp(0, @below.size - 1)] }
 
-// The splits of one scale. They're kept in a row for each due from `least_due` up, and again
-// together.
-internal type Catalog { least_due: Step, by_due: List<Row>, together: [Row; 1] }
+// The splits of one scale and tilt. They're kept in a row for each due from `least_due` up, and
+// again together.
+internal type Catalog {
+  internal readonly tilt: Int,
+  least_due: Step,
+  by_due: List<Row>,
+  together: [Row; 1],
+}
 
-internal fn Catalog.new(take examples: List<Example>) -> Catalog {
+internal fn Catalog.new(tilt: Int, take examples: List<Example>) -> Catalog {
   examples.sort_by_int(example => example.amount)
   least_due = examples.min_by(example => example.due)?.due else never
   most_due = examples.max_by(example => example.due)?.due else never
   var rows = List.filled(most_due - least_due + 1, List<Example>())
   for example in examples { rows[example.due - least_due].push(example) }
-  Catalog { least_due, by_due: rows.map(row => Row.new(row)), together: [Row.new(examples)] }
+  Catalog { tilt, least_due, by_due: rows.map(row => Row.new(row)), together: [Row.new(examples)] }
 }
 
 // The splits that are most like this one, if any is like it.
@@ -90,6 +105,11 @@ internal fn Catalog.like(self, due: Step, amount: Step) -> Neighbors? {
 internal fn Catalog.by_amount(self, amount: Step) -> Neighbors {
   nearest = @nearest_amount(amount)
   search(@together, 0, if (nearest - amount).abs() <= reach { amount } else { nearest })
+}
+
+// How far it is from having a split of this tilt and amount, where one tilt counts as a doubling.
+internal fn Catalog.steps_from(self, tilt: Int, amount: Step) -> Int {
+  12 * (@tilt - tilt).abs() + (@nearest_amount(amount) - amount).abs()
 }
 
 // Of two that are as near, it takes the smaller.
@@ -143,10 +163,11 @@ internal fn Neighbors.at(self, index: Int) -> Outcome {
   never
 }
 
-// Draws the fraction that each of two sides of one weight stakes.
+// Draws the fraction that each of two sides of one weight stakes. A bet's variance goes by the
+// product of its stakes, so this keeps that.
 internal fn Neighbors.draw_even_stake(self, edit rng: random.Rng) -> F64 {
   stakes = @at(rng.below(@count)).mirrored()
-  min(stakes.lighter, stakes.heavier)
+  (stakes.lighter * stakes.heavier).sqrt()
 }
 
 // Draws an outcome, and sets it against one where the other side lost. That one is chosen in

@@ -22,16 +22,18 @@ internal fn Outcome.against(self, opposite: Outcome) -> Stakes {
   Stakes { lighter: loss.lopsidedness(), heavier: gain.lopsidedness() }
 }
 
-// The stakes of a bet that ends either this way or as far the other way. Sides of similar weight
-// stake the same fraction. But half of a quiet hour is far less than half of a busy one, so sides
-// that are further apart stake about as many items, and leave a side empty only if this did.
+// The stakes of a bet that ends either this way or about as many items the other way. Half of a
+// quiet hour is far less than half of a busy one, so the sides can't just stake the same fraction.
 internal fn Outcome.mirrored(self) -> Stakes {
   seen = @lopsidedness()
-  if @fair >= 0.25 {
-    Stakes { lighter: seen, heavier: seen }
-  } else if @is_loss() {
-    Stakes { lighter: seen, heavier: @moved() / (1.0 - @fair) }
-  } else {
-    Stakes { lighter: max(seen, @moved() / @got), heavier: seen }
+
+  // A gap between sides of similar weight could have fallen on either.
+  if seen == 1.0 and @fair >= 0.25 { return Stakes { lighter: 1.0, heavier: 1.0 } }
+  if @is_loss() {
+    return Stakes { lighter: seen, heavier: @moved() / (1.0 - @fair) }
   }
+
+  // The lighter side may have gained more than it has to lose. This leaves it empty only if the
+  // heavier was.
+  Stakes { lighter: max(seen, @moved() / @got), heavier: seen }
 }

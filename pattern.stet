@@ -8,7 +8,7 @@ import random
 import ./grid { Grid }
 import ./layout { Parts }
 import ./limits { Limits }
-import ./neighbors { Neighbors, step_of }
+import ./neighbors { Neighbors, step_of, tilt_of }
 import ./pack { Pack }
 import ./problem { Problem }
 import ./rhythm { Rhythm, Weights }
@@ -144,7 +144,9 @@ internal fn Pattern.odds(self, first: Side, second: Side, amount: Int, pack: Pac
       level = if @is_below_one_cell { 0 } else { level_of(first.open_cells + second.open_cells) }
       nearest = scales.value.min_by(scale => (scale.level - level).abs()) else never
       due = if @is_below_one_cell { none } else { some(step_of(first.due + second.due)) }
-      :seen(nearest.near(due, step_of(F64(amount) * F64(pack))))
+      :seen(
+        nearest.near(tilt_of(first.weight, second.weight), due, step_of(F64(amount) * F64(pack)))
+      )
     }
   }
 }

@@ -31,18 +31,17 @@ test "closed hours aren't mistaken for bursts" {
 }
 
 // The lopsidedness of each split that a new one may be drawn from, which is 1 for an empty side.
-fn choices(pattern: Pattern, cells: Int, amount: Int, due: F64) -> List<F64> {
-  (first, second) = (cells / 2, cells - cells / 2)
+fn choices(pattern: Pattern, cells: Int, weights: (Int, Int), amount: Int, due: F64) -> List<F64> {
   :seen(neighbors) = pattern.odds(
-    Side { open_cells: first, weight: first, room: amount, due },
-    Side { open_cells: second, weight: second, room: amount },
+    Side { open_cells: cells / 2, weight: weights.0, room: amount, due },
+    Side { open_cells: cells - cells / 2, weight: weights.1, room: amount },
     amount,
   ) else panic("the pattern was learned")
   List.filled_by(neighbors.count, at => neighbors.at(at).lopsidedness())
 }
 
 fn empty_chance(pattern: Pattern, cells: Int, amount: Int) -> F64 {
-  seen = choices(pattern, cells, amount, F64(amount))
+  seen = choices(pattern, cells, (1, 1), amount, F64(amount))
   F64(seen.count(lopsidedness => lopsidedness == 1.0)) / F64(seen.size)
 }
 
@@ -77,7 +76,7 @@ test "a sample's totals need parts" {
 
 // The rest of this file compares learning with a slow, plain version of the rules in NOTES.md.
 
-data PlainSplit { open_cells: Int, amount: Int, due: F64, lopsidedness: F64?, is_forced: Bool }
+data PlainSplit { open_cells: Int, amount: Int, due: F64, weights: (Int, Int), lopsidedness: F64? }
 
 data Cell { value: Int, weight: Int }
 
@@ -128,8 +127,7 @@ fn plain_splits(cells: Cells, total: Cells) -> List<PlainSplit> {
     amount: both.sum(),
     due: F64(open_values(total).sum() * open_weight(cells)) / F64(open_weight(total)),
     lopsidedness: if loser.sum() > 0 { given_up } else { none },
-    is_forced: [first, second].any(side => both.sum() * open_weight(side) < open_weight(cells))
-      and [a, b].all(side => both.sum() * side.size >= both.size),
+    weights: (open_weight(first), open_weight(second)),
   })
 
   splits
@@ -173,19 +171,49 @@ fn nearest_alike(splits: [PlainSplit], distance: fn(PlainSplit) -> F64) -> List<
   alike.filter(split => distance(split) <= distance(thirtieth))
 }
 
-fn plain_neighbors(splits: [PlainSplit], amount: F64, due: F64?) -> List<PlainSplit> {
+// Doubles the lighter weight until that would leave it further from the heavier.
+fn plain_tilt(weights: (Int, Int)) -> Int {
+  var lighter = min(weights.0, weights.1), doublings = 0
+  while 2 * lighter * lighter < max(weights.0, weights.1).pow(2) {
+    lighter *= 2
+    doublings += 1
+  }
+
+  doublings
+}
+
+// The splits that have the tilt of the nearest one. A tie goes to the lesser tilt.
+fn of_nearest_tilt(splits: [PlainSplit], distance: fn(PlainSplit) -> F64) -> List<PlainSplit> {
+  nearest = splits.sorted_by(split => (distance(split), plain_tilt(split.weights)))[0]
+  splits.filter(split => plain_tilt(split.weights) == plain_tilt(nearest.weights))
+}
+
+fn plain_neighbors(
+  splits: [PlainSplit],
+  weights: (Int, Int),
+  amount: F64,
+  due: F64?,
+) -> List<PlainSplit> {
   if due is some(known) {
-    alike = nearest_alike(
-      splits,
-      split => max(steps_apart(F64(split.amount), amount), steps_apart(split.due, known)),
-    )
+    alike = nearest_alike(of_nearest_tilt(splits, split => tilts_apart(split, weights)), split => {
+      max(steps_apart(F64(split.amount), amount), steps_apart(split.due, known))
+    })
+
     if not alike.is_empty() { return alike }
   }
 
+  others = of_nearest_tilt(
+    splits,
+    split => 12.0 * tilts_apart(split, weights) + steps_apart(F64(split.amount), amount),
+  )
   nearest =
-    F64(splits.sorted_by(split => (steps_apart(F64(split.amount), amount), split.amount))[0].amount)
+    F64(others.sorted_by(split => (steps_apart(F64(split.amount), amount), split.amount))[0].amount)
   stand_in = if steps_apart(nearest, amount) <= 7.0 { amount } else { nearest }
-  nearest_alike(splits, split => steps_apart(F64(split.amount), stand_in))
+  nearest_alike(others, split => steps_apart(F64(split.amount), stand_in))
+}
+
+fn tilts_apart(split: PlainSplit, weights: (Int, Int)) -> F64 {
+  F64((plain_tilt(split.weights) - plain_tilt(weights)).abs())
 }
 
 fn plain_empty_fraction(splits: [PlainSplit]) -> F64 {
@@ -267,21 +295,18 @@ test "learning agrees with a plain version, and so do the odds of a split" (
     nearest = scales.sorted_by(scale => (doublings_to_reach(scale[0].open_cells) - wanted).abs())[0]
     seen = nearest[rng.below(nearest.size)]
     due = seen.due * [1.0, 0.5 + rng.float(), 100.0][rng.below(3)]
+    weights = [seen.weights, seen.weights, (1, 1), (rng.between(1, 99), 3)][rng.below(4)]
     for amount in [1, seen.amount, seen.amount + 1, 2 * seen.amount, Int.max_value()] {
       expect_choices(
-        choices(pattern, open_cells, amount, due),
-        plain_neighbors(usable(nearest), F64(amount), due),
+        choices(pattern, open_cells, weights, amount, due),
+        plain_neighbors(nearest, weights, F64(amount), due),
       )
 
       // Inside one of the sample's cells, the finest scale is used, and dues aren't compared.
       expect_choices(
-        choices(pattern.below_one_cell(), open_cells, amount, due),
-        plain_neighbors(usable(scales[0]), F64(amount), none),
+        choices(pattern.below_one_cell(), open_cells, weights, amount, due),
+        plain_neighbors(scales[0], weights, F64(amount), none),
       )
     }
   }
-}
-
-fn usable(splits: [PlainSplit]) -> List<PlainSplit> {
-  splits.filter(split => not split.is_forced or splits.all(other => other.is_forced))
 }

@@ -7,7 +7,7 @@ import ./census {
 import ./cut { cut, cuts_left, most_cuts }
 import ./grid { Grid }
 import ./layout { Parts }
-import ./neighbors { Catalog, Example, Neighbors, Step, step_of }
+import ./neighbors { Catalog, Example, Neighbors, Step, step_of, tilt_of }
 import ./outcome { Outcome }
 import ./rhythm { most_weight }
 import ./terms { Terms, Weight }
@@ -21,8 +21,8 @@ internal type Scale {
   // How many of them left neither side empty, and the sum of their lopsidedness.
   internal readonly shared: Size,
   internal readonly lopsidedness: F64,
-  // New splits are drawn from these, which leave out any that a rhythm forced if they can.
-  catalog: Catalog,
+  // One for each tilt that it has, least first.
+  catalogs: List<Catalog>,
 }
 
 // Level 1 splits blocks of 2 open cells, level 2 those of 3 or 4, level 3 those of 5 to 8, and so
@@ -40,7 +40,7 @@ internal fn fair_share(amount: F64, first: Weight, second: Weight) -> F64 {
   amount * F64(first) / F64(first + second)
 }
 
-data Split { open_cells: Int, is_shared: Bool, is_forced: Bool, example: Example }
+data Split { open_cells: Int, is_shared: Bool, tilt: Int, example: Example }
 data Content { amount: Sum, open_cells: Size, weight: Weight }
 
 // Cuts the sample into totals by `parts`, and cuts short those at its edges. Returns a Scale for
@@ -181,7 +181,7 @@ fn observe(
     levels[level].push(Split {
       open_cells: whole.open_cells,
       is_shared: first.amount > 0 and second.amount > 0,
-      is_forced: whole.weight > whole.open_cells and is_forced(first, second),
+      tilt: tilt_of(first.weight, second.weight),
       example: Example {
         due: step_of(rate * F64(whole.weight)),
         amount: step_of(F64(whole.amount)),
@@ -201,24 +201,12 @@ fn outcome_of(first: Content, second: Content) -> Outcome {
   }
 }
 
-// Whether it's the weights that make a side's fair share less than 1. That side has to be empty
-// much of the time, as a dead hour is beside a busy one, which says nothing about two busy hours.
-fn is_forced(first: Content, second: Content) -> Bool {
-  amount = F64(first.amount + second.amount)
-  smaller_share(amount, first.weight, second.weight) < 1.0
-    and smaller_share(amount, first.open_cells, second.open_cells) >= 1.0
-}
-
-fn smaller_share(amount: F64, first: Weight, second: Weight) -> F64 {
-  fair_share(amount, min(first, second), max(first, second))
-}
-
 fn Scale.new(level: Size, take splits: List<Split>) -> Scale {
   proved require not splits.is_empty()
   claim result.level == level and result.splits == old splits.size
   claim result.shared == (old splits).count(split => split.is_shared)
 
-  are_all_forced = splits.all(split => split.is_forced)
+  tilts = Set.of(splits.map(split => split.tilt)).keys().sorted()
   Scale {
     level,
     cells: splits.max_by(split => split.open_cells)?.open_cells else never,
@@ -229,17 +217,22 @@ fn Scale.new(level: Size, take splits: List<Split>) -> Scale {
     } else {
       0.0
     }),
-    catalog: Catalog.new(
-      splits.filter(split => are_all_forced or not split.is_forced).map(split => split.example)
-    ),
+    catalogs: tilts.map(tilt => {
+      Catalog.new(tilt, splits.filter_map(split => if split.tilt == tilt {
+        split.example
+      } else {
+        none
+      }))
+    }),
   }
 }
 
 // The splits that a new one is drawn from. If none is like it, or it has no due that the sample's
-// could be set beside, they're chosen by its amount alone.
-internal fn Scale.near(self, due: Step?, amount: Step) -> Neighbors {
-  if due is some(known) and @catalog.like(known, amount) is some(found) { return found }
-  @catalog.by_amount(amount)
+// could be set beside, they're chosen by its tilt and its amount alone.
+internal fn Scale.near(self, tilt: Int, due: Step?, amount: Step) -> Neighbors {
+  nearest = @catalogs.min_by(catalog => (catalog.tilt - tilt).abs()) else never
+  if due is some(known) and nearest.like(known, amount) is some(found) { return found }
+  (@catalogs.min_by(catalog => catalog.steps_from(tilt, amount)) else never).by_amount(amount)
 }
 
 // The definitions below are for claims, and are never compiled.

@@ -82,7 +82,8 @@ test "a total is about as bursty as the sample's totals of its size, whatever ot
   hours = split_like(steady + rushes, 24, usual * percent / 100, 100, edit rng)
   expect empty_fraction(hours) == 0.0 and (variation(hours) / variation(steady) - 1.0).abs() < 0.25
 
-  rushed = split_like(steady + rushes, 24, rush_total * percent / 100, 100, edit rng)
+  rushed =
+    split_like(steady + rushes, 24, rushes.sum() * percent / (100 * rush_days), 100, edit rng)
   expect (empty_fraction(rushed) - empty_fraction(rushes)).abs() < 0.04
   expect (variation(rushed) / variation(rushes) - 1.0).abs() < 0.25
 }
@@ -134,27 +135,19 @@ test "with a rhythm, one odd value doesn't decide every small split" {
   expect cells.chunks(2).filter(pair => pair == [1, 1]).size >= 950
 }
 
+type Batch = Int where 1 <= it <= 3
 type Length = Int where 2 <= it <= 12
 
 test "with any rhythm, each quiet or busy cell is about as bursty as the sample's" (
   length: Length,
-  is_clumped: Bool,
+  batch: Batch,
   seed: Int,
 ) {
   var rng = random.new(seed)
   rates = List.filled_by(length, _ => [1, 2, 5, 20, 60][rng.below(5)])
   runs = 1000
 
-  // In a clumped sample, the quietest cells get their orders four at a time.
-  sample = List.filled_by(runs * length, at => {
-    rate = F64(rates[at % length])
-    if is_clumped and rate < 2.0 {
-      4 * arrivals(rate / 4.0, edit rng)
-    } else {
-      arrivals(rate, edit rng)
-    }
-  })
-
+  sample = List.filled_by(runs * length, at => batch * arrivals(F64(rates[at % length]), edit rng))
   rhythm = rhythm_of(rates)
   pattern = Pattern.learn(Grid.series(sample), :each(length), rhythm: rhythm)
   totals = Grid.series(sample.chunks(length).map(cells => cells.sum()))
@@ -166,6 +159,43 @@ test "with any rhythm, each quiet or busy cell is about as bursty as the sample'
     expect ours.all(cell => cell <= 2 * (theirs.max() else 0) + 10)
     if rates[place] >= 20 { expect empty_fraction(ours) == 0.0 }
   }
+}
+
+// Splits the sample's own totals, ten times over, and sets each place's variation beside the
+// sample's.
+fn variation_ratios(sample: [Int], weights: List<Int>, edit rng: random.Rng) -> List<F64> {
+  (length, rhythm) = (weights.size, rhythm_of(weights))
+  pattern = Pattern.learn(Grid.series(copy sample), :each(length), rhythm: rhythm)
+  totals = Grid.series(repeated(sample.chunks(length).map(cells => cells.sum()), 10))
+  detail = bursts.split(totals, :each(length), edit rng, pattern, rhythm: rhythm).cells.rows[0]
+  List.filled_by(length, place => {
+    variation(cells_where(detail, at => at % length == place))
+      / variation(cells_where(sample, at => at % length == place))
+  })
+}
+
+// The first cell averages 1, but gets its orders four at a time. The others are steady.
+fn with_a_clumped_cell(rates: [Int], edit rng: random.Rng) -> List<Int> {
+  List.filled_by(1000 * rates.size, at => if at % rates.size == 0 {
+    4 * arrivals(0.25, edit rng)
+  } else {
+    arrivals(F64(rates[at % rates.size]), edit rng)
+  })
+}
+
+test "a quiet cell stays bursty beside busy ones that stay steady" {
+  var rng = random.new(1)
+  rates: List<Int> = each([1, 5], [1, 20], [1, 60, 60], [1, 20, 60, 20])
+  ratios = variation_ratios(with_a_clumped_cell(rates, edit rng), rates, edit rng)
+  expect ratios.all(ratio => (ratio - 1.0).abs() < 0.4)
+}
+
+// This is where the likeness stops. The sample's totals of 2 never gave the first cell anything,
+// but a total's cells have to average by their weights.
+test "a cell shares its clumps with a neighbor that holds less than one of them" {
+  var rng = random.new(1)
+  ratios = variation_ratios(with_a_clumped_cell([1, 2], edit rng), [1, 2], edit rng)
+  expect (ratios[0] - 0.7).abs() < 0.1 and (ratios[1] - 1.4).abs() < 0.1
 }
 
 type Odd = Int where 2 <= it <= 9

@@ -305,7 +305,7 @@ test "rain that's split from months has too few dry days" {
   months = calendar(10)
   sample = Grid.series(rainfall(months.sum() / 24, edit rng))
   detail = by_way_of_months(sample.rows[0], months, sample, edit rng)
-  expect -0.08 < mismatch_from(0, detail, sample, 24).extra_empty < -0.04
+  expect -0.06 < mismatch_from(0, detail, sample, 24).extra_empty < -0.02
   for hours in month_scales {
     found = mismatch_from(0, detail, sample, hours)
     expect -0.08 < found.extra_empty < 0.04 and (found.variation_ratio - 1.0).abs() < 0.15
