@@ -7,7 +7,7 @@ import ./census {
 import ./cut { cut, cuts_left, most_cuts }
 import ./grid { Grid }
 import ./layout { Parts }
-import ./neighbors { Catalog, Example, Neighbors, Step, step_of, tilt_of }
+import ./neighbors { Catalog, Example, Neighbors, Step, Tilt, step_of, tilt_of }
 import ./outcome { Outcome }
 import ./rhythm { most_weight }
 import ./terms { Terms, Weight }
@@ -24,6 +24,7 @@ internal type Scale {
   // One for each tilt that it has, least first.
   catalogs: List<Catalog>,
 }
+  claim @catalogs.size >= 1
 
 // Level 1 splits blocks of 2 open cells, level 2 those of 3 or 4, level 3 those of 5 to 8, and so
 // on.
@@ -40,7 +41,7 @@ internal fn fair_share(amount: F64, first: Weight, second: Weight) -> F64 {
   amount * F64(first) / F64(first + second)
 }
 
-data Split { open_cells: Int, is_shared: Bool, tilt: Int, example: Example }
+data Split { open_cells: Int, is_shared: Bool, tilt: Tilt, example: Example }
 data Content { amount: Sum, open_cells: Size, weight: Weight }
 
 // Cuts the sample into totals by `parts`, and cuts short those at its edges. Returns a Scale for
@@ -206,10 +207,33 @@ fn Scale.new(level: Size, take splits: List<Split>) -> Scale {
   claim result.level == level and result.splits == old splits.size
   claim result.shared == (old splits).count(split => split.is_shared)
 
-  tilts = Set.of(splits.map(split => split.tilt)).keys().sorted()
+  claim every catalog in result.catalogs { is_catalog_of(catalog, old splits) }
+  claim every split in old splits {
+    any catalog in result.catalogs { catalog.tilt == split.tilt }
+  }
+
+  var cells = 0, most_tilt: Tilt = 0
+  for at, split in splits {
+    invariant every i in 0..at { splits[i].tilt <= most_tilt }
+
+    cells = max(cells, split.open_cells)
+    most_tilt = max(most_tilt, split.tilt)
+  }
+
+  var catalogs = List<Catalog>()
+  for tilt in 0..most_tilt + 1 {
+    invariant every catalog in catalogs { is_catalog_of(catalog, splits) }
+    invariant every split in splits {
+      split.tilt >= tilt or any catalog in catalogs { catalog.tilt == split.tilt }
+    }
+
+    examples = examples_of(splits, tilt)
+    if not examples.is_empty() { catalogs.push(Catalog.new(tilt, examples)) }
+  }
+
   Scale {
     level,
-    cells: splits.max_by(split => split.open_cells)?.open_cells else never,
+    cells,
     splits: splits.size,
     shared: splits.count(split => split.is_shared),
     lopsidedness: splits.sum(split => if split.is_shared {
@@ -217,19 +241,23 @@ fn Scale.new(level: Size, take splits: List<Split>) -> Scale {
     } else {
       0.0
     }),
-    catalogs: tilts.map(tilt => {
-      Catalog.new(tilt, splits.filter_map(split => if split.tilt == tilt {
-        split.example
-      } else {
-        none
-      }))
-    }),
+    catalogs,
   }
+}
+
+fn examples_of(splits: [Split], tilt: Tilt) -> List<Example> {
+  claim result.size == splits.count(split => split.tilt == tilt)
+  claim every due: Step?, amount: Step {
+    result.count(example => example.is_like(due, amount))
+      == splits.count(split => split.is_like(tilt, due, amount))
+  }
+
+  splits.filter(split => split.tilt == tilt).map(split => split.example)
 }
 
 // The splits that a new one is drawn from. If none is like it, or it has no due that the sample's
 // could be set beside, they're chosen by its tilt and its amount alone.
-internal fn Scale.near(self, tilt: Int, due: Step?, amount: Step) -> Neighbors {
+internal fn Scale.near(self, tilt: Tilt, due: Step?, amount: Step) -> Neighbors {
   nearest = @catalogs.min_by(catalog => (catalog.tilt - tilt).abs()) else never
   if due is some(known) and nearest.like(known, amount) is some(found) { return found }
   (@catalogs.min_by(catalog => catalog.steps_from(tilt, amount)) else never).by_amount(amount)
@@ -256,6 +284,35 @@ spec fn Scale.is_of(self, sample: Grid, limits: Grid, parts: Parts) -> Bool {
   @splits > 0
     and @splits == splits_from_row(sample, limits, all, parts, 0)
     and @shared == splits_from_row(sample, limits, shared, parts, 0)
+}
+
+spec fn Split.is_like(self, tilt: Int, due: Step?, amount: Int) -> Bool {
+  @tilt == tilt and @example.is_like(due, amount)
+}
+
+spec fn is_catalog_of(catalog: Catalog, splits: [Split]) -> Bool {
+  every due: Step?, amount: Step {
+    catalog.count_alike(due, amount)
+      == splits.count(split => split.is_like(catalog.tilt, due, amount))
+  }
+}
+
+// A new split is drawn from at least 30 of its scale's splits if that many are like it, and
+// otherwise from as many as are.
+pub proof fn enough_are_drawn_from(
+  level: Size,
+  splits: List<Split>,
+  tilt: Tilt,
+  due: Step?,
+  amount: Step,
+) {
+  spec alike = splits.count(split => split.is_like(tilt, due, amount))
+
+  require alike > 0
+
+  claim if Scale.new(level, splits) returns scale {
+    min(30, alike) <= scale.near(tilt, due, amount).count <= alike
+  }
 }
 
 spec fn count_of(levels: [List<Split>], kind: Kind) -> Int {
