@@ -26,8 +26,6 @@ internal fn capacity_of(block: Block, limits: [List<Int>], pack: Pack) -> Capaci
 
   var packs: i128 = 0, spare = 0
   for row in block.top..block.bottom {
-    invariant is_capacity_before(packs, spare, limits, block, row, block.left, pack)
-
     for column in block.left..block.right {
       invariant is_capacity_before(packs, spare, limits, block, row, column, pack)
 

@@ -222,7 +222,6 @@ fn Scale.new(level: Size, take splits: List<Split>) -> Scale {
 
   var catalogs = List<Catalog>()
   for tilt in 0..most_tilt + 1 {
-    invariant every catalog in catalogs { is_catalog_of(catalog, splits) }
     invariant every split in splits {
       split.tilt >= tilt or any catalog in catalogs { catalog.tilt == split.tilt }
     }

@@ -198,7 +198,6 @@ internal proof fn suitable_limits_fit(limits: [List<Int>], block: Block, amount:
   claim if fits_in_packs(limits, block, amount, pack) { amount <= sum_in(limits, block) }
 
   packs_are_within_limits(limits, block, pack)
-  one_cell_is_within(limits, block, block.top, block.left, pack)
   is_whole = every row: Int, column: Int {
     if block.has(row, column) { value_at(limits, row, column) % pack == 0 }
   }
