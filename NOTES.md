@@ -33,8 +33,7 @@
     is below the total.
 16. A cell of weight 0 gets something only when all its total's cells with a weight above 0 are full, to
     the last item.
-17. A rhythm whose weights are all equal gives exactly the pattern and the detail that no
-    rhythm gives.
+17. A rhythm whose weights are all equal gives exactly the pattern and the detail that no rhythm gives.
 18. With a pack size, my cells get packs rather than single items. If a total fits its cells with a weight
     above 0 as whole packs and at most one part pack, it goes out that way. Packs are broken only to keep
     rule 3 or 16, which count items.
@@ -56,7 +55,7 @@
 - If both halves have open cells, and one has over twice as many, the block is cut between the rows or
   columns that divide them most evenly. A tie goes to the first such cut, with columns before rows.
   Learning cuts the sample in the same way.
-- A lopsided outcome that doesn't fit is drawn again up to 16 times, never with an empty side. After
+- An outcome that doesn't fit is drawn again up to 16 times, never with a newly empty side. After
   that, the nearest one that fits is used.
 - If limits let a side be empty but not take everything, a split that would leave a side empty either
   empties that one or fills it.
@@ -68,6 +67,9 @@
   take in 30.
 - If the sample has two scales, ratios of weights or amounts that are as near to a split's, the smaller is
   used.
+- A new split ends as one of the sample's did, or as one where the other side lost, with the chances that
+  keep it fair. If the sample has too few of those, it ends about as many items the other way. A gap may
+  then fall on either side, unless one has over three times the other's weight.
 - Learning ignores splits of an amount of 1, and splits with a closed side. A sample that has no others
   is refused.
 - Learning refuses an empty list of lengths, and any length under 1, even one that it wouldn't use.

@@ -5,7 +5,8 @@ keeps every total exactly.
 
 Each total is divided in two at random, then each half is, and so on down to single cells. From a
 detailed sample, the package learns how often such a split leaves one side empty and how lopsided the
-other splits are, for each scale and size of amount. Hydrologists call this a microcanonical cascade.
+other splits are, for each scale, size of amount and size of total. Hydrologists call this a
+microcanonical cascade.
 
 ## Using it
 
@@ -67,9 +68,26 @@ the sample ends, and any lengths left over go unused.
 
 A pattern says how uneven values are, and not where they fall: without a rhythm there's no rush hour or
 season. A burst doesn't carry on from one total into the next. Splitting takes about 16 bytes for each
-fine cell, or 32 with a rhythm, and does some millions of cells a second, or about one million if the
-sample is huge. A detail or a pattern keeps a copy of any `:per_cell` limits for the comparison, at 8
-bytes a cell.
+fine cell, or 32 with a rhythm, and does one to several million cells a second, or as few as half a
+million with a huge sample and a rhythm. A detail or a pattern keeps a copy of any `:per_cell` limits for
+the comparison, at 8 bytes a cell.
+
+## Which of the sample's splits are used
+
+A split is drawn from the sample's splits that are like it: from the nearest 30 and any that are as near,
+or from all of them if there are fewer. Two splits of one scale are alike if:
+- Their amounts are within about one and a half times of each other.
+- So are their blocks' fair shares of their totals. So busy days don't learn from quiet ones, even where
+  a quiet day has one busy hour.
+- The ratio of their two sides' weights, or of their open cells with no rhythm, rounds to the same power
+  of 2. So a night hour beside a day hour is learned apart from two day hours.
+
+If only one split is alike, it decides. **If none is, the answer is a guess,** made from the nearest that
+the sample has:
+1. A scale or a ratio of weights that the sample lacks is taken to be the nearest one that it has.
+2. If there's still no like split, the size of the total is ignored. It always is in refining with no
+   pattern. The ratio is then the one that comes nearest in ratio and amount together.
+3. If no amount is within one and a half times, the nearest amount stands in.
 
 ## Rhythms
 
@@ -141,18 +159,17 @@ rhythms, over time and on maps. Totals, limits, samples, cells and the compariso
 items. Learning takes no pack size, and a sample that came in packs serves as it is. With no sample, two
 packs land on one side as often as two single items would.
 
-Totals are still exact, and those that fit are still never refused. So a cell may get part of a pack:
-- **If a total isn't a whole number of packs,** one cell gets what's left over. In sixes, 40 is six whole
-  packs and a part pack of 4.
-- **If a limit is below the total, and isn't a whole number of packs,** its cell normally stops at the last
-  whole pack, as at 18 for a limit of 20. But packs are broken in the three cases below. To rule them
-  out, round your limits down to whole packs.
+**If a total fits its cells with a weight above 0 as whole packs and at most one part pack, it goes out
+that way.** In sixes, 40 is six whole packs and a part pack of 4, so with limits of 21 and 23 it gives 18
+and 22. A cell with a limit of 20 stops at 18, or takes a part pack of 1 or 2 as well.
+
+Totals are still exact, and those that fit are still never refused. So packs are broken in the two cases
+below. To rule them out, round your limits down to whole packs.
 
 | Packs are broken when | For example, in sixes |
 |-|-|
 | The total fits, but not in packs | 24 in three cells with a limit of 10 gives 6, 8 and 10, in any order |
-| A side of a split can't hold its fair share, and so is filled. That takes limits or weights that differ | 60 with limits of 7 and 100 gives 7 and 53 |
-| Cells of weight 0 would otherwise get something before the others are full | 18 with the weights 0, 1, 1, 0 and a limit of 10 gives 8 and 10 to the middle cells |
+| Cells of weight 0 would otherwise get something before the others are full to the last item | 18 with the weights 0, 1, 1, 0 and a limit of 10 gives 8 and 10 to the middle cells |
 
 ## Closed cells in the comparison
 
@@ -172,22 +189,28 @@ fraction of empty windows is within 0.04 of the sample's at each scale of the co
 variation is within 15%. So it is for steady orders that are split from months of uneven length. It
 hasn't been tried on real measurements.
 
+A sample may mix kinds of day. With steady days and rushes whose totals are at least twice or half as
+large, each kind's variation is within 25% of that kind's in the sample, and the steady days have no gaps.
+
 Closed cells are cut around, so that the two sides of a split have similar counts of open cells. On
 steady orders, each open cell's variation is then within 20% of the sample's, wherever the closed ones
 lie. On a map it's within 40%, since a shape such as a cross can't be cut evenly.
 
 Made-up orders that are learned and split from months with their weekly rhythm are as close, at each
 scale from 186 hours down. Their shares before 6:00, in the hour from noon and on weekends are right to
-half a point. One hour of the day, taken alone, varies up to 40% more than the sample's, and a quiet one
-has rare spikes: about 20 orders at night, where the sample never has 10. If the pattern is learned
-without the rhythm, the detail has about 1.4 times the variation by the hour, and 2.2 times at 186 hours.
+half a point. One hour of the day, taken alone, varies within 15% as much as the sample's. If the pattern
+is learned without the rhythm, the detail has about 1.4 times the variation by the hour, and 2.2 times at
+186 hours, and a quiet hour may get a busy one's load.
 
-Rain in packs of 5, and those monthly orders in packs of 6, are as close if the sample came in the same
-packs. But learning takes no pack size, so it counts a lone pack as a burst, and a sparse sample teaches
-too many gaps. With about one pack an hour and a daily rhythm, 5 more windows of 3 hours in 100 come out
-empty than in a sample of 1,000 days. From a sample of 14 days it's 10 more, with 25% more variation. To
-avoid that, count the sample, the totals and the limits in packs yourself. Packs that the sample didn't
-come in can make the detail much burstier than it.
+With steep rhythms, such as 2 orders an hour by night and 500 by day, each quiet or busy cell's variation
+is within 40% of the sample's. That stops where one cell gets rare clumps that are larger than its
+neighbor's usual amount, since every total's cells still have to average by their weights. A cell that
+averages 1 in clumps of 4, beside a steady one that averages 2, has about 0.75 times its variation, and
+the neighbor 1.5 times.
+
+Rain in packs of 5, and those monthly orders in packs of 6, are as close as single items if the sample
+came in the same packs. So are orders of about one pack an hour with a daily rhythm, even from a sample
+of 14 days. Packs that the sample didn't come in can make the detail much burstier than it.
 
 **The likeness stops for long bursts, or a rhythm that you don't give, in windows that don't line up
 with the splits.** The package learns each halving by itself, and forgets the order within each half. A
@@ -221,8 +244,10 @@ rhythm. A side that can't hold that share is filled, and the other gets the rest
 That doesn't promise equal averages, even where they'd be possible, or between two cells with the same
 limit. What a cell can't hold goes to those in its own half: 100 in four cells with limits of 1, 100,
 100 and 100 averages about 1, 49, 25 and 25. Nor do averages follow the size of the limits, and a cell
-with a low limit may be full nearly every time. With a pack size, a side that can hold its share, but not
-in whole packs, may average less: 18 in sixes, with limits of 11 and 100, always gives 6 and 12.
+with a low limit may be full nearly every time. With a pack size, a side is filled once its cells hold all
+the whole packs that they can: 24 in sixes, with the weights 1, 9 and a limit of 20, gives 6 and 18. A side
+that can hold its share, but not in whole packs, may average less: 18 in sixes, with limits of 11 and 100,
+always gives 6 and 12.
 
 ## What's proved
 
@@ -230,12 +255,15 @@ For every call of `split` or `refine` that returns:
 - Each total is exactly the sum of its cells, and has as many cells as you asked for. The two sides of
   every split add up to their parent.
 - No cell is negative or above its limit, and both sides of every split can hold their shares.
-- At every split, a side that can't hold its fair share is filled. A side's fair share is in proportion
-  to the sum of its open cells' weights, as "Rhythms" lays them out, or to their count with no rhythm.
-- A cell of weight 0 gets something only when all its total's cells with a weight above 0 are full.
-- If each of a total's limits is a whole number of packs, or no less than the total, its cells hold whole
-  packs, except for one that also gets any remainder. With other limits, nothing is proved about how many
-  packs are broken.
+- At every split, a side that can't hold its fair share is filled, so each of its cells holds all the
+  whole packs that it can. A side's fair share is in proportion to the sum of its open cells' weights, as
+  "Rhythms" lays them out, or to their count with no rhythm.
+- A cell of weight 0 gets something only when all its total's cells with a weight above 0 are full, to the
+  last item.
+- A total's cells hold whole packs, except for one that also gets any remainder, if its cells with a weight
+  above 0 have room for its whole packs and then for the remainder in one of them. So they do if each of
+  its limits is a whole number of packs, or no less than the total. For other totals, nothing is proved
+  about how many packs are broken.
 - If both sides of a split have open cells, neither has over four times as many as the other.
 - Refining takes the part's cells, unchanged, as its totals, so the finer cells add up to them. It
   can't change the detail that it starts from.
@@ -272,10 +300,10 @@ right.
 - Closed cells, cells of weight 0, splits with a closed side and amounts under 2 are left out. Learning
   says that there's nothing to learn only if that leaves no split.
 
-If a pattern was learned with no rhythm, looking up any amount at one of its scales finds at least 30 of
-that scale's splits, or all if there are fewer. With a rhythm, some splits are set aside first, so it may
-find fewer. Only that count is proved. Which splits are found, and that a new split is then drawn from
-them, are only tested.
+**A lookup finds enough like splits,** with a rhythm or without. If any of a scale's splits is like the new
+one, it finds at least 30, or as many as there are, and never more than there are. Only that count is
+proved, given the sizes and ratios that were noted for each split. Noting those, which splits are found,
+and how a new split is drawn from them, are only tested.
 
 **The comparison measures the right windows.** It starts at the size of a total, has every halving down
 to one cell, and is empty only if there are no totals. At each scale it uses just the whole windows that
@@ -298,12 +326,12 @@ doesn't cover running out of memory, so put your own limit on a count of cells t
 - How close the detail comes to the sample. Those tests do their own measuring, without `comparison`.
 - The averages of whole calls, as "Limits and averages" gives them. Equal averages are tested on
   generated shapes, closed cells, limits and patterns, and so are averages in proportion to weights.
-- That equal weights give the same pattern and detail as no rhythm, that cells of weight 0 share what's
-  left just as with no rhythm, and that a seed gives the detail that it did before there were rhythms.
-- That a pack size of 1 gives the detail that it did before there were packs, and that with no sample,
-  packs fall just as single items do.
-- That with no rhythm, cells that share a limit get as many whole packs as can be, and as few part packs,
-  though that limit isn't a whole number of packs.
+- That equal weights give the same pattern and detail as no rhythm, and that cells of weight 0 share
+  what's left just as with no rhythm.
+- That a seed gives the detail that was recorded for it, that a pack size of 1 gives what none gives, and
+  that with no sample, packs fall just as single items do.
+- That a total that doesn't fit in packs still gets as many whole packs as can be. With no rhythm and a
+  shared limit, it also gets as few part packs as can be.
 - That no limits give the same detail as the largest limit.
 - That splitting and refining never copy the sample, what was learned from it, or the rhythm.
 - How uneven a split is when limits rule out some of its outcomes.

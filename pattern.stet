@@ -151,8 +151,8 @@ internal fn Pattern.odds(self, first: Side, second: Side, amount: Int, pack: Pac
   }
 }
 
-// Draws the lopsidedness of a split that leaves neither side empty, from the distribution Beta(1,
-// b) that has the wanted mean.
+// Draws the lopsidedness of a split that leaves neither side empty.
 internal fn Guess.draw_lopsidedness(self, edit rng: random.Rng) -> F64 {
+  // This is the distribution Beta(1, b) that has the wanted mean.
   1.0 - rng.float().pow(@lopsidedness / (1.0 - @lopsidedness))
 }

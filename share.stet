@@ -11,7 +11,8 @@ import ./survey { fair_share }
 import ./terms { Weight }
 
 // An open cell is one whose limit isn't 0, and the room is the sum of the cells' limits. A side's
-// fair share is in proportion to its weight, and its due is its fair share of the whole total.
+// fair share is in proportion to its weight, and its due is its fair share of the whole total, in
+// items.
 internal data Side { open_cells: Size, weight: Weight, room: Sum, due: F64 = 0.0 }
   where (open_cells > 0) == (weight > 0) and (open_cells > 0 or room == 0)
 

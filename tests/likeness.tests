@@ -195,7 +195,7 @@ test "a quiet cell stays bursty beside busy ones that stay steady" {
 test "a cell shares its clumps with a neighbor that holds less than one of them" {
   var rng = random.new(1)
   ratios = variation_ratios(with_a_clumped_cell([1, 2], edit rng), [1, 2], edit rng)
-  expect (ratios[0] - 0.7).abs() < 0.1 and (ratios[1] - 1.4).abs() < 0.1
+  expect (ratios[0] - 0.75).abs() < 0.05 and (ratios[1] - 1.5).abs() < 0.1
 }
 
 type Odd = Int where 2 <= it <= 9
