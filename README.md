@@ -189,8 +189,9 @@ fraction of empty windows is within 0.04 of the sample's at each scale of the co
 variation is within 15%. So it is for steady orders that are split from months of uneven length. It
 hasn't been tried on real measurements.
 
-A sample may mix kinds of day. With steady days and rushes whose totals are at least twice or half as
-large, each kind's variation is within 25% of that kind's in the sample, and the steady days have no gaps.
+A sample may mix kinds of day. Take steady days, and rushes whose totals are at least twice or at most half
+as large. A total within 10% of either kind's then has that kind's variation, within 25%, and the steady
+days have no gaps.
 
 Closed cells are cut around, so that the two sides of a split have similar counts of open cells. On
 steady orders, each open cell's variation is then within 20% of the sample's, wherever the closed ones

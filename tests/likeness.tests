@@ -77,13 +77,13 @@ test "a total is about as bursty as the sample's totals of its size, whatever ot
   steady = List.filled_by(24 * steady_days, _ => arrivals(F64(rate), edit rng))
   rushes =
     List.filled_by(rush_days, _ => rush(rush_total, rush_hours, edit rng)).flat_map(day => day)
-  percent = rng.between(90, 110)
+  percent = rng.between(-10, 10)
 
-  hours = split_like(steady + rushes, 24, usual * percent / 100, 100, edit rng)
+  hours = split_like(steady + rushes, 24, usual + usual * percent / 100, 100, edit rng)
   expect empty_fraction(hours) == 0.0 and (variation(hours) / variation(steady) - 1.0).abs() < 0.25
 
-  rushed =
-    split_like(steady + rushes, 24, rushes.sum() * percent / (100 * rush_days), 100, edit rng)
+  usual_rush = rushes.sum() / rush_days
+  rushed = split_like(steady + rushes, 24, usual_rush + usual_rush * percent / 100, 100, edit rng)
   expect (empty_fraction(rushed) - empty_fraction(rushes)).abs() < 0.04
   expect (variation(rushed) / variation(rushes) - 1.0).abs() < 0.25
 }
