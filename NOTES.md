@@ -69,7 +69,8 @@
   used.
 - A new split ends as one of the sample's did, or as one where the other side lost, with the chances that
   keep it fair. If the sample has too few of those, it ends about as many items the other way. A gap may
-  then fall on either side, unless one has over three times the other's weight.
+  then fall on either side if neither has over one and a half times the other's weight, or up to three
+  times as far as gaps are usual there.
 - Learning ignores splits of an amount of 1, and splits with a closed side. A sample that has no others
   is refused.
 - Learning refuses an empty list of lengths, and any length under 1, even one that it wouldn't use.

@@ -266,10 +266,12 @@ internal fn Neighbors.at(self, index: Int) -> Outcome {
   never
 }
 
+fn Neighbors.draw(self, edit rng: random.Rng) -> Outcome { @at(rng.below(@count)) }
+
 // Draws the fraction that each of two sides of one weight stakes. A bet's variance goes by the
 // product of its stakes, so this keeps that.
 internal fn Neighbors.draw_even_stake(self, edit rng: random.Rng) -> F64 {
-  stakes = @at(rng.below(@count)).mirrored()
+  stakes = @mirror(@draw(edit rng), edit rng)
   (stakes.lighter * stakes.heavier).sqrt()
 }
 
@@ -278,7 +280,7 @@ internal fn Neighbors.draw_even_stake(self, edit rng: random.Rng) -> F64 {
 // those moved more one way than the other, the surplus has nothing to be set against, and is
 // mirrored.
 internal fn Neighbors.draw_stakes(self, edit rng: random.Rng) -> Stakes {
-  outcome = @at(rng.below(@count))
+  outcome = @draw(edit rng)
   needs_loss = not outcome.is_loss()
   var lost = 0.0, gained = 0.0
   for row in @rows {
@@ -302,5 +304,14 @@ internal fn Neighbors.draw_stakes(self, edit rng: random.Rng) -> Stakes {
     left -= moved
   }
 
-  outcome.mirrored()
+  @mirror(outcome, edit rng)
+}
+
+// A gap between sides of nearly one weight could have fallen on either. If one has up to three
+// times the other's, that's so only as far as gaps are usual here. A rare one just means that the
+// lighter side ran out, which the heavier wouldn't.
+fn Neighbors.mirror(self, outcome: Outcome, edit rng: random.Rng) -> Stakes {
+  could_be_either = outcome.is_gap()
+    and (outcome.fair >= 0.4 or (outcome.fair >= 0.25 and @draw(edit rng).is_gap()))
+  if could_be_either { Stakes { lighter: 1.0, heavier: 1.0 } } else { outcome.mirrored() }
 }

@@ -54,8 +54,14 @@ test "a gain that has no loss to be set against leaves no gap that the sample la
   expect drawn.all(share => share is 1 | 25) and drawn.has(25)
 }
 
-test "a gap between sides of similar weight may fall on either" {
+test "if gaps are usual between sides of similar weight, they may fall on either" {
   expect_as_often(shares([0], (1, 2), (1, 2)), [0, 0, 100])
+}
+
+test "a rare gap on the lighter side doesn't empty the heavier" {
+  weights = each((1, 2), (7, 20))
+  seen = List.filled(999, 25) + [0]
+  expect shares(seen, weights, weights).all(share => share < 100)
 }
 
 test "sides of one weight are treated alike, and don't get a quiet cell's gaps" {

@@ -16,6 +16,8 @@ internal fn Outcome.lopsidedness(self) -> F64 {
   @moved() / if @is_loss() { @fair } else { 1.0 - @fair }
 }
 
+internal fn Outcome.is_gap(self) -> Bool { @got == 0.0 or @got == 1.0 }
+
 // The stakes of a bet that ends either this way or as `opposite` did, where the other side lost.
 internal fn Outcome.against(self, opposite: Outcome) -> Stakes {
   (loss, gain) = if @is_loss() { (self, opposite) } else { (opposite, self) }
@@ -26,9 +28,6 @@ internal fn Outcome.against(self, opposite: Outcome) -> Stakes {
 // quiet hour is far less than half of a busy one, so the sides can't just stake the same fraction.
 internal fn Outcome.mirrored(self) -> Stakes {
   seen = @lopsidedness()
-
-  // A gap between sides of similar weight could have fallen on either.
-  if seen == 1.0 and @fair >= 0.25 { return Stakes { lighter: 1.0, heavier: 1.0 } }
   if @is_loss() {
     return Stakes { lighter: seen, heavier: @moved() / (1.0 - @fair) }
   }

@@ -22,7 +22,7 @@ fn fingerprint(pattern: Pattern, shapes: [Parts] = even_shapes) -> Int {
 }
 
 test "with no limits, a seed gives the detail that was recorded for it" {
-  expect fingerprint(gauge()) == 1816327367992877291
+  expect fingerprint(gauge()) == 4156374624093798691
   expect fingerprint(steady()) == 1204799474658226580
   expect fingerprint(Pattern.guess(0.3, 0.4)) == -5301674112693654696
   expect fingerprint(Pattern.mild()) == 6220974261872008798
@@ -38,14 +38,14 @@ fn long_sample_with_closed_cells() -> Pattern {
 
 test "a long sample, uneven lengths and tall tiles give the detail that was recorded too" {
   shapes: List<Parts> = [:lengths(List.filled_by(202, total => 3 + total % 29)), :tiles(9, 4)]
-  expect fingerprint(long_sample_with_closed_cells(), shapes) == 8387080305799541589
+  expect fingerprint(long_sample_with_closed_cells(), shapes) == -9217900265942743725
 }
 
 test "so does a long sample with no closed cells" {
   var rng = random.new(2)
   sample = Grid.series(List.filled_by(8000, _ => rng.below(3) * rng.below(60)))
   shapes: List<Parts> = [:lengths(List.filled_by(202, total => 3 + total % 29)), :tiles(9, 4)]
-  expect fingerprint(Pattern.learn(sample, :each(13)), shapes) == 2441941382492718726
+  expect fingerprint(Pattern.learn(sample, :each(13)), shapes) == 2878823755123068386
 }
 
 // The same for calls that give limits. With `has_closed_cells`, each cell has a limit of its own.
@@ -72,16 +72,16 @@ fn limited_fingerprint(pattern: Pattern, limit: Int, has_closed_cells: Bool = fa
 
 test "with limits, a seed gives the detail that was recorded for it" {
   expect limited_fingerprint(steady(), Int.max_value()) == -1141389035327376985
-  expect limited_fingerprint(gauge(), 20) == -2027020069643594408
+  expect limited_fingerprint(gauge(), 20) == -4415539285037925524
   expect limited_fingerprint(long_sample_with_closed_cells(), 25, has_closed_cells: true)
-    == -8547768764641657667
+    == -5701282906904059375
 }
 
 test "so does a pattern that was learned with lengths that are all the same" {
   var rng = random.new(2)
   sample = Grid.new(List.filled_by(2, _ => List.filled_by(4000, _ => rng.below(3) * rng.below(60))))
   expect limited_fingerprint(Pattern.learn(sample, :lengths([13, 13, 13])), 20)
-    == -7606729653101703874
+    == 1081252859562758649
 }
 
 // The same for drawn rhythms, packs and limits, where each limit is a whole number of packs.
