@@ -1,49 +1,38 @@
 # Notes
 
-## Open questions
-- **Should rule 15 give way to rule 22 where they clash?** A quiet cell may get rare clumps that are
-  larger than its neighbors' usual amounts. Then the sample gives it nothing of a small total and most of
-  a large one, but rule 15 has it average its weight's share of each. The ticket keeps rule 15, so the
-  neighbors take on some of the clumps. README.md has the figures.
-
 ## Rules that must always hold
 1. My detail adds up to exactly the totals that I gave, and so do the two sides of every split.
 2. No cell is negative, and none is above its limit.
 3. A split is chosen only if both sides can hold their shares, and totals that fit are never refused.
 4. Refining one part further never changes a coarser value.
-5. The detail is about as bursty as my sample, and favors no position within a total whose open cells
-   all have one weight. There are three exceptions: averages where limits differ, burstiness in
-   windows that don't line up with the splits, and burstiness with packs that my sample didn't come in.
+5. The detail is about as bursty as my sample, except in windows that don't line up with the splits, and
+   with packs that my sample didn't come in. That's so of:
+   - each total, beside my sample's totals of about its size, whatever other totals the sample has
+   - each open cell, wherever the closed ones lie
+   - a rhythm's quiet cells and its busy cells, each by themselves, as far as rule 7 allows.
 6. The same inputs and random numbers give me the same detail.
-7. Open cells of one total get the same amount on average, if they all have one weight, and share a
-   limit or have none.
-8. Giving no limits gives me exactly the detail that the largest possible limit on every cell gives, in
-   splitting and in refining.
+7. A total's open cells average in proportion to their weights, unless those are all 0 or one's limit is
+   below the total. If they all have one weight, no position is favored, except in its average where
+   their limits differ. So if they share a limit, however low, they get the same amount on average.
+8. Leaving an option out gives exactly what its neutral value gives, in every call that takes it. Those
+   values are the largest possible limit on every cell, a rhythm whose weights are all equal, and a pack
+   size of 1.
 9. A side that can't hold its fair share is filled. That share is in proportion to the sum of its open
    cells' weights, or to their count if there's no rhythm. A side is filled once its cells hold all the
    whole packs that they can.
 10. No input makes a call panic, unless memory runs out.
-11. Closed cells leave each open cell about as bursty as my sample.
-12. Splitting and refining take no more memory for a longer sample.
-13. Learning never sets cells of two different totals against each other.
-14. Detail that's level over its open cells, and not empty, shows no burstiness at any scale, wherever
+11. Splitting and refining take no more memory for a longer sample.
+12. Learning never sets cells of two different totals against each other.
+13. Detail that's level over its open cells, and not empty, shows no burstiness at any scale, wherever
     its closed cells lie. There's one exception: a scale that leaves it no window shows the figures of
     an empty detail, which are 1, 0 and 1.
-15. A total's open cells average in proportion to their weights, unless those are all 0 or one's limit
-    is below the total.
-16. A cell of weight 0 gets something only when all its total's cells with a weight above 0 are full, to
+14. A cell of weight 0 gets something only when all its total's cells with a weight above 0 are full, to
     the last item.
-17. A rhythm whose weights are all equal gives exactly the pattern and the detail that no rhythm gives.
-18. With a pack size, my cells get packs rather than single items. If a total fits its cells with a weight
+15. With a pack size, my cells get packs rather than single items. If a total fits its cells with a weight
     above 0 as whole packs and at most one part pack, it goes out that way. Packs are broken only to keep
-    rule 3 or 16, which count items.
-19. A pack size of 1 gives exactly the detail that none gives.
-20. A split is drawn from at least 30 of my sample's splits that are like it, or from all of those if
+    rule 3 or 14, which count items.
+16. A split is drawn from at least 30 of my sample's splits that are like it, or from all of those if
     there are fewer. It's drawn from others only if none is like it.
-21. A total is about as bursty as my sample's totals of about its size, whatever other totals the sample
-    has.
-22. With a rhythm, quiet cells and busy cells are each about as bursty as my sample's, as far as rule 15
-    allows.
 
 ## Other rules
 - A total that's more than its cells can hold refuses the whole call, which names the first such total.
