@@ -123,11 +123,46 @@ test "limits that make no sense are refused" {
   expect split(totals, :each(3), edit rng, limits: :per_cell(totals)) fails :wrong_limits_size(1, 6)
 }
 
+test "a bad pack size is refused before a bad start, and that before a lack of room" {
+  var rng = random.new(1)
+  (totals, rhythm) = (Grid.series([9]), Rhythm.new(Grid.series([1, 2])))
+  (pack, start, expected): (Int, Int, Problem) = each(
+    (0, 2, :pack_too_small(0)),
+    (1, 2, :no_such_start(2)),
+    (1, 0, :no_room(Position { row: 0, column: 0 })),
+  )
+
+  expect split(
+    totals,
+    :each(2),
+    edit rng,
+    Pattern.mild(),
+    :each(4),
+    rhythm,
+    start,
+    pack,
+  ) fails expected
+}
+
 test "an even sample gives even detail" (seed: Int) {
   var rng = random.new(seed)
   pattern = Pattern.learn(Grid.series(List.filled(48, 7)), :each(24))
   expect split(Grid.series([2400]), :each(24), edit rng, pattern).cells.rows
     == [List.filled(24, 100)]
+}
+
+test "with lengths, each row of a grid is a series of its own" (seed: Int) {
+  var rng = random.new(seed)
+  pattern = Pattern.learn(Grid.series(List.filled(48, 7)), :each(24))
+  expect split(Grid.new([[4, 9], [0, 6]]), :lengths([2, 3]), edit rng, pattern).cells.rows
+    == [[2, 2, 3, 3, 3], [0, 0, 2, 2, 2]]
+}
+
+test "of two scales that are as near, the smaller stands in" (seed: Int) {
+  var rng = random.new(seed)
+  pattern = Pattern.learn(Grid.series([1, 0, 0, 0, 1, 0, 0, 0, 4, 0]), :lengths([8, 2]))
+  expect pattern.unevenness().map(scale => scale.cells) == [2, 8]
+  expect split(Grid.series([4]), :each(4), edit rng, pattern).cells.rows[0].sorted() == [0, 0, 0, 4]
 }
 
 test "a sample of lone spikes gives lone spikes, unless limits forbid them" (seed: Int) {

@@ -32,6 +32,11 @@ test "each place gets the mean of the cells that fall on it, counting from the s
   expect learned(seven_cells, 3, start: 1) == [10_000, 2500, 5000]
 }
 
+test "a rhythm's rows repeat down a map, even if the last repeat is cut short" {
+  expect Rhythm.learn(Grid.new([[1, 2], [3, 4], [3, 6]]), 2, 2).weights.rows
+    == [[5000, 10_000], [7500, 10_000]]
+}
+
 test "a start has to be one of the columns" {
   start = each(-1, 3, Int.max_value())
   expect learned(seven_cells, 3, start) fails :no_such_start(start)

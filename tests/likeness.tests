@@ -46,6 +46,13 @@ test "a total just under the sample's large ones is split as they are, and a sma
   expect split_like(sample, 2, total, 1000, edit rng).chunks(2).all(pair => pair.sorted() == sides)
 }
 
+test "of two amounts that are as near, the smaller stands in" {
+  var rng = random.new(1)
+  sample = repeated([4, 0], 30) + repeated([32, 32], 30)
+  (total, sides) = each((16, [0, 16]), (17, [8, 9]))
+  expect split_like(sample, 2, total, 1000, edit rng).chunks(2).all(pair => pair.sorted() == sides)
+}
+
 fn empty_fraction(cells: [Int]) -> F64 { F64(cells.count(cell => cell == 0)) / F64(cells.size) }
 
 // About this many orders, all within a few hours that start at any time of day.

@@ -103,6 +103,26 @@ test "a part pack goes to the one cell that has room for it" (seed: Int) {
     == cells
 }
 
+test "so it does in refining a cell into a tile" (seed: Int) {
+  var rng = random.new(seed)
+  detail = bursts.split(Grid.series([58]), :each(1), edit rng)
+  (cell, limits): (Block, Limits) =
+    (Block { left: 0, right: 1 }, :per_cell(Grid.new([[20, 23], [21, 0]])))
+  expect detail.refine(cell, :tiles(2, 2), edit rng, limits: limits, pack: 6).cells.rows
+    == [[18, 22], [18, 0]]
+}
+
+test "a part pack can shift averages where a limit is below the total" {
+  var rng = random.new(1)
+  (totals, rhythm) = (Grid.series(List.filled(20_000, 13)), rhythm_of([9, 1]))
+  detail = bursts.split(totals, :each(2), edit rng, limits: :each(12), rhythm: rhythm, pack: 6)
+  pairs = detail.cells.rows[0].chunks(2)
+  expect pairs.all(pair => pair is [12, 1] | [7, 6])
+  for at, average in [8.7, 4.3] {
+    expect (F64(pairs.map(pair => pair[at]).sum()) / 20_000.0 - average).abs() <= 0.1
+  }
+}
+
 test "a total that doesn't fit in packs favors none of the cells that share a limit" {
   totals = List.filled_by(20_000, seed => in_sixes(24, [1, 1, 1], :each(10), Pattern.mild(), seed))
   for at in 0..3 {

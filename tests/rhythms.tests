@@ -86,6 +86,19 @@ test "a start that isn't one of the rhythm's columns is refused, and takes no ra
   expect rng.next() == untouched.next()
 }
 
+test "with no rhythm, any start is accepted and changes nothing" (seed: Int) {
+  sample = Grid.series([6, 2, 0, 8, 0, 0, 1, 3, 9, 9, 4, 0])
+  outcomes = [0, -1, 99].map(start => {
+    var rng = random.new(seed)
+    pattern = Pattern.learn(sample, :each(4), start: start)
+    detail = bursts.split(Grid.series([16, 40]), :each(4), edit rng, pattern, start: start)
+    finer = detail.refine(Block { left: 0, right: 8 }, :each(3), edit rng, start: start)
+    (pattern.unevenness(), detail.cells.rows, finer.cells.rows)
+  })
+
+  expect outcomes[1] == outcomes[0] and outcomes[2] == outcomes[0]
+}
+
 fn level_split(
   total: Int,
   parts: Parts,
