@@ -2,9 +2,7 @@
 
 part proofs/burstiness
 
-import ./block {
-  Block, Sum, a_shared_limit_adds_up, equal_cells_add_up, same_cells_above_zero, value_at,
-}
+import ./block { Block, Sum, value_at }
 import ./grid { Grid }
 import ./limits { Limits, is_empty_where_closed }
 import ./sample { Sample }

@@ -14,7 +14,7 @@ import ./limits as cell_limits
 import ./pack { pack_of }
 import ./pattern as patterns
 import ./problem
-import ./request { can_split, has_start, is_first_misfit, is_well_formed }
+import ./proofs/rules/request { can_split, has_start, is_first_misfit, is_well_formed }
 import ./rhythm as rhythms { Weights }
 
 pub type Block = block.Block

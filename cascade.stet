@@ -3,18 +3,18 @@
 import random
 import ./block { Block, is_table, sides_add_up, sum_in, value_at }
 import ./cut { Piece, cut, cuts_left, most_cuts }
-import ./filling { filling_is_local, fills_short_sides }
-import ./open_sum {
-  empty_cells_hold_nothing, open_sum_in, open_sum_is_local, open_sums_add_up, open_value,
-}
 import ./pack { Pack, Shelf, capacity_of, choose_packed_share }
 import ./pattern { Pattern }
-import ./share { Side, choose_share }
-import ./terms { Terms }
-import ./whole_packs {
+import ./proofs/rules/filling { filling_is_local, fills_short_sides }
+import ./proofs/rules/open_sum {
+  empty_cells_hold_nothing, open_sum_in, open_sum_is_local, open_sums_add_up, open_value,
+}
+import ./proofs/rules/whole_packs {
   breaks_no_pack, fits_in_packs, is_filled, is_in_packs, packs_add_up, packs_are_within_limits,
   packs_in, single_items_are_packs,
 }
+import ./share { Side, choose_share }
+import ./terms { Terms }
 
 // Fills in a block's open cells, which start as zeros, and leaves its closed ones alone. The rate
 // is that of the total that the block is part of.

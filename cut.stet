@@ -5,10 +5,7 @@
 
 part proofs/cut
 
-import ./block {
-  Block, above_zero_in, columns_add_up, most_cells, one_cell_counts_once, open_cells_add_up,
-  rows_add_up,
-}
+import ./block { Block, above_zero_in, columns_add_up, rows_add_up }
 import ./share { are_within }
 
 // No block can be cut more times than this on the way to one cell, as `cuts_left` shows. A function

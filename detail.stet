@@ -11,7 +11,7 @@ import ./limits { Limits, is_empty_where_closed }
 import ./pack { Pack, pack_of }
 import ./pattern { Pattern }
 import ./problem { Position, Problem }
-import ./request {
+import ./proofs/rules/request {
   can_split, fits, fits_if_its_limits_add_up, has_start, is_first_misfit, is_well_formed,
 }
 import ./rhythm { Rhythm, Weights }

@@ -4,8 +4,10 @@ import random
 import ./block { Block, Sum, sum_between, sum_in, sum_of_row, value_at }
 import ./pattern { Pattern }
 import ./problem { Problem }
+import ./proofs/rules/whole_packs {
+  breaks_no_pack, has_spare_room, packs_in, packs_of_row, packs_of_rows,
+}
 import ./share { Side, are_within, choose_share, is_short, whole_fair_share }
-import ./whole_packs { breaks_no_pack, has_spare_room, packs_in, packs_of_row, packs_of_rows }
 
 // The number of items in a pack.
 internal type Pack = Int where it >= 1

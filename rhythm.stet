@@ -4,7 +4,7 @@ import ./block { Sum, value_at }
 import ./grid { Grid }
 import ./limits { Limits }
 import ./problem { Position, Problem }
-import ./request { has_start, is_flat, weight_of }
+import ./proofs/rules/request { has_start, is_flat, weight_of }
 
 internal const most_weight = 10_000
 

@@ -3,7 +3,7 @@
 part proofs/share
 
 import random
-import ./bet { Balance, Bet, Hands, bet_favors_neither_side, draw_bet, next_roll }
+import ./bet { Balance, Bet, Hands, draw_bet, next_roll }
 import ./block { Sum }
 import ./pack { Pack }
 import ./pattern { Guess, Pattern }

@@ -1,14 +1,14 @@
 // Finds out how a sample splits, by cutting its blocks just as the cascade would.
 
 import ./block { Block, Sum }
-import ./census {
-  Kind, area_of, cuts_agree, is_at_level, open_sides_add_up, splits_from_column, splits_from_row,
-}
 import ./cut { cut, cuts_left, most_cuts }
 import ./grid { Grid }
 import ./layout { Parts }
 import ./neighbors { Catalog, Example, Neighbors, Step, Tilt, step_of, tilt_of }
 import ./outcome { Outcome }
+import ./proofs/rules/census {
+  Kind, area_of, cuts_agree, is_at_level, open_sides_add_up, splits_from_column, splits_from_row,
+}
 import ./rhythm { most_weight }
 import ./terms { Terms, Weight }
 

@@ -1,8 +1,6 @@
 // The terms on which some cells share an amount: what each may hold, and what it weighs.
 
-import ./block {
-  Block, above_zero_in, bounded_cells_add_up, most_cells, same_cells_above_zero, sum_in, value_at,
-}
+import ./block { Block, above_zero_in, bounded_cells_add_up, most_cells, sum_in, value_at }
 import ./grid { Grid }
 import ./rhythm { Weights, most_weight }
 

@@ -2,16 +2,16 @@
 
 import ./block { Block, cells_add_up, is_table, sum_in, sum_is_local, value_at }
 import ./cascade { divide }
-import ./filling { filling_is_local, fills_short_sides }
 import ./grid { Grid }
-import ./open_sum {
-  empty_cells_hold_nothing, no_cell_is_past_the_sum, open_sum_is_local, open_value, tiers_add_up,
-}
 import ./pack { Pack }
 import ./pattern { Pattern }
+import ./proofs/rules/filling { filling_is_local, fills_short_sides }
+import ./proofs/rules/open_sum {
+  empty_cells_hold_nothing, no_cell_is_past_the_sum, open_sum_is_local, open_value, tiers_add_up,
+}
+import ./proofs/rules/whole_packs { fits_in_packs, is_in_packs, suitable_limits_fit }
 import ./rhythm { Weights }
 import ./terms { Terms }
-import ./whole_packs { fits_in_packs, is_in_packs, suitable_limits_fit }
 
 // Each open cell is open in just one of these: the reserve if its weight is 0, and otherwise the
 // main tier. With even weights there's no reserve.

@@ -2,6 +2,8 @@
 
 part of burstiness
 
+import ../block { a_shared_limit_adds_up, equal_cells_add_up, same_cells_above_zero }
+
 internal proof fn level_cells_measure_level(
   grid: Grid,
   limits: Limits,

@@ -2,6 +2,8 @@
 
 part of cut
 
+import ../block { most_cells, one_cell_counts_once, open_cells_add_up }
+
 spec fn on_smaller_side(limits: [List<Int>], sides: (Block, Block)) -> Int {
   min(above_zero_in(limits, sides.0), above_zero_in(limits, sides.1))
 }

@@ -2,6 +2,8 @@
 
 part of share
 
+import ../bet { bet_favors_neither_side }
+
 // If the open cells share a limit and a weight, both sides can hold their fair shares however
 // they're rounded, so the limit never moves the start of a bet.
 pub proof fn fair_shares_fit(

@@ -1,30 +1,30 @@
 // Which requests have to be accepted. These definitions are for claims, and use only what the
 // caller gave, so they don't rest on the code that checks a request being right.
 
-import ./block { Block, equal_cells_add_up, sum_between, sum_in, sum_is_local, value_at }
-import ./grid { Grid }
-import ./layout { Parts }
-import ./limits { Limits }
-import ./problem { Position }
-import ./rhythm { Rhythm }
+import ../../block { Block, equal_cells_add_up, sum_between, sum_in, sum_is_local, value_at }
+import ../../grid { Grid }
+import ../../layout { Parts }
+import ../../limits { Limits }
+import ../../problem { Position }
+import ../../rhythm { Rhythm }
 
-internal spec fn can_split(totals: Grid, parts: Parts, limits: Limits) -> Bool {
+pub spec fn can_split(totals: Grid, parts: Parts, limits: Limits) -> Bool {
   is_well_formed(totals, parts, limits) and every row in 0..totals.rows.size {
     every column in 0..totals.width { fits(totals, parts, limits, row, column) }
   }
 }
 
-internal spec fn is_well_formed(totals: Grid, parts: Parts, limits: Limits) -> Bool {
+pub spec fn is_well_formed(totals: Grid, parts: Parts, limits: Limits) -> Bool {
   parts.suits(totals.rows.size, totals.width)
     and limits.suits(parts.top(totals.rows.size), parts.left(totals.width))
 }
 
-internal spec fn has_start(rhythm: read Rhythm?, start: Int) -> Bool {
+pub spec fn has_start(rhythm: read Rhythm?, start: Int) -> Bool {
   if rhythm is some(given) { 0 <= start < given.weights.width }
 }
 
 // The weight that a rhythm gives to the fine cell in this row and column.
-internal spec fn weight_of(rhythm: Rhythm, start: Int, row: Int, column: Int) -> Int {
+pub spec fn weight_of(rhythm: Rhythm, start: Int, row: Int, column: Int) -> Int {
   value_at(
     rhythm.weights.rows,
     row % rhythm.weights.rows.size,
@@ -32,14 +32,14 @@ internal spec fn weight_of(rhythm: Rhythm, start: Int, row: Int, column: Int) ->
   )
 }
 
-internal spec fn is_flat(weights: Grid) -> Bool {
+pub spec fn is_flat(weights: Grid) -> Bool {
   every values in weights.rows {
     every weight in values { weight == value_at(weights.rows, 0, 0) }
   }
 }
 
 // Whether the cells of the total in this row and column can hold it.
-internal spec fn fits(totals: Grid, parts: Parts, limits: Limits, row: Int, column: Int) -> Bool {
+pub spec fn fits(totals: Grid, parts: Parts, limits: Limits, row: Int, column: Int) -> Bool {
   total = value_at(totals.rows, row, column)
   (top, bottom) = (parts.top(row), parts.top(row + 1))
   (left, right) = (parts.left(column), parts.left(column + 1))
@@ -51,7 +51,7 @@ internal spec fn fits(totals: Grid, parts: Parts, limits: Limits, row: Int, colu
 }
 
 // Whether this is the first total, in reading order, that doesn't fit.
-internal spec fn is_first_misfit(at: Position, totals: Grid, parts: Parts, limits: Limits) -> Bool {
+pub spec fn is_first_misfit(at: Position, totals: Grid, parts: Parts, limits: Limits) -> Bool {
   0 <= at.row < totals.rows.size
     and 0 <= at.column < totals.width
     and not fits(totals, parts, limits, at.row, at.column)
@@ -62,7 +62,7 @@ internal spec fn is_first_misfit(at: Position, totals: Grid, parts: Parts, limit
     }
 }
 
-internal proof fn fits_if_its_limits_add_up(
+pub proof fn fits_if_its_limits_add_up(
   totals: Grid,
   parts: Parts,
   limits: Limits,

@@ -1,22 +1,16 @@
 // Counts the splits that learning has to find in a sample. This is for claims, and is never
 // compiled. It shares only `most_even_cut` with the survey, and that has claims of its own.
 
-import ./block { Block, above_zero_in, above_zero_of_rows, value_at }
-import ./cut { cut, most_even_cut }
-import ./grid { Grid }
-import ./layout { Parts }
+import ../../block { Block, above_zero_in, above_zero_of_rows, value_at }
+import ../../cut { cut, most_even_cut }
+import ../../grid { Grid }
+import ../../layout { Parts }
 
 // The splits of one level, or just those of them that leave neither side empty.
-internal data Kind { level: Int, only_shared: Bool }
+pub data Kind { level: Int, only_shared: Bool }
 
 // The splits in the sample's totals from this row down.
-internal spec fn splits_from_row(
-  sample: Grid,
-  limits: Grid,
-  kind: Kind,
-  parts: Parts,
-  top: Int,
-) -> Int {
+pub spec fn splits_from_row(sample: Grid, limits: Grid, kind: Kind, parts: Parts, top: Int) -> Int {
   decreases sample.rows.size - top
   claim result >= 0
 
@@ -27,7 +21,7 @@ internal spec fn splits_from_row(
 }
 
 // The splits in a row of totals from the one that starts at `left`, which has `earlier` before it.
-internal spec fn splits_from_column(
+pub spec fn splits_from_column(
   sample: Grid,
   limits: Grid,
   kind: Kind,
@@ -50,9 +44,9 @@ internal spec fn splits_from_column(
     + splits_from_column(sample, limits, kind, parts, top, bottom, earlier + 1, left + width)
 }
 
-internal spec data Area { top: Int, bottom: Int, left: Int, right: Int }
+pub spec data Area { top: Int, bottom: Int, left: Int, right: Int }
 
-internal spec fn Area.splits(self, sample: Grid, limits: Grid, kind: Kind) -> Int {
+pub spec fn Area.splits(self, sample: Grid, limits: Grid, kind: Kind) -> Int {
   decreases @span()
   claim result >= 0
 
@@ -70,7 +64,7 @@ internal spec fn Area.splits(self, sample: Grid, limits: Grid, kind: Kind) -> In
     + if counts { 1 } else { 0 }
 }
 
-internal spec fn Area.sides(self, limits: Grid) -> (Area, Area)? {
+pub spec fn Area.sides(self, limits: Grid) -> (Area, Area)? {
   claim if result is some((first, second)) {
     2 <= first.span() < @span() and 2 <= second.span() < @span()
   }
@@ -94,14 +88,14 @@ internal spec fn Area.sides(self, limits: Grid) -> (Area, Area)? {
   (area_of(even.0), area_of(even.1))
 }
 
-internal spec fn Area.span(self) -> Int { (@bottom - @top) + (@right - @left) }
+pub spec fn Area.span(self) -> Int { (@bottom - @top) + (@right - @left) }
 
-internal spec fn is_at_level(open_cells: Int, level: Int) -> Bool {
+pub spec fn is_at_level(open_cells: Int, level: Int) -> Bool {
   1 <= level <= 63 and (1 << (level - 1)) < open_cells <= (1 << level)
 }
 
-internal spec fn Area.open_cells(self, limits: Grid) -> Int { @open_sum(none, limits) }
-internal spec fn Area.amount(self, sample: Grid, limits: Grid) -> Int { @open_sum(sample, limits) }
+pub spec fn Area.open_cells(self, limits: Grid) -> Int { @open_sum(none, limits) }
+pub spec fn Area.amount(self, sample: Grid, limits: Grid) -> Int { @open_sum(sample, limits) }
 
 // Adds up the open cells. With no sample, each counts as 1.
 spec fn Area.open_sum(self, sample: Grid?, limits: Grid) -> Int {
@@ -121,12 +115,12 @@ spec fn open_sum_of_row(sample: Grid?, limits: Grid, row: Int, left: Int, right:
   before + if sample is some(grid) { value_at(grid.rows, row, right - 1) } else { 1 }
 }
 
-internal spec fn area_of(block: Block) -> Area {
+pub spec fn area_of(block: Block) -> Area {
   Area { top: block.top, bottom: block.bottom, left: block.left, right: block.right }
 }
 
 // The survey cuts a block just where the census does.
-internal proof fn cuts_agree(block: Block, limits: Grid) {
+pub proof fn cuts_agree(block: Block, limits: Grid) {
   require block.is_within(limits.height(), limits.width)
   claim match cut(block, limits.rows) {
     some((first, second)) => area_of(block).sides(limits) is some((a, b))
@@ -150,7 +144,7 @@ proof fn open_cells_are_above_zero(block: Block, limits: Grid) {
   }
 }
 
-internal proof fn open_sides_add_up(
+pub proof fn open_sides_add_up(
   sample: Grid?,
   limits: Grid,
   block: Block,

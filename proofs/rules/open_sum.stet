@@ -1,10 +1,10 @@
 // What a block's open cells hold. Each tier of a total is divided by itself, and its closed cells
 // may hold the other's. These definitions and lemmas are for claims, and are never compiled.
 
-import ./block { Block, sum_between, sum_in, sum_of_row, value_at }
+import ../../block { Block, sum_between, sum_in, value_at }
 
 // The sum of the block's cells whose limit is above 0.
-internal spec fn open_sum_in(cells: [List<Int>], limits: [List<Int>], block: Block) -> Int {
+pub spec fn open_sum_in(cells: [List<Int>], limits: [List<Int>], block: Block) -> Int {
   open_sum_between(cells, limits, block.top, block.bottom, block.left, block.right)
 }
 
@@ -36,11 +36,11 @@ spec fn open_sum_of_row(
   open_sum_of_row(cells, limits, row, left, right - 1) + open_value(cells, limits, row, right - 1)
 }
 
-internal spec fn open_value(cells: [List<Int>], limits: [List<Int>], row: Int, column: Int) -> Int {
+pub spec fn open_value(cells: [List<Int>], limits: [List<Int>], row: Int, column: Int) -> Int {
   if value_at(limits, row, column) > 0 { value_at(cells, row, column) } else { 0 }
 }
 
-internal proof fn open_sums_add_up(
+pub proof fn open_sums_add_up(
   cells: [List<Int>],
   limits: [List<Int>],
   block: Block,
@@ -53,12 +53,7 @@ internal proof fn open_sums_add_up(
     == open_sum_in(cells, limits, first) + open_sum_in(cells, limits, second)
 }
 
-internal proof fn open_sum_is_local(
-  a: [List<Int>],
-  b: [List<Int>],
-  limits: [List<Int>],
-  block: Block,
-) {
+pub proof fn open_sum_is_local(a: [List<Int>], b: [List<Int>], limits: [List<Int>], block: Block) {
   require every row: Int, column: Int {
     if block.has(row, column) {
       open_value(a, limits, row, column) == open_value(b, limits, row, column)
@@ -68,7 +63,7 @@ internal proof fn open_sum_is_local(
   claim open_sum_in(a, limits, block) == open_sum_in(b, limits, block)
 }
 
-internal proof fn empty_cells_hold_nothing(cells: [List<Int>], limits: [List<Int>], block: Block) {
+pub proof fn empty_cells_hold_nothing(cells: [List<Int>], limits: [List<Int>], block: Block) {
   require every row: Int, column: Int {
     if block.has(row, column) { open_value(cells, limits, row, column) == 0 }
   }
@@ -77,7 +72,7 @@ internal proof fn empty_cells_hold_nothing(cells: [List<Int>], limits: [List<Int
 }
 
 // If each cell that holds something is open in just one of two tiers, they hold the whole sum.
-internal proof fn tiers_add_up(cells: [List<Int>], a: [List<Int>], b: [List<Int>], block: Block) {
+pub proof fn tiers_add_up(cells: [List<Int>], a: [List<Int>], b: [List<Int>], block: Block) {
   require every row: Int, column: Int {
     if block.has(row, column) {
       value_at(cells, row, column)
@@ -89,7 +84,7 @@ internal proof fn tiers_add_up(cells: [List<Int>], a: [List<Int>], b: [List<Int>
 }
 
 // Open cells that hold nothing are each empty, and those that have no room left are each full.
-internal proof fn no_cell_is_past_the_sum(
+pub proof fn no_cell_is_past_the_sum(
   cells: [List<Int>],
   limits: [List<Int>],
   block: Block,

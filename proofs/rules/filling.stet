@@ -1,21 +1,16 @@
 // The rule for where limits differ: a side that can't hold its fair share is filled. These
 // definitions and lemmas are for claims, and are never compiled.
 
-import ./block { Block, sum_in }
-import ./cut { cut }
+import ../../block { Block, sum_in }
+import ../../cut { cut }
+import ../../pack { Pack }
+import ../../share { is_short }
+import ../../terms { Terms }
 import ./open_sum { open_sum_in, open_sum_is_local, open_value }
-import ./pack { Pack }
-import ./share { is_short }
-import ./terms { Terms }
 import ./whole_packs { is_filled }
 
 // Whether the rule holds of the block's split, and of every split below it.
-internal spec fn fills_short_sides(
-  cells: [List<Int>],
-  terms: Terms,
-  block: Block,
-  pack: Pack,
-) -> Bool {
+pub spec fn fills_short_sides(cells: [List<Int>], terms: Terms, block: Block, pack: Pack) -> Bool {
   decreases (block.bottom - block.top) + (block.right - block.left)
 
   if not block.is_inside(terms.limits.rows) { return false }
@@ -44,7 +39,7 @@ spec fn is_filled_if_short(
 }
 
 // The rule depends only on the block's own open cells.
-internal proof fn filling_is_local(
+pub proof fn filling_is_local(
   a: [List<Int>],
   b: [List<Int>],
   terms: Terms,

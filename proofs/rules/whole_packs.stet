@@ -1,30 +1,30 @@
 // The rule for packs: a total goes out in whole packs and at most one part pack, if it fits that
 // way. These definitions and lemmas are for claims, and are never compiled.
 
-import ./block { Block, sum_between, sum_in, sum_of_row, value_at }
+import ../../block { Block, sum_between, sum_in, sum_of_row, value_at }
+import ../../pack { Pack }
 import ./open_sum { open_value }
-import ./pack { Pack }
 
 // Whether the block's limits have room for the amount's whole packs, and then for what's left over,
 // either in place of one more pack or beside some cell's whole packs.
-internal spec fn fits_in_packs(limits: [List<Int>], block: Block, amount: Int, pack: Pack) -> Bool {
+pub spec fn fits_in_packs(limits: [List<Int>], block: Block, amount: Int, pack: Pack) -> Bool {
   packs = packs_in(limits, block, pack)
   amount / pack < packs
     or (amount / pack == packs and has_spare_room(limits, block, amount % pack, pack))
 }
 
-internal spec fn has_spare_room(limits: [List<Int>], block: Block, part: Int, pack: Pack) -> Bool {
+pub spec fn has_spare_room(limits: [List<Int>], block: Block, part: Int, pack: Pack) -> Bool {
   part == 0 or any row: Int, column: Int {
     block.has(row, column) and value_at(limits, row, column) % pack >= part
   }
 }
 
 // The number of whole packs that the block's cells can hold.
-internal spec fn packs_in(limits: [List<Int>], block: Block, pack: Pack) -> Int {
+pub spec fn packs_in(limits: [List<Int>], block: Block, pack: Pack) -> Int {
   packs_of_rows(limits, block.top, block.bottom, block.left, block.right, pack)
 }
 
-internal spec fn packs_of_rows(
+pub spec fn packs_of_rows(
   limits: [List<Int>],
   top: Int,
   bottom: Int,
@@ -39,13 +39,7 @@ internal spec fn packs_of_rows(
     + packs_of_row(limits, bottom - 1, left, right, pack)
 }
 
-internal spec fn packs_of_row(
-  limits: [List<Int>],
-  row: Int,
-  left: Int,
-  right: Int,
-  pack: Pack,
-) -> Int {
+pub spec fn packs_of_row(limits: [List<Int>], row: Int, left: Int, right: Int, pack: Pack) -> Int {
   decreases right - left
 
   if right <= left { return 0 }
@@ -54,12 +48,7 @@ internal spec fn packs_of_row(
 
 // Whether each of the block's open cells holds all the whole packs that it can. If a pack is a
 // single item, that's its limit.
-internal spec fn is_filled(
-  cells: [List<Int>],
-  limits: [List<Int>],
-  block: Block,
-  pack: Pack,
-) -> Bool {
+pub spec fn is_filled(cells: [List<Int>], limits: [List<Int>], block: Block, pack: Pack) -> Bool {
   every row: Int, column: Int {
     if block.has(row, column) {
       open_value(cells, limits, row, column) >= value_at(limits, row, column) / pack * pack
@@ -68,12 +57,7 @@ internal spec fn is_filled(
 }
 
 // Whether each of the block's limits is a whole number of packs, or no less than the amount.
-internal spec fn limits_suit_packs(
-  limits: [List<Int>],
-  block: Block,
-  amount: Int,
-  pack: Pack,
-) -> Bool {
+pub spec fn limits_suit_packs(limits: [List<Int>], block: Block, amount: Int, pack: Pack) -> Bool {
   every row: Int, column: Int {
     if block.has(row, column) {
       value_at(limits, row, column) % pack == 0 or value_at(limits, row, column) >= amount
@@ -82,13 +66,13 @@ internal spec fn limits_suit_packs(
 }
 
 // Whether one share is whole packs, and so the other has all of the amount's part pack.
-internal spec fn breaks_no_pack(share: Int, amount: Int, pack: Pack) -> Bool {
+pub spec fn breaks_no_pack(share: Int, amount: Int, pack: Pack) -> Bool {
   (share % pack == 0 and (amount - share) % pack == amount % pack)
     or ((amount - share) % pack == 0 and share % pack == amount % pack)
 }
 
 // Whether the block's open cells hold whole packs, except that one may have the amount's part pack.
-internal spec fn is_in_packs(
+pub spec fn is_in_packs(
   cells: [List<Int>],
   limits: [List<Int>],
   block: Block,
@@ -106,7 +90,7 @@ internal spec fn is_in_packs(
   }
 }
 
-internal proof fn packs_add_up(
+pub proof fn packs_add_up(
   limits: [List<Int>],
   block: Block,
   first: Block,
@@ -119,12 +103,12 @@ internal proof fn packs_add_up(
     == packs_in(limits, first, pack) + packs_in(limits, second, pack)
 }
 
-internal proof fn single_items_are_packs(limits: [List<Int>], block: Block) {
+pub proof fn single_items_are_packs(limits: [List<Int>], block: Block) {
   claim packs_in(limits, block, 1) == sum_in(limits, block)
 }
 
 // A block has room for its whole packs, and beside them for what any one of its cells has to spare.
-internal proof fn packs_are_within_limits(limits: [List<Int>], block: Block, pack: Pack) {
+pub proof fn packs_are_within_limits(limits: [List<Int>], block: Block, pack: Pack) {
   require block.is_inside(limits)
   claim every row: Int, column: Int {
     if block.has(row, column) {
@@ -183,7 +167,7 @@ proof fn whole_limits_add_up(limits: [List<Int>], block: Block, pack: Pack) {
 
 // Limits that suit packs never get in their way: either the amount fits in packs, or it's too much
 // and they hold just whole packs.
-internal proof fn suitable_limits_fit(limits: [List<Int>], block: Block, amount: Int, pack: Pack) {
+pub proof fn suitable_limits_fit(limits: [List<Int>], block: Block, amount: Int, pack: Pack) {
   require block.is_inside(limits) and amount >= 0
   claim if limits_suit_packs(limits, block, amount, pack) {
     if amount <= sum_in(limits, block) {
