@@ -2,7 +2,7 @@
 
 part proofs/burstiness
 
-import ./block { Block, Sum, value_at }
+import ./block { Block, Sum }
 import ./grid { Grid }
 import ./limits { Limits, is_empty_where_closed }
 import ./sample { Sample }
@@ -152,91 +152,4 @@ fn burstiness_of(amounts: [F64]) -> Burstiness? {
     variation: (amounts.sum(amount => (amount - mean).powi(2)) / windows).sqrt() / mean,
     peak: largest / mean,
   }
-}
-
-// The definitions below are for claims, and are never compiled.
-
-// The amounts of the windows that come before this row and column of them, in reading order.
-spec fn amounts_before(
-  grid: Grid,
-  limits: Limits,
-  height: Int,
-  width: Int,
-  row: Int,
-  column: Int,
-) -> [F64] {
-  decreases (row, column)
-
-  if row < 0 or height < 1 or width < 1 { return [] }
-  if column <= 0 {
-    return if row == 0 {
-      []
-    } else {
-      amounts_before(grid, limits, height, width, row - 1, grid.width / width)
-    }
-  }
-
-  earlier = amounts_before(grid, limits, height, width, row, column - 1)
-  (bottom, right) = ((row + 1) * height, column * width)
-  if bottom > grid.height() or right > grid.width or not is_empty_where_closed(grid, limits) {
-    return earlier
-  }
-
-  window = Block { top: bottom - height, bottom, left: right - width, right }
-  if amount_of(window, grid, limits) is some(amount) { earlier + [amount] } else { earlier }
-}
-
-// Whether every open cell holds this same amount, and the closed ones hold nothing.
-internal spec fn is_level(grid: Grid, limits: Limits, level: Int) -> Bool {
-  1 <= level <= Int.max_value()
-    and is_empty_where_closed(grid, limits)
-    and every row in 0..grid.height() {
-      every column in 0..grid.width {
-        if limits.at(row, column) > 0 { value_at(grid.rows, row, column) == level }
-      }
-    }
-}
-
-// Whether the figures are those of this detail and sample, through windows of this scale's size.
-internal spec fn Comparison.is_of(
-  self,
-  detail: Grid,
-  limits: Limits,
-  sample: read Sample?,
-) -> Bool {
-  @height > 0
-    and @width > 0
-    and is_empty_where_closed(detail, limits)
-    and identical(@detail, measure(detail, limits, @height, @width) else all_empty)
-    and if sample is some(kept) {
-      identical(@sample, measure(kept.cells, kept.limits, @height, @width))
-    } else {
-      @sample is none
-    }
-}
-
-// Whether no whole window of this scale's size has an open cell.
-internal spec fn Comparison.has_no_window(self, grid: Grid, limits: Limits) -> Bool {
-  @height > 0
-    and @width > 0
-    and is_empty_where_closed(grid, limits)
-    and measure(grid, limits, @height, @width) is none
-}
-
-spec fn Comparison.halves_to(self, height: Int, width: Int) -> Bool {
-  if @height > @width {
-    height == (@height + 1) / 2 and width == @width
-  } else {
-    height == @height and width == (@width + 1) / 2 and @width > 1
-  }
-}
-
-internal spec fn halves_each_time(scales: [Comparison]) -> Bool {
-  every at in 1..scales.size {
-    scales[at - 1].halves_to(scales[at].height, scales[at].width)
-  }
-}
-
-internal spec fn ends_at_one_cell(scales: [Comparison]) -> Bool {
-  if scales.last() is some(finest) { finest.height == 1 and finest.width == 1 }
 }

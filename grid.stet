@@ -1,3 +1,5 @@
+part proofs/grid
+
 import ./block { Block, is_table, most_cells, value_at }
 import ./problem { Position, Problem }
 
@@ -51,26 +53,4 @@ internal fn Grid.part(self, block: Block) -> Grid {
     row => copy @rows[block.top + row][block.left..block.right],
   )
   Grid { rows, width: block.right - block.left }
-}
-
-spec fn is_grid(rows: [List<Int>]) -> Bool {
-  every values in rows {
-    values.size == rows[0].size
-      and rows.size * values.size <= most_cells
-      and every value in values { value >= 0 }
-  }
-}
-
-internal spec fn is_grid_size(height: Int, width: Int) -> Bool {
-  height * width <= most_cells and if height == 0 { width == 0 }
-}
-
-internal spec fn Grid.is_part_of(self, whole: Grid, block: Block) -> Bool {
-  @height() == block.bottom - block.top
-    and @width == block.right - block.left
-    and every row in 0..@height() {
-      every column in 0..@width {
-        value_at(@rows, row, column) == value_at(whole.rows, block.top + row, block.left + column)
-      }
-    }
 }

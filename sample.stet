@@ -1,6 +1,7 @@
 // What a pattern keeps of its sample, for comparisons.
 
-import ./block { value_at }
+part proofs/sample
+
 import ./grid { Grid }
 import ./limits { Limits, is_empty_where_closed }
 
@@ -19,18 +20,4 @@ internal fn Sample.new(given: Grid, limits: Limits) -> Sample {
   })
 
   Sample { cells: Grid.of_table(rows, given.width), limits }
-}
-
-// Whether it has these limits, and what was given in each open cell.
-internal spec fn Sample.is_of(self, given: Grid, limits: Limits) -> Bool {
-  identical(@limits, limits)
-    and @cells.height() == given.height()
-    and @cells.width == given.width
-    and every row in 0..given.height() {
-      every column in 0..given.width {
-        if limits.at(row, column) > 0 {
-          value_at(@cells.rows, row, column) == value_at(given.rows, row, column)
-        }
-      }
-    }
 }

@@ -1,6 +1,8 @@
 // The terms on which some cells share an amount: what each may hold, and what it weighs.
 
-import ./block { Block, above_zero_in, bounded_cells_add_up, most_cells, sum_in, value_at }
+part proofs/terms
+
+import ./block { Block, above_zero_in, bounded_cells_add_up, most_cells, value_at }
 import ./grid { Grid }
 import ./rhythm { Weights, most_weight }
 
@@ -61,26 +63,4 @@ internal fn Terms.rate(self, block: Block, total: F64) -> F64 {
   proved require block.is_within(@limits.height(), @limits.width)
 
   total / F64(@weight(block, block.count_above_zero(@limits.rows)))
-}
-
-// The definitions below are for claims, and are never compiled.
-
-internal spec fn Terms.is_even(self) -> Bool { @weights is none }
-
-internal spec fn Terms.weight_in(self, block: Block) -> Int {
-  if @weights is some(grid) { sum_in(grid.rows, block) } else { above_zero_in(@limits.rows, block) }
-}
-
-// Whether the cells have these limits and weights, except that those of weight 0 are closed.
-internal spec fn Terms.is_of(self, limits: Grid, weights: Weights) -> Bool {
-  @limits.height() == limits.height()
-    and @limits.width == limits.width
-    and (@weights is none) == (weights is :even)
-    and every row in 0..limits.height() {
-      every column in 0..limits.width {
-        (limit, weight) = (value_at(limits.rows, row, column), weights.at(row, column))
-        value_at(@limits.rows, row, column) == (if weight > 0 { limit } else { 0 })
-          and if @weights is some(grid) and limit > 0 { value_at(grid.rows, row, column) == weight }
-      }
-    }
 }
