@@ -1,5 +1,7 @@
 // Makes a split uneven within its limits, without changing what each side gets on average.
 
+part proofs/bet
+
 import random
 import ./neighbors { Neighbors }
 import ./pattern { Odds }
@@ -106,26 +108,8 @@ internal fn Bet.play(self, edit rng: random.Rng) -> Int {
   if @rolls() == 0 { 0 } else { @winnings(rng.below(@rolls())) }
 }
 
-// The roll that a generator is about to give, which a claim can't take from the generator itself.
-internal fn next_roll(rng: random.Rng, rolls: Int) -> Int {
-  require rolls >= 1
-
-  var spare = copy rng
-  spare.below(rolls)
-}
-
-// A bet of nothing has one outcome, and needs no roll.
-internal spec fn Bet.outcomes(self) -> Int { max(@loss + @gain, 1) }
-
 fn Bet.rolls(self) -> Int { @loss + @gain }
 
 internal fn Bet.winnings(self, roll: Int) -> Int {
   if roll < @loss { @gain } else { -@loss }
-}
-
-// Given a bet's winnings for each of its rolls, a side wins exactly as much as it loses.
-pub proof fn bet_favors_neither_side(bet: Bet, winnings: [Int]) {
-  require winnings.size == bet.rolls()
-  require every roll in 0..winnings.size { winnings[roll] == bet.winnings(roll) }
-  claim winnings.sum() == 0
 }

@@ -7,7 +7,6 @@ import ./bet { Balance, Bet, Hands, draw_bet, next_roll }
 import ./block { Sum }
 import ./pack { Pack }
 import ./pattern { Guess, Pattern }
-import ./survey { fair_share }
 import ./terms { Weight }
 
 // An open cell is one whose limit isn't 0, and the room is the sum of the cells' limits. A side's
@@ -75,20 +74,9 @@ internal fn choose_share(
   start + draw_bet(hands, largest, odds, edit rng).play(edit rng)
 }
 
-// Whether neither side has over this many times the other's open cells, unless the other has none.
-internal spec fn are_within(times: Int, first: Int, second: Int) -> Bool {
-  first == 0 or second == 0 or max(first, second) <= times * min(first, second)
-}
-
-// Whether a side has no room for more than its fair share of the amount.
-internal spec fn is_short(room: Int, weight: Int, other_weight: Int, amount: Int) -> Bool {
-  room * (weight + other_weight) <= amount * weight
-}
-
-// The first side's fair share as a roll rounds it, or the nearest share that fits.
-spec fn start_of_bet(amount: Int, first: Side, second: Side, roll: Int) -> Int {
-  rounded = (amount * first.weight + roll) / max(first.weight + second.weight, 1)
-  min(max(rounded, amount - second.room), first.room)
+// The first side's part of an amount that's spread over the open cells of both by their weights.
+fn fair_share(amount: F64, first: Weight, second: Weight) -> F64 {
+  amount * F64(first) / F64(first + second)
 }
 
 // The first side's fair share, rounded up or down by a roll that's below the weight of both sides.

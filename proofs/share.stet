@@ -1,8 +1,24 @@
-// A split that limits constrain favors neither side.
+// When a side has to be filled, and why a split that limits constrain favors neither side.
 
 part of share
 
 import ../bet { bet_favors_neither_side }
+
+// Whether neither side has over this many times the other's open cells, unless the other has none.
+internal spec fn are_within(times: Int, first: Int, second: Int) -> Bool {
+  first == 0 or second == 0 or max(first, second) <= times * min(first, second)
+}
+
+// Whether a side has no room for more than its fair share of the amount.
+internal spec fn is_short(room: Int, weight: Int, other_weight: Int, amount: Int) -> Bool {
+  room * (weight + other_weight) <= amount * weight
+}
+
+// The first side's fair share as a roll rounds it, or the nearest share that fits.
+spec fn start_of_bet(amount: Int, first: Side, second: Side, roll: Int) -> Int {
+  rounded = (amount * first.weight + roll) / max(first.weight + second.weight, 1)
+  min(max(rounded, amount - second.room), first.room)
+}
 
 // If the open cells share a limit and a weight, both sides can hold their fair shares however
 // they're rounded, so the limit never moves the start of a bet.
