@@ -3,8 +3,8 @@
 part proofs/bet
 
 import random
-import ./neighbors { Neighbors }
 import ./pattern { Odds }
+import ./stakes { Balance, draw_stakes }
 
 // One side either gives `loss` to the other, or takes `gain` from it.
 internal data Bet { loss: Int, gain: Int }
@@ -12,13 +12,6 @@ internal data Bet { loss: Int, gain: Int }
 
 // With more redraws, fewer sides end up filled to their limits, but a tight total takes longer.
 const redraws = 16
-
-// A side's weight beside the other's.
-internal type Balance = lighter | equal | heavier
-
-internal fn Balance.of(ours: Int, theirs: Int) -> Balance {
-  if ours < theirs { :lighter } else if ours == theirs { :equal } else { :heavier }
-}
 
 // What a side and the other have before a bet. Rounding gave it `excess` more than its fair share.
 internal data Hands { ours: Int, theirs: Int, excess: F64, weight: Balance }
@@ -63,31 +56,16 @@ fn draw_any_bet(hands: Hands, odds: Odds, edit rng: random.Rng) -> Bet {
       (ours, theirs) = draw_stakes(neighbors, hands.weight, edit rng)
       rounding = rng.float()
       Bet {
-        loss: stake(ours, hands.ours, hands.excess, rounding),
-        gain: stake(theirs, hands.theirs, -hands.excess, rounding),
+        loss: whole_loss(ours, hands.ours, hands.excess, rounding),
+        gain: whole_loss(theirs, hands.theirs, -hands.excess, rounding),
       }
     }
   }
 }
 
-// Returns the fractions that a side of this weight and the other one stake.
-fn draw_stakes(neighbors: Neighbors, weight: Balance, edit rng: random.Rng) -> (F64, F64) {
-  if weight is :equal {
-    both = neighbors.draw_even_stake(edit rng)
-    return (both, both)
-  }
-
-  stakes = neighbors.draw_stakes(edit rng)
-  if weight is :lighter {
-    (stakes.lighter, stakes.heavier)
-  } else {
-    (stakes.heavier, stakes.lighter)
-  }
-}
-
 // What a side has to lose to fall short of its fair share by this fraction. That includes its
 // excess, or else the rounding would make the detail burstier than the sample.
-fn stake(fraction: F64, held: Int, excess: F64, rounding: F64) -> Int {
+fn whole_loss(fraction: F64, held: Int, excess: F64, rounding: F64) -> Int {
   require held >= 0
 
   if fraction >= 1.0 { return held }

@@ -11,7 +11,7 @@
 part proofs/neighbors
 
 import random
-import ./outcome { Outcome, Stakes }
+import ./outcome { Outcome }
 import ./terms { Weight }
 
 // A size, on a scale that has 12 steps to a doubling.
@@ -266,21 +266,12 @@ internal fn Neighbors.at(self, index: Int) -> Outcome {
   never
 }
 
-fn Neighbors.draw(self, edit rng: random.Rng) -> Outcome { @at(rng.below(@count)) }
+internal fn Neighbors.draw(self, edit rng: random.Rng) -> Outcome { @at(rng.below(@count)) }
 
-// Draws the fraction that each of two sides of one weight stakes. A bet's variance goes by the
-// product of its stakes, so this keeps that.
-internal fn Neighbors.draw_even_stake(self, edit rng: random.Rng) -> F64 {
-  stakes = @mirror(@draw(edit rng), edit rng)
-  (stakes.lighter * stakes.heavier).sqrt()
-}
-
-// Draws an outcome, and sets it against one where the other side lost. That one is chosen in
-// proportion to what it moved, so a fair bet ends each way as often as the sample's splits did. If
-// those moved more one way than the other, the surplus has nothing to be set against, and is
-// mirrored.
-internal fn Neighbors.draw_stakes(self, edit rng: random.Rng) -> Stakes {
-  outcome = @draw(edit rng)
+// Draws an outcome where the other side lost. It's chosen in proportion to what it moved, so a fair
+// bet between the two ends each way as often as the sample's splits did. If those moved more one
+// way than the other, the surplus has no opposite, and the result is none.
+internal fn Neighbors.draw_opposite(self, outcome: Outcome, edit rng: random.Rng) -> Outcome? {
   needs_loss = not outcome.is_loss()
   var lost = 0.0, gained = 0.0
   for row in @rows {
@@ -298,20 +289,11 @@ internal fn Neighbors.draw_stakes(self, edit rng: random.Rng) -> Stakes {
     if left < moved {
       passed =
         row.moved_before[start + 1..end].partition_point(sum => sum.by(needs_loss) - base <= left)
-      return outcome.against(row.outcomes[start + passed])
+      return row.outcomes[start + passed]
     }
 
     left -= moved
   }
 
-  @mirror(outcome, edit rng)
-}
-
-// A gap between sides of nearly one weight could have fallen on either. If one has up to three
-// times the other's, that's so only as far as gaps are usual here. A rare one just means that the
-// lighter side ran out, which the heavier wouldn't.
-fn Neighbors.mirror(self, outcome: Outcome, edit rng: random.Rng) -> Stakes {
-  could_be_either = outcome.is_gap()
-    and (outcome.fair >= 0.4 or (outcome.fair >= 0.25 and @draw(edit rng).is_gap()))
-  if could_be_either { Stakes { lighter: 1.0, heavier: 1.0 } } else { outcome.mirrored() }
+  none
 }

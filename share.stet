@@ -3,10 +3,11 @@
 part proofs/share
 
 import random
-import ./bet { Balance, Bet, Hands, draw_bet, next_roll }
+import ./bet { Bet, Hands, draw_bet, next_roll }
 import ./block { Sum }
 import ./pack { Pack }
 import ./pattern { Guess, Pattern }
+import ./stakes { Balance }
 import ./terms { Weight }
 
 // An open cell is one whose limit isn't 0, and the room is the sum of the cells' limits. A side's
