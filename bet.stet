@@ -1,9 +1,12 @@
-// Makes a split uneven within its limits, without changing what each side gets on average.
+// Makes a split uneven by a fair bet between its sides, which doesn't change what each gets on
+// average. Every split of a learned pattern is made this way, and so is a guessed one if the limits
+// rule out some of its outcomes.
 
 part proofs/bet
 
 import random
-import ./pattern { Odds }
+import ./guess { Guess }
+import ./neighbors { Neighbors }
 import ./stakes { Balance, draw_stakes }
 
 // One side either gives `loss` to the other, or takes `gain` from it.
@@ -17,8 +20,13 @@ const redraws = 16
 internal data Hands { ours: Int, theirs: Int, excess: F64, weight: Balance }
   where ours >= 0 and theirs >= 0 and ours + theirs <= Int.max_value()
 
-// Draws a bet that's as large as the odds call for, unless that's more than `largest`.
-internal fn draw_bet(hands: Hands, largest: Bet, odds: Odds, edit rng: random.Rng) -> Bet {
+// Draws a bet that's as large as its source calls for, unless that's more than `largest`.
+internal fn draw_bet(
+  hands: Hands,
+  largest: Bet,
+  source: any BetSource,
+  edit rng: random.Rng,
+) -> Bet {
   proved require 0 <= largest.loss <= hands.ours and 0 <= largest.gain <= hands.theirs
   claim 0 <= result.loss <= largest.loss and 0 <= result.gain <= largest.gain
 
@@ -27,13 +35,13 @@ internal fn draw_bet(hands: Hands, largest: Bet, odds: Odds, edit rng: random.Rn
   // If only one side can be left empty, the other outcome is that it's filled. Anything less would
   // make a fair bet leave it empty far less often than the pattern says.
   can_empty = largest.loss == hands.ours or largest.gain == hands.theirs
-  if can_empty and odds is :guessed(guess) and rng.chance(guess.empty_chance) { return largest }
-  var bet = draw_any_bet(hands, odds, edit rng)
+  if can_empty and source.calls_for_gap(edit rng) { return largest }
+  var bet = source.draw_any_bet(hands, edit rng)
   if can_empty and bet.loss == hands.ours and bet.gain == hands.theirs { return largest }
 
   for _ in 0..redraws {
     if bet.loss <= largest.loss and bet.gain <= largest.gain { return bet }
-    another = draw_any_bet(hands, odds, edit rng)
+    another = source.draw_any_bet(hands, edit rng)
     if bet.loss > largest.loss { bet.loss = another.loss }
     if bet.gain > largest.gain { bet.gain = another.gain }
   }
@@ -41,24 +49,38 @@ internal fn draw_bet(hands: Hands, largest: Bet, odds: Odds, edit rng: random.Rn
   Bet { loss: min(bet.loss, largest.loss), gain: min(bet.gain, largest.gain) }
 }
 
-// Draws a bet with no regard to the limits.
-fn draw_any_bet(hands: Hands, odds: Odds, edit rng: random.Rng) -> Bet {
-  match odds {
-    :guessed(guess) => {
-      lopsidedness = guess.draw_lopsidedness(edit rng)
-      rounding = rng.float()
-      Bet {
-        loss: short_of_all(lopsidedness * F64(hands.ours) + rounding, hands.ours),
-        gain: short_of_all(lopsidedness * F64(hands.theirs) + rounding, hands.theirs),
-      }
+// What says how large bets are: a guess, or the sample's splits that are like this one.
+internal trait BetSource {
+  // Whether to leave a side empty, without drawing a bet.
+  calls_for_gap(self, edit rng: random.Rng) -> Bool
+
+  // Draws a bet with no regard to the limits.
+  draw_any_bet(self, hands: Hands, edit rng: random.Rng) -> Bet
+}
+
+pub Guess is BetSource {
+  fn calls_for_gap(self, edit rng: random.Rng) -> Bool { rng.chance(@empty_chance) }
+
+  fn draw_any_bet(self, hands: Hands, edit rng: random.Rng) -> Bet {
+    lopsidedness = @draw_lopsidedness(edit rng)
+    rounding = rng.float()
+    Bet {
+      loss: short_of_all(lopsidedness * F64(hands.ours) + rounding, hands.ours),
+      gain: short_of_all(lopsidedness * F64(hands.theirs) + rounding, hands.theirs),
     }
-    :seen(neighbors) => {
-      (ours, theirs) = draw_stakes(neighbors, hands.weight, edit rng)
-      rounding = rng.float()
-      Bet {
-        loss: whole_loss(ours, hands.ours, hands.excess, rounding),
-        gain: whole_loss(theirs, hands.theirs, -hands.excess, rounding),
-      }
+  }
+}
+
+pub Neighbors is BetSource {
+  // The sample's gaps come up among its bets, as stakes of everything.
+  fn calls_for_gap(self, edit _rng: random.Rng) -> Bool { false }
+
+  fn draw_any_bet(self, hands: Hands, edit rng: random.Rng) -> Bet {
+    (ours, theirs) = draw_stakes(self, hands.weight, edit rng)
+    rounding = rng.float()
+    Bet {
+      loss: whole_loss(ours, hands.ours, hands.excess, rounding),
+      gain: whole_loss(theirs, hands.theirs, -hands.excess, rounding),
     }
   }
 }

@@ -1,19 +1,13 @@
 // Any bet is proved fair, even one of nothing. These tests are about its size, which is what keeps
 // limited detail bursty.
 
-import ./pattern { Pattern }
-import ./share { Side }
-
 const draws = 20_000
 
-fn bets(ours: Int, theirs: Int, largest: Bet, pattern: Pattern) -> List<Bet> {
+fn bets(ours: Int, theirs: Int, largest: Bet, empty_chance: F64, lopsidedness: F64) -> List<Bet> {
   var rng = random.new(1)
-  side = Side { open_cells: 1, weight: 1, room: ours + theirs }
-  odds = pattern.odds(side, side, ours + theirs)
-  List.filled_by(
-    draws,
-    _ => draw_bet(Hands { ours, theirs, excess: 0.0, weight: :equal }, largest, odds, edit rng),
-  )
+  hands = Hands { ours, theirs, excess: 0.0, weight: :equal }
+  guess = Guess { empty_chance, lopsidedness }.for_amount(ours + theirs)
+  List.filled_by(draws, _ => draw_bet(hands, largest, guess, edit rng))
 }
 
 fn expect_mean(sum: Int, expected: F64) {
@@ -21,13 +15,13 @@ fn expect_mean(sum: Int, expected: F64) {
 }
 
 test "each side stakes the pattern's fraction of what it has" {
-  drawn = bets(1000, 3000, Bet { loss: 999, gain: 2999 }, Pattern.guess(0.5, 0.3))
+  drawn = bets(1000, 3000, Bet { loss: 999, gain: 2999 }, 0.5, 0.3)
   expect_mean(drawn.sum(bet => bet.loss), 300.0)
   expect_mean(drawn.sum(bet => bet.gain), 900.0)
 }
 
 test "small stakes aren't rounded away" {
-  drawn = bets(4, 6, Bet { loss: 3, gain: 5 }, Pattern.guess(0.0, 0.1))
+  drawn = bets(4, 6, Bet { loss: 3, gain: 5 }, 0.0, 0.1)
   expect_mean(drawn.sum(bet => bet.loss), 0.4)
   expect_mean(drawn.sum(bet => bet.gain), 0.6)
 }
@@ -36,11 +30,11 @@ test "if either side can be emptied, the largest bet is as common as the pattern
   largest = each(Bet { loss: 100, gain: 50 }, Bet { loss: 50, gain: 200 })
 
   // Even the most lopsided of the other bets leaves each side its last unit.
-  drawn = bets(100, 200, largest, Pattern.guess(0.4, each(0.2, 1.0)))
+  drawn = bets(100, 200, largest, 0.4, each(0.2, 1.0))
   expect_mean(drawn.count(bet => bet == largest), 0.4)
 }
 
 test "if no lopsided bet fits, the nearest that does is used" {
   largest = Bet { loss: 10, gain: 20 }
-  expect bets(100, 200, largest, Pattern.guess(0.0, 1.0)).all(bet => bet == largest)
+  expect bets(100, 200, largest, 0.0, 1.0).all(bet => bet == largest)
 }

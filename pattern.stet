@@ -4,8 +4,8 @@
 // the fraction of its fair share that the losing side gives up, so 0 is a fair split and 1 leaves
 // that side empty.
 
-import random
 import ./grid { Grid }
+import ./guess { Guess }
 import ./layout { Parts }
 import ./limits { Limits }
 import ./neighbors { Neighbors, step_of, tilt_of }
@@ -26,7 +26,6 @@ pub type Pattern {
 
 type Source = guessed(Guess) | learned(Frozen<Scales>)
 type Scales = List<Scale> where not it.is_empty()
-internal data Guess { empty_chance: F64, lopsidedness: F64 }
 
 // Learns from a sample whose cells are the size of the fine cells that you want, and in the same
 // unit. `parts` cuts it into its own totals, from the first cell of each row. Lengths that run out
@@ -138,8 +137,7 @@ internal fn Pattern.odds(self, first: Side, second: Side, amount: Int, pack: Pac
   claim never allocates
 
   match @source {
-    :guessed(guess) =>
-      :guessed(Guess { ..guess, empty_chance: max(guess.empty_chance, 1.0 / F64(amount)) })
+    :guessed(guess) => :guessed(guess.for_amount(amount))
     :learned(scales) => {
       level = if @is_below_one_cell { 0 } else { level_of(first.open_cells + second.open_cells) }
       nearest = scales.value.min_by(scale => (scale.level - level).abs()) else never
@@ -149,10 +147,4 @@ internal fn Pattern.odds(self, first: Side, second: Side, amount: Int, pack: Pac
       )
     }
   }
-}
-
-// Draws the lopsidedness of a split that leaves neither side empty.
-internal fn Guess.draw_lopsidedness(self, edit rng: random.Rng) -> F64 {
-  // This is the distribution Beta(1, b) that has the wanted mean.
-  1.0 - rng.float().pow(@lopsidedness / (1.0 - @lopsidedness))
 }

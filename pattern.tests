@@ -1,3 +1,4 @@
+import random
 import ./tests/plain { plain_weight }
 import ./tests/samples { drawn_rhythm }
 

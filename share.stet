@@ -3,10 +3,10 @@
 part proofs/share
 
 import random
-import ./bet { Bet, Hands, draw_bet, next_roll }
+import ./bet { Bet, BetSource, Hands, draw_bet, next_roll }
 import ./block { Sum }
 import ./pack { Pack }
-import ./pattern { Guess, Pattern }
+import ./pattern { Pattern }
 import ./stakes { Balance }
 import ./terms { Weight }
 
@@ -53,15 +53,28 @@ internal fn choose_share(
   most = Int(min(i128(amount), first.room))
   if least == most { return least }
 
-  odds = pattern.odds(first, second, amount, pack)
-  if least == 0 and most == amount and odds is :guessed(guess) {
-    fair = fair_share(F64(amount), first.weight, second.weight)
-    return draw_share(amount, fair, guess, edit rng)
+  match pattern.odds(first, second, amount, pack) {
+    :guessed(guess) if least == 0 and most == amount =>
+      guess.draw_share(amount, fair_share(F64(amount), first.weight, second.weight), edit rng)
+    :guessed(guess) => share_by_bet(amount, first, second, least, most, guess, edit rng)
+    :seen(neighbors) => share_by_bet(amount, first, second, least, most, neighbors, edit rng)
   }
+}
 
-  // Just leaving out the splits that the limits rule out would favor one side, and so would copying
-  // one of the sample's. So the first side starts from its fair share, or the nearest that fits,
-  // and makes a fair bet that fits too.
+// Draws a share from `least` to `most`. Just leaving out the splits that the limits rule out would
+// favor one side, and so would copying one of the sample's. So the first side starts from its fair
+// share, or the nearest that fits, and makes a fair bet that fits too.
+fn share_by_bet(
+  amount: Int,
+  first: Side,
+  second: Side,
+  least: Int,
+  most: Int,
+  source: any BetSource,
+  edit rng: random.Rng,
+) -> Int {
+  proved require 0 <= least <= most <= amount and first.weight >= 1 and second.weight >= 1
+
   weight = first.weight + second.weight
   start = whole_fair_share(amount, first, second, rng.below(weight)).clamp(least, most)
   hands = Hands {
@@ -72,7 +85,7 @@ internal fn choose_share(
   }
 
   largest = Bet { loss: start - least, gain: most - start }
-  start + draw_bet(hands, largest, odds, edit rng).play(edit rng)
+  start + draw_bet(hands, largest, source, edit rng).play(edit rng)
 }
 
 // The first side's part of an amount that's spread over the open cells of both by their weights.
@@ -85,40 +98,4 @@ internal fn whole_fair_share(amount: Int, first: Side, second: Side, roll: Int) 
   require amount >= 0 and 0 <= roll < first.weight + second.weight
 
   Int((i128(amount) * first.weight + roll) / (first.weight + second.weight))
-}
-
-// Draws the first side's share, where either side can hold it all.
-fn draw_share(amount: Int, fair: F64, guess: Guess, edit rng: random.Rng) -> Int {
-  require amount >= 1
-
-  // A side can average a fair share of less than 1 only if it's empty often enough.
-  needed = 1.0 - min(fair, F64(amount) - fair)
-  empty_chance = if amount == 1 { 1.0 } else { max(guess.empty_chance, needed) }
-  if not rng.chance(empty_chance) { return draw_lopsided_share(amount, fair, guess, edit rng) }
-
-  // Where a fair share is less than 1, the lopsided splits overpay that side, so it wins fewer of
-  // these. Otherwise every third hour of a day would be busier than the two after it.
-  owed = fair - (1.0 - empty_chance) * leaving_both_some(amount, fair)
-  if rng.chance(owed / (empty_chance * F64(amount))) { amount } else { 0 }
-}
-
-// Draws a share that leaves neither side empty. On average it's as near to fair as that allows.
-fn draw_lopsided_share(amount: Int, fair: F64, guess: Guess, edit rng: random.Rng) -> Int {
-  require amount >= 2
-
-  lopsidedness = guess.draw_lopsidedness(edit rng)
-  losing = leaving_both_some(amount, fair - lopsidedness * fair)
-  winning = leaving_both_some(amount, fair + lopsidedness * (F64(amount) - fair))
-  wins = rng.float() * (winning - losing) < leaving_both_some(amount, fair) - losing
-  share = if wins { winning } else { losing }
-
-  // Rounding at random keeps the average.
-  (share + rng.float()).to_int_clamped(1, amount - 1)
-}
-
-// The nearest thing to `share` that leaves each side at least 1.
-fn leaving_both_some(amount: Int, share: F64) -> F64 {
-  require amount >= 1
-
-  max(min(share, F64(amount - 1)), 1.0)
 }
