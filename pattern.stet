@@ -4,11 +4,12 @@
 // the fraction of its fair share that the losing side gives up, so 0 is a fair split and 1 leaves
 // that side empty.
 
+import ./example { step_of, tilt_of }
 import ./grid { Grid }
 import ./guess { Guess }
 import ./layout { Parts }
 import ./limits { Limits }
-import ./neighbors { Neighbors, step_of, tilt_of }
+import ./neighbors { Neighbors }
 import ./pack { Pack }
 import ./problem { Problem }
 import ./rhythm { Rhythm, Weights }

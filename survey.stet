@@ -3,10 +3,12 @@
 part proofs/survey
 
 import ./block { Block, Sum }
+import ./catalog { Catalog }
 import ./cut { cut, cuts_left, most_cuts }
+import ./example { Example, Step, Tilt, step_of, tilt_of }
 import ./grid { Grid }
 import ./layout { Parts }
-import ./neighbors { Catalog, Example, Neighbors, Step, Tilt, step_of, tilt_of }
+import ./neighbors { Neighbors }
 import ./outcome { Outcome }
 import ./proofs/rules/census {
   Kind, area_of, cuts_agree, is_at_level, open_sides_add_up, splits_from_column, splits_from_row,
