@@ -14,8 +14,9 @@ import ./pack { Pack }
 import ./problem { Problem }
 import ./rhythm { Rhythm, Weights }
 import ./sample { Sample }
+import ./scale { Scale, level_of }
 import ./share { Side }
-import ./survey { Scale, are_scales_of, level_of, survey }
+import ./survey { are_scales_of, survey }
 import ./terms { Terms }
 
 // The sample is kept for comparisons. Copying a pattern copies neither it nor the scales.
