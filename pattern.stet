@@ -16,7 +16,7 @@ import ./rhythm { Rhythm, Weights }
 import ./sample { Sample }
 import ./scale { Scale, level_of }
 import ./share { Side }
-import ./survey { are_scales_of, survey }
+import ./survey { are_scales_of, find_enough, observe_totals, survey }
 import ./terms { Terms }
 
 // The sample is kept for comparisons. Copying a pattern copies neither it nor the scales.
@@ -60,6 +60,16 @@ pub fn Pattern.learn(
     }
   } else {
     fails
+  }
+
+  // At each scale, a new split is drawn from at least 30 of the sample's that are like it, or from
+  // all of those if there are fewer.
+  claim if succeeds
+      and parts.all_have_cells()
+      and limits.for_cells(sample.height(), sample.width) returns cell_limits
+      and Weights.new(rhythm, start) returns weights
+      and observe_totals(sample, Terms.new(cell_limits, weights), parts) returns noted {
+    result.source is :learned(found) and find_enough(found.value, noted)
   }
 
   claim terminates

@@ -39,6 +39,7 @@ internal fn Scale.new(level: Size, take splits: List<Split>) -> Scale {
   claim result.level == level and result.splits == old splits.size
   claim result.shared == (old splits).count(split => split.is_shared)
 
+  claim result.finds_enough_of(old splits) by { enough_are_drawn_from(result, old splits) }
   claim every catalog in result.catalogs { is_catalog_of(catalog, old splits) }
   claim every split in old splits {
     any catalog in result.catalogs { catalog.tilt == split.tilt }

@@ -24,6 +24,7 @@ internal fn survey(sample: Grid, terms: Terms, parts: Parts) -> List<Scale> {
   proved require parts.all_have_cells()
   proved require terms.limits.height() == sample.height() and terms.limits.width == sample.width
   claim are_scales_of(result, sample, terms.limits, parts)
+  claim if observe_totals(sample, terms, parts) returns noted { find_enough(result, noted) }
 
   levels = observe_totals(sample, terms, parts)
   spec all = levels
@@ -33,6 +34,7 @@ internal fn survey(sample: Grid, terms: Terms, parts: Parts) -> List<Scale> {
       scale.level < level and every i in 0..j { scales[i].level < scale.level }
     }
 
+    invariant find_enough(scales, all)
     invariant every lower in 0..level {
       all[lower].is_empty() or any scale in scales { scale.level == lower }
     }
@@ -44,7 +46,7 @@ internal fn survey(sample: Grid, terms: Terms, parts: Parts) -> List<Scale> {
 }
 
 // Returns the splits at each level.
-fn observe_totals(sample: Grid, terms: Terms, parts: Parts) -> List<List<Split>> {
+internal fn observe_totals(sample: Grid, terms: Terms, parts: Parts) -> List<List<Split>> {
   require parts.height() >= 1
   proved require parts.all_have_cells()
   proved require terms.limits.height() == sample.height() and terms.limits.width == sample.width

@@ -13,20 +13,20 @@ spec fn is_catalog_of(catalog: Catalog, splits: [Split]) -> Bool {
   }
 }
 
-// A new split is drawn from at least 30 of its scale's splits if that many are like it, and
+// Whether a new split is drawn from at least 30 of these splits if that many are like it, and
 // otherwise from as many as are.
-pub proof fn enough_are_drawn_from(
-  level: Size,
-  splits: List<Split>,
-  tilt: Tilt,
-  due: Step?,
-  amount: Step,
-) {
-  spec alike = splits.count(split => split.is_like(tilt, due, amount))
-
-  require alike > 0
-
-  claim if Scale.new(level, splits) returns scale {
-    min(30, alike) <= scale.near(tilt, due, amount).count <= alike
+internal spec fn Scale.finds_enough_of(self, splits: [Split]) -> Bool {
+  every tilt: Tilt, due: Step?, amount: Step {
+    alike = splits.count(split => split.is_like(tilt, due, amount))
+    if alike > 0 { min(30, alike) <= @near(tilt, due, amount).count <= alike }
   }
+}
+
+proof fn enough_are_drawn_from(scale: Scale, splits: [Split]) {
+  require every catalog in scale.catalogs { is_catalog_of(catalog, splits) }
+  require every split in splits {
+    any catalog in scale.catalogs { catalog.tilt == split.tilt }
+  }
+
+  claim scale.finds_enough_of(splits)
 }

@@ -23,6 +23,15 @@ spec fn has_right_counts(scale: Scale, sample: Grid, limits: Grid, parts: Parts)
     and scale.shared == splits_from_row(sample, limits, shared, parts, 0)
 }
 
+// Whether each scale has all the splits that were noted at its level, and finds enough of them.
+internal spec fn find_enough(scales: [Scale], levels: [List<Split>]) -> Bool {
+  every scale in scales {
+    scale.level < levels.size
+      and scale.splits == levels[scale.level].size
+      and scale.finds_enough_of(levels[scale.level])
+  }
+}
+
 spec fn count_of(levels: [List<Split>], kind: Kind) -> Int {
   if not (0 <= kind.level < levels.size) { return 0 }
   splits = levels[kind.level]
