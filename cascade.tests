@@ -1,20 +1,8 @@
-import ./grid { Grid }
-
 fn divided(amount: Int, limits: List<List<Int>>, seed: u64) -> List<List<Int>> {
   grid = Grid.new(limits)
   var cells = List.filled(grid.height(), List.filled(grid.width, 0))
   whole = Block { top: 0, bottom: grid.height(), left: 0, right: grid.width }
-  terms = Terms.even(grid)
-  divide(
-    edit cells,
-    whole,
-    amount,
-    terms,
-    terms.rate(whole, F64(amount)),
-    Pattern.guess(0.2, 0.4),
-    1,
-    seed,
-  )
+  divide_total(edit cells, whole, amount, Terms.even(grid), Pattern.guess(0.2, 0.4), 1, seed)
   cells
 }
 

@@ -5,8 +5,8 @@
 // The tilt says how far apart the sides' weights are. It tells a night hour beside a day hour,
 // where one side is often empty, from two middling hours that hold as much.
 //
-// A block's due is its fair share of the whole total. It tells two usual hours of a busy day from a
-// rush that's all there was on a quiet one.
+// The due, which is the block's fair share of the whole total, tells two usual hours of a busy day
+// from a rush that's all there was on a quiet one.
 
 part proofs/example
 

@@ -4,7 +4,7 @@ part proofs/pack
 
 import random
 import ./block { Block, Sum }
-import ./pattern { Pattern }
+import ./pattern { Guide }
 import ./problem { Problem }
 import ./proofs/rules/whole_packs { breaks_no_pack }
 import ./share { Side, are_within, choose_share, is_short, whole_fair_share }
@@ -20,7 +20,8 @@ internal fn pack_of(size: Int) -> Pack fails Problem {
 // items. A pack can't lie across two cells, so that may be less than their limits add up to.
 internal data Capacity { packs: Sum, spare: Int } where spare >= 0
 
-internal data Shelf { side: Side, capacity: Capacity }
+// A side of a split, with its room in items, and how much of that can be filled by the pack.
+internal data PackedSide { side: Side, capacity: Capacity }
 
 internal fn capacity_of(block: Block, limits: [List<Int>], pack: Pack) -> Capacity {
   proved require block.is_inside(limits)
@@ -47,11 +48,11 @@ internal fn Capacity.holds(self, amount: Int, pack: Pack) -> Bool {
 // Returns the first side's share, in items. The second side gets the rest.
 internal fn choose_packed_share(
   amount: Int,
-  first: Shelf,
-  second: Shelf,
-  pattern: Pattern,
-  edit rng: random.Rng,
+  first: PackedSide,
+  second: PackedSide,
   pack: Pack,
+  guide: Guide,
+  edit rng: random.Rng,
 ) -> Int {
   proved require 0 <= amount <= first.side.room + second.side.room
   proved require first.capacity.is_within(first.side.room, pack)
@@ -84,22 +85,24 @@ internal fn choose_packed_share(
   if amount.ceil_div(pack) <= ours.room + theirs.room {
     if must_be_filled(first.side, second.side, amount) { return Int(ours.room * pack) }
     if must_be_filled(second.side, first.side, amount) { return amount - Int(theirs.room * pack) }
-    return deal(amount, ours, theirs, pattern, edit rng, pack)
+    return deal(amount, ours, theirs, pack, guide, edit rng)
   }
 
   // Each side takes all the whole packs that it can, and the rest goes in the room beside them.
   (our_base, their_base) = (Int(first.capacity.packs * pack), Int(second.capacity.packs * pack))
   loose = amount - our_base - their_base
   if loose <= max(first.capacity.spare, second.capacity.spare) {
+    // To stay in one piece, it's dealt as one pack of its own size. A lone pack leaves nothing to
+    // bet, so it falls by the weights, whatever splits a sample has of that size.
     return our_base
-      + deal(loose, first.in_spare(loose), second.in_spare(loose), pattern, edit rng, loose)
+      + deal(loose, first.in_spare(loose), second.in_spare(loose), loose, guide, edit rng)
   }
 
   our_base + share_loose_items(
     loose,
     Side { ..first.side, room: first.side.room - our_base },
     Side { ..second.side, room: second.side.room - their_base },
-    pattern,
+    guide,
     edit rng,
   )
 }
@@ -113,7 +116,7 @@ fn must_be_filled(side: Side, other: Side, amount: Int) -> Bool {
 
 // The side, with its room counted in packs. A part pack takes the room of a whole one, unless the
 // side can hold the whole amount. Then its limits mustn't shift the averages.
-fn Shelf.in_packs(self, amount: Int, pack: Pack) -> Side {
+fn PackedSide.in_packs(self, amount: Int, pack: Pack) -> Side {
   require amount >= 0 and @side.open_cells > 0
 
   room = if @capacity.holds(amount, pack) { amount.ceil_div(pack) } else { @capacity.packs }
@@ -121,7 +124,7 @@ fn Shelf.in_packs(self, amount: Int, pack: Pack) -> Side {
 }
 
 // The side, with room for this part pack if one of its cells can hold it beside its whole packs.
-fn Shelf.in_spare(self, part: Int) -> Side {
+fn PackedSide.in_spare(self, part: Int) -> Side {
   require @side.open_cells > 0
 
   Side { ..@side, room: if part <= @capacity.spare { 1 } else { 0 } }
@@ -133,9 +136,9 @@ fn deal(
   amount: Int,
   first: Side,
   second: Side,
-  pattern: Pattern,
-  edit rng: random.Rng,
   pack: Pack,
+  guide: Guide,
+  edit rng: random.Rng,
 ) -> Int {
   proved require 0 <= amount <= (first.room + second.room) * pack
   proved require are_within(4, first.open_cells, second.open_cells)
@@ -143,7 +146,7 @@ fn deal(
   claim breaks_no_pack(result, amount, pack)
 
   (packs, part) = (amount.ceil_div(pack), amount % pack)
-  ours = choose_share(packs, first, second, pattern, edit rng, pack)
+  ours = choose_share(packs, first, second, pack, guide, edit rng)
   if part > 0 and rng.below(packs) < ours { (ours - 1) * pack + part } else { ours * pack }
 }
 
@@ -153,7 +156,7 @@ fn share_loose_items(
   amount: Int,
   first: Side,
   second: Side,
-  pattern: Pattern,
+  guide: Guide,
   edit rng: random.Rng,
 ) -> Int {
   require first.open_cells > 0 and second.open_cells > 0
@@ -163,10 +166,12 @@ fn share_loose_items(
 
   lot = min(i128(amount), min(first.room / first.open_cells, second.room / second.open_cells))
   if lot == 0 or amount > (first.room / lot + second.room / lot) * lot {
-    return choose_share(amount, first, second, pattern, edit rng)
+    return choose_share(amount, first, second, 1, guide, edit rng)
   }
 
+  // Each lot is dealt as a pack. So a sample's splits are looked up by just these items, rounded up
+  // to whole lots, and not by the whole packs that the sides already have.
   ours = Side { ..first, room: first.room / lot }
   theirs = Side { ..second, room: second.room / lot }
-  deal(amount, ours, theirs, pattern, edit rng, Int(lot))
+  deal(amount, ours, theirs, Int(lot), guide, edit rng)
 }

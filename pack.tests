@@ -1,10 +1,12 @@
+import ./dues { Dues }
 import ./grid { Grid }
+import ./pattern { Pattern }
 
 const draws = 20_000
 
 // Some cells that share a limit, for packs of 6.
-fn cells(count: Int, limit: Int = 1_000_000) -> Shelf {
-  Shelf {
+fn cells(count: Int, limit: Int = 1_000_000) -> PackedSide {
+  PackedSide {
     side: Side { open_cells: count, weight: count, room: count * limit },
     capacity: Capacity { packs: count * (limit / 6), spare: limit % 6 },
   }
@@ -12,12 +14,13 @@ fn cells(count: Int, limit: Int = 1_000_000) -> Shelf {
 
 fn shares(
   amount: Int,
-  first: Shelf,
-  second: Shelf,
+  first: PackedSide,
+  second: PackedSide,
   pattern: Pattern = Pattern.mild(),
 ) -> List<Int> {
   var rng = random.new(1)
-  List.filled_by(draws, _ => choose_packed_share(amount, first, second, pattern, edit rng, 6))
+  guide = Guide { pattern, dues: Dues.new(F64(amount), first.side.weight + second.side.weight) }
+  List.filled_by(draws, _ => choose_packed_share(amount, first, second, 6, guide, edit rng))
 }
 
 fn outcomes(drawn: [Int]) -> List<Int> { Set.of(drawn).keys().sorted() }

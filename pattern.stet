@@ -4,7 +4,8 @@
 // the fraction of its fair share that the losing side gives up, so 0 is a fair split and 1 leaves
 // that side empty.
 
-import ./example { step_of, tilt_of }
+import ./dues { Dues }
+import ./example { Step, step_of, tilt_of }
 import ./grid { Grid }
 import ./guess { Guess }
 import ./layout { Parts }
@@ -142,20 +143,31 @@ pub fn Pattern.unevenness(self) -> List<Unevenness> {
 // What a pattern expects of one split.
 internal type Odds = guessed(Guess) | seen(Neighbors)
 
-// A scale that the sample lacks is taken to be like the nearest one that it has. The amount counts
-// packs, and a sample counts items.
-internal fn Pattern.odds(self, first: Side, second: Side, amount: Int, pack: Pack = 1) -> Odds {
+// What the splits of one total are drawn from.
+internal data Guide { pattern: read Pattern, dues: Dues }
+
+// The odds for sharing this many packs between two sides. A sample counts items, so its splits are
+// looked up by the items that the packs would hold if all were whole. A scale that it lacks is
+// taken to be like the nearest one that it has.
+internal fn Guide.odds(self, first: Side, second: Side, packs: Int, pack: Pack) -> Odds {
   require first.open_cells >= 1 and second.open_cells >= 1
   claim never allocates
 
-  match @source {
-    :guessed(guess) => :guessed(guess.for_amount(amount))
+  match @pattern.source {
+    :guessed(guess) => :guessed(guess.for_amount(packs))
     :learned(scales) => {
-      level = if @is_below_one_cell { 0 } else { level_of(first.open_cells + second.open_cells) }
+      (level, due): (Int, Step?) = if @pattern.is_below_one_cell {
+        (0, none)
+      } else {
+        (
+          level_of(first.open_cells + second.open_cells),
+          step_of(@dues.to(first.weight) + @dues.to(second.weight)),
+        )
+      }
+
       nearest = scales.value.min_by(scale => (scale.level - level).abs()) else never
-      due = if @is_below_one_cell { none } else { some(step_of(first.due + second.due)) }
       :seen(
-        nearest.near(tilt_of(first.weight, second.weight), due, step_of(F64(amount) * F64(pack)))
+        nearest.near(tilt_of(first.weight, second.weight), due, step_of(F64(packs) * F64(pack)))
       )
     }
   }

@@ -33,10 +33,12 @@ test "closed hours aren't mistaken for bursts" {
 
 // The lopsidedness of each split that a new one may be drawn from, which is 1 for an empty side.
 fn choices(pattern: Pattern, cells: Int, weights: (Int, Int), amount: Int, due: F64) -> List<F64> {
-  :seen(neighbors) = pattern.odds(
-    Side { open_cells: cells / 2, weight: weights.0, room: amount, due },
+  guide = Guide { pattern, dues: Dues.new(due, weights.0 + weights.1) }
+  :seen(neighbors) = guide.odds(
+    Side { open_cells: cells / 2, weight: weights.0, room: amount },
     Side { open_cells: cells - cells / 2, weight: weights.1, room: amount },
     amount,
+    1,
   ) else panic("the pattern was learned")
   List.filled_by(neighbors.count, at => neighbors.at(at).lopsidedness())
 }

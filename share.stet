@@ -6,25 +6,24 @@ import random
 import ./bet { Bet, BetSource, Hands, draw_bet, next_roll }
 import ./block { Sum }
 import ./pack { Pack }
-import ./pattern { Pattern }
+import ./pattern { Guide }
 import ./stakes { Balance }
 import ./terms { Weight }
 
 // An open cell is one whose limit isn't 0, and the room is the sum of the cells' limits. A side's
-// fair share is in proportion to its weight, and its due is its fair share of the whole total, in
-// items.
-internal data Side { open_cells: Size, weight: Weight, room: Sum, due: F64 = 0.0 }
+// fair share is in proportion to its weight.
+internal data Side { open_cells: Size, weight: Weight, room: Sum }
   where (open_cells > 0) == (weight > 0) and (open_cells > 0 or room == 0)
 
 // Returns the first side's share. The second side gets the rest. The amount, the rooms and the
-// share all count packs.
+// share all count packs of `pack` items, which matters only in looking up a sample's splits.
 internal fn choose_share(
   amount: Int,
   first: Side,
   second: Side,
-  pattern: Pattern,
+  pack: Pack,
+  guide: Guide,
   edit rng: random.Rng,
-  pack: Pack = 1,
 ) -> Int {
   proved require first.room >= 0 and second.room >= 0 and 0 <= amount <= first.room + second.room
 
@@ -53,7 +52,7 @@ internal fn choose_share(
   most = Int(min(i128(amount), first.room))
   if least == most { return least }
 
-  match pattern.odds(first, second, amount, pack) {
+  match guide.odds(first, second, amount, pack) {
     :guessed(guess) if least == 0 and most == amount =>
       guess.draw_share(amount, fair_share(F64(amount), first.weight, second.weight), edit rng)
     :guessed(guess) => share_by_bet(amount, first, second, least, most, guess, edit rng)

@@ -1,4 +1,6 @@
+import ./dues { Dues }
 import ./grid { Grid }
+import ./pattern { Pattern }
 
 const draws = 20_000
 
@@ -6,7 +8,8 @@ fn roomy(open_cells: Int) -> Side { Side { open_cells, weight: open_cells, room:
 
 fn shares(amount: Int, first: Side, second: Side, pattern: Pattern) -> List<Int> {
   var rng = random.new(1)
-  List.filled_by(draws, _ => choose_share(amount, first, second, pattern, edit rng))
+  guide = Guide { pattern, dues: Dues.new(F64(amount), first.weight + second.weight) }
+  List.filled_by(draws, _ => choose_share(amount, first, second, 1, guide, edit rng))
 }
 
 fn is_near(count: Int, out_of: Int, expected: F64) -> Bool {
@@ -82,6 +85,8 @@ test "both sides can hold their shares" (amount: u8, first_room: u8, second_room
   var rng = random.new(seed)
   first = Side { open_cells: 1, weight: 1, room: first_room }
   second = Side { open_cells: 2, weight: 2, room: second_room }
-  share = choose_share(held, first, second, Pattern.guess(0.5, 0.5), edit rng)
+  pattern = Pattern.guess(0.5, 0.5)
+  guide = Guide { pattern, dues: Dues.new(F64(held), 3) }
+  share = choose_share(held, first, second, 1, guide, edit rng)
   expect 0 <= share <= first_room and 0 <= held - share <= second_room
 }

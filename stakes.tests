@@ -1,7 +1,8 @@
 // pattern.tests checks which splits are found. These tests are about what's drawn from them.
 
+import ./dues { Dues }
 import ./grid { Grid }
-import ./pattern { Pattern }
+import ./pattern { Guide, Pattern }
 import ./share { Side, choose_share }
 import ./tests/samples { rhythm_of }
 
@@ -11,10 +12,11 @@ const draws = 20_000
 fn shares(seen: [Int], learned: (Int, Int), weights: (Int, Int), room: Int = 100) -> List<Int> {
   sample = Grid.series(seen.flat_map(share => [share, 100 - share]))
   pattern = Pattern.learn(sample, :each(2), rhythm: rhythm_of([learned.0, learned.1]))
-  first = Side { open_cells: 1, weight: weights.0, room, due: 50.0 }
-  second = Side { open_cells: 1, weight: weights.1, room: 100, due: 50.0 }
+  first = Side { open_cells: 1, weight: weights.0, room }
+  second = Side { open_cells: 1, weight: weights.1, room: 100 }
+  guide = Guide { pattern, dues: Dues.new(100.0, weights.0 + weights.1) }
   var rng = random.new(1)
-  List.filled_by(draws, _ => choose_share(100, first, second, pattern, edit rng))
+  List.filled_by(draws, _ => choose_share(100, first, second, 1, guide, edit rng))
 }
 
 fn expect_as_often(drawn: [Int], expected: [Int]) {

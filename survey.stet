@@ -4,6 +4,7 @@ part proofs/survey
 
 import ./block { Block, Sum }
 import ./cut { cut, cuts_left, most_cuts }
+import ./dues { Dues }
 import ./example { Example, step_of, tilt_of }
 import ./grid { Grid }
 import ./layout { Parts }
@@ -76,8 +77,8 @@ internal fn observe_totals(sample: Grid, terms: Terms, parts: Parts) -> List<Lis
 
       right = left + min(parts.repeating_width(column), sample.width - left)
       block = Block { top, bottom, left, right }
-      rate = terms.rate(block, open_amount(block, sample, terms))
-      _ = observe(block, sample, terms, rate, edit levels)
+      dues = Dues.within(block, open_amount(block, sample, terms), terms)
+      _ = observe(block, sample, terms, dues, edit levels)
       column += 1
       left = right
     }
@@ -100,13 +101,13 @@ fn open_amount(block: Block, sample: Grid, terms: Terms) -> F64 {
   amount
 }
 
-// Adds the splits inside a block to `levels`, and returns what its open cells hold. The rate is
-// that of the total that the block is part of.
+// Adds the splits inside a block to `levels`, and returns what its open cells hold. The dues are
+// those of the total that the block is part of.
 fn observe(
   block: Block,
   sample: Grid,
   terms: Terms,
-  rate: F64,
+  dues: Dues,
   edit levels: List<List<Split>>,
   cuts: Int = most_cuts,
 ) -> Content {
@@ -138,8 +139,8 @@ fn observe(
   }
 
   (first_side, second_side) = (pieces.0.block, pieces.1.block)
-  first = observe(first_side, sample, terms, rate, edit levels, cuts - 1)
-  second = observe(second_side, sample, terms, rate, edit levels, cuts - 1)
+  first = observe(first_side, sample, terms, dues, edit levels, cuts - 1)
+  second = observe(second_side, sample, terms, dues, edit levels, cuts - 1)
   proof open_sides_add_up(none, terms.limits, block, first_side, second_side)
   proof open_sides_add_up(sample, terms.limits, block, first_side, second_side)
   prove first_side.area() + second_side.area() == block.area()
@@ -160,7 +161,7 @@ fn observe(
       is_shared: first.amount > 0 and second.amount > 0,
       tilt: tilt_of(first.weight, second.weight),
       example: Example {
-        due: step_of(rate * F64(whole.weight)),
+        due: step_of(dues.to(whole.weight)),
         amount: step_of(F64(whole.amount)),
         outcome: outcome_of(first, second),
       },

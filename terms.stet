@@ -57,10 +57,3 @@ internal fn Terms.weight(self, block: Block, open_cells: Size) -> Weight {
   proof bounded_cells_add_up(grid.rows, block)
   Int(block.sum(grid.rows))
 }
-
-// What's due to each unit of weight, if the block's open cells share this total.
-internal fn Terms.rate(self, block: Block, total: F64) -> F64 {
-  proved require block.is_within(@limits.height(), @limits.width)
-
-  total / F64(@weight(block, block.count_above_zero(@limits.rows)))
-}

@@ -3,7 +3,7 @@
 part proofs/tiers
 
 import ./block { Block, is_table, sum_in, value_at }
-import ./cascade { divide }
+import ./cascade { divide_total }
 import ./grid { Grid }
 import ./pack { Pack }
 import ./pattern { Pattern }
@@ -72,7 +72,7 @@ internal fn Tiers.divide(
 
   reserve = @reserve else {
     proof suitable_limits_fit(@main.limits.rows, block, amount, pack)
-    divide(edit cells, block, amount, @main, @main.rate(block, F64(amount)), pattern, pack, seed)
+    divide_total(edit cells, block, amount, @main, pattern, pack, seed)
     proof tiers_add_up(cells, @main.limits.rows, [], block)
     proof empty_cells_hold_nothing(cells, [], block)
     return
@@ -89,10 +89,10 @@ internal fn Tiers.divide(
       and (held == amount or (held % pack == 0 and (amount - held) % pack == amount % pack))
   }
 
-  divide(edit cells, block, held, @main, @main.rate(block, F64(held)), pattern, pack, seed)
+  divide_total(edit cells, block, held, @main, pattern, pack, seed)
   spec halfway = cells
   rest = amount - held
-  divide(edit cells, block, rest, reserve, reserve.rate(block, F64(rest)), pattern, pack, seed)
+  divide_total(edit cells, block, rest, reserve, pattern, pack, seed)
   proof filling_is_local(halfway, cells, @main, block, pack)
   proof open_sum_is_local(halfway, cells, @main.limits.rows, block)
   proof tiers_add_up(cells, @main.limits.rows, reserve.limits.rows, block)
