@@ -3,7 +3,7 @@
 part proofs/detail
 
 import random
-import ./block { Block, is_table, sum_in, sum_is_local, value_at }
+import ./block { Block, is_table, sum_in, value_at }
 import ./burstiness { Comparison, compare, ends_at_one_cell, halves_each_time }
 import ./grid { Grid }
 import ./layout { Layout, Parts }
@@ -218,17 +218,11 @@ fn divide_all(
       prove every r in 0..totals.height() {
         every c in 0..totals.width {
           if r != row or c != column {
-            sum_in(cells, layout.block(r, c)) == sum_in(before, layout.block(r, c))
-              and tiers.fills_short_sides(cells, layout.block(r, c), pack)
-                == tiers.fills_short_sides(before, layout.block(r, c), pack)
-              and tiers.fills_main_first(cells, layout.block(r, c))
-                == tiers.fills_main_first(before, layout.block(r, c))
-              and tiers.keeps_packs_whole(cells, layout.block(r, c), totals.rows[r][c], pack)
-                == tiers.keeps_packs_whole(before, layout.block(r, c), totals.rows[r][c], pack)
+            tiers.is_divided(cells, layout.block(r, c), totals.rows[r][c], pack)
+              == tiers.is_divided(before, layout.block(r, c), totals.rows[r][c], pack)
           }
         }
       } by {
-        sum_is_local(cells, before, layout.block(r, c))
         tiers_are_local(tiers, cells, before, layout.block(r, c), totals.rows[r][c], pack)
       }
     }

@@ -2,7 +2,7 @@
 
 part proofs/tiers
 
-import ./block { Block, is_table, sum_in, value_at }
+import ./block { Block, is_table, value_at }
 import ./cascade { divide_total }
 import ./grid { Grid }
 import ./pack { Pack }
@@ -59,9 +59,7 @@ internal fn Tiers.divide(
   }
 
   claim is_table(cells, @height(), @width())
-  claim sum_in(cells, block) == amount
-  claim @fills_short_sides(cells, block, pack) and @fills_main_first(cells, block)
-  claim @keeps_packs_whole(cells, block, amount, pack)
+  claim @is_divided(cells, block, amount, pack)
   claim every row: Int, column: Int {
     if block.has(row, column) {
       0 <= value_at(cells, row, column) <= @limit_at(row, column)

@@ -98,8 +98,7 @@ spec fn is_within_limits(cells: [List<Int>], tiers: Tiers) -> Bool {
   }
 }
 
-// Whether the cells add up to each total that comes before this row and column, in reading order,
-// and fill the short sides of its splits, and its main tier first, and keep its packs whole.
+// Whether each total that comes before this row and column, in reading order, keeps the rules.
 spec fn is_divided_before(
   cells: [List<Int>],
   totals: Grid,
@@ -112,10 +111,7 @@ spec fn is_divided_before(
   every r in 0..totals.height() {
     every c in 0..totals.width {
       if r < row or (r == row and c < column) {
-        sum_in(cells, layout.block(r, c)) == totals.rows[r][c]
-          and tiers.fills_short_sides(cells, layout.block(r, c), pack)
-          and tiers.fills_main_first(cells, layout.block(r, c))
-          and tiers.keeps_packs_whole(cells, layout.block(r, c), totals.rows[r][c], pack)
+        tiers.is_divided(cells, layout.block(r, c), totals.rows[r][c], pack)
       }
     }
   }

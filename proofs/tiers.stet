@@ -2,9 +2,9 @@
 
 part of tiers
 
-import ../block { cells_add_up, sum_is_local }
+import ../block { cells_add_up, sum_in, sum_is_local }
 import ./rules/filling { fills_short_sides }
-import ./rules/whole_packs { is_in_packs }
+import ./rules/whole_packs { is_in_packs, limits_suit_packs }
 
 // Whether the tiers share out these limits, and the main one has the cells with a weight above 0.
 internal spec fn Tiers.is_of(self, limits: Grid, weights: Weights) -> Bool {
@@ -23,6 +23,21 @@ internal spec fn Tiers.room_in(self, block: Block) -> Int {
     + if @reserve is some(reserve) { sum_in(reserve.limits.rows, block) } else { 0 }
 }
 
+// Whether the block's cells keep every rule for one total. A new rule goes here, and the loop over
+// the totals then carries it.
+internal spec fn Tiers.is_divided(
+  self,
+  cells: [List<Int>],
+  block: Block,
+  amount: Int,
+  pack: Pack,
+) -> Bool {
+  sum_in(cells, block) == amount
+    and @fills_short_sides(cells, block, pack)
+    and @fills_main_first(cells, block)
+    and @keeps_packs_whole(cells, block, amount, pack)
+}
+
 // Whether each split, in each tier, has filled any side that can't hold its fair share.
 internal spec fn Tiers.fills_short_sides(
   self,
@@ -35,7 +50,7 @@ internal spec fn Tiers.fills_short_sides(
 }
 
 // Whether the block's reserve is empty, or else its main tier is full.
-internal spec fn Tiers.fills_main_first(self, cells: [List<Int>], block: Block) -> Bool {
+spec fn Tiers.fills_main_first(self, cells: [List<Int>], block: Block) -> Bool {
   (every row: Int, column: Int {
     if block.has(row, column) and value_at(@main.limits.rows, row, column) == 0 {
       value_at(cells, row, column) == 0
@@ -51,11 +66,11 @@ internal spec fn Tiers.fills_main_first(self, cells: [List<Int>], block: Block) 
 // Whether the amount has to go out in packs. It does if it fits the main tier that way, or if each
 // limit is whole packs or no less than the amount.
 spec fn Tiers.owes_whole_packs(self, block: Block, amount: Int, pack: Pack) -> Bool {
-  fits_in_packs(@main.limits.rows, block, amount, pack) or every row: Int, column: Int {
-    if block.has(row, column) {
-      @limit_at(row, column) % pack == 0 or @limit_at(row, column) >= amount
-    }
-  }
+  fits_in_packs(@main.limits.rows, block, amount, pack)
+    or (limits_suit_packs(@main.limits.rows, block, amount, pack)
+      and if @reserve is some(reserve) {
+        limits_suit_packs(reserve.limits.rows, block, amount, pack)
+      })
 }
 
 // Whether the block holds whole packs and just the amount's part pack, if it has to.
@@ -99,11 +114,9 @@ internal proof fn tiers_are_local(
     if block.has(row, column) { value_at(a, row, column) == value_at(b, row, column) }
   }
 
-  claim tiers.fills_short_sides(a, block, pack) == tiers.fills_short_sides(b, block, pack)
-  claim tiers.fills_main_first(a, block) == tiers.fills_main_first(b, block)
-  claim tiers.keeps_packs_whole(a, block, amount, pack)
-    == tiers.keeps_packs_whole(b, block, amount, pack)
+  claim tiers.is_divided(a, block, amount, pack) == tiers.is_divided(b, block, amount, pack)
 
+  sum_is_local(a, b, block)
   filling_is_local(a, b, tiers.main, block, pack)
   if tiers.reserve is some(reserve) { filling_is_local(a, b, reserve, block, pack) }
 }
