@@ -1,21 +1,21 @@
-// Divides a whole grid of totals.
+// What splitting and refining return.
 
 part proofs/detail
 
 import random
-import ./block { Block, is_table, sum_in, value_at }
+import ./block { Block, sum_in }
 import ./burstiness { Comparison, compare, ends_at_one_cell, halves_each_time }
 import ./grid { Grid }
 import ./layout { Layout, Parts }
 import ./limits { Limits, is_empty_where_closed }
 import ./pack { Pack, pack_of }
 import ./pattern { Pattern }
-import ./problem { Position, Problem }
-import ./proofs/rules/request {
-  can_split, fits, fits_if_its_limits_add_up, has_start, is_first_misfit, is_well_formed,
-}
+import ./problem { Problem }
+import ./proofs/rules/request { can_split, has_start, is_first_misfit, is_well_formed }
 import ./rhythm { Rhythm, Weights }
-import ./tiers { Tiers, tiers_are_local, tiers_have_all_the_room }
+import ./room { check_room, room_is_as_requested, totals_fit_their_tiers }
+import ./tiers { Tiers }
+import ./totals { divide_all }
 
 // Some totals, and the fine cells that they were divided into.
 pub type Detail {
@@ -57,33 +57,12 @@ internal fn Detail.new(
 
   layout = Layout.new(parts, totals.height(), totals.width)
   cell_limits = limits.for_cells(layout.rows.cells(), layout.columns.cells())
-  prove every row in 0..totals.height() {
-    every column in 0..totals.width {
-      has_room(totals, layout, cell_limits, row, column) == fits(totals, parts, limits, row, column)
-    }
-  } by {
-    fits_if_its_limits_add_up(
-      totals,
-      parts,
-      limits,
-      cell_limits,
-      row,
-      column,
-      layout.block(row, column),
-    )
-  }
-
+  proof room_is_as_requested(totals, parts, limits, layout, cell_limits)
   check_room(totals, layout, cell_limits)
+
   spec given = cell_limits
   tiers = Tiers.new(cell_limits, weights)
-  prove every row in 0..totals.height() {
-    every column in 0..totals.width {
-      totals.rows[row][column] <= tiers.room_in(layout.block(row, column))
-    }
-  } by {
-    tiers_have_all_the_room(tiers, given, weights, layout.block(row, column))
-  }
-
+  proof totals_fit_their_tiers(totals, layout, given, weights, tiers)
   cells = divide_all(totals, layout, tiers, pattern, pack, edit rng)
   Detail { totals, cells, layout, parts, limits, pattern }
 }
@@ -165,85 +144,4 @@ pub fn Detail.comparison(self) -> List<Comparison> {
 
   tile = @parts.typical_block() else return []
   compare(@cells, @limits, @pattern.sample?.value, tile)
-}
-
-fn divide_all(
-  totals: Grid,
-  layout: Layout,
-  tiers: Tiers,
-  pattern: Pattern,
-  pack: Pack,
-  edit rng: random.Rng,
-) -> Grid {
-  proved require layout.rows.spans() == totals.height() and layout.columns.spans() == totals.width
-  proved require layout.rows.cells() == tiers.height() and layout.columns.cells() == tiers.width()
-  proved require every row in 0..totals.height() {
-    every column in 0..totals.width {
-      totals.rows[row][column] <= tiers.room_in(layout.block(row, column))
-    }
-  }
-
-  claim result.height() == tiers.height() and result.width == tiers.width()
-  claim is_within_limits(result.rows, tiers)
-  claim is_divided_before(result.rows, totals, layout, tiers, pack, totals.height(), 0)
-
-  var cells = List.filled(tiers.height(), List.filled(tiers.width(), 0))
-  for row in 0..totals.height() {
-    invariant is_table(cells, tiers.height(), tiers.width()) and is_within_limits(cells, tiers)
-    invariant is_divided_before(cells, totals, layout, tiers, pack, row, 0)
-    invariant every r: Int, c: Int {
-      if r >= layout.rows.edges[row] { value_at(cells, r, c) == 0 }
-    }
-
-    for column in 0..totals.width {
-      invariant is_table(cells, tiers.height(), tiers.width()) and is_within_limits(cells, tiers)
-      invariant is_divided_before(cells, totals, layout, tiers, pack, row, column)
-      invariant every r: Int, c: Int {
-        if r >= layout.rows.edges[row + 1]
-            or (r >= layout.rows.edges[row] and c >= layout.columns.edges[column]) {
-          value_at(cells, r, c) == 0
-        }
-      }
-
-      // Each total takes one random number, so correcting a total doesn't change the others' cells.
-      spec before = cells
-      tiers.divide(
-        edit cells,
-        layout.block(row, column),
-        totals.rows[row][column],
-        pattern,
-        pack,
-        rng.next(),
-      )
-      prove every r in 0..totals.height() {
-        every c in 0..totals.width {
-          if r != row or c != column {
-            tiers.is_divided(cells, layout.block(r, c), totals.rows[r][c], pack)
-              == tiers.is_divided(before, layout.block(r, c), totals.rows[r][c], pack)
-          }
-        }
-      } by {
-        tiers_are_local(tiers, cells, before, layout.block(r, c), totals.rows[r][c], pack)
-      }
-    }
-  }
-
-  Grid.of_table(cells, tiers.width())
-}
-
-fn check_room(totals: Grid, layout: Layout, limits: Grid) fails Problem {
-  proved require layout.rows.spans() == totals.height() and layout.columns.spans() == totals.width
-  proved require layout.rows.cells() == limits.height() and layout.columns.cells() == limits.width
-  claim succeeds == all_fit(totals, layout, limits)
-  claim if fails {
-    fails :no_room(at) and is_first_without_room(at, totals, layout, limits)
-  }
-
-  for row in 0..totals.height() {
-    for column in 0..totals.width {
-      if totals.rows[row][column] > layout.block(row, column).sum(limits.rows) {
-        fail :no_room(Position { row, column })
-      }
-    }
-  }
 }

@@ -2,7 +2,7 @@
 
 part of detail
 
-import ../block { one_row_is_a_slice }
+import ../block { one_row_is_a_slice, value_at }
 import ../burstiness { level_cells_measure_level }
 
 // Whether the detail has these totals and limits, in blocks of the size that `parts` asks for, with
@@ -69,52 +69,6 @@ internal spec fn Detail.keeps_packs_whole(
         Tiers.new(cell_limits, weights).keeps_packs_whole(@cells.rows, block, total, pack)
       }
     }
-}
-
-spec fn all_fit(totals: Grid, layout: Layout, limits: Grid) -> Bool {
-  every row in 0..totals.height() {
-    every column in 0..totals.width { has_room(totals, layout, limits, row, column) }
-  }
-}
-
-spec fn has_room(totals: Grid, layout: Layout, limits: Grid, row: Int, column: Int) -> Bool {
-  totals.rows[row][column] <= sum_in(limits.rows, layout.block(row, column))
-}
-
-spec fn is_first_without_room(at: Position, totals: Grid, layout: Layout, limits: Grid) -> Bool {
-  0 <= at.row < totals.height()
-    and 0 <= at.column < totals.width
-    and not has_room(totals, layout, limits, at.row, at.column)
-    and every row in 0..=at.row {
-      every column in 0..totals.width {
-        if row < at.row or column < at.column { has_room(totals, layout, limits, row, column) }
-      }
-    }
-}
-
-spec fn is_within_limits(cells: [List<Int>], tiers: Tiers) -> Bool {
-  every row: Int, column: Int {
-    0 <= value_at(cells, row, column) <= tiers.limit_at(row, column)
-  }
-}
-
-// Whether each total that comes before this row and column, in reading order, keeps the rules.
-spec fn is_divided_before(
-  cells: [List<Int>],
-  totals: Grid,
-  layout: Layout,
-  tiers: Tiers,
-  pack: Pack,
-  row: Int,
-  column: Int,
-) -> Bool {
-  every r in 0..totals.height() {
-    every c in 0..totals.width {
-      if r < row or (r == row and c < column) {
-        tiers.is_divided(cells, layout.block(r, c), totals.rows[r][c], pack)
-      }
-    }
-  }
 }
 
 // Restates the main rule for a series with plain slices, so that it doesn't rest on `sum_in` or on
