@@ -4,7 +4,7 @@ import ./dues { Dues }
 import ./grid { Grid }
 import ./pattern { Guide, Pattern }
 import ./share { Side, choose_share }
-import ./tests/samples { rhythm_of }
+import ./tests/helpers/samples { rhythm_of }
 
 const draws = 20_000
 

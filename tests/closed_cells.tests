@@ -3,8 +3,8 @@
 
 import bursts { Grid, Limits, Parts, Pattern }
 import random
-import ./plain { plain_burstiness }
-import ./samples { arrivals }
+import ./helpers/plain { plain_burstiness }
+import ./helpers/samples { arrivals }
 
 const runs = 2000
 

@@ -2,7 +2,7 @@
 
 import bursts { Block, Burstiness, Detail, Grid, Limits, Parts, Pattern }
 import random
-import ./plain { plain_burstiness, plain_open_burstiness }
+import ./helpers/plain { plain_burstiness, plain_open_burstiness }
 
 type Count = Int where 1 <= it <= 9
 

@@ -4,8 +4,8 @@
 
 import bursts { Block, Detail, Grid, Limits, Parts, Pattern, Rhythm }
 import random
-import ./plain { plain_weight }
-import ./samples { drawn_rhythm, gauge, steady }
+import ./helpers/plain { plain_weight }
+import ./helpers/samples { drawn_rhythm, gauge, steady }
 
 const repeats = 100_000
 

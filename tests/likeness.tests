@@ -3,8 +3,8 @@
 
 import bursts { Grid, Pattern, Rhythm }
 import random
-import ./plain { plain_burstiness }
-import ./samples { arrivals, rhythm_of }
+import ./helpers/plain { plain_burstiness }
+import ./helpers/samples { arrivals, rhythm_of }
 
 fn variation(cells: [Int]) -> F64 {
   plain_burstiness([copy cells], 1, 1)?.variation else panic("there's a cell")

@@ -2,8 +2,8 @@
 
 import bursts { Block, Grid, Limits, Parts, Pattern }
 import random
-import ./plain { plain_weight }
-import ./samples { drawn_rhythm, gauge, level_pattern, rhythm_of }
+import ./helpers/plain { plain_weight }
+import ./helpers/samples { drawn_rhythm, gauge, level_pattern, rhythm_of }
 
 test "with no sample, packs fall just as single items do" (seed: Int) {
   parts: Parts = each(:each(24), :tiles(4, 6))

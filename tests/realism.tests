@@ -4,8 +4,8 @@
 
 import bursts { Detail, Grid, Limits, Parts, Pattern, Rhythm }
 import random
-import ./plain { plain_burstiness }
-import ./samples { arrivals }
+import ./helpers/plain { plain_burstiness }
+import ./helpers/samples { arrivals }
 
 // Storms start and stop at random, and the rain in one drifts from hour to hour.
 fn rainfall(days: Int, edit rng: random.Rng) -> List<Int> {

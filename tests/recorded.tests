@@ -2,7 +2,7 @@
 
 import bursts { Block, Grid, Limits, Parts, Pattern, Rhythm }
 import random
-import ./samples { drawn_rhythm, gauge, steady }
+import ./helpers/samples { drawn_rhythm, gauge, steady }
 
 const even_shapes: List<Parts> = [:each(24), :each(7), :tiles(3, 5)]
 

@@ -2,8 +2,8 @@
 
 import bursts { Block, Burstiness, Grid, Limits, Parts, Pattern, Rhythm }
 import random
-import ./plain { plain_burstiness }
-import ./samples { level_pattern, level_sample, rhythm_of }
+import ./helpers/plain { plain_burstiness }
+import ./helpers/samples { level_pattern, level_sample, rhythm_of }
 
 fn is_level(pattern: Pattern) -> Bool {
   pattern.unevenness().all(scale => scale.empty_fraction == 0.0 and scale.lopsidedness == 0.0)
