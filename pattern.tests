@@ -1,4 +1,5 @@
 import random
+import ./tests/helpers/calls { Tenths }
 import ./tests/helpers/plain { plain_weight }
 import ./tests/helpers/plain_learning {
   Cell, Cells, PlainSplit, doublings_to_reach, plain_empty_fraction, plain_neighbors, plain_scales,
@@ -99,7 +100,6 @@ fn expect_choices(found: [F64], splits: [PlainSplit]) {
 }
 
 type Length = Int where 1 <= it <= 12
-type Tenths = Int where 0 <= it <= 10
 
 test "learning agrees with a plain version, and so do the odds of a split" (
   size: (Length, Length),

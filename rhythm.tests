@@ -1,4 +1,5 @@
 import random
+import ./tests/helpers/calls { Tenths }
 
 test "a rhythm keeps the weights that it's given" {
   rows: List<List<Int>> = each([[1]], [[0, 10_000, 0]], [[2, 4], [6, 8]])
@@ -74,7 +75,6 @@ test "limits that make no sense are refused in learning a rhythm too" {
 }
 
 type Length = Int where 1 <= it <= 4
-type Tenths = Int where 0 <= it <= 10
 
 // No place has more than 16 cells, and each count up to that divides this.
 const parts_of_one = 720_720

@@ -3,6 +3,7 @@
 
 import bursts { Grid, Limits, Parts, Pattern }
 import random
+import ./helpers/calls { Height, Tenths }
 import ./helpers/plain { plain_burstiness }
 import ./helpers/samples { arrivals }
 
@@ -52,9 +53,6 @@ test "a shop that opens at 11 has no rush in its first hour" {
   expect hours.sample[0].all(orders => orders < 90) and hours.detail[0].all(orders => orders < 90)
   expect (variation(hours.detail[..1]) / variation(hours.sample) - 1.0).abs() < 0.15
 }
-
-type Height = Int where 1 <= it <= 3
-type Tenths = Int where 0 <= it <= 10
 
 test "each open cell is about as bursty as the sample, wherever the closed ones lie" (
   height: Height,

@@ -2,6 +2,7 @@
 
 import bursts { Block, Burstiness, Detail, Grid, Limits, Parts, Pattern }
 import random
+import ./helpers/calls { Tenths }
 import ./helpers/plain { plain_burstiness, plain_open_burstiness }
 
 type Count = Int where 1 <= it <= 9
@@ -121,8 +122,6 @@ test "open cells that are all past the last whole window leave that scale no win
   expect scales.map(scale => scale.detail) == [level, all_empty, level, level]
   expect scales.map(scale => scale.sample) == [level, none, level, level]
 }
-
-type Tenths = Int where 0 <= it <= 10
 
 // Limits that close about this many cells in ten, and give the others `most`.
 fn drawn_limits(

@@ -2,6 +2,7 @@
 
 import bursts { Grid, Limits, Pattern }
 import random
+import ./helpers/calls { Tenths }
 
 const months: List<Int> = [31, 28, 31, 30, 31, 30, 31, 31, 30, 31, 30, 31]
 
@@ -53,7 +54,6 @@ test "lengths that are left over go unused, but still need parts" {
 }
 
 type Count = Int where 1 <= it <= 6
-type Tenths = Int where 0 <= it <= 10
 
 // Neighboring totals are at different levels, so any split across two of them would be uneven.
 test "learning never sets cells of two totals against each other" (

@@ -2,6 +2,7 @@
 
 import bursts { Block, Grid, Limits, Parts, Pattern }
 import random
+import ./helpers/calls { Height }
 import ./helpers/plain { plain_weight }
 import ./helpers/samples { drawn_rhythm, gauge, level_pattern, rhythm_of }
 
@@ -238,8 +239,6 @@ fn totals_in_packs(mosts: [Int], pack: Int) -> Set<(Int, Int)> {
 
   totals
 }
-
-type Height = Int where 1 <= it <= 3
 
 test "whatever the limits and the rhythm, a total that can go out in packs does" (
   height: Height,

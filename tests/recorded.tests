@@ -1,4 +1,6 @@
-// Callers rely on a seed to give them the same detail from one version to the next.
+// These notice any change to the detail that a seed gives, so that none is made by accident.
+// Callers aren't promised the same detail from one version to the next. So if a change means to
+// alter it, record the new numbers, and say so in the commit.
 
 import bursts { Block, Grid, Limits, Parts, Pattern, Rhythm }
 import random

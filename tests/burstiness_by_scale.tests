@@ -1,3 +1,5 @@
+// The detail as a whole is about as bursty as its sample, at each scale.
+//
 // Each test makes up true detail by a process that isn't a cascade, learns from one stretch of it,
 // and splits the totals of another. The result should be about as bursty as the sample. Both are
 // measured by a plain version, so that a slip in the package's comparison can't hide one elsewhere.
