@@ -1,3 +1,5 @@
+import ./tests/helpers/measures { tile_sums }
+
 fn hours_of(days: List<Int>, seed: Int) -> List<Int> {
   var rng = random.new(seed)
   split(Grid.series(days), :each(24), edit rng).cells.rows[0]
@@ -42,15 +44,6 @@ test "a map whose totals fit keeps them, within its limits" (
   for row, values in cells.rows {
     for column, value in values { expect 0 <= value <= limits[row][column] }
   }
-}
-
-fn tile_sums(cells: [List<Int>], height: Int, width: Int) -> List<List<Int>> {
-  var sums = List.filled(cells.size / height, List.filled(cells[0].size / width, 0))
-  for row, values in cells {
-    for column, value in values { sums[row / height][column / width] += value }
-  }
-
-  sums
 }
 
 test "the same random numbers give the same detail, and others don't" {

@@ -4,28 +4,10 @@
 
 import bursts { Block, Detail, Grid, Limits, Parts, Pattern, Rhythm }
 import random
-import ./helpers/calls { Height, Source, Tenths, Width, divide }
+import ./helpers/calls { Height, Source, Tenths, Width, divide, repeats, split_many }
+import ./helpers/measures { amounts_at, expect_average, mean }
 import ./helpers/plain { plain_weight }
-import ./helpers/samples { drawn_rhythm, gauge, steady }
-
-const repeats = 100_000
-
-fn split_many(total: Int, parts: Parts, pattern: Pattern, limits: Limits) -> Detail {
-  var rng = random.new(1)
-  bursts.split(Grid.series(List.filled(repeats, total)), parts, edit rng, pattern, limits)
-}
-
-// What each total in the first row gave to one of its cells.
-fn amounts_at(detail: Detail, row: Int, column: Int) -> List<Int> {
-  width = detail.cells.width / detail.totals.width
-  List.filled_by(detail.totals.width, total => detail.cells.rows[row][total * width + column])
-}
-
-fn mean(amounts: [Int]) -> F64 { amounts.sum(amount => F64(amount)) / F64(amounts.size) }
-
-fn expect_average(amounts: [Int], expected: F64) {
-  expect 0.95 * expected <= mean(amounts) <= 1.05 * expected
-}
+import ./helpers/samples { drawn_rhythm, gauge, repeated, steady }
 
 test "a limit favors no hour, and the hours stay bursty" {
   detail = split_many(65, :each(24), gauge(), :each(30))
@@ -99,16 +81,14 @@ test "with no limits, no hour is favored" {
 
 fn expect_two_thirds_each(detail: Detail, cells: Int) {
   for cell in 0..cells {
-    expect (mean(amounts_at(detail, 0, cell)) - 0.67).abs() <= 0.02
+    expect_average(amounts_at(detail, 0, cell), 0.67, within: 0.02)
   }
 }
 
 fn ten_steady_days() -> Pattern { Pattern.learn(Grid.series(List.filled(240, 7)), :each(24)) }
 
 test "with no limits, no hour of a small total is favored, though the sample has no empty sides" {
-  var rng = random.new(1)
-  days = Grid.series(List.filled(20_000, 16))
-  expect_two_thirds_each(bursts.split(days, :each(24), edit rng, ten_steady_days()), 24)
+  expect_two_thirds_each(split_many(16, :each(24), ten_steady_days(), totals: 20_000), 24)
 }
 
 test "refining busy hours with no limits favors no minute, just as with the largest limit" {
@@ -159,8 +139,7 @@ test "open cells that share a limit get the same on average, whatever the shape 
   room = limit.checked_mul(open_cells) else Int.max_value()
   few = min(rng.between(1, 2 * open_cells), room)
   for total in [few, room - few, rng.below(room)] {
-    limits: Limits =
-      :per_cell(Grid.new(tile.map(row => List.filled_by(runs * width, at => row[at % width]))))
+    limits = limits_for_each(tile, runs)
     detail = divide(
       Grid.series(List.filled(runs, total)),
       :tiles(height, width),
@@ -211,8 +190,8 @@ fn expect_fair(amounts: [Int], total: Int, open_cells: Int, limit: Int) {
 }
 
 // A tile's limits, for each of this many totals in a row.
-fn repeated(tile: [List<Int>], totals: Int) -> Limits {
-  :per_cell(Grid.new(tile.map(row => List.filled_by(totals * row.size, at => row[at % row.size]))))
+fn limits_for_each(tile: [List<Int>], totals: Int) -> Limits {
+  :per_cell(Grid.new(tile.map(row => repeated(row, totals))))
 }
 
 test "open cells average in proportion to their weights, if no limit is below the total" (
@@ -260,7 +239,7 @@ fn expect_averages_by_weight(
 
   whole = weights.sum(row => row.sum())
   if whole == 0 { return }
-  (totals, limits) = (Grid.series(List.filled(runs, total)), repeated(tile, runs))
+  (totals, limits) = (Grid.series(List.filled(runs, total)), limits_for_each(tile, runs))
   pack = if has_packs { 2 + total / rng.between(1, 9) } else { 1 }
   parts: Parts = :tiles(height, width)
   detail = divide(totals, parts, source, limits, is_refining, edit rng, rhythm, start, pack)
@@ -293,7 +272,7 @@ test "in packs too, open cells that share a limit get the same on average" (
   tile[rng.below(height)][rng.below(width)] = limit
   open_cells = tile.sum(row => row.count(most => most > 0))
   total = rng.between(1, limit * open_cells)
-  (totals, limits) = (Grid.series(List.filled(runs, total)), repeated(tile, runs))
+  (totals, limits) = (Grid.series(List.filled(runs, total)), limits_for_each(tile, runs))
   detail = divide(totals, :tiles(height, width), source, limits, is_refining, edit rng, pack: pack)
   for row, mosts in tile {
     for column, most in mosts {
@@ -305,10 +284,8 @@ test "in packs too, open cells that share a limit get the same on average" (
 }
 
 test "open cells that share a limit and a weight get the same on average, whatever the weight" {
-  var rng = random.new(1)
-  totals = Grid.series(List.filled(repeats, 30))
   rhythm = Rhythm.new(Grid.series([each(0, 7), 9999].flat_map(weight => List.filled(3, weight))))
-  detail = bursts.split(totals, :each(3), edit rng, Pattern.guess(0.5, 0.5), :each(20), rhythm)
+  detail = split_many(30, :each(3), Pattern.guess(0.5, 0.5), :each(20), rhythm)
   for cell in 0..6 {
     expect_average(detail.cells.rows[0].chunks(6).map(pair => pair[cell]), 10.0)
   }

@@ -3,12 +3,8 @@
 
 import bursts { Grid, Pattern, Rhythm }
 import random
-import ./helpers/plain { plain_burstiness }
-import ./helpers/samples { arrivals, rhythm_of }
-
-fn variation(cells: [Int]) -> F64 {
-  plain_burstiness([copy cells], 1, 1)?.variation else panic("there's a cell")
-}
+import ./helpers/measures { cells_where, empty_fraction, variation }
+import ./helpers/samples { arrivals, repeated, rhythm_of }
 
 // Learns from the sample, and splits many totals of one size in the same way.
 fn split_like(
@@ -22,10 +18,6 @@ fn split_like(
   pattern = Pattern.learn(Grid.series(copy sample), :each(length), rhythm: rhythm)
   series = Grid.series(List.filled(totals, total))
   bursts.split(series, :each(length), edit rng, pattern, rhythm: rhythm).cells.rows[0]
-}
-
-fn repeated(values: [Int], times: Int) -> List<Int> {
-  List.filled_by(times * values.size, at => values[at % values.size])
 }
 
 test "busy days don't get the gaps of the sample's Sundays" {
@@ -52,8 +44,6 @@ test "of two amounts that are as near, the smaller stands in" {
   (total, sides) = each((16, [0, 16]), (17, [8, 9]))
   expect split_like(sample, 2, total, 1000, edit rng).chunks(2).all(pair => pair.sorted() == sides)
 }
-
-fn empty_fraction(cells: [Int]) -> F64 { F64(cells.count(cell => cell == 0)) / F64(cells.size) }
 
 // About this many orders, all within a few hours that start at any time of day.
 fn rush(total: Int, hours: Int, edit rng: random.Rng) -> List<Int> {
@@ -100,10 +90,6 @@ test "steady days stay steady, though smaller ones have as much in one hour as t
   sample = repeated([100, 100, 100, 100], 100) + repeated([200, 0, 0, 0], 100)
   expect split_like(sample, 4, 400, 100, edit rng).all(cell => cell == 100)
   expect split_like(sample, 4, 200, 100, edit rng).all(cell => cell is 0 | 200)
-}
-
-fn cells_where(cells: [Int], is_wanted: fn(Int) -> Bool) -> List<Int> {
-  List.filled_by(cells.size, at => at).filter(is_wanted).map(at => cells[at])
 }
 
 fn is_daytime(hour: Int) -> Bool { 7 <= hour % 24 < 22 }

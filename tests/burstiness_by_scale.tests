@@ -6,6 +6,7 @@
 
 import bursts { Detail, Grid, Limits, Parts, Pattern, Rhythm }
 import random
+import ./helpers/measures { cells_where, tile_sums }
 import ./helpers/plain { plain_burstiness }
 import ./helpers/samples { arrivals }
 
@@ -130,11 +131,7 @@ test "a map of showers is as bursty as its sample" {
   var rng = random.new(1)
   parts: Parts = :tiles(8, 8)
   sample = Grid.new(showers(400, edit rng))
-  var totals = List.filled(50, List.filled(50, 0))
-  for row, values in showers(400, edit rng) {
-    for column, value in values { totals[row / 8][column / 8] += value }
-  }
-
+  totals = tile_sums(showers(400, edit rng), 8, 8)
   detail = bursts.split(Grid.new(totals), parts, edit rng, Pattern.learn(sample, parts))
   for (height, width) in [(8, 8), (8, 4), (4, 4), (4, 2), (2, 2), (2, 1), (1, 1)] {
     expect_small(mismatch(detail.cells.rows, sample.rows, height, width))
@@ -196,12 +193,8 @@ fn split_by_a_weekly_rhythm(seed: Int, is_learned_with_it: Bool = true) -> (Deta
   (bursts.split(totals, :lengths(months), edit rng, pattern, rhythm: week), sample)
 }
 
-fn orders_when(cells: Grid, is_counted: fn(Int) -> Bool) -> List<Int> {
-  List.filled_by(cells.width, hour => hour).filter(is_counted).map(hour => cells.rows[0][hour])
-}
-
 fn percent_when(detail: Detail, is_counted: fn(Int) -> Bool) -> F64 {
-  100.0 * F64(orders_when(detail.cells, is_counted).sum()) / F64(detail.cells.rows[0].sum())
+  100.0 * F64(cells_where(detail.cells.rows[0], is_counted).sum()) / F64(detail.cells.rows[0].sum())
 }
 
 test "with a weekly rhythm, monthly orders fall at the right hours, and are as bursty as the sample" {
@@ -236,20 +229,21 @@ test "nights that are nearly empty don't teach busy hours to be empty" {
   detail = bursts.split(daily(sample.rows[0]), :each(24), edit rng, pattern, rhythm: day)
   expect_alike(detail, sample)
 
-  busy_hours = orders_when(detail.cells, hour => 6 <= hour % 24 < 21)
+  busy_hours = cells_where(detail.cells.rows[0], hour => 6 <= hour % 24 < 21)
   expect busy_hours.count(orders => orders == 0) < busy_hours.size / 50
 }
 
 test "with a rhythm, one hour of the day varies from weekday to weekday as the sample's does" {
   (detail, sample) = split_by_a_weekly_rhythm(1)
   for hour_of_day in 0..24 {
-    ours = orders_when(detail.cells, hour => hour % 24 == hour_of_day and not is_weekend(hour))
-    theirs = orders_when(sample, hour => hour % 24 == hour_of_day and not is_weekend(hour))
+    ours =
+      cells_where(detail.cells.rows[0], hour => hour % 24 == hour_of_day and not is_weekend(hour))
+    theirs = cells_where(sample.rows[0], hour => hour % 24 == hour_of_day and not is_weekend(hour))
     expect (mismatch([ours], [theirs], 1, 1).variation_ratio - 1.0).abs() < 0.15
   }
 
-  night = orders_when(detail.cells, hour => hour % 24 < 6).max() else 0
-  expect night < 2 * (orders_when(sample, hour => hour % 24 < 6).max() else 0)
+  night = cells_where(detail.cells.rows[0], hour => hour % 24 < 6).max() else 0
+  expect night < 2 * (cells_where(sample.rows[0], hour => hour % 24 < 6).max() else 0)
 }
 
 test "a sample with about one pack an hour doesn't teach too many gaps, even if it's short" {

@@ -4,7 +4,7 @@
 import bursts { Grid, Limits, Parts, Pattern }
 import random
 import ./helpers/calls { Height, Tenths }
-import ./helpers/plain { plain_burstiness }
+import ./helpers/measures { tile_sums, variation }
 import ./helpers/samples { arrivals }
 
 const runs = 2000
@@ -20,9 +20,9 @@ fn split_steady_orders(is_open: [List<Bool>], rate: F64, edit rng: random.Rng) -
     is_open.map(row => List.filled_by(runs * width, at => if row[at % width] { 9999 } else { 0 }))
   limits: Limits = :per_cell(Grid.new(mosts))
   sample = mosts.map(row => row.map(most => if most > 0 { arrivals(rate, edit rng) } else { 0 }))
-  totals = List.filled_by(runs, run => sample.sum(row => row[run * width..][..width].sum()))
+  totals = tile_sums(sample, is_open.size, width)
   pattern = Pattern.learn(Grid.new(sample), parts, limits)
-  detail = bursts.split(Grid.series(totals), parts, edit rng, pattern, limits)
+  detail = bursts.split(Grid.new(totals), parts, edit rng, pattern, limits)
   Histories {
     sample: by_open_cell(sample, is_open),
     detail: by_open_cell(detail.cells.rows, is_open),
@@ -42,16 +42,12 @@ fn by_open_cell(cells: [List<Int>], is_open: [List<Bool>]) -> List<List<Int>> {
   histories
 }
 
-fn variation(histories: [List<Int>]) -> F64 {
-  plain_burstiness(histories, 1, 1)?.variation else panic("there's an open cell")
-}
-
 test "a shop that opens at 11 has no rush in its first hour" {
   var rng = random.new(1)
   closes = each(19, 24)
   hours = split_steady_orders([List.filled_by(24, hour => 11 <= hour < closes)], 40.0, edit rng)
   expect hours.sample[0].all(orders => orders < 90) and hours.detail[0].all(orders => orders < 90)
-  expect (variation(hours.detail[..1]) / variation(hours.sample) - 1.0).abs() < 0.15
+  expect (variation(hours.detail[0]) / variation(hours.sample.flatten()) - 1.0).abs() < 0.15
 }
 
 test "each open cell is about as bursty as the sample, wherever the closed ones lie" (
@@ -74,8 +70,6 @@ test "each open cell is about as bursty as the sample, wherever the closed ones 
 
   // On a map, every straight cut may be uneven, as it is through five cells in a cross.
   allowed = if height == 1 { 0.2 } else { 0.4 }
-  expected = variation(cells.sample)
-  for at in 0..cells.detail.size {
-    expect (variation(cells.detail[at..at + 1]) / expected - 1.0).abs() < allowed
-  }
+  expected = variation(cells.sample.flatten())
+  for history in cells.detail { expect (variation(history) / expected - 1.0).abs() < allowed }
 }

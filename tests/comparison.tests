@@ -3,18 +3,10 @@
 import bursts { Block, Burstiness, Detail, Grid, Limits, Parts, Pattern }
 import random
 import ./helpers/calls { Tenths }
+import ./helpers/measures { expect_same, tile_sums }
 import ./helpers/plain { plain_burstiness, plain_open_burstiness }
 
 type Count = Int where 1 <= it <= 9
-
-fn expect_same(actual: Burstiness?, expected: Burstiness?) {
-  expect (actual is none) == (expected is none)
-  if actual is some(ours) and expected is some(plain) {
-    expect ours.empty_fraction == plain.empty_fraction
-    expect (ours.variation - plain.variation).abs() < 1e-9
-    expect (ours.peak - plain.peak).abs() < 1e-9
-  }
-}
 
 fn patchy(height: Int, width: Int, most: Int, edit rng: random.Rng) -> List<List<Int>> {
   List.filled_by(height, _ => List.filled_by(width, _ => rng.below(2) * rng.between(0, most)))
@@ -136,16 +128,6 @@ fn drawn_limits(
   })
 }
 
-// The totals of these cells, in tiles of this size.
-fn totals_of(cells: [List<Int>], height: Int, width: Int) -> Grid {
-  var totals = List.filled(cells.size / height, List.filled(cells[0].size / width, 0))
-  for row, values in cells {
-    for column, value in values { totals[row / height][column / width] += value }
-  }
-
-  Grid.new(totals)
-}
-
 test "with closed cells too, the comparison agrees with a plain version" (
   tile: (Count, Count),
   totals: (Count, Count),
@@ -165,7 +147,7 @@ test "with closed cells too, the comparison agrees with a plain version" (
 
   mosts = drawn_limits(totals.0 * tile.0, totals.1 * tile.1, closed.1, 99, edit rng)
   truth = mosts.map(row => row.map(most => rng.below(2) * rng.between(0, most)))
-  coarse = totals_of(truth, tile.0, tile.1)
+  coarse = Grid.new(tile_sums(truth, tile.0, tile.1))
   (parts, limits): (Parts, Limits) = (:tiles(tile.0, tile.1), :per_cell(Grid.new(mosts)))
   detail = if is_refining {
     // The coarser detail has other closed cells, which mustn't carry over.
@@ -200,7 +182,7 @@ test "level detail shows no burstiness at any scale, wherever its closed cells l
   var rng = random.new(seed)
   most = rng.between(1, each(9, Int.max_value() / (tile.0 * tile.1)))
   cells = drawn_limits(totals.0 * tile.0, totals.1 * tile.1, closed, most, edit rng)
-  coarse = totals_of(cells, tile.0, tile.1)
+  coarse = Grid.new(tile_sums(cells, tile.0, tile.1))
   limits: Limits = :per_cell(Grid.new(cells))
   detail = bursts.split(coarse, :tiles(tile.0, tile.1), edit rng, limits: limits)
   expect detail.cells.rows == cells

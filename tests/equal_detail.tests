@@ -3,6 +3,7 @@
 import bursts { Block, Grid, Limits, Parts, Pattern, Rhythm }
 import random
 import ./helpers/calls { Height, Source, Width, divide }
+import ./helpers/measures { tile_sums }
 import ./helpers/plain { plain_weight }
 import ./helpers/samples { drawn_rhythm }
 
@@ -66,7 +67,7 @@ test "equal weights give exactly the pattern and the detail that no rhythm gives
   mosts = List.filled_by(height, _ => List.filled_by(40 * width, _ => rng.below(4) * 9))
   sample = Grid.new(mosts.map(row => row.map(most => rng.between(most / 9, most))))
   limits: Limits = :per_cell(Grid.new(mosts))
-  totals = Grid.series(List.filled_by(40, total => sum_of_total(sample.rows, total, width)))
+  totals = Grid.new(tile_sums(sample.rows, height, width))
 
   choices: List<Rhythm?> = [none, equal]
   outcomes = choices.map(rhythm => {
@@ -107,10 +108,9 @@ test "cells of weight 0 count as closed, until the others are full and they shar
     })
   })
 
-  totals = List.filled_by(20, total => rng.between(0, sum_of_total(mosts, total, width)))
-  rests = List.filled_by(20, total => {
-    max(totals[total] - sum_of_total(mosts, total, width) + sum_of_total(spare, total, width), 0)
-  })
+  (rooms, spare_rooms) = (tile_sums(mosts, height, width)[0], tile_sums(spare, height, width)[0])
+  totals = rooms.map(room => rng.between(0, room))
+  rests = List.filled_by(20, total => max(totals[total] - rooms[total] + spare_rooms[total], 0))
 
   var same_rng = copy rng
   (parts, limits): (Parts, Limits) = (:tiles(height, width), :per_cell(Grid.new(mosts)))
@@ -133,7 +133,7 @@ test "cells of weight 0 count as closed, until the others are full and they shar
     edit same_rng,
   ).cells.rows
 
-  for total in 0..20 { expect sum_of_total(cells, total, width) == totals[total] }
+  expect tile_sums(cells, height, width) == [totals]
   for row, values in cells {
     for at, value in values {
       if plain_weight(rhythm, start, row, at) == 0 {
@@ -145,8 +145,4 @@ test "cells of weight 0 count as closed, until the others are full and they shar
       }
     }
   }
-}
-
-fn sum_of_total(cells: [List<Int>], total: Int, width: Int) -> Int {
-  cells.sum(row => row[total * width..][..width].sum())
 }

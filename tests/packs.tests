@@ -2,7 +2,8 @@
 
 import bursts { Block, Grid, Limits, Parts, Pattern }
 import random
-import ./helpers/calls { Height }
+import ./helpers/calls { Height, split_many }
+import ./helpers/measures { amounts_at, expect_average }
 import ./helpers/plain { plain_weight }
 import ./helpers/samples { drawn_rhythm, gauge, level_pattern, rhythm_of }
 
@@ -37,13 +38,9 @@ test "a pack size of 1 gives the cells that were recorded before there were pack
 }
 
 test "two packs favor none of three cells" {
-  var rng = random.new(1)
-  totals = Grid.series(List.filled(100_000, 12))
-  cells = bursts.split(totals, :each(3), edit rng, pack: 6).cells.rows[0]
-  expect cells.all(cell => cell is 0 | 6 | 12)
-  for at in 0..3 {
-    expect (F64(cells.chunks(3).map(total => total[at]).sum()) / 100_000.0 - 4.0).abs() <= 0.1
-  }
+  detail = split_many(12, :each(3), pack: 6)
+  expect detail.cells.rows[0].all(cell => cell is 0 | 6 | 12)
+  for at in 0..3 { expect_average(amounts_at(detail, 0, at), 4.0, within: 0.1) }
 }
 
 test "packs follow a rhythm, and refining has a pack size of its own" (seed: Int) {
@@ -114,13 +111,10 @@ test "so it does in refining a cell into a tile" (seed: Int) {
 }
 
 test "a part pack can shift averages where a limit is below the total" {
-  var rng = random.new(1)
-  (totals, rhythm) = (Grid.series(List.filled(20_000, 13)), rhythm_of([9, 1]))
-  detail = bursts.split(totals, :each(2), edit rng, limits: :each(12), rhythm: rhythm, pack: 6)
-  pairs = detail.cells.rows[0].chunks(2)
-  expect pairs.all(pair => pair is [12, 1] | [7, 6])
+  detail = split_many(13, :each(2), Pattern.mild(), :each(12), rhythm_of([9, 1]), 6, totals: 20_000)
+  expect detail.cells.rows[0].chunks(2).all(pair => pair is [12, 1] | [7, 6])
   for at, average in [8.7, 4.3] {
-    expect (F64(pairs.map(pair => pair[at]).sum()) / 20_000.0 - average).abs() <= 0.1
+    expect_average(amounts_at(detail, 0, at), average, within: 0.1)
   }
 }
 

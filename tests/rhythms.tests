@@ -1,7 +1,9 @@
 // A rhythm says where a total's amount falls, in learning, splitting and refining.
 
-import bursts { Block, Burstiness, Grid, Limits, Parts, Pattern, Rhythm }
+import bursts { Block, Detail, Grid, Limits, Parts, Pattern, Rhythm }
 import random
+import ./helpers/calls { split_many }
+import ./helpers/measures { amounts_at, expect_average, expect_same }
 import ./helpers/plain { plain_burstiness }
 import ./helpers/samples { level_pattern, level_sample, rhythm_of }
 
@@ -125,29 +127,24 @@ test "a rhythm may have rows, which repeat down the cells" (seed: Int) {
   expect level_split(50, :tiles(3, 1), :unlimited, rhythm, seed) == [[10], [30], [10]]
 }
 
-// Splits many equal totals with no sample, and returns the cells of each.
-fn split_many(total: Int, weights: List<Int>, limits: Limits = :unlimited) -> List<List<Int>> {
-  var rng = random.new(1)
-  totals = Grid.series(List.filled(100_000, total))
-  detail =
-    bursts.split(totals, :each(weights.size), edit rng, limits: limits, rhythm: rhythm_of(weights))
-  detail.cells.rows[0].chunks(weights.size).map(cells => copy cells)
-}
-
-fn expect_average(totals: [List<Int>], cell: Int, expected: F64) {
-  expect (F64(totals.sum(cells => cells[cell])) / F64(totals.size) - expected).abs() <= 0.02
+// Only the middle two of each total's four cells have a weight, and each cell can hold 5.
+fn with_weightless_ends(total: Int) -> Detail {
+  split_many(total, :each(4), limits: :each(5), rhythm: rhythm_of([0, 1, 1, 0]))
 }
 
 test "cells of weight 0 stay empty if the others can hold the total" {
-  expect split_many(7, [0, 1, 1, 0], :each(5)).all(cells => cells[0] == 0 and cells[3] == 0)
-  expect split_many(10, [0, 1, 1, 0], :each(5)).all(cells => cells == [0, 5, 5, 0])
+  expect with_weightless_ends(7).cells.rows[0].chunks(4).all(cells => cells is [0, _, _, 0])
+  expect with_weightless_ends(10).cells.rows[0].chunks(4).all(cells => cells == [0, 5, 5, 0])
 }
 
 test "cells of weight 0 share what the others can't hold, until they're full too" {
-  totals = split_many(14, [0, 1, 1, 0], :each(5))
-  expect totals.all(cells => cells[1] == 5 and cells[2] == 5)
-  for outer in [0, 3] { expect_average(totals, outer, 2.0) }
-  expect split_many(21, [0, 1, 1, 0], :each(5)) fails :no_room(_)
+  detail = with_weightless_ends(14)
+  expect detail.cells.rows[0].chunks(4).all(cells => cells is [_, 5, 5, _])
+  for outer in [0, 3] {
+    expect_average(amounts_at(detail, 0, outer), 2.0, within: 0.02)
+  }
+
+  expect with_weightless_ends(21) fails :no_room(_)
 }
 
 test "a total whose cells all have weight 0 is split as with no rhythm" (seed: Int) {
@@ -159,14 +156,15 @@ test "a total whose cells all have weight 0 is split as with no rhythm" (seed: I
 }
 
 test "small totals average in proportion to the weights" {
-  totals = split_many(5, [1, 10, 89])
-  for cell, average in [0.05, 0.5, 4.45] { expect_average(totals, cell, average) }
+  detail = split_many(5, :each(3), rhythm: rhythm_of([1, 10, 89]))
+  for cell, average in [0.05, 0.5, 4.45] {
+    expect_average(amounts_at(detail, 0, cell), average, within: 0.02)
+  }
 }
 
 test "equal weights give the very cells that no rhythm gives" {
-  var rng = random.new(1)
-  plain = bursts.split(Grid.series(List.filled(100_000, 5)), :each(3), edit rng)
-  expect split_many(5, [7, 7, 7]).flat_map(cells => cells) == plain.cells.rows[0]
+  expect split_many(5, :each(3), rhythm: rhythm_of([7, 7, 7])).cells.rows
+    == split_many(5, :each(3)).cells.rows
 }
 
 test "the comparison ignores weights, and counts cells of weight 0 as open" {
@@ -176,16 +174,8 @@ test "the comparison ignores weights, and counts cells of weight 0 as open" {
   detail = bursts.split(Grid.series([8]), :each(4), edit rng, pattern, rhythm: rhythm)
   expect detail.cells.rows == [[0, 2, 6, 0]]
   for scale in detail.comparison() {
-    expect_same(scale.detail, plain_burstiness(detail.cells.rows, 1, scale.width))
-    expect_same(
-      scale.sample else panic("the sample is large enough"),
-      plain_burstiness(sample.rows, 1, scale.width),
-    )
+    expect scale.sample is not none
+    expect_same(scale.detail, plain_burstiness(detail.cells.rows, 1, scale.width), rounding: 0.0)
+    expect_same(scale.sample, plain_burstiness(sample.rows, 1, scale.width), rounding: 0.0)
   }
-}
-
-fn expect_same(found: Burstiness, expected: Burstiness?) {
-  plain = expected else panic("there's a window")
-  expect found.empty_fraction == plain.empty_fraction and found.peak == plain.peak
-  expect (found.variation - plain.variation).abs() < 1e-12
 }

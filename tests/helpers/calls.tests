@@ -46,3 +46,20 @@ pub fn divide(
     pack,
   )
 }
+
+pub const repeats = 100_000
+
+// Splits this many equal totals, always from the same seed.
+pub fn split_many(
+  total: Int,
+  parts: Parts,
+  pattern: Pattern = Pattern.mild(),
+  limits: Limits = :unlimited,
+  rhythm: Rhythm? = none,
+  pack: Int = 1,
+  totals: Int = repeats,
+) -> Detail {
+  var rng = random.new(1)
+  series = Grid.series(List.filled(totals, total))
+  bursts.split(series, parts, edit rng, pattern, limits, rhythm, pack: pack)
+}

@@ -46,3 +46,7 @@ pub fn arrivals(rate: F64, edit rng: random.Rng) -> Int {
 
   count
 }
+
+pub fn repeated(values: [Int], times: Int) -> List<Int> {
+  List.filled_by(times * values.size, at => values[at % values.size])
+}
