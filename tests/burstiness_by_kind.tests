@@ -4,7 +4,7 @@
 import bursts { Grid, Pattern, Rhythm }
 import random
 import ./helpers/measures { cells_where, empty_fraction, variation }
-import ./helpers/samples { arrivals, repeated, rhythm_of }
+import ./helpers/samples { orders, repeated, rhythm_of }
 
 // Learns from the sample, and splits many totals of one size in the same way.
 fn split_like(
@@ -23,12 +23,9 @@ fn split_like(
 test "busy days don't get the gaps of the sample's Sundays" {
   var rng = random.new(each(1..=5))
   (days, total) = each((364, 2200), (28, 2200), (28, 2400))
-  sample = List.filled_by(
-    24 * days,
-    hour => arrivals(if hour / 24 % 7 < 6 { 100.0 } else { 0.2 }, edit rng),
-  )
+  sample = orders(24 * days, hour => if hour / 24 % 7 < 6 { 100.0 } else { 0.2 }, edit rng)
   hours = split_like(sample, 24, total, 365, edit rng)
-  expect hours.all(orders => 30 <= orders <= 180) and variation(hours) < 0.15
+  expect hours.all(count => 30 <= count <= 180) and variation(hours) < 0.15
 }
 
 test "a total just under the sample's large ones is split as they are, and a small one isn't" {
@@ -71,7 +68,7 @@ test "a total is about as bursty as the sample's totals of its size, whatever ot
   // The rushes are far smaller or larger than a steady day, but some have hours as busy as its own.
   usual = 24 * rate
   rush_total = [8, rate, 2 * rate, 6 * rate, usual / 2, 2 * usual, 50 * usual][rng.below(7)]
-  steady = List.filled_by(24 * steady_days, _ => arrivals(F64(rate), edit rng))
+  steady = orders(24 * steady_days, _ => F64(rate), edit rng)
   rushes =
     List.filled_by(rush_days, _ => rush(rush_total, rush_hours, edit rng)).flat_map(day => day)
   percent = rng.between(-10, 10)
@@ -97,13 +94,10 @@ fn is_daytime(hour: Int) -> Bool { 7 <= hour % 24 < 22 }
 test "with a rhythm, a night hour doesn't get a day hour's load" {
   var rng = random.new(each(1..=4))
   (day_rate, total) = each((100.0, 1518), (500.0, 7518))
-  sample = List.filled_by(
-    24 * 365,
-    hour => arrivals(if is_daytime(hour) { day_rate } else { 2.0 }, edit rng),
-  )
+  sample = orders(24 * 365, hour => if is_daytime(hour) { day_rate } else { 2.0 }, edit rng)
   hours = split_like(sample, 24, total, 365, edit rng, Rhythm.learn(Grid.series(sample), 1, 24))
-  for hour, orders in hours {
-    expect if is_daytime(hour) { orders >= 30 } else { orders <= 20 }
+  for hour, count in hours {
+    expect if is_daytime(hour) { count >= 30 } else { count <= 20 }
   }
 
   for by_day in [false, true] {
@@ -140,7 +134,8 @@ test "with any rhythm, each quiet or busy cell is about as bursty as the sample'
   rates = List.filled_by(length, _ => [1, 2, 5, 20, 60][rng.below(5)])
   runs = 1000
 
-  sample = List.filled_by(runs * length, at => batch * arrivals(F64(rates[at % length]), edit rng))
+  sample =
+    orders(runs * length, at => F64(rates[at % length]), edit rng).map(count => batch * count)
   rhythm = rhythm_of(rates)
   pattern = Pattern.learn(Grid.series(sample), :each(length), rhythm: rhythm)
   totals = Grid.series(sample.chunks(length).map(cells => cells.sum()))
@@ -169,11 +164,14 @@ fn variation_ratios(sample: [Int], weights: List<Int>, edit rng: random.Rng) -> 
 
 // The first cell averages 1, but gets its orders four at a time. The others are steady.
 fn with_a_clumped_cell(rates: [Int], edit rng: random.Rng) -> List<Int> {
-  List.filled_by(1000 * rates.size, at => if at % rates.size == 0 {
-    4 * arrivals(0.25, edit rng)
-  } else {
-    arrivals(F64(rates[at % rates.size]), edit rng)
-  })
+  length = rates.size
+  var cells = orders(
+    1000 * length,
+    at => if at % length == 0 { 0.25 } else { F64(rates[at % length]) },
+    edit rng,
+  )
+  for at in 0..cells.size by length { cells[at] *= 4 }
+  cells
 }
 
 test "a quiet cell stays bursty beside busy ones that stay steady" {

@@ -8,7 +8,7 @@ import bursts { Detail, Grid, Limits, Parts, Pattern, Rhythm }
 import random
 import ./helpers/measures { cells_where, tile_sums }
 import ./helpers/plain { plain_burstiness }
-import ./helpers/samples { arrivals }
+import ./helpers/samples { orders }
 
 // Storms start and stop at random, and the rain in one drifts from hour to hour.
 fn rainfall(days: Int, edit rng: random.Rng) -> List<Int> {
@@ -20,17 +20,6 @@ fn rainfall(days: Int, edit rng: random.Rng) -> List<Int> {
   }
 
   hours
-}
-
-// Customers arrive independently, at this mean rate in each open hour.
-fn orders(days: Int, rate: F64, is_open: fn(Int) -> Bool, edit rng: random.Rng) -> List<Int> {
-  List.filled_by(days * 24, hour => {
-    if is_open(hour % 24) {
-      List.filled_by(200, _ => rng.chance(rate / 200.0)).count(came => came)
-    } else {
-      0
-    }
-  })
 }
 
 // Round showers fall on a square map.
@@ -111,19 +100,23 @@ test "rain that often reaches its limit is as bursty as its sample" {
 test "steady orders stay steady, whether they're few or many" {
   var rng = random.new(1)
   rate = each(0.3, 3.0, 40.0)
-  sample = Grid.series(orders(1000, rate, _ => true, edit rng))
+  sample = Grid.series(orders(24_000, _ => rate, edit rng))
   pattern = Pattern.learn(sample, :each(24))
-  totals = daily(orders(1000, rate, _ => true, edit rng))
+  totals = daily(orders(24_000, _ => rate, edit rng))
   expect_alike(bursts.split(totals, :each(24), edit rng, pattern), sample)
+}
+
+fn shop_rate(hour: Int) -> F64 {
+  if 9 <= hour % 24 < 17 { 2.0 } else { 0.0 }
 }
 
 test "a shop's orders are as bursty as its sample, within its opening hours" {
   var rng = random.new(1)
   limits: Limits =
     :per_cell(Grid.series(List.filled_by(24_000, hour => if 9 <= hour % 24 < 17 { 99 } else { 0 })))
-  sample = Grid.series(orders(1000, 2.0, hour => 9 <= hour < 17, edit rng))
+  sample = Grid.series(orders(24_000, shop_rate, edit rng))
   pattern = Pattern.learn(sample, :each(24), limits)
-  totals = daily(orders(1000, 2.0, hour => 9 <= hour < 17, edit rng))
+  totals = daily(orders(24_000, shop_rate, edit rng))
   expect_alike(bursts.split(totals, :each(24), edit rng, pattern, limits), sample)
 }
 
@@ -158,8 +151,8 @@ fn by_way_of_months(hours: [Int], months: [Int], sample: Grid, edit rng: random.
 test "steady orders stay steady over months of uneven length" {
   var rng = random.new(1)
   months = calendar(20)
-  sample = Grid.series(orders(months.sum() / 24, 3.0, _ => true, edit rng))
-  hours = orders(months.sum() / 24, 3.0, _ => true, edit rng)
+  sample = Grid.series(orders(months.sum(), _ => 3.0, edit rng))
+  hours = orders(months.sum(), _ => 3.0, edit rng)
   expect_alike(by_way_of_months(hours, months, sample, edit rng), sample, month_scales)
 }
 
@@ -175,21 +168,22 @@ table weekday_rate(hour: Int) -> F64 {
 // Hours count from a Monday at midnight.
 fn is_weekend(hour: Int) -> Bool { hour / 24 % 7 >= 5 }
 
-fn orders_with_rushes(hours: Int, edit rng: random.Rng) -> List<Int> {
-  List.filled_by(hours, hour => {
-    arrivals(weekday_rate(hour % 24) * if is_weekend(hour) { 0.4 } else { 1.0 }, edit rng)
-  })
+fn day_factor(hour: Int) -> F64 {
+  if is_weekend(hour) { 0.4 } else { 1.0 }
 }
+
+// A week with rushes at lunch and in the evening.
+fn rate_with_rushes(hour: Int) -> F64 { weekday_rate(hour % 24) * day_factor(hour) }
 
 // Learns from ten years of such orders, and splits the months of another ten with their rhythm.
 fn split_by_a_weekly_rhythm(seed: Int, is_learned_with_it: Bool = true) -> (Detail, Grid) {
   var rng = random.new(seed)
   months = calendar(10)
-  sample = Grid.series(orders_with_rushes(months.sum(), edit rng))
+  sample = Grid.series(orders(months.sum(), rate_with_rushes, edit rng))
   week = Rhythm.learn(sample, 1, 168)
   pattern =
     Pattern.learn(sample, :lengths(year), rhythm: if is_learned_with_it { week } else { none })
-  totals = monthly(orders_with_rushes(months.sum(), edit rng), months)
+  totals = monthly(orders(months.sum(), rate_with_rushes, edit rng), months)
   (bursts.split(totals, :lengths(months), edit rng, pattern, rhythm: week), sample)
 }
 
@@ -208,8 +202,8 @@ test "with a weekly rhythm, monthly orders fall at the right hours, and are as b
 test "monthly bottles in packs of six, with a weekly rhythm, are as bursty as their sample" {
   var rng = random.new(1)
   months = calendar(10)
-  sample = Grid.series(orders_with_rushes(months.sum(), edit rng).map(packs => 6 * packs))
-  totals = monthly(orders_with_rushes(months.sum(), edit rng).map(packs => 6 * packs), months)
+  sample = Grid.series(orders(months.sum(), rate_with_rushes, edit rng).map(packs => 6 * packs))
+  totals = monthly(orders(months.sum(), rate_with_rushes, edit rng).map(packs => 6 * packs), months)
   week = Rhythm.learn(sample, 1, 168)
   pattern = Pattern.learn(sample, :lengths(year), rhythm: week)
   detail = bursts.split(totals, :lengths(months), edit rng, pattern, rhythm: week, pack: 6)
@@ -220,17 +214,19 @@ test "monthly bottles in packs of six, with a weekly rhythm, are as bursty as th
 test "nights that are nearly empty don't teach busy hours to be empty" {
   var rng = random.new(1)
   night_rate = each(0.02, 0.1, 0.3)
-  sample = Grid.series(List.filled_by(24_000, hour => {
-    arrivals(if 6 <= hour % 24 < 21 { weekday_rate(hour % 24) } else { night_rate }, edit rng)
-  }))
-
+  hours = orders(
+    24_000,
+    hour => if 6 <= hour % 24 < 21 { weekday_rate(hour % 24) } else { night_rate },
+    edit rng,
+  )
+  sample = Grid.series(hours)
   day = Rhythm.learn(sample, 1, 24)
   pattern = Pattern.learn(sample, :each(24), rhythm: day)
   detail = bursts.split(daily(sample.rows[0]), :each(24), edit rng, pattern, rhythm: day)
   expect_alike(detail, sample)
 
   busy_hours = cells_where(detail.cells.rows[0], hour => 6 <= hour % 24 < 21)
-  expect busy_hours.count(orders => orders == 0) < busy_hours.size / 50
+  expect busy_hours.count(count => count == 0) < busy_hours.size / 50
 }
 
 test "with a rhythm, one hour of the day varies from weekday to weekday as the sample's does" {
@@ -249,10 +245,12 @@ test "with a rhythm, one hour of the day varies from weekday to weekday as the s
 test "a sample with about one pack an hour doesn't teach too many gaps, even if it's short" {
   var rng = random.new(1)
   days = each(1000, 14)
-  sample = Grid.series(List.filled_by(24 * days, hour => {
-    6 * arrivals(if hour % 24 < 21 { 0.1 * weekday_rate(hour % 24) } else { 0.1 }, edit rng)
-  }))
-
+  packs = orders(
+    24 * days,
+    hour => if hour % 24 < 21 { 0.1 * weekday_rate(hour % 24) } else { 0.1 },
+    edit rng,
+  )
+  sample = Grid.series(packs.map(count => 6 * count))
   day = Rhythm.learn(sample, 1, 24)
   pattern = Pattern.learn(sample, :each(24), rhythm: day)
   totals = Grid.series(List.filled_by(1000, at => sample.rows[0][at % days * 24..][..24].sum()))
@@ -263,12 +261,9 @@ test "a sample with about one pack an hour doesn't teach too many gaps, even if 
 // The tests below find where the likeness stops, and hold the figures that README.md gives for
 // that. They split the sample's own totals, so any difference comes from the splitting.
 
-fn orders_with_a_rhythm(hours: Int, edit rng: random.Rng) -> Grid {
-  Grid.series(List.filled_by(hours, hour => {
-    weekday_rate = if 8 <= hour % 24 < 20 { 20.0 } else { 2.0 }
-    rate = if hour / 24 % 7 < 5 { weekday_rate } else { 0.4 * weekday_rate }
-    List.filled_by(200, _ => rng.chance(rate / 200.0)).count(came => came)
-  }))
+// A week whose days are busy from 8:00 to 20:00.
+fn rate_with_busy_days(hour: Int) -> F64 {
+  day_factor(hour) * if 8 <= hour % 24 < 20 { 20.0 } else { 2.0 }
 }
 
 // Measures a series through windows that start at this hour.
@@ -279,7 +274,7 @@ fn mismatch_from(start: Int, detail: Detail, sample: Grid, hours: Int) -> Mismat
 test "over uneven months, orders with a weekly rhythm vary too much from week to week" {
   var rng = random.new(1)
   months = calendar(10)
-  sample = orders_with_a_rhythm(months.sum(), edit rng)
+  sample = Grid.series(orders(months.sum(), rate_with_busy_days, edit rng))
   detail = by_way_of_months(sample.rows[0], months, sample, edit rng)
   expect_alike(detail, sample, [93, 47, 24, 6, 3, 2, 1])
   for (hours, ratio) in [(744, 1.2), (372, 1.5), (186, 2.0), (12, 1.2)] {
@@ -290,7 +285,7 @@ test "over uneven months, orders with a weekly rhythm vary too much from week to
 test "a weekly rhythm's variation is kept in windows that line up with the splits, and not in others" {
   var rng = random.new(1)
   months = List.filled(120, 744)
-  sample = orders_with_a_rhythm(months.sum(), edit rng)
+  sample = Grid.series(orders(months.sum(), rate_with_busy_days, edit rng))
   detail = by_way_of_months(sample.rows[0], months, sample, edit rng)
   expect_alike(detail, sample, [744, 372, 186, 93])
   expect 2.0 < mismatch_from(72, detail, sample, 186).variation_ratio < 2.4

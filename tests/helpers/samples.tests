@@ -47,6 +47,11 @@ pub fn arrivals(rate: F64, edit rng: random.Rng) -> Int {
   count
 }
 
+// Orders that arrive independently, at the mean rate that's given for each hour.
+pub fn orders(hours: Int, rate: fn(Int) -> F64, edit rng: random.Rng) -> List<Int> {
+  List.filled_by(hours, hour => arrivals(rate(hour), edit rng))
+}
+
 pub fn repeated(values: [Int], times: Int) -> List<Int> {
   List.filled_by(times * values.size, at => values[at % values.size])
 }
