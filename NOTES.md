@@ -35,45 +35,57 @@
     there are fewer. It's drawn from others only if none is like it.
 
 ## Other rules
-- A total that's more than its cells can hold refuses the whole call, which names the first such total.
-- The caller's `random.Rng` is the package's only source of chance.
-- With no sample, the lopsidedness is 0.25, and a side is left empty with a chance of 1 / amount, where
-  the amount is counted in packs.
+
+### Calls
+- A bad pack size, which is one under 1, is refused before a bad start, and that before a lack of room.
+- A start has to be one of the rhythm's columns. One that's given with no rhythm is ignored.
+- With `:each` or `:lengths`, each row of a grid is a series of its own.
+- A rhythm is laid from the sample's first cell in learning, and from the part's first new cell in refining.
+- Refining with no pattern uses the finest learned scale for every split, ignores the size of the total,
+  and has no sample to compare with. A total that it refuses is named by its position in the part.
+
+### Cuts and splits
 - A block is halved across its longer side, or into left and right if it's square. Of an odd length,
   the second half is the larger.
 - If both halves have open cells, and one has over twice as many, the block is cut between the rows or
   columns that divide them most evenly. A tie goes to the first such cut, with columns before rows.
   Learning cuts the sample in the same way.
+- A rhythm's weights don't move a cut, except that cells of weight 0 count as closed. A closed cell stays
+  closed, whatever its weight.
+- Each side of a split gets its fair share on average, unless limits or packs are in the way.
+- With no sample, the lopsidedness is 0.25, and a side is left empty with a chance of 1 / amount, where
+  the amount is counted in packs.
 - An outcome that doesn't fit is drawn again up to 16 times, never with a newly empty side. After
   that, the nearest one that fits is used.
 - If limits let a side be empty but not take everything, a split that would leave a side empty either
   empties that one or fills it.
 - A side whose fair share is less than 1 pack is left empty as often as its average needs, even if the
   sample has no empty sides.
+
+### Learning, and drawing from what was learned
+- Learning cuts each row at its lengths in order, and cuts the last total short where the sample ends.
+  It refuses an empty list of lengths, and any length under 1, even one that it wouldn't use.
+- Learning ignores splits of an amount of 1, splits with a closed side, and cells of weight 0. A sample
+  that has no other splits is refused.
 - Sizes are compared in steps, of which 12 make a doubling. Two splits of one scale are alike if their
   sides' weights are as many doublings apart, to the nearest, their amounts are within 7 steps, and so are
   their blocks' fair shares of their totals. A split is drawn from all those within the fewest steps that
   take in 30.
+- Where the size of the total is ignored, the ratio of weights is the one that comes nearest in ratio and
+  amount together.
 - If the sample has two scales, ratios of weights or amounts that are as near to a split's, the smaller is
   used.
 - A new split ends as one of the sample's did, or as one where the other side lost, with the chances that
   keep it fair. If the sample has too few of those, it ends about as many items the other way. A gap may
   then fall on either side if neither has over one and a half times the other's weight, or up to three
   times as far as gaps are usual there.
-- Learning ignores splits of an amount of 1, and splits with a closed side. A sample that has no others
-  is refused.
-- Learning refuses an empty list of lengths, and any length under 1, even one that it wouldn't use.
-- If the totals differ in length, the comparison starts from the median length, or the longer of the
-  middle two.
-- The comparison's windows lie side by side from the first cell, and leave out any that would cross an
-  edge.
-- Refining with no pattern uses the finest learned scale for every split, and has no sample to compare
-  with. It doesn't inherit limits, and a total that it refuses is named by its position in the part.
-- With `:each` or `:lengths`, each row of a grid is a series of its own.
-- A rhythm's weights don't move a cut, except that cells of weight 0 count as closed.
-- A start that's given with no rhythm is ignored.
-- In learning a rhythm, a weight that's halfway between two whole numbers is rounded up. That's done in
-  floating point, so it may go either way for a place with no open cell, or sums in the billions.
+- A learned rhythm gives each place the mean of the sample's open cells that fall on it, or the mean of
+  the other places' means if there are none. Its size has to be from 1 to the sample's, each way.
+- The largest of those means gets a weight of 10,000, and any above 0 gets at least 1. The rest are rounded
+  to the nearest, and up from halfway. That's done in floating point, so it may go either way for a place
+  with no open cell, or sums in the billions.
+
+### Packs
 - A part pack is handed out as one more pack, so it falls where the bursts do. The sample's splits are
   looked up by the items that a split's packs would hold if all were whole.
 - A side that can hold its fair share, but not in whole packs, gets the whole packs that it can hold,
@@ -82,3 +94,11 @@
 - If two sides have no room for their amount in packs, each gets all the whole packs that it can hold. The
   rest goes to one cell if any has room for it. Otherwise it goes out in smaller lots, each the mean room
   left in an open cell of the tighter side, or singly if those wouldn't fit.
+
+### The comparison
+- If the totals differ in length, it starts from the median length, or the longer of the middle two.
+- Its windows lie side by side, and it leaves out any that would cross an edge or have no open cell. If
+  that leaves the sample no window at a scale, the sample has no figures there.
+- The detail's closed cells are those of the call that made it. The sample's are those that it was learned
+  with, and what it holds in them is ignored.
+- It ignores weights, so it counts a cell of weight 0 as open.

@@ -258,8 +258,8 @@ test "a sample with about one pack an hour doesn't teach too many gaps, even if 
   expect_alike(detail, sample)
 }
 
-// The tests below find where the likeness stops, and hold the figures that README.md gives for
-// that. They split the sample's own totals, so any difference comes from the splitting.
+// The tests below find where the likeness stops, and hold the figures for that. README.md quotes
+// the main ones. They split the sample's own totals, so any difference comes from the splitting.
 
 // A week whose days are busy from 8:00 to 20:00.
 fn rate_with_busy_days(hour: Int) -> F64 {
