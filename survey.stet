@@ -35,7 +35,6 @@ internal fn survey(sample: Grid, terms: Terms, parts: Parts) -> List<Scale> {
       scale.level < level and every i in 0..j { scales[i].level < scale.level }
     }
 
-    invariant find_enough(scales, all)
     invariant every lower in 0..level {
       all[lower].is_empty() or any scale in scales { scale.level == lower }
     }

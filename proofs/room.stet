@@ -78,6 +78,7 @@ internal proof fn totals_fit_their_tiers(
       totals.rows[row][column] <= tiers.room_in(layout.block(row, column))
     }
   } by {
+    // Sharing the limits out between the tiers loses none of their room.
     tiers_have_all_the_room(tiers, limits, weights, layout.block(row, column))
   }
 }
